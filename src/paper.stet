@@ -1,0 +1,25 @@
+// A paper's statements and proofs, with every label resolved. A statement's number is its position
+// in the paper's list.
+import ./place { Place }
+import ./roles { Role }
+
+pub data Statement {
+  heading: Text,  // What LaTeX prints before its number, such as "Lemma".
+  label: Text? = none,
+  role: Role,
+  place: Place,
+  is_credited: Bool = false,  // It's credited to another paper.
+  declared: List<Size> = [],  // The statements that it openly refers to.
+}
+
+// A reference to the statement `target`.
+pub data Mention { target: Size, place: Place }
+
+pub data Proof {
+  place: Place,
+  subjects: List<Size>,             // The statements that it proves.
+  outer_subjects: List<Size> = [],  // Those of the proofs that it's nested in.
+  mentions: List<Mention> = [],
+}
+
+pub data Paper { statements: List<Statement>, proofs: List<Proof> }
