@@ -1,0 +1,65 @@
+// A stream of tokens that can be read as a command's arguments, or put back to be read again.
+import ../problem { Problem }
+import ./lexer { Lexer, Token }
+
+pub type Input {
+  lexer: Lexer,
+  pending: List<Token> = [],  // These come before the lexer's, and the last is the next.
+}
+
+pub fn Input.of_file(name: Str, contents: [u8]) -> Input { Input { lexer: Lexer(name, contents) } }
+
+pub fn Input.of_tokens(tokens: [Token]) -> Input {
+  Input { lexer: Lexer("", []), pending: tokens.reversed() }
+}
+
+pub fn Input.next(edit self) -> Token? { @pending.pop() else @lexer.next() }
+
+pub fn Input.put_back(edit self, take tokens: List<Token>) {
+  tokens.reverse()
+  @pending.append(tokens)
+}
+
+pub fn Input.next_nonblank(edit self) -> Token? {
+  loop {
+    token = try @next()
+    if token.kind is not :space { return token }
+  }
+}
+
+// Skips spaces, and then takes the next token if it's the one that's wanted.
+pub fn Input.next_if(edit self, is_wanted: fn(Token) -> Bool) -> Token? {
+  token = try @next_nonblank()
+  if is_wanted(token) { return token }
+  @pending.push(token)
+  none
+}
+
+pub fn Input.skip_character(edit self, wanted: Char) -> Bool {
+  @next_if(token => token.is_character(wanted)) is not none
+}
+
+// Reads one token, or a group without its braces. It's empty if there's neither.
+pub fn Input.argument(edit self) -> List<Token> {
+  first = @next_if(token => token.kind is not :close) else return []
+  if first.kind is :open { @rest_of_group(first, token => token.kind is :close) } else { [first] }
+}
+
+// Reads an argument in square brackets, if one comes next.
+pub fn Input.optional_argument(edit self) -> List<Token>? {
+  opener = try @next_if(token => token.is_character('['))
+  @rest_of_group(opener, token => token.is_character(']'))
+}
+
+fn Input.rest_of_group(edit self, opener: Token, is_closer: fn(Token) -> Bool) -> List<Token> {
+  var tokens = List<Token>(), depth = 0
+  while depth >= 0 {
+    token = @next() else break
+    if depth == 0 and is_closer(token) { return tokens }
+    if token.kind is :open { depth += 1 }
+    if token.kind is :close { depth -= 1 }
+    tokens.push(token)
+  }
+
+  fail Problem { place: opener.place, fault: :unclosed(lexer.spelling([opener])) }
+}
