@@ -1,0 +1,36 @@
+// Running text, reduced to what the checks need: its words, labels, references and citations.
+import ./place { Place }
+
+// A label's name where it's defined or referred to.
+pub data Label { name: Text, place: Place }
+
+pub type Piece =
+  | text(Text)
+  | label(Label)
+  | reference(Label)
+  | citation  // of another paper
+
+pub type Prose = List<Piece>
+
+pub fn add_character(edit prose: Prose, c: Char) {
+  if prose.last() is not some(:text(_)) { prose.push(:text("")) }
+  if edit prose[prose.size - 1] is :text(text) { text.push_char(c) }
+}
+
+pub fn references(prose: [Piece]) -> List<Label> {
+  prose.filter_map(piece => if piece is :reference(label) { label } else { none })
+}
+
+pub fn labels(prose: [Piece]) -> List<Label> {
+  prose.filter_map(piece => if piece is :label(label) { label } else { none })
+}
+
+// The words alone, with single spaces between them.
+pub fn plain_text(prose: [Piece]) -> Text {
+  var whole = ""
+  for piece in prose {
+    if piece is :text(text) { whole.add(text) }
+  }
+
+  whole.words().list().join(" ")
+}

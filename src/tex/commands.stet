@@ -1,0 +1,33 @@
+// The LaTeX commands that the checker understands. It passes over all others.
+
+pub type Command =
+  | label
+  | reference       // \ref{a}
+  | reference_list  // \cref{a,b}
+  | hyperlink       // \hyperref[a]{text}
+  | citation
+  | begin
+  | end
+  | section(Int)  // A heading, and how deep it is.
+
+pub const section_depth = 2
+
+pub table command_named(name: Str) -> Command? {
+  "label"                       => :label
+  "ref" or "Ref" or "eqref" or "pageref" or "autoref" or "Autoref" or "nameref" => :reference
+  "vref" or "Vref" or "fref" or "Fref" or "thref" or "prettyref" or "fullref" => :reference
+  "namecref" or "nameCref" or "autopageref" or "zref" => :reference
+  "cref" or "Cref" or "labelcref" or "cpageref" or "Cpageref" or "zcref" => :reference_list
+  "hyperref"                    => :hyperlink
+  "cite" or "Cite" or "citep" or "citet" or "citealp" or "citealt" or "cites" => :citation
+  "parencite" or "textcite" or "autocite" or "footcite" or "citeyear" => :citation
+  "begin"                       => :begin
+  "end"                         => :end
+  "part"                        => :section(0)
+  "chapter"                     => :section(1)
+  "section"                     => :section(2)
+  "subsection"                  => :section(3)
+  "subsubsection"               => :section(4)
+  "paragraph" or "subparagraph" => :section(5)
+  else                          => none
+}
