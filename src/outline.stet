@@ -1,0 +1,46 @@
+// A paper as it's written: nested blocks of prose, whose labels aren't resolved yet.
+import ./place { Place }
+import ./prose { Prose }
+import ./roles { Role }
+
+pub type Form =
+  | statement(heading: Prose, role: Role)
+  | demonstration  // A proof environment.
+  | section(depth: Int)
+
+pub data Block {
+  form: Form,
+  place: Place,
+  title: Prose = [],  // A section's heading, or what's in brackets after a \begin.
+  body: Prose = [],   // This leaves out the blocks that are nested in it.
+  parent: Size? = none,
+}
+
+// The blocks are in the order in which they begin. The first stands for the whole paper.
+pub type Outline { pub readonly blocks: List<Block>, current: Size = 0 }
+
+pub fn Outline.new(start: Place) -> Outline {
+  Outline { blocks: [Block { form: :section(-1), place: start }] }
+}
+
+// The prose of the innermost open block.
+pub fn Outline.body(self) -> edit Prose { @blocks[@current].body }
+
+pub fn Outline.open(edit self, form: Form, place: Place, take title: Prose) {
+  @blocks.push(Block { form, place, title, parent: @current })
+  @current = @blocks.size - 1
+}
+
+pub fn Outline.close(edit self) {
+  @current = @blocks[@current].parent else panic("only an open block is closed")
+}
+
+// A section ends those that are at least as deep. In a proof, a heading is just part of the text.
+pub fn Outline.start_section(edit self, depth: Int, place: Place, take title: Prose) {
+  while @blocks[@current].form is :section(open_depth) and open_depth >= depth { @close() }
+  if @blocks[@current].form is :section(_) {
+    @open(:section(depth), place, title)
+  } else {
+    @body().append(title)
+  }
+}

@@ -1,0 +1,52 @@
+// \begin and \end. Only statements and proofs are tracked, and other environments are just text.
+part of reader
+
+type OpenEnvironment { name: Text, place: Place }
+
+// This takes in proofsketch, claimproof and IEEEproof, but not the packages that draw derivations.
+fn is_proof_name(name: Str) -> Bool {
+  word = name.trim_suffix("*").lower_ascii()
+  if word == "prooftree" or word == "logicproof" { return false }
+  word.starts_with("proof") or word.ends_with("proof") or word == "pf" or word == "prf"
+}
+
+fn form_of(name: Str) -> Form? {
+  if is_proof_name(name) { return :demonstration }
+  noun = try roles.noun_spelled(name.trim_suffix("*").lower_ascii())
+  :statement([:text(noun.heading)], noun.role)
+}
+
+fn Reader.begin(edit self, edit input: Input, name: Str, place: Place) {
+  if name == "document" { return @begin_document(place) }
+  form = form_of(name) else return
+  title = running_text.prose_of(input.optional_argument() else [])
+  @outline.open(form, place, title)
+  @open_environments.push(OpenEnvironment { name, place })
+}
+
+fn Reader.end(edit self, name: Str, place: Place) {
+  if name == "document" {
+    @is_finished = true
+  } else if @open_environments.find_last_where(open => open.name == name) is some(depth) {
+    @abandon_environments(depth + 1)
+    @open_environments.truncate(depth)
+    @outline.close()
+  } else if form_of(name) is not none {
+    @report(place, :unopened(name))
+  }
+}
+
+// Nothing in the preamble is printed, so whatever looked like part of the paper there is dropped.
+fn Reader.begin_document(edit self, place: Place) {
+  if replace(edit @is_in_document, true) { return }
+  @outline = Outline(place)
+  @open_environments.clear()
+}
+
+// Closes and reports all but the outermost `depth` environments.
+fn Reader.abandon_environments(edit self, depth: Size) {
+  for open in @open_environments.split_off(depth) {
+    @report(open.place, :unclosed("\\begin\{{open.name}}"))
+    @outline.close()
+  }
+}
