@@ -1,7 +1,12 @@
 // What can be wrong with the LaTeX itself, as opposed to the argument that it sets out.
 import ./place { Place }
 
-pub type Fault = unclosed(opener: Text) | unopened(environment: Text)
+pub type Fault =
+  | unclosed(opener: Text)
+  | unopened(environment: Text)
+  | duplicate_label(name: Text, other: Place)
+  | undefined_label(name: Text)
+  | unattached_proof
 
 pub data Problem { place: Place, fault: Fault }
 
@@ -9,5 +14,8 @@ pub fn Fault.message(self) -> Text {
   match self {
     :unclosed(opener) => "{opener} is never closed"
     :unopened(environment) => "\\end\{{environment}} has no \\begin"
+    :duplicate_label(name, other) => "the label {name} is also defined at {other}"
+    :undefined_label(name) => "a proof refers to the label \"{name}\", which isn't defined"
+    :unattached_proof => `can't tell which statement this proves; name it with \ref in the title`
   }
 }

@@ -1,0 +1,67 @@
+// Decides which statements each proof is a proof of.
+import ./catalog { Catalog }
+import ./outline { Block }
+import ./tex/commands { section_depth }
+
+// A stretch of the paper in which a proof may follow its statement without naming it. That's a
+// section, or the inside of a proof or a statement.
+type Scope {
+  own: List<Size> = [],   // What the block that makes this scope states.
+  waiting: Size? = none,  // The last statement that looks for a proof, until it gets one.
+  // A remark, a definition or a conjecture that has come since the last proof.
+  aside: Size? = none,
+}
+
+// Returns the subjects of each block. They're empty unless it's a proof of something.
+pub fn subjects_of_blocks(blocks: [Block], catalog: Catalog) -> List<List<Size>> {
+  var scopes = List<Scope>(), inner_scopes = List<Size>(), all_subjects = List<List<Size>>()
+  for index, block in blocks {
+    parent = block.parent else {
+      scopes.push(Scope {})
+      inner_scopes.push(0)
+      all_subjects.push([])
+      continue
+    }
+
+    around = inner_scopes[parent]
+    var subjects = List<Size>()
+    inner: Scope? = match block.form {
+      :statement(_, _) => {
+        number = catalog.statement_of(index) else panic("the catalog has every statement")
+        scopes[around].add_statement(number, catalog)
+        Scope { own: [number] }
+      }
+      :demonstration => {
+        subjects = scopes[around].implied_subjects()
+        scopes[around].add_proof(subjects)
+        Scope {}
+      }
+      :section(depth) => if depth <= section_depth { Scope {} } else { none }
+    }
+
+    inner_scopes.push(if inner is none { around } else { scopes.size })
+    if inner is some(scope) { scopes.push(scope) }
+    all_subjects.push(subjects)
+  }
+
+  all_subjects
+}
+
+fn Scope.add_statement(edit self, number: Size, catalog: Catalog) {
+  match catalog.statements[number].role {
+    :result | :observation => @waiting = number
+    :conjecture | :background => @aside = number
+  }
+}
+
+fn Scope.add_proof(edit self, subjects: [Size]) {
+  if @waiting is some(number) and subjects.has(number) { @waiting = none }
+  @aside = none
+}
+
+// A proof never reaches back past another result, since a wrong guess would hide a missing proof.
+fn Scope.implied_subjects(self) -> List<Size> {
+  if @waiting is some(number) { return [number] }
+  if not @own.is_empty() { return @own }
+  if @aside is some(number) { [number] } else { [] }
+}

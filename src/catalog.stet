@@ -1,0 +1,68 @@
+// Numbers the statements of an outline, and says which statement each label stands for.
+import ./outline { Block }
+import ./paper { Mention, Statement }
+import ./place { Place }
+import ./problem { Problem }
+import ./prose { Piece }
+
+pub type Catalog {
+  pub readonly statements: List<Statement> = [],
+  pub readonly problems: List<Problem> = [],
+  numbers: Map<Size, Size> = Map(),  // The statement of each block that has one.
+  labeled_blocks: Map<Text, Size> = Map(),
+}
+
+pub fn Catalog.new(blocks: [Block]) -> Catalog {
+  var catalog = Catalog {}
+  catalog.add_labels(blocks)
+  for index, block in blocks { catalog.add_statement(index, block) }
+  for index, block in blocks {
+    number = catalog.statement_of(index) else continue
+    declared = catalog.mentions(block.title + block.body).map(mention => mention.target)
+    catalog.statements[number].declared = declared
+  }
+
+  catalog
+}
+
+// As in LaTeX, a label that's defined twice means the later place.
+fn Catalog.add_labels(edit self, blocks: [Block]) {
+  var places = Map<Text, Place>()
+  for index, block in blocks {
+    for label in prose.labels(block.title + block.body) {
+      if places.get(label.name) is some(other) {
+        @problems.push(Problem { place: label.place, fault: :duplicate_label(label.name, other) })
+      }
+
+      places[label.name] = label.place
+      @labeled_blocks[label.name] = index
+    }
+  }
+}
+
+fn Catalog.add_statement(edit self, index: Size, block: Block) {
+  :statement(heading, role) = block.form else return
+  @numbers[index] = @statements.size
+  @statements.push(Statement {
+    heading: prose.plain_text(heading),
+    label: prose.labels(block.title + block.body).first()?.name,
+    role,
+    place: block.place,
+  })
+}
+
+pub fn Catalog.statement_of(self, block: Size) -> Size? { @numbers.get(block) }
+
+pub fn Catalog.has_label(self, name: Str) -> Bool { @labeled_blocks.has(name) }
+
+// Any label inside a statement stands for it, even that of an equation or an item.
+pub fn Catalog.statement_labeled(self, name: Str) -> Size? {
+  @statement_of(try @labeled_blocks.get(name))
+}
+
+// The references in some prose that lead to statements.
+pub fn Catalog.mentions(self, pieces: [Piece]) -> List<Mention> {
+  prose.references(pieces).filter_map(label => {
+    Mention { target: try @statement_labeled(label.name), place: label.place }
+  })
+}

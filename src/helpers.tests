@@ -1,0 +1,44 @@
+// Lets a test write a small paper, and compare what's made of it as text.
+import ./audit
+import ./link { Linked }
+import ./paper { Paper }
+import ./tex/reader
+
+pub fn stated(environment: Str, label: Str, body: Str = "Text.") -> Text {
+  "\\begin\{{environment}}\\label\{{label}} {body} \\end\{{environment}}"
+}
+
+pub fn proved(body: Str) -> Text { "\\begin\{proof} {body} \\end\{proof}" }
+
+pub fn linked(lines: [Str]) -> Linked {
+  document = reader.read_paper("a.tex", lines.join("\n"))
+  found = link.link(document.blocks)
+  Linked { ..found, problems: document.problems + found.problems }
+}
+
+fn label_of(paper: Paper, number: Size) -> Text { paper.statements[number].label else "?" }
+
+// Each citation, as in "a>b@3" if the proof of a refers to b on line 3.
+pub fn citations(lines: [Str]) -> List<Text> {
+  paper = linked(lines).paper
+  audit.audit(paper).citations.map(citation => {
+    "{label_of(paper, citation.from)}>{label_of(paper, citation.to)}@{citation.place.line}"
+  })
+}
+
+pub fn unproved(lines: [Str]) -> List<Text> {
+  paper = linked(lines).paper
+  audit.audit(paper).unproved.map(number => label_of(paper, number))
+}
+
+pub fn reliant(lines: [Str]) -> List<Text> {
+  paper = linked(lines).paper
+  audit.audit(paper).reliances.map(reliance => label_of(paper, reliance.statement))
+}
+
+// Each problem, as its line and its message.
+pub fn problems(lines: [Str]) -> List<Text> {
+  linked(lines).problems.map(problem => "{problem.place.line}: {problem.fault.message()}")
+}
+
+pub const unattached = `can't tell which statement this proves; name it with \ref in the title`

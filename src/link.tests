@@ -1,0 +1,55 @@
+import ./helpers { citations, problems, proved, reliant, stated }
+
+test "only a reference inside a proof is a dependency" {
+  expect citations([
+    stated("lemma", "a", `Compare \ref{b}.`),
+    proved("Clear."),
+    `Next, \ref{a} gives \ref{b}.`,
+    stated("theorem", "b", `This extends \ref{a}.`),
+    proved(`We show \ref{b} by \ref{a}. % and \ref{c}` + "\n"),
+  ]) == ["b>a@5"]
+}
+
+test "a label inside a statement stands for it, and one elsewhere stands for no result" {
+  lines = [
+    `\section{One}\label{s}`,
+    stated("lemma", "a", `\begin{equation}\label{in-statement}\end{equation}`),
+    proved(`\begin{equation}\label{in-proof}\end{equation}`),
+    stated("lemma", "b"),
+    proved(`\ref{s} \eqref{in-proof}` + "\n" + `\eqref{in-statement}`),
+  ]
+
+  expect citations(lines) == ["b>a@6"] and problems(lines) == []
+}
+
+test "a reference in a nested proof counts for the proof around it too" {
+  expect citations([
+    stated("lemma", "a"),
+    stated("theorem", "b"),
+    `\begin{proof}`,
+    stated("claim", "c"),
+    proved(`As in \ref{b}, use \ref{a}.`),
+    `By \ref{c}. \end{proof}`,
+  ]) == ["b>c@6", "b>a@5", "c>a@5"]
+}
+
+test "a reference in a statement declares a conjecture, and one in the text nearby doesn't" {
+  expect reliant([
+    stated("conjecture", "c"),
+    stated("theorem", "a", `Assume \ref{c}.`),
+    proved(`\ref{c}`),
+    `\begin{theorem}[under \ref{c}]\label{b}\end{theorem}`,
+    proved(`\ref{c}`),
+    `Assume \ref{c}.`,
+    stated("theorem", "quiet"),
+    proved(`\ref{a}`),
+  ]) == ["quiet"]
+}
+
+test "a label that's missing from a proof, or defined twice, is a problem" {
+  lines = [stated("lemma", "a"), stated("lemma", "a", `\ref{x}`), proved(`\ref{y}`)]
+  expect problems(lines) == [
+    "2: the label a is also defined at a.tex:1",
+    `3: a proof refers to the label "y", which isn't defined`,
+  ]
+}
