@@ -19,3 +19,11 @@ pub fn Fault.message(self) -> Text {
     :unattached_proof => `can't tell which statement this proves; name it with \ref in the title`
   }
 }
+
+// Whether some of the paper was skipped or misread because of this.
+pub fn Fault.spoils_reading(self) -> Bool {
+  match self {
+    :unclosed(_) | :unopened(_) => true
+    :duplicate_label(_, _) | :undefined_label(_) | :unattached_proof => false
+  }
+}

@@ -1,0 +1,110 @@
+// All that was found in a paper, and how it's shown to a person.
+import printf
+import ./audit { Audit }
+import ./chains { Citation }
+import ./link
+import ./paper { Paper }
+import ./problem { Problem }
+import ./tex/reader { Document }
+
+pub data Report { paper: Paper, findings: Audit, problems: List<Problem> }
+
+pub table Verdict | exit_code: u8 {
+  sound           | 0
+  flawed          | 1
+  incomplete      | 2  // Part of the paper couldn't be read, so the findings may be wrong.
+}
+
+pub fn Report.new(document: Document) -> Report {
+  linked = link.link(document.blocks)
+  problems = document.problems + linked.problems
+  Report {
+    paper: linked.paper,
+    findings: audit.audit(linked.paper),
+    problems: problems.sorted_by(problem => (problem.place.file.value[..], problem.place.line)),
+  }
+}
+
+pub fn Report.verdict(self) -> Verdict {
+  if @problems.any(problem => problem.fault.spoils_reading()) { return :incomplete }
+  is_sound = @findings.cycles.is_empty()
+    and @findings.reliances.is_empty()
+    and @findings.unproved.is_empty()
+    and @problems.is_empty()
+  if is_sound { :sound } else { :flawed }
+}
+
+// Each finding begins with FILE:LINE, as a compiler's does, so that an editor can jump to it.
+pub fn Report.findings_text(self) -> Text {
+  var out = ""
+  for cycle in @findings.cycles {
+    start = cycle[0].from
+    @add_heading(edit out, start, "circular argument: {@name(start)} depends on itself")
+    @add_steps(edit out, cycle)
+  }
+
+  for reliance in @findings.reliances {
+    rests = "{@name(reliance.statement)} rests on {@name(reliance.conjecture)}"
+    @add_heading(edit out, reliance.statement, "undeclared conjecture: {rests}")
+    @add_steps(edit out, reliance.chain)
+  }
+
+  for number in @findings.unproved {
+    @add_heading(edit out, number, "missing proof: {@name(number)} has no proof or credit")
+  }
+
+  for problem in @problems {
+    add_line(edit out, "{problem.place}: source problem: {problem.fault.message()}")
+  }
+
+  add_line(edit out, @summary())
+  if @verdict() is :incomplete {
+    add_line(edit out, "Part of the paper couldn't be read, so these findings may be wrong.")
+  }
+
+  out
+}
+
+fn Report.summary(self) -> Text {
+  sizes = [
+    @paper.statements.size.with_noun("statement", "statements"),
+    @paper.proofs.size.with_noun("proof", "proofs"),
+    @findings.citations.size.with_noun("citation", "citations"),
+  ]
+
+  counts = [
+    (@findings.cycles.size, "circular argument"),
+    (@findings.reliances.size, "undeclared conjecture"),
+    (@findings.unproved.size, "missing proof"),
+    (@problems.size, "source problem"),
+  ]
+
+  found = counts
+    .filter(((count, _)) => count > 0)
+    .map(((count, noun)) => { count.with_noun(noun, "{noun}s") })
+
+  "{sizes.join(", ")}: {if found.is_empty() { "nothing to report" } else { found.join(", ") }}."
+}
+
+// Printed numbers depend on the document's class, so a statement goes by its label.
+fn Report.name(self, number: Size) -> Text {
+  statement = @paper.statements[number]
+  label = statement.label else return "{statement.heading} at {statement.place}"
+  "{statement.heading} {label}"
+}
+
+fn Report.add_heading(self, edit out: Text, statement: Size, message: Str) {
+  add_line(edit out, "{@paper.statements[statement].place}: {message}")
+}
+
+fn Report.add_steps(self, edit out: Text, steps: [Citation]) {
+  for step in steps {
+    add_line(edit out, "  {step.place}: the proof of {@name(step.from)} cites {@name(step.to)}")
+  }
+}
+
+// Labels come from the paper's author, and mustn't be able to drive the reader's terminal.
+fn add_line(edit out: Text, line: Str) {
+  out.add(printf.replace_control_chars(line))
+  out.push('\n')
+}
