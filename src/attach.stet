@@ -2,11 +2,15 @@
 import ./catalog { Catalog }
 import ./outline { Block }
 import ./tex/commands { section_depth }
+import ./titles { Subject }
 
 // A stretch of the paper in which a proof may follow its statement without naming it. That's a
 // section, or the inside of a proof or a statement.
 type Scope {
-  own: List<Size> = [],   // What the block that makes this scope states.
+  own: List<Size> = [],  // What the block that makes this scope states.
+  is_in_proof: Bool = false,
+  stated: Set<Size> = Set(),
+  last_proved: List<Size> = [],
   waiting: Size? = none,  // The last statement that looks for a proof, until it gets one.
   // A remark, a definition or a conjecture that has come since the last proof.
   aside: Size? = none,
@@ -29,12 +33,12 @@ pub fn subjects_of_blocks(blocks: [Block], catalog: Catalog) -> List<List<Size>>
       :statement(_, _) => {
         number = catalog.statement_of(index) else panic("the catalog has every statement")
         scopes[around].add_statement(number, catalog)
-        Scope { own: [number] }
+        Scope { own: [number], is_in_proof: scopes[around].is_in_proof }
       }
       :demonstration => {
-        subjects = scopes[around].implied_subjects()
+        subjects = scopes[around].subjects(titles.proof_subject(block.title, block.body), catalog)
         scopes[around].add_proof(subjects)
-        Scope {}
+        Scope { is_in_proof: true }
       }
       :section(depth) => if depth <= section_depth { Scope {} } else { none }
     }
@@ -48,6 +52,7 @@ pub fn subjects_of_blocks(blocks: [Block], catalog: Catalog) -> List<List<Size>>
 }
 
 fn Scope.add_statement(edit self, number: Size, catalog: Catalog) {
+  @stated.add(number)
   match catalog.statements[number].role {
     :result | :observation => @waiting = number
     :conjecture | :background => @aside = number
@@ -57,6 +62,29 @@ fn Scope.add_statement(edit self, number: Size, catalog: Catalog) {
 fn Scope.add_proof(edit self, subjects: [Size]) {
   if @waiting is some(number) and subjects.has(number) { @waiting = none }
   @aside = none
+  @last_proved = subjects
+}
+
+fn Scope.subjects(self, subject: Subject, catalog: Catalog) -> List<Size> {
+  match subject {
+    :labeled(labels) => {
+      Set.of(labels.filter_map(label => catalog.statement_labeled(label.name))).keys()
+    }
+    :named(key) => if @statement_named(key, catalog) is some(number) { [number] } else { [] }
+    :same_again(key) => {
+      if @statement_named(key, catalog) is some(number) { return [number] }
+      if @waiting is none and not @last_proved.is_empty() { return @last_proved }
+      @implied_subjects()
+    }
+    :unsaid => @implied_subjects()
+  }
+}
+
+// "The lemma" is the last one in this scope, or else the paper's only one.
+fn Scope.statement_named(self, key: Str, catalog: Catalog) -> Size? {
+  bearers = catalog.statements_named(key)
+  if bearers.last_where(number => @stated.has(number)) is some(number) { return number }
+  if bearers.size == 1 and not @is_in_proof { bearers[0] } else { none }
 }
 
 // A proof never reaches back past another result, since a wrong guess would hide a missing proof.

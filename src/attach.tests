@@ -1,4 +1,4 @@
-import ./helpers { citations, problems, proved, stated, unattached, unproved }
+import ./helpers { citations, problems, proved, stated, titled_proof, unattached, unproved }
 
 test "a proof belongs to the result before it, past any remark" {
   between = each("", stated("remark", "r"), stated("conjecture", "c"), `\subsection{Idea}`)
@@ -24,4 +24,74 @@ test "a proof doesn't reach back past another result or into another section" {
 test "a nested proof with no statement is part of the proof around it" {
   lines = [stated("lemma", "a"), stated("lemma", "b"), proved(proved(`\ref{a}`))]
   expect citations(lines) == ["b>a@3"] and unproved(lines) == ["a"] and problems(lines) == []
+}
+
+// The results that are left unproved by a proof that comes straight after c.
+fn left_by(written: Str) -> Text {
+  unproved([
+    `\begin{theorem}[Main Theorem]\label{a} \begin{enumerate}\item\label{a1}\end{enumerate}`,
+    `\end{theorem}`,
+    stated("corollary", "b"),
+    stated("lemma", "c"),
+    written,
+  ]).join("")
+}
+
+test "a title says what's proved, whatever came just before" {
+  title = each(
+    `Proof of Theorem~\ref{a}`,
+    `of \autoref{a}`,
+    `\textbf{Proof of \Cref{a}\ref{a1}}`,
+    `Sketch of the proof of Thm.\ \ref{a1}`,
+    `Proof of Theorem \ref{a} assuming Lemma \ref{c}`,
+    `Proof of Theorem \ref{a} (Lemma \ref{c} version)`,
+    `Proof of Theorem \ref{a}, (i) $\Rightarrow$ (ii)`,
+    `Proof that Lemma \ref{c} implies Theorem \ref{a}`,
+    `Proof of the main theorem`,
+    `Proof of the theorem`,
+  )
+
+  expect left_by(titled_proof(title)) == "bc"
+  expect left_by(proved(`(of Theorem~\ref{a}) Text.`)) == "bc"
+}
+
+test "one proof may prove several statements" {
+  title = each(`Proof of \cref{a,b}`, `Proofs of Theorem \ref{a}(i) \& Corollary \ref{b}`)
+  expect left_by(titled_proof(title)) == "c"
+}
+
+test "a title or an opening that names no subject leaves the proof where it is" {
+  title = each(`Sketch`, `Proof of (i)`, `Proof of the base case`, `Proof using Theorem \ref{a}`)
+  expect left_by(titled_proof(title)) == "ab"
+  expect left_by(proved(`Of course Theorem \ref{a} applies.`)) == "ab"
+}
+
+test "a subject that can't be found isn't guessed at" {
+  written = titled_proof(each(`Proof of Theorem 1.2`, `Proof of Lemma \ref{typo}`))
+  expect left_by(written) == "abc"
+  expect problems([stated("lemma", "c"), written]).has("2: {unattached}")
+}
+
+test "a deferred proof may come anywhere, and what its title uses is cited" {
+  expect citations([
+    titled_proof(`Proof of \ref{b}`, `\ref{a}`),
+    stated("lemma", "a"),
+    stated("lemma", "b"),
+    `\appendix\section{Proofs}`,
+    titled_proof(`Proof of Lemma \ref{a} from Lemma \ref{b}`),
+  ]) == ["b>a@1", "a>b@5"]
+}
+
+test "a second proof, or the proof of another part, joins the one before it" {
+  title = each("Second proof", "Proof of (ii)")
+  lines = [stated("lemma", "a"), stated("lemma", "b"), proved("x"), titled_proof(title, `\ref{a}`)]
+  expect citations(lines) == ["b>a@4"] and unproved(lines) == ["a"]
+}
+
+test "the proof of an informal claim isn't given to a claim elsewhere" {
+  expect unproved([
+    stated("claim", "a"),
+    stated("lemma", "b"),
+    proved(titled_proof("Proof of claim")),
+  ]) == ["a"]
 }

@@ -4,12 +4,14 @@ import ./paper { Mention, Statement }
 import ./place { Place }
 import ./problem { Problem }
 import ./prose { Piece }
+import ./titles
 
 pub type Catalog {
   pub readonly statements: List<Statement> = [],
   pub readonly problems: List<Problem> = [],
   numbers: Map<Size, Size> = Map(),  // The statement of each block that has one.
   labeled_blocks: Map<Text, Size> = Map(),
+  named: Map<Text, List<Size>> = Map(),  // The statements with each heading or title.
 }
 
 pub fn Catalog.new(blocks: [Block]) -> Catalog {
@@ -43,6 +45,13 @@ fn Catalog.add_labels(edit self, blocks: [Block]) {
 fn Catalog.add_statement(edit self, index: Size, block: Block) {
   :statement(heading, role) = block.form else return
   @numbers[index] = @statements.size
+  for name in [prose.plain_text(heading), prose.plain_text(block.title)] {
+    key = titles.name_key(name)
+    if key.is_empty() { continue }
+    edit bearers = @named.get_or_insert(key, [])
+    if bearers.last() != @statements.size { bearers.push(@statements.size) }
+  }
+
   @statements.push(Statement {
     heading: prose.plain_text(heading),
     label: prose.labels(block.title + block.body).first()?.name,
@@ -59,6 +68,9 @@ pub fn Catalog.has_label(self, name: Str) -> Bool { @labeled_blocks.has(name) }
 pub fn Catalog.statement_labeled(self, name: Str) -> Size? {
   @statement_of(try @labeled_blocks.get(name))
 }
+
+// The statements that go by a name, in order. `key` comes from `titles.name_key`.
+pub fn Catalog.statements_named(self, key: Str) -> [Size] { @named.get(key) else [] }
 
 // The references in some prose that lead to statements.
 pub fn Catalog.mentions(self, pieces: [Piece]) -> List<Mention> {

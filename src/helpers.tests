@@ -10,6 +10,10 @@ pub fn stated(environment: Str, label: Str, body: Str = "Text.") -> Text {
 
 pub fn proved(body: Str) -> Text { "\\begin\{proof} {body} \\end\{proof}" }
 
+pub fn titled_proof(title: Str, body: Str = "Text.") -> Text {
+  "\\begin\{proof}[{title}] {body} \\end\{proof}"
+}
+
 pub fn linked(lines: [Str]) -> Linked {
   document = reader.read_paper("a.tex", lines.join("\n"))
   found = link.link(document.blocks)

@@ -6,6 +6,8 @@ pub type Command =
   | reference_list  // \cref{a,b}
   | hyperlink       // \hyperref[a]{text}
   | citation
+  | implication
+  | ampersand
   | begin
   | end
   | section(Int)  // A heading, and how deep it is.
@@ -21,6 +23,8 @@ pub table command_named(name: Str) -> Command? {
   "hyperref"                    => :hyperlink
   "cite" or "Cite" or "citep" or "citet" or "citealp" or "citealt" or "cites" => :citation
   "parencite" or "textcite" or "autocite" or "footcite" or "citeyear" => :citation
+  "implies" or "Rightarrow" or "Longrightarrow" => :implication
+  "&"                           => :ampersand
   "begin"                       => :begin
   "end"                         => :end
   "part"                        => :section(0)

@@ -40,6 +40,8 @@ fn add_command(edit pieces: Prose, edit input: Input, command: Command, token: T
       _ = main_argument(edit input)
       pieces.push(:citation)
     }
+    :implication => pieces.push(:text(" implies "))
+    :ampersand => prose.add_character(edit pieces, '&')
     :begin | :end => _ = input.argument()
     :section(_) => {}
   }

@@ -1,0 +1,135 @@
+// Makes sense of the English in titles, such as "Proof of Theorem \ref{a}, using Lemma \ref{b}".
+import unicode
+import ./prose { Label, Piece }
+import ./roles
+
+// What a proof's title says that it proves.
+pub type Subject =
+  | labeled(List<Label>)
+  | named(Text)       // A statement, in words, as in "Proof of the Main Theorem".
+  | same_again(Text)  // As in "Second proof" or "Proof of (ii)", unless the words name a statement.
+  | unsaid
+
+type Term = word(Text) | reference(Label)
+
+// What follows one of these is used by the proof, and isn't what it proves.
+const using_words: List<Text> = [
+  "using", "assuming", "from", "via", "by", "given", "modulo", "under", "with", "without", "see",
+  "following", "based", "after", "cf", "as", "like",
+]
+
+const again_words: List<Text> = [
+  "second", "third", "another", "alternative", "alternate", "continued",
+]
+
+// Words are in lower case. A comma and an ampersand count as "and", and other marks are dropped.
+fn terms_of(pieces: [Piece]) -> List<Term> {
+  var terms = List<Term>()
+  for piece in pieces {
+    match piece {
+      :text(text) => for word in words_of(text) { terms.push(:word(word)) }
+      :reference(label) => terms.push(:reference(label))
+      :label(_) | :citation => {}
+    }
+  }
+
+  terms
+}
+
+pub fn words_of(text: Str) -> List<Text> {
+  var spaced = ""
+  for c in unicode.lower(text).chars {
+    if c is ',' | '&' {
+      spaced.add(" and ")
+    } else {
+      spaced.push_char(if c.is_digit() or unicode.is_letter(c) { c } else { ' ' })
+    }
+  }
+
+  spaced.words().map(word => copy word)
+}
+
+fn Term.is_word(self, wanted: Str) -> Bool { self is :word(word) and word == wanted }
+
+fn Term.is_among(self, words: [Text]) -> Bool { self is :word(word) and words.has(word) }
+
+fn Term.is_noun(self) -> Bool { self is :word(word) and roles.noun_spelled(word) is not none }
+
+// This leaves out words such as "case" and "property", which often mean a part of a statement.
+fn Term.is_result_noun(self) -> Bool {
+  self is :word(word) and roles.noun_spelled(word)?.role is some(:result | :conjecture)
+}
+
+// The form in which a name is compared, so that "the Main Theorem" matches "Main theorem".
+pub fn name_key(text: Str) -> Text { key_of(terms_of([:text(text)])) }
+
+fn key_of(terms: [Term]) -> Text {
+  words = terms.filter_map(term => if term is :word(word) and word != "the" { word } else { none })
+  words.join(" ")
+}
+
+pub fn proof_subject(title: [Piece], body: [Piece]) -> Subject {
+  terms = without_premises(terms_of(title))
+  if terms.find_where(term => term is :reference(_)) is some(first) {
+    return :labeled(listed_labels(terms[first..]))
+  }
+
+  if opening_subject(body) is some(label) { return :labeled([label]) }
+  of = terms.find_where(term => term.is_word("of"))
+  name = if of is some(at) { terms[at + 1..] } else { terms[..] }
+  if name.any(term => term.is_result_noun()) { return :named(key_of(name)) }
+  if (of is not none and not name.any(term => term.is_word("proof")))
+      or terms.any(term => term.is_among(again_words)) {
+    return :same_again(key_of(name))
+  }
+
+  :unsaid
+}
+
+// Cuts a title down to what's proved, so that "Proof that A implies B, using C" leaves "B".
+fn without_premises(terms: [Term]) -> [Term] {
+  claimed = terms[..terms.find_where(term => term.is_among(using_words)) else terms.size]
+  arrow = claimed.find_where(term => term.is_word("implies") or term.is_word("imply"))
+  if arrow is some(at) and claimed[at..].any(term => term is :reference(_)) {
+    return claimed[at + 1..]
+  }
+
+  claimed
+}
+
+// The references of a list such as "\ref{a}(i) and Lemma \ref{b}", which `terms` begins with.
+fn listed_labels(terms: [Term]) -> List<Label> {
+  var labels = List<Label>(), is_joined = true
+  for at, term in terms {
+    match term {
+      :reference(label) => {
+        if not is_joined and terms[at - 1] is not :reference(_) { break }
+        labels.push(label)
+        is_joined = false
+      }
+      :word("and") => is_joined = true
+      :word(word) => if not (term.is_noun() or word == "of" or word == "the" or is_item(word)) {
+        break
+      }
+    }
+  }
+
+  labels
+}
+
+// Whether a word could number a part of a statement, as "b", "2" and "iii" do.
+fn is_item(word: Str) -> Bool {
+  word.size == 1 or word.bytes.all(byte => byte is 'i' | 'v' | 'x')
+}
+
+// Some authors begin the proof itself with "(of Theorem \ref{a})".
+fn opening_subject(body: [Piece]) -> Label? {
+  [:text(text), :reference(label), ..] = body else return none
+  words = words_of(text)
+  rest = if words.first() == "proof" { words[1..] } else { words[..] }
+  match rest {
+    ["of"] => label
+    ["of", noun] if roles.noun_spelled(noun) is not none => label
+    else => none
+  }
+}
