@@ -1,4 +1,5 @@
 // Numbers the statements of an outline, and says which statement each label stands for.
+import ./credit
 import ./outline { Block }
 import ./paper { Mention, Statement }
 import ./place { Place }
@@ -57,6 +58,7 @@ fn Catalog.add_statement(edit self, index: Size, block: Block) {
     label: prose.labels(block.title + block.body).first()?.name,
     role,
     place: block.place,
+    is_credited: credit.is_credited(heading, block.title, block.body),
   })
 }
 

@@ -36,7 +36,18 @@ pub fn link(blocks: [Block]) -> Linked {
     for owner in around { proofs[owner].mentions.extend(mentions) }
   }
 
+  proofs.retain((index, _) => not is_blank(blocks, index))
   Linked { paper: Paper { statements: catalog.statements, proofs: proofs.values() }, problems }
+}
+
+// A proof with nothing in it is a placeholder, and leaves its statement unproved.
+fn is_blank(blocks: [Block], index: Size) -> Bool {
+  has_child = blocks.get(index + 1)?.parent == index
+  not has_child and blocks[index].body.all(piece => match piece {
+    :text(text) => text.is_blank()
+    :label(_) => true
+    :reference(_) | :citation => false
+  })
 }
 
 // The proof environments that a block's text is inside, starting with the innermost.

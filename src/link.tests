@@ -1,4 +1,4 @@
-import ./helpers { citations, problems, proved, reliant, stated }
+import ./helpers { citations, problems, proved, reliant, stated, unproved }
 
 test "only a reference inside a proof is a dependency" {
   expect citations([
@@ -52,4 +52,10 @@ test "a label that's missing from a proof, or defined twice, is a problem" {
     "2: the label a is also defined at a.tex:1",
     `3: a proof refers to the label "y", which isn't defined`,
   ]
+}
+
+test "an empty proof is a missing one" {
+  expect unproved([stated("lemma", "a"), proved(each("", "% to do\n", `\label{p}\qedhere`))])
+    == ["a"]
+  expect unproved([stated("lemma", "a"), proved(each("Clear.", `\cite{x}`, proved("x")))]) == []
 }

@@ -1,0 +1,29 @@
+import ./helpers { unproved }
+
+fn needs_proof(start: Str) -> Bool {
+  not unproved(["\\begin\{theorem}{start} All is well. \\end\{theorem}"]).is_empty()
+}
+
+test "a citation in the title, or at the very start, credits a result" {
+  expect not needs_proof(
+    each(
+      `[Wiles \cite{w}]`,
+      `[{\citep[Theorem 2]{w}}]`,
+      `\label{a} \cite[p.~3]{w}`,
+      `{\rm (see Wiles, \cite{w})}`,
+      `\label{a}[\cite{w}]`,
+    )
+  )
+}
+
+test "a citation that's only discussed, or a bare name, doesn't" {
+  expect needs_proof(
+    each(
+      `[Gauss]`,
+      `[Improving on \cite{w}]`,
+      `(generalizes \cite{w})`,
+      `The bound of \cite{w} is sharp.`,
+      `(i) The bound of \cite{w} is sharp.`,
+    )
+  )
+}
