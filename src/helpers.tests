@@ -2,7 +2,26 @@
 import ./audit
 import ./link { Linked }
 import ./paper { Paper }
-import ./tex/reader
+import ./sources { Source, Sources }
+import ./tex/reader { Document }
+
+type Shelf { files: Map<Text, Text> }
+
+Shelf is Sources {
+  fn open(self, name: Str) -> Sources.open {
+    text = @files.get(name) else return :missing
+    :found(Source { name, identity: name, contents: text.bytes })
+  }
+}
+
+// Reads `source` as the file a.tex, which may include the others.
+pub fn document_of(source: Str, others: [(Str, Str)] = []) -> Document {
+  var files = Map.of(others, ((name, text)) => (copy name, copy text))
+  files["a.tex"] = source
+  with Sources = Shelf { files } {
+    reader.read_paper(Source { name: "a.tex", identity: "a.tex", contents: source.bytes })
+  }
+}
 
 pub fn stated(environment: Str, label: Str, body: Str = "Text.") -> Text {
   "\\begin\{{environment}}\\label\{{label}} {body} \\end\{{environment}}"
@@ -15,7 +34,7 @@ pub fn titled_proof(title: Str, body: Str = "Text.") -> Text {
 }
 
 pub fn linked(lines: [Str]) -> Linked {
-  document = reader.read_paper("a.tex", lines.join("\n"))
+  document = document_of(lines.join("\n"))
   found = link.link(document.blocks)
   Linked { ..found, problems: document.problems + found.problems }
 }

@@ -1,21 +1,36 @@
 import cli
 import io
 import ./report { Report }
-import ./tex/reader
+import ./sources { Sources, Submission }
+import ./tex/reader { Document }
 
 // Maps which results each proof in a LaTeX paper cites, and reports circular arguments, missing
 // proofs and undeclared conjectures. Exits with 0 if there's nothing to report, with 1 if there is,
 // and with 2 if the paper couldn't be read in full.
 data Options {
   paper: cli.File,  // the paper's main .tex file
+  root: cli.File?,  // allow included files anywhere in DIR, and not just in the paper's folder
 }
 
-Options is cli.Cli { paper as "PAPER" }
+Options is cli.Cli { paper as "PAPER", root as "--root DIR" }
+
+fn read_document(options: Options) -> Document {
+  main_file = sources.read_source(options.paper.text(), options.paper.path())
+  folder: Path = "{options.paper.setting().parent_folder()}"
+  submission = Submission(options.root?.path() else folder, folder)
+  with Sources = submission { reader.read_paper(main_file) }
+}
 
 fn main() -> u8 {
   options = cli.read<Options>("proofmap") catch e { return cli.report(e) }
-  contents = io.read(options.paper.path()) catch e { return io.report(2, "proofmap: {e}") }
-  found = Report(reader.read_paper(options.paper.text(), contents))
+  document = read_document(options) catch e {
+    return match e {
+      io.Error(reason) => io.report(2, "proofmap: {reason}")
+      sources.OutsideRoot(_) => cli.report(cli.invalid("proofmap", "the paper isn't inside --root"))
+    }
+  }
+
+  found = Report(document)
   io.with_stdout(add => add(found.findings_text())) catch e {
     return io.report(3, "proofmap: the output is incomplete: {e}")
   }

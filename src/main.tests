@@ -69,3 +69,27 @@ test "a reader that goes away ends the tool with 141" with scenarios {
     expect process.wait_for_exit(1m) == 141
   })
 }
+
+test "a chain gives the file of each step, as a path from where the user is" with scenarios {
+  files = [
+    ("work/paper/main.tex", `\input{parts/intro} \input{../appendix}`.bytes),
+    (
+      "work/paper/parts/intro.tex",
+      "{stated("lemma", "a")}\n{stated("lemma", "b")}\n{proved(`\ref{a}`)}".bytes,
+    ),
+    ("work/appendix.tex", `\begin{proof}[Proof of \ref{a}] \ref{b} \end{proof}`.bytes),
+  ]
+
+  scenarios.run(main, autostart: false, files: files, () => {
+    expect run_command("work/paper/main.tex --root work") == printed(1, [
+      "work/paper/parts/intro.tex:1: circular argument: Lemma a depends on itself",
+      "  work/paper/../appendix.tex:1: the proof of Lemma a cites Lemma b",
+      "  work/paper/parts/intro.tex:3: the proof of Lemma b cites Lemma a",
+      "2 statements, 2 proofs, 2 citations: 1 circular argument.",
+    ])
+
+    confined = run_command("work/paper/main.tex")
+    expect confined.exit_code == 2 and confined.stdout.contains("outside the paper's folder")
+    expect run_command("work/appendix.tex --root work/paper").stderr.contains("isn't inside --root")
+  })
+}

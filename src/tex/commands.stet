@@ -11,27 +11,37 @@ pub type Command =
   | begin
   | end
   | section(Int)  // A heading, and how deep it is.
+  | include(IncludeStyle)
+  | end_input
+
+pub type IncludeStyle = plain | if_exists | subfile | import | subimport
 
 pub const section_depth = 2
 
 pub table command_named(name: Str) -> Command? {
-  "label"                       => :label
+  "label"                                  => :label
   "ref" or "Ref" or "eqref" or "pageref" or "autoref" or "Autoref" or "nameref" => :reference
   "vref" or "Vref" or "fref" or "Fref" or "thref" or "prettyref" or "fullref" => :reference
   "namecref" or "nameCref" or "autopageref" or "zref" => :reference
   "cref" or "Cref" or "labelcref" or "cpageref" or "Cpageref" or "zcref" => :reference_list
-  "hyperref"                    => :hyperlink
+  "hyperref"                               => :hyperlink
   "cite" or "Cite" or "citep" or "citet" or "citealp" or "citealt" or "cites" => :citation
   "parencite" or "textcite" or "autocite" or "footcite" or "citeyear" => :citation
   "implies" or "Rightarrow" or "Longrightarrow" => :implication
-  "&"                           => :ampersand
-  "begin"                       => :begin
-  "end"                         => :end
-  "part"                        => :section(0)
-  "chapter"                     => :section(1)
-  "section"                     => :section(2)
-  "subsection"                  => :section(3)
-  "subsubsection"               => :section(4)
-  "paragraph" or "subparagraph" => :section(5)
-  else                          => none
+  "&"                                      => :ampersand
+  "begin"                                  => :begin
+  "end"                                    => :end
+  "part"                                   => :section(0)
+  "chapter"                                => :section(1)
+  "section"                                => :section(2)
+  "subsection"                             => :section(3)
+  "subsubsection"                          => :section(4)
+  "paragraph" or "subparagraph"            => :section(5)
+  "input" or "include"                     => :include(:plain)
+  "InputIfFileExists"                      => :include(:if_exists)
+  "subfile" or "subfileinclude"            => :include(:subfile)
+  "import" or "inputfrom" or "includefrom" => :include(:import)
+  "subimport" or "subinputfrom" or "subincludefrom" => :include(:subimport)
+  "endinput"                               => :end_input
+  else                                     => none
 }

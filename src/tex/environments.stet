@@ -26,7 +26,7 @@ fn Reader.begin(edit self, edit input: Input, name: Str, place: Place) {
 
 fn Reader.end(edit self, name: Str, place: Place) {
   if name == "document" {
-    @is_finished = true
+    @end_document()
   } else if @open_environments.find_last_where(open => open.name == name) is some(depth) {
     @abandon_environments(depth + 1)
     @open_environments.truncate(depth)
@@ -38,9 +38,20 @@ fn Reader.end(edit self, name: Str, place: Place) {
 
 // Nothing in the preamble is printed, so whatever looked like part of the paper there is dropped.
 fn Reader.begin_document(edit self, place: Place) {
-  if replace(edit @is_in_document, true) { return }
+  @open_documents += 1
+  if @open_documents > 1 { return }
   @outline = Outline(place)
   @open_environments.clear()
+}
+
+// An included file may be a document of its own, as with the subfiles package.
+fn Reader.end_document(edit self) {
+  if @open_documents <= 1 {
+    @is_finished = true
+  } else {
+    @open_documents -= 1
+    @file().is_finished = true
+  }
 }
 
 // Closes and reports all but the outermost `depth` environments.

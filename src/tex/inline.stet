@@ -43,7 +43,7 @@ fn add_command(edit pieces: Prose, edit input: Input, command: Command, token: T
     :implication => pieces.push(:text(" implies "))
     :ampersand => prose.add_character(edit pieces, '&')
     :begin | :end => _ = input.argument()
-    :section(_) => {}
+    else => {}
   }
 }
 

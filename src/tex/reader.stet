@@ -1,12 +1,13 @@
 // Reads a paper's LaTeX from start to end, and builds its outline.
-part environments
+part environments, includes
 
 import ../outline { Block, Form, Outline }
 import ../place { Place }
 import ../problem { Fault, Problem }
 import ../prose { Prose }
 import ../roles
-import ./commands { Command, command_named }
+import ../sources { Source, Sources }
+import ./commands { Command, IncludeStyle, command_named }
 import ./inline as running_text
 import ./input { Input }
 import ./lexer { Token }
@@ -17,23 +18,16 @@ type Reader {
   outline: Outline,
   problems: List<Problem> = [],
   open_environments: List<OpenEnvironment> = [],
-  is_in_document: Bool = false,
+  open_files: List<OpenFile> = [],
+  open_documents: Size = 0,
   is_finished: Bool = false,
 }
 
-pub fn read_paper(name: Str, contents: [u8]) -> Document {
-  var reader = Reader { outline: Outline(Place { file: Frozen.of(name), line: 1 }) }
-  reader.read_file(name, contents)
+pub fn read_paper(main_file: Source) -> Document {
+  var reader = Reader { outline: Outline(Place { file: Frozen.of(main_file.name), line: 1 }) }
+  reader.read_source(main_file, "")
   reader.abandon_environments(0)
   Document { blocks: reader.outline.blocks, problems: reader.problems }
-}
-
-fn Reader.read_file(edit self, name: Str, contents: [u8]) {
-  var input = Input.of_file(name, contents)
-  while not @is_finished {
-    token = input.next() else break
-    @read_token(edit input, token) catch problem { @problems.push(problem) }
-  }
 }
 
 fn Reader.read_token(edit self, edit input: Input, token: Token) {
@@ -45,6 +39,8 @@ fn Reader.read_token(edit self, edit input: Input, token: Token) {
       title = running_text.prose_of(running_text.main_argument(edit input))
       @outline.start_section(depth, token.place, title)
     }
+    some(:include(style)) => @include(edit input, style, token.place)
+    some(:end_input) => @file().is_finished = true
     else => running_text.add_token(edit @outline.body(), edit input, token)
   }
 }

@@ -1,6 +1,8 @@
+import ../helpers { document_of }
+
 // Each block but the first, as its parent's number, its form, its line and its references.
 fn sketch(source: Str) -> List<Text> {
-  read_paper("a.tex", source).blocks[1..].map(block => {
+  document_of(source).blocks[1..].map(block => {
     form: Text = match block.form {
       :statement(heading, role) => "{prose.plain_text(heading)}/{role}"
       :demonstration => "proof"
@@ -12,8 +14,8 @@ fn sketch(source: Str) -> List<Text> {
   })
 }
 
-fn problems_in(source: Str) -> List<Text> {
-  read_paper("a.tex", source).problems.map(problem => "{problem.place} {problem.fault.message()}")
+fn problems_in(source: Str, others: [(Str, Str)] = []) -> List<Text> {
+  document_of(source, others).problems.map(problem => "{problem.place} {problem.fault.message()}")
 }
 
 fn source_of(lines: [Str]) -> Text { lines.join("\n") }
@@ -52,4 +54,43 @@ test "environments that don't match are problems" {
     `a.tex:4 { is never closed`,
     `a.tex:4 \begin{proof} is never closed`,
   ]
+}
+
+// Every reference in a paper, with its place.
+fn references_in(source: Str, others: [(Str, Str)] = []) -> List<Text> {
+  document = document_of(source, others)
+  expect document.problems == []
+  document.blocks
+    .flat_map(block => prose.references(block.title + block.body))
+    .map(label => { "{label.name} {label.place}" })
+}
+
+test "an included file is read in its place, with its own lines" {
+  command = each(`\input{b}`, `\input b `, `\include{b.tex}`, `\input{"b"}`, `\subfile{b}`)
+  expect references_in("\\ref\{x}{command}\n\\ref\{z}", [("b.tex", "\n\n\\ref\{y}")])
+    == ["x a.tex:1", "y b.tex:3", "z a.tex:2"]
+}
+
+test "an imported file looks in its own folder first" {
+  others = [
+    ("p/b.tex", `\input{c}\input{d}\subimport{q}{c}`),
+    ("p/c.tex", `\ref{x}`),
+    ("c.tex", `\ref{wrong}`),
+    ("d.tex", `\ref{y}`),
+    ("p/q/c.tex", `\ref{z}`),
+  ]
+
+  expect references_in(each(`\import{p/}{b}`, `\subfile{p/b}`), others)
+    == ["x p/c.tex:1", "y d.tex:1", "z p/q/c.tex:1"]
+}
+
+test "an included file can end without ending the paper" {
+  included = each(`\endinput\ref{x}`, `\begin{document}\end{document}\ref{x}`)
+  expect references_in(`\begin{document}\input{b}\ref{y}`, [("b.tex", included)]) == ["y a.tex:1"]
+}
+
+test "a file that's missing or includes itself is a problem, unless it's optional or TeX's own" {
+  source = `\input{b}\input{c}\InputIfFileExists{d}{}{}\input xy`
+  expect problems_in(source, [("b.tex", `\input{a}`)])
+    == [`b.tex:1 can't include "a": it includes itself`, `a.tex:1 can't include "c": no such file`]
 }

@@ -1,0 +1,97 @@
+// \input and its relatives.
+part of reader
+
+type OpenFile {
+  identity: Text,
+  folder: Text,  // Where \import has said to look first. It's empty, or ends with a slash.
+  is_finished: Bool = false,
+}
+
+// These come with TeX itself, and hold nothing of a paper's.
+const stock_files: List<Text> = [
+  "xy", "xypic", "epsf", "glyphtounicode", "amssym", "amssym.def", "cyracc.def", "pdfcolor",
+]
+
+fn Reader.read_source(edit self, source: Source, folder: Str) {
+  @open_files.push(OpenFile { identity: source.identity, folder })
+  var input = Input.of_file(source.name, source.contents)
+  while not @is_finished and not @file().is_finished {
+    token = input.next() else break
+    @read_token(edit input, token) catch problem { @problems.push(problem) }
+  }
+
+  _ = @open_files.pop()
+}
+
+fn Reader.file(self) -> edit OpenFile { @open_files[@open_files.size - 1] }
+
+fn Reader.include(edit self, edit input: Input, style: IncludeStyle, place: Place) {
+  var folder = copy @file().folder
+  if style is :import | :subimport {
+    given = lexer.spelling(running_text.main_argument(edit input)).trim_suffix("/")
+    if style is :import { folder.clear() }
+    if not given.is_empty() { folder.add("{given}/") }
+  }
+
+  name = file_name(edit input)
+  source = @find_source([folder + name, name], place) else {
+    if style is not :if_exists and not stock_files.has(name.trim_suffix(".tex")) {
+      @report(
+        place,
+        :unreadable(
+          if style is :import | :subimport { folder + name } else { name },
+          "no such file",
+        ),
+      )
+    }
+
+    return
+  }
+
+  if style is :subfile and name.cut_last('/') is (below, some(_)) { folder.add("{below}/") }
+  if @open_files.any(open => open.identity == source.identity) {
+    return @report(place, :unreadable(name, "it includes itself"))
+  }
+
+  @read_source(source, folder)
+}
+
+// TeX's own \input takes a name with no braces, which ends at a space.
+fn file_name(edit input: Input) -> Text {
+  var tokens = List<Token>()
+  if input.next_if(token => token.kind is :character(_)) is some(first) {
+    tokens.push(first)
+    while input.next() is some(token) {
+      if token.kind is not :character(_) {
+        input.put_back([token])
+        break
+      }
+
+      tokens.push(token)
+    }
+  } else {
+    tokens = input.argument()
+  }
+
+  lexer.spelling(tokens).trim_chars("\"")
+}
+
+// Tries each name with .tex after it and then without, as TeX does. A file that's there but can't
+// be read is a failure, and no reason to try the next.
+fn Reader.find_source(self, names: [Text], place: Place) -> Source? {
+  for name in names {
+    for full_name in ["{name}.tex", name] {
+      match Sources.open(full_name) {
+        :found(source) => return source
+        :missing => {}
+        :unreadable(reason) => fail Problem { place, fault: :unreadable(name, reason) }
+        :timed_out | :canceled | :malformed => fail Problem {
+          place,
+          fault: :unreadable(name, "the read was cut off"),
+        }
+      }
+    }
+  }
+
+  none
+}
