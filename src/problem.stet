@@ -5,6 +5,7 @@ pub type Fault =
   | unclosed(opener: Text)
   | unopened(environment: Text)
   | unreadable(file: Text, reason: Text)
+  | endless_macro
   | duplicate_label(name: Text, other: Place)
   | undefined_label(name: Text)
   | unattached_proof
@@ -16,6 +17,7 @@ pub fn Fault.message(self) -> Text {
     :unclosed(opener) => "{opener} is never closed"
     :unopened(environment) => "\\end\{{environment}} has no \\begin"
     :unreadable(file, reason) => "can't include \"{file}\": {reason}"
+    :endless_macro => "a macro here doesn't stop expanding, so the rest of the paper wasn't read"
     :duplicate_label(name, other) => "the label {name} is also defined at {other}"
     :undefined_label(name) => "a proof refers to the label \"{name}\", which isn't defined"
     :unattached_proof => `can't tell which statement this proves; name it with \ref in the title`
@@ -25,7 +27,7 @@ pub fn Fault.message(self) -> Text {
 // Whether some of the paper was skipped or misread because of this.
 pub fn Fault.spoils_reading(self) -> Bool {
   match self {
-    :unclosed(_) | :unopened(_) | :unreadable(_, _) => true
+    :unclosed(_) | :unopened(_) | :unreadable(_, _) | :endless_macro => true
     :duplicate_label(_, _) | :undefined_label(_) | :unattached_proof => false
   }
 }

@@ -1,4 +1,5 @@
 // The LaTeX commands that the checker understands. It passes over all others.
+import ./lexer { Token }
 
 pub type Command =
   | label
@@ -13,35 +14,61 @@ pub type Command =
   | section(Int)  // A heading, and how deep it is.
   | include(IncludeStyle)
   | end_input
+  | define(Syntax)
+  | provide(Syntax)  // This defines a macro unless it's defined already.
+  | copy_meaning
+
+// The forms of \newcommand, \def and \NewDocumentCommand.
+pub type Syntax = latex | tex | document
 
 pub type IncludeStyle = plain | if_exists | subfile | import | subimport
 
 pub const section_depth = 2
 
 pub table command_named(name: Str) -> Command? {
-  "label"                                  => :label
+  "label"                                    => :label
   "ref" or "Ref" or "eqref" or "pageref" or "autoref" or "Autoref" or "nameref" => :reference
   "vref" or "Vref" or "fref" or "Fref" or "thref" or "prettyref" or "fullref" => :reference
   "namecref" or "nameCref" or "autopageref" or "zref" => :reference
   "cref" or "Cref" or "labelcref" or "cpageref" or "Cpageref" or "zcref" => :reference_list
-  "hyperref"                               => :hyperlink
+  "hyperref"                                 => :hyperlink
   "cite" or "Cite" or "citep" or "citet" or "citealp" or "citealt" or "cites" => :citation
   "parencite" or "textcite" or "autocite" or "footcite" or "citeyear" => :citation
   "implies" or "Rightarrow" or "Longrightarrow" => :implication
-  "&"                                      => :ampersand
-  "begin"                                  => :begin
-  "end"                                    => :end
-  "part"                                   => :section(0)
-  "chapter"                                => :section(1)
-  "section"                                => :section(2)
-  "subsection"                             => :section(3)
-  "subsubsection"                          => :section(4)
-  "paragraph" or "subparagraph"            => :section(5)
-  "input" or "include"                     => :include(:plain)
-  "InputIfFileExists"                      => :include(:if_exists)
-  "subfile" or "subfileinclude"            => :include(:subfile)
-  "import" or "inputfrom" or "includefrom" => :include(:import)
+  "&"                                        => :ampersand
+  "begin"                                    => :begin
+  "end"                                      => :end
+  "part"                                     => :section(0)
+  "chapter"                                  => :section(1)
+  "section"                                  => :section(2)
+  "subsection"                               => :section(3)
+  "subsubsection"                            => :section(4)
+  "paragraph" or "subparagraph"              => :section(5)
+  "input" or "include"                       => :include(:plain)
+  "InputIfFileExists"                        => :include(:if_exists)
+  "subfile" or "subfileinclude"              => :include(:subfile)
+  "import" or "inputfrom" or "includefrom"   => :include(:import)
   "subimport" or "subinputfrom" or "subincludefrom" => :include(:subimport)
-  "endinput"                               => :end_input
-  else                                     => none
+  "endinput"                                 => :end_input
+  "newcommand" or "renewcommand" or "DeclareRobustCommand" or "newrobustcmd" => :define(:latex)
+  "def" or "gdef" or "edef" or "xdef"        => :define(:tex)
+  "NewDocumentCommand" or "RenewDocumentCommand" or "DeclareDocumentCommand" => :define(:document)
+  "providecommand"                           => :provide(:latex)
+  "ProvideDocumentCommand"                   => :provide(:document)
+  "let" or "LetLtxMacro" or "NewCommandCopy" => :copy_meaning
+  else                                       => none
+}
+
+pub fn command_of(token: Token) -> Command? {
+  :command(name) = token.kind else return none
+  command_named(name)
+}
+
+// Whether a command keeps its meaning whatever the paper says. Others may be taken over, as in
+// \def\part{\partial}.
+pub fn is_fixed(name: Str) -> Bool {
+  name == "ref"
+    or name == "cite"
+    or command_named(name)
+      is some(:label | :begin | :end | :include(:plain) | :define(_) | :provide(_) | :copy_meaning)
 }

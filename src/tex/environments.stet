@@ -19,7 +19,7 @@ fn form_of(name: Str) -> Form? {
 fn Reader.begin(edit self, edit input: Input, name: Str, place: Place) {
   if name == "document" { return @begin_document(place) }
   form = form_of(name) else return
-  title = running_text.prose_of(input.optional_argument() else [])
+  title = @prose_of(input.optional_argument() else [])
   @outline.open(form, place, title)
   @open_environments.push(OpenEnvironment { name, place })
 }

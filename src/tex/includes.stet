@@ -16,8 +16,13 @@ fn Reader.read_source(edit self, source: Source, folder: Str) {
   @open_files.push(OpenFile { identity: source.identity, folder })
   var input = Input.of_file(source.name, source.contents)
   while not @is_finished and not @file().is_finished {
-    token = input.next() else break
-    @read_token(edit input, token) catch problem { @problems.push(problem) }
+    {
+      token = @expander.next(edit input) else break
+      @read_token(edit input, token)
+    } catch problem {
+      if problem.fault is :endless_macro { @is_finished = true }
+      @problems.push(problem)
+    }
   }
 
   _ = @open_files.pop()
@@ -28,12 +33,12 @@ fn Reader.file(self) -> edit OpenFile { @open_files[@open_files.size - 1] }
 fn Reader.include(edit self, edit input: Input, style: IncludeStyle, place: Place) {
   var folder = copy @file().folder
   if style is :import | :subimport {
-    given = lexer.spelling(running_text.main_argument(edit input)).trim_suffix("/")
+    given = @spell_argument(edit input).trim_suffix("/")
     if style is :import { folder.clear() }
     if not given.is_empty() { folder.add("{given}/") }
   }
 
-  name = file_name(edit input)
+  name = @expander.spell(file_name(edit input)).trim_chars("\"")
   source = @find_source([folder + name, name], place) else {
     if style is not :if_exists and not stock_files.has(name.trim_suffix(".tex")) {
       @report(
@@ -57,7 +62,7 @@ fn Reader.include(edit self, edit input: Input, style: IncludeStyle, place: Plac
 }
 
 // TeX's own \input takes a name with no braces, which ends at a space.
-fn file_name(edit input: Input) -> Text {
+fn file_name(edit input: Input) -> List<Token> {
   var tokens = List<Token>()
   if input.next_if(token => token.kind is :character(_)) is some(first) {
     tokens.push(first)
@@ -73,7 +78,7 @@ fn file_name(edit input: Input) -> Text {
     tokens = input.argument()
   }
 
-  lexer.spelling(tokens).trim_chars("\"")
+  tokens
 }
 
 // Tries each name with .tex after it and then without, as TeX does. A file that's there but can't

@@ -1,40 +1,50 @@
 // Turns tokens into prose. Commands that give the paper its structure are left to the reader.
 import ../prose { Label, Prose }
-import ./commands { Command, command_named }
+import ./commands { Command }
+import ./expander { Expander }
 import ./input { Input }
 import ./lexer { Token }
 
-pub fn prose_of(tokens: [Token]) -> Prose {
+pub fn prose_of(edit expander: Expander, tokens: [Token]) -> Prose {
   var input = Input.of_tokens(tokens), pieces: Prose = []
-  while input.next() is some(token) { add_token(edit pieces, edit input, token) }
+  while expander.next(edit input) is some(token) {
+    add_token(edit pieces, edit expander, edit input, token)
+  }
+
   pieces
 }
 
 // Adds a token, along with any arguments that it takes from the input.
-pub fn add_token(edit pieces: Prose, edit input: Input, token: Token) {
+pub fn add_token(edit pieces: Prose, edit expander: Expander, edit input: Input, token: Token) {
   match token.kind {
     :character('~') | :space => prose.add_character(edit pieces, ' ')
     :character(c) => prose.add_character(edit pieces, c)
     :open | :close => {}
-    :command(name) => if command_named(name) is some(command) {
-      add_command(edit pieces, edit input, command, token)
+    :command(_) => if commands.command_of(token) is some(command) {
+      add_command(edit pieces, edit expander, edit input, command, token)
     }
   }
 }
 
-fn add_command(edit pieces: Prose, edit input: Input, command: Command, token: Token) {
+fn add_command(
+  edit pieces: Prose,
+  edit expander: Expander,
+  edit input: Input,
+  command: Command,
+  token: Token,
+) {
   match command {
-    :label => pieces.push(:label(label_of(main_argument(edit input), token)))
-    :reference => pieces.push(:reference(label_of(main_argument(edit input), token)))
+    :label => pieces.push(:label(label_of(names(edit expander, edit input), token)))
+    :reference => pieces.push(:reference(label_of(names(edit expander, edit input), token)))
     :reference_list => {
-      for part in main_argument(edit input)
+      for part in names(edit expander, edit input)
           .split_where(each_token => each_token.is_character(',')) {
         label = label_of(part, token)
         if not label.name.is_empty() { pieces.push(:reference(label)) }
       }
     }
     :hyperlink => if input.optional_argument() is some(tokens) {
-      pieces.push(:reference(label_of(tokens, token)))
+      pieces.push(:reference(label_of(expander.expand_all(tokens), token)))
     }
     :citation => {
       _ = main_argument(edit input)
@@ -52,6 +62,10 @@ pub fn main_argument(edit input: Input) -> List<Token> {
   _ = input.skip_character('*')
   while input.optional_argument() is not none {}
   input.argument()
+}
+
+fn names(edit expander: Expander, edit input: Input) -> List<Token> {
+  expander.expand_all(main_argument(edit input))
 }
 
 // A list of labels may run over several lines, so each is placed where its own name begins.

@@ -1,7 +1,8 @@
 fn prose_in(source: Str) -> Prose {
   var file = Input.of_file("a.tex", source), tokens = List<Token>()
   while file.next() is some(token) { tokens.push(token) }
-  prose_of(tokens)
+  var expander = Expander()
+  prose_of(edit expander, tokens)
 }
 
 fn references_in(source: Str) -> List<Text> {

@@ -4,16 +4,22 @@ import ./lexer { Lexer, Token }
 
 pub type Input {
   lexer: Lexer,
+  is_file: Bool,
   pending: List<Token> = [],  // These come before the lexer's, and the last is the next.
 }
 
-pub fn Input.of_file(name: Str, contents: [u8]) -> Input { Input { lexer: Lexer(name, contents) } }
+pub fn Input.of_file(name: Str, contents: [u8]) -> Input {
+  Input { lexer: Lexer(name, contents), is_file: true }
+}
 
 pub fn Input.of_tokens(tokens: [Token]) -> Input {
-  Input { lexer: Lexer("", []), pending: tokens.reversed() }
+  Input { lexer: Lexer("", []), is_file: false, pending: tokens.reversed() }
 }
 
 pub fn Input.next(edit self) -> Token? { @pending.pop() else @lexer.next() }
+
+// Whether the next token comes straight from a file.
+pub fn Input.is_at_source(self) -> Bool { @is_file and @pending.is_empty() }
 
 pub fn Input.put_back(edit self, take tokens: List<Token>) {
   tokens.reverse()

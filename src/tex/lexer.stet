@@ -3,7 +3,13 @@ import ../place { Place }
 
 pub type Kind = command(Text) | character(Char) | open | close | space
 
-pub data Token { kind: Kind, place: Place }
+pub data Token {
+  kind: Kind,
+  place: Place,
+  origin: Frozen<List<Text>>? = none,  // The macros whose expansion it came from.
+}
+
+pub fn Token.came_from(self, macro: Str) -> Bool { @origin is some(names) and names.has(macro) }
 
 pub fn Token.is_character(self, wanted: Char) -> Bool { @kind is :character(c) and c == wanted }
 

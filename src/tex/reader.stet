@@ -7,7 +7,8 @@ import ../problem { Fault, Problem }
 import ../prose { Prose }
 import ../roles
 import ../sources { Source, Sources }
-import ./commands { Command, IncludeStyle, command_named }
+import ./commands { Command, IncludeStyle }
+import ./expander { Expander }
 import ./inline as running_text
 import ./input { Input }
 import ./lexer { Token }
@@ -16,6 +17,7 @@ pub data Document { blocks: List<Block>, problems: List<Problem> }
 
 type Reader {
   outline: Outline,
+  expander: Expander = Expander(),
   problems: List<Problem> = [],
   open_environments: List<OpenEnvironment> = [],
   open_files: List<OpenFile> = [],
@@ -31,18 +33,25 @@ pub fn read_paper(main_file: Source) -> Document {
 }
 
 fn Reader.read_token(edit self, edit input: Input, token: Token) {
-  command = if token.kind is :command(name) { command_named(name) } else { none }
-  match command {
-    some(:begin) => @begin(edit input, lexer.spelling(input.argument()), token.place)
-    some(:end) => @end(lexer.spelling(input.argument()), token.place)
+  match commands.command_of(token) {
+    some(:begin) => @begin(edit input, @spell_argument(edit input), token.place)
+    some(:end) => @end(@spell_argument(edit input), token.place)
     some(:section(depth)) => {
-      title = running_text.prose_of(running_text.main_argument(edit input))
+      title = @prose_of(running_text.main_argument(edit input))
       @outline.start_section(depth, token.place, title)
     }
     some(:include(style)) => @include(edit input, style, token.place)
     some(:end_input) => @file().is_finished = true
-    else => running_text.add_token(edit @outline.body(), edit input, token)
+    else => running_text.add_token(edit @outline.body(), edit @expander, edit input, token)
   }
+}
+
+fn Reader.prose_of(edit self, tokens: [Token]) -> Prose {
+  running_text.prose_of(edit @expander, tokens)
+}
+
+fn Reader.spell_argument(edit self, edit input: Input) -> Text {
+  @expander.spell(running_text.main_argument(edit input))
 }
 
 fn Reader.report(edit self, place: Place, take fault: Fault) {

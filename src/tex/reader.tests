@@ -94,3 +94,15 @@ test "a file that's missing or includes itself is a problem, unless it's optiona
   expect problems_in(source, [("b.tex", `\input{a}`)])
     == [`b.tex:1 can't include "a": it includes itself`, `a.tex:1 can't include "c": no such file`]
 }
+
+test "a reference that a macro makes is placed where the macro is used" {
+  macros = `\def\dir{p}\def\key{t}\def\both{\ref{a}\ref{b}}\newcommand{\see}[2]{#1 \ref{\key:#2}}`
+  source = source_of([`\input{m}`, `\both`, `\see{`, `\ref{c}}{d}`, `\input{\dir/n}`])
+  expect references_in(source, [("m.tex", macros), ("p/n.tex", `\see{}e`)])
+    == ["a a.tex:2", "b a.tex:2", "c a.tex:4", "t:d a.tex:3", "t:e p/n.tex:1"]
+}
+
+test "a macro may begin or end an environment" {
+  expect sketch(`\def\bp{\begin{proof}}\def\ep{\end{proof}}\bp[\ref{a}]\ep\ref{b}`)
+    == ["0>proof@1 a"]
+}

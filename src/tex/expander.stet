@@ -1,0 +1,106 @@
+// Records the paper's macros and expands them, so that what's left is text and known commands.
+import ../problem { Problem }
+import ./commands { Syntax, command_named }
+import ./input { Input }
+import ./lexer { Token }
+import ./macros { Macro }
+
+// A macro can go on for ever without naming itself, as \def\a#1{#1#1}\a\a does. TeX has a like
+// limit. This is the most tokens that one stretch of the source may turn into.
+const max_expansion = 5_000_000
+
+type Meaning = macro(Frozen<Macro>) | alias(command: Text)
+
+// Definitions are global, and the latest wins. Braces can't be told from a group without knowing
+// every package's commands.
+pub type Expander { meanings: Map<Text, Meaning> = Map(), expanded: Size = 0 }
+
+pub fn Expander.new() -> Expander { Expander {} }
+
+// Returns the next token that isn't a macro or part of a definition.
+pub fn Expander.next(edit self, edit input: Input) -> Token? {
+  loop {
+    if input.is_at_source() { @expanded = 0 }
+    var token = try input.next()
+    if token.kind is not :command(_) { return token }
+    match @meaning_of(token) {
+      some(:macro(macro)) => {
+        // Both branches of most conditionals are read, so a recursion would never stop.
+        if not token.came_from(lexer.spelling([token])) { @call(edit input, macro, token) }
+        continue
+      }
+      some(:alias(command)) => token.kind = :command(command)
+      none => {}
+    }
+
+    match commands.command_of(token) {
+      some(:define(syntax)) => @define(edit input, syntax, replaces: true)
+      some(:provide(syntax)) => @define(edit input, syntax, replaces: false)
+      some(:copy_meaning) => @copy_meaning(edit input)
+      else => return token
+    }
+  }
+}
+
+fn Expander.meaning_of(self, token: Token) -> Meaning? {
+  :command(name) = token.kind else return none
+  @meanings.get(name)
+}
+
+// Spells out an argument, such as a label or a file's name, with its macros expanded.
+pub fn Expander.spell(edit self, tokens: [Token]) -> Text { lexer.spelling(@expand_all(tokens)) }
+
+pub fn Expander.expand_all(edit self, tokens: [Token]) -> List<Token> {
+  var input = Input.of_tokens(tokens), expansion = List<Token>()
+  while @next(edit input) is some(token) { expansion.push(token) }
+  expansion
+}
+
+pub fn Expander.call(edit self, edit input: Input, macro: Macro, token: Token) {
+  expansion = macro.expand(edit input, token)
+  @expanded += expansion.size
+  if @expanded > max_expansion { fail Problem { place: token.place, fault: :endless_macro } }
+  input.put_back(expansion)
+}
+
+fn Expander.define(edit self, edit input: Input, syntax: Syntax, replaces: Bool) {
+  _ = input.skip_character('*')
+  name = defined_name(edit input)
+  macro = match syntax {
+    :latex => macros.read_latex_definition(edit input)
+    :tex => macros.read_tex_definition(edit input)
+    :document => macros.read_document_definition(edit input)
+  }
+
+  defined = name else return
+  is_known = command_named(defined) is not none
+  if not replaces and (is_known or @meanings.has(defined)) { return }
+  if is_known and (commands.is_fixed(defined) or macro.uses_internals()) { return }
+  @meanings[defined] = :macro(Frozen.of(macro))
+}
+
+// \let\new=\old
+fn Expander.copy_meaning(edit self, edit input: Input) {
+  name = defined_name(edit input) else return
+  _ = input.skip_character('=')
+  original = defined_name(edit input) else return
+  meaning = @meanings.get(original) else :alias(original)
+  is_followed = match meaning {
+    :macro(macro) => not macro.uses_internals()
+    :alias(command) => command_named(command) is not none
+  }
+
+  if command_named(name) is not none and (commands.is_fixed(name) or not is_followed) { return }
+  @meanings[name] = meaning
+}
+
+// Reads \name, {\name} or \csname name\endcsname. Returns none if it's something else.
+fn defined_name(edit input: Input) -> Text? {
+  [token] = input.argument().filter(part => part.kind is not :space) else return none
+  :command(name) = token.kind else return none
+  if name != "csname" { return name }
+  var parts = List<Token>()
+  while input.next_if(part => not part.is_command("endcsname")) is some(part) { parts.push(part) }
+  _ = input.next()
+  lexer.spelling(parts)
+}

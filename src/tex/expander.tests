@@ -1,0 +1,40 @@
+fn expanded(source: Str) -> Text {
+  var input = Input.of_file("a.tex", source), expander = Expander(), tokens = List<Token>()
+  while expander.next(edit input) is some(token) { tokens.push(token) }
+  lexer.spelling(tokens)
+}
+
+test "each way to define a macro works" {
+  definition = each(
+    `\newcommand{\r}[1]{\ref{t:#1}}`,
+    `\DeclareRobustCommand*\r[2][t]{\ref{#1:#2}}`,
+    `\def\r#1{\ref{t:#1}}`,
+    `\NewDocumentCommand{\r}{s O{t} m}{\ref{#2:#3}}`,
+    `\newcommand{\r}[1]{\s{t:#1}}\let\s=\ref`,
+    `\newcommand{\r}[1]{\ref{t:#1}}\providecommand{\r}{}`,
+    `\newcommand{\make}[2]{\def#1##1{\ref{#2:##1}}}\make\r t`,
+    `\newcommand\csname r\endcsname[1]{\ref{t:#1}}`,
+  )
+
+  expect expanded("{definition}\\r\{a}") == `\ref{t:a}`
+}
+
+test "a macro may be nested in its own argument, or drop an argument" {
+  expect expanded(`\def\w#1{(#1)}\def\hide#1{}\w{\w{\ref{a}}}\hide{\ref{b}}`) == `((\ref{a}))`
+}
+
+test "a known command can be given a new meaning, but not one that loses its references" {
+  expect expanded(`\def\cref#1{\ref{cor:#1}}\cref{a}`) == `\ref{cor:a}`
+  expect expanded(`\let\old\cref\def\cref#1{(\old{#1})}\cref{a}`) == `(\cref{a})`
+  expect expanded(`\def\cref#1{\@cref{#1}}\let\cref\relax\cref{a}`) == `\cref{a}`
+  expect expanded(`\def\ref#1{}\ref{a}`) == `\ref{a}`
+}
+
+test "a macro with delimited parameters leaves a label that will be reported" {
+  expect expanded(`\def\r[#1]{\ref{#1}}\r[a]`) == `\ref{#1}[a]`
+}
+
+test "a recursion is cut short, and an endless macro is a problem" {
+  expect expanded(`\def\a{x\b}\def\b{y\a}\a`) == "xy"
+  expect expanded(`\def\a#1{#1#1}\a\a`) fails Problem { fault: :endless_macro, .. }
+}

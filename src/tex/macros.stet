@@ -1,0 +1,91 @@
+// A macro's definition, and what one call of it turns into.
+import ./input { Input }
+import ./lexer { Token }
+
+type Parameter = required | optional(fallback: List<Token>) | star
+
+pub type Macro { parameters: List<Parameter>, pub readonly body: List<Token> }
+
+pub fn Macro.constant(take body: List<Token>) -> Macro { Macro { parameters: [], body } }
+
+// Reads what follows the name in \newcommand{\name}[2][default]{body}.
+pub fn read_latex_definition(edit input: Input) -> Macro {
+  var parameters = List<Parameter>()
+  if input.optional_argument() is some(digits) {
+    if lexer.spelling(digits).to_int() is some(count) and 0 <= count <= 9 {
+      parameters.grow_to(count, :required)
+    }
+
+    if input.optional_argument() is some(fallback) and not parameters.is_empty() {
+      parameters[0] = :optional(fallback)
+    }
+  }
+
+  Macro { parameters, body: input.argument() }
+}
+
+// Reads what follows the name in \def\name#1#2{body}. A macro with delimited parameters is taken to
+// have none, so a \ref{#1} in it is reported as an undefined label, and isn't silently lost.
+pub fn read_tex_definition(edit input: Input) -> Macro {
+  var pattern = List<Token>()
+  while input.next_if(token => token.kind is not :open) is some(token) { pattern.push(token) }
+  spelled = lexer.spelling(pattern)
+  count = if "#1#2#3#4#5#6#7#8#9".starts_with(spelled) { spelled.size / 2 } else { 0 }
+  Macro { parameters: List.filled(count, Parameter.required), body: input.argument() }
+}
+
+// Reads what follows the name in \NewDocumentCommand{\name}{s O{default} m}{body}. Other kinds of
+// parameter are treated as delimited ones are.
+pub fn read_document_definition(edit input: Input) -> Macro {
+  var letters = Input.of_tokens(input.argument()), parameters = List<Parameter>()
+  while letters.next_nonblank() is some(token) {
+    match token.kind {
+      :character('m') => parameters.push(:required)
+      :character('o') => parameters.push(:optional([]))
+      :character('O') => parameters.push(:optional(letters.argument()))
+      :character('s') => parameters.push(:star)
+      :character('+' | '!') => {}
+      else => return Macro.constant(input.argument())
+    }
+  }
+
+  Macro { parameters, body: input.argument() }
+}
+
+// Whether the body is written in LaTeX's private commands, which can't be followed here.
+pub fn Macro.uses_internals(self) -> Bool {
+  @body.any(token => token.kind is :command(name) and name.has('@'))
+}
+
+// Reads the call's arguments, and returns the tokens that replace it. Those from the definition are
+// placed at the call, since that's where a reader of the paper will look for them.
+pub fn Macro.expand(self, edit input: Input, call: Token) -> List<Token> {
+  outer: [Text] = if call.origin is some(names) { names.value } else { [] }
+  origin = Frozen.of(outer + [lexer.spelling([call])])
+  var arguments = List<List<Token>>()
+  for parameter in @parameters {
+    arguments.push(match parameter {
+      :required => input.argument()
+      :optional(fallback) => input.optional_argument()
+        else fallback.map(token => { Token { kind: token.kind, place: call.place, origin } })
+      :star => {
+        _ = input.skip_character('*')
+        []
+      }
+    })
+  }
+
+  var expansion = List<Token>(), at = 0
+  while at < @body.size {
+    next = if @body[at].is_character('#') { @body.get(at + 1)?.kind } else { none }
+    if next is some(:character(c)) and c.to_digit(10) is some(n) and 1 <= n <= arguments.size {
+      expansion.extend(arguments[n - 1])
+      at += 2
+    } else {
+      expansion.push(Token { kind: @body[at].kind, place: call.place, origin })
+      at += if next is some(:character('#')) { 2 } else { 1 }
+    }
+  }
+
+  expansion
+}
