@@ -30,13 +30,16 @@ pub fn subjects_of_blocks(blocks: [Block], catalog: Catalog) -> List<List<Size>>
     around = inner_scopes[parent]
     var subjects = List<Size>()
     inner: Scope? = match block.form {
-      :statement(_, _) => {
+      :statement(_) => {
         number = catalog.statement_of(index) else panic("the catalog has every statement")
         scopes[around].add_statement(number, catalog)
         Scope { own: [number], is_in_proof: scopes[around].is_in_proof }
       }
       :demonstration => {
-        subjects = scopes[around].subjects(titles.proof_subject(block.title, block.body), catalog)
+        subjects = scopes[around].subjects(
+          titles.proof_subject(block.heading + [:text(" ")] + block.title, block.body),
+          catalog,
+        )
         scopes[around].add_proof(subjects)
         Scope { is_in_proof: true }
       }

@@ -44,9 +44,9 @@ fn Catalog.add_labels(edit self, blocks: [Block]) {
 }
 
 fn Catalog.add_statement(edit self, index: Size, block: Block) {
-  :statement(heading, role) = block.form else return
+  :statement(role) = block.form else return
   @numbers[index] = @statements.size
-  for name in [prose.plain_text(heading), prose.plain_text(block.title)] {
+  for name in [prose.plain_text(block.heading), prose.plain_text(block.title)] {
     key = titles.name_key(name)
     if key.is_empty() { continue }
     edit bearers = @named.get_or_insert(key, [])
@@ -54,11 +54,11 @@ fn Catalog.add_statement(edit self, index: Size, block: Block) {
   }
 
   @statements.push(Statement {
-    heading: prose.plain_text(heading),
+    heading: prose.plain_text(block.heading),
     label: prose.labels(block.title + block.body).first()?.name,
     role,
     place: block.place,
-    is_credited: credit.is_credited(heading, block.title, block.body),
+    is_credited: credit.is_credited(block.heading, block.title, block.body),
   })
 }
 

@@ -1,6 +1,7 @@
 import cli
 import io
 import ./report { Report }
+import ./roles { Role }
 import ./sources { Sources, Submission }
 import ./tex/reader { Document }
 
@@ -10,15 +11,32 @@ import ./tex/reader { Document }
 data Options {
   paper: cli.File,  // the paper's main .tex file
   root: cli.File?,  // allow included files anywhere in DIR, and not just in the paper's folder
+  results: List<Text> = [],  // treat the environment ENV as a result, which needs a proof
+  conjectures: List<Text> = [],  // treat ENV as a conjecture
+  givens: List<Text> = [],  // treat ENV as a statement that needs no proof
 }
 
-Options is cli.Cli { paper as "PAPER", root as "--root DIR" }
+Options is cli.Cli {
+  paper as "PAPER",
+  root as "--root DIR",
+  results as "--result ENV",
+  conjectures as "--conjecture ENV",
+  givens as "--given ENV"
+}
+
+fn Options.chosen_roles(self) -> Map<Text, Role> {
+  var chosen = Map<Text, Role>()
+  for name in @givens { chosen[name] = :observation }
+  for name in @results { chosen[name] = :result }
+  for name in @conjectures { chosen[name] = :conjecture }
+  chosen
+}
 
 fn read_document(options: Options) -> Document {
   main_file = sources.read_source(options.paper.text(), options.paper.path())
   folder: Path = "{options.paper.setting().parent_folder()}"
   submission = Submission(options.root?.path() else folder, folder)
-  with Sources = submission { reader.read_paper(main_file) }
+  with Sources = submission { reader.read_paper(main_file, options.chosen_roles()) }
 }
 
 fn main() -> u8 {

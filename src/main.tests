@@ -93,3 +93,16 @@ test "a chain gives the file of each step, as a path from where the user is" wit
     expect run_command("work/appendix.tex --root work/paper").stderr.contains("isn't inside --root")
   })
 }
+
+test "an environment's role can be chosen" with scenarios {
+  with_paper(
+    [stated("guess", "g"), stated("fact", "f"), proved(`\ref{g}`), stated("lemma", "a")],
+    () => {
+      expect run_command("a.tex").stdout.ends_with("0 citations: 1 missing proof.\n")
+      expect run_command("a.tex --given lemma").exit_code == 0
+      expect run_command("a.tex --result guess").stdout.ends_with("1 citation: 2 missing proofs.\n")
+      expect run_command("a.tex --given lemma --conjecture guess").stdout
+        .starts_with("a.tex:2: undeclared conjecture: Fact f rests on guess g\n")
+    },
+  )
+}

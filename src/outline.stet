@@ -4,15 +4,16 @@ import ./prose { Prose }
 import ./roles { Role }
 
 pub type Form =
-  | statement(heading: Prose, role: Role)
+  | statement(Role)
   | demonstration  // A proof environment.
   | section(depth: Int)
 
 pub data Block {
   form: Form,
   place: Place,
-  title: Prose = [],  // A section's heading, or what's in brackets after a \begin.
-  body: Prose = [],   // This leaves out the blocks that are nested in it.
+  heading: Prose = [],  // What an environment always prints first, such as "Lemma".
+  title: Prose = [],    // A section's heading, or what's in brackets after a \begin.
+  body: Prose = [],     // This leaves out the blocks that are nested in it.
   parent: Size? = none,
 }
 
@@ -26,8 +27,9 @@ pub fn Outline.new(start: Place) -> Outline {
 // The prose of the innermost open block.
 pub fn Outline.body(self) -> edit Prose { @blocks[@current].body }
 
-pub fn Outline.open(edit self, form: Form, place: Place, take title: Prose) {
-  @blocks.push(Block { form, place, title, parent: @current })
+pub fn Outline.open(edit self, take block: Block) {
+  block.parent = @current
+  @blocks.push(block)
   @current = @blocks.size - 1
 }
 
@@ -39,7 +41,7 @@ pub fn Outline.close(edit self) {
 pub fn Outline.start_section(edit self, depth: Int, place: Place, take title: Prose) {
   while @blocks[@current].form is :section(open_depth) and open_depth >= depth { @close() }
   if @blocks[@current].form is :section(_) {
-    @open(:section(depth), place, title)
+    @open(Block { form: :section(depth), place, title })
   } else {
     @body().append(title)
   }

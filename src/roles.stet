@@ -42,3 +42,9 @@ const nouns: Map<Text, Noun> = Map.of_pairs(Noun.all.flat_map(noun => {
 
 // The word has to be in lower case.
 pub fn noun_spelled(word: Str) -> Noun? { nouns.get(word) }
+
+// The first noun decides, as in "Theorem and Definition", but any mention of a conjecture wins.
+pub fn role_of_heading(words: [Text]) -> Role? {
+  if words.has("conjecture") or words.has("conjectural") { return :conjecture }
+  words.filter_map(word => noun_spelled(word)).first()?.role
+}

@@ -17,6 +17,9 @@ pub type Command =
   | define(Syntax)
   | provide(Syntax)  // This defines a macro unless it's defined already.
   | copy_meaning
+  | declare_theorem
+  | declare_by_options
+  | theorem_style
 
 // The forms of \newcommand, \def and \NewDocumentCommand.
 pub type Syntax = latex | tex | document
@@ -56,6 +59,10 @@ pub table command_named(name: Str) -> Command? {
   "providecommand"                           => :provide(:latex)
   "ProvideDocumentCommand"                   => :provide(:document)
   "let" or "LetLtxMacro" or "NewCommandCopy" => :copy_meaning
+  "newtheorem" or "spnewtheorem" or "newmdtheoremenv" or "newtheoremrep" => :declare_theorem
+  "newsiamthm" or "newsiamremark" or "newdefinition" or "newproof" => :declare_theorem
+  "declaretheorem"                           => :declare_by_options
+  "theoremstyle"                             => :theorem_style
   else                                       => none
 }
 

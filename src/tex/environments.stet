@@ -3,24 +3,11 @@ part of reader
 
 type OpenEnvironment { name: Text, place: Place }
 
-// This takes in proofsketch, claimproof and IEEEproof, but not the packages that draw derivations.
-fn is_proof_name(name: Str) -> Bool {
-  word = name.trim_suffix("*").lower_ascii()
-  if word == "prooftree" or word == "logicproof" { return false }
-  word.starts_with("proof") or word.ends_with("proof") or word == "pf" or word == "prf"
-}
-
-fn form_of(name: Str) -> Form? {
-  if is_proof_name(name) { return :demonstration }
-  noun = try roles.noun_spelled(name.trim_suffix("*").lower_ascii())
-  :statement([:text(noun.heading)], noun.role)
-}
-
 fn Reader.begin(edit self, edit input: Input, name: Str, place: Place) {
   if name == "document" { return @begin_document(place) }
-  form = form_of(name) else return
-  title = @prose_of(input.optional_argument() else [])
-  @outline.open(form, place, title)
+  (form, heading) = @form_of(name) else return
+  title = @read_title(edit input)
+  @outline.open(Block { form, place, heading, title })
   @open_environments.push(OpenEnvironment { name, place })
 }
 
@@ -31,7 +18,7 @@ fn Reader.end(edit self, name: Str, place: Place) {
     @abandon_environments(depth + 1)
     @open_environments.truncate(depth)
     @outline.close()
-  } else if form_of(name) is not none {
+  } else if @form_of(name) is not none {
     @report(place, :unopened(name))
   }
 }

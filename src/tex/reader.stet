@@ -1,22 +1,27 @@
 // Reads a paper's LaTeX from start to end, and builds its outline.
-part environments, includes
+part environments, includes, theorems
 
 import ../outline { Block, Form, Outline }
 import ../place { Place }
 import ../problem { Fault, Problem }
-import ../prose { Prose }
-import ../roles
+import ../prose { Label, Prose }
+import ../roles { Noun, Role }
 import ../sources { Source, Sources }
+import ../titles
 import ./commands { Command, IncludeStyle }
 import ./expander { Expander }
 import ./inline as running_text
 import ./input { Input }
 import ./lexer { Token }
+import ./options
 
 pub data Document { blocks: List<Block>, problems: List<Problem> }
 
 type Reader {
   outline: Outline,
+  chosen_roles: Map<Text, Role>,
+  declarations: Map<Text, Declaration> = Map(),
+  is_style_plain: Bool = true,
   expander: Expander = Expander(),
   problems: List<Problem> = [],
   open_environments: List<OpenEnvironment> = [],
@@ -25,8 +30,10 @@ type Reader {
   is_finished: Bool = false,
 }
 
-pub fn read_paper(main_file: Source) -> Document {
-  var reader = Reader { outline: Outline(Place { file: Frozen.of(main_file.name), line: 1 }) }
+// `chosen_roles` overrides what would be made of the environments that it names.
+pub fn read_paper(main_file: Source, chosen_roles: Map<Text, Role> = Map()) -> Document {
+  start = Place { file: Frozen.of(main_file.name), line: 1 }
+  var reader = Reader { outline: Outline(start), chosen_roles }
   reader.read_source(main_file, "")
   reader.abandon_environments(0)
   Document { blocks: reader.outline.blocks, problems: reader.problems }
@@ -42,6 +49,9 @@ fn Reader.read_token(edit self, edit input: Input, token: Token) {
     }
     some(:include(style)) => @include(edit input, style, token.place)
     some(:end_input) => @file().is_finished = true
+    some(:declare_theorem) => @declare_theorem(edit input)
+    some(:declare_by_options) => @declare_by_options(edit input, token.place)
+    some(:theorem_style) => @is_style_plain = is_plain_style(@spell_argument(edit input))
     else => running_text.add_token(edit @outline.body(), edit @expander, edit input, token)
   }
 }

@@ -4,7 +4,7 @@ import ../helpers { document_of }
 fn sketch(source: Str) -> List<Text> {
   document_of(source).blocks[1..].map(block => {
     form: Text = match block.form {
-      :statement(heading, role) => "{prose.plain_text(heading)}/{role}"
+      :statement(role) => "{prose.plain_text(block.heading)}/{role}"
       :demonstration => "proof"
       :section(depth) => "section{depth}"
     }
@@ -105,4 +105,31 @@ test "a reference that a macro makes is placed where the macro is used" {
 test "a macro may begin or end an environment" {
   expect sketch(`\def\bp{\begin{proof}}\def\ep{\end{proof}}\bp[\ref{a}]\ep\ref{b}`)
     == ["0>proof@1 a"]
+}
+
+fn declared_as(declaration: Str) -> List<Text> { sketch("{declaration}\\begin\{x}\\end\{x}") }
+
+test "a declared environment takes its role from its heading" {
+  declaration = each(
+    `\newtheorem{x}[theorem]{Main Conjecture}`,
+    `\newtheorem{x}{Main Conjecture}[section]`,
+    `\newtheorem*{x}{\name}\def\name{Main Conjecture}`,
+    `\spnewtheorem{x}{Main Conjecture}{\bfseries}{\itshape}`,
+    `\declaretheorem[style=definition, name={Main Conjecture}]{y, x}`,
+  )
+
+  expect declared_as(declaration) == ["0>Main Conjecture/conjecture@1"]
+  expect sketch(`\newtheorem{prop}{Property}\begin{prop}\end{prop}`) == ["0>Property/observation@1"]
+  expect declared_as(`\newtheorem*{x}{Proof}`) == ["0>proof@1"]
+}
+
+test "an unknown heading needs a proof if it's in the style of a theorem" {
+  expect declared_as(`\declaretheorem{x}`) == ["0>X/result@1"]
+  expect declared_as(`\theoremstyle{remark}\newtheorem{x}{Aside}`) == ["0>Aside/observation@1"]
+}
+
+test "a title may be a list of options" {
+  [_, block] =
+    document_of(`\begin{lemma}[name={A, B}, label=x]\end{lemma}`).blocks else panic("one")
+  expect prose.plain_text(block.title) == "A, B" and prose.labels(block.title)[0].name == "x"
 }

@@ -1,0 +1,89 @@
+// \newtheorem and its relatives, and what kind of block each environment makes.
+part of reader
+
+// The heading is kept unexpanded, since it may be a macro that's set just before each use.
+type Declaration { heading: List<Token>, is_plain: Bool }
+
+fn Reader.declare_theorem(edit self, edit input: Input) {
+  name = @spell_argument(edit input)
+  heading = running_text.main_argument(edit input)
+  _ = input.optional_argument()
+  @declarations[name] = Declaration { heading, is_plain: @is_style_plain }
+}
+
+// thmtools' \declaretheorem[options]{names}[options]
+fn Reader.declare_by_options(edit self, edit input: Input, place: Place) {
+  var given = input.optional_argument() else []
+  names = @spell_argument(edit input)
+  if input.optional_argument() is some(later) { given = later }
+  style = options.value_of(given, ["style"])
+  is_plain = if style is some(tokens) {
+    is_plain_style(lexer.spelling(tokens))
+  } else {
+    @is_style_plain
+  }
+
+  for name in names.split(',').map(part => part.trim()) {
+    heading = options.value_of(given, ["name", "title", "heading"]) else capitalized(name, place)
+    @declarations[name] = Declaration { heading, is_plain }
+  }
+}
+
+fn capitalized(name: Str, place: Place) -> List<Token> {
+  var tokens = List<Token>()
+  for c in name.chars {
+    tokens.push(Token {
+      kind: :character(if tokens.is_empty() { c.upper_ascii() } else { c }),
+      place,
+    })
+  }
+
+  tokens
+}
+
+fn is_plain_style(style: Str) -> Bool { style != "definition" and style != "remark" }
+
+// This takes in proofsketch, claimproof and IEEEproof, but not the packages that draw derivations.
+fn is_proof_name(name: Str) -> Bool {
+  word = name.trim_suffix("*").lower_ascii()
+  if word == "prooftree" or word == "logicproof" { return false }
+  word.starts_with("proof") or word.ends_with("proof") or word == "pf" or word == "prf"
+}
+
+// apxproof adds "rep" to the name of a statement that's repeated in the appendix.
+fn noun_of(environment: Str) -> Noun? {
+  roles.noun_spelled(environment.trim_suffix("*").trim_suffix("rep").lower_ascii())
+}
+
+// Returns the block's form and heading, or none for an environment that's just text.
+fn Reader.form_of(edit self, name: Str) -> (Form, Prose)? {
+  chosen = @chosen_roles.get(name)
+  declaration = @declarations.get(name) else {
+    if chosen is none and is_proof_name(name) { return (:demonstration, []) }
+
+    // The document's class may have declared it.
+    noun = noun_of(name)
+    role = try (chosen else noun?.role)
+    return (:statement(role), [:text(noun?.heading else name)])
+  }
+
+  heading = @prose_of(declaration.heading)
+  words = titles.words_of(prose.plain_text(heading))
+  if chosen is some(role) { return (:statement(role), heading) }
+  if words.first() == "proof" or is_proof_name(name) { return (:demonstration, heading) }
+
+  // An unknown kind in the style of a theorem needs a proof, so that it's reported and not missed.
+  fallback: Role = if declaration.is_plain { :result } else { :observation }
+  (:statement(roles.role_of_heading(words) else noun_of(name)?.role else fallback), heading)
+}
+
+// Reads the title in brackets, which thmtools lets be a list of options.
+fn Reader.read_title(edit self, edit input: Input) -> Prose {
+  tokens = input.optional_argument() else return []
+  var title = @prose_of(options.value_of(tokens, ["name", "note"]) else tokens)
+  if options.value_of(tokens, ["label"]) is some(name) {
+    title.push(:label(Label { name: @expander.spell(name), place: tokens[0].place }))
+  }
+
+  title
+}
