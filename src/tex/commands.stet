@@ -20,6 +20,9 @@ pub type Command =
   | declare_theorem
   | declare_by_options
   | theorem_style
+  | define_environment(Syntax)
+  | end_of_proof
+  | use_package
 
 // The forms of \newcommand, \def and \NewDocumentCommand.
 pub type Syntax = latex | tex | document
@@ -63,6 +66,10 @@ pub table command_named(name: Str) -> Command? {
   "newsiamthm" or "newsiamremark" or "newdefinition" or "newproof" => :declare_theorem
   "declaretheorem"                           => :declare_by_options
   "theoremstyle"                             => :theorem_style
+  "newenvironment" or "renewenvironment"     => :define_environment(:latex)
+  "NewDocumentEnvironment" or "RenewDocumentEnvironment" => :define_environment(:document)
+  "qed" or "endproof"                        => :end_of_proof
+  "usepackage" or "RequirePackage"           => :use_package
   else                                       => none
 }
 
@@ -74,8 +81,9 @@ pub fn command_of(token: Token) -> Command? {
 // Whether a command keeps its meaning whatever the paper says. Others may be taken over, as in
 // \def\part{\partial}.
 pub fn is_fixed(name: Str) -> Bool {
-  name == "ref"
-    or name == "cite"
-    or command_named(name)
-      is some(:label | :begin | :end | :include(:plain) | :define(_) | :provide(_) | :copy_meaning)
+  match command_named(name) {
+    some(:label | :begin | :end | :include(:plain) | :end_of_proof) => true
+    some(:define(_) | :provide(_) | :copy_meaning) => true
+    else => name == "ref" or name == "cite"
+  }
 }

@@ -1,25 +1,87 @@
 // \begin and \end. Only statements and proofs are tracked, and other environments are just text.
 part of reader
 
-type OpenEnvironment { name: Text, place: Place }
-
-fn Reader.begin(edit self, edit input: Input, name: Str, place: Place) {
-  if name == "document" { return @begin_document(place) }
-  (form, heading) = @form_of(name) else return
-  title = @read_title(edit input)
-  @outline.open(Block { form, place, heading, title })
-  @open_environments.push(OpenEnvironment { name, place })
+type OpenEnvironment {
+  name: Text,
+  place: Place,
+  is_bare: Bool,  // It began with \name, and not with \begin{name}.
 }
 
-fn Reader.end(edit self, name: Str, place: Place) {
+// What \newenvironment has said that \begin and \end stand for.
+type Definition { begin: Macro, end: Macro }
+
+fn Reader.define_environment(edit self, edit input: Input, syntax: Syntax) {
+  name = @spell_argument(edit input)
+  begin = macros.read_definition(edit input, syntax)
+  @definitions[name] = Definition { begin, end: Macro.constant(input.argument()) }
+}
+
+fn Reader.begin(edit self, edit input: Input, name: Str, token: Token) {
+  place = token.place
+  if name == "document" { return @begin_document(place) }
+  call = Token { ..token, kind: :command("begin {name}") }
+  if @form_of(name) is none {
+    if @definitions.get(name) is some(code) { @expander.call(edit input, code.begin, call) }
+    return
+  }
+
+  // A paper's own proof environment prints a title, which may say what it proves.
+  printed = if @definitions.get(name) is some(code) {
+    @prose_of(code.begin.expand(edit input, call))
+  } else {
+    []
+  }
+
+  @open_block(edit input, OpenEnvironment { name, place, is_bare: false }, printed)
+}
+
+fn Reader.open_block(edit self, edit input: Input, take open: OpenEnvironment, printed: Prose) {
+  (form, heading) = @form_of(open.name) else panic("the caller has checked that it's a block")
+  var title = printed + @read_title(edit input)
+  if form is :demonstration { title.append(@take_references("proofname", open.place)) }
+  @outline.open(Block { form, place: open.place, heading, title })
+  @open_environments.push(open)
+}
+
+// A macro such as \proofname may be set to a reference for the sake of one environment. Groups
+// aren't tracked, so it's forgotten once that environment has used it.
+fn Reader.take_references(edit self, macro: Str, place: Place) -> Prose {
+  pieces = @prose_of([Token { kind: :command(macro), place }])
+  if prose.references(pieces).is_empty() { return [] }
+  @expander.forget(macro)
+  [:text(" ")] + pieces
+}
+
+fn Reader.end(edit self, edit input: Input, name: Str, token: Token) {
   if name == "document" {
     @end_document()
   } else if @open_environments.find_last_where(open => open.name == name) is some(depth) {
     @abandon_environments(depth + 1)
-    @open_environments.truncate(depth)
-    @outline.close()
+    @close_block()
   } else if @form_of(name) is not none {
-    @report(place, :unopened(name))
+    @report(token.place, :unopened(name))
+  } else if @definitions.get(name) is some(code) {
+    @expander.call(edit input, code.end, Token { ..token, kind: :command("end {name}") })
+  }
+}
+
+fn Reader.close_block(edit self) {
+  _ = @open_environments.pop()
+  @outline.close()
+}
+
+// LaTeX lets \lemma and \endlemma stand for \begin{lemma} and \end{lemma}.
+fn Reader.read_bare_environment(edit self, edit input: Input, name: Str, place: Place) {
+  if name == "proof" or @declarations.has(name) {
+    @open_block(edit input, OpenEnvironment { name, place, is_bare: true }, [])
+  } else if name.strip_prefix("end") is some(ended) {
+    @end_bare_environment(ended)
+  }
+}
+
+fn Reader.end_bare_environment(edit self, name: Str) {
+  if @open_environments.last() is some(open) and open.is_bare and open.name == name {
+    @close_block()
   }
 }
 
@@ -44,7 +106,8 @@ fn Reader.end_document(edit self) {
 // Closes and reports all but the outermost `depth` environments.
 fn Reader.abandon_environments(edit self, depth: Size) {
   for open in @open_environments.split_off(depth) {
-    @report(open.place, :unclosed("\\begin\{{open.name}}"))
+    opener = if open.is_bare { "\\{open.name}" } else { "\\begin\{{open.name}}" }
+    @report(open.place, :unclosed(opener))
     @outline.close()
   }
 }

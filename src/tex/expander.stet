@@ -25,8 +25,7 @@ pub fn Expander.next(edit self, edit input: Input) -> Token? {
     if token.kind is not :command(_) { return token }
     match @meaning_of(token) {
       some(:macro(macro)) => {
-        // Both branches of most conditionals are read, so a recursion would never stop.
-        if not token.came_from(lexer.spelling([token])) { @call(edit input, macro, token) }
+        @call(edit input, macro, token)
         continue
       }
       some(:alias(command)) => token.kind = :command(command)
@@ -57,21 +56,20 @@ pub fn Expander.expand_all(edit self, tokens: [Token]) -> List<Token> {
 }
 
 pub fn Expander.call(edit self, edit input: Input, macro: Macro, token: Token) {
+  // Both branches of most conditionals are read, so a recursion would never stop.
+  if token.came_from(lexer.spelling([token])) { return }
   expansion = macro.expand(edit input, token)
   @expanded += expansion.size
   if @expanded > max_expansion { fail Problem { place: token.place, fault: :endless_macro } }
   input.put_back(expansion)
 }
 
+pub fn Expander.forget(edit self, name: Str) { _ = @meanings.swap_remove(name) }
+
 fn Expander.define(edit self, edit input: Input, syntax: Syntax, replaces: Bool) {
   _ = input.skip_character('*')
   name = defined_name(edit input)
-  macro = match syntax {
-    :latex => macros.read_latex_definition(edit input)
-    :tex => macros.read_tex_definition(edit input)
-    :document => macros.read_document_definition(edit input)
-  }
-
+  macro = macros.read_definition(edit input, syntax)
   defined = name else return
   is_known = command_named(defined) is not none
   if not replaces and (is_known or @meanings.has(defined)) { return }
@@ -98,6 +96,7 @@ fn Expander.copy_meaning(edit self, edit input: Input) {
 fn defined_name(edit input: Input) -> Text? {
   [token] = input.argument().filter(part => part.kind is not :space) else return none
   :command(name) = token.kind else return none
+  if name == "expandafter" { return none }
   if name != "csname" { return name }
   var parts = List<Token>()
   while input.next_if(part => not part.is_command("endcsname")) is some(part) { parts.push(part) }

@@ -40,17 +40,11 @@ fn Reader.include(edit self, edit input: Input, style: IncludeStyle, place: Plac
 
   name = @expander.spell(file_name(edit input)).trim_chars("\"")
   source = @find_source([folder + name, name], place) else {
-    if style is not :if_exists and not stock_files.has(name.trim_suffix(".tex")) {
-      @report(
-        place,
-        :unreadable(
-          if style is :import | :subimport { folder + name } else { name },
-          "no such file",
-        ),
-      )
-    }
-
-    return
+    // A package's own includes are mostly optional settings, or parts of TeX.
+    is_optional = style is :if_exists or @file().identity.ends_with(".sty")
+    if is_optional or stock_files.has(name.trim_suffix(".tex")) { return }
+    wanted = if style is :import | :subimport { folder + name } else { name }
+    return @report(place, :unreadable(wanted, "no such file"))
   }
 
   if style is :subfile and name.cut_last('/') is (below, some(_)) { folder.add("{below}/") }
@@ -59,6 +53,15 @@ fn Reader.include(edit self, edit input: Input, style: IncludeStyle, place: Plac
   }
 
   @read_source(source, folder)
+}
+
+// A package that's beside the paper may hold its macros. Any other is part of TeX.
+fn Reader.use_packages(edit self, edit input: Input, place: Place) {
+  for package in @spell_argument(edit input).split(',').map(part => "{part.trim()}.sty") {
+    if @packages.has(package) { continue }
+    @packages.add(package)
+    if @find_source([package], place) is some(source) { @read_source(source, "") }
+  }
 }
 
 // TeX's own \input takes a name with no braces, which ends at a space.

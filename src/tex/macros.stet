@@ -1,4 +1,5 @@
 // A macro's definition, and what one call of it turns into.
+import ./commands { Syntax }
 import ./input { Input }
 import ./lexer { Token }
 
@@ -8,8 +9,16 @@ pub type Macro { parameters: List<Parameter>, pub readonly body: List<Token> }
 
 pub fn Macro.constant(take body: List<Token>) -> Macro { Macro { parameters: [], body } }
 
+pub fn read_definition(edit input: Input, syntax: Syntax) -> Macro {
+  match syntax {
+    :latex => read_latex_definition(edit input)
+    :tex => read_tex_definition(edit input)
+    :document => read_document_definition(edit input)
+  }
+}
+
 // Reads what follows the name in \newcommand{\name}[2][default]{body}.
-pub fn read_latex_definition(edit input: Input) -> Macro {
+fn read_latex_definition(edit input: Input) -> Macro {
   var parameters = List<Parameter>()
   if input.optional_argument() is some(digits) {
     if lexer.spelling(digits).to_int() is some(count) and 0 <= count <= 9 {
@@ -26,7 +35,7 @@ pub fn read_latex_definition(edit input: Input) -> Macro {
 
 // Reads what follows the name in \def\name#1#2{body}. A macro with delimited parameters is taken to
 // have none, so a \ref{#1} in it is reported as an undefined label, and isn't silently lost.
-pub fn read_tex_definition(edit input: Input) -> Macro {
+fn read_tex_definition(edit input: Input) -> Macro {
   var pattern = List<Token>()
   while input.next_if(token => token.kind is not :open) is some(token) { pattern.push(token) }
   spelled = lexer.spelling(pattern)
@@ -36,7 +45,7 @@ pub fn read_tex_definition(edit input: Input) -> Macro {
 
 // Reads what follows the name in \NewDocumentCommand{\name}{s O{default} m}{body}. Other kinds of
 // parameter are treated as delimited ones are.
-pub fn read_document_definition(edit input: Input) -> Macro {
+fn read_document_definition(edit input: Input) -> Macro {
   var letters = Input.of_tokens(input.argument()), parameters = List<Parameter>()
   while letters.next_nonblank() is some(token) {
     match token.kind {

@@ -8,11 +8,12 @@ import ../prose { Label, Prose }
 import ../roles { Noun, Role }
 import ../sources { Source, Sources }
 import ../titles
-import ./commands { Command, IncludeStyle }
+import ./commands { Command, IncludeStyle, Syntax }
 import ./expander { Expander }
 import ./inline as running_text
 import ./input { Input }
 import ./lexer { Token }
+import ./macros { Macro }
 import ./options
 
 pub data Document { blocks: List<Block>, problems: List<Problem> }
@@ -21,6 +22,8 @@ type Reader {
   outline: Outline,
   chosen_roles: Map<Text, Role>,
   declarations: Map<Text, Declaration> = Map(),
+  definitions: Map<Text, Definition> = Map(),
+  packages: Set<Text> = Set(),
   is_style_plain: Bool = true,
   expander: Expander = Expander(),
   problems: List<Problem> = [],
@@ -41,8 +44,8 @@ pub fn read_paper(main_file: Source, chosen_roles: Map<Text, Role> = Map()) -> D
 
 fn Reader.read_token(edit self, edit input: Input, token: Token) {
   match commands.command_of(token) {
-    some(:begin) => @begin(edit input, @spell_argument(edit input), token.place)
-    some(:end) => @end(@spell_argument(edit input), token.place)
+    some(:begin) => @begin(edit input, @spell_argument(edit input), token)
+    some(:end) => @end(edit input, @spell_argument(edit input), token)
     some(:section(depth)) => {
       title = @prose_of(running_text.main_argument(edit input))
       @outline.start_section(depth, token.place, title)
@@ -52,6 +55,10 @@ fn Reader.read_token(edit self, edit input: Input, token: Token) {
     some(:declare_theorem) => @declare_theorem(edit input)
     some(:declare_by_options) => @declare_by_options(edit input, token.place)
     some(:theorem_style) => @is_style_plain = is_plain_style(@spell_argument(edit input))
+    some(:define_environment(syntax)) => @define_environment(edit input, syntax)
+    some(:end_of_proof) => @end_bare_environment("proof")
+    some(:use_package) => @use_packages(edit input, token.place)
+    none if token.kind is :command(name) => @read_bare_environment(edit input, name, token.place)
     else => running_text.add_token(edit @outline.body(), edit @expander, edit input, token)
   }
 }

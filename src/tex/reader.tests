@@ -133,3 +133,37 @@ test "a title may be a list of options" {
     document_of(`\begin{lemma}[name={A, B}, label=x]\end{lemma}`).blocks else panic("one")
   expect prose.plain_text(block.title) == "A, B" and prose.labels(block.title)[0].name == "x"
 }
+
+test "a paper's own proof environment may name its subject" {
+  definition = each(
+    `\newenvironment{proofof}[1]{\begin{proof}[Proof of \ref{#1}]}{\end{proof}}`,
+    `\newenvironment{proofof}[1]{\noindent{\bf Proof of \ref{#1}.}}{\hfill$\Box$}`,
+    `\NewDocumentEnvironment{proofof}{m}{\def\proofname{Proof of \ref{#1}}\proof}{\endproof}`,
+  )
+
+  expect sketch(definition + `\begin{proofof}{a}\ref{b}\end{proofof}\begin{proof}\end{proof}`)
+    == ["0>proof@1 a b", "0>proof@1"]
+}
+
+test "another environment of the paper's own stands for its definition" {
+  definition = each(
+    `\newenvironment{boxed}{\begin{center}\begin{lemma}}{\end{lemma}\end{center}}`,
+    `\newtheorem{inner}{Lemma}\newenvironment{boxed}{\inner}{\endinner}`,
+    `\newenvironment{boxed}{\begin{lemma}\begin{boxed}}{\end{boxed}\end{lemma}}`,
+  )
+
+  source = definition + "\n" + `\begin{boxed}\ref{a}\end{boxed}\ref{b}`
+  expect sketch(source) == ["0>Lemma/result@2 a"] and problems_in(source) == []
+}
+
+test "a bare proof ends with its mark, which doesn't end any other" {
+  expect sketch(`\proof \ref{a}` + each(`\qed`, `\endproof`) + `\ref{b}`) == ["0>proof@1 a"]
+  expect sketch(`\begin{proof}\qed\ref{a}\end{proof}`) == ["0>proof@1 a"]
+  expect problems_in(`\proof`) == [`a.tex:1 \proof is never closed`]
+}
+
+test "macros are read from a package beside the paper" {
+  package = `\RequirePackage{mine}\input{mine.cfg}\def\r#1{\ref{#1}}`
+  expect references_in(`\usepackage[x]{amsthm, mine}\r{a}`, [("mine.sty", package)])
+    == ["a a.tex:1"]
+}
