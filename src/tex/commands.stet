@@ -23,6 +23,8 @@ pub type Command =
   | define_environment(Syntax)
   | end_of_proof
   | use_package
+  | hide_environment
+  | show_environment
 
 // The forms of \newcommand, \def and \NewDocumentCommand.
 pub type Syntax = latex | tex | document
@@ -70,6 +72,9 @@ pub table command_named(name: Str) -> Command? {
   "NewDocumentEnvironment" or "RenewDocumentEnvironment" => :define_environment(:document)
   "qed" or "endproof"                        => :end_of_proof
   "usepackage" or "RequirePackage"           => :use_package
+  "excludecomment" or "excludeversion"       => :hide_environment
+  "lstnewenvironment" or "DefineVerbatimEnvironment" => :hide_environment
+  "includecomment" or "includeversion"       => :show_environment
   else                                       => none
 }
 

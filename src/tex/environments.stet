@@ -7,18 +7,35 @@ type OpenEnvironment {
   is_bare: Bool,  // It began with \name, and not with \begin{name}.
 }
 
+// Their text is dropped, or printed without being read as LaTeX.
+const hidden_environments: List<Text> = [
+  "comment", "verbatim", "verbatim*", "Verbatim", "lstlisting", "minted", "filecontents",
+  "filecontents*",
+]
+
 // What \newenvironment has said that \begin and \end stand for.
 type Definition { begin: Macro, end: Macro }
 
 fn Reader.define_environment(edit self, edit input: Input, syntax: Syntax) {
   name = @spell_argument(edit input)
   begin = macros.read_definition(edit input, syntax)
+  if begin.body.any(token => token.is_command("comment") or token.is_command("verbatim")) {
+    @hidden.add(name)
+  } else {
+    _ = @hidden.swap_remove(name)
+  }
+
   @definitions[name] = Definition { begin, end: Macro.constant(input.argument()) }
 }
 
 fn Reader.begin(edit self, edit input: Input, name: Str, token: Token) {
   place = token.place
   if name == "document" { return @begin_document(place) }
+  if @hidden.has(name) {
+    if not input.skip_environment(name) { @report(place, :unclosed("\\begin\{{name}}")) }
+    return
+  }
+
   call = Token { ..token, kind: :command("begin {name}") }
   if @form_of(name) is none {
     if @definitions.get(name) is some(code) { @expander.call(edit input, code.begin, call) }
@@ -95,12 +112,10 @@ fn Reader.begin_document(edit self, place: Place) {
 
 // An included file may be a document of its own, as with the subfiles package.
 fn Reader.end_document(edit self) {
-  if @open_documents <= 1 {
-    @is_finished = true
-  } else {
-    @open_documents -= 1
-    @file().is_finished = true
-  }
+  is_inner = @open_documents > 1
+  if is_inner { @open_documents -= 1 }
+  if @open_files.size > 1 and @may_be_skipped() { return }
+  if is_inner { @file().is_finished = true } else { @is_finished = true }
 }
 
 // Closes and reports all but the outermost `depth` environments.

@@ -1,4 +1,7 @@
 // Records the paper's macros and expands them, so that what's left is text and known commands.
+part conditionals
+
+import ../place { Place }
 import ../problem { Problem }
 import ./commands { Syntax, command_named }
 import ./input { Input }
@@ -13,11 +16,15 @@ type Meaning = macro(Frozen<Macro>) | alias(command: Text)
 
 // Definitions are global, and the latest wins. Braces can't be told from a group without knowing
 // every package's commands.
-pub type Expander { meanings: Map<Text, Meaning> = Map(), expanded: Size = 0 }
+pub type Expander {
+  meanings: Map<Text, Meaning> = Map(),
+  branches: List<Branch> = [],
+  expanded: Size = 0,
+}
 
 pub fn Expander.new() -> Expander { Expander {} }
 
-// Returns the next token that isn't a macro or part of a definition.
+// Returns the next token that isn't a macro, a conditional or part of a definition.
 pub fn Expander.next(edit self, edit input: Input) -> Token? {
   loop {
     if input.is_at_source() { @expanded = 0 }
@@ -30,6 +37,10 @@ pub fn Expander.next(edit self, edit input: Input) -> Token? {
       }
       some(:alias(command)) => token.kind = :command(command)
       none => {}
+    }
+
+    if token.kind is :command(name) and @follow_conditional(edit input, name, token.place) {
+      continue
     }
 
     match commands.command_of(token) {
@@ -89,7 +100,8 @@ fn Expander.copy_meaning(edit self, edit input: Input) {
   }
 
   if command_named(name) is not none and (commands.is_fixed(name) or not is_followed) { return }
-  @meanings[name] = meaning
+  is_guess = meaning is :alias("iftrue" | "iffalse") and @is_undecided()
+  @meanings[name] = if is_guess { :alias(undecided_switch) } else { meaning }
 }
 
 // Reads \name, {\name} or \csname name\endcsname. Returns none if it's something else.

@@ -38,3 +38,16 @@ test "a recursion is cut short, and an endless macro is a problem" {
   expect expanded(`\def\a{x\b}\def\b{y\a}\a`) == "xy"
   expect expanded(`\def\a#1{#1#1}\a\a`) fails Problem { fault: :endless_macro, .. }
 }
+
+test "a branch that TeX is sure to skip is skipped" {
+  expect expanded(`\iffalse a\ifx\b\c b\else c\fi\iff\ifthenelse{}{}{}\else d\fi e`) == "de"
+  expect expanded(`\iftrue a\else b\ifpdf c\fi\fi\if0 d\fi e`) == "ae"
+  expect expanded(`\newif\iflong\iflong a\fi\longtrue\iflong b\else c\fi`) == "b"
+  expect expanded(`\iffalse a`) fails Problem { fault: :unclosed(`\iffalse`), .. }
+}
+
+test "both branches are read when that can't be told" {
+  expect expanded(`\def\m{x}\iftrue\ifx\m\undefined a\else b\fi c\else d\fi`) == "abc"
+  expect expanded(`\newif\iflong\ifpdf\longtrue\else\longfalse\fi\iflong a\else b\fi`) == "ab"
+  expect expanded(`\unless\iffalse a\else b\fi`) == "ab"
+}

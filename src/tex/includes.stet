@@ -4,6 +4,7 @@ part of reader
 type OpenFile {
   identity: Text,
   folder: Text,  // Where \import has said to look first. It's empty, or ends with a slash.
+  outer_conditionals: Size,
   is_finished: Bool = false,
 }
 
@@ -13,7 +14,8 @@ const stock_files: List<Text> = [
 ]
 
 fn Reader.read_source(edit self, source: Source, folder: Str) {
-  @open_files.push(OpenFile { identity: source.identity, folder })
+  outer_conditionals = @expander.open_conditionals()
+  @open_files.push(OpenFile { identity: source.identity, folder, outer_conditionals })
   var input = Input.of_file(source.name, source.contents)
   while not @is_finished and not @file().is_finished {
     {
@@ -25,8 +27,12 @@ fn Reader.read_source(edit self, source: Source, folder: Str) {
     }
   }
 
+  @expander.close_conditionals(outer_conditionals)
   _ = @open_files.pop()
 }
+
+// A command that would end the file is ignored if TeX may not get to it.
+fn Reader.may_be_skipped(self) -> Bool { @expander.is_undecided(@file().outer_conditionals) }
 
 fn Reader.file(self) -> edit OpenFile { @open_files[@open_files.size - 1] }
 

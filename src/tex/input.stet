@@ -18,6 +18,21 @@ pub fn Input.of_tokens(tokens: [Token]) -> Input {
 
 pub fn Input.next(edit self) -> Token? { @pending.pop() else @lexer.next() }
 
+pub fn Input.peek(edit self) -> Token? {
+  token = try @next()
+  @pending.push(token)
+  token
+}
+
+// Skips the body of an environment such as verbatim. Returns false if it has no \end.
+pub fn Input.skip_environment(edit self, name: Str) -> Bool {
+  while @pending.pop() is some(token) {
+    if token.is_command("end") and lexer.spelling(@argument()) == name { return true }
+  }
+
+  @lexer.skip_past("\\end\{{name}}")
+}
+
 // Whether the next token comes straight from a file.
 pub fn Input.is_at_source(self) -> Bool { @is_file and @pending.is_empty() }
 

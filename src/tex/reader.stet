@@ -23,6 +23,7 @@ type Reader {
   chosen_roles: Map<Text, Role>,
   declarations: Map<Text, Declaration> = Map(),
   definitions: Map<Text, Definition> = Map(),
+  hidden: Set<Text> = Set.of(hidden_environments),
   packages: Set<Text> = Set(),
   is_style_plain: Bool = true,
   expander: Expander = Expander(),
@@ -51,13 +52,15 @@ fn Reader.read_token(edit self, edit input: Input, token: Token) {
       @outline.start_section(depth, token.place, title)
     }
     some(:include(style)) => @include(edit input, style, token.place)
-    some(:end_input) => @file().is_finished = true
+    some(:end_input) => if not @may_be_skipped() { @file().is_finished = true }
     some(:declare_theorem) => @declare_theorem(edit input)
     some(:declare_by_options) => @declare_by_options(edit input, token.place)
     some(:theorem_style) => @is_style_plain = is_plain_style(@spell_argument(edit input))
     some(:define_environment(syntax)) => @define_environment(edit input, syntax)
     some(:end_of_proof) => @end_bare_environment("proof")
     some(:use_package) => @use_packages(edit input, token.place)
+    some(:hide_environment) => @hidden.add(@spell_argument(edit input))
+    some(:show_environment) => _ = @hidden.swap_remove(@spell_argument(edit input))
     none if token.kind is :command(name) => @read_bare_environment(edit input, name, token.place)
     else => running_text.add_token(edit @outline.body(), edit @expander, edit input, token)
   }

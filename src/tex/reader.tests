@@ -167,3 +167,24 @@ test "macros are read from a package beside the paper" {
   expect references_in(`\usepackage[x]{amsthm, mine}\r{a}`, [("mine.sty", package)])
     == ["a a.tex:1"]
 }
+
+test "nothing in a comment or a listing counts, but its lines do" {
+  (preamble, name) = each(
+    ("", "comment"),
+    ("", "verbatim"),
+    (`\excludecomment{draft}`, "draft"),
+    (`\newenvironment{draft}{\comment}{\endcomment}`, "draft"),
+  )
+
+  source = "{preamble}\\begin\{{name}}\n\\begin\{proof}\\ref\{a}\{\n%\\end\{{name}}\\ref\{b}"
+  expect references_in(source) == ["b a.tex:3"]
+  expect references_in(`\def\w#1{#1}\w{\begin{comment}\ref{a}\end{comment}\ref{b}}`)
+    == ["b a.tex:1"]
+  expect problems_in(`\begin{comment}`) == [`a.tex:1 \begin{comment} is never closed`]
+}
+
+test "a file isn't ended from a branch that may be skipped" {
+  included = each(`\ifx\a\b\endinput\fi\ref{x}`, `\ifx\a\b\end{document}\fi\ref{x}`)
+  expect references_in(`\begin{document}\input{b}\ref{y}`, [("b.tex", included)])
+    == ["x b.tex:1", "y a.tex:1"]
+}

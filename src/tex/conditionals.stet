@@ -1,0 +1,118 @@
+// \iffalse, \newif and the like. A branch is only skipped if it's sure that TeX would skip it.
+part of expander
+
+type Branch = taken | undecided
+
+// What a switch becomes when it's set in a branch that may or may not be taken.
+const undecided_switch = "ifundecided"
+
+const tex_conditionals: List<Text> = [
+  "if",
+  "ifcase",
+  "ifcat",
+  "ifcsname",
+  "ifdefined",
+  "ifdim",
+  "ifeof",
+  "iffalse",
+  "ifhmode",
+  "ifmmode",
+  "ifnum",
+  "ifodd",
+  "iftrue",
+  "ifvmode",
+  "ifx",
+  undecided_switch,
+]
+
+// Whether a command is closed by \fi. Packages declare switches such as \ifpdf, which are, and
+// macros such as \ifthenelse, which take braces and aren't.
+fn is_conditional(name: Str, edit input: Input) -> Bool {
+  if tex_conditionals.has(name) { return true }
+  if not name.starts_with("if") or name == "iff" { return false }
+  if ["ifdef", "ifundef", "ifcs"].any(prefix => name.starts_with(prefix)) { return false }
+  input.peek()?.kind is not some(:open)
+}
+
+// Returns false if the command has nothing to do with conditionals.
+fn Expander.follow_conditional(edit self, edit input: Input, name: Str, place: Place) -> Bool {
+  match name {
+    "newif" => @declare_switch(edit input, place)
+    "fi" => _ = @branches.pop()
+    "else" => if @branches.last() is some(:taken) {
+      _ = @branches.pop()
+      @skip_branch(edit input, name, place)
+    }
+    "unless" => {
+      _ = input.next()
+      @branches.push(:undecided)
+    }
+    else => {
+      if not is_conditional(name, edit input) { return false }
+      match outcome(name, edit input) {
+        some(true) => @branches.push(:taken)
+        some(false) => @skip_branch(edit input, name, place)
+        none => @branches.push(:undecided)
+      }
+    }
+  }
+
+  true
+}
+
+// The commands that \ifx and \ifdefined look at are taken, so that they aren't expanded.
+fn outcome(name: Str, edit input: Input) -> Bool? {
+  match name {
+    "iftrue" => return true
+    "iffalse" => return false
+    "if" => if input.skip_character('0') and input.peek()?.kind is some(:space) { return false }
+    "ifdefined" => _ = input.next()
+    "ifx" => for _ in 0..2 { _ = input.next() }
+    else => {}
+  }
+
+  none
+}
+
+// Skips to the matching \fi, or to an \else, whose branch is then taken.
+fn Expander.skip_branch(edit self, edit input: Input, opener: Str, place: Place) {
+  var depth = 0
+  while input.next() is some(token) {
+    :command(written) = token.kind else continue
+    name = match @meanings.get(written) {
+      some(:macro(_)) => continue
+      some(:alias(command)) => command
+      none => written
+    }
+
+    if name == "fi" {
+      if depth == 0 { return }
+      depth -= 1
+    } else if name == "else" and depth == 0 {
+      return @branches.push(:taken)
+    } else if is_conditional(name, edit input) {
+      depth += 1
+    }
+  }
+
+  fail Problem { place, fault: :unclosed("\\{opener}") }
+}
+
+// \newif\iflong makes \longtrue and \longfalse, which set \iflong.
+fn Expander.declare_switch(edit self, edit input: Input, place: Place) {
+  name = defined_name(edit input) else return
+  @meanings[name] = :alias("iffalse")
+  for value in ["true", "false"] {
+    body = ["let", name, "if{value}"].map(command => Token { kind: :command(command), place })
+    @meanings["{name.trim_prefix("if")}{value}"] = :macro(Frozen.of(Macro.constant(body)))
+  }
+}
+
+pub fn Expander.open_conditionals(self) -> Size { @branches.size }
+
+// Whether TeX might skip the text here, going by all but the outermost `depth` conditionals.
+pub fn Expander.is_undecided(self, depth: Size = 0) -> Bool {
+  @branches.find_last_where(branch => branch is :undecided) is some(at) and at >= depth
+}
+
+pub fn Expander.close_conditionals(edit self, depth: Size) { @branches.truncate(depth) }
