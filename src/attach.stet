@@ -30,7 +30,7 @@ pub fn subjects_of_blocks(blocks: [Block], catalog: Catalog) -> List<List<Size>>
     around = inner_scopes[parent]
     var subjects = List<Size>()
     inner: Scope? = match block.form {
-      :statement(_) => {
+      :statement(_) | :repeat(_) => {
         number = catalog.statement_of(index) else panic("the catalog has every statement")
         scopes[around].add_statement(number, catalog)
         Scope { own: [number], is_in_proof: scopes[around].is_in_proof }

@@ -5,6 +5,7 @@ import ./paper { Mention, Statement }
 import ./place { Place }
 import ./problem { Problem }
 import ./prose { Piece }
+import ./restatements
 import ./titles
 
 pub type Catalog {
@@ -18,8 +19,17 @@ pub type Catalog {
 pub fn Catalog.new(blocks: [Block]) -> Catalog {
   var catalog = Catalog {}
   catalog.add_labels(blocks)
-  for index, block in blocks { catalog.add_statement(index, block) }
+  originals = restatements.originals(blocks, catalog.labeled_blocks)
   for index, block in blocks {
+    if originals[index] == index { catalog.add_statement(index, block) }
+  }
+
+  for index, original in originals {
+    if catalog.statement_of(original) is some(number) { catalog.numbers[index] = number }
+  }
+
+  for index, block in blocks {
+    if originals[index] != index { continue }
     number = catalog.statement_of(index) else continue
     declared = catalog.mentions(block.title + block.body).map(mention => mention.target)
     catalog.statements[number].declared = declared

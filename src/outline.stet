@@ -5,7 +5,8 @@ import ./roles { Role }
 
 pub type Form =
   | statement(Role)
-  | demonstration  // A proof environment.
+  | repeat(block: Size)  // The statement in an earlier block, printed again by a command.
+  | demonstration        // A proof environment.
   | section(depth: Int)
 
 pub data Block {

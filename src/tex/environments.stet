@@ -31,6 +31,7 @@ fn Reader.define_environment(edit self, edit input: Input, syntax: Syntax) {
 fn Reader.begin(edit self, edit input: Input, name: Str, token: Token) {
   place = token.place
   if name == "document" { return @begin_document(place) }
+  if name.trim_suffix("*") == "restatable" { return @begin_restatable(edit input, name, place) }
   if @hidden.has(name) {
     if not input.skip_environment(name) { @report(place, :unclosed("\\begin\{{name}}")) }
     return
@@ -52,11 +53,26 @@ fn Reader.begin(edit self, edit input: Input, name: Str, token: Token) {
   @open_block(edit input, OpenEnvironment { name, place, is_bare: false }, printed)
 }
 
+// thm-restate's \begin{restatable}[title]{environment}{command}
+fn Reader.begin_restatable(edit self, edit input: Input, name: Str, place: Place) {
+  title = @read_title(edit input)
+  environment = @spell_argument(edit input)
+  @restatables[@spell_argument(edit input)] = @outline.blocks.size
+  (form, heading) = @form_of(environment) else (:statement(:result), [:text(environment)])
+  @outline.open(Block { form, place, heading, title })
+  @open_environments.push(OpenEnvironment { name, place, is_bare: false })
+}
+
 fn Reader.open_block(edit self, edit input: Input, take open: OpenEnvironment, printed: Prose) {
   (form, heading) = @form_of(open.name) else panic("the caller has checked that it's a block")
-  var title = printed + @read_title(edit input)
-  if form is :demonstration { title.append(@take_references("proofname", open.place)) }
-  @outline.open(Block { form, place: open.place, heading, title })
+  var block = Block { form, place: open.place, heading, title: printed + @read_title(edit input) }
+  if form is :demonstration {
+    block.title.append(@take_references("proofname", open.place))
+  } else {
+    block.heading.append(@take_references("the{open.name}", open.place))
+  }
+
+  @outline.open(block)
   @open_environments.push(open)
 }
 
@@ -87,10 +103,15 @@ fn Reader.close_block(edit self) {
   @outline.close()
 }
 
-// LaTeX lets \lemma and \endlemma stand for \begin{lemma} and \end{lemma}.
+// LaTeX lets \lemma and \endlemma stand for \begin{lemma} and \end{lemma}, and a restatable
+// statement has a command of its own.
 fn Reader.read_bare_environment(edit self, edit input: Input, name: Str, place: Place) {
   if name == "proof" or @declarations.has(name) {
     @open_block(edit input, OpenEnvironment { name, place, is_bare: true }, [])
+  } else if @restatables.get(name) is some(original) {
+    if @outline.blocks.get(original)?.form is not some(:statement(_)) { return }
+    @outline.open(Block { form: :repeat(original), place })
+    @outline.close()
   } else if name.strip_prefix("end") is some(ended) {
     @end_bare_environment(ended)
   }
@@ -108,6 +129,7 @@ fn Reader.begin_document(edit self, place: Place) {
   if @open_documents > 1 { return }
   @outline = Outline(place)
   @open_environments.clear()
+  @restatables.clear()
 }
 
 // An included file may be a document of its own, as with the subfiles package.

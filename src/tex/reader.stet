@@ -24,6 +24,7 @@ type Reader {
   declarations: Map<Text, Declaration> = Map(),
   definitions: Map<Text, Definition> = Map(),
   hidden: Set<Text> = Set.of(hidden_environments),
+  restatables: Map<Text, Size> = Map(),  // The block that each such command prints again.
   packages: Set<Text> = Set(),
   is_style_plain: Bool = true,
   expander: Expander = Expander(),

@@ -5,6 +5,7 @@ fn sketch(source: Str) -> List<Text> {
   document_of(source).blocks[1..].map(block => {
     form: Text = match block.form {
       :statement(role) => "{prose.plain_text(block.heading)}/{role}"
+      :repeat(original) => "repeat{original}"
       :demonstration => "proof"
       :section(depth) => "section{depth}"
     }

@@ -78,12 +78,16 @@ fn Reader.form_of(edit self, name: Str) -> (Form, Prose)? {
   (:statement(roles.role_of_heading(words) else noun_of(name)?.role else fallback), heading)
 }
 
-// Reads the title in brackets, which thmtools lets be a list of options.
+// Reads the title of the block that opens next, which thmtools lets be a list of options.
 fn Reader.read_title(edit self, edit input: Input) -> Prose {
   tokens = input.optional_argument() else return []
   var title = @prose_of(options.value_of(tokens, ["name", "note"]) else tokens)
   if options.value_of(tokens, ["label"]) is some(name) {
     title.push(:label(Label { name: @expander.spell(name), place: tokens[0].place }))
+  }
+
+  if options.value_of(tokens, ["restate"]) is some(command) {
+    @restatables[lexer.spelling(command)] = @outline.blocks.size
   }
 
   title

@@ -1,0 +1,67 @@
+import ./helpers { citations, linked, problems, proved, reliant, stated, unproved }
+
+test "a proof that follows a restatement proves the original" {
+  (preamble, repeat) = each(
+    ("", `\begin{theorem*}[Theorem~\ref{a}, restated] x \end{theorem*}`),
+    ("", `\begin{theorem}[Formal version of \cref{a}]\label{formal} x \end{theorem}`),
+    (`\newtheorem*{again}{Theorem \ref{a}}`, `\begin{again}[Main] x \end{again}`),
+    ("", `{\renewcommand{\thetheorem}{\ref{a}}\begin{theorem} x \end{theorem}}`),
+    (
+      `\newtheorem*{r@t}{\r@title}\newenvironment{again}[1]{\def\r@title{Theorem \ref{#1}}\begin{r@t}}{\end{r@t}}`,
+      `\begin{again}{a} x \end{again}`,
+    ),
+  )
+
+  lines = [
+    preamble,
+    stated("theorem", "a"),
+    `\section{Appendix}`,
+    repeat,
+    proved(`\ref{a} \ref{b}`),
+    stated("theorem", "b"),
+  ]
+
+  expect citations(lines) == ["a>b@5"] and unproved(lines) == ["b"] and problems(lines) == []
+}
+
+test "a restatable result is repeated by its command" {
+  original = each(
+    `\begin{restatable}[Main]{theorem}{main}\label{a} x \end{restatable}`,
+    `\begin{theorem}[restate=main, label=a] x \end{theorem}`,
+  )
+
+  lines = [original, stated("lemma", "b"), `\main*`, proved(`\ref{b}`)]
+  expect citations(lines) == ["a>b@4"] and unproved(lines) == ["b"] and problems(lines) == []
+}
+
+test "a result that only mentions another is a new one" {
+  second = each(
+    `\begin{corollary}[of \cref{a}] x \end{corollary}`,
+    `\begin{theorem}[Converse of Theorem \ref{a}] x \end{theorem}`,
+    `\begin{theorem}[Theorem \ref{a} for primes] x \end{theorem}`,
+    `\def\thetheorem{\ref{a}$'$}\begin{theorem} x \end{theorem}`,
+  )
+
+  expect unproved([stated("theorem", "a"), second, proved("x")]) == ["a"]
+}
+
+test "a conjecture has to be declared where the result is first stated" {
+  expect reliant([
+    stated("conjecture", "c"),
+    stated("theorem", "a"),
+    `\begin{theorem}[\ref{a}] Assume \ref{c}. \end{theorem}`,
+    proved(`\ref{c}`),
+  ]) == ["a"]
+}
+
+test "statements that repeat each other, or themselves, are one statement" {
+  expect linked([
+    `\begin{theorem}[\ref{b}]\label{a}\end{theorem}`,
+    `\begin{theorem}[\ref{a}]\label{b}\end{theorem}`,
+    `\begin{theorem}[\ref{c}]\label{c}\end{theorem}`,
+  ]).paper.statements.size == 2
+}
+
+test "only a statement can be repeated" {
+  expect unproved([stated("lemma", "a"), `\begin{proof}[restate=p] x \end{proof} \p*`]) == []
+}
