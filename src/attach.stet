@@ -1,13 +1,12 @@
 // Decides which statements each proof is a proof of.
 import ./catalog { Catalog }
-import ./outline { Block }
-import ./tex/commands { section_depth }
+import ./outline { Block, section_depth }
 import ./titles { Subject }
 
 // A stretch of the paper in which a proof may follow its statement without naming it. That's a
 // section, or the inside of a proof or a statement.
 type Scope {
-  own: List<Size> = [],  // What the block that makes this scope states.
+  own: List<Size> = [],  // What the block that makes this scope states or proves.
   is_in_proof: Bool = false,
   stated: Set<Size> = Set(),
   last_proved: List<Size> = [],
@@ -43,7 +42,18 @@ pub fn subjects_of_blocks(blocks: [Block], catalog: Catalog) -> List<List<Size>>
         scopes[around].add_proof(subjects)
         Scope { is_in_proof: true }
       }
-      :section(depth) => if depth <= section_depth { Scope {} } else { none }
+      :section(depth) => {
+        if titles.section_subject(block.title) is some(subject) {
+          subjects = scopes[around].subjects(subject, catalog)
+        }
+
+        if not subjects.is_empty() { scopes[around].add_proof(subjects) }
+        if depth <= section_depth or not subjects.is_empty() {
+          Scope { own: subjects }
+        } else {
+          none
+        }
+      }
     }
 
     inner_scopes.push(if inner is none { around } else { scopes.size })

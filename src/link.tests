@@ -59,3 +59,42 @@ test "an empty proof is a missing one" {
     == ["a"]
   expect unproved([stated("lemma", "a"), proved(each("Clear.", `\cite{x}`, proved("x")))]) == []
 }
+
+test "a section that's headed as a proof is one, apart from the lemmas in it" {
+  heading =
+    each(`\section{Proof of Theorem \ref{a}}`, `\section*{Appendix B: Proof of the theorem}`)
+  lines = [
+    stated("theorem", "a"),
+    heading,
+    stated("lemma", "b"),
+    proved(`\ref{a}`),
+    `\subsection{The last step} Now \ref{b} gives \ref{a}.`,
+    `\section{Remarks} \ref{c}`,
+    stated("lemma", "c"),
+  ]
+
+  expect citations(lines) == ["a>b@5", "b>a@4"] and unproved(lines) == ["c"]
+}
+
+test "if such a section has a proof environment, the text around it doesn't count" {
+  heading = each(`\section`, `\subsection`, `\paragraph`) + `{Proof of Theorem \ref{a}}`
+  lines = [stated("theorem", "a"), stated("lemma", "b"), heading, `\ref{b}`, proved(`\ref{b}`)]
+  expect citations(lines) == ["a>b@5"] and unproved(lines) == ["b"]
+}
+
+test "a section that promises two proofs and gives one leaves the other missing" {
+  inside = each(`\begin{proof}[Proof of \ref{a}] x \end{proof}`, `\subsection{Proof of \ref{a}} x`)
+  lines = [stated("lemma", "a"), stated("lemma", "b"), `\section{Proofs of \cref{a,b}} x`, inside]
+  expect unproved(lines) == ["b"]
+}
+
+test "an outline, a paragraph or an empty section is no proof" {
+  text = each(
+    `\section{Outline of the proof of \ref{a}} x`,
+    `\section{Proof strategy for \ref{a}} x`,
+    `\paragraph{Proof of \ref{a}} x`,
+    `\section{Proof of \ref{a}}`,
+  )
+
+  expect unproved([stated("theorem", "a"), text]) == ["a"]
+}

@@ -9,6 +9,10 @@ pub type Form =
   | demonstration        // A proof environment.
   | section(depth: Int)
 
+// The depths of \section and \paragraph.
+pub const section_depth = 2
+pub const paragraph_depth = 5
+
 pub data Block {
   form: Form,
   place: Place,
@@ -16,6 +20,13 @@ pub data Block {
   title: Prose = [],    // A section's heading, or what's in brackets after a \begin.
   body: Prose = [],     // This leaves out the blocks that are nested in it.
   parent: Size? = none,
+}
+
+// A block, its parent, and so on out to the whole paper.
+pub fn lineage(blocks: [Block], index: Size) -> List<Size> {
+  var found: List<Size> = [index]
+  while blocks[found[found.size - 1]].parent is some(parent) { found.push(parent) }
+  found
 }
 
 // The blocks are in the order in which they begin. The first stands for the whole paper.

@@ -86,6 +86,19 @@ pub fn proof_subject(title: [Piece], body: [Piece]) -> Subject {
   :unsaid
 }
 
+// Only a heading that begins "Proof of" counts, and so not "Outline of the proof of".
+pub fn section_subject(title: [Piece]) -> Subject? {
+  terms = terms_of(title)
+  start = try terms.find_where(term => term.is_word("proof") or term.is_word("proofs"))
+  is_lead = terms[..start].all(term => {
+    term is :word(word) and (word == "the" or word == "appendix" or is_item(word))
+  })
+
+  if not is_lead or not (try terms.get(start + 1)).is_word("of") { return none }
+  subject = proof_subject(title, [])
+  if subject is :labeled(_) | :named(_) { subject } else { none }
+}
+
 // Cuts a title down to what's proved, so that "Proof that A implies B, using C" leaves "B".
 fn without_premises(terms: [Term]) -> [Term] {
   claimed = terms[..terms.find_where(term => term.is_among(using_words)) else terms.size]

@@ -31,8 +31,6 @@ pub type Syntax = latex | tex | document
 
 pub type IncludeStyle = plain | if_exists | subfile | import | subimport
 
-pub const section_depth = 2
-
 pub table command_named(name: Str) -> Command? {
   "label"                                    => :label
   "ref" or "Ref" or "eqref" or "pageref" or "autoref" or "Autoref" or "nameref" => :reference
