@@ -80,9 +80,7 @@ fn Scope.add_proof(edit self, subjects: [Size]) {
 
 fn Scope.subjects(self, subject: Subject, catalog: Catalog) -> List<Size> {
   match subject {
-    :labeled(labels) => {
-      Set.of(labels.filter_map(label => catalog.statement_labeled(label.name))).keys()
-    }
+    :labeled(list) => Set.of(catalog.mentions(list).map(mention => mention.target)).keys()
     :named(key) => if @statement_named(key, catalog) is some(number) { [number] } else { [] }
     :same_again(key) => {
       if @statement_named(key, catalog) is some(number) { return [number] }

@@ -86,7 +86,33 @@ pub fn Catalog.statements_named(self, key: Str) -> [Size] { @named.get(key) else
 
 // The references in some prose that lead to statements.
 pub fn Catalog.mentions(self, pieces: [Piece]) -> List<Mention> {
-  prose.references(pieces).filter_map(label => {
-    Mention { target: try @statement_labeled(label.name), place: label.place }
-  })
+  var mentions = List<Mention>()
+  for at, piece in pieces {
+    :reference(label) = piece else continue
+    if pieces[..at] is [.., :reference(first), between] and between.is_dash() {
+      for target in @inside_range(first.name, label.name) {
+        mentions.push(Mention { target, place: first.place })
+      }
+    }
+
+    target = @statement_labeled(label.name) else continue
+    mentions.push(Mention { target, place: label.place })
+  }
+
+  mentions
+}
+
+// The statements between two of one kind that are of that kind too. A range of equations has none.
+fn Catalog.inside_range(self, first: Str, last: Str) -> List<Size> {
+  from = @statement_labeled(first) else return []
+  to = @statement_labeled(last) else return []
+  heading = @statements[from].heading
+  if @statements[from].label != first or @statements[to].label != last { return [] }
+  if @statements[to].heading != heading { return [] }
+  var inside = List<Size>()
+  for number in from + 1..to {
+    if @statements[number].heading == heading { inside.push(number) }
+  }
+
+  inside
 }

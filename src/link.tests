@@ -1,4 +1,4 @@
-import ./helpers { citations, problems, proved, reliant, stated, unproved }
+import ./helpers { citations, problems, proved, reliant, stated, titled_proof, unproved }
 
 test "only a reference inside a proof is a dependency" {
   expect citations([
@@ -97,4 +97,20 @@ test "an outline, a paragraph or an empty section is no proof" {
   )
 
   expect unproved([stated("theorem", "a"), text]) == ["a"]
+}
+
+test "a range takes in the statements of its kind between its ends" {
+  statements = [
+    stated("lemma", "a", `\label{a1}`),
+    stated("lemma", "b"),
+    stated("conjecture", "x"),
+    stated("lemma", "c", `\label{c1}`),
+    stated("theorem", "t"),
+  ].join("")
+
+  range = each(`\crefrange{a}{c}`, `Lemmas~\ref{a}--\ref{c}`)
+  expect citations([statements, proved(range)]) == ["t>a@2", "t>b@2", "t>c@2"]
+  expect unproved([statements, titled_proof("Proof of {range}")]) == ["t"]
+  expect citations([statements, proved(each(`\eqref{a1}--\eqref{c1}`, `\ref{a}, \ref{c}`))])
+    == ["t>a@2", "t>c@2"]
 }

@@ -34,3 +34,8 @@ pub fn plain_text(prose: [Piece]) -> Text {
 
   whole.words().list().join(" ")
 }
+
+// Whether this joins two references into a range, as in "Lemmas \ref{a}--\ref{c}".
+pub fn Piece.is_dash(self) -> Bool {
+  self is :text(text) and text.trim() is "-" | "--" | "–" | "through"
+}

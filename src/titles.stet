@@ -1,16 +1,16 @@
 // Makes sense of the English in titles, such as "Proof of Theorem \ref{a}, using Lemma \ref{b}".
 import unicode
-import ./prose { Label, Piece }
+import ./prose { Label, Piece, Prose }
 import ./roles
 
 // What a proof's title says that it proves.
 pub type Subject =
-  | labeled(List<Label>)
+  | labeled(Prose)    // References, with a dash between the ends of a range.
   | named(Text)       // A statement, in words, as in "Proof of the Main Theorem".
   | same_again(Text)  // As in "Second proof" or "Proof of (ii)", unless the words name a statement.
   | unsaid
 
-type Term = word(Text) | reference(Label)
+type Term = word(Text) | reference(Label) | dash
 
 // What follows one of these is used by the proof, and isn't what it proves.
 const using_words: List<Text> = [
@@ -27,6 +27,7 @@ fn terms_of(pieces: [Piece]) -> List<Term> {
   var terms = List<Term>()
   for piece in pieces {
     match piece {
+      :text(_) if piece.is_dash() => terms.push(:dash)
       :text(text) => for word in words_of(text) { terms.push(:word(word)) }
       :reference(label) => terms.push(:reference(label))
       :label(_) | :citation => {}
@@ -74,7 +75,7 @@ pub fn proof_subject(title: [Piece], body: [Piece]) -> Subject {
     return :labeled(listed_labels(terms[first..]))
   }
 
-  if opening_subject(body) is some(label) { return :labeled([label]) }
+  if opening_subject(body) is some(label) { return :labeled([:reference(label)]) }
   of = terms.find_where(term => term.is_word("of"))
   name = if of is some(at) { terms[at + 1..] } else { terms[..] }
   if name.any(term => term.is_result_noun()) { return :named(key_of(name)) }
@@ -111,14 +112,18 @@ fn without_premises(terms: [Term]) -> [Term] {
 }
 
 // The references of a list such as "\ref{a}(i) and Lemma \ref{b}", which `terms` begins with.
-fn listed_labels(terms: [Term]) -> List<Label> {
-  var labels = List<Label>(), is_joined = true
+fn listed_labels(terms: [Term]) -> Prose {
+  var list: Prose = [], is_joined = true
   for at, term in terms {
     match term {
       :reference(label) => {
         if not is_joined and terms[at - 1] is not :reference(_) { break }
-        labels.push(label)
+        list.push(:reference(label))
         is_joined = false
+      }
+      :dash => {
+        list.push(:text("--"))
+        is_joined = true
       }
       :word("and") => is_joined = true
       :word(word) => if not (term.is_noun() or word == "of" or word == "the" or is_item(word)) {
@@ -127,7 +132,7 @@ fn listed_labels(terms: [Term]) -> List<Label> {
     }
   }
 
-  labels
+  list
 }
 
 // Whether a word could number a part of a statement, as "b", "2" and "iii" do.

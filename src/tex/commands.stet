@@ -3,9 +3,10 @@ import ./lexer { Token }
 
 pub type Command =
   | label
-  | reference       // \ref{a}
-  | reference_list  // \cref{a,b}
-  | hyperlink       // \hyperref[a]{text}
+  | reference        // \ref{a}
+  | reference_list   // \cref{a,b}
+  | reference_range  // \crefrange{a}{c}
+  | hyperlink        // \hyperref[a]{text}
   | citation
   | implication
   | ampersand
@@ -37,6 +38,7 @@ pub table command_named(name: Str) -> Command? {
   "vref" or "Vref" or "fref" or "Fref" or "thref" or "prettyref" or "fullref" => :reference
   "namecref" or "nameCref" or "autopageref" or "zref" => :reference
   "cref" or "Cref" or "labelcref" or "cpageref" or "Cpageref" or "zcref" => :reference_list
+  "crefrange" or "Crefrange" or "vrefrange"  => :reference_range
   "hyperref"                                 => :hyperlink
   "cite" or "Cite" or "citep" or "citet" or "citealp" or "citealt" or "cites" => :citation
   "parencite" or "textcite" or "autocite" or "footcite" or "citeyear" => :citation

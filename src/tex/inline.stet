@@ -43,6 +43,11 @@ fn add_command(
         if not label.name.is_empty() { pieces.push(:reference(label)) }
       }
     }
+    :reference_range => {
+      pieces.push(:reference(label_of(names(edit expander, edit input), token)))
+      pieces.push(:text("--"))
+      pieces.push(:reference(label_of(names(edit expander, edit input), token)))
+    }
     :hyperlink => if input.optional_argument() is some(tokens) {
       pieces.push(:reference(label_of(expander.expand_all(tokens), token)))
     }
