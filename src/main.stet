@@ -1,5 +1,6 @@
 import cli
 import io
+import ./export
 import ./report { Report }
 import ./roles { Role }
 import ./sources { Sources, Submission }
@@ -10,6 +11,8 @@ import ./tex/reader { Document }
 // and with 2 if the paper couldn't be read in full.
 data Options {
   paper: cli.File,  // the paper's main .tex file
+  map: Bool,  // list every statement and what its proof cites, before the findings
+  json: Bool,  // print the map and the findings as JSON
   root: cli.File?,  // allow included files anywhere in DIR, and not just in the paper's folder
   results: List<Text> = [],  // treat the environment ENV as a result, which needs a proof
   conjectures: List<Text> = [],  // treat ENV as a conjecture
@@ -39,6 +42,11 @@ fn read_document(options: Options) -> Document {
   with Sources = submission { reader.read_paper(main_file, options.chosen_roles()) }
 }
 
+fn output(found: Report, options: Options) -> Text {
+  if options.json { return export.json_text(found) }
+  if options.map { "{found.map_text()}\n{found.findings_text()}" } else { found.findings_text() }
+}
+
 fn main() -> u8 {
   options = cli.read<Options>("proofmap") catch e { return cli.report(e) }
   document = read_document(options) catch e {
@@ -49,7 +57,7 @@ fn main() -> u8 {
   }
 
   found = Report(document)
-  io.with_stdout(add => add(found.findings_text())) catch e {
+  io.with_stdout(add => add(output(found, options))) catch e {
     return io.report(3, "proofmap: the output is incomplete: {e}")
   }
 

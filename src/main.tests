@@ -106,3 +106,58 @@ test "an environment's role can be chosen" with scenarios {
     },
   )
 }
+
+test "the map lists each statement, its proofs and what they cite" with scenarios {
+  lines = [
+    stated("lemma", "a", `\cite{x}`),
+    stated("definition", "d"),
+    stated("theorem", "b"),
+    proved(`\ref{a} \ref{d}`),
+    `\begin{proof}[Another proof] \ref{a} \end{proof}`,
+  ]
+
+  with_paper(lines, () => {
+    expect run_command("a.tex --map") == printed(0, [
+      "a.tex:1: Lemma a, credited to another paper",
+      "a.tex:2: Definition d",
+      "a.tex:3: Theorem b, proved at a.tex:4 and a.tex:5",
+      "  a.tex:4: cites Lemma a",
+      "  a.tex:4: cites Definition d",
+      "",
+      "3 statements, 2 proofs, 3 citations: nothing to report.",
+    ])
+  })
+}
+
+fn at(line: Int) -> Text { `{"file":"a.tex","line":` + "{line}}" }
+
+test "the JSON has the map and every finding" with scenarios {
+  lines = [
+    stated("conjecture", "c"),
+    proved(`\ref{a}`),
+    stated("lemma", "a"),
+    proved(`\ref{c} \ref{x}`),
+    `\begin{lemma}\end{lemma}`,
+  ]
+
+  down = `{"from":0,"to":1,"at":` + at(2) + "}"
+  up = `{"from":1,"to":0,"at":` + at(4) + "}"
+  expected = [
+    `{"verdict":"flawed","statements":[`,
+    `{"id":0,"heading":"Conjecture","label":"c","role":"conjecture","at":` + at(1),
+    `,"is_credited":false,"proofs":[` + at(2) + "]},",
+    `{"id":1,"heading":"Lemma","label":"a","role":"result","at":` + at(3),
+    `,"is_credited":false,"proofs":[` + at(4) + "]},",
+    `{"id":2,"heading":"Lemma","role":"result","at":`
+      + at(5)
+      + `,"is_credited":false,"proofs":[]}],`,
+    `"citations":[` + "{down},{up}" + `],"cycles":[[` + "{down},{up}]],",
+    `"undeclared_conjectures":[{"statement":1,"conjecture":0,"chain":[` + up + "]}],",
+    `"missing_proofs":[2],"source_problems":[`,
+    `{"message":"a proof refers to the label \"x\", which isn't defined","at":` + at(4) + "}]}",
+  ]
+
+  with_paper(lines, () => {
+    expect run_command("a.tex --json") == printed(1, [expected.join("")])
+  })
+}

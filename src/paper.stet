@@ -23,3 +23,13 @@ pub data Proof {
 }
 
 pub data Paper { statements: List<Statement>, proofs: List<Proof> }
+
+// Where each statement's proofs begin.
+pub fn Paper.proof_places(self) -> List<List<Place>> {
+  var places = List.filled(@statements.size, List<Place>())
+  for written in @proofs {
+    for subject in written.subjects { places[subject].push(written.place) }
+  }
+
+  places
+}

@@ -34,6 +34,31 @@ pub fn Report.verdict(self) -> Verdict {
   if is_sound { :sound } else { :flawed }
 }
 
+// Lists each statement with what its proofs cite, at the first reference to each.
+pub fn Report.map_text(self) -> Text {
+  var cited = List.filled(@paper.statements.size, Map<Size, Citation>())
+  for citation in @findings.citations {
+    _ = cited[citation.from].get_or_insert(citation.to, citation)
+  }
+
+  var out = ""
+  for number, places in @paper.proof_places() {
+    credit = if @paper.statements[number].is_credited { ", credited to another paper" } else { "" }
+    proved = if places.is_empty() {
+      ""
+    } else {
+      ", proved at {places.map(at => "{at}").join(" and ")}"
+    }
+
+    @add_heading(edit out, number, "{@name(number)}{credit}{proved}")
+    for target, citation in cited[number] {
+      add_line(edit out, "  {citation.place}: cites {@name(target)}")
+    }
+  }
+
+  out
+}
+
 // Each finding begins with FILE:LINE, as a compiler's does, so that an editor can jump to it.
 pub fn Report.findings_text(self) -> Text {
   var out = ""
