@@ -2,6 +2,9 @@
 import server/scenarios { CommandResult, run_command, start_command, write_file }
 import ./helpers { proved, stated }
 
+const example_paper: [u8] = embed "../example/paper.tex"
+const example_appendix: [u8] = embed "../example/appendix.tex"
+
 fn with_paper(lines: [Str], scene: fn()) {
   scenarios.run(main, autostart: false, files: [("a.tex", lines.join("\n").bytes)], scene)
 }
@@ -159,5 +162,22 @@ test "the JSON has the map and every finding" with scenarios {
 
   with_paper(lines, () => {
     expect run_command("a.tex --json") == printed(1, [expected.join("")])
+  })
+}
+
+test "the example paper has one finding of each kind" with scenarios {
+  files: List<(Str, [u8])> = [("paper.tex", example_paper), ("appendix.tex", example_appendix)]
+  scenarios.run(main, autostart: false, files: files, () => {
+    expect run_command("paper.tex") == printed(1, [
+      "appendix.tex:2: circular argument: Lemma lem:upper depends on itself",
+      "  appendix.tex:6: the proof of Lemma lem:upper cites Lemma lem:lower",
+      "  appendix.tex:14: the proof of Lemma lem:lower cites Lemma lem:upper",
+      "paper.tex:19: undeclared conjecture: Corollary cor:primes rests on Conjecture conj:gaps",
+      "  paper.tex:23: the proof of Corollary cor:primes cites Theorem thm:main",
+      "  appendix.tex:18: the proof of Theorem thm:main cites Conjecture conj:gaps",
+      "paper.tex:30: missing proof: Lemma lem:tail has no proof or credit",
+      "7 statements, 4 proofs, 7 citations: 1 circular argument, 1 undeclared conjecture, "
+        + "1 missing proof.",
+    ])
   })
 }

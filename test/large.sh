@@ -1,0 +1,25 @@
+#!/bin/sh
+# Checks a book of 20,000 lemmas in 100 files, about 12 MB, in which each proof cites the lemma
+# before it. The first proof cites the last lemma, so there's one cycle through them all.
+set -eu
+
+awk 'BEGIN {
+  filler = "Let $x \\in \\R$ be given, and choose $\\varepsilon > 0$ so small that $|f(x)| < 1$.\n"
+  print "\\newcommand{\\R}{\\mathbb{R}}\\newcommand{\\lemref}[1]{Lemma~\\ref{l#1}}" > "book.tex"
+  for (n = 0; n < 20000; n++) {
+    file = "part" int(n / 200) ".tex"
+    if (n % 200 == 0) print "\\section{Part}\\input{" file "}" > "book.tex"
+    print "\\begin{lemma}\\label{l" n "}\n" filler "\\end{lemma}" > file
+    print "\\begin{proof}\n" filler filler filler filler filler > file
+    print "By \\lemref{" (n + 19999) % 20000 "}.\\end{proof}" > file
+    if (n % 200 == 199) close(file)
+  }
+}'
+
+code=0
+"$PROGRAM" book.tex > out || code=$?
+test "$code" = 1
+test "$(sed -n 2p out)" = '  part0.tex:11: the proof of Lemma l0 cites Lemma l19999'
+test "$(sed -n 3p out)" = '  part99.tex:2200: the proof of Lemma l19999 cites Lemma l19998'
+test "$(tail -n 1 out)" = '20,000 statements, 20,000 proofs, 20,000 citations: 1 circular argument.'
+test "$(wc -l < out)" -eq 20002
