@@ -62,7 +62,7 @@ fn undeclared_reliances(statements: [Statement], graph: Graph) -> List<Reliance>
     routes = graph.routes_to(conjecture)
     for number, statement in statements {
       if statement.role is :conjecture or statement.declared.has(conjecture) { continue }
-      chain = routes.chain_from(number) else continue
+      chain = graph.chain_along(routes, number) else continue
       reliances.push(Reliance { statement: number, conjecture, chain })
     }
   }

@@ -9,31 +9,107 @@ pub data Citation { from: Size, to: Size, place: Place }
 // Each citation starts from the statement that the one before it leads to.
 pub type Chain = List<Citation>
 
+// Whether `chain` goes from one statement to another, in one or more of these citations.
+pub spec fn leads(citations: [Citation], chain: [Citation], from: Int, to: Int) -> Bool {
+  chain.size > 0
+    and chain[0].from == from
+    and chain[chain.size - 1].to == to
+    and every step in chain { citations.has(step) }
+    and every at in 1..chain.size { chain[at - 1].to == chain[at].from }
+}
+
+pub spec fn shows(cycles: [Chain], statement: Int) -> Bool {
+  any cycle in cycles {
+    any step in cycle { step.from == statement }
+  }
+}
+
 pub type Graph {
   pub readonly size: Size,
   pub readonly citations: List<Citation>,
   incoming: List<List<Citation>>,  // The citations of each statement.
 }
+  claim @incoming.size == @size
+  claim every citation in @citations {
+    citation.from < @size and citation.to < @size and @incoming[citation.to].has(citation)
+  }
+  claim every to, list in @incoming {
+    every citation in list { citation.to == to and @citations.has(citation) }
+  }
 
 pub fn Graph.new(size: Size, take citations: List<Citation>) -> Graph {
   require citations.all(citation => citation.from < size and citation.to < size)
+  claim result.size == size and result.citations == old citations
 
   var incoming = List.filled(size, List<Citation>())
-  for citation in citations { incoming[citation.to].push(citation) }
+  for at, citation in citations {
+    invariant incoming.size == size
+    invariant every done in citations[..at] { incoming[done.to].has(done) }
+    invariant every to, list in incoming {
+      every done in list { done.to == to and citations.has(done) }
+    }
+
+    incoming[citation.to].push(citation)
+  }
+
   Graph { size, citations, incoming }
 }
 
 // For each statement that depends on `goal`, the first step of a shortest chain to it.
-pub type Routes { goal: Size, first_steps: List<Citation?> }
+pub type Routes { pub readonly goal: Size, first_steps: List<Citation?> }
+
+spec fn is_reached(first_steps: [Citation?], goal: Int, statement: Int) -> Bool {
+  statement == goal or (0 <= statement < first_steps.size and first_steps[statement] is not none)
+}
+
+spec fn are_real(first_steps: [Citation?], citations: [Citation]) -> Bool {
+  every from, first in first_steps {
+    if first is some(step) { step.from == from and citations.has(step) }
+  }
+}
+
+// Every step is a citation, and whatever cites the goal or a statement with a route has one too.
+pub spec fn Routes.fit(self, citations: [Citation]) -> Bool {
+  are_real(@first_steps, citations) and every citation in citations {
+    citation.from < @first_steps.size
+      and if is_reached(@first_steps, @goal, citation.to) {
+        @first_steps[citation.from] is not none
+      }
+  }
+}
 
 // Searches backward from the goal, breadth first. The goal only has a route if it's on a cycle.
 pub fn Graph.routes_to(self, goal: Size) -> Routes {
   require goal < @size
+  claim result.goal == goal and result.fit(@citations)
 
   var first_steps = List<Citation?>.filled(@size, none)
   var queue: List<Size> = [goal], done = 0
   while done < queue.size {
-    for citation in @incoming[queue[done]] {
+    invariant first_steps.size == @size and 0 <= done <= queue.size
+    invariant are_real(first_steps, @citations)
+    invariant every n in 0..@size {
+      if is_reached(first_steps, goal, n) { queue.has(n) }
+    }
+
+    invariant every citation in @citations {
+      if queue[..done].has(citation.to) { first_steps[citation.from] is not none }
+    }
+
+    cited = queue[done]
+    for at, citation in @incoming[cited] {
+      invariant first_steps.size == @size and done < queue.size and queue[done] == cited
+      invariant are_real(first_steps, @citations)
+      invariant every n in 0..@size {
+        if is_reached(first_steps, goal, n) { queue.has(n) }
+      }
+
+      invariant every other in @citations {
+        if queue[..done].has(other.to) { first_steps[other.from] is not none }
+      }
+
+      invariant every other in @incoming[cited][..at] { first_steps[other.from] is not none }
+
       if first_steps[citation.from] is none {
         first_steps[citation.from] = citation
         queue.push(citation.from)
@@ -46,42 +122,134 @@ pub fn Graph.routes_to(self, goal: Size) -> Routes {
   Routes { goal, first_steps }
 }
 
-// A shortest chain from `start` to the goal, with at least one step.
-pub fn Routes.chain_from(self, start: Size) -> Chain? {
-  var step = try @first_steps[start]
+// A shortest chain from `start` to the routes' goal, with at least one step.
+pub fn Graph.chain_along(self, routes: Routes, start: Size) -> Chain? {
+  proved require routes.fit(@citations)
+  claim if result is some(chain) { leads(@citations, chain, start, routes.goal) }
+  claim every chain: Chain {
+    if leads(@citations, chain, start, routes.goal) { result is not none }
+  }
+
+  prove every chain: Chain {
+    if leads(@citations, chain, start, routes.goal) { routes.first_steps[start] is not none }
+  } by {
+    has_route(routes, @citations, chain, start)
+  }
+
+  var step = try routes.first_steps[start]
   var chain: Chain = [step]
-  while step.to != @goal {
-    step = @first_steps[step.to] else panic("a route goes on until it reaches the goal")
+  while step.to != routes.goal {
+    invariant leads(@citations, chain, start, step.to)
+
+    step = routes.first_steps[step.to] else panic("a route goes on until it reaches the goal")
     chain.push(step)
   }
 
   chain
 }
 
+proof fn has_route(routes: Routes, citations: [Citation], chain: [Citation], start: Int) {
+  require routes.fit(citations), leads(citations, chain, start, routes.goal)
+  claim routes.first_steps[start] is not none
+  decreases chain.size
+
+  if chain.size > 1 { has_route(routes, citations, chain[1..], chain[0].to) }
+}
+
 // Returns enough cycles to show every statement that's on one. Listing them all could take
 // exponential time.
 pub fn Graph.cycles(self) -> List<Chain> {
+  claim every cycle in result {
+    cycle.size > 0 and leads(@citations, cycle, cycle[0].from, cycle[0].from)
+  }
+
+  claim every statement in 0..@size {
+    every chain: Chain {
+      if leads(@citations, chain, statement, statement) { shows(result, statement) }
+    }
+  }
+
   is_suspect = @suspects()
   var cycles = List<Chain>(), is_shown = List.filled(@size, false)
   for start in 0..@size {
+    invariant is_shown.size == @size
+    invariant every cycle in cycles {
+      cycle.size > 0 and leads(@citations, cycle, cycle[0].from, cycle[0].from)
+    }
+
+    invariant every statement in 0..@size {
+      if is_shown[statement] { shows(cycles, statement) }
+    }
+
+    invariant every statement in 0..start {
+      every chain: Chain {
+        if leads(@citations, chain, statement, statement) { is_shown[statement] }
+      }
+    }
+
     if is_shown[start] or not is_suspect[start] { continue }
-    cycle = @routes_to(start).chain_from(start) else continue
-    for step in cycle { is_shown[step.from] = true }
+    cycle = @chain_along(@routes_to(start), start) else continue
+    mark_starts(edit is_shown, cycle)
     cycles.push(cycle)
   }
 
   cycles
 }
 
+fn mark_starts(edit flags: [Bool], steps: [Citation]) {
+  claim every at, flag in flags {
+    flag == ((old flags)[at] or any step in steps { step.from == at })
+  }
+
+  for step in steps { flags[step.from] = true }
+}
+
 // Flags the statements that may be on a cycle, so that a sound paper needs no searches.
 fn Graph.suspects(self) -> List<Bool> {
+  claim result.size == @size
+  claim every statement in 0..@size {
+    every chain: Chain {
+      if leads(@citations, chain, statement, statement) { result[statement] }
+    }
+  }
+
   edges = @citations.map(citation => (Int(citation.from), Int(citation.to)))
   whole = graph.Graph.from_edges(@size, edges) else panic("a paper has under 2^30 citations")
   ranks = whole.strongly_connected_components().labels
   var is_suspect = List.filled(@size, false)
-  for citation in @citations {
+  for at, citation in @citations {
+    invariant is_suspect.size == @size
+    invariant descend(@citations[..at], ranks)
+    invariant every done in @citations[..at] {
+      if ranks[done.from] == ranks[done.to] { is_suspect[done.from] }
+    }
+
+    // The library doesn't prove its components, and this is all that's needed of them.
+    if ranks[citation.from] < ranks[citation.to] { panic("components come after what they cite") }
     if ranks[citation.from] == ranks[citation.to] { is_suspect[citation.from] = true }
   }
 
+  prove every statement in 0..@size {
+    every chain: Chain {
+      if leads(@citations, chain, statement, statement) { is_suspect[statement] }
+    }
+  } by {
+    never_rises(@citations, ranks, chain, statement, statement)
+  }
+
   is_suspect
+}
+
+spec fn descend(citations: [Citation], ranks: [u32]) -> Bool {
+  every step in citations {
+    step.from < ranks.size and step.to < ranks.size and ranks[step.from] >= ranks[step.to]
+  }
+}
+
+proof fn never_rises(citations: [Citation], ranks: [u32], chain: [Citation], from: Int, to: Int) {
+  require descend(citations, ranks), leads(citations, chain, from, to)
+  claim ranks[from] >= ranks[chain[0].to] >= ranks[to]
+  decreases chain.size
+
+  if chain.size > 1 { never_rises(citations, ranks, chain[1..], chain[0].to, to) }
 }

@@ -59,7 +59,8 @@ test "a chain is found if there is one, and none is shorter" (
   from: Node,
   to: Node,
 ) {
-  found = graph_of(edges).routes_to(to).chain_from(from)
+  whole = graph_of(edges)
+  found = whole.chain_along(whole.routes_to(to), from)
   expect found.map(chain => Int(chain.size)) == distance(edges, from, to)
   if found is some(chain) { expect_chain(edges, chain, from, to) }
 }
