@@ -1,6 +1,6 @@
 // The three checks on a paper: circular arguments, missing proofs and undeclared conjectures.
-import ./chains { Chain, Citation, Graph }
-import ./paper { Paper, Proof, Statement }
+import ./chains { Chain, Citation, Graph, leads, shows }
+import ./paper { Mention, Paper, Proof, Statement }
 
 // The chain leads from `statement` to `conjecture`.
 pub data Reliance { statement: Size, conjecture: Size, chain: Chain }
@@ -12,7 +12,85 @@ pub data Audit {
   reliances: List<Reliance>,
 }
 
+// A proof of `from` refers to `to` at that place, and isn't itself a proof of `to` or inside one.
+spec fn is_cited_in(written: Proof, citation: Citation) -> Bool {
+  written.subjects.has(citation.from)
+    and not written.subjects.has(citation.to)
+    and not written.outer_subjects.has(citation.to)
+    and any mention in written.mentions {
+      mention.target == citation.to and mention.place == citation.place
+    }
+}
+
+spec fn lacks_proof(paper: Paper, number: Int) -> Bool {
+  0 <= number < paper.statements.size
+    and paper.statements[number].role is :result
+    and not paper.statements[number].is_credited
+    and every written in paper.proofs { not written.subjects.has(number) }
+}
+
+spec fn is_undeclared(statements: [Statement], number: Int, conjecture: Int) -> Bool {
+  0 <= number < statements.size
+    and 0 <= conjecture < statements.size
+    and statements[conjecture].role is :conjecture
+    and statements[number].role is not :conjecture
+    and not statements[number].declared.has(conjecture)
+}
+
+spec fn are_true(reliances: [Reliance], statements: [Statement], citations: [Citation]) -> Bool {
+  every one in reliances {
+    is_undeclared(statements, one.statement, one.conjecture)
+      and leads(citations, one.chain, one.statement, one.conjecture)
+  }
+}
+
+// If the statement rests on the conjecture without saying so, that's among the reliances.
+spec fn covers(
+  reliances: [Reliance],
+  statements: [Statement],
+  citations: [Citation],
+  number: Int,
+  conjecture: Int,
+) -> Bool {
+  every chain: Chain {
+    if is_undeclared(statements, number, conjecture)
+        and leads(citations, chain, number, conjecture) {
+      any one in reliances { one.statement == number and one.conjecture == conjecture }
+    }
+  }
+}
+
 pub fn audit(paper: Paper) -> Audit {
+  claim every citation: Citation {
+    result.citations.has(citation) == any written in paper.proofs { is_cited_in(written, citation) }
+  }
+
+  claim every cycle in result.cycles {
+    cycle.size > 0 and leads(result.citations, cycle, cycle[0].from, cycle[0].from)
+  }
+
+  claim every number in 0..paper.statements.size {
+    every chain: Chain {
+      if leads(result.citations, chain, number, number) { shows(result.cycles, number) }
+    }
+  }
+
+  claim every number: Size { result.unproved.has(number) == lacks_proof(paper, number) }
+
+  claim are_true(result.reliances, paper.statements, result.citations)
+  claim every conjecture in 0..paper.statements.size {
+    every number in 0..paper.statements.size {
+      covers(result.reliances, paper.statements, result.citations, number, conjecture)
+    }
+  }
+
+  // No author is told that a result is circular all by itself, or that it has no proof.
+  claim every cycle in result.cycles {
+    every step in cycle { step.from != step.to }
+  }
+
+  claim every citation in result.citations { not result.unproved.has(citation.from) }
+
   graph = Graph.new(paper.statements.size, citations_in(paper.proofs))
   Audit {
     citations: graph.citations,
@@ -23,30 +101,70 @@ pub fn audit(paper: Paper) -> Audit {
 }
 
 fn citations_in(proofs: [Proof]) -> List<Citation> {
-  var citations = List<Citation>()
-  for written in proofs {
-    for mention in written.mentions {
-      if written.subjects.has(mention.target) or written.outer_subjects.has(mention.target) {
-        continue
-      }
+  claim every citation: Citation {
+    result.has(citation) == any written in proofs { is_cited_in(written, citation) }
+  }
 
-      for subject in written.subjects {
-        citations.push(Citation { from: subject, to: mention.target, place: mention.place })
-      }
+  var citations = List<Citation>()
+  for at, written in proofs {
+    invariant every citation: Citation {
+      citations.has(citation) == any done in proofs[..at] { is_cited_in(done, citation) }
     }
+
+    citations.append(citations_of(written))
   }
 
   citations
 }
 
+fn citations_of(written: Proof) -> List<Citation> {
+  claim every citation: Citation { result.has(citation) == is_cited_in(written, citation) }
+
+  var citations = List<Citation>()
+  for at, mention in written.mentions {
+    invariant every citation: Citation {
+      citations.has(citation)
+        == is_cited_in(Proof { ..written, mentions: written.mentions[..at] }, citation)
+    }
+
+    to = mention.target
+    if written.subjects.has(to) or written.outer_subjects.has(to) { continue }
+    citations.append(citations_at(mention, written.subjects))
+  }
+
+  citations
+}
+
+fn citations_at(mention: Mention, subjects: [Size]) -> List<Citation> {
+  claim every citation: Citation {
+    result.has(citation)
+      == (subjects.has(citation.from)
+        and citation.to == mention.target
+        and citation.place == mention.place)
+  }
+
+  subjects.map(from => Citation { from, to: mention.target, place: mention.place })
+}
+
 fn unproved(paper: Paper) -> List<Size> {
+  claim every number: Size { result.has(number) == lacks_proof(paper, number) }
+
   var has_proof = List.filled(paper.statements.size, false)
-  for written in paper.proofs {
-    for subject in written.subjects { has_proof[subject] = true }
+  for at, written in paper.proofs {
+    invariant has_proof.size == paper.statements.size
+    invariant every number, flag in has_proof {
+      flag == any done in paper.proofs[..at] { done.subjects.has(number) }
+    }
+
+    mark(edit has_proof, written.subjects)
   }
 
   var missing = List<Size>()
   for number, statement in paper.statements {
+    invariant every other: Size {
+      missing.has(other) == (other < number and lacks_proof(paper, other))
+    }
+
     if statement.role is :result and not statement.is_credited and not has_proof[number] {
       missing.push(number)
     }
@@ -55,16 +173,55 @@ fn unproved(paper: Paper) -> List<Size> {
   missing
 }
 
+fn mark(edit flags: [Bool], numbers: [Size]) {
+  claim every at, flag in flags { flag == ((old flags)[at] or numbers.has(at)) }
+
+  for number in numbers { flags[number] = true }
+}
+
 fn undeclared_reliances(statements: [Statement], graph: Graph) -> List<Reliance> {
+  claim are_true(result, statements, graph.citations)
+  claim every conjecture in 0..statements.size {
+    every number in 0..statements.size {
+      covers(result, statements, graph.citations, number, conjecture)
+    }
+  }
+
   var reliances = List<Reliance>()
   for conjecture, assumed in statements {
-    if assumed.role is not :conjecture { continue }
-    routes = graph.routes_to(conjecture)
-    for number, statement in statements {
-      if statement.role is :conjecture or statement.declared.has(conjecture) { continue }
-      chain = graph.chain_along(routes, number) else continue
-      reliances.push(Reliance { statement: number, conjecture, chain })
+    invariant are_true(reliances, statements, graph.citations)
+    invariant every done in 0..conjecture {
+      every number in 0..statements.size {
+        covers(reliances, statements, graph.citations, number, done)
+      }
     }
+
+    if assumed.role is :conjecture {
+      reliances.append(reliances_on(conjecture, statements, graph))
+    }
+  }
+
+  reliances
+}
+
+fn reliances_on(conjecture: Size, statements: [Statement], graph: Graph) -> List<Reliance> {
+  require conjecture < statements.size, statements[conjecture].role is :conjecture
+  claim are_true(result, statements, graph.citations)
+  claim every number in 0..statements.size {
+    covers(result, statements, graph.citations, number, conjecture)
+  }
+
+  routes = graph.routes_to(conjecture)
+  var reliances = List<Reliance>()
+  for number, statement in statements {
+    invariant are_true(reliances, statements, graph.citations)
+    invariant every done in 0..number {
+      covers(reliances, statements, graph.citations, done, conjecture)
+    }
+
+    if statement.role is :conjecture or statement.declared.has(conjecture) { continue }
+    chain = graph.chain_along(routes, number) else continue
+    reliances.push(Reliance { statement: number, conjecture, chain })
   }
 
   reliances

@@ -1,4 +1,3 @@
-import ./paper { Mention }
 import ./place { Place }
 import ./roles { Role }
 

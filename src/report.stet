@@ -26,6 +26,10 @@ pub fn Report.new(document: Document) -> Report {
 }
 
 pub fn Report.verdict(self) -> Verdict {
+  claim (result is :sound)
+    == (@findings.cycles.size + @findings.reliances.size + @findings.unproved.size + @problems.size
+      == 0)
+
   if @problems.any(problem => problem.fault.spoils_reading()) { return :incomplete }
   is_sound = @findings.cycles.is_empty()
     and @findings.reliances.is_empty()
