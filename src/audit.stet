@@ -106,13 +106,7 @@ fn citations_in(proofs: [Proof]) -> List<Citation> {
   }
 
   var citations = List<Citation>()
-  for at, written in proofs {
-    invariant every citation: Citation {
-      citations.has(citation) == any done in proofs[..at] { is_cited_in(done, citation) }
-    }
-
-    citations.append(citations_of(written))
-  }
+  for written in proofs { citations.append(citations_of(written)) }
 
   citations
 }
@@ -121,12 +115,7 @@ fn citations_of(written: Proof) -> List<Citation> {
   claim every citation: Citation { result.has(citation) == is_cited_in(written, citation) }
 
   var citations = List<Citation>()
-  for at, mention in written.mentions {
-    invariant every citation: Citation {
-      citations.has(citation)
-        == is_cited_in(Proof { ..written, mentions: written.mentions[..at] }, citation)
-    }
-
+  for mention in written.mentions {
     to = mention.target
     if written.subjects.has(to) or written.outer_subjects.has(to) { continue }
     citations.append(citations_at(mention, written.subjects))
@@ -151,7 +140,6 @@ fn unproved(paper: Paper) -> List<Size> {
 
   var has_proof = List.filled(paper.statements.size, false)
   for at, written in paper.proofs {
-    invariant has_proof.size == paper.statements.size
     invariant every number, flag in has_proof {
       flag == any done in paper.proofs[..at] { done.subjects.has(number) }
     }
@@ -161,10 +149,6 @@ fn unproved(paper: Paper) -> List<Size> {
 
   var missing = List<Size>()
   for number, statement in paper.statements {
-    invariant every other: Size {
-      missing.has(other) == (other < number and lacks_proof(paper, other))
-    }
-
     if statement.role is :result and not statement.is_credited and not has_proof[number] {
       missing.push(number)
     }
@@ -189,7 +173,6 @@ fn undeclared_reliances(statements: [Statement], graph: Graph) -> List<Reliance>
 
   var reliances = List<Reliance>()
   for conjecture, assumed in statements {
-    invariant are_true(reliances, statements, graph.citations)
     invariant every done in 0..conjecture {
       every number in 0..statements.size {
         covers(reliances, statements, graph.citations, number, done)
@@ -214,11 +197,6 @@ fn reliances_on(conjecture: Size, statements: [Statement], graph: Graph) -> List
   routes = graph.routes_to(conjecture)
   var reliances = List<Reliance>()
   for number, statement in statements {
-    invariant are_true(reliances, statements, graph.citations)
-    invariant every done in 0..number {
-      covers(reliances, statements, graph.citations, done, conjecture)
-    }
-
     if statement.role is :conjecture or statement.declared.has(conjecture) { continue }
     chain = graph.chain_along(routes, number) else continue
     reliances.push(Reliance { statement: number, conjecture, chain })

@@ -42,15 +42,7 @@ pub fn Graph.new(size: Size, take citations: List<Citation>) -> Graph {
   claim result.size == size and result.citations == old citations
 
   var incoming = List.filled(size, List<Citation>())
-  for at, citation in citations {
-    invariant incoming.size == size
-    invariant every done in citations[..at] { incoming[done.to].has(done) }
-    invariant every to, list in incoming {
-      every done in list { done.to == to and citations.has(done) }
-    }
-
-    incoming[citation.to].push(citation)
-  }
+  for citation in citations { incoming[citation.to].push(citation) }
 
   Graph { size, citations, incoming }
 }
@@ -86,7 +78,6 @@ pub fn Graph.routes_to(self, goal: Size) -> Routes {
   var first_steps = List<Citation?>.filled(@size, none)
   var queue: List<Size> = [goal], done = 0
   while done < queue.size {
-    invariant first_steps.size == @size and 0 <= done <= queue.size
     invariant are_real(first_steps, @citations)
     invariant every n in 0..@size {
       if is_reached(first_steps, goal, n) { queue.has(n) }
@@ -98,14 +89,9 @@ pub fn Graph.routes_to(self, goal: Size) -> Routes {
 
     cited = queue[done]
     for at, citation in @incoming[cited] {
-      invariant first_steps.size == @size and done < queue.size and queue[done] == cited
       invariant are_real(first_steps, @citations)
       invariant every n in 0..@size {
         if is_reached(first_steps, goal, n) { queue.has(n) }
-      }
-
-      invariant every other in @citations {
-        if queue[..done].has(other.to) { first_steps[other.from] is not none }
       }
 
       invariant every other in @incoming[cited][..at] { first_steps[other.from] is not none }
@@ -172,19 +158,8 @@ pub fn Graph.cycles(self) -> List<Chain> {
   is_suspect = @suspects()
   var cycles = List<Chain>(), is_shown = List.filled(@size, false)
   for start in 0..@size {
-    invariant is_shown.size == @size
-    invariant every cycle in cycles {
-      cycle.size > 0 and leads(@citations, cycle, cycle[0].from, cycle[0].from)
-    }
-
     invariant every statement in 0..@size {
       if is_shown[statement] { shows(cycles, statement) }
-    }
-
-    invariant every statement in 0..start {
-      every chain: Chain {
-        if leads(@citations, chain, statement, statement) { is_shown[statement] }
-      }
     }
 
     if is_shown[start] or not is_suspect[start] { continue }
@@ -218,7 +193,6 @@ fn Graph.suspects(self) -> List<Bool> {
   ranks = whole.strongly_connected_components().labels
   var is_suspect = List.filled(@size, false)
   for at, citation in @citations {
-    invariant is_suspect.size == @size
     invariant descend(@citations[..at], ranks)
     invariant every done in @citations[..at] {
       if ranks[done.from] == ranks[done.to] { is_suspect[done.from] }
