@@ -47,6 +47,8 @@ test "a title says what's proved, whatever came just before" {
     `Proof of Theorem \ref{a} (Lemma \ref{c} version)`,
     `Proof of Theorem \ref{a}, (i) $\Rightarrow$ (ii)`,
     `Proof that Lemma \ref{c} implies Theorem \ref{a}`,
+    `Proof by induction on $n$ of Theorem \ref{a}`,
+    `Proof of the upper bound in Theorem \ref{a}`,
     `Proof of the main theorem`,
     `Proof of the theorem`,
   )
@@ -61,7 +63,13 @@ test "one proof may prove several statements" {
 }
 
 test "a title or an opening that names no subject leaves the proof where it is" {
-  title = each(`Sketch`, `Proof of (i)`, `Proof of the base case`, `Proof using Theorem \ref{a}`)
+  title = each(
+    `Sketch`,
+    `Proof of (i)`,
+    `Proof of the base case`,
+    `Proof using Theorem \ref{a}`,
+    `Proof (in the spirit of Theorem \ref{a})`,
+  )
   expect left_by(titled_proof(title)) == "ab"
   expect left_by(proved(`Of course Theorem \ref{a} applies.`)) == "ab"
 }

@@ -18,6 +18,8 @@ const using_words: List<Text> = [
   "following", "based", "after", "cf", "as", "like",
 ]
 
+const subject_words: List<Text> = ["of", "for", "to", "that", "by", "sketch", "idea", "outline"]
+
 const again_words: List<Text> = [
   "second", "third", "another", "alternative", "alternate", "continued",
 ]
@@ -72,7 +74,11 @@ fn key_of(terms: [Term]) -> Text {
 pub fn proof_subject(title: [Piece], body: [Piece]) -> Subject {
   terms = without_premises(terms_of(title))
   if terms.find_where(term => term is :reference(_)) is some(first) {
-    return :labeled(listed_labels(terms[first..]))
+    return if leads_to_subject(terms[..first]) {
+      :labeled(listed_labels(terms[first..]))
+    } else {
+      :unsaid
+    }
   }
 
   if opening_subject(body) is some(label) { return :labeled([:reference(label)]) }
@@ -100,15 +106,29 @@ pub fn section_subject(title: [Piece]) -> Subject? {
   if subject is :labeled(_) | :named(_) { subject } else { none }
 }
 
+// "Proof of the bound in" leads to a subject, and "Proof, in the spirit of" only to a remark.
+fn leads_to_subject(lead: [Term]) -> Bool {
+  at = lead.find_last_where(term => term.is_word("proof")) else return true
+  next = lead.get(at + 1) else return true
+  next.is_noun() or next.is_among(subject_words)
+}
+
 // Cuts a title down to what's proved, so that "Proof that A implies B, using C" leaves "B".
 fn without_premises(terms: [Term]) -> [Term] {
-  claimed = terms[..terms.find_where(term => term.is_among(using_words)) else terms.size]
+  var end = 0
+  while end < terms.size and not begins_premises(terms[end..]) { end += 1 }
+  claimed = terms[..end]
   arrow = claimed.find_where(term => term.is_word("implies") or term.is_word("imply"))
   if arrow is some(at) and claimed[at..].any(term => term is :reference(_)) {
     return claimed[at + 1..]
   }
 
   claimed
+}
+
+fn begins_premises(terms: [Term]) -> Bool {
+  is_method = terms is [:word("by"), :word("induction" | "contradiction"), ..]
+  terms[0].is_among(using_words) and not is_method
 }
 
 // The references of a list such as "\ref{a}(i) and Lemma \ref{b}", which `terms` begins with.
