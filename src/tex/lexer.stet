@@ -123,7 +123,10 @@ fn Lexer.skip_literal(edit self, command: Str) {
   if opener >= 128 or opener.is_space() or opener is '}' | '\\' { return }
   if is_address and opener != '{' { return }
   closer = if opener == '{' and command != "verb" { u8('}') } else { opener }
-  length = rest[1..].find_where(byte => byte == closer or byte == '\n') else return
+
+  // Stopping at another opener keeps a long line of unclosed ones from taking quadratic time.
+  length =
+    rest[1..].find_where(byte => byte == closer or byte == opener or byte == '\n') else return
   if rest[1 + length] == closer { @at = @text.size - rest.size + length + 2 }
 }
 

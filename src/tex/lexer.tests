@@ -38,3 +38,7 @@ test "a file may be in UTF-8 or in Latin-1" {
 test "any bytes can be read, and lines only go up" (source: List<u8>) {
   expect tokens_in(source).map(token => token.place.line).is_sorted()
 }
+
+test "a long line of unclosed addresses is read quickly" {
+  expect tokens_in(`\url{`.repeat(200_000)).size == 400_000
+}
