@@ -28,7 +28,7 @@ pub fn link(blocks: [Block]) -> Linked {
 
     pieces = block.heading + block.title + block.body
     for label in prose.references(pieces) {
-      if not catalog.has_label(label.name) {
+      if not catalog.has_label(label.name) and not label.is_guess {
         problems.push(Problem { place: label.place, fault: :undefined_label(label.name) })
       }
     }

@@ -114,3 +114,12 @@ test "a range takes in the statements of its kind between its ends" {
   expect citations([statements, proved(each(`\eqref{a1}--\eqref{c1}`, `\ref{a}, \ref{c}`))])
     == ["t>a@2", "t>c@2"]
 }
+
+test "an unknown command that ends in ref is a reference, if it names a label" {
+  lines = [
+    stated("lemma", "a"),
+    stated("lemma", "b"),
+    proved(`\thmref{a} \rref{M} \pref{\ref{a}} \href{x}{a}`),
+  ]
+  expect citations(lines) == ["b>a@3", "b>a@3"] and problems(lines) == []
+}

@@ -2,7 +2,11 @@
 import ./place { Place }
 
 // A label's name where it's defined or referred to.
-pub data Label { name: Text, place: Place }
+pub data Label {
+  name: Text,
+  place: Place,
+  is_guess: Bool = false,  // It's the argument of a command that may not be a reference at all.
+}
 
 pub type Piece =
   | text(Text)

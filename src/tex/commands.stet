@@ -3,10 +3,11 @@ import ./lexer { Token }
 
 pub type Command =
   | label
-  | reference        // \ref{a}
-  | reference_list   // \cref{a,b}
-  | reference_range  // \crefrange{a}{c}
-  | hyperlink        // \hyperref[a]{text}
+  | reference         // \ref{a}
+  | reference_list    // \cref{a,b}
+  | reference_range   // \crefrange{a}{c}
+  | likely_reference  // An unknown command such as \thmref, from a class or a package.
+  | hyperlink         // \hyperref[a]{text}
   | citation
   | implication
   | ampersand
@@ -80,7 +81,8 @@ pub table command_named(name: Str) -> Command? {
 
 pub fn command_of(token: Token) -> Command? {
   :command(name) = token.kind else return none
-  command_named(name)
+  if command_named(name) is some(command) { return command }
+  if name.ends_with("ref") and name != "href" { :likely_reference } else { none }
 }
 
 // Whether a command keeps its meaning whatever the paper says. Others may be taken over, as in

@@ -48,6 +48,14 @@ fn add_command(
       pieces.push(:text("--"))
       pieces.push(:reference(label_of(names(edit expander, edit input), token)))
     }
+    :likely_reference => if input.peek()?.kind is some(:open) {
+      tokens = input.argument()
+      if tokens.all(part => part.kind is :character(_)) {
+        pieces.push(:reference(Label { ..label_of(tokens, token), is_guess: true }))
+      } else {
+        input.put_back(tokens)
+      }
+    }
     :hyperlink => if input.optional_argument() is some(tokens) {
       pieces.push(:reference(label_of(expander.expand_all(tokens), token)))
     }
