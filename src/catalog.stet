@@ -11,7 +11,8 @@ import ./titles
 pub type Catalog {
   pub readonly statements: List<Statement> = [],
   pub readonly problems: List<Problem> = [],
-  numbers: Map<Size, Size> = Map(),  // The statement of each block that has one.
+  pub readonly first_blocks: List<Size> = [],  // The block of each statement, not counting repeats.
+  numbers: Map<Size, Size> = Map(),            // The statement of each block that has one.
   labeled_blocks: Map<Text, Size> = Map(),
   named: Map<Text, List<Size>> = Map(),  // The statements with each heading or title.
 }
@@ -28,9 +29,8 @@ pub fn Catalog.new(blocks: [Block]) -> Catalog {
     if catalog.statement_of(original) is some(number) { catalog.numbers[index] = number }
   }
 
-  for index, block in blocks {
-    if originals[index] != index { continue }
-    number = catalog.statement_of(index) else continue
+  for number in 0..catalog.statements.size {
+    block = blocks[catalog.first_blocks[number]]
     declared = catalog.mentions(block.title + block.body).map(mention => mention.target)
     catalog.statements[number].declared = declared
   }
@@ -63,6 +63,7 @@ fn Catalog.add_statement(edit self, index: Size, block: Block) {
     if bearers.last() != @statements.size { bearers.push(@statements.size) }
   }
 
+  @first_blocks.push(index)
   @statements.push(Statement {
     heading: prose.plain_text(block.heading),
     label: prose.labels(block.title + block.body).first()?.name,

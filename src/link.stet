@@ -2,7 +2,7 @@
 import ./attach
 import ./catalog { Catalog }
 import ./outline { Block, paragraph_depth }
-import ./paper { Paper, Proof }
+import ./paper { Paper, Proof, Statement }
 import ./problem { Problem }
 import ./prose
 
@@ -38,7 +38,27 @@ pub fn link(blocks: [Block]) -> Linked {
   }
 
   proofs.retain((index, _) => not is_blank(blocks, index))
-  Linked { paper: Paper { statements: catalog.statements, proofs: proofs.values() }, problems }
+  statements = with_inherited_assumptions(catalog, blocks, subjects)
+  Linked { paper: Paper { statements, proofs: proofs.values() }, problems }
+}
+
+// A claim that's made inside a proof is made under the assumptions of what's being proved.
+fn with_inherited_assumptions(
+  catalog: Catalog,
+  blocks: [Block],
+  subjects: [List<Size>],
+) -> List<Statement> {
+  var statements = copy catalog.statements
+  for number, index in catalog.first_blocks {
+    for outer in outline.lineage(blocks, index) {
+      if blocks[outer].form is not :demonstration { continue }
+      for subject in subjects[outer] {
+        statements[number].declared.extend(catalog.statements[subject].declared)
+      }
+    }
+  }
+
+  statements
 }
 
 // Flags each block that's a proof. A section headed "Proof of Theorem \ref{a}" is one, unless it

@@ -123,3 +123,13 @@ test "an unknown command that ends in ref is a reference, if it names a label" {
   ]
   expect citations(lines) == ["b>a@3", "b>a@3"] and problems(lines) == []
 }
+
+test "a claim in the proof of a conditional theorem needn't repeat its assumption" {
+  expect reliant([
+    stated("conjecture", "c"),
+    stated("theorem", "a", `Assume \ref{c}.`),
+    proved(stated("claim", "inner") + proved(`\ref{c}`)),
+    stated("theorem", "b"),
+    proved(`\ref{inner}`),
+  ]) == ["b"]
+}
