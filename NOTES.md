@@ -24,3 +24,47 @@
    statement says so.
 5. Each step of a reported chain gives the file and the line where that reference is written.
 6. A paper that couldn't be read in full never passes as sound.
+
+## Other rules
+**Statements**
+- A statement's heading decides its kind, by the table in src/roles.stet. Theorems, lemmas,
+  propositions, corollaries and claims need proofs. A hypothesis is a conjecture, but an assumption
+  or a question isn't.
+- An unknown heading needs a proof, unless it's declared in the `definition` or `remark` style.
+- A statement is shown by its heading and its first label, or by its place if it has no label.
+- A citation gives no credit beside a word such as "improves" or "generalizes".
+- Credit doesn't excuse a conjecture, and the proof of a credited result is checked like any other.
+- A restatement comes from thm-restate, or is headed or titled like "Theorem \ref{a}, restated". Only
+  the original can declare a conjecture or give credit.
+- A label that's defined twice means the later place. An undefined one is only reported in a proof.
+
+**Proofs**
+- A proof that names no subject goes to the last result, fact or example before it in the same
+  `\section`, past any remark, definition or conjecture. If that one has just been proved, it's
+  reported and not guessed at, unless it's titled like "Second proof" or "Proof of (ii)".
+- A title may name its subject in words, as in "Proof of the Main Theorem", but not by its number.
+- In a title, what follows "using" or "assuming", or comes before "implies", is cited and not proved.
+- An empty proof is a missing one, and a sketch is a proof. A `\qed` in a statement isn't.
+- A joint proof may name any of its subjects. Each of them depends on all else that it cites.
+- What's inside a nested claim or proof counts for the proofs around it too. Such a claim shares the
+  declared conjectures of what they prove, and its proof may name that freely.
+- A section headed "Proof of ..." counts for its running text, and not for the lemmas in it. If it
+  holds a proof environment for its subject, only that counts.
+- `\ref{a}--\ref{c}` also cites the statements between them that have the same heading.
+
+**Reports**
+- A result that cites a conditional theorem has to declare the conjecture too. One conjecture may
+  rest on another.
+- Each chain is a shortest one. Enough cycles are shown to include every statement that's on one.
+- A reference is placed on the line of its label. If a macro supplies the label, that's the line where
+  the macro is used.
+
+**LaTeX**
+- Nothing before `\begin{document}` is part of the paper, if there is one. `\includeonly` is ignored.
+- Definitions are global, and the latest wins. `\ref`, `\label`, `\cite` and `\input` can't be redefined.
+- Both branches of a conditional are read, apart from `\iffalse`, `\iftrue`, `\if0` and `\newif`'s.
+- A macro isn't expanded inside its own expansion. One that makes over 5 million tokens stops the run.
+- A macro with delimited parameters gets no arguments, so its `\ref{#1}` is an undefined label.
+- A document's class isn't read. An unknown command whose name ends in "ref" is a reference if its
+  argument is a label, and is otherwise ignored.
+- A file that isn't UTF-8 is read as Latin-1.
