@@ -67,4 +67,5 @@
 - A macro with delimited parameters gets no arguments, so its `\ref{#1}` is an undefined label.
 - A document's class isn't read. An unknown command whose name ends in "ref" is a reference if its
   argument is a label, and is otherwise ignored.
-- A file that isn't UTF-8 is read as Latin-1.
+- A file that isn't UTF-8 is read as Latin-1. A PDF, a file in UTF-16 or any other with a zero byte
+  can't be read.

@@ -59,6 +59,46 @@ test "a paper that can't be read in full exits with 2" with scenarios {
   })
 }
 
+fn in_utf16(ascii: Str, is_big_endian: Bool) -> List<u8> {
+  ascii.bytes.flat_map(byte => if is_big_endian {
+    concat([[0], [byte]])
+  } else {
+    concat([[byte], [0]])
+  })
+}
+
+test "a PDF, an archive or a file in UTF-16 is never sound, given or included" with scenarios {
+  lemma = stated("lemma", "a")
+  (contents, format): (List<u8>, Str) = each(
+    (copy "%PDF-1.4\n1 0 obj\n<< /Type /Catalog >>\nendobj\n".bytes, "a PDF"),
+    (concat([[0x1f, 0x8b, 8, 0], lemma]), "binary, or in UTF-16"),
+    (concat([[0xff, 0xfe], in_utf16(lemma, false)]), "in UTF-16 or UTF-32"),
+    (concat([[0xfe, 0xff], in_utf16(lemma, true)]), "in UTF-16 or UTF-32"),
+    (in_utf16(lemma, false), "binary, or in UTF-16"),
+  )
+
+  files: List<(Str, [u8])> = [("a.tex", `\input{b}`.bytes), ("b.tex", contents)]
+  scenarios.run(main, autostart: false, files: files, () => {
+    for paper in ["a.tex", "b.tex"] {
+      expect run_command(paper) == printed(2, [
+        "b.tex:1: source problem: this file is {format}, and not LaTeX in UTF-8 or Latin-1",
+        "0 statements, 0 proofs, 0 citations: 1 source problem.",
+        "Part of the paper couldn't be read, so these findings may be wrong.",
+      ])
+    }
+  })
+}
+
+test "a byte-order mark, Latin-1 or a comment about PDF is no obstacle" with scenarios {
+  start: List<u8> =
+    each(concat([[0xef, 0xbb, 0xbf]]), concat([[0xe9]]), concat(["%PDF-friendly\n"]))
+  contents = concat([start, stated("lemma", "a"), proved("Clear.")])
+  scenarios.run(main, autostart: false, files: [("a.tex", contents[..])], () => {
+    expect run_command("a.tex")
+      == printed(0, ["1 statement, 1 proof, 0 citations: nothing to report."])
+  })
+}
+
 test "a label can't send control codes to the terminal" with scenarios {
   with_paper([stated("lemma", "a\u{1b}[2J")], () => {
     expect run_command("a.tex").stdout.starts_with("a.tex:1: missing proof: Lemma a\u{fffd}[2J ")

@@ -1,10 +1,12 @@
 // What can be wrong with the LaTeX itself, as opposed to the argument that it sets out.
 import ./place { Place }
+import ./tex/formats { Format }
 
 pub type Fault =
   | unclosed(opener: Text)
   | unopened(environment: Text)
   | unreadable(file: Text, reason: Text)
+  | wrong_format(Format)
   | endless_macro
   | duplicate_label(name: Text, other: Place)
   | undefined_label(name: Text)
@@ -17,6 +19,7 @@ pub fn Fault.message(self) -> Text {
     :unclosed(opener) => "{opener} is never closed"
     :unopened(environment) => "\\end\{{environment}} has no \\begin"
     :unreadable(file, reason) => "can't include \"{file}\": {reason}"
+    :wrong_format(format) => "this file is {format.description}, and not LaTeX in UTF-8 or Latin-1"
     :endless_macro => "a macro here doesn't stop expanding, so the rest of the paper wasn't read"
     :duplicate_label(name, other) => "the label {name} is also defined at {other}"
     :undefined_label(name) => "a proof refers to the label \"{name}\", which isn't defined"
@@ -27,7 +30,7 @@ pub fn Fault.message(self) -> Text {
 // Whether some of the paper was skipped or misread because of this.
 pub fn Fault.spoils_reading(self) -> Bool {
   match self {
-    :unclosed(_) | :unopened(_) | :unreadable(_, _) | :endless_macro => true
+    :unclosed(_) | :unopened(_) | :unreadable(_, _) | :wrong_format(_) | :endless_macro => true
     :duplicate_label(_, _) | :undefined_label(_) | :unattached_proof => false
   }
 }

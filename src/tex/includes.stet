@@ -14,6 +14,10 @@ const stock_files: List<Text> = [
 ]
 
 fn Reader.read_source(edit self, source: Source, folder: Str) {
+  if formats.foreign_format(source.contents) is some(format) {
+    return @report(Place { file: Frozen.of(source.name), line: 1 }, :wrong_format(format))
+  }
+
   outer_conditionals = @expander.open_conditionals()
   @open_files.push(OpenFile { identity: source.identity, folder, outer_conditionals })
   var input = Input.of_file(source.name, source.contents)

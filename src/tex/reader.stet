@@ -10,6 +10,7 @@ import ../sources { Source, Sources }
 import ../titles
 import ./commands { Command, IncludeStyle, Syntax }
 import ./expander { Expander }
+import ./formats
 import ./inline as running_text
 import ./input { Input }
 import ./lexer { Token }
