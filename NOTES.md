@@ -61,6 +61,10 @@
 
 **LaTeX**
 - Nothing before `\begin{document}` is part of the paper, if there is one. `\includeonly` is ignored.
+- A `\begin{document}` with no `\end{document}` means that the paper was cut off. An `\end{document}`
+  or `\endinput` in a branch that TeX may skip is passed over.
+- An included file that holds a whole document ends only itself. If labeled statements came before it,
+  they aren't taken for a preamble.
 - Definitions are global, and the latest wins. `\ref`, `\label`, `\cite` and `\input` can't be redefined.
 - Both branches of a conditional are read, apart from `\iffalse`, `\iftrue`, `\if0` and `\newif`'s.
 - A macro isn't expanded inside its own expansion. One that makes over 5 million tokens stops the run.

@@ -87,7 +87,7 @@ fn Reader.take_references(edit self, macro: Str, place: Place) -> Prose {
 
 fn Reader.end(edit self, edit input: Input, name: Str, token: Token) {
   if name == "document" {
-    @end_document()
+    @end_document(edit input, token.place)
   } else if @open_environments.find_last_where(open => open.name == name) is some(depth) {
     @abandon_environments(depth + 1)
     @close_block()
@@ -125,19 +125,42 @@ fn Reader.end_bare_environment(edit self, name: Str) {
 
 // Nothing in the preamble is printed, so whatever looked like part of the paper there is dropped.
 fn Reader.begin_document(edit self, place: Place) {
-  @open_documents += 1
-  if @open_documents > 1 { return }
+  // Each branch of a conditional may have one.
+  if @open_documents.last()?.file == place.file { return }
+  @open_documents.push(place)
+
+  // A chapter that's checked by itself has no preamble, but may include a figure that has.
+  is_preamble = not @has_document and (@open_files.size == 1 or not @has_labeled_statement())
+  @has_document = true
+  if not is_preamble { return }
   @outline = Outline(place)
   @open_environments.clear()
   @restatables.clear()
 }
 
+fn Reader.has_labeled_statement(self) -> Bool {
+  @outline.blocks.any(block => block.form is :statement(_) and prose.labels(block.body).size > 0)
+}
+
 // An included file may be a document of its own, as with the subfiles package.
-fn Reader.end_document(edit self) {
-  is_inner = @open_documents > 1
-  if is_inner { @open_documents -= 1 }
-  if @open_files.size > 1 and @may_be_skipped() { return }
+fn Reader.end_document(edit self, edit input: Input, place: Place) {
+  if @open_files.size == 1 {
+    if not @open_documents.is_empty() { @open_documents.remove(0) }
+
+    // An unknown \if… may have no \fi, and then only seems to be open all the way to the end.
+    if not (ends_branch(edit input) and @may_be_skipped(edit input)) { @is_finished = true }
+    return
+  }
+
+  begun = @open_documents.pop()
+  if @may_be_skipped(edit input) { return }
+  is_inner = begun?.file == place.file or not @open_documents.is_empty()
   if is_inner { @file().is_finished = true } else { @is_finished = true }
+}
+
+fn ends_branch(edit input: Input) -> Bool {
+  while input.next_if(token => token.is_command("par")) is not none {}
+  input.peek()?.kind is some(:close | :command("fi" | "else"))
 }
 
 // Closes and reports all but the outermost `depth` environments.

@@ -35,8 +35,12 @@ fn Reader.read_source(edit self, source: Source, folder: Str) {
   _ = @open_files.pop()
 }
 
-// A command that would end the file is ignored if TeX may not get to it.
-fn Reader.may_be_skipped(self) -> Bool { @expander.is_undecided(@file().outer_conditionals) }
+// A command that would end the file is ignored if TeX may not get to it. One that's the last in its
+// braces may be an argument of a macro such as \ifthenelse.
+fn Reader.may_be_skipped(self, edit input: Input) -> Bool {
+  @expander.is_undecided(@file().outer_conditionals)
+    or input.next_if(token => token.kind is :close) is not none
+}
 
 fn Reader.file(self) -> edit OpenFile { @open_files[@open_files.size - 1] }
 

@@ -32,7 +32,8 @@ type Reader {
   problems: List<Problem> = [],
   open_environments: List<OpenEnvironment> = [],
   open_files: List<OpenFile> = [],
-  open_documents: Size = 0,
+  open_documents: List<Place> = [],
+  has_document: Bool = false,
   is_finished: Bool = false,
 }
 
@@ -42,6 +43,10 @@ pub fn read_paper(main_file: Source, chosen_roles: Map<Text, Role> = Map()) -> D
   var reader = Reader { outline: Outline(start), chosen_roles }
   reader.read_source(main_file, "")
   reader.abandon_environments(0)
+  for place in reader.open_documents {
+    reader.problems.push(Problem { place, fault: :unclosed(`\begin{document}`) })
+  }
+
   Document { blocks: reader.outline.blocks, problems: reader.problems }
 }
 
@@ -54,7 +59,7 @@ fn Reader.read_token(edit self, edit input: Input, token: Token) {
       @outline.start_section(depth, token.place, title)
     }
     some(:include(style)) => @include(edit input, style, token.place)
-    some(:end_input) => if not @may_be_skipped() { @file().is_finished = true }
+    some(:end_input) => if not @may_be_skipped(edit input) { @file().is_finished = true }
     some(:declare_theorem) => @declare_theorem(edit input)
     some(:declare_by_options) => @declare_by_options(edit input, token.place)
     some(:theorem_style) => @is_style_plain = is_plain_style(@spell_argument(edit input))

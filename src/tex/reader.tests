@@ -87,7 +87,8 @@ test "an imported file looks in its own folder first" {
 
 test "an included file can end without ending the paper" {
   included = each(`\endinput\ref{x}`, `\begin{document}\end{document}\ref{x}`)
-  expect references_in(`\begin{document}\input{b}\ref{y}`, [("b.tex", included)]) == ["y a.tex:1"]
+  expect references_in(`\begin{document}\input{b}\ref{y}\end{document}`, [("b.tex", included)])
+    == ["y a.tex:1"]
 }
 
 test "a file that's missing or includes itself is a problem, unless it's optional or TeX's own" {
@@ -185,7 +186,36 @@ test "nothing in a comment or a listing counts, but its lines do" {
 }
 
 test "a file isn't ended from a branch that may be skipped" {
-  included = each(`\ifx\a\b\endinput\fi\ref{x}`, `\ifx\a\b\end{document}\fi\ref{x}`)
-  expect references_in(`\begin{document}\input{b}\ref{y}`, [("b.tex", included)])
-    == ["x b.tex:1", "y a.tex:1"]
+  ending = each(`\endinput`, `\end{document}`)
+  branch =
+    each(`\ifx\a\b END\fi`, "\\ifx\\a\\b END\n\n\\else\\fi", `\ifthenelse{\boolean{s}}{END }{}`)
+  text = branch.replace("END", ending) + `\ref{x}`
+  expect references_in(`\begin{document}\input{b}\ref{y}\end{document}`, [("b.tex", text)])
+    == ["x b.tex:{text.lines().size}", "y a.tex:1"]
+  expect references_in(`\begin{document}` + text + `\end{document}\ref{z}`)
+    == ["x a.tex:{text.lines().size}"]
+}
+
+test "a paper ends where it's sure to, even if a conditional seems to be open" {
+  ending = each(`\iftrue\end{document}\fi`, `\ifunknown x\end{document}`, `\input{b}`)
+  source = `\begin{document}\ref{x}` + ending + `\ref{y}`
+  expect references_in(source, [("b.tex", `\end{document}`)]) == ["x a.tex:1"]
+}
+
+test "a document that's cut off is a problem" {
+  expect problems_in("\n" + `\begin{document} x`) == [`a.tex:2 \begin{document} is never closed`]
+  expect problems_in(`\begin{document}\subfile{b}\end{document}`, [("b.tex", `\begin{document}`)])
+    == [`b.tex:1 \begin{document} is never closed`]
+}
+
+test "a document may begin in another file, or in each branch of a conditional" {
+  opening = each(`\input{b}`, `\ifx\a\b\begin{document}\else\begin{document}\fi`)
+  source = `\ref{w}` + opening + `\ref{x}\end{document}\ref{y}`
+  expect references_in(source, [("b.tex", `\begin{document}`)]) == ["x a.tex:1"]
+}
+
+test "a chapter loses nothing to a figure that's a document of its own" {
+  source = `\begin{lemma}\label{a}\ref{x}\end{lemma}\input{b}\ref{y}\subfile{b}`
+  expect references_in(source, [("b.tex", `\begin{document}\end{document}\ref{z}`)])
+    == ["y a.tex:1", "x a.tex:1"]
 }
