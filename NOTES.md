@@ -72,4 +72,6 @@
 - A document's class isn't read. An unknown command whose name ends in "ref" is a reference if its
   argument is a label, and is otherwise ignored.
 - A file that isn't UTF-8 is read as Latin-1. A PDF, a file in UTF-16 or any other with a zero byte
-  can't be read.
+  can't be read, and nor can the pages of an `\includepdf`.
+- A file with no `\begin{document}`, section, statement or proof isn't a paper, and exits with 2. A
+  paper that just states no results is sound.

@@ -89,6 +89,35 @@ test "a PDF, an archive or a file in UTF-16 is never sound, given or included" w
   })
 }
 
+test "a file with no sign of a paper in it is never sound" with scenarios {
+  text = each("", "<p>Lemma 1.</p>", `{\rtf1\ansi Lemma 1.}`, `\newtheorem{lemma}{Lemma}`)
+  with_paper([text], () => {
+    expect run_command("a.tex") == printed(2, [
+      `a.tex:1: source problem: this isn't a LaTeX paper: it has no \begin{document}, section, `
+        + "statement or proof",
+      "0 statements, 0 proofs, 0 citations: 1 source problem.",
+      "Part of the paper couldn't be read, so these findings may be wrong.",
+    ])
+  })
+}
+
+test "a paper that states no results is sound" with scenarios {
+  with_paper([each(`\begin{document} A survey. \end{document}`, `\section{A survey}`)], () => {
+    expect run_command("a.tex")
+      == printed(0, ["0 statements, 0 proofs, 0 citations: nothing to report."])
+  })
+}
+
+test "a paper that only wraps a PDF is never sound" with scenarios {
+  with_paper([`\begin{document}\includepdf[pages=-]{b.pdf}\end{document}`], () => {
+    expect run_command("a.tex") == printed(2, [
+      `a.tex:1: source problem: can't include "b.pdf": a PDF's pages can't be checked`,
+      "0 statements, 0 proofs, 0 citations: 1 source problem.",
+      "Part of the paper couldn't be read, so these findings may be wrong.",
+    ])
+  })
+}
+
 test "a byte-order mark, Latin-1 or a comment about PDF is no obstacle" with scenarios {
   start: List<u8> =
     each(concat([[0xef, 0xbb, 0xbf]]), concat([[0xe9]]), concat(["%PDF-friendly\n"]))

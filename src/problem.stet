@@ -7,6 +7,7 @@ pub type Fault =
   | unopened(environment: Text)
   | unreadable(file: Text, reason: Text)
   | wrong_format(Format)
+  | no_paper
   | endless_macro
   | duplicate_label(name: Text, other: Place)
   | undefined_label(name: Text)
@@ -20,6 +21,7 @@ pub fn Fault.message(self) -> Text {
     :unopened(environment) => "\\end\{{environment}} has no \\begin"
     :unreadable(file, reason) => "can't include \"{file}\": {reason}"
     :wrong_format(format) => "this file is {format.description}, and not LaTeX in UTF-8 or Latin-1"
+    :no_paper => `this isn't a LaTeX paper: it has no \begin{document}, section, statement or proof`
     :endless_macro => "a macro here doesn't stop expanding, so the rest of the paper wasn't read"
     :duplicate_label(name, other) => "the label {name} is also defined at {other}"
     :undefined_label(name) => "a proof refers to the label \"{name}\", which isn't defined"
@@ -30,7 +32,8 @@ pub fn Fault.message(self) -> Text {
 // Whether some of the paper was skipped or misread because of this.
 pub fn Fault.spoils_reading(self) -> Bool {
   match self {
-    :unclosed(_) | :unopened(_) | :unreadable(_, _) | :wrong_format(_) | :endless_macro => true
+    :unclosed(_) | :unopened(_) | :endless_macro => true
+    :unreadable(_, _) | :wrong_format(_) | :no_paper => true
     :duplicate_label(_, _) | :undefined_label(_) | :unattached_proof => false
   }
 }

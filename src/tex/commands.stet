@@ -15,6 +15,7 @@ pub type Command =
   | end
   | section(Int)  // A heading, and how deep it is.
   | include(IncludeStyle)
+  | include_pages
   | end_input
   | define(Syntax)
   | provide(Syntax)  // This defines a macro unless it's defined already.
@@ -58,6 +59,7 @@ pub table command_named(name: Str) -> Command? {
   "subfile" or "subfileinclude"              => :include(:subfile)
   "import" or "inputfrom" or "includefrom"   => :include(:import)
   "subimport" or "subinputfrom" or "subincludefrom" => :include(:subimport)
+  "includepdf"                               => :include_pages
   "endinput"                                 => :end_input
   "newcommand" or "renewcommand" or "DeclareRobustCommand" or "newrobustcmd" => :define(:latex)
   "def" or "gdef" or "edef" or "xdef"        => :define(:tex)

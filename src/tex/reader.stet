@@ -47,6 +47,11 @@ pub fn read_paper(main_file: Source, chosen_roles: Map<Text, Role> = Map()) -> D
     reader.problems.push(Problem { place, fault: :unclosed(`\begin{document}`) })
   }
 
+  // Any text at all can be read as TeX, so this is what stops a web page or an empty file.
+  if not reader.has_document and reader.outline.blocks.size == 1 and reader.problems.is_empty() {
+    reader.report(start, :no_paper)
+  }
+
   Document { blocks: reader.outline.blocks, problems: reader.problems }
 }
 
@@ -59,6 +64,12 @@ fn Reader.read_token(edit self, edit input: Input, token: Token) {
       @outline.start_section(depth, token.place, title)
     }
     some(:include(style)) => @include(edit input, style, token.place)
+    some(:include_pages) => {
+      @report(
+        token.place,
+        :unreadable(@spell_argument(edit input), "a PDF's pages can't be checked"),
+      )
+    }
     some(:end_input) => if not @may_be_skipped(edit input) { @file().is_finished = true }
     some(:declare_theorem) => @declare_theorem(edit input)
     some(:declare_by_options) => @declare_by_options(edit input, token.place)

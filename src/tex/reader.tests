@@ -59,7 +59,7 @@ test "environments that don't match are problems" {
 
 // Every reference in a paper, with its place.
 fn references_in(source: Str, others: [(Str, Str)] = []) -> List<Text> {
-  document = document_of(source, others)
+  document = document_of(`\section{A}` + source, others)
   expect document.problems == []
   document.blocks
     .flat_map(block => prose.references(block.title + block.body))
