@@ -48,6 +48,16 @@ fn output(found: Report, options: Options) -> Text {
 }
 
 fn main() -> u8 {
+  // Only a paper that was read in full, and has nothing to report, exits with 0. So does --help.
+  claim if result == 0 {
+    cli.report called or any Report.new(_) returned found { found.finding_count() == 0 }
+  }
+
+  claim every Report.new(_) returned found {
+    result == 3
+      or result == if found.is_misread() { 2 } else if found.finding_count() > 0 { 1 } else { 0 }
+  }
+
   options = cli.read<Options>("proofmap") catch e { return cli.report(e) }
   document = read_document(options) catch e {
     return match e {

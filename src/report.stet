@@ -16,6 +16,9 @@ pub table Verdict | exit_code: u8 {
 }
 
 pub fn Report.new(document: Document) -> Report {
+  // Whatever went wrong in reading the paper is passed on.
+  claim every problem in document.problems { result.problems.has(problem) }
+
   linked = link.link(document.blocks)
   problems = document.problems + linked.problems
   Report {
@@ -25,10 +28,21 @@ pub fn Report.new(document: Document) -> Report {
   }
 }
 
+// Any problem but these three means that part of the paper was skipped or misread. They're listed
+// this way round, so that a new kind of problem can't pass for a flaw by being forgotten.
+pub spec fn Report.is_misread(self) -> Bool {
+  any problem in @problems {
+    problem.fault is not (:duplicate_label(_, _) | :undefined_label(_) | :unattached_proof)
+  }
+}
+
+pub spec fn Report.finding_count(self) -> Int {
+  @findings.cycles.size + @findings.reliances.size + @findings.unproved.size + @problems.size
+}
+
 pub fn Report.verdict(self) -> Verdict {
-  claim (result is :sound)
-    == (@findings.cycles.size + @findings.reliances.size + @findings.unproved.size + @problems.size
-      == 0)
+  claim (result is :sound) == (@finding_count() == 0)
+  claim (result is :incomplete) == @is_misread()
 
   if @problems.any(problem => problem.fault.spoils_reading()) { return :incomplete }
   is_sound = @findings.cycles.is_empty()

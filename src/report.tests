@@ -1,6 +1,7 @@
 // Writes out generated papers in LaTeX, and compares the report with a model of the spec that never
 // sees the LaTeX.
-import ./helpers { document_of }
+import ./helpers { document_of, proved, stated, titled_proof }
+import ./sources { Source, Sources }
 
 const slots = 5
 
@@ -124,6 +125,33 @@ test "the report on a generated paper matches the model" (plans: [Plan; slots]) 
   for one in found.findings.reliances {
     expect_written(draft.written, one.chain, one.statement, one.conjecture)
   }
+}
+
+fn verdict_on(extra: Str) -> Verdict {
+  Report(document_of(stated("lemma", "a") + proved("Clear.") + extra)).verdict()
+}
+
+test "a problem makes a paper incomplete if some of it went unread, and flawed otherwise" {
+  expect verdict_on("") == :sound
+  expect verdict_on(each(`\label{a}`, titled_proof(`of \ref{a}`, `\ref{x}`), proved("x")))
+    == :flawed
+  unread = each(`\begin{proof}`, `\end{proof}`, `\ref{`, `\iffalse`, `\input{b}`, `\input{a}`)
+  expect verdict_on(unread) == :incomplete
+  expect verdict_on(stated("lemma", "unproved") + unread) == :incomplete
+}
+
+test "a macro that never stops makes a paper incomplete" {
+  found = Report(document_of(stated("fact", "a") + `\def\m#1{#1#1}\m\m`))
+  expect found.verdict() == :incomplete
+  expect found.findings_text().starts_with("a.tex:1: source problem: a macro here doesn't stop")
+}
+
+test "a read that fails makes a paper incomplete, even if the file is optional" {
+  command = each(`\input{b}`, `\subfile{b}`, `\InputIfFileExists{b}{}{}`, `\usepackage{b}`)
+  Sources.open.answer_next(each(:unreadable("bad disk"), :timed_out, :canceled, :malformed))
+  text = stated("fact", "a") + command
+  found = Report(reader.read_paper(Source { name: "a", identity: "a", contents: text.bytes }))
+  expect found.verdict() == :incomplete
 }
 
 const scraps: List<Text> = [
