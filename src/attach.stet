@@ -35,15 +35,14 @@ pub fn subjects_of_blocks(blocks: [Block], catalog: Catalog) -> List<List<Size>>
         Scope { own: [number], is_in_proof: scopes[around].is_in_proof }
       }
       :demonstration => {
-        subjects = scopes[around].subjects(
-          titles.proof_subject(block.heading + [:text(" ")] + block.title, block.body),
-          catalog,
-        )
+        title = block.heading + [:text(" ")] + block.title
+        subject = titles.proof_subject(title, block.body, catalog.headings)
+        subjects = scopes[around].subjects(subject, catalog)
         scopes[around].add_proof(subjects)
         Scope { is_in_proof: true }
       }
       :section(depth) => {
-        if titles.section_subject(block.title) is some(subject) {
+        if titles.section_subject(block.title, catalog.headings) is some(subject) {
           subjects = scopes[around].subjects(subject, catalog)
         }
 

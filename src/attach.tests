@@ -62,6 +62,56 @@ test "one proof may prove several statements" {
   expect left_by(titled_proof(title)) == "c"
 }
 
+test "each subject of a joint proof may go by any name" {
+  joiner = each(" and ", ", ", ` \& `, " as well as ", " and hence of the ", " and (ii) of ")
+  name = each("Main Theorem", "main theorem", "Key Technical Lemma", "Zorn's Lemma", "Cors.")
+  expect left_by(titled_proof(`Proof of Theorem~\ref{a}` + joiner + name + `~\ref{b}`)) == "c"
+}
+
+test "a joint title may say proof twice, or leave out its first of" {
+  title = each(
+    `Proof of Theorem \ref{a} and proof of its Corollary \ref{b}`,
+    `Proof: Main Theorem \ref{a} and Covering Lemma \ref{b}`,
+  )
+
+  expect left_by(titled_proof(title)) == "c"
+  expect left_by(proved(`(of the Main Theorem~\ref{a}) Text.`)) == "bc"
+}
+
+test "a result that a title only remarks on is cited, and isn't proved" {
+  remark = each(
+    ", in the spirit of Corollary",
+    ", adapting Corollary",
+    ", Adapting Corollary",
+    ", combining compactness and Corollary",
+    " and a remark on Corollary",
+    " and a corollary of Corollary",
+    " and Applications of Corollary",
+    " and why Corollary",
+  )
+
+  written = titled_proof(`Proof of Theorem \ref{a}` + remark + ` \ref{b}`)
+  expect left_by(written) == "bc"
+  expect citations([stated("theorem", "a"), stated("corollary", "b"), written]) == ["a>b@3"]
+}
+
+test "a heading that the paper declares names a subject as Theorem does" {
+  (written, left) = each(
+    (titled_proof(`Proof of Theorem~\ref{t} and Addendum~\ref{u}`), "c"),
+    (titled_proof(`Proof of Theorem~\ref{t} and its addendum~\ref{u}`), "c"),
+    (`\section{Proofs of Theorem~\ref{t} and Addendum~\ref{u}} x`, "c"),
+    (titled_proof(`Proof (Addendum~\ref{u})`), "tc"),
+    (titled_proof(`Proof of the Addendum`), "tc"),
+    (`\section{Proof of the Addendum} x`, "tc"),
+    (proved(`(of Addendum~\ref{u}) x`), "tc"),
+    (`\section{Proof of the Riddle} x`, "tuc"),
+  )
+
+  statements = [stated("theorem", "t"), stated("extra", "u"), stated("lemma", "c")].join("")
+  lines = [`\newtheorem{extra}{Addendum}`, statements, written]
+  expect unproved(lines).join("") == left and citations(lines) == [] and problems(lines) == []
+}
+
 test "a title or an opening that names no subject leaves the proof where it is" {
   title = each(
     `Sketch`,

@@ -6,13 +6,14 @@ import ./place { Place }
 import ./problem { Problem }
 import ./prose { Piece }
 import ./restatements
-import ./titles
+import ./titles { Headings }
 
 pub type Catalog {
   pub readonly statements: List<Statement> = [],
   pub readonly problems: List<Problem> = [],
   pub readonly first_blocks: List<Size> = [],  // The block of each statement, not counting repeats.
-  numbers: Map<Size, Size> = Map(),            // The statement of each block that has one.
+  pub readonly headings: Headings = Headings(),
+  numbers: Map<Size, Size> = Map(),  // The statement of each block that has one.
   labeled_blocks: Map<Text, Size> = Map(),
   named: Map<Text, List<Size>> = Map(),  // The statements with each heading or title.
 }
@@ -63,6 +64,7 @@ fn Catalog.add_statement(edit self, index: Size, block: Block) {
     if bearers.last() != @statements.size { bearers.push(@statements.size) }
   }
 
+  @headings.add(prose.plain_text(block.heading))
   @first_blocks.push(index)
   @statements.push(Statement {
     heading: prose.plain_text(block.heading),

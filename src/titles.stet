@@ -20,6 +20,10 @@ const using_words: List<Text> = [
 
 const subject_words: List<Text> = ["of", "for", "to", "that", "by", "sketch", "idea", "outline"]
 
+// These may stand between the subjects of a list, as in "\ref{a} and hence of its corollary
+// \ref{b}".
+const linking_words: List<Text> = ["the", "its", "hence", "thus", "also", "proof", "part", "main"]
+
 const again_words: List<Text> = [
   "second", "third", "another", "alternative", "alternate", "continued",
 ]
@@ -30,7 +34,9 @@ fn terms_of(pieces: [Piece]) -> List<Term> {
   for piece in pieces {
     match piece {
       :text(_) if piece.is_dash() => terms.push(:dash)
-      :text(text) => for word in words_of(text) { terms.push(:word(word)) }
+      :text(text) => for word in words_of(text.replace("as well as", "and")) {
+        terms.push(:word(word))
+      }
       :reference(label) => terms.push(:reference(label))
       :label(_) | :citation => {}
     }
@@ -56,7 +62,40 @@ fn Term.is_word(self, wanted: Str) -> Bool { self is :word(word) and word == wan
 
 fn Term.is_among(self, words: [Text]) -> Bool { self is :word(word) and words.has(word) }
 
-fn Term.is_noun(self) -> Bool { self is :word(word) and roles.noun_spelled(word) is not none }
+fn Term.is_in(self, words: Set<Text>) -> Bool { self is :word(word) and words.has(word) }
+
+// The words that a paper's statements are headed with, such as "addendum".
+pub type Headings { words: Set<Text> = Set() }
+
+pub fn Headings.new() -> Headings { Headings {} }
+
+// This leaves out short words, such as the last two of "Note on A".
+pub fn Headings.add(edit self, heading: Str) {
+  @words.extend(words_of(heading).filter(word => word.size > 3))
+}
+
+fn Headings.is_kind(self, word: Str) -> Bool {
+  [word, word.trim_suffix("s")].any(
+    form => @words.has(form) or roles.noun_spelled(form) is not none
+  )
+}
+
+// The words of a text that name statements. That's each kind of statement, and the words with
+// capitals that lead up to one, as in "Key Lemma" but not in ", Adapting Lemma".
+fn Headings.naming_words(self, text: Str) -> Set<Text> {
+  written = text.words().list()
+  var found = Set<Text>(), is_in_name = false
+  for at, spelling in reverse written {
+    words = words_of(spelling)
+    is_participle = spelling.ends_with("ing") and at > 0 and written[at - 1].ends_with(",")
+    is_qualifier =
+      unicode.lower(spelling) != spelling and not words.has("and") and not is_participle
+    is_in_name = (words.last() is some(last) and @is_kind(last)) or (is_in_name and is_qualifier)
+    if is_in_name { found.extend(words) }
+  }
+
+  found
+}
 
 // This leaves out words such as "case" and "property", which often mean a part of a statement.
 fn Term.is_result_noun(self) -> Bool {
@@ -71,17 +110,18 @@ fn key_of(terms: [Term]) -> Text {
   words.join(" ")
 }
 
-pub fn proof_subject(title: [Piece], body: [Piece]) -> Subject {
+pub fn proof_subject(title: [Piece], body: [Piece], headings: Headings) -> Subject {
   terms = without_premises(terms_of(title))
   if terms.find_where(term => term is :reference(_)) is some(first) {
-    return if leads_to_subject(terms[..first]) {
-      :labeled(listed_labels(terms[first..]))
+    names = headings.naming_words(prose.plain_text(title))
+    return if leads_to_subject(terms[..first], names) {
+      :labeled(listed_labels(terms[first..], names))
     } else {
       :unsaid
     }
   }
 
-  if opening_subject(body) is some(label) { return :labeled([:reference(label)]) }
+  if opening_subject(body, headings) is some(label) { return :labeled([:reference(label)]) }
   of = terms.find_where(term => term.is_word("of"))
   name = if of is some(at) { terms[at + 1..] } else { terms[..] }
   if name.any(term => term.is_result_noun()) { return :named(key_of(name)) }
@@ -94,7 +134,7 @@ pub fn proof_subject(title: [Piece], body: [Piece]) -> Subject {
 }
 
 // Only a heading that begins "Proof of" counts, and so not "Outline of the proof of".
-pub fn section_subject(title: [Piece]) -> Subject? {
+pub fn section_subject(title: [Piece], headings: Headings) -> Subject? {
   terms = terms_of(title)
   start = try terms.find_where(term => term.is_word("proof") or term.is_word("proofs"))
   is_lead = terms[..start].all(term => {
@@ -102,15 +142,18 @@ pub fn section_subject(title: [Piece]) -> Subject? {
   })
 
   if not is_lead or not (try terms.get(start + 1)).is_word("of") { return none }
-  subject = proof_subject(title, [])
-  if subject is :labeled(_) | :named(_) { subject } else { none }
+  match proof_subject(title, [], headings) {
+    :labeled(list) => :labeled(list)
+    :named(key) | :same_again(key) => :named(key)
+    :unsaid => none
+  }
 }
 
 // "Proof of the bound in" leads to a subject, and "Proof, in the spirit of" only to a remark.
-fn leads_to_subject(lead: [Term]) -> Bool {
+fn leads_to_subject(lead: [Term], names: Set<Text>) -> Bool {
   at = lead.find_last_where(term => term.is_word("proof")) else return true
   next = lead.get(at + 1) else return true
-  next.is_noun() or next.is_among(subject_words)
+  next.is_in(names) or next.is_among(subject_words)
 }
 
 // Cuts a title down to what's proved, so that "Proof that A implies B, using C" leaves "B".
@@ -132,7 +175,7 @@ fn begins_premises(terms: [Term]) -> Bool {
 }
 
 // The references of a list such as "\ref{a}(i) and Lemma \ref{b}", which `terms` begins with.
-fn listed_labels(terms: [Term]) -> Prose {
+fn listed_labels(terms: [Term], names: Set<Text>) -> Prose {
   var list: Prose = [], is_joined = true
   for at, term in terms {
     match term {
@@ -146,9 +189,9 @@ fn listed_labels(terms: [Term]) -> Prose {
         is_joined = true
       }
       :word("and") => is_joined = true
-      :word(word) => if not (term.is_noun() or word == "of" or word == "the" or is_item(word)) {
-        break
-      }
+      // In "and a corollary of \ref{b}", it isn't b that's proved.
+      :word("of") => if terms[at - 1].is_in(names) and not terms[at - 1].is_word("proof") { break }
+      :word(word) => if not (names.has(word) or linking_words.has(word) or is_item(word)) { break }
     }
   }
 
@@ -161,13 +204,11 @@ fn is_item(word: Str) -> Bool {
 }
 
 // Some authors begin the proof itself with "(of Theorem \ref{a})".
-fn opening_subject(body: [Piece]) -> Label? {
+fn opening_subject(body: [Piece], headings: Headings) -> Label? {
   [:text(text), :reference(label), ..] = body else return none
   words = words_of(text)
   rest = if words.first() == "proof" { words[1..] } else { words[..] }
-  match rest {
-    ["of"] => label
-    ["of", noun] if roles.noun_spelled(noun) is not none => label
-    else => none
-  }
+  if rest.first() != "of" or rest.size > 4 { return none }
+  names = headings.naming_words(text)
+  if rest[1..].all(word => names.has(word) or word == "the") { label } else { none }
 }
