@@ -40,14 +40,21 @@ fn named_original(block: Block, blocks: [Block], labeled_blocks: Map<Text, Size>
   target = try labeled_blocks.get(label.name)
   at = try pieces.find(:reference(label))
   kinds = nouns_in(blocks[target].heading)
+  original_words = words_in(blocks[target].heading)
   is_repeat = blocks[target].form is :statement(_)
     and not pieces.has(:citation)
     and prose.plain_text(pieces).bytes.all(byte => byte.is_letter() or " .,:()".has(byte))
-    and words_in(pieces[..at])
-      .all(word => repeating_words.has(word) or roles.noun_spelled(word) is not none)
+    and words_in(pieces[..at]).all(word => is_fitting(word, original_words))
+    and (not nouns_in(block.heading).is_empty()
+      or words_in(block.heading).all(word => is_fitting(word, original_words)))
     and words_in(pieces[at..]).all(word => repeating_words.has(word))
     and (nouns_in(block.heading) + nouns_in(pieces)).all(noun => kinds.has(noun))
   if is_repeat { target } else { none }
+}
+
+// Whether a word could be in the name of a repeat, given the words of the original's heading.
+fn is_fitting(word: Text, original_words: [Text]) -> Bool {
+  repeating_words.has(word) or original_words.has(word) or roles.noun_spelled(word) is not none
 }
 
 fn words_in(pieces: [Piece]) -> List<Text> { titles.words_of(prose.plain_text(pieces)) }

@@ -45,6 +45,29 @@ test "a result that only mentions another is a new one" {
   expect unproved([stated("theorem", "a"), second, proved("x")]) == ["a"]
 }
 
+test "a statement under the paper's own heading can be restated" {
+  heading = each("Addendum", "Main Theorem")
+  repeat = each(
+    "\\begin\{own}[{heading} \\ref\{a}, restated] x \\end\{own}",
+    "\\newtheorem*\{again}\{{heading} \\ref\{a}}\\begin\{again} x \\end\{again}",
+    `\newtheorem*{again}{Restatement}\begin{again}[of \ref{a}] x \end{again}`,
+  )
+
+  lines = ["\\newtheorem\{own}\{{heading}}", stated("own", "a"), repeat, proved("x")]
+  expect unproved(lines) == [] and linked(lines).paper.statements.size == 1
+}
+
+test "a result under another heading is a new one, though the heading is unknown" {
+  lines = [
+    `\newtheorem{own}{Scholium}`,
+    stated("theorem", "a"),
+    proved("x"),
+    `\begin{own}[of Theorem \ref{a}]\label{b} x \end{own}`,
+  ]
+
+  expect unproved(lines) == ["b"]
+}
+
 test "a conjecture has to be declared where the result is first stated" {
   expect reliant([
     stated("conjecture", "c"),
