@@ -10,6 +10,11 @@ test "only a reference inside a proof is a dependency" {
   ]) == ["b>a@5"]
 }
 
+test "a reference in the note of a citation counts" {
+  body = each(`\cite[as in \ref{a}]{x}`, `\citep*[see][with \ref{a}]{x}`)
+  expect citations([stated("lemma", "a"), stated("lemma", "b"), proved(body)]) == ["b>a@3"]
+}
+
 test "a label inside a statement stands for it, and one elsewhere stands for no result" {
   lines = [
     `\section{One}\label{s}`,

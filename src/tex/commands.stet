@@ -87,6 +87,11 @@ pub fn command_of(token: Token) -> Command? {
   if name.ends_with("ref") and name != "href" { :likely_reference } else { none }
 }
 
+pub fn is_reference(token: Token) -> Bool {
+  command_of(token)
+    is some(:reference | :reference_list | :reference_range | :likely_reference | :hyperlink)
+}
+
 // Whether a command keeps its meaning whatever the paper says. Others may be taken over, as in
 // \def\part{\partial}.
 pub fn is_fixed(name: Str) -> Bool {

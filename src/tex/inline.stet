@@ -60,14 +60,23 @@ fn add_command(
       pieces.push(:reference(label_of(expander.expand_all(tokens), token)))
     }
     :citation => {
-      _ = main_argument(edit input)
       pieces.push(:citation)
+      skip_citation(edit expander, edit input)
     }
     :implication => pieces.push(:text(" implies "))
     :ampersand => prose.add_character(edit pieces, '&')
     :begin | :end => _ = input.argument()
     else => {}
   }
+}
+
+// A note is about the other paper, unless it has a reference. Then it's left to be read as text.
+fn skip_citation(edit expander: Expander, edit input: Input) {
+  _ = input.skip_character('*')
+  var notes = List<Token>()
+  while input.optional_argument() is some(note) { notes.append(expander.expand_all(note)) }
+  _ = input.argument()
+  if notes.any(token => commands.is_reference(token)) { input.put_back(notes) }
 }
 
 // Reads an argument, after any star and any optional arguments.
