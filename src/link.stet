@@ -2,7 +2,7 @@
 import ./attach
 import ./catalog { Catalog }
 import ./outline { Block, paragraph_depth }
-import ./paper { Paper, Proof, Statement }
+import ./paper { Mention, Paper, Proof, Statement }
 import ./problem { Problem }
 import ./prose
 
@@ -12,34 +12,72 @@ pub fn link(blocks: [Block]) -> Linked {
   catalog = Catalog(blocks)
   subjects = attach.subjects_of_blocks(blocks, catalog)
   is_proof = proof_blocks(blocks, subjects)
-  var proofs = Map<Size, Proof>(), problems = copy catalog.problems
-  for index, block in blocks {
-    owners = proofs_holding(blocks, is_proof, index)
-    if owners.is_empty() { continue }
-    if is_proof[index] {
-      outer_subjects = owners[1..].flat_map(outer => subjects[outer])
-      proofs[index] = Proof { place: block.place, subjects: subjects[index], outer_subjects }
+  owners = List<List<Size>>.filled_by(blocks.size, index => proofs_holding(blocks, is_proof, index))
+  paper = Paper {
+    statements: with_inherited_assumptions(catalog, blocks, subjects),
+    proofs: written_proofs(blocks, catalog, subjects, owners),
+  }
 
-      // With no statement of its own, a nested proof is just a part of the one around it.
-      if subjects[index].is_empty() and owners.size == 1 {
-        problems.push(Problem { place: block.place, fault: :unattached_proof })
-      }
+  Linked { paper, problems: catalog.problems + problems_in(blocks, catalog, subjects, owners) }
+}
+
+// `owners` lists the proofs that each block's text counts for. A proof with no text is a
+// placeholder, and leaves its statement unproved.
+fn written_proofs(
+  blocks: [Block],
+  catalog: Catalog,
+  subjects: [List<Size>],
+  owners: [List<Size>],
+) -> List<Proof> {
+  var mentions = List.filled(blocks.size, List<Mention>())
+  var has_text = List.filled(blocks.size, false)
+  for index, block in blocks {
+    if owners[index].is_empty() { continue }
+    found = catalog.mentions(block.pieces())
+    is_written = not prose.is_blank(block.body)
+    for owner in owners[index] {
+      mentions[owner].extend(found)
+      if is_written { has_text[owner] = true }
+    }
+  }
+
+  var proofs = List<Proof>()
+  for index, block in blocks {
+    if not has_text[index] { continue }
+    proofs.push(Proof {
+      place: block.place,
+      subjects: subjects[index],
+      outer_subjects: owners[index][1..].flat_map(outer => subjects[outer]),
+      mentions: mentions[index],
+    })
+  }
+
+  proofs
+}
+
+fn problems_in(
+  blocks: [Block],
+  catalog: Catalog,
+  subjects: [List<Size>],
+  owners: [List<Size>],
+) -> List<Problem> {
+  var problems = List<Problem>()
+  for index, block in blocks {
+    if owners[index].is_empty() { continue }
+
+    // With no statement of its own, a nested proof is just a part of the one around it.
+    if owners[index] == [index] and subjects[index].is_empty() {
+      problems.push(Problem { place: block.place, fault: :unattached_proof })
     }
 
-    pieces = block.heading + block.title + block.body
-    for label in prose.references(pieces) {
+    for label in prose.references(block.pieces()) {
       if not catalog.has_label(label.name) and not label.is_guess {
         problems.push(Problem { place: label.place, fault: :undefined_label(label.name) })
       }
     }
-
-    mentions = catalog.mentions(pieces)
-    for owner in owners { proofs[owner].mentions.extend(mentions) }
   }
 
-  proofs.retain((index, _) => not is_blank(blocks, index))
-  statements = with_inherited_assumptions(catalog, blocks, subjects)
-  Linked { paper: Paper { statements, proofs: proofs.values() }, problems }
+  problems
 }
 
 // A claim that's made inside a proof is made under the assumptions of what's being proved.
@@ -94,14 +132,4 @@ fn proofs_holding(blocks: [Block], is_proof: [Bool], index: Size) -> List<Size> 
   } else {
     lineage.filter(outer => blocks[outer].form is :demonstration)
   }
-}
-
-// A proof with nothing in it is a placeholder, and leaves its statement unproved.
-fn is_blank(blocks: [Block], index: Size) -> Bool {
-  has_child = blocks.get(index + 1)?.parent == index
-  not has_child and blocks[index].body.all(piece => match piece {
-    :text(text) => text.is_blank()
-    :label(_) => true
-    :reference(_) | :citation => false
-  })
 }

@@ -65,6 +65,18 @@ test "an empty proof is a missing one" {
   expect unproved([stated("lemma", "a"), proved(each("Clear.", `\cite{x}`, proved("x")))]) == []
 }
 
+test "a proof is still empty if all that it holds is empty, or stands on its own" {
+  placeholder = each(
+    proved(proved("% to do\n")),
+    `\section{Proof of \ref{a}} \subsection{The first step}`,
+    `\section{Proof of \ref{a}}` + stated("lemma", "b") + proved("Clear."),
+    `\section{Proof of \ref{a}} \subsection{Proof of \ref{f}} Clear.`,
+  )
+
+  expect unproved([stated("fact", "f"), stated("theorem", "a"), placeholder]) == ["a"]
+  expect unproved([stated("theorem", "a"), `\section{Proof of \ref{a}} \subsection{Step} x`]) == []
+}
+
 test "a section that's headed as a proof is one, apart from the lemmas in it" {
   heading =
     each(`\section{Proof of Theorem \ref{a}}`, `\section*{Appendix B: Proof of the theorem}`)

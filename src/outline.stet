@@ -22,6 +22,9 @@ pub data Block {
   parent: Size? = none,
 }
 
+// All of a block's own prose, in the order in which it's printed.
+pub fn Block.pieces(self) -> Prose { @heading + @title + @body }
+
 // A block, its parent, and so on out to the whole paper.
 pub fn lineage(blocks: [Block], index: Size) -> List<Size> {
   var found: List<Size> = [index]

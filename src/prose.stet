@@ -29,6 +29,15 @@ pub fn labels(prose: [Piece]) -> List<Label> {
   prose.filter_map(piece => if piece is :label(label) { label } else { none })
 }
 
+// Whether it prints nothing.
+pub fn is_blank(prose: [Piece]) -> Bool {
+  prose.all(piece => match piece {
+    :text(text) => text.is_blank()
+    :label(_) => true
+    :reference(_) | :citation => false
+  })
+}
+
 // The words alone, with single spaces between them.
 pub fn plain_text(prose: [Piece]) -> Text {
   var whole = ""
