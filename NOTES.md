@@ -42,6 +42,7 @@
 - A proof that names no subject goes to the last result, fact or example before it in the same
   `\section`, past any remark, definition or conjecture. If that one has just been proved, it's
   reported and not guessed at, unless it's titled like "Second proof" or "Proof of (ii)".
+- A proof that follows a restatement goes to that, whatever its kind.
 - A title may name its subject in words, as in "Proof of the Main Theorem", but not by its number.
 - In a title, what follows "using" or "assuming", or comes before "implies", is cited and not proved.
 - A joint title lists its subjects with "and" or commas. Each may be named by a known heading or one of

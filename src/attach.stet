@@ -31,7 +31,11 @@ pub fn subjects_of_blocks(blocks: [Block], catalog: Catalog) -> List<List<Size>>
     inner: Scope? = match block.form {
       :statement(_) | :repeat(_) => {
         number = catalog.statement_of(index) else panic("the catalog has every statement")
-        scopes[around].add_statement(number, catalog)
+        scopes[around].add_statement(
+          number,
+          catalog,
+          is_repeat: catalog.first_blocks[number] != index,
+        )
         Scope { own: [number], is_in_proof: scopes[around].is_in_proof }
       }
       :demonstration => {
@@ -63,11 +67,12 @@ pub fn subjects_of_blocks(blocks: [Block], catalog: Catalog) -> List<List<Size>>
   all_subjects
 }
 
-fn Scope.add_statement(edit self, number: Size, catalog: Catalog) {
+// Whatever its kind, a statement is repeated so that its proof can follow.
+fn Scope.add_statement(edit self, number: Size, catalog: Catalog, is_repeat: Bool) {
   @stated.add(number)
   match catalog.statements[number].role {
     :result | :observation => @waiting = number
-    :conjecture | :background => @aside = number
+    :conjecture | :background => if is_repeat { @waiting = number } else { @aside = number }
   }
 }
 

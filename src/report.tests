@@ -1,130 +1,101 @@
-// Writes out generated papers in LaTeX, and compares the report with a model of the spec that never
-// sees the LaTeX.
+// Compares the report on a generated paper with a model of the spec that never sees the LaTeX.
+import ./drafts { Draft, Plans, Written }
 import ./helpers { document_of, proved, stated, titled_proof }
 import ./sources { Source, Sources }
 
-const slots = 5
-
-type Slot = Int where 0 <= it < slots
-type Kind = theorem | credited | conjecture
-type Placement = omitted | adjacent | deferred
-type Style = plain | clever | macro | in_argument
-
-data Plan {
-  kind: Kind,
-  placement: Placement,
-  declares: Slot?,
-  cites: List<(Slot, Style)>,
-  decoy: Slot,  // This is referred to in every way that mustn't count.
+fn report_on(files: [(Text, Text)]) -> Report {
+  Report(document_of(files[0].1, files[1..].map(file => (file.0[..], file.1[..]))))
 }
 
-// A reference that counts, and the place that it was written at.
-data Written { from: Int, to: Int, place: Text }
-
-data Draft { main: List<Text>, appendix: List<Text> = [], written: List<Written> = [] }
-
-fn add_proof(
-  edit lines: List<Text>,
-  edit written: List<Written>,
-  file: Str,
-  from: Int,
-  plan: Plan,
-) {
-  lines.push("Text. % \\ref\{s{plan.decoy}}")
-  lines.push("\\iffalse \\ref\{s{plan.decoy}} \\fi \\verb|\\ref\{s{plan.decoy}}|")
-  for (to, style) in plan.cites {
-    if style is :in_argument { lines.push(`\aside{see`) }
-    lines.push(match style {
-      :plain => "Theorem~\\ref\{s{to}}"
-      :clever => "\\cref\{elsewhere, s{to}}"
-      :macro => "\\result\{{to}}"
-      :in_argument => "\\ref\{s{to}}}"
-    })
-
-    if to != from {
-      written.push(Written { from, to, place: "{file}:{lines.size}" })
-    }
+// The fewest steps from one statement to another, by trying each length in turn.
+fn Draft.distance(self, from: Text, to: Text) -> Int? {
+  var reached = Set.of([from])
+  for steps in 1..=@statements.size {
+    reached = Set.of(@written.filter(step => reached.has(step.from)).map(step => step.to))
+    if reached.has(to) { return steps }
   }
 
-  lines.push("\\end\{proof} Compare \\ref\{s{plan.decoy}}.")
+  none
 }
 
-fn draft_of(plans: [Plan]) -> Draft {
-  var draft = Draft {
-    main: [`\def\result#1{\ref{s#1}}\newcommand{\aside}[1]{(#1)}\label{elsewhere}`],
-  }
+fn Report.label(self, number: Size) -> Text { @paper.statements[number].label else "" }
 
-  for number, plan in plans {
-    environment = if plan.kind is :conjecture { "conjecture" } else { "theorem" }
-    title = if plan.kind is :credited { `[\cite{x}]` } else { "" }
-    draft.main.push("\\begin\{{environment}}{title}\\label\{s{number}}")
-    if plan.declares is some(other) { draft.main.push("Assume \\ref\{s{other}}.") }
-    draft.main.push("\\end\{{environment}}")
-    if plan.placement is :omitted { continue }
-    if plan.placement is :adjacent and plan.kind is not :conjecture {
-      draft.main.push(`\begin{proof}`)
-      add_proof(edit draft.main, edit draft.written, "a.tex", number, plan)
-    } else {
-      draft.appendix.push("\\begin\{proof}[Proof of \\result\{{number}}]")
-      add_proof(edit draft.appendix, edit draft.written, "b.tex", number, plan)
-    }
-  }
-
-  draft.main.push(`\appendix\input{b}`)
-  draft
+fn Report.as_written(self, citations: [Citation]) -> List<Written> {
+  citations.map(step => Written {
+    from: @label(step.from),
+    to: @label(step.to),
+    place: "{step.place}",
+  })
 }
 
-fn depends(written: [Written], from: Int, to: Int) -> Bool {
-  var reached: List<Int> = [from]
-  for _ in 0..slots {
-    reached = Set.of(written.filter(step => reached.has(step.from)).map(step => step.to)).keys()
-    if reached.has(to) { return true }
-  }
+fn in_order(steps: [Written]) -> List<Text> { steps.map(step => "{step}").sorted() }
 
-  false
-}
-
-fn expect_written(written: [Written], chain: [Citation], from: Int, to: Int) {
-  var at = from
+fn Draft.expect_shortest_chain(self, chain: [Written], from: Text, to: Text) {
+  var at = copy from
   for step in chain {
-    expect written.has(Written { from: at, to: step.to, place: "{step.place}" })
+    expect step.from == at and @written.has(step)
     at = step.to
   }
 
-  expect at == to
+  expect at == to and Int(chain.size) == @distance(from, to)
 }
 
-test "the report on a generated paper matches the model" (plans: [Plan; slots]) {
-  draft = draft_of(plans)
-  found = Report(document_of(draft.main.join("\n"), [("b.tex", draft.appendix.join("\n"))]))
-  expect found.problems == [] and found.findings.citations.size == draft.written.size
-  var is_sound = true
-  for number, plan in plans {
-    is_circular = depends(draft.written, number, number)
-    expect found.findings.cycles.any(cycle => cycle.any(step => step.from == number)) == is_circular
-    is_unproved = plan.kind is :theorem and plan.placement is :omitted
-    expect found.findings.unproved.has(number) == is_unproved
-    if is_circular or is_unproved { is_sound = false }
-    for other, assumed in plans {
-      is_quiet = assumed.kind is :conjecture
-        and plan.kind is not :conjecture
-        and plan.declares != other
-        and depends(draft.written, number, other)
-      reports =
-        found.findings.reliances.count(one => one.statement == number and one.conjecture == other)
-      expect reports == if is_quiet { 1 } else { 0 }
-      if is_quiet { is_sound = false }
+fn expect_to_match(found: Report, draft: Draft) {
+  expect found.problems == []
+  expect in_order(found.as_written(found.findings.citations)) == in_order(draft.written)
+  expect found.paper.statements.filter_map(one => one.label).sorted()
+    == draft.statements.keys().sorted()
+  var circular = Set<Text>(), unproved = List<Text>(), reliant = List<(Text, Text)>()
+  for label, meant in draft.statements {
+    expect found.paper.statements.any(one => one.label == label and "{one.place}" == meant.place)
+    if draft.distance(label, label) is not none { circular.add(label) }
+    if meant.needs_proof and not draft.proved.has(label) { unproved.push(label) }
+    for other, assumed in draft.statements {
+      is_quiet = assumed.is_conjecture and not meant.is_conjecture and not meant.declared.has(other)
+      if is_quiet and draft.distance(label, other) is not none { reliant.push((label, other)) }
     }
   }
 
-  expect found.verdict() == if is_sound { :sound } else { :flawed }
-  for cycle in found.findings.cycles {
-    expect_written(draft.written, cycle, cycle[0].from, cycle[0].from)
+  cycles = found.findings.cycles.map(cycle => found.as_written(cycle))
+  expect Set.of(cycles.flat_map(cycle => cycle.map(step => step.from))) == circular
+  for cycle in cycles {
+    draft.expect_shortest_chain(cycle, cycle[0].from, cycle[0].from)
   }
 
+  expect found.findings.unproved.map(number => found.label(number)).sorted() == unproved.sorted()
+
+  var reported = List<(Text, Text)>()
   for one in found.findings.reliances {
-    expect_written(draft.written, one.chain, one.statement, one.conjecture)
+    (from, to) = (found.label(one.statement), found.label(one.conjecture))
+    draft.expect_shortest_chain(found.as_written(one.chain), from, to)
+    reported.push((from, to))
   }
+
+  expect reported.sorted() == reliant.sorted()
+  is_sound = circular.is_empty() and unproved.is_empty() and reliant.is_empty()
+  expect found.verdict() == if is_sound { :sound } else { :flawed }
+}
+
+test "the report on a generated paper matches the model" (plans: Plans) {
+  draft = Draft(plans)
+  expect_to_match(report_on(draft.files()), draft)
+}
+
+test "a generated paper is incomplete if any one file is missing or in UTF-16" (plans: Plans) {
+  files = Draft(plans).files()
+  for at, (name, text) in files {
+    var changed = copy files
+    changed[at] = (name, text.char_list().map(c => "{c}\u{0}").join(""))
+    expect report_on(changed).verdict() == :incomplete
+    changed.remove(at)
+    if at > 0 { expect report_on(changed).verdict() == :incomplete }
+  }
+}
+
+test "a generated paper is incomplete if it's cut off" (plans: Plans, lost: u16) {
+  var files = Draft(plans).files()
+  files[0].1.truncate(files[0].1.size - 1 - lost % files[0].1.size)
+  expect report_on(files).verdict() == :incomplete
 }
 
 fn verdict_on(extra: Str) -> Verdict {

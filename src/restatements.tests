@@ -68,6 +68,15 @@ test "a result under another heading is a new one, though the heading is unknown
   expect unproved(lines) == ["b"]
 }
 
+test "the proof after a restated conjecture isn't given to an earlier result" {
+  expect unproved([
+    stated("conjecture", "c"),
+    stated("theorem", "a"),
+    `\begin{conjecture}[Conjecture \ref{c}, restated] x \end{conjecture}`,
+    proved("A special case."),
+  ]) == ["a"]
+}
+
 test "a conjecture has to be declared where the result is first stated" {
   expect reliant([
     stated("conjecture", "c"),

@@ -1,0 +1,278 @@
+// Writes out a generated paper in LaTeX, and keeps track of what its author meant by it. Nothing
+// here uses the checker's code.
+
+const slots = 5
+
+type Slot = Int where 0 <= it < slots
+
+table Kind   | environment: Str | heading: Str {
+  theorem    | "theorem"        | "Theorem"
+  conjecture | "conjecture"     | "Conjecture"
+  credited   | "theorem"        | "Theorem"
+  main       | "mainthm"        | "Main Theorem"
+  addendum   | "extra"          | "Addendum"
+}
+
+type Placement =
+  | adjacent
+  | deferred
+  | omitted
+  | empty
+  | in_statement
+  | before_statement
+  | after_restatement
+  | after_repeat  // thm-restate's command comes before it.
+  | section
+  | in_section  // It's a proof environment, in a section that's headed as its proof.
+
+type Style = plain | clever | macro | in_argument | in_note | in_file
+type Cite = statement(Slot, Style) | inner_claim(Slot) | range(Slot, Slot)
+type Cites = List<Cite> where it.size <= 3
+
+// A claim that's stated partway through a proof.
+data Inner { declares: Slot?, is_proved: Bool, cites: Cites }
+
+data Plan {
+  kind: Kind,
+  declares: Slot?,
+  placement: Placement,
+  partner: Slot?,  // If the proof has a title, it proves this statement too.
+  cites: Cites,
+  inner: Inner?,
+  has_own_file: Bool,
+  decoy: Slot,  // This is referred to in every way that mustn't count.
+}
+
+pub type Plans = [Plan; slots]
+
+// A statement as it was meant. Statements go by their labels here.
+pub data Meant { is_conjecture: Bool, needs_proof: Bool, declared: List<Text>, place: Text }
+
+// A reference that counts, and the place that it was written at.
+pub data Written { from: Text, to: Text, place: Text }
+
+pub type Draft {
+  pub readonly statements: Map<Text, Meant> = Map(),
+  pub readonly proved: Set<Text> = Set(),
+  pub readonly written: List<Written> = [],
+  plans: Plans,
+  lines: Map<Text, List<Text>> = Map(),
+  open_files: List<Text> = ["a.tex"],
+  open_proofs: List<List<Text>> = [],  // What each proves, from the outermost in.
+}
+
+pub fn Draft.new(plans: Plans) -> Draft {
+  var draft = Draft { plans }
+  draft.add(`\def\result#1{\ref{s#1}}\newcommand{\aside}[1]{(#1)}`)
+  draft.add(`\newtheorem{mainthm}{Main Theorem}\newtheorem{extra}{Addendum}`)
+  draft.add(`\begin{document}\label{elsewhere}`)
+  for number, plan in plans {
+    if plan.placement is :before_statement { draft.add_distant_proof(number) }
+  }
+
+  for number in 0..slots { draft.add_statement(number) }
+
+  draft.add(`\appendix`)
+  draft.begin_file()
+  for number, plan in plans {
+    if plan.is_in_appendix() { draft.add_distant_proof(number) }
+  }
+
+  draft.end_file()
+  draft.add(`\end{document}`)
+  draft
+}
+
+// The first is the main file, a.tex.
+pub fn Draft.files(self) -> List<(Text, Text)> {
+  @lines.map((name, lines) => (copy name, lines.join("\n")))
+}
+
+// A proof with no title wouldn't go to a conjecture that's just before it.
+fn Plan.is_in_appendix(self) -> Bool {
+  match @placement {
+    :adjacent => @kind is :conjecture
+    :omitted | :in_statement | :before_statement => false
+    :deferred | :empty | :after_restatement | :after_repeat | :section | :in_section => true
+  }
+}
+
+fn Plan.declared(self) -> List<Text> {
+  if @declares is some(slot) { ["s{slot}"] } else { [] }
+}
+
+fn Draft.file(self) -> Text { @open_files[@open_files.size - 1] }
+
+fn Draft.add(edit self, line: Str) { @lines.get_or_insert(@file(), []).push(line) }
+
+// The place of the line that was added last.
+fn Draft.place(self) -> Text { "{@file()}:{@lines[@file()].size}" }
+
+fn Draft.begin_file(edit self) {
+  name = "part{@lines.size}"
+  @add("{[`\input`, `\include`, `\subfile`][@lines.size % 3]}\{{name}}")
+  @open_files.push("{name}.tex")
+  @add("% {name}")
+}
+
+fn Draft.end_file(edit self) { _ = @open_files.pop() }
+
+fn Draft.add_statement(edit self, number: Int) {
+  plan = @plans[number]
+  if plan.has_own_file { @begin_file() }
+  title = if plan.kind is :credited { `[\cite{x}]` } else { "" }
+  is_restatable = plan.placement is :after_repeat
+  if is_restatable {
+    @add("\\begin\{restatable}{title}\{{plan.kind.environment}}\{{repeat_command(number)}}")
+  } else {
+    @add("\\begin\{{plan.kind.environment}}{title}")
+  }
+
+  @statements["s{number}"] = Meant {
+    is_conjecture: plan.kind is :conjecture,
+    needs_proof: plan.kind is not (:conjecture | :credited),
+    declared: plan.declared(),
+    place: @place(),
+  }
+
+  @add("\\label\{s{number}} Text. \\begin\{equation}\\label\{eq{number}}\\end\{equation}")
+  for label in plan.declared() { @add("Assume \\ref\{{label}}.") }
+  if plan.placement is :in_statement { @add_proof(number, [number], "") }
+  @add("\\end\{{if is_restatable { "restatable" } else { plan.kind.environment }}}")
+  if plan.has_own_file { @end_file() }
+
+  @add("\\begin\{remark} Compare \\ref\{s{plan.decoy}}. \\end\{remark}")
+  if plan.placement is :adjacent and not plan.is_in_appendix() { @add_proof(number, [number], "") }
+}
+
+fn repeat_command(number: Int) -> Text { "again{"abcde"[number..number + 1]}" }
+
+fn Draft.name(self, number: Int) -> Text { "{@plans[number].kind.heading}~\\result\{{number}}" }
+
+fn Draft.add_distant_proof(edit self, number: Int) {
+  plan = @plans[number]
+  var subjects: List<Int> = [number]
+  if plan.partner is some(partner) { subjects.push_unique(partner) }
+  title = "Proof of {subjects.map(subject => @name(subject)).join(" and ")}"
+  decoy = "Compare \\ref\{s{plan.decoy}}."
+  if plan.has_own_file { @begin_file() }
+  match plan.placement {
+    :empty => {
+      @add("\\begin\{proof}[{title}] % {decoy}")
+      @add(`\end{proof}`)
+    }
+    :after_restatement => {
+      @add("\\begin\{{plan.kind.environment}}[{@name(number)}, restated] {decoy}")
+      @add("\\end\{{plan.kind.environment}}")
+      @add_proof(number, [number], "")
+    }
+    :after_repeat => {
+      @add("\\{repeat_command(number)}*")
+      @add_proof(number, [number], "")
+    }
+    :section => {
+      @add("\\section\{{title}}")
+      @add_argument(number, subjects, is_section: true)
+    }
+    :in_section => {
+      @add("\\section\{{title}} {decoy}")
+      @add_proof(number, subjects, "")
+    }
+    else => @add_proof(number, subjects, "[{title}]")
+  }
+
+  if plan.has_own_file { @end_file() }
+  @add("\\section\{Next} {decoy}")
+}
+
+fn Draft.add_proof(edit self, number: Int, subjects: [Int], title: Str) {
+  @add("\\begin\{proof}{title}")
+  @add_argument(number, subjects, is_section: false)
+
+  // Inside a statement, one more reference would declare what it refers to.
+  is_outside = @plans[number].placement is not :in_statement
+  @add("\\end\{proof} {if is_outside { "Compare \\ref\{s{@plans[number].decoy}}." } else { "" }}")
+}
+
+// The inside of a proof. A claim there is a part of it, unless the proof is a section.
+fn Draft.add_argument(edit self, number: Int, subjects: [Int], is_section: Bool) {
+  plan = @plans[number]
+  labels = subjects.map(subject => "s{subject}")
+  @proved.extend(labels)
+  @add("Text. % \\ref\{s{plan.decoy}}")
+  @add("\\iffalse \\ref\{s{plan.decoy}} \\fi \\verb|\\ref\{s{plan.decoy}}|")
+  if not is_section { @open_proofs.push(labels) }
+  if plan.inner is some(inner) {
+    shared = if is_section { [] } else { subjects.flat_map(subject => @plans[subject].declared()) }
+    @add_claim("c{number}", inner, shared)
+  }
+
+  if is_section {
+    @add(`\subsection{The last step}`)
+    @open_proofs.push(labels)
+  }
+
+  for cite in plan.cites { @add_cite(cite) }
+  _ = @open_proofs.pop()
+}
+
+fn Draft.add_claim(edit self, label: Str, inner: Inner, take declared: List<Text>) {
+  @add("\\begin\{claim}\\label\{{label}} Text.")
+  place = @place()
+  if inner.declares is some(slot) {
+    declared.push("s{slot}")
+    @add_cite(:statement(slot, :plain))
+  }
+
+  @statements[label] = Meant { is_conjecture: false, needs_proof: true, declared, place }
+  @add(`\end{claim}`)
+  if not inner.is_proved { return }
+  @proved.add(label)
+  @open_proofs.push([label])
+  @add(`\begin{proof} Text.`)
+  for cite in inner.cites { @add_cite(cite) }
+  @add(`\end{proof}`)
+  _ = @open_proofs.pop()
+}
+
+fn Draft.add_cite(edit self, cite: Cite) {
+  match cite {
+    :statement(to, style) => {
+      if style is :in_argument { @add(`\aside{see`) }
+      if style is :in_file { @begin_file() }
+      @add(match style {
+        :plain => "Theorem~\\ref\{s{to}}."
+        :clever => "\\cref\{elsewhere, s{to}}."
+        :macro => "\\result\{{to}}."
+        :in_argument => "\\ref\{s{to}}}."
+        :in_note => "\\cite[as in \\ref\{s{to}}]\{x}."
+        :in_file => "\\eqref\{eq{to}}."
+      })
+
+      @count("s{to}")
+      if style is :in_file { @end_file() }
+    }
+    :inner_claim(to) => if @plans[to].inner is not none
+        and @plans[to].placement is not (:omitted | :empty) {
+      @add("Claim~\\ref\{c{to}}.")
+      @count("c{to}")
+    }
+    :range(first, last) => {
+      @add("\\crefrange\{s{first}}\{s{last}}.")
+      @count("s{first}")
+      @count("s{last}")
+      heading = @plans[last].kind.heading
+      for between in first + 1..last {
+        if [first, between].all(at => @plans[at].kind.heading == heading) { @count("s{between}") }
+      }
+    }
+  }
+}
+
+// A reference counts for each open proof, unless that proof or one around it is proving its target.
+fn Draft.count(edit self, to: Text) {
+  for subjects in copy @open_proofs {
+    if subjects.has(to) { return }
+    for from in subjects { @written.push(Written { from, to, place: @place() }) }
+  }
+}
