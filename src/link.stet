@@ -1,7 +1,8 @@
 // Turns an outline into a paper, by attaching its proofs and resolving their references.
 import ./attach
 import ./catalog { Catalog }
-import ./outline { Block, paragraph_depth }
+import ./extents
+import ./outline { Block }
 import ./paper { Mention, Paper, Proof, Statement }
 import ./problem { Problem }
 import ./prose
@@ -11,8 +12,7 @@ pub data Linked { paper: Paper, problems: List<Problem> }
 pub fn link(blocks: [Block]) -> Linked {
   catalog = Catalog(blocks)
   subjects = attach.subjects_of_blocks(blocks, catalog)
-  is_proof = proof_blocks(blocks, subjects)
-  owners = List<List<Size>>.filled_by(blocks.size, index => proofs_holding(blocks, is_proof, index))
+  owners = extents.owners_of_blocks(blocks, subjects)
   paper = Paper {
     statements: with_inherited_assumptions(catalog, blocks, subjects),
     proofs: written_proofs(blocks, catalog, subjects, owners),
@@ -47,7 +47,9 @@ fn written_proofs(
     proofs.push(Proof {
       place: block.place,
       subjects: subjects[index],
-      outer_subjects: owners[index][1..].flat_map(outer => subjects[outer]),
+      outer_subjects: owners[index]
+        .filter(outer => outer != index)
+        .flat_map(outer => subjects[outer]),
       mentions: mentions[index],
     })
   }
@@ -97,39 +99,4 @@ fn with_inherited_assumptions(
   }
 
   statements
-}
-
-// Flags each block that's a proof. A section headed "Proof of Theorem \ref{a}" is one, unless it
-// only leads up to a proof inside it. A \paragraph isn't, since nothing says where it ends.
-fn proof_blocks(blocks: [Block], subjects: [List<Size>]) -> List<Bool> {
-  var is_proof = List<Bool>()
-  for index, block in blocks {
-    is_proof.push(match block.form {
-      :demonstration => true
-      :section(depth) => depth < paragraph_depth and not subjects[index].is_empty()
-      :statement(_) | :repeat(_) => false
-    })
-
-    if not is_proof[index] { continue }
-    for outer in outline.lineage(blocks, index)[1..] {
-      if blocks[outer].form is not :section(_) { continue }
-      is_part = block.form is :section(_) and subjects[index] == subjects[outer]
-      if not is_part and subjects[index].any(subject => subjects[outer].has(subject)) {
-        is_proof[outer] = false
-      }
-    }
-  }
-
-  is_proof
-}
-
-// The proofs that a block's text counts for, starting with the innermost. A section's proof is only
-// its running text, since the lemmas in it stand on their own.
-fn proofs_holding(blocks: [Block], is_proof: [Bool], index: Size) -> List<Size> {
-  lineage = outline.lineage(blocks, index)
-  if blocks[index].form is :section(_) {
-    copy lineage.filter(outer => is_proof[outer]).first_items(1)
-  } else {
-    lineage.filter(outer => blocks[outer].form is :demonstration)
-  }
 }

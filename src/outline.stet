@@ -25,10 +25,33 @@ pub data Block {
 // All of a block's own prose, in the order in which it's printed.
 pub fn Block.pieces(self) -> Prose { @heading + @title + @body }
 
+// Whether a block is `outer`, or is nested in it at any depth.
+pub spec fn is_inside(blocks: [Block], inner: Int, outer: Int) -> Bool {
+  claim if result { 0 <= outer <= inner < blocks.size }
+  decreases max(inner, 0)
+
+  if not (0 <= inner < blocks.size) { return false }
+  if inner == outer { return true }
+  blocks[inner].parent is some(parent) and parent < inner and is_inside(blocks, parent, outer)
+}
+
 // A block, its parent, and so on out to the whole paper.
 pub fn lineage(blocks: [Block], index: Size) -> List<Size> {
-  var found: List<Size> = [index]
-  while blocks[found[found.size - 1]].parent is some(parent) { found.push(parent) }
+  require index < blocks.size
+  claim every outer: Size { result.has(outer) == is_inside(blocks, index, outer) }
+
+  var found: List<Size> = [index], at = index
+  while blocks[at].parent is some(parent) {
+    invariant at < blocks.size and found.has(at)
+    invariant every outer: Size {
+      is_inside(blocks, index, outer) == (found.has(outer) or is_inside(blocks, at, outer))
+    }
+
+    if parent >= at { panic("a block begins after its parent") }
+    found.push(parent)
+    at = parent
+  }
+
   found
 }
 
