@@ -1,5 +1,6 @@
 // The three checks on a paper: circular arguments, missing proofs and undeclared conjectures.
 import ./chains { Chain, Citation, Graph, leads, shows }
+import ./flags { mark }
 import ./paper { Mention, Paper, Proof, Statement }
 
 // The chain leads from `statement` to `conjecture`.
@@ -155,12 +156,6 @@ fn unproved(paper: Paper) -> List<Size> {
   }
 
   missing
-}
-
-fn mark(edit flags: [Bool], numbers: [Size]) {
-  claim every at, flag in flags { flag == ((old flags)[at] or numbers.has(at)) }
-
-  for number in numbers { flags[number] = true }
 }
 
 fn undeclared_reliances(statements: [Statement], graph: Graph) -> List<Reliance> {

@@ -4,7 +4,7 @@ import ./outline { Block }
 import ./paper { Mention, Statement }
 import ./place { Place }
 import ./problem { Problem }
-import ./prose { Piece }
+import ./prose { Label, Piece }
 import ./restatements
 import ./titles { Headings }
 
@@ -87,34 +87,99 @@ pub fn Catalog.statement_labeled(self, name: Str) -> Size? {
 // The statements that go by a name, in order. `key` comes from `titles.name_key`.
 pub fn Catalog.statements_named(self, key: Str) -> [Size] { @named.get(key) else [] }
 
+pub spec fn Catalog.stands_for(self, name: Str, target: Int) -> Bool {
+  @labeled_blocks.get(name) is some(block)
+    and @numbers.get(block) is some(number)
+    and number == target
+}
+
+// Two statements of one kind, by their own labels, have `target` between them, which is of that
+// kind.
+pub spec fn Catalog.is_in_range(self, first: Str, last: Str, target: Int) -> Bool {
+  @labeled_blocks.get(first) is some(first_block)
+    and @labeled_blocks.get(last) is some(last_block)
+    and @numbers.get(first_block) is some(from)
+    and @numbers.get(last_block) is some(to)
+    and from < target < to < @statements.size
+    and @statements[from].label == first
+    and @statements[to].label == last
+    and @statements[to].heading == @statements[from].heading
+    and @statements[target].heading == @statements[from].heading
+}
+
+// The piece at `at` is a reference to the target, or ends a range that takes the target in.
+pub spec fn Catalog.refers_at(self, pieces: [Piece], at: Int, mention: Mention) -> Bool {
+  0 <= at < pieces.size
+    and pieces[at] is :reference(label)
+    and ((label.place == mention.place and @stands_for(label.name, mention.target))
+      or (at >= 2
+        and pieces[at - 2] is :reference(first)
+        and pieces[at - 1].is_dash()
+        and first.place == mention.place
+        and @is_in_range(first.name, label.name, mention.target)))
+}
+
+pub spec fn Catalog.refers(self, pieces: [Piece], mention: Mention) -> Bool {
+  any at in 0..pieces.size { @refers_at(pieces, at, mention) }
+}
+
 // The references in some prose that lead to statements.
 pub fn Catalog.mentions(self, pieces: [Piece]) -> List<Mention> {
+  claim every mention: Mention { result.has(mention) == @refers(pieces, mention) }
+
   var mentions = List<Mention>()
   for at, piece in pieces {
-    :reference(label) = piece else continue
-    if pieces[..at] is [.., :reference(first), between] and between.is_dash() {
-      for target in @inside_range(first.name, label.name) {
-        mentions.push(Mention { target, place: first.place })
-      }
+    invariant every mention: Mention {
+      mentions.has(mention) == any done in 0..at { @refers_at(pieces, done, mention) }
     }
 
-    target = @statement_labeled(label.name) else continue
+    if piece is :reference(_) { mentions.append(@mentions_at(pieces, at)) }
+  }
+
+  mentions
+}
+
+fn Catalog.mentions_at(self, pieces: [Piece], at: Size) -> List<Mention> {
+  require at < pieces.size
+  claim every mention: Mention { result.has(mention) == @refers_at(pieces, at, mention) }
+
+  :reference(label) = pieces[at] else return []
+  var mentions = List<Mention>()
+  if at >= 2 and pieces[at - 2] is :reference(first) and pieces[at - 1].is_dash() {
+    mentions = @inside_range(first, label)
+  }
+
+  if @statement_labeled(label.name) is some(target) {
     mentions.push(Mention { target, place: label.place })
   }
 
   mentions
 }
 
-// The statements between two of one kind that are of that kind too. A range of equations has none.
-fn Catalog.inside_range(self, first: Str, last: Str) -> List<Size> {
-  from = @statement_labeled(first) else return []
-  to = @statement_labeled(last) else return []
+// A range of equations has no statements inside it.
+fn Catalog.inside_range(self, first: Label, last: Label) -> List<Mention> {
+  claim every mention: Mention {
+    result.has(mention)
+      == (mention.place == first.place and @is_in_range(first.name, last.name, mention.target))
+  }
+
+  from = @statement_labeled(first.name) else return []
+  to = @statement_labeled(last.name) else return []
   heading = @statements[from].heading
-  if @statements[from].label != first or @statements[to].label != last { return [] }
+  if @statements[from].label != first.name or @statements[to].label != last.name { return [] }
   if @statements[to].heading != heading { return [] }
-  var inside = List<Size>()
-  for number in from + 1..to {
-    if @statements[number].heading == heading { inside.push(number) }
+  var inside = List<Mention>()
+  for target in from + 1..to {
+    invariant every mention: Mention {
+      inside.has(mention)
+        == (mention.place == first.place
+          and mention.target < target
+          and @is_in_range(first.name, last.name, mention.target))
+    }
+
+    if @statements[target].heading == heading {
+      inside.push(Mention { target, place: first.place })
+    }
   }
 
   inside

@@ -1,15 +1,93 @@
 // Turns an outline into a paper, by attaching its proofs and resolving their references.
 import ./attach
 import ./catalog { Catalog }
-import ./extents
+import ./extents { are_owners, counts_for }
+import ./flags { mark }
 import ./outline { Block }
 import ./paper { Mention, Paper, Proof, Statement }
 import ./problem { Problem }
-import ./prose
+import ./prose { prints_something }
 
 pub data Linked { paper: Paper, problems: List<Problem> }
 
+// Some text counts for this block as a proof. With none it's a placeholder, or no proof at all.
+pub spec fn has_text(blocks: [Block], subjects: [List<Size>], owner: Int) -> Bool {
+  any index, block in blocks {
+    counts_for(blocks, subjects, index, owner) and prints_something(block.body)
+  }
+}
+
+pub spec fn is_mentioned(
+  blocks: [Block],
+  catalog: Catalog,
+  subjects: [List<Size>],
+  owner: Int,
+  mention: Mention,
+) -> Bool {
+  any index, block in blocks {
+    counts_for(blocks, subjects, index, owner)
+      and catalog.refers(block.heading + block.title + block.body, mention)
+  }
+}
+
+// The proof that begins at `owner` is inside another, which proves this statement.
+pub spec fn is_proved_around(
+  blocks: [Block],
+  subjects: [List<Size>],
+  owner: Int,
+  number: Size,
+) -> Bool {
+  any outer, list in subjects {
+    outer != owner and counts_for(blocks, subjects, owner, outer) and list.has(number)
+  }
+}
+
+pub spec fn is_proof_at(
+  written: Proof,
+  blocks: [Block],
+  catalog: Catalog,
+  subjects: [List<Size>],
+  owner: Int,
+) -> Bool {
+  0 <= owner < blocks.size
+    and owner < subjects.size
+    and written.place == blocks[owner].place
+    and written.subjects == subjects[owner]
+    and every number: Size {
+      written.outer_subjects.has(number) == is_proved_around(blocks, subjects, owner, number)
+    }
+    and every mention: Mention {
+      written.mentions.has(mention) == is_mentioned(blocks, catalog, subjects, owner, mention)
+    }
+}
+
+// These are the proofs that have text, and each has just the references that count for it.
+pub spec fn are_proofs_of(
+  proofs: [Proof],
+  blocks: [Block],
+  catalog: Catalog,
+  subjects: [List<Size>],
+) -> Bool {
+  every written in proofs {
+    any owner in 0..blocks.size {
+      has_text(blocks, subjects, owner) and is_proof_at(written, blocks, catalog, subjects, owner)
+    }
+  }
+    and every owner in 0..blocks.size {
+      if has_text(blocks, subjects, owner) {
+        any written in proofs { is_proof_at(written, blocks, catalog, subjects, owner) }
+      }
+    }
+}
+
 pub fn link(blocks: [Block]) -> Linked {
+  claim are_proofs_of(
+    result.paper.proofs,
+    blocks,
+    Catalog(blocks),
+    attach.subjects_of_blocks(blocks, Catalog(blocks)),
+  )
+
   catalog = Catalog(blocks)
   subjects = attach.subjects_of_blocks(blocks, catalog)
   owners = extents.owners_of_blocks(blocks, subjects)
@@ -21,40 +99,137 @@ pub fn link(blocks: [Block]) -> Linked {
   Linked { paper, problems: catalog.problems + problems_in(blocks, catalog, subjects, owners) }
 }
 
-// `owners` lists the proofs that each block's text counts for. A proof with no text is a
-// placeholder, and leaves its statement unproved.
 fn written_proofs(
   blocks: [Block],
   catalog: Catalog,
   subjects: [List<Size>],
   owners: [List<Size>],
 ) -> List<Proof> {
-  var mentions = List.filled(blocks.size, List<Mention>())
-  var has_text = List.filled(blocks.size, false)
-  for index, block in blocks {
-    if owners[index].is_empty() { continue }
-    found = catalog.mentions(block.pieces())
-    is_written = not prose.is_blank(block.body)
-    for owner in owners[index] {
-      mentions[owner].extend(found)
-      if is_written { has_text[owner] = true }
-    }
-  }
+  require subjects.size == blocks.size
+  proved require are_owners(owners, blocks, subjects)
+  claim are_proofs_of(result, blocks, catalog, subjects)
 
+  mentions = mentions_by_owner(blocks, catalog, owners)
+  is_written = text_flags(blocks, owners)
   var proofs = List<Proof>()
   for index, block in blocks {
-    if not has_text[index] { continue }
-    proofs.push(Proof {
+    invariant every written in proofs {
+      any owner in 0..blocks.size {
+        has_text(blocks, subjects, owner) and is_proof_at(written, blocks, catalog, subjects, owner)
+      }
+    }
+
+    invariant every owner in 0..index {
+      if has_text(blocks, subjects, owner) {
+        any written in proofs { is_proof_at(written, blocks, catalog, subjects, owner) }
+      }
+    }
+
+    prove is_written[index] == has_text(blocks, subjects, index)
+    if not is_written[index] { continue }
+    written = Proof {
       place: block.place,
       subjects: subjects[index],
-      outer_subjects: owners[index]
-        .filter(outer => outer != index)
-        .flat_map(outer => subjects[outer]),
+      outer_subjects: subjects_around(index, subjects, owners[index]),
       mentions: mentions[index],
-    })
+    }
+
+    prove every number: Size {
+      written.outer_subjects.has(number) == is_proved_around(blocks, subjects, index, number)
+    }
+
+    prove every mention: Mention {
+      written.mentions.has(mention) == is_mentioned(blocks, catalog, subjects, index, mention)
+    }
+
+    prove is_proof_at(written, blocks, catalog, subjects, index)
+    proofs.push(written)
   }
 
   proofs
+}
+
+fn subjects_around(index: Size, subjects: [List<Size>], owners: [Size]) -> List<Size> {
+  claim every number: Size {
+    result.has(number)
+      == any outer, list in subjects { outer != index and owners.has(outer) and list.has(number) }
+  }
+
+  var around = List<Size>()
+  for outer in owners {
+    if outer != index { around.extend(subjects[outer]) }
+  }
+
+  around
+}
+
+fn mentions_by_owner(
+  blocks: [Block],
+  catalog: Catalog,
+  owners: [List<Size>],
+) -> List<List<Mention>> {
+  require owners.size == blocks.size
+  claim result.size == blocks.size
+  claim every owner, list in result {
+    every mention: Mention {
+      list.has(mention) == any index, block in blocks {
+        owners[index].has(owner)
+          and catalog.refers(block.heading + block.title + block.body, mention)
+      }
+    }
+  }
+
+  var mentions = List.filled(blocks.size, List<Mention>())
+  for index, block in blocks {
+    invariant every owner, list in mentions {
+      every mention: Mention {
+        list.has(mention) == any done in 0..index {
+          owners[done].has(owner)
+            and catalog.refers(
+              blocks[done].heading + blocks[done].title + blocks[done].body,
+              mention,
+            )
+        }
+      }
+    }
+
+    if owners[index].is_empty() { continue }
+    add_to_each(edit mentions, owners[index], catalog.mentions(block.pieces()))
+  }
+
+  mentions
+}
+
+fn add_to_each(edit lists: [List<Mention>], owners: [Size], found: [Mention]) {
+  claim every owner, list in lists {
+    every mention: Mention {
+      list.has(mention)
+        == ((old lists)[owner].has(mention) or (owners.has(owner) and found.has(mention)))
+    }
+  }
+
+  for owner in owners { lists[owner].extend(found) }
+}
+
+fn text_flags(blocks: [Block], owners: [List<Size>]) -> List<Bool> {
+  require owners.size == blocks.size
+  claim result.size == blocks.size
+  claim every owner, flag in result {
+    flag == any index, block in blocks { owners[index].has(owner) and prints_something(block.body) }
+  }
+
+  var is_written = List.filled(blocks.size, false)
+  for index, block in blocks {
+    invariant every owner, flag in is_written {
+      flag == any done in 0..index {
+        owners[done].has(owner) and prints_something(blocks[done].body)
+      }
+    }
+
+    if not prose.is_blank(block.body) { mark(edit is_written, owners[index]) }
+  }
+
+  is_written
 }
 
 fn problems_in(

@@ -29,8 +29,15 @@ pub fn labels(prose: [Piece]) -> List<Label> {
   prose.filter_map(piece => if piece is :label(label) { label } else { none })
 }
 
-// Whether it prints nothing.
+pub spec fn prints_something(prose: [Piece]) -> Bool {
+  any piece in prose {
+    piece is :reference(_) | :citation or (piece is :text(text) and not text.is_blank())
+  }
+}
+
 pub fn is_blank(prose: [Piece]) -> Bool {
+  claim result == not prints_something(prose)
+
   prose.all(piece => match piece {
     :text(text) => text.is_blank()
     :label(_) => true
