@@ -17,6 +17,14 @@ type Scope {
 
 // Returns the subjects of each block. They're empty unless it's a proof of something.
 pub fn subjects_of_blocks(blocks: [Block], catalog: Catalog) -> List<List<Size>> {
+  claim result.size == blocks.size
+  claim every index, list in result {
+    list.is_empty()
+      or blocks[index].form is :demonstration
+      or (blocks[index].form is :section(_)
+        and titles.section_subject(blocks[index].title, catalog.headings) is not none)
+  }
+
   var scopes = List<Scope>(), inner_scopes = List<Size>(), all_subjects = List<List<Size>>()
   for index, block in blocks {
     parent = block.parent else {

@@ -6,7 +6,7 @@ import ./flags { mark }
 import ./outline { Block }
 import ./paper { Mention, Paper, Proof, Statement }
 import ./problem { Problem }
-import ./prose { prints_something }
+import ./prose { Piece, prints_something }
 
 pub data Linked { paper: Paper, problems: List<Problem> }
 
@@ -80,7 +80,55 @@ pub spec fn are_proofs_of(
     }
 }
 
+// No reference in a proof goes missing quietly, for want of a label or of a statement to prove.
+pub spec fn reports_loose_ends(
+  problems: [Problem],
+  blocks: [Block],
+  catalog: Catalog,
+  subjects: [List<Size>],
+) -> Bool {
+  every index, block in blocks {
+    every owner in 0..blocks.size {
+      if counts_for(blocks, subjects, index, owner) {
+        reports_undefined(problems, block.heading + block.title + block.body, catalog)
+      }
+    }
+  }
+    and every index, block in blocks {
+      if is_stray(blocks, subjects, index) {
+        any problem in problems {
+          problem.place == block.place and problem.fault is :unattached_proof
+        }
+      }
+    }
+}
+
+spec fn reports_undefined(problems: [Problem], pieces: [Piece], catalog: Catalog) -> Bool {
+  every piece in pieces {
+    if piece is :reference(label) and not label.is_guess and not catalog.has_label(label.name) {
+      any problem in problems {
+        problem.place == label.place and problem.fault is :undefined_label(_)
+      }
+    }
+  }
+}
+
+// A proof environment that proves nothing, and isn't a part of another.
+spec fn is_stray(blocks: [Block], subjects: [List<Size>], index: Int) -> Bool {
+  0 <= index < blocks.size
+    and index < subjects.size
+    and blocks[index].form is :demonstration
+    and subjects[index].is_empty()
+    and every outer in 0..index { not counts_for(blocks, subjects, index, outer) }
+}
+
 pub fn link(blocks: [Block]) -> Linked {
+  claim reports_loose_ends(
+    result.problems,
+    blocks,
+    Catalog(blocks),
+    attach.subjects_of_blocks(blocks, Catalog(blocks)),
+  )
   claim are_proofs_of(
     result.paper.proofs,
     blocks,
@@ -238,19 +286,56 @@ fn problems_in(
   subjects: [List<Size>],
   owners: [List<Size>],
 ) -> List<Problem> {
+  require subjects.size == blocks.size
+  proved require are_owners(owners, blocks, subjects)
+  claim reports_loose_ends(result, blocks, catalog, subjects)
+
   var problems = List<Problem>()
   for index, block in blocks {
+    invariant every done in 0..index {
+      if owners[done].size > 0 {
+        reports_undefined(
+          problems,
+          blocks[done].heading + blocks[done].title + blocks[done].body,
+          catalog,
+        )
+      }
+    }
+
+    invariant every done in 0..index {
+      if is_stray(blocks, subjects, done) {
+        any problem in problems {
+          problem.place == blocks[done].place and problem.fault is :unattached_proof
+        }
+      }
+    }
+
+    prove if is_stray(blocks, subjects, index) {
+      owners[index].has(index) and every owner in owners[index] { owner == index }
+    }
+
     if owners[index].is_empty() { continue }
 
     // With no statement of its own, a nested proof is just a part of the one around it.
-    if owners[index] == [index] and subjects[index].is_empty() {
+    if subjects[index].is_empty() and owners[index].all(owner => owner == index) {
       problems.push(Problem { place: block.place, fault: :unattached_proof })
     }
 
-    for label in prose.references(block.pieces()) {
-      if not catalog.has_label(label.name) and not label.is_guess {
-        problems.push(Problem { place: label.place, fault: :undefined_label(label.name) })
-      }
+    problems.append(undefined_labels(block.pieces(), catalog))
+  }
+
+  problems
+}
+
+fn undefined_labels(pieces: [Piece], catalog: Catalog) -> List<Problem> {
+  claim reports_undefined(result, pieces, catalog)
+
+  var problems = List<Problem>()
+  for at, piece in pieces {
+    invariant reports_undefined(problems, pieces[..at], catalog)
+
+    if piece is :reference(label) and not label.is_guess and not catalog.has_label(label.name) {
+      problems.push(Problem { place: label.place, fault: :undefined_label(label.name) })
     }
   }
 

@@ -1,9 +1,13 @@
 // All that was found in a paper, and how it's shown to a person.
 import printf
+import ./attach
 import ./audit { Audit }
+import ./catalog { Catalog }
 import ./chains { Citation }
 import ./link
-import ./paper { Paper }
+import ./outline { Block, is_inside }
+import ./paper { Mention, Paper }
+import ./place { Place }
 import ./problem { Problem }
 import ./tex/reader { Document }
 
@@ -15,7 +19,61 @@ pub table Verdict | exit_code: u8 {
   incomplete      | 2  // Part of the paper couldn't be read, so the findings may be wrong.
 }
 
+// A proof of `from` has a reference to `to` at that place, and isn't a proof of `to` or inside one.
+spec fn is_written(
+  blocks: [Block],
+  catalog: Catalog,
+  subjects: [List<Size>],
+  citation: Citation,
+) -> Bool {
+  any owner, proved in subjects {
+    link.has_text(blocks, subjects, owner)
+      and proved.has(citation.from)
+      and not proved.has(citation.to)
+      and not link.is_proved_around(blocks, subjects, owner, citation.to)
+      and link.is_mentioned(blocks, catalog, subjects, owner, Mention {
+        target: citation.to,
+        place: citation.place,
+      })
+  }
+}
+
+// A reference is written at this place, inside a proof environment or a section that proves
+// something.
+spec fn is_in_a_proof(blocks: [Block], subjects: [List<Size>], place: Place) -> Bool {
+  any index, block in blocks {
+    any piece in block.heading + block.title + block.body {
+      piece is :reference(label) and label.place == place
+    } and any outer, proved in subjects { is_inside(blocks, index, outer) and proved.size > 0 }
+  }
+}
+
 pub fn Report.new(document: Document) -> Report {
+  spec blocks = document.blocks
+  spec catalog = Catalog(blocks)
+  spec subjects = attach.subjects_of_blocks(blocks, catalog)
+  claim result.findings == audit.audit(result.paper)
+  claim every citation: Citation {
+    result.findings.citations.has(citation) == is_written(blocks, catalog, subjects, citation)
+  }
+
+  claim link.reports_loose_ends(result.problems, blocks, catalog, subjects)
+
+  // No author is accused because of a reference that's outside every proof.
+  claim every citation in result.findings.citations {
+    is_in_a_proof(blocks, subjects, citation.place)
+  }
+
+  // Nor is a result let off without a proof that has some text in it.
+  claim every number, statement in result.paper.statements {
+    result.findings.unproved.has(number)
+      == (statement.role is :result
+        and not statement.is_credited
+        and every owner, proved in subjects {
+          not (proved.has(number) and link.has_text(blocks, subjects, owner))
+        })
+  }
+
   // Whatever went wrong in reading the paper is passed on.
   claim every problem in document.problems { result.problems.has(problem) }
 
