@@ -1,7 +1,9 @@
 // The report as JSON, for building an online edition's links. Other programs read these types, so
 // they're kept apart from the checker's own.
 import json { Json }
+import ./audit { Audit }
 import ./chains { Citation }
+import ./paper { Statement }
 import ./place { Place }
 import ./report { Report, Verdict }
 import ./roles { Role }
@@ -33,13 +35,74 @@ data Export {
 
 Export is Json
 
+spec fn Line.shows(self, place: Place) -> Bool { @file == place.file.value and @line == place.line }
+
+spec fn are_steps(steps: [Step], citations: [Citation]) -> Bool {
+  steps.size == citations.size and every at, step in steps {
+    step.from == citations[at].from
+      and step.to == citations[at].to
+      and step.at.shows(citations[at].place)
+  }
+}
+
+spec fn Entry.shows(self, statement: Statement) -> Bool {
+  @heading == statement.heading
+    and @label == statement.label
+    and @role == statement.role
+    and @at.shows(statement.place)
+    and @is_credited == statement.is_credited
+}
+
+spec fn Export.shows_map(self, found: Report) -> Bool {
+  are_steps(@citations, found.findings.citations)
+    and @statements.size == found.paper.statements.size
+    and every id, entry in @statements {
+      entry.id == id and entry.shows(found.paper.statements[id])
+    }
+}
+
+spec fn Export.shows_findings(self, findings: Audit) -> Bool {
+  @cycles.size == findings.cycles.size
+    and every at, cycle in @cycles { are_steps(cycle, findings.cycles[at]) }
+    and @undeclared_conjectures.size == findings.reliances.size
+    and every at, one in @undeclared_conjectures {
+      one.statement == findings.reliances[at].statement
+        and one.conjecture == findings.reliances[at].conjecture
+        and are_steps(one.chain, findings.reliances[at].chain)
+    }
+    and @missing_proofs.size == findings.unproved.size
+    and every at, number in @missing_proofs { number == findings.unproved[at] }
+}
+
+spec fn Export.shows(self, found: Report) -> Bool {
+  @verdict == found.verdict()
+    and @shows_map(found)
+    and @shows_findings(found.findings)
+    and @source_problems.size == found.problems.size
+    and every at, problem in found.problems {
+      @source_problems[at].at.shows(problem.place)
+        and @source_problems[at].message == problem.fault.message()
+    }
+}
+
 fn line_of(place: Place) -> Line { Line { file: place.file.value, line: place.line } }
 
 fn steps_of(citations: [Citation]) -> List<Step> {
+  claim are_steps(result, citations)
+
   citations.map(step => Step { from: step.from, to: step.to, at: line_of(step.place) })
 }
 
 pub fn json_text(found: Report) -> Text {
+  // A program that reads it gets the whole map and every finding, and nothing more.
+  claim json.try_decode<Export>(result) is some(read) and read.shows(found)
+
+  "{json.encode(export_of(found))}\n"
+}
+
+fn export_of(found: Report) -> Export {
+  claim result.shows(found)
+
   proofs = found.paper.proof_places()
   var statements = List<Entry>()
   for id, statement in found.paper.statements {
@@ -54,7 +117,7 @@ pub fn json_text(found: Report) -> Text {
     })
   }
 
-  encoded = json.encode(Export {
+  Export {
     verdict: found.verdict(),
     statements,
     citations: steps_of(found.findings.citations),
@@ -69,7 +132,5 @@ pub fn json_text(found: Report) -> Text {
       message: problem.fault.message(),
       at: line_of(problem.place),
     }),
-  })
-
-  "{encoded}\n"
+  }
 }
