@@ -43,6 +43,12 @@ fn read_document(options: Options) -> Document {
 }
 
 fn output(found: Report, options: Options) -> Text {
+  claim if options.json {
+    result == export.json_text(found)
+  } else {
+    result.ends_with(found.findings_text())
+  }
+
   if options.json { return export.json_text(found) }
   if options.map { "{found.map_text()}\n{found.findings_text()}" } else { found.findings_text() }
 }
@@ -57,6 +63,15 @@ fn main() -> u8 {
     result == 3
       or result == if found.is_misread() { 2 } else if found.finding_count() > 0 { 1 } else { 0 }
   }
+
+  // The report is printed whole, and nothing else is, unless the exit code says that it was lost.
+  claim before output(shown, _) {
+    last Report.new(_) returned found and identical(shown, found)
+  }
+
+  claim Report.new never called
+    or result == 3
+    or any output(_, _) returned text { io.printed() == text.bytes }
 
   options = cli.read<Options>("proofmap") catch e { return cli.report(e) }
   document = read_document(options) catch e {

@@ -1,9 +1,9 @@
 // All that was found in a paper, and how it's shown to a person.
 import printf
 import ./attach
-import ./audit { Audit }
+import ./audit { Audit, Reliance }
 import ./catalog { Catalog }
-import ./chains { Citation }
+import ./chains { Chain, Citation }
 import ./link
 import ./outline { Block, is_inside }
 import ./paper { Mention, Paper }
@@ -126,9 +126,9 @@ pub fn Report.map_text(self) -> Text {
       ", proved at {places.map(at => "{at}").join(" and ")}"
     }
 
-    @add_heading(edit out, number, "{@name(number)}{credit}{proved}")
+    out.add(@heading(number, "{@name(number)}{credit}{proved}"))
     for target, citation in cited[number] {
-      add_line(edit out, "  {citation.place}: cites {@name(target)}")
+      out.add(line("  {citation.place}: cites {@name(target)}"))
     }
   }
 
@@ -137,33 +137,97 @@ pub fn Report.map_text(self) -> Text {
 
 // Each finding begins with FILE:LINE, as a compiler's does, so that an editor can jump to it.
 pub fn Report.findings_text(self) -> Text {
+  claim every cycle in @findings.cycles { result.contains(@cycle_text(cycle)) }
+  claim every reliance in @findings.reliances { result.contains(@reliance_text(reliance)) }
+  claim every number in @findings.unproved { result.contains(@unproved_text(number)) }
+  claim every problem in @problems { result.contains(problem_text(problem)) }
+  claim if @is_misread() { result.ends_with(warning) }
+
   var out = ""
-  for cycle in @findings.cycles {
-    start = cycle[0].from
-    @add_heading(edit out, start, "circular argument: {@name(start)} depends on itself")
-    @add_steps(edit out, cycle)
+  for at, cycle in @findings.cycles {
+    invariant every done in @findings.cycles[..at] { out.contains(@cycle_text(done)) }
+
+    append(edit out, @cycle_text(cycle))
   }
 
-  for reliance in @findings.reliances {
-    rests = "{@name(reliance.statement)} rests on {@name(reliance.conjecture)}"
-    @add_heading(edit out, reliance.statement, "undeclared conjecture: {rests}")
-    @add_steps(edit out, reliance.chain)
+  for at, reliance in @findings.reliances {
+    invariant every cycle in @findings.cycles { out.contains(@cycle_text(cycle)) }
+    invariant every done in @findings.reliances[..at] { out.contains(@reliance_text(done)) }
+
+    append(edit out, @reliance_text(reliance))
   }
 
-  for number in @findings.unproved {
-    @add_heading(edit out, number, "missing proof: {@name(number)} has no proof or credit")
+  for at, number in @findings.unproved {
+    invariant every cycle in @findings.cycles { out.contains(@cycle_text(cycle)) }
+    invariant every reliance in @findings.reliances { out.contains(@reliance_text(reliance)) }
+    invariant every done in @findings.unproved[..at] { out.contains(@unproved_text(done)) }
+
+    append(edit out, @unproved_text(number))
   }
 
-  for problem in @problems {
-    add_line(edit out, "{problem.place}: source problem: {problem.fault.message()}")
+  for at, problem in @problems {
+    invariant every cycle in @findings.cycles { out.contains(@cycle_text(cycle)) }
+    invariant every reliance in @findings.reliances { out.contains(@reliance_text(reliance)) }
+    invariant every number in @findings.unproved { out.contains(@unproved_text(number)) }
+    invariant every done in @problems[..at] { out.contains(problem_text(done)) }
+
+    append(edit out, problem_text(problem))
   }
 
-  add_line(edit out, @summary())
-  if @verdict() is :incomplete {
-    add_line(edit out, "Part of the paper couldn't be read, so these findings may be wrong.")
-  }
-
+  append(edit out, line(@summary()))
+  if @verdict() is :incomplete { append(edit out, warning) }
   out
+}
+
+const warning = "Part of the paper couldn't be read, so these findings may be wrong.\n"
+
+fn append(edit out: Text, more: Str) {
+  claim out.bytes == (old out).bytes + more.bytes
+  claim out.contains(more)
+  claim every part: Text {
+    if (old out).contains(part) { out.contains(part) }
+  }
+
+  out.add(more)
+}
+
+fn Report.cycle_text(self, cycle: Chain) -> Text {
+  claim result.starts_with(@cycle_heading(cycle[0].from)) and result.ends_with(@chain_text(cycle))
+
+  @cycle_heading(cycle[0].from) + @chain_text(cycle)
+}
+
+fn Report.cycle_heading(self, start: Size) -> Text {
+  @heading(start, "circular argument: {@name(start)} depends on itself")
+}
+
+fn Report.reliance_text(self, reliance: Reliance) -> Text {
+  claim result.starts_with(@reliance_heading(reliance.statement, reliance.conjecture))
+  claim result.ends_with(@chain_text(reliance.chain))
+
+  @reliance_heading(reliance.statement, reliance.conjecture) + @chain_text(reliance.chain)
+}
+
+fn Report.reliance_heading(self, number: Size, conjecture: Size) -> Text {
+  @heading(number, "undeclared conjecture: {@name(number)} rests on {@name(conjecture)}")
+}
+
+fn Report.unproved_text(self, number: Size) -> Text {
+  @heading(number, "missing proof: {@name(number)} has no proof or credit")
+}
+
+fn problem_text(problem: Problem) -> Text {
+  line("{problem.place}: source problem: {problem.fault.message()}")
+}
+
+fn Report.chain_text(self, chain: Chain) -> Text {
+  claim result.bytes == chain.flat_map(step => @step_text(step).bytes)
+
+  chain.map(step => @step_text(step)).join("")
+}
+
+fn Report.step_text(self, step: Citation) -> Text {
+  line("  {step.place}: the proof of {@name(step.from)} cites {@name(step.to)}")
 }
 
 fn Report.summary(self) -> Text {
@@ -194,18 +258,14 @@ fn Report.name(self, number: Size) -> Text {
   "{statement.heading} {label}"
 }
 
-fn Report.add_heading(self, edit out: Text, statement: Size, message: Str) {
-  add_line(edit out, "{@paper.statements[statement].place}: {message}")
-}
-
-fn Report.add_steps(self, edit out: Text, steps: [Citation]) {
-  for step in steps {
-    add_line(edit out, "  {step.place}: the proof of {@name(step.from)} cites {@name(step.to)}")
-  }
+fn Report.heading(self, statement: Size, message: Str) -> Text {
+  line("{@paper.statements[statement].place}: {message}")
 }
 
 // Labels come from the paper's author, and mustn't be able to drive the reader's terminal.
-fn add_line(edit out: Text, line: Str) {
-  out.add(printf.replace_control_chars(line))
-  out.push('\n')
+fn line(text: Str) -> Text {
+  claim result.bytes.last() == '\n' and result.bytes[..result.size - 1].all(byte => byte >= ' ')
+  claim result == "{text}\n" or text.chars.remaining().any(c => c.is_unsafe_to_print())
+
+  printf.replace_control_chars(text) + "\n"
 }
