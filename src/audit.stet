@@ -1,5 +1,5 @@
 // The three checks on a paper: circular arguments, missing proofs and undeclared conjectures.
-import ./chains { Chain, Citation, Graph, leads, shows }
+import ./chains { Chain, Citation, Graph, is_shortest, leads, shows }
 import ./flags { mark }
 import ./paper { Mention, Paper, Proof, Statement }
 
@@ -42,6 +42,7 @@ spec fn are_true(reliances: [Reliance], statements: [Statement], citations: [Cit
   every one in reliances {
     is_undeclared(statements, one.statement, one.conjecture)
       and leads(citations, one.chain, one.statement, one.conjecture)
+      and is_shortest(citations, one.chain, one.statement, one.conjecture)
   }
 }
 
@@ -67,7 +68,9 @@ pub fn audit(paper: Paper) -> Audit {
   }
 
   claim every cycle in result.cycles {
-    cycle.size > 0 and leads(result.citations, cycle, cycle[0].from, cycle[0].from)
+    cycle.size > 0
+      and leads(result.citations, cycle, cycle[0].from, cycle[0].from)
+      and is_shortest(result.citations, cycle, cycle[0].from, cycle[0].from)
   }
 
   claim every number in 0..paper.statements.size {

@@ -18,6 +18,12 @@ pub spec fn leads(citations: [Citation], chain: [Citation], from: Int, to: Int) 
     and every at in 1..chain.size { chain[at - 1].to == chain[at].from }
 }
 
+pub spec fn is_shortest(citations: [Citation], chain: [Citation], from: Int, to: Int) -> Bool {
+  every other: Chain {
+    if leads(citations, other, from, to) { chain.size <= other.size }
+  }
+}
+
 pub spec fn shows(cycles: [Chain], statement: Int) -> Bool {
   any cycle in cycles {
     any step in cycle { step.from == statement }
@@ -48,7 +54,11 @@ pub fn Graph.new(size: Size, take citations: List<Citation>) -> Graph {
 }
 
 // For each statement that depends on `goal`, the first step of a shortest chain to it.
-pub type Routes { pub readonly goal: Size, first_steps: List<Citation?> }
+pub type Routes {
+  pub readonly goal: Size,
+  first_steps: List<Citation?>,
+  lengths: ProofOnly<List<Int>>,
+}
 
 spec fn is_reached(first_steps: [Citation?], goal: Int, statement: Int) -> Bool {
   statement == goal or (0 <= statement < first_steps.size and first_steps[statement] is not none)
@@ -70,13 +80,49 @@ pub spec fn Routes.fit(self, citations: [Citation]) -> Bool {
   }
 }
 
+// `lengths` has the number of steps in each statement's route.
+spec fn steps_left(lengths: [Int], goal: Int, statement: Int) -> Int {
+  if statement == goal { 0 } else { lengths.get(statement) else 0 }
+}
+
+spec fn are_measured(first_steps: [Citation?], lengths: [Int], goal: Int) -> Bool {
+  lengths.size == first_steps.size and every from, first in first_steps {
+    if first is some(step) {
+      is_reached(first_steps, goal, step.to)
+        and lengths[from] == 1 + steps_left(lengths, goal, step.to)
+    }
+  }
+}
+
+spec fn is_no_shortcut(citation: Citation, lengths: [Int], goal: Int) -> Bool {
+  citation.from < lengths.size
+    and lengths[citation.from] <= 1 + steps_left(lengths, goal, citation.to)
+}
+
+// No citation would be a better first step.
+pub spec fn Routes.are_direct(self, citations: [Citation]) -> Bool {
+  are_measured(@first_steps, @lengths, @goal) and every citation in citations {
+    if is_reached(@first_steps, @goal, citation.to) { is_no_shortcut(citation, @lengths, @goal) }
+  }
+}
+
+// The queue holds just the statements that have been reached, with the nearest first.
+spec fn is_queued(queue: [Size], first_steps: [Citation?], lengths: [Int], goal: Int) -> Bool {
+  every n in queue { is_reached(first_steps, goal, n) } and every later in 0..queue.size {
+    every earlier in 0..later {
+      steps_left(lengths, goal, queue[earlier]) <= steps_left(lengths, goal, queue[later])
+    }
+  }
+}
+
 // Searches backward from the goal, breadth first. The goal only has a route if it's on a cycle.
 pub fn Graph.routes_to(self, goal: Size) -> Routes {
   require goal < @size
-  claim result.goal == goal and result.fit(@citations)
+  claim result.goal == goal and result.fit(@citations) and result.are_direct(@citations)
 
   var first_steps = List<Citation?>.filled(@size, none)
   var queue: List<Size> = [goal], done = 0
+  spec var lengths = range_list(0, @size).map(_ => 0)
   while done < queue.size {
     invariant are_real(first_steps, @citations)
     invariant every n in 0..@size {
@@ -87,7 +133,21 @@ pub fn Graph.routes_to(self, goal: Size) -> Routes {
       if queue[..done].has(citation.to) { first_steps[citation.from] is not none }
     }
 
+    invariant every length in lengths { 0 <= length <= done }
+    invariant are_measured(first_steps, lengths, goal)
+    invariant is_queued(queue, first_steps, lengths, goal)
+    invariant if done < queue.size {
+      every n in 0..@size {
+        if first_steps[n] is not none { lengths[n] <= 1 + steps_left(lengths, goal, queue[done]) }
+      }
+    }
+
+    invariant every citation in @citations {
+      if queue[..done].has(citation.to) { is_no_shortcut(citation, lengths, goal) }
+    }
+
     cited = queue[done]
+    spec level = steps_left(lengths, goal, cited)
     for at, citation in @incoming[cited] {
       invariant are_real(first_steps, @citations)
       invariant every n in 0..@size {
@@ -95,29 +155,49 @@ pub fn Graph.routes_to(self, goal: Size) -> Routes {
       }
 
       invariant every other in @incoming[cited][..at] { first_steps[other.from] is not none }
+      invariant done < queue.size
+        and queue[done] == cited
+        and level == steps_left(lengths, goal, cited)
+      invariant every length in lengths { 0 <= length <= done + 1 }
+      invariant are_measured(first_steps, lengths, goal)
+      invariant is_queued(queue, first_steps, lengths, goal)
+      invariant every n in 0..@size {
+        if first_steps[n] is not none { lengths[n] <= 1 + level }
+      }
+
+      invariant every n in queue { steps_left(lengths, goal, n) <= 1 + level }
+      invariant every other in @citations {
+        if queue[..done].has(other.to) {
+          first_steps[other.from] is not none and is_no_shortcut(other, lengths, goal)
+        }
+      }
 
       if first_steps[citation.from] is none {
         first_steps[citation.from] = citation
-        queue.push(citation.from)
+        spec lengths = lengths.with_item_at(citation.from, level + 1)
+        if citation.from != goal { queue.push(citation.from) }
       }
     }
 
     done += 1
   }
 
-  Routes { goal, first_steps }
+  Routes { goal, first_steps, lengths: proof_only(lengths) }
 }
 
 // A shortest chain from `start` to the routes' goal, with at least one step.
 pub fn Graph.chain_along(self, routes: Routes, start: Size) -> Chain? {
-  proved require routes.fit(@citations)
+  proved require routes.fit(@citations) and routes.are_direct(@citations)
+  claim if result is some(chain) { is_shortest(@citations, chain, start, routes.goal) }
   claim if result is some(chain) { leads(@citations, chain, start, routes.goal) }
   claim every chain: Chain {
     if leads(@citations, chain, start, routes.goal) { result is not none }
   }
 
   prove every chain: Chain {
-    if leads(@citations, chain, start, routes.goal) { routes.first_steps[start] is not none }
+    if leads(@citations, chain, start, routes.goal) {
+      routes.first_steps[start] is not none and routes.lengths[start] <= chain.size
+    }
   } by {
     has_route(routes, @citations, chain, start)
   }
@@ -126,6 +206,7 @@ pub fn Graph.chain_along(self, routes: Routes, start: Size) -> Chain? {
   var chain: Chain = [step]
   while step.to != routes.goal {
     invariant leads(@citations, chain, start, step.to)
+    invariant chain.size + steps_left(routes.lengths, routes.goal, step.to) == routes.lengths[start]
 
     step = routes.first_steps[step.to] else panic("a route goes on until it reaches the goal")
     chain.push(step)
@@ -135,8 +216,10 @@ pub fn Graph.chain_along(self, routes: Routes, start: Size) -> Chain? {
 }
 
 proof fn has_route(routes: Routes, citations: [Citation], chain: [Citation], start: Int) {
-  require routes.fit(citations), leads(citations, chain, start, routes.goal)
-  claim routes.first_steps[start] is not none
+  require routes.fit(citations),
+    routes.are_direct(citations),
+    leads(citations, chain, start, routes.goal)
+  claim routes.first_steps[start] is not none and routes.lengths[start] <= chain.size
   decreases chain.size
 
   if chain.size > 1 { has_route(routes, citations, chain[1..], chain[0].to) }
@@ -146,7 +229,9 @@ proof fn has_route(routes: Routes, citations: [Citation], chain: [Citation], sta
 // exponential time.
 pub fn Graph.cycles(self) -> List<Chain> {
   claim every cycle in result {
-    cycle.size > 0 and leads(@citations, cycle, cycle[0].from, cycle[0].from)
+    cycle.size > 0
+      and leads(@citations, cycle, cycle[0].from, cycle[0].from)
+      and is_shortest(@citations, cycle, cycle[0].from, cycle[0].from)
   }
 
   claim every statement in 0..@size {
