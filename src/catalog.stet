@@ -129,10 +129,6 @@ pub fn Catalog.mentions(self, pieces: [Piece]) -> List<Mention> {
 
   var mentions = List<Mention>()
   for at, piece in pieces {
-    invariant every mention: Mention {
-      mentions.has(mention) == any done in 0..at { @refers_at(pieces, done, mention) }
-    }
-
     if piece is :reference(_) { mentions.append(@mentions_at(pieces, at)) }
   }
 

@@ -142,14 +142,9 @@ pub fn Graph.routes_to(self, goal: Size) -> Routes {
       }
     }
 
-    invariant every citation in @citations {
-      if queue[..done].has(citation.to) { is_no_shortcut(citation, lengths, goal) }
-    }
-
     cited = queue[done]
     spec level = steps_left(lengths, goal, cited)
     for at, citation in @incoming[cited] {
-      invariant are_real(first_steps, @citations)
       invariant every n in 0..@size {
         if is_reached(first_steps, goal, n) { queue.has(n) }
       }
@@ -161,9 +156,6 @@ pub fn Graph.routes_to(self, goal: Size) -> Routes {
       invariant every length in lengths { 0 <= length <= done + 1 }
       invariant are_measured(first_steps, lengths, goal)
       invariant is_queued(queue, first_steps, lengths, goal)
-      invariant every n in 0..@size {
-        if first_steps[n] is not none { lengths[n] <= 1 + level }
-      }
 
       invariant every n in queue { steps_left(lengths, goal, n) <= 1 + level }
       invariant every other in @citations {

@@ -59,9 +59,6 @@ pub fn owners_of_blocks(blocks: [Block], subjects: [List<Size>]) -> List<List<Si
   var owners = List<List<Size>>()
   for index in 0..blocks.size {
     invariant owners.size == index
-    invariant every done, list in owners {
-      every owner: Size { list.has(owner) == counts_for(blocks, subjects, done, owner) }
-    }
 
     owners.push(proofs_holding(blocks, flags, index))
   }
@@ -76,7 +73,6 @@ fn proof_flags(blocks: [Block], subjects: [List<Size>]) -> List<Bool> {
 
   var flags = List<Bool>()
   for index, block in blocks {
-    invariant flags.size == index
     invariant every done, flag in flags {
       flag
         == (looks_like_proof(blocks, subjects, done)

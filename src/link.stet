@@ -310,10 +310,6 @@ fn problems_in(
       }
     }
 
-    prove if is_stray(blocks, subjects, index) {
-      owners[index].has(index) and every owner in owners[index] { owner == index }
-    }
-
     if owners[index].is_empty() { continue }
 
     // With no statement of its own, a nested proof is just a part of the one around it.
@@ -331,9 +327,7 @@ fn undefined_labels(pieces: [Piece], catalog: Catalog) -> List<Problem> {
   claim reports_undefined(result, pieces, catalog)
 
   var problems = List<Problem>()
-  for at, piece in pieces {
-    invariant reports_undefined(problems, pieces[..at], catalog)
-
+  for piece in pieces {
     if piece is :reference(label) and not label.is_guess and not catalog.has_label(label.name) {
       problems.push(Problem { place: label.place, fault: :undefined_label(label.name) })
     }

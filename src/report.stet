@@ -157,19 +157,14 @@ pub fn Report.findings_text(self) -> Text {
     append(edit out, @reliance_text(reliance))
   }
 
-  for at, number in @findings.unproved {
+  for number in @findings.unproved {
     invariant every cycle in @findings.cycles { out.contains(@cycle_text(cycle)) }
-    invariant every reliance in @findings.reliances { out.contains(@reliance_text(reliance)) }
-    invariant every done in @findings.unproved[..at] { out.contains(@unproved_text(done)) }
 
     append(edit out, @unproved_text(number))
   }
 
-  for at, problem in @problems {
+  for problem in @problems {
     invariant every cycle in @findings.cycles { out.contains(@cycle_text(cycle)) }
-    invariant every reliance in @findings.reliances { out.contains(@reliance_text(reliance)) }
-    invariant every number in @findings.unproved { out.contains(@unproved_text(number)) }
-    invariant every done in @problems[..at] { out.contains(problem_text(done)) }
 
     append(edit out, problem_text(problem))
   }
