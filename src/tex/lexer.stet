@@ -44,6 +44,8 @@ pub type Lexer {
   line: Int = 1,
   state: State = :line_start,
 }
+  // Whatever is skipped, be it a comment, a listing or an address, its lines are counted.
+  claim @at <= @text.size and @line == 1 + @text.bytes[..@at].count(byte => byte == '\n')
 
 // Older papers are often in Latin-1, so that's assumed of a file that isn't UTF-8.
 pub fn Lexer.new(file: Str, contents: [u8]) -> Lexer {
@@ -53,6 +55,12 @@ pub fn Lexer.new(file: Str, contents: [u8]) -> Lexer {
 
 // Returns none at the end of the file.
 pub fn Lexer.next(edit self) -> Token? {
+  claim if result is some(token) {
+    token.place.file == @file and any start in old @at..@at {
+      token.place.line == 1 + @text.bytes[..start].count(byte => byte == '\n')
+    }
+  }
+
   loop {
     line = @line
     kind = @kind_of(try @next_char()) else continue
