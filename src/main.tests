@@ -179,6 +179,13 @@ test "an environment's role can be chosen" with scenarios {
   )
 }
 
+test "a chosen role overrides the paper's own heading" with scenarios {
+  with_paper([`\newtheorem{x}{Lemma}`, stated("x", "a")], () => {
+    expect run_command("a.tex").exit_code == 1
+    expect run_command("a.tex --given x").exit_code == 0
+  })
+}
+
 test "the map lists each statement, its proofs and what they cite" with scenarios {
   lines = [
     stated("lemma", "a", `\cite{x}`),

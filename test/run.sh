@@ -25,5 +25,15 @@ expect_text out 'in.tex:1: missing proof: Lemma a'
 expect_exit 2 "$PROGRAM" missing
 expect_text err 'no such file or folder'
 
+printf '\377\376\\\000b\000' > wide.tex
+expect_exit 2 "$PROGRAM" wide.tex --json
+expect_text out '"verdict":"incomplete"'
+
+# A report that was lost mustn't look like a verdict.
+if [ -w /dev/full ]; then
+  expect_exit 3 sh -c '"$PROGRAM" in.tex > /dev/full'
+  expect_text err 'the output is incomplete'
+fi
+
 expect_exit 0 "$PROGRAM" --help
 expect_text out usage

@@ -51,3 +51,18 @@ test "both branches are read when that can't be told" {
   expect expanded(`\newif\iflong\ifpdf\longtrue\else\longfalse\fi\iflong a\else b\fi`) == "ab"
   expect expanded(`\unless\iffalse a\else b\fi`) == "ab"
 }
+
+test "a skipped branch ends at its own \\fi, so that nothing after it is lost" {
+  inside = each(`\ifdefempty\x{}{}`, `\ifdefined\x a\fi`, `\iflong a\fi`, `\ifmine`)
+  definitions = `\newif\iflong\def\ifmine{}`
+  expect expanded(definitions + `\iffalse` + inside + `\fi\ref{a}`) == `\ref{a}`
+}
+
+test "a macro that a conditional asks about isn't expanded" {
+  expect expanded(`\def\m#1{}\ifdefined\m\ref{a}\fi`) == `\ref{a}`
+}
+
+test "an optional parameter may have no default, and an unknown kind leaves a label to report" {
+  expect expanded(`\NewDocumentCommand\r{o m}{\ref{#1#2}}\r{a}\r[t:]{a}`) == `\ref{a}\ref{t:a}`
+  expect expanded(`\NewDocumentCommand\r{r()}{\ref{#1}}\r(a)`) == `\ref{#1}(a)`
+}

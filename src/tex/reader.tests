@@ -185,6 +185,15 @@ test "nothing in a comment or a listing counts, but its lines do" {
   expect problems_in(`\begin{comment}`) == [`a.tex:1 \begin{comment} is never closed`]
 }
 
+test "a kind of comment can be shown again" {
+  source = `\excludecomment{long}\includecomment{long}\begin{long}\ref{a}\end{long}`
+  expect references_in(source) == ["a a.tex:1"]
+}
+
+test "a restatable statement of an unknown kind needs a proof" {
+  expect sketch(`\begin{restatable}{x}{again}\end{restatable}`) == ["0>x/result@1"]
+}
+
 test "a file isn't ended from a branch that may be skipped" {
   ending = each(`\endinput`, `\end{document}`)
   branch =
