@@ -187,9 +187,10 @@ fn append(edit out: Text, more: Str) {
 }
 
 fn Report.cycle_text(self, cycle: Chain) -> Text {
-  claim result.starts_with(@cycle_heading(cycle[0].from)) and result.ends_with(@chain_text(cycle))
+  claim result.bytes
+    == @cycle_heading(cycle[0].from).bytes + cycle.flat_map(step => @step_text(step).bytes)
 
-  @cycle_heading(cycle[0].from) + @chain_text(cycle)
+  @with_steps(@cycle_heading(cycle[0].from), cycle)
 }
 
 fn Report.cycle_heading(self, start: Size) -> Text {
@@ -197,10 +198,11 @@ fn Report.cycle_heading(self, start: Size) -> Text {
 }
 
 fn Report.reliance_text(self, reliance: Reliance) -> Text {
-  claim result.starts_with(@reliance_heading(reliance.statement, reliance.conjecture))
-  claim result.ends_with(@chain_text(reliance.chain))
+  claim result.bytes
+    == @reliance_heading(reliance.statement, reliance.conjecture).bytes
+      + reliance.chain.flat_map(step => @step_text(step).bytes)
 
-  @reliance_heading(reliance.statement, reliance.conjecture) + @chain_text(reliance.chain)
+  @with_steps(@reliance_heading(reliance.statement, reliance.conjecture), reliance.chain)
 }
 
 fn Report.reliance_heading(self, number: Size, conjecture: Size) -> Text {
@@ -215,10 +217,12 @@ fn problem_text(problem: Problem) -> Text {
   line("{problem.place}: source problem: {problem.fault.message()}")
 }
 
-fn Report.chain_text(self, chain: Chain) -> Text {
-  claim result.bytes == chain.flat_map(step => @step_text(step).bytes)
+fn Report.with_steps(self, heading: Str, chain: Chain) -> Text {
+  claim result.bytes == heading.bytes + chain.flat_map(step => @step_text(step).bytes)
 
-  chain.map(step => @step_text(step)).join("")
+  var out = copy heading
+  for step in chain { out.add(@step_text(step)) }
+  out
 }
 
 fn Report.step_text(self, step: Citation) -> Text {
@@ -262,5 +266,7 @@ fn line(text: Str) -> Text {
   claim result.bytes.last() == '\n' and result.bytes[..result.size - 1].all(byte => byte >= ' ')
   claim result == "{text}\n" or text.chars.remaining().any(c => c.is_unsafe_to_print())
 
-  printf.replace_control_chars(text) + "\n"
+  var out = printf.replace_control_chars(text)
+  out.push('\n')
+  out
 }
