@@ -13,6 +13,8 @@
    inside a proof stands for no result, since lemmas often borrow notation from the main proof.
 5. **Is a conjecture with a proof still a conjecture?** Here it is, since the proof may be of a
    special case.
+6. **Is a paper that takes in pages of a PDF read in full?** Here it isn't, since they may hold
+   results. So an `\includepdf` exits with 2, even if it's only a cover page or a figure.
 
 ## Rules that must always hold
 1. Every result that takes part in a circular argument is reported, and no circle is made up.

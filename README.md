@@ -18,7 +18,7 @@ That prints:
     7 statements, 4 proofs, 7 citations: 1 circular argument, 1 undeclared conjecture, 1 missing proof.
 
 It also reports *source problems*, such as a label that's undefined or defined twice, a proof that
-belongs to no statement, or a file that can't be read.
+belongs to no statement, a paper that's cut off, or a file that can't be read or isn't LaTeX.
 
 | Option | What it does |
 |-|-|
@@ -48,20 +48,45 @@ that's only marked by `\textbf{Proof.}` or `\paragraph` is reported as missing. 
 finer rules.
 
 ## What's proved, and what's tested
-Given the statements, proofs and references that were found in a paper, it's proved that:
-- The citations are exactly the references in proofs, each with the place that was found for it,
-  leaving out those to what the proof, or one around it, is proving.
+The proofs begin at the paper's outline: its nested sections, statements and proofs, with their text.
+They take as given which statement each label stands for, which statements each proof is for, and each
+statement's kind, credit and declarations. From there it's proved that:
+- **Only proofs cite.** Every citation is at the place of a reference inside a proof environment or a
+  section that proves something.
+- **No reference in a proof is lost.** Each one to a statement is a citation, as is each statement in a
+  range, unless it's to what that proof, or one around it, is proving. A nested claim or proof counts
+  for the proof environments around it, a section counts only for its running text, and an empty proof
+  counts for nothing.
+- A proof environment that belongs to nothing is reported, and so is an undefined label in a proof,
+  unless the command was only guessed to be a reference.
 - Every statement on a cycle is in a reported cycle, and every reported cycle is made of citations.
   None has a step from a statement to itself.
-- A statement is reported as unproved just when it's a result with no credit and no proof.
+- A statement is reported as unproved just when it's a result with no credit, and no proof with text.
 - A statement other than a conjecture is reported as resting on a conjecture just when a chain of
   citations leads there and it doesn't declare it. The reported chain is such a chain.
-- The verdict is "sound" just when there are no findings and no source problems.
+- No chain is shorter than the one reported, and no cycle through its first statement is.
+- The verdict is "incomplete" just when a problem was noticed that left something unread or misread,
+  and "sound" just when there are no findings and no problems. The exit code follows the verdict,
+  unless it's 3.
+- **Every finding is printed,** with each step of its chain in order, and an incomplete report ends
+  with a warning. The JSON reads back as exactly the verdict, statements, citations, findings and
+  problems.
 
-These hold for every run that finishes. The search for cycles skips statements by an ordering from a
-library, which is checked on every run.
+Two things are proved about reading the LaTeX. The test that each file is put to refuses any with a
+zero byte or a PDF 1.x header. And the count of lines never slips, whatever is skipped.
 
-Finding all that in the LaTeX is only tested: files, macros, line numbers, which proof belongs to
-which statement, credit and declarations. So are the printed output, the exit codes, that chains are
-the shortest, and that no file outside the root is read. The tests include generated papers that are
-compared with a model, and a 12 MB book of 20,000 lemmas, which takes under a second.
+These hold for every run that finishes. Two facts are checked on every run instead: that a library's
+ordering of the statements lets the search for cycles skip some, and that a block comes after the one
+that it's in.
+
+The rest is only tested:
+- Making the outline from files, macros and conditionals, and carrying each reference's line there.
+- Noticing that a file is missing, cut off or not LaTeX. An included file that's cut off between two
+  statements can't be noticed, unless it's a document of its own.
+- All that the proofs take as given, which includes reading titles and recognizing restatements.
+- The wording of each line with its name and place, the summary, `--map`, and the JSON's places of proofs.
+- That no file outside the root is read.
+
+Generated papers are compared with a model that never sees their LaTeX. They mix joint, nested,
+restated and section proofs across many files, and are also run with a file missing, in UTF-16 or cut
+off. A script checks a 12 MB book of 20,000 lemmas, which takes under a second.
