@@ -49,16 +49,16 @@ finer rules.
 
 ## What's proved, and what's tested
 The proofs begin at the paper's outline: its nested sections, statements and proofs, with their text.
-They take as given which statement each label stands for, which statements each proof is for, and each
-statement's kind, credit and declarations. From there it's proved that:
+They take as given which statement each label stands for, which statements each proof is for, which
+dashes make a range, and each statement's kind, credit and declarations. From there it's proved that:
 - **Only proofs cite.** Every citation is at the place of a reference inside a proof environment or a
   section that proves something.
 - **No reference in a proof is lost.** Each one to a statement is a citation, as is each statement in a
   range, unless it's to what that proof, or one around it, is proving. A nested claim or proof counts
   for the proof environments around it, a section counts only for its running text, and an empty proof
   counts for nothing.
-- A proof environment that belongs to nothing is reported, and so is an undefined label in a proof,
-  unless the command was only guessed to be a reference.
+- A proof environment that belongs to no statement and no other proof is reported. So is an undefined
+  label in a proof, unless the command was only guessed to be a reference.
 - Every statement on a cycle is in a reported cycle, and every reported cycle is made of citations.
   None has a step from a statement to itself.
 - A statement is reported as unproved just when it's a result with no credit, and no proof with text.

@@ -129,13 +129,9 @@ pub fn Graph.routes_to(self, goal: Size) -> Routes {
       if is_reached(first_steps, goal, n) { queue.has(n) }
     }
 
-    invariant every citation in @citations {
-      if queue[..done].has(citation.to) { first_steps[citation.from] is not none }
-    }
-
-    invariant every length in lengths { 0 <= length <= done }
-    invariant are_measured(first_steps, lengths, goal)
+    // The nearest statements are searched from first, which is why each route is a shortest one.
     invariant is_queued(queue, first_steps, lengths, goal)
+    invariant every length in lengths { 0 <= length <= done }
     invariant if done < queue.size {
       every n in 0..@size {
         if first_steps[n] is not none { lengths[n] <= 1 + steps_left(lengths, goal, queue[done]) }
@@ -145,19 +141,13 @@ pub fn Graph.routes_to(self, goal: Size) -> Routes {
     cited = queue[done]
     spec level = steps_left(lengths, goal, cited)
     for at, citation in @incoming[cited] {
-      invariant every n in 0..@size {
-        if is_reached(first_steps, goal, n) { queue.has(n) }
-      }
-
       invariant every other in @incoming[cited][..at] { first_steps[other.from] is not none }
       invariant done < queue.size
         and queue[done] == cited
         and level == steps_left(lengths, goal, cited)
-      invariant every length in lengths { 0 <= length <= done + 1 }
       invariant are_measured(first_steps, lengths, goal)
       invariant is_queued(queue, first_steps, lengths, goal)
 
-      invariant every n in queue { steps_left(lengths, goal, n) <= 1 + level }
       invariant every other in @citations {
         if queue[..done].has(other.to) {
           first_steps[other.from] is not none and is_no_shortcut(other, lengths, goal)
