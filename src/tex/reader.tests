@@ -228,3 +228,8 @@ test "a chapter loses nothing to a figure that's a document of its own" {
   expect references_in(source, [("b.tex", `\begin{document}\end{document}\ref{z}`)])
     == ["y a.tex:1", "x a.tex:1"]
 }
+
+test "a switch that \\ifthenelse sets either way doesn't hide a reference" {
+  switch = `\newif\iffull\ifthenelse{\equal{\version}{full}}{\fulltrue}{\fullfalse}`
+  expect references_in(switch + `\iffull\ref{a}\fi`) == ["a a.tex:1"]
+}
