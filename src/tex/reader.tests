@@ -233,3 +233,44 @@ test "a switch that \\ifthenelse sets either way doesn't hide a reference" {
   switch = `\newif\iffull\ifthenelse{\equal{\version}{full}}{\fulltrue}{\fullfalse}`
   expect references_in(switch + `\iffull\ref{a}\fi`) == ["a a.tex:1"]
 }
+
+// Each way to offer a choice that the checker can't decide, with the two sides in each order.
+fn either_way(one: Str, other: Str) -> Text {
+  choice = each(
+    `\ifnum\version=1 FIRST\else SECOND\fi `,
+    `SECOND\ifdefined\arxiv FIRST\fi `,
+    `\ifthenelse{\equal{\version}{full}}{FIRST}{SECOND}`,
+    "\\iftoggle\{full}\n  \{FIRST}\n  \{SECOND}",
+    `\ifdef\arxiv{FIRST}{SECOND}`,
+    `\@ifundefined{arxiv}{FIRST}{SECOND}`,
+    `\IfFileExists{arxiv}{FIRST}{SECOND}`,
+    `\DeclareOption{full}{FIRST}\DeclareOption{short}{SECOND}`,
+  )
+
+  (first, second) = each((one, other), (other, one))
+  choice.replace("FIRST", first).replace("SECOND", second)
+}
+
+// Each way to set the switch \iffull.
+fn setting(value: Bool) -> Text {
+  each(
+    "\\full{value} ",
+    "\\let\\iffull\\if{value} ",
+    "\\setboolean\{full}\{{value}}",
+    "\\setbool\{full}\{{value}}",
+    "\\bool{value}\{full}",
+  )
+}
+
+const switched = `\iffull\ref{a}\else\ref{b}\fi`
+
+test "a switch follows its last setting, however that's written" {
+  value = each(true, false)
+  source = `\newif\iffull\iftoggle{x}{}{}` + "\\full{not value} " + setting(value) + switched
+  expect references_in(source) == [if value { "a a.tex:1" } else { "b a.tex:1" }]
+}
+
+test "a switch that may be set either way shows both of its branches" {
+  source = `\newif\iffull` + either_way(setting(true), `\fullfalse `) + switched
+  expect references_in(source).map(found => found[..1]) == ["a", "b"]
+}
