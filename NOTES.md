@@ -74,6 +74,7 @@
   they aren't taken for a preamble.
 - Definitions are global, and the latest wins. `\ref`, `\label`, `\cite` and `\input` can't be redefined.
 - Both branches of a conditional are read, apart from `\iffalse`, `\iftrue`, `\if0` and `\newif`'s.
+  So is each argument of `\ifthenelse`, `\DeclareOption` and the like, and a switch set there is unknown.
 - A macro isn't expanded inside its own expansion. One that makes over 5 million tokens stops the run.
 - A macro with delimited parameters gets no arguments, so its `\ref{#1}` is an undefined label.
 - A document's class isn't read. An unknown command whose name ends in "ref" is a reference if its

@@ -38,6 +38,7 @@ fn is_conditional(name: Str, edit input: Input) -> Bool {
 fn Expander.follow_conditional(edit self, edit input: Input, name: Str, place: Place) -> Bool {
   match name {
     "newif" => @declare_switch(edit input, place)
+    "setboolean" | "setbool" | "booltrue" | "boolfalse" => @set_switch(edit input, name, place)
     "fi" => _ = @branches.pop()
     "else" => if @branches.last() is some(:taken) {
       _ = @branches.pop()
@@ -48,7 +49,7 @@ fn Expander.follow_conditional(edit self, edit input: Input, name: Str, place: P
       @branches.push(:undecided)
     }
     else => {
-      if not is_conditional(name, edit input) { return false }
+      if not is_conditional(name, edit input) { return enclose_choice(edit input, name, place) }
       match outcome(name, edit input) {
         some(true) => @branches.push(:taken)
         some(false) => @skip_branch(edit input, name, place)
@@ -57,6 +58,28 @@ fn Expander.follow_conditional(edit self, edit input: Input, name: Str, place: P
     }
   }
 
+  true
+}
+
+// A macro such as \ifthenelse chooses among its arguments, so they're put back inside an undecided
+// conditional. Returns false for any other command.
+fn enclose_choice(edit input: Input, name: Str, place: Place) -> Bool {
+  is_choice = ["if", "If", "@if", "DeclareOption"].any(prefix => name.starts_with(prefix))
+  if not is_choice or name == "iff" { return false }
+  var enclosed: List<Token> = [Token { kind: :command(undecided_switch), place }]
+
+  // \ifdef may be given a command with no braces around it.
+  if name.starts_with("if") and input.next_if(token => token.kind is :command(_)) is some(asked) {
+    enclosed.push(asked)
+  }
+
+  while input.next_if(token => token.kind is :open) is some(opener) {
+    input.put_back([opener])
+    enclosed.append([opener] + input.argument() + [Token { kind: :close, place }])
+  }
+
+  enclosed.push(Token { kind: :command("fi"), place })
+  input.put_back(enclosed)
   true
 }
 
@@ -106,6 +129,18 @@ fn Expander.declare_switch(edit self, edit input: Input, place: Place) {
     body = ["let", name, "if{value}"].map(command => Token { kind: :command(command), place })
     @meanings["{name.trim_prefix("if")}{value}"] = :macro(Frozen.of(Macro.constant(body)))
   }
+}
+
+// \setboolean{long}{true} and \booltrue{long} are other ways to write \longtrue.
+fn Expander.set_switch(edit self, edit input: Input, command: Str, place: Place) {
+  switch = @spell(input.argument())
+  value = if command.starts_with("set") {
+    @spell(input.argument()).lower_ascii()
+  } else {
+    copy command.trim_prefix("bool")
+  }
+
+  input.put_back([Token { kind: :command("{switch}{value}"), place }])
 }
 
 pub fn Expander.open_conditionals(self) -> Size { @branches.size }
