@@ -274,3 +274,8 @@ test "a switch that may be set either way shows both of its branches" {
   source = `\newif\iffull` + either_way(setting(true), `\fullfalse `) + switched
   expect references_in(source).map(found => found[..1]) == ["a", "b"]
 }
+
+test "a macro for the full version's text doesn't hide a reference" {
+  macro = `\ifnum\full=1 \newcommand{\extra}[1]{#1}\else\newcommand{\extra}[1]{}\fi`
+  expect references_in(macro + `\extra{By \ref{a}.}`) == ["a a.tex:1"]
+}
