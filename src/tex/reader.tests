@@ -279,3 +279,38 @@ test "a macro for the full version's text doesn't hide a reference" {
   macro = `\ifnum\full=1 \newcommand{\extra}[1]{#1}\else\newcommand{\extra}[1]{}\fi`
   expect references_in(macro + `\extra{By \ref{a}.}`) == ["a a.tex:1"]
 }
+
+test "a reference is read if either of two possible definitions would print it" {
+  (one, other, text) = each(
+    (`\newcommand{\m}[1]{#1}`, `\newcommand{\m}[1]{}`, `\m{\ref{a}\ref{b}}`),
+    (`\def\m#1{\textcolor{red}{#1}}`, `\def\m#1{#1}`, `\m{\ref{a}\ref{b}}`),
+    (`\def\m#1#2{#1}`, `\def\m#1#2{#2}`, `\m{\ref{a}}{\ref{b}}`),
+    (`\def\m#1{\ref{#1}}`, `\def\m#1{\texttt{#1}}`, `\m{a}\m{b}`),
+    (`\def\m#1{#1}`, `\def\m#1{See \cite{full}.}`, `\m{\ref{a}\ref{b}}`),
+    (`\def\m{\input{b}}`, `\def\m{See the full version.}`, `\m`),
+    (`\def\m{\ref{a}\ref{b}}`, `\let\m\relax`, `\m`),
+    (`\def\n{\ref{a}\ref{b}}\def\m{\n}`, `\def\m{}`, `\m`),
+    (`\def\m{}`, `\def\m#1{}`, `\m{\ref{a}\ref{b}}`),
+    (`\let\m\@firstofone`, `\def\n#1{}\let\m\n`, `\m{\ref{a}\ref{b}}`),
+    (`\includecomment{m}`, `\excludecomment{m}`, `\begin{m}\ref{a}\ref{b}\end{m}`),
+    (
+      `\newenvironment{m}{}{}`,
+      `\newenvironment{m}{\comment}{\endcomment}`,
+      `\begin{m}\ref{a}\ref{b}\end{m}`,
+    ),
+    ("", `\excludecomment{proof}`, `\begin{proof}\ref{a}\ref{b}\end{proof}`),
+  )
+
+  found = references_in(either_way(one, other) + text, [("b.tex", `\ref{a}\ref{b}`)])
+  expect found.map(reference => reference[..1]).sorted() == ["a", "b"]
+}
+
+test "a definition that has no rival, or is sure to be made, may hide a reference" {
+  (showing, hiding, text) = each(
+    (`\def\m#1{#1}`, `\def\m#1{}`, `\m{\ref{a}}`),
+    (`\includecomment{m}`, `\excludecomment{m}`, `\begin{m}\ref{a}\end{m}`),
+  )
+
+  definitions = each(either_way(hiding, ""), either_way(showing, hiding) + hiding)
+  expect references_in(definitions + text) == []
+}
