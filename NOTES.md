@@ -73,6 +73,8 @@
 - An included file that holds a whole document ends only itself. If labeled statements came before it,
   they aren't taken for a preamble.
 - Definitions are global, and the latest wins. `\ref`, `\label`, `\cite` and `\input` can't be redefined.
+  But a definition in a branch that TeX may skip can't hide an argument or an environment that the one
+  before it shows. So the text of a paper's full version is read, whichever is defined last.
 - Both branches of a conditional are read, apart from `\iffalse`, `\iftrue`, `\if0` and `\newif`'s.
   So is each argument of `\ifthenelse`, `\DeclareOption` and the like, and a switch set there is unknown.
 - A macro isn't expanded inside its own expansion. One that makes over 5 million tokens stops the run.

@@ -97,3 +97,13 @@ test "statements that repeat each other, or themselves, are one statement" {
 test "only a statement can be repeated" {
   expect unproved([stated("lemma", "a"), `\begin{proof}[restate=p] x \end{proof} \p*`]) == []
 }
+
+test "a heading that's set before each use is followed inside a conditional" {
+  expect unproved([
+    `\newtheorem*{inner}{\name}\newenvironment{named}[1]{\def\name{#1}\inner}{\endinner}`,
+    stated("theorem", "a"),
+    `\ifnum\full=1 \begin{named}{Theorem \ref{a}} x \end{named}`,
+    proved("x"),
+    `\begin{named}{Theorem}\label{b} x \end{named}\fi`,
+  ]) == ["b"]
+}

@@ -20,12 +20,25 @@ fn Reader.define_environment(edit self, edit input: Input, syntax: Syntax) {
   name = @spell_argument(edit input)
   begin = macros.read_definition(edit input, syntax)
   if begin.body.any(token => token.is_command("comment") or token.is_command("verbatim")) {
-    @hidden.add(name)
+    @hide(name)
   } else {
-    _ = @hidden.swap_remove(name)
+    @show(name)
   }
 
   @definitions[name] = Definition { begin, end: Macro.constant(input.argument()) }
+}
+
+// A branch that TeX may skip can't hide an environment that would otherwise be read.
+fn Reader.hide(edit self, name: Str) {
+  is_read = @shown.has(name) or @form_of(name) is not none
+  if is_read and @expander.is_undecided() { return }
+  _ = @shown.swap_remove(name)
+  @hidden.add(name)
+}
+
+fn Reader.show(edit self, name: Str) {
+  _ = @hidden.swap_remove(name)
+  @shown.add(name)
 }
 
 fn Reader.begin(edit self, edit input: Input, name: Str, token: Token) {

@@ -14,8 +14,8 @@ const max_expansion = 5_000_000
 
 type Meaning = macro(Frozen<Macro>) | alias(command: Text)
 
-// Definitions are global, and the latest wins. Braces can't be told from a group without knowing
-// every package's commands.
+// Definitions are global, and the latest that's sure to be made wins. Braces can't be told from a
+// group without knowing every package's commands.
 pub type Expander {
   meanings: Map<Text, Meaning> = Map(),
   branches: List<Branch> = [],
@@ -44,9 +44,9 @@ pub fn Expander.next(edit self, edit input: Input) -> Token? {
     }
 
     match commands.command_of(token) {
-      some(:define(syntax)) => @define(edit input, syntax, replaces: true)
-      some(:provide(syntax)) => @define(edit input, syntax, replaces: false)
-      some(:copy_meaning) => @copy_meaning(edit input)
+      some(:define(syntax)) => @define(edit input, token, syntax, replaces: true)
+      some(:provide(syntax)) => @define(edit input, token, syntax, replaces: false)
+      some(:copy_meaning) => @copy_meaning(edit input, token)
       else => return token
     }
   }
@@ -77,7 +77,7 @@ pub fn Expander.call(edit self, edit input: Input, macro: Macro, token: Token) {
 
 pub fn Expander.forget(edit self, name: Str) { _ = @meanings.swap_remove(name) }
 
-fn Expander.define(edit self, edit input: Input, syntax: Syntax, replaces: Bool) {
+fn Expander.define(edit self, edit input: Input, definer: Token, syntax: Syntax, replaces: Bool) {
   _ = input.skip_character('*')
   name = defined_name(edit input)
   macro = macros.read_definition(edit input, syntax)
@@ -85,11 +85,11 @@ fn Expander.define(edit self, edit input: Input, syntax: Syntax, replaces: Bool)
   is_known = command_named(defined) is not none
   if not replaces and (is_known or @meanings.has(defined)) { return }
   if is_known and (commands.is_fixed(defined) or macro.uses_internals()) { return }
-  @meanings[defined] = :macro(Frozen.of(macro))
+  @assign(defined, :macro(Frozen.of(macro)), definer)
 }
 
 // \let\new=\old
-fn Expander.copy_meaning(edit self, edit input: Input) {
+fn Expander.copy_meaning(edit self, edit input: Input, definer: Token) {
   name = defined_name(edit input) else return
   _ = input.skip_character('=')
   original = defined_name(edit input) else return
@@ -101,7 +101,31 @@ fn Expander.copy_meaning(edit self, edit input: Input) {
 
   if command_named(name) is not none and (commands.is_fixed(name) or not is_followed) { return }
   is_guess = meaning is :alias("iftrue" | "iffalse") and @is_undecided()
-  @meanings[name] = if is_guess { :alias(undecided_switch) } else { meaning }
+  @assign(name, if is_guess { :alias(undecided_switch) } else { meaning }, definer)
+}
+
+// A definition that TeX may skip can't hide what the one before it shows. But one that a macro
+// makes just replaces it, since that's how a theorem's name is set before each use.
+fn Expander.assign(edit self, name: Str, take meaning: Meaning, definer: Token) {
+  if @is_undecided() and definer.origin is none and @meanings.get(name) is some(earlier) {
+    @meanings[name] = fuller_meaning(earlier, meaning, definer.place)
+  } else {
+    @meanings[name] = meaning
+  }
+}
+
+fn fuller_meaning(earlier: Meaning, later: Meaning, place: Place) -> Meaning {
+  is_less = later.as_macro(place).shows_less_than(earlier.as_macro(place))
+  (kept, other) = if is_less { (earlier, later) } else { (later, earlier) }
+  :macro(macro) = kept else return kept
+  :macro(Frozen.of(macro.with_arguments_of(other.as_macro(place), place)))
+}
+
+fn Meaning.as_macro(self, place: Place) -> Macro {
+  match self {
+    :macro(macro) => macro.value
+    :alias(command) => Macro.constant([Token { kind: :command(command), place }])
+  }
 }
 
 // Reads \name, {\name} or \csname name\endcsname. Returns none if it's something else.

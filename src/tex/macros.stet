@@ -1,4 +1,5 @@
 // A macro's definition, and what one call of it turns into.
+import ../place { Place }
 import ./commands { Syntax }
 import ./input { Input }
 import ./lexer { Token }
@@ -64,6 +65,40 @@ fn read_document_definition(edit input: Input) -> Macro {
 // Whether the body is written in LaTeX's private commands, which can't be followed here.
 pub fn Macro.uses_internals(self) -> Bool {
   @body.any(token => token.kind is :command(name) and name.has('@'))
+}
+
+// An argument that a macro doesn't take is left in the text.
+fn Macro.shows_argument(self, number: Int) -> Bool {
+  number > @parameters.size or any at in 1..@body.size {
+    @body[at - 1].is_character('#') and @body[at].is_character(digit(number))
+  }
+}
+
+fn digit(number: Int) -> Char { Char("0123456789"[number]) }
+
+// What a body may bring to the checks, from the least to the most.
+type Content = nothing | text | known_command
+
+fn Macro.content(self) -> Content {
+  if @body.any(token => commands.command_of(token) is not none) { return :known_command }
+  is_blank = @body.all(token => token.kind is :space | :command("relax" | "empty" | "@empty"))
+  if is_blank { :nothing } else { :text }
+}
+
+pub fn Macro.shows_less_than(self, other: Macro) -> Bool {
+  Int(@content()) < Int(other.content())
+    or any number in 1..=9 { other.shows_argument(number) and not @shows_argument(number) }
+}
+
+// Adds any arguments that this macro drops and the other shows.
+pub fn Macro.with_arguments_of(self, other: Macro, place: Place) -> Macro {
+  var body = copy @body
+  for number in 1..=9 {
+    if @shows_argument(number) or not other.shows_argument(number) { continue }
+    for c in ['#', digit(number)] { body.push(Token { kind: :character(c), place }) }
+  }
+
+  Macro { parameters: @parameters, body }
 }
 
 // Reads the call's arguments, and returns the tokens that replace it. Those from the definition are

@@ -25,6 +25,7 @@ type Reader {
   declarations: Map<Text, Declaration> = Map(),
   definitions: Map<Text, Definition> = Map(),
   hidden: Set<Text> = Set.of(hidden_environments),
+  shown: Set<Text> = Set(),              // The environments that the paper has said to print.
   restatables: Map<Text, Size> = Map(),  // The block that each such command prints again.
   packages: Set<Text> = Set(),
   is_style_plain: Bool = true,
@@ -77,8 +78,8 @@ fn Reader.read_token(edit self, edit input: Input, token: Token) {
     some(:define_environment(syntax)) => @define_environment(edit input, syntax)
     some(:end_of_proof) => @end_bare_environment("proof")
     some(:use_package) => @use_packages(edit input, token.place)
-    some(:hide_environment) => @hidden.add(@spell_argument(edit input))
-    some(:show_environment) => _ = @hidden.swap_remove(@spell_argument(edit input))
+    some(:hide_environment) => @hide(@spell_argument(edit input))
+    some(:show_environment) => @show(@spell_argument(edit input))
     none if token.kind is :command(name) => @read_bare_environment(edit input, name, token.place)
     else => running_text.add_token(edit @outline.body(), edit @expander, edit input, token)
   }

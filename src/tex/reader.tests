@@ -298,11 +298,15 @@ test "a reference is read if either of two possible definitions would print it" 
       `\newenvironment{m}{\comment}{\endcomment}`,
       `\begin{m}\ref{a}\ref{b}\end{m}`,
     ),
-    ("", `\excludecomment{proof}`, `\begin{proof}\ref{a}\ref{b}\end{proof}`),
   )
 
   found = references_in(either_way(one, other) + text, [("b.tex", `\ref{a}\ref{b}`)])
   expect found.map(reference => reference[..1]).sorted() == ["a", "b"]
+}
+
+test "proofs are read if they may or may not be left out" {
+  source = `\ifdefined\short\excludecomment{proof}\fi\begin{proof}\ref{a}\end{proof}`
+  expect references_in(source) == ["a a.tex:1"]
 }
 
 test "a definition that has no rival, or is sure to be made, may hide a reference" {
