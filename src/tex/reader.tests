@@ -318,3 +318,8 @@ test "a definition that has no rival, or is sure to be made, may hide a referenc
   definitions = each(either_way(hiding, ""), either_way(showing, hiding) + hiding)
   expect references_in(definitions + text) == []
 }
+
+test "the short version's closing file doesn't end the full version" {
+  source = `\begin{document}\ifdefined\short\input{b}\fi\ref{a}\end{document}`
+  expect references_in(source, [("b.tex", `\end{document}`)]) == ["a a.tex:1"]
+}
