@@ -323,3 +323,12 @@ test "the short version's closing file doesn't end the full version" {
   source = `\begin{document}\ifdefined\short\input{b}\fi\ref{a}\end{document}`
   expect references_in(source, [("b.tex", `\end{document}`)]) == ["a a.tex:1"]
 }
+
+test "the paper goes on past a branch that may end it, whatever else that branch holds" {
+  ending = each(`\end{document}`, `\input{b}`, `\input{c}`, `\def\stop{\end{document}}\stop `)
+  rest = each("", `\endinput `, `\ifx\a\b\fi x`)
+  branch = each(`\ifx\a\b END\fi `, `\ifx\a\b\else END\fi `, `\iftoggle{a}{END}{}`)
+  source = `\begin{document}` + branch.replace("END", ending + rest) + `\ref{x}\end{document}`
+  others = [("b.tex", `\end{document}`), ("c.tex", `\input{b}`)]
+  expect references_in(source + `\ifx\a\b\ref{y}\fi`, others) == ["x a.tex:1"]
+}
