@@ -99,6 +99,14 @@ fn outcome(name: Str, edit input: Input) -> Bool? {
 
 // Skips to the matching \fi, or to an \else, whose branch is then taken.
 fn Expander.skip_branch(edit self, edit input: Input, opener: Str, place: Place) {
+  ending = @branch_end(edit input) else fail Problem { place, fault: :unclosed("\\{opener}") }
+  if ending is :at_else { @branches.push(:taken) }
+}
+
+type BranchEnd = at_else | at_fi
+
+// Reads up to the end of the branch that the input is in, without expanding anything.
+fn Expander.branch_end(self, edit input: Input) -> BranchEnd? {
   var depth = 0
   while input.next() is some(token) {
     :command(written) = token.kind else continue
@@ -109,16 +117,22 @@ fn Expander.skip_branch(edit self, edit input: Input, opener: Str, place: Place)
     }
 
     if name == "fi" {
-      if depth == 0 { return }
+      if depth == 0 { return :at_fi }
       depth -= 1
     } else if name == "else" and depth == 0 {
-      return @branches.push(:taken)
+      return :at_else
     } else if is_conditional(name, edit input) {
       depth += 1
     }
   }
 
-  fail Problem { place, fault: :unclosed("\\{opener}") }
+  none
+}
+
+// An unknown \if… may have no \fi, and then only seems to be open all the way to the end.
+pub fn Expander.is_closed_later(self, input: Input) -> Bool {
+  var ahead = copy input
+  @branch_end(edit ahead) is not none
 }
 
 // \newif\iflong makes \longtrue and \longfalse, which set \iflong.

@@ -159,21 +159,22 @@ fn Reader.has_labeled_statement(self) -> Bool {
 fn Reader.end_document(edit self, edit input: Input, place: Place) {
   if @open_files.size == 1 {
     if not @open_documents.is_empty() { @open_documents.remove(0) }
-
-    // An unknown \if… may have no \fi, and then only seems to be open all the way to the end.
-    if not (ends_branch(edit input) and @may_be_skipped(edit input)) { @is_finished = true }
+    while input.next_if(token => token.is_command("par")) is not none {}
+    is_in_branch = input.peek()?.kind is some(:close) or @expander.is_closed_later(input)
+    if not (is_in_branch and @may_be_skipped(edit input)) { @is_finished = true }
     return
   }
 
   begun = @open_documents.pop()
   if @may_be_skipped(edit input) { return }
   is_inner = begun?.file == place.file or not @open_documents.is_empty()
-  if is_inner { @file().is_finished = true } else { @is_finished = true }
-}
 
-fn ends_branch(edit input: Input) -> Bool {
-  while input.next_if(token => token.is_command("par")) is not none {}
-  input.peek()?.kind is some(:close | :command("fi" | "else"))
+  // The branch that included this file may be skipped too.
+  if is_inner or @expander.is_undecided() {
+    @file().is_finished = true
+  } else {
+    @is_finished = true
+  }
 }
 
 // Closes and reports all but the outermost `depth` environments.
