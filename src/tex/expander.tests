@@ -66,3 +66,7 @@ test "an optional parameter may have no default, and an unknown kind leaves a la
   expect expanded(`\NewDocumentCommand\r{o m}{\ref{#1#2}}\r{a}\r[t:]{a}`) == `\ref{a}\ref{t:a}`
   expect expanded(`\NewDocumentCommand\r{r()}{\ref{#1}}\r(a)`) == `\ref{#1}(a)`
 }
+
+test "a switch may be declared in a branch that's skipped" {
+  expect expanded(`\iffalse\newif\ifdraft\fi a`) == "a"
+}
