@@ -70,3 +70,17 @@ test "an optional parameter may have no default, and an unknown kind leaves a la
 test "a switch may be declared in a branch that's skipped" {
   expect expanded(`\iffalse\newif\ifdraft\fi a`) == "a"
 }
+
+test "a skipped definition opens no conditional, whatever it's called" {
+  definition = each(
+    `\newif\ifnew`,
+    `\def\ifnew#1{}`,
+    `\newcommand{\ifnew}[1]{}`,
+    `\providecommand*\ifnew[1]{}`,
+    `\NewDocumentCommand{\ifnew}{m}{}`,
+    `\let\ifnew\relax`,
+  )
+
+  after = each("", `\ifpdf x\fi`)
+  expect expanded(`\iftrue\iffalse` + definition + after + `\else a\fi b\fi c`) == "abc"
+}
