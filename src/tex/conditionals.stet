@@ -123,6 +123,12 @@ fn Expander.branch_end(self, edit input: Input) -> BranchEnd? {
       return :at_else
     } else if is_conditional(name, edit input) {
       depth += 1
+    } else if name == "newif"
+        or command_named(name) is some(:define(_) | :provide(_) | :copy_meaning) {
+      // The name that's being defined isn't a conditional yet.
+      _ = input.skip_character('*')
+      _ = input.next_if(next => next.kind is :open)
+      _ = input.next_if(next => next.kind is :command(defined) and defined.starts_with("if"))
     }
   }
 
