@@ -150,3 +150,12 @@ test "a claim in the proof of a conditional theorem needn't repeat its assumptio
     proved(`\ref{inner}`),
   ]) == ["b"]
 }
+
+test "citing an item in a lemma's list of properties cites the lemma" {
+  expect citations([
+    `\newlist{properties}{enumerate}{1}`,
+    stated("lemma", "a", `\begin{properties}\item\label{a1}\end{properties}`),
+    stated("lemma", "b"),
+    proved(`\ref{a1}`),
+  ]) == ["b>a@4"]
+}
