@@ -159,3 +159,32 @@ test "citing an item in a lemma's list of properties cites the lemma" {
     proved(`\ref{a1}`),
   ]) == ["b>a@4"]
 }
+
+test "a list in a statement is a part of it, whatever the list is called" {
+  name = each("items", "properties", "conditions", "steps", "hypotheses", "claims")
+  declaration = each(
+    `\newlist{NAME}{enumerate}{1}`,
+    `\newenvironment{NAME}{\begin{itemize}}{\end{itemize}}`,
+    `\newenvironment{NAME}[1][(i)]{\small\begin{enumerate}[#1]}{\end{enumerate}}`,
+  )
+
+  lines = [
+    declaration.replace("NAME", name),
+    stated("conjecture", "c"),
+    stated(
+      "lemma",
+      "a",
+      `\begin{NAME}\item\label{a1} Assume \ref{c}.\end{NAME}`.replace("NAME", name),
+    ),
+    stated("lemma", "b"),
+    proved(`\ref{a1}`),
+    titled_proof(`Proof of \ref{a1}`, `\ref{c}`),
+  ]
+
+  expect citations(lines) == ["b>a@5", "a>c@6"] and reliant(lines) == ["b"]
+  expect unproved(lines) == [] and problems(lines) == []
+}
+
+test "a list of claims that stands alone is a statement" {
+  expect unproved([`\newlist{claims}{enumerate}{1}`, stated("claims", "a")]) == ["a"]
+}
