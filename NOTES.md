@@ -33,6 +33,7 @@
   propositions, corollaries and claims need proofs. A hypothesis is a conjecture, but an assumption
   or a question isn't.
 - An unknown heading needs a proof, unless it's declared in the `definition` or `remark` style.
+- A list inside a statement is a part of it, even if it's called `properties` or `hypotheses`.
 - A statement is shown by its heading and its first label, or by its place if it has no label.
 - A citation gives no credit beside a word such as "improves" or "generalizes".
 - Credit doesn't excuse a conjecture, and the proof of a credited result is checked like any other.

@@ -188,3 +188,11 @@ test "a list in a statement is a part of it, whatever the list is called" {
 test "a list of claims that stands alone is a statement" {
   expect unproved([`\newlist{claims}{enumerate}{1}`, stated("claims", "a")]) == ["a"]
 }
+
+test "a list may be inside another of its name" {
+  steps = stated("steps", "outer", stated("steps", "inner"))
+  expect problems([
+    `\newlist{steps}{enumerate}{2}`,
+    stated("lemma", "a", each(steps, proved(steps))),
+  ]) == []
+}

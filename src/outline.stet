@@ -62,6 +62,9 @@ pub fn Outline.new(start: Place) -> Outline {
   Outline { blocks: [Block { form: :section(-1), place: start }] }
 }
 
+// The form of the innermost open block.
+pub fn Outline.form(self) -> Form { @blocks[@current].form }
+
 // The prose of the innermost open block.
 pub fn Outline.body(self) -> edit Prose { @blocks[@current].body }
 
@@ -77,8 +80,8 @@ pub fn Outline.close(edit self) {
 
 // A section ends those that are at least as deep. In a proof, a heading is just part of the text.
 pub fn Outline.start_section(edit self, depth: Int, place: Place, take title: Prose) {
-  while @blocks[@current].form is :section(open_depth) and open_depth >= depth { @close() }
-  if @blocks[@current].form is :section(_) {
+  while @form() is :section(open_depth) and open_depth >= depth { @close() }
+  if @form() is :section(_) {
     @open(Block { form: :section(depth), place, title })
   } else {
     @body().append(title)

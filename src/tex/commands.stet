@@ -23,6 +23,7 @@ pub type Command =
   | declare_theorem
   | declare_by_options
   | theorem_style
+  | declare_list
   | define_environment(Syntax)
   | end_of_proof
   | use_package
@@ -71,6 +72,7 @@ pub table command_named(name: Str) -> Command? {
   "newsiamthm" or "newsiamremark" or "newdefinition" or "newproof" => :declare_theorem
   "declaretheorem"                           => :declare_by_options
   "theoremstyle"                             => :theorem_style
+  "newlist"                                  => :declare_list
   "newenvironment" or "renewenvironment"     => :define_environment(:latex)
   "NewDocumentEnvironment" or "RenewDocumentEnvironment" => :define_environment(:document)
   "qed" or "endproof"                        => :end_of_proof

@@ -25,6 +25,8 @@ fn Reader.define_environment(edit self, edit input: Input, syntax: Syntax) {
     @show(name)
   }
 
+  code = lexer.spelling(begin.body)
+  if code.contains(`\begin{enumerate}`) or code.contains(`\begin{itemize}`) { @lists.add(name) }
   @definitions[name] = Definition { begin, end: Macro.constant(input.argument()) }
 }
 

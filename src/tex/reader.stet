@@ -25,7 +25,8 @@ type Reader {
   declarations: Map<Text, Declaration> = Map(),
   definitions: Map<Text, Definition> = Map(),
   hidden: Set<Text> = Set.of(hidden_environments),
-  shown: Set<Text> = Set(),              // The environments that the paper has said to print.
+  shown: Set<Text> = Set(),  // The environments that the paper has said to print.
+  lists: Set<Text> = Set(),
   restatables: Map<Text, Size> = Map(),  // The block that each such command prints again.
   packages: Set<Text> = Set(),
   is_style_plain: Bool = true,
@@ -75,6 +76,7 @@ fn Reader.read_token(edit self, edit input: Input, token: Token) {
     some(:declare_theorem) => @declare_theorem(edit input)
     some(:declare_by_options) => @declare_by_options(edit input, token.place)
     some(:theorem_style) => @is_style_plain = is_plain_style(@spell_argument(edit input))
+    some(:declare_list) => @lists.add(@spell_argument(edit input))
     some(:define_environment(syntax)) => @define_environment(edit input, syntax)
     some(:end_of_proof) => @end_bare_environment("proof")
     some(:use_package) => @use_packages(edit input, token.place)

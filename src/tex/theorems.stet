@@ -62,6 +62,8 @@ fn Reader.form_of(edit self, name: Str) -> (Form, Prose)? {
   declaration = @declarations.get(name) else {
     if chosen is none and is_proof_name(name) { return (:demonstration, []) }
 
+    if chosen is none and @is_list_in_statement(name) { return none }
+
     // The document's class may have declared it.
     noun = noun_of(name)
     role = try (chosen else noun?.role)
@@ -76,6 +78,14 @@ fn Reader.form_of(edit self, name: Str) -> (Form, Prose)? {
   // An unknown kind in the style of a theorem needs a proof, so that it's reported and not missed.
   fallback: Role = if declaration.is_plain { :result } else { :observation }
   (:statement(roles.role_of_heading(words) else noun_of(name)?.role else fallback), heading)
+}
+
+// A list such as `properties` is a part of the statement that it's in. Inside another of its name
+// it has to be tracked, or its \end would close the outer one.
+fn Reader.is_list_in_statement(self, name: Str) -> Bool {
+  @lists.has(name)
+    and @outline.form() is :statement(_)
+    and not @open_environments.any(open => open.name == name)
 }
 
 // Reads the title of the block that opens next, which thmtools lets be a list of options.
