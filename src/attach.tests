@@ -153,3 +153,8 @@ test "the proof of an informal claim isn't given to a claim elsewhere" {
     proved(titled_proof("Proof of claim")),
   ]) == ["a"]
 }
+
+test "a lemma that a step only applies still needs a proof" {
+  step = titled_proof(`Step 2: applying Lemma \ref{a}`)
+  expect unproved([stated("lemma", "a"), stated("theorem", "b"), proved(step)]) == ["a"]
+}
