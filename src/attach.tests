@@ -158,3 +158,41 @@ test "a lemma that a step only applies still needs a proof" {
   step = titled_proof(`Step 2: applying Lemma \ref{a}`)
   expect unproved([stated("lemma", "a"), stated("theorem", "b"), proved(step)]) == ["a"]
 }
+
+test "a premise in a title is cited, and changes nothing about what's proved" {
+  (title, left) = each(
+    (`Proof of Theorem \ref{a}`, "bc"),
+    ("Proof of the Main Theorem", "bc"),
+    ("Proof of (ii)", "ab"),
+    ("Sketch", "ab"),
+    ("Step 2", "ab"),
+  )
+
+  premise = each(
+    "using",
+    "assuming",
+    "applying",
+    "Adapting",
+    "admitting",
+    "granting",
+    "invoking",
+    "which needs",
+    "conditional on",
+    "conditionally upon",
+    "subject to",
+    "relying on",
+    "similar to",
+    "reduction to",
+    "reducing to",
+  )
+
+  written = titled_proof(title + each(" ", ", ", ": ") + premise + ` Corollary \ref{b}`)
+  expect left_by(written) == left
+  lines = [`\begin{theorem}[Main Theorem]\label{a}\end{theorem}`, stated("corollary", "b")]
+  expect citations(lines + [stated("lemma", "c"), written])
+    == [if left == "bc" { "a>b@4" } else { "c>b@4" }]
+}
+
+test "a word that could begin a premise may be a part of the subject" {
+  expect left_by(titled_proof(`Proof of the conditional reduction in Theorem \ref{a}`)) == "bc"
+}
