@@ -47,7 +47,8 @@
   reported and not guessed at, unless it's titled like "Second proof" or "Proof of (ii)".
 - A proof that follows a restatement goes to that, whatever its kind.
 - A title may name its subject in words, as in "Proof of the Main Theorem", but not by its number.
-- In a title, what follows "using" or "assuming", or comes before "implies", is cited and not proved.
+- In a title, what follows words such as "using", "applying" or "conditional on", or comes before
+  "implies", is cited and not proved.
 - A joint title lists its subjects with "and" or commas. Each may be named by a known heading or one of
   the paper's own, after words with capitals, as in "Key Lemma". Any other word ends the list, and
   what follows is cited, since a wrong guess would hide a missing proof. Each subject needs a `\ref`.

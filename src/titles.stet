@@ -15,7 +15,13 @@ type Term = word(Text) | reference(Label) | dash
 // What follows one of these is used by the proof, and isn't what it proves.
 const using_words: List<Text> = [
   "using", "assuming", "from", "via", "by", "given", "modulo", "under", "with", "without", "see",
-  "following", "based", "after", "cf", "as", "like",
+  "following", "based", "after", "cf", "as", "like", "applying", "adapting", "admitting",
+  "granting", "invoking", "needs", "uses",
+]
+
+// These do the same if "on" or "to" comes next.
+const leaning_words: List<Text> = [
+  "conditional", "conditionally", "subject", "relying", "similar", "reduction", "reducing",
 ]
 
 const subject_words: List<Text> = ["of", "for", "to", "that", "by", "sketch", "idea", "outline"]
@@ -160,6 +166,7 @@ fn leads_to_subject(lead: [Term], names: Set<Text>) -> Bool {
 fn without_premises(terms: [Term]) -> [Term] {
   var end = 0
   while end < terms.size and not begins_premises(terms[end..]) { end += 1 }
+  while 0 < end < terms.size and terms[end - 1] is :word("and" | "which") { end -= 1 }
   claimed = terms[..end]
   arrow = claimed.find_where(term => term.is_word("implies") or term.is_word("imply"))
   if arrow is some(at) and claimed[at..].any(term => term is :reference(_)) {
@@ -170,6 +177,10 @@ fn without_premises(terms: [Term]) -> [Term] {
 }
 
 fn begins_premises(terms: [Term]) -> Bool {
+  if terms is [first, :word("on" | "upon" | "to"), ..] and first.is_among(leaning_words) {
+    return true
+  }
+
   is_method = terms is [:word("by"), :word("induction" | "contradiction"), ..]
   terms[0].is_among(using_words) and not is_method
 }
