@@ -196,3 +196,12 @@ test "a premise in a title is cited, and changes nothing about what's proved" {
 test "a word that could begin a premise may be a part of the subject" {
   expect left_by(titled_proof(`Proof of the conditional reduction in Theorem \ref{a}`)) == "bc"
 }
+
+test "a joint proof's subjects may be links, or have a note in brackets" {
+  title = each(
+    `Proof of \thmref{a} and \thmref{b}`,
+    `Proof of Theorem \ref{a} (upper bound) and Theorem \ref{b}`,
+  )
+
+  expect left_by(`\def\thmref#1{\hyperref[#1]{Theorem~\ref*{#1}}}` + titled_proof(title)) == "c"
+}

@@ -107,3 +107,12 @@ test "a heading that's set before each use is followed inside a conditional" {
     `\begin{named}{Theorem}\label{b} x \end{named}\fi`,
   ]) == ["b"]
 }
+
+test "a restatement may name its original by a link" {
+  expect unproved([
+    `\def\thmref#1{\hyperref[#1]{Theorem~\ref*{#1}}}`,
+    stated("theorem", "a"),
+    `\begin{theorem}[\thmref{a}, restated] x \end{theorem}`,
+    proved("x"),
+  ]) == []
+}
