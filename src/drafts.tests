@@ -25,6 +25,9 @@ type Placement =
   | section
   | in_section  // It's a proof environment, in a section that's headed as its proof.
 
+// How a title refers to a statement. Only a proof's title has a note, as in "(upper bound)".
+type Naming = bare | linked | by_cleveref | with_note
+
 type Style = plain | clever | macro | in_argument | in_note | in_file
 type Cite = statement(Slot, Style) | inner_claim(Slot) | range(Slot, Slot)
 type Cites = List<Cite> where it.size <= 3
@@ -36,6 +39,7 @@ data Plan {
   kind: Kind,
   declares: Slot?,
   placement: Placement,
+  naming: Naming,
   partner: Slot?,  // If the proof has a title, it proves this statement too.
   cites: Cites,
   inner: Inner?,
@@ -64,6 +68,7 @@ pub type Draft {
 pub fn Draft.new(plans: Plans) -> Draft {
   var draft = Draft { plans }
   draft.add(`\def\result#1{\ref{s#1}}\newcommand{\aside}[1]{(#1)}`)
+  draft.add(`\def\linked#1#2{\hyperref[s#2]{#1~\ref*{s#2}}}`)
   draft.add(`\newtheorem{mainthm}{Main Theorem}\newtheorem{extra}{Addendum}`)
   draft.add(`\begin{document}\label{elsewhere}`)
   for number, plan in plans {
@@ -147,13 +152,24 @@ fn Draft.add_statement(edit self, number: Int) {
 
 fn repeat_command(number: Int) -> Text { "again{"abcde"[number..number + 1]}" }
 
-fn Draft.name(self, number: Int) -> Text { "{@plans[number].kind.heading}~\\result\{{number}}" }
+fn Draft.name(self, number: Int) -> Text {
+  heading = @plans[number].kind.heading
+  match @plans[number].naming {
+    :bare | :with_note => "{heading}~\\result\{{number}}"
+    :linked => "\\linked\{{heading}}\{{number}}"
+    :by_cleveref => "\\nameCref\{s{number}}~\\result\{{number}}"
+  }
+}
+
+fn Draft.name_as_subject(self, number: Int) -> Text {
+  @name(number) + if @plans[number].naming is :with_note { " (upper bound)" } else { "" }
+}
 
 fn Draft.add_distant_proof(edit self, number: Int) {
   plan = @plans[number]
   var subjects: List<Int> = [number]
   if plan.partner is some(partner) { subjects.push_unique(partner) }
-  title = "Proof of {subjects.map(subject => @name(subject)).join(" and ")}"
+  title = "Proof of {subjects.map(subject => @name_as_subject(subject)).join(" and ")}"
   decoy = "Compare \\ref\{s{plan.decoy}}."
   if plan.has_own_file { @begin_file() }
   match plan.placement {
