@@ -51,7 +51,8 @@
   "implies", is cited and not proved.
 - A joint title lists its subjects with "and" or commas. Each may be named by a known heading or one of
   the paper's own, after words with capitals, as in "Key Lemma". Any other word ends the list, and
-  what follows is cited, since a wrong guess would hide a missing proof. Each subject needs a `\ref`.
+  what follows is cited, since a wrong guess would hide a missing proof. Each subject needs a `\ref`,
+  and may have a note in brackets after it.
 - An empty proof is a missing one, and so is a "Proof of ..." section with no running text. A sketch
   is a proof. A `\qed` in a statement isn't.
 - A joint proof may name any of its subjects. Each of them depends on all else that it cites.

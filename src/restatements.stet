@@ -36,9 +36,9 @@ fn follow(repeated: [Size], start: Size) -> Size {
 // a new result, as in "Corollary of \ref{a}" or "Theorem \ref{a}$'$".
 fn named_original(block: Block, blocks: [Block], labeled_blocks: Map<Text, Size>) -> Size? {
   pieces = if prose.references(block.heading).is_empty() { block.title } else { block.heading }
-  [label] = prose.references(pieces) else return none
-  target = try labeled_blocks.get(label.name)
-  at = try pieces.find(:reference(label))
+  [name] = Set.of(prose.references(pieces).map(label => label.name)).keys() else return none
+  target = try labeled_blocks.get(name)
+  at = try pieces.find_last_where(piece => piece is :reference(_))
   kinds = nouns_in(blocks[target].heading)
   original_words = words_in(blocks[target].heading)
   is_repeat = blocks[target].form is :statement(_)

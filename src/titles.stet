@@ -40,8 +40,9 @@ fn terms_of(pieces: [Piece]) -> List<Term> {
   for piece in pieces {
     match piece {
       :text(_) if piece.is_dash() => terms.push(:dash)
-      :text(text) => for word in words_of(text.replace("as well as", "and")) {
-        terms.push(:word(word))
+      :text(text) => {
+        kept = if terms.last() is some(:reference(_)) { without_note(text) } else { text[..] }
+        for word in words_of(kept.replace("as well as", "and")) { terms.push(:word(word)) }
       }
       :reference(label) => terms.push(:reference(label))
       :label(_) | :citation => {}
@@ -49,6 +50,11 @@ fn terms_of(pieces: [Piece]) -> List<Term> {
   }
 
   terms
+}
+
+// Drops what's in brackets from the start of a text, as in "(upper bound) and Theorem".
+fn without_note(text: Str) -> Str {
+  if text.trim_start().starts_with("(") and text.cut(')') is (_, some(rest)) { rest } else { text }
 }
 
 pub fn words_of(text: Str) -> List<Text> {
@@ -191,7 +197,9 @@ fn listed_labels(terms: [Term], names: Set<Text>) -> Prose {
   for at, term in terms {
     match term {
       :reference(label) => {
-        if not is_joined and terms[at - 1] is not :reference(_) { break }
+        // A link names its label twice, as in \hyperref[a]{Theorem \ref*{a}}.
+        is_again = list.last() is some(:reference(last)) and last.name == label.name
+        if not (is_joined or is_again or terms[at - 1] is :reference(_)) { break }
         list.push(:reference(label))
         is_joined = false
       }
