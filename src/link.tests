@@ -196,3 +196,8 @@ test "a list may be inside another of its name" {
     stated("lemma", "a", each(steps, proved(steps))),
   ]) == []
 }
+
+test "the bibliography after an empty proof section is no proof" {
+  ending = `\section{Proof of \ref{a}} \bibliographystyle{plain}\bibliography{refs}`
+  expect unproved([stated("theorem", "a"), ending]) == ["a"]
+}
