@@ -201,3 +201,42 @@ test "the bibliography after an empty proof section is no proof" {
   ending = `\section{Proof of \ref{a}} \bibliographystyle{plain}\bibliography{refs}`
   expect unproved([stated("theorem", "a"), ending]) == ["a"]
 }
+
+test "markup that prints nothing changes no finding, wherever it is" {
+  markup = each(
+    `\vspace*{1ex}`,
+    `\hspace{1em}`,
+    `\color[rgb]{0,0,1}`,
+    `\textcolor{blue}{}`,
+    `\index{Fermat}`,
+    `\setcounter{equation}{0}`,
+    `\setlength\parskip{0pt}`,
+    `\addcontentsline{toc}{section}{Appendix}`,
+    `\markboth{Appendix}{Proofs}`,
+    `\texorpdfstring{}{10}`,
+    `\bibliography{refs}`,
+  )
+
+  lines = [
+    `\newenvironment{pf}{\textbf{Proof}@}{}`,
+    stated("theorem", "credited", `@\cite{x}`),
+    stated("theorem", "a") + stated("theorem", "b") + stated("theorem", "c"),
+    stated("lemma", "empty") + proved("@"),
+    stated("lemma", "last"),
+    `\begin{pf}[of Theorem \ref{a}] x \end{pf}`,
+    `\section{@Proof of Theorem \ref{b}} x`,
+    `\section{Proof of Theorem \ref{c}} @`,
+  ]
+
+  expect unproved([lines.join("\n").replace("@", markup)]) == ["c", "empty", "last"]
+}
+
+test "what's printed inside markup counts" {
+  body = each(`\textcolor{blue}{\ref{a}}`, `{\color{blue}\ref{a}}`, `\texorpdfstring{\ref{a}}{1}`)
+  expect citations([stated("lemma", "a"), stated("lemma", "b"), proved(body)]) == ["b>a@3"]
+}
+
+test "a list of references is no part of the section before it" {
+  ending = `\section{Proof of \ref{a}}\begin{thebibliography}{9} Gauss \end{thebibliography}`
+  expect unproved([stated("theorem", "a"), ending]) == ["a"]
+}
