@@ -80,6 +80,8 @@
   before it shows. So the text of a paper's full version is read, whichever is defined last.
 - Both branches of a conditional are read, apart from `\iffalse`, `\iftrue`, `\if0` and `\newif`'s.
   So is each argument of `\ifthenelse`, `\DeclareOption` and the like, and a switch set there is unknown.
+- The arguments of `\vspace`, `\color`, `\index` and the like aren't text, and a bibliography ends the
+  section before it. Those of an unknown command are text.
 - A macro isn't expanded inside its own expansion. One that makes over 5 million tokens stops the run.
 - A macro with delimited parameters gets no arguments, so its `\ref{#1}` is an undefined label.
 - A document's class isn't read. An unknown command whose name ends in "ref" is a reference if its

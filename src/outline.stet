@@ -78,9 +78,14 @@ pub fn Outline.close(edit self) {
   @current = @blocks[@current].parent else panic("only an open block is closed")
 }
 
-// A section ends those that are at least as deep. In a proof, a heading is just part of the text.
-pub fn Outline.start_section(edit self, depth: Int, place: Place, take title: Prose) {
+// Ends the sections that are at least this deep, unless a statement or a proof is open in them.
+pub fn Outline.end_sections(edit self, depth: Int = 0) {
   while @form() is :section(open_depth) and open_depth >= depth { @close() }
+}
+
+// In a proof, a heading is just part of the text.
+pub fn Outline.start_section(edit self, depth: Int, place: Place, take title: Prose) {
+  @end_sections(depth)
   if @form() is :section(_) {
     @open(Block { form: :section(depth), place, title })
   } else {

@@ -11,6 +11,8 @@ pub type Command =
   | citation
   | implication
   | ampersand
+  | unprinted(arguments: Int)  // \vspace{1ex}. Any further argument is text.
+  | text_or_bookmark
   | begin
   | end
   | section(Int)  // A heading, and how deep it is.
@@ -47,6 +49,11 @@ pub table command_named(name: Str) -> Command? {
   "parencite" or "textcite" or "autocite" or "footcite" or "citeyear" => :citation
   "implies" or "Rightarrow" or "Longrightarrow" => :implication
   "&"                                        => :ampersand
+  "vspace" or "hspace" or "color" or "textcolor" or "index" => :unprinted(1)
+  "bibliography" or "bibliographystyle" or "markright" => :unprinted(1)
+  "setcounter" or "addtocounter" or "setlength" or "addtolength" or "markboth" => :unprinted(2)
+  "addcontentsline"                          => :unprinted(3)
+  "texorpdfstring"                           => :text_or_bookmark
   "begin"                                    => :begin
   "end"                                      => :end
   "part"                                     => :section(0)

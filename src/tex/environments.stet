@@ -46,6 +46,7 @@ fn Reader.show(edit self, name: Str) {
 fn Reader.begin(edit self, edit input: Input, name: Str, token: Token) {
   place = token.place
   if name == "document" { return @begin_document(place) }
+  if name == "thebibliography" { @outline.end_sections() }
   if name.trim_suffix("*") == "restatable" { return @begin_restatable(edit input, name, place) }
   if @hidden.has(name) {
     if not input.skip_environment(name) { @report(place, :unclosed("\\begin\{{name}}")) }
@@ -60,7 +61,7 @@ fn Reader.begin(edit self, edit input: Input, name: Str, token: Token) {
 
   // A paper's own proof environment prints a title, which may say what it proves.
   printed = if @definitions.get(name) is some(code) {
-    @prose_of(code.begin.expand(edit input, call))
+    @prose_of(code.begin.expand(edit input, call)) + [:text(" ")]
   } else {
     []
   }

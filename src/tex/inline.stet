@@ -65,6 +65,12 @@ fn add_command(
     }
     :implication => pieces.push(:text(" implies "))
     :ampersand => prose.add_character(edit pieces, '&')
+    :unprinted(count) => for _ in 0..count { _ = main_argument(edit input) }
+    :text_or_bookmark => {
+      text = input.argument()
+      _ = input.argument()
+      input.put_back(text)
+    }
     :begin | :end => _ = input.argument()
     else => {}
   }
