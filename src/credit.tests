@@ -27,3 +27,7 @@ test "a citation that's only discussed, or a bare name, doesn't" {
     )
   )
 }
+
+test "an author and a year from the bibliography credit a result" {
+  expect not needs_proof(`[\citeauthor{w} \citeyearpar{w}]`)
+}
