@@ -31,3 +31,18 @@ test "a citation that's only discussed, or a bare name, doesn't" {
 test "an author and a year from the bibliography credit a result" {
   expect not needs_proof(`[\citeauthor{w} \citeyearpar{w}]`)
 }
+
+test "the citation commands of natbib, biblatex and the journals' styles all give credit" {
+  commands = [
+    "citet citep citealt citealp citeauthor citeyear citeyearpar citenum citetalias citepalias",
+    "Citet Citep Citealt Citealp Citeauthor",
+    "Cite parencite Parencite textcite Textcite autocite Autocite smartcite Smartcite footcite",
+    "supercite fullcite cites Cites parencites textcites Textcites autocites",
+    "citeA citeN citeNP citeasnoun shortcite ocite onlinecite",
+  ].join(" ")
+    .words()
+    .list()
+
+  expect not needs_proof("[\\{each(commands)}\{w}]")
+  expect needs_proof(`[\nocite{w}]`)
+}

@@ -240,3 +240,15 @@ test "a list of references is no part of the section before it" {
   ending = `\section{Proof of \ref{a}}\begin{thebibliography}{9} Gauss \end{thebibliography}`
   expect unproved([stated("theorem", "a"), ending]) == ["a"]
 }
+
+test "a package's own way to state, label or cite a result is followed" {
+  (statement, reference) = each(
+    (`\begin{lemma}\thlabel{a}\end{lemma}`, `\thref{a}`),
+    (`\def\thlabel#1{\label{a}}\begin{lemma}\thlabel{x}\end{lemma}`, `\ref{a}`),
+    (stated("lemma", "a", `\label{e}`), `\refeq{e}`),
+    (`\newtheoremrep{main}{Main Theorem}` + stated("mainrep", "a"), `\ref{a}`),
+  )
+
+  lines = [statement, stated("lemma", "b"), proved(reference)]
+  expect citations(lines) == ["b>a@3"] and unproved(lines) == ["a"] and problems(lines) == []
+}
