@@ -38,15 +38,21 @@ pub type Syntax = latex | tex | document
 pub type IncludeStyle = plain | if_exists | subfile | import | subimport
 
 pub table command_named(name: Str) -> Command? {
-  "label"                                    => :label
+  "label" or "thlabel"                       => :label
   "ref" or "Ref" or "eqref" or "pageref" or "autoref" or "Autoref" or "nameref" => :reference
   "vref" or "Vref" or "fref" or "Fref" or "thref" or "prettyref" or "fullref" => :reference
-  "namecref" or "nameCref" or "autopageref" or "zref" => :reference
+  "namecref" or "nameCref" or "autopageref" or "zref" or "refeq" => :reference
   "cref" or "Cref" or "labelcref" or "cpageref" or "Cpageref" or "zcref" => :reference_list
   "crefrange" or "Crefrange" or "vrefrange"  => :reference_range
   "hyperref"                                 => :hyperlink
   "cite" or "Cite" or "citep" or "citet" or "citealp" or "citealt" or "cites" => :citation
   "parencite" or "textcite" or "autocite" or "footcite" or "citeyear" => :citation
+  "citeauthor" or "citeyearpar" or "citenum" or "citetalias" or "citepalias" => :citation
+  "Citet" or "Citep" or "Citealt" or "Citealp" or "Citeauthor" or "Cites" => :citation
+  "Parencite" or "Textcite" or "Autocite" or "smartcite" or "Smartcite" => :citation
+  "parencites" or "textcites" or "Textcites" or "autocites" or "supercite" => :citation
+  "citeA" or "citeN" or "citeNP" or "citeasnoun" or "shortcite" or "fullcite" => :citation
+  "ocite" or "onlinecite"                    => :citation
   "implies" or "Rightarrow" or "Longrightarrow" => :implication
   "&"                                        => :ampersand
   "vspace" or "hspace" or "color" or "textcolor" or "index" => :unprinted(1)
@@ -105,8 +111,8 @@ pub fn is_reference(token: Token) -> Bool {
 // \def\part{\partial}.
 pub fn is_fixed(name: Str) -> Bool {
   match command_named(name) {
-    some(:label | :begin | :end | :include(:plain) | :end_of_proof) => true
+    some(:begin | :end | :include(:plain) | :end_of_proof) => true
     some(:define(_) | :provide(_) | :copy_meaning) => true
-    else => name == "ref" or name == "cite"
+    else => name is "label" | "ref" | "cite"
   }
 }

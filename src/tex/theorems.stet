@@ -59,7 +59,7 @@ fn noun_of(environment: Str) -> Noun? {
 // Returns the block's form and heading, or none for an environment that's just text.
 fn Reader.form_of(edit self, name: Str) -> (Form, Prose)? {
   chosen = @chosen_roles.get(name)
-  declaration = @declarations.get(name) else {
+  declaration = @declarations.get(name) else @declarations.get(name.trim_suffix("rep")) else {
     if chosen is none and is_proof_name(name) { return (:demonstration, []) }
 
     if chosen is none and @is_list_in_statement(name) { return none }
