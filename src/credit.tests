@@ -46,3 +46,7 @@ test "the citation commands of natbib, biblatex and the journals' styles all giv
   expect not needs_proof("[\\{each(commands)}\{w}]")
   expect needs_proof(`[\nocite{w}]`)
 }
+
+test "an extension of another paper's result needs a proof" {
+  expect needs_proof(each(`[Extension of \cite{w}]`, `(\cite{w}, improved)`))
+}
