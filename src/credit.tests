@@ -50,3 +50,19 @@ test "the citation commands of natbib, biblatex and the journals' styles all giv
 test "an extension of another paper's result needs a proof" {
   expect needs_proof(each(`[Extension of \cite{w}]`, `(\cite{w}, improved)`))
 }
+
+test "a note gives credit by its words, in a title or at the start, on either side" {
+  (words, is_new) = each(
+    ("improves", true),
+    ("a generalization of", true),
+    ("extended", true),
+    ("an extension of", true),
+    ("a stronger form of", true),
+    ("see", false),
+    ("Tietze extension theorem", false),
+  )
+
+  note = each("{words} \\cite\{w}", "\\cite\{w}, {words}")
+  start = each("[{note}]", "({note})", "\\label\{a}[{note}]")
+  expect needs_proof(start + " The bound extends to all $n$.") == is_new
+}
