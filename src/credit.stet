@@ -1,12 +1,14 @@
 // Decides whether a statement is credited to another paper, and so needs no proof.
-import ./prose { Piece }
+import ./prose { Piece, Prose }
 import ./titles
 
-// A word that begins with one of these says that the result goes beyond the paper that's cited.
+// Words that begin with one of these say that the result goes beyond the paper that's cited.
 const novelty_stems: List<Text> = [
   "improv", "generaliz", "generalis", "extend", "strengthen", "sharpen", "refin", "answer",
-  "conjectured", "analog", "compare",
+  "conjectured", "analog", "compare", "extension of", "stronger",
 ]
+
+const closers = ascii_set(")]")
 
 // A citation further into the statement doesn't count, as in "The bound of \cite{x} is sharp".
 pub fn is_credited(heading: [Piece], title: [Piece], body: [Piece]) -> Bool {
@@ -14,15 +16,18 @@ pub fn is_credited(heading: [Piece], title: [Piece], body: [Piece]) -> Bool {
 }
 
 fn gives_credit(pieces: [Piece]) -> Bool {
-  words = titles.words_of(prose.plain_text(pieces))
-  pieces.has(:citation) and not words.any(word => novelty_stems.any(stem => word.starts_with(stem)))
+  words = " " + titles.words_of(prose.plain_text(pieces)).join(" ")
+  pieces.has(:citation) and not novelty_stems.any(stem => words.contains(" {stem}"))
 }
 
-// The body up to its first citation, if that comes before any words or in an opening bracket.
-fn opening_citation(body: [Piece]) -> [Piece] {
+// The note in brackets that opens the body, or a citation that comes before any words.
+fn opening_citation(body: [Piece]) -> Prose {
   at = body.find(:citation) else return []
   lead = prose.plain_text(body[..at])
-  is_aside =
-    (lead.starts_with("(") or lead.starts_with("[")) and not (lead.has(')') or lead.has(']'))
-  if is_aside or titles.words_of(lead).is_empty() { body[..at + 1] } else { [] }
+  if (lead.starts_with("(") or lead.starts_with("[")) and lead.find_in(closers) is none {
+    rest = prose.plain_text(body[at..])
+    return [:text(lead), :citation, :text(" " + rest[..rest.find_in(closers) else 0])]
+  }
+
+  if titles.words_of(lead).is_empty() { [:citation] } else { [] }
 }
