@@ -205,3 +205,7 @@ test "a joint proof's subjects may be links, or have a note in brackets" {
 
   expect left_by(`\def\thmref#1{\hyperref[#1]{Theorem~\ref*{#1}}}` + titled_proof(title)) == "c"
 }
+
+test "a class's proofof environment proves what its argument names" {
+  expect left_by(`\begin{proofof}{Theorem \ref{a}} Text. \end{proofof}`) == "bc"
+}
