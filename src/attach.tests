@@ -209,3 +209,22 @@ test "a joint proof's subjects may be links, or have a note in brackets" {
 test "a class's proofof environment proves what its argument names" {
   expect left_by(`\begin{proofof}{Theorem \ref{a}} Text. \end{proofof}`) == "bc"
 }
+
+test "a proof that names a subject at its start never goes to the result before it" {
+  form = each(
+    `\begin{proofof}{NAME} x \end{proofof}`,
+    `\begin{proof-of}{NAME} x \end{proof-of}`,
+    `\begin{proofof}[NAME] x \end{proofof}`,
+    `\begin{proof}{Proof of NAME.} x \end{proof}`,
+    `\begin{proof} \label{p} (of NAME) x \end{proof}`,
+    `\begin{proof}\label{p}[Proof of NAME] x \end{proof}`,
+  )
+
+  (name, left) = each((`Theorem~\ref{a}`, "bc"), (`\cref{b}`, "ac"), (`Lemma \ref{typo}`, "abc"))
+  expect left_by(form.replace("NAME", name)) == left
+}
+
+test "the argument of proofof may be a label, or words" {
+  (name, left) = each(("a", "bc"), ("the Main Theorem", "bc"), ("Theorem 1.2", "abc"))
+  expect left_by(`\begin{proofof}{` + name + `} x \end{proofof}`) == left
+}
