@@ -224,7 +224,8 @@ fn is_item(word: Str) -> Bool {
 
 // Some authors begin the proof itself with "(of Theorem \ref{a})".
 fn opening_subject(body: [Piece], headings: Headings) -> Label? {
-  [:text(text), :reference(label), ..] = body else return none
+  start = try body.find_where(piece => not prose.is_blank([piece]))
+  [:text(text), :reference(label), ..] = body[start..] else return none
   words = words_of(text)
   rest = if words.first() == "proof" { words[1..] } else { words[..] }
   if rest.first() != "of" or rest.size > 4 { return none }

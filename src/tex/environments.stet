@@ -62,11 +62,29 @@ fn Reader.begin(edit self, edit input: Input, name: Str, token: Token) {
   // A paper's own proof environment prints a title, which may say what it proves.
   printed = if @definitions.get(name) is some(code) {
     @prose_of(code.begin.expand(edit input, call)) + [:text(" ")]
+  } else if takes_subject(name) {
+    @read_subject(edit input, place)
   } else {
     []
   }
 
   @open_block(edit input, OpenEnvironment { name, place, is_bare: false }, printed)
+}
+
+// A class may define \begin{proofof}{Theorem \ref{a}}, or \begin{proofof}{a}.
+fn takes_subject(name: Str) -> Bool {
+  name.lower_ascii().trim_suffix("*") is "proofof" | "proof-of" | "proof_of"
+}
+
+fn Reader.read_subject(edit self, edit input: Input, place: Place) -> Prose {
+  opener = input.next_if(token => token.kind is :open) else return []
+  input.put_back([opener])
+  tokens = input.argument()
+  if not tokens.all(token => token.kind is :character(_)) {
+    return [:text("of ")] + @prose_of(tokens)
+  }
+
+  [:reference(Label { name: lexer.spelling(tokens), place, is_guess: true })]
 }
 
 // thm-restate's \begin{restatable}[title]{environment}{command}
