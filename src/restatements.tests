@@ -116,3 +116,8 @@ test "a restatement may name its original by a link" {
     proved("x"),
   ]) == []
 }
+
+test "a corollary of a corollary needs a proof of its own" {
+  second = `\begin{corollary}[of \cref{a}]\label{b} x \end{corollary}`
+  expect unproved([stated("corollary", "a"), proved("x"), second]) == ["b"]
+}
