@@ -121,3 +121,13 @@ test "a corollary of a corollary needs a proof of its own" {
   second = `\begin{corollary}[of \cref{a}]\label{b} x \end{corollary}`
   expect unproved([stated("corollary", "a"), proved("x"), second]) == ["b"]
 }
+
+test "a result of another is a new one, and a restatement of it isn't, whatever their kinds" {
+  kinds = ["corollary", "lemma", "proposition"]
+  (first, second) = (each(kinds), each(kinds))
+  lead = each("", second, "restatement", "formal version")
+  written = "\\begin\{{second}}[{lead} of {each("", first)} \\cref\{a}] x \\end\{{second}}"
+  is_repeat = first == second and lead != "" and lead != second
+  expect linked([stated(first, "a"), written]).paper.statements.size
+    == if is_repeat { 1 } else { 2 }
+}
