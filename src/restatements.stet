@@ -47,6 +47,8 @@ fn named_original(block: Block, blocks: [Block], labeled_blocks: Map<Text, Size>
     and words_in(pieces[..at]).all(word => is_fitting(word, original_words))
     and (not nouns_in(block.heading).is_empty()
       or words_in(block.heading).all(word => is_fitting(word, original_words)))
+    and (original_words.has("of")
+      or not is_derived(words_in(block.heading) + words_in(pieces[..at])))
     and words_in(pieces[at..]).all(word => repeating_words.has(word))
     and (nouns_in(block.heading) + nouns_in(pieces)).all(noun => kinds.has(noun))
   if is_repeat { target } else { none }
@@ -55,6 +57,11 @@ fn named_original(block: Block, blocks: [Block], labeled_blocks: Map<Text, Size>
 // Whether a word could be in the name of a repeat, given the words of the original's heading.
 fn is_fitting(word: Text, original_words: [Text]) -> Bool {
   repeating_words.has(word) or original_words.has(word) or roles.noun_spelled(word) is not none
+}
+
+// "Corollary of" leads to another result, and "restatement of" to the same one.
+fn is_derived(words: [Text]) -> Bool {
+  any at in 1..words.size { words[at] == "of" and not repeating_words.has(words[at - 1]) }
 }
 
 fn words_in(pieces: [Piece]) -> List<Text> { titles.words_of(prose.plain_text(pieces)) }
