@@ -42,3 +42,7 @@ test "any bytes can be read, and lines only go up" (source: List<u8>) {
 test "a long line of unclosed addresses is read quickly" {
   expect tokens_in(`\url{`.repeat(200_000)).size == 400_000
 }
+
+test "the options of inline code don't hide the reference after it" {
+  expect respelled(`\lstinline[language=C]|f| by \ref{a} on [0,1]`).contains(`\ref{a}`)
+}
