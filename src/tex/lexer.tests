@@ -46,3 +46,12 @@ test "a long line of unclosed addresses is read quickly" {
 test "the options of inline code don't hide the reference after it" {
   expect respelled(`\lstinline[language=C]|f| by \ref{a} on [0,1]`).contains(`\ref{a}`)
 }
+
+test "inline code hides just itself, whatever is in it and after it" {
+  command = each(`\verb`, `\verb*`, `\lstinline`, `\lstinline[style=c]`)
+  delimiter = each("|", "!")
+  code = each("x", "a[0]", "a % b", `\ref{b}`, `{`)
+  rest = each(` \ref{a}`, ` \ref{a} [0,1] |x| n!`)
+  name = if command.starts_with(`\verb`) { `\verb` } else { `\lstinline` }
+  expect respelled(command + delimiter + code + delimiter + rest) == name + rest
+}
