@@ -126,6 +126,12 @@ fn Lexer.command(edit self) -> Kind? {
 fn Lexer.skip_literal(edit self, command: Str) {
   var rest = @text.bytes[@at..]
   if command == "verb" { rest = rest.strip_prefix("*") else rest }
+  if command == "lstinline" and rest.starts_with("[") {
+    end = rest[1..].find_where(byte => byte is '[' | ']' | '\n') else return
+    if rest[1 + end] != ']' { return }
+    rest = rest[end + 2..]
+  }
+
   opener = rest.first() else return
   is_address = command == "url" or command == "href"
   if opener >= 128 or opener.is_space() or opener is '}' | '\\' { return }
