@@ -252,3 +252,8 @@ test "a package's own way to state, label or cite a result is followed" {
   lines = [statement, stated("lemma", "b"), proved(reference)]
   expect citations(lines) == ["b>a@3"] and unproved(lines) == ["a"] and problems(lines) == []
 }
+
+test "a label that's defined again after its lemma no longer stands for the lemma" {
+  lines = [stated("lemma", "a"), `\label{a}`, stated("lemma", "b"), proved(`\ref{a}`)]
+  expect citations(lines) == [] and problems(lines) == ["2: the label a is also defined at a.tex:1"]
+}
