@@ -257,3 +257,35 @@ test "a label that's defined again after its lemma no longer stands for the lemm
   lines = [stated("lemma", "a"), `\label{a}`, stated("lemma", "b"), proved(`\ref{a}`)]
   expect citations(lines) == [] and problems(lines) == ["2: the label a is also defined at a.tex:1"]
 }
+
+type Move = open_lemma | open_proof | close | new_section | label
+
+test "a repeated label means its last place, however the blocks nest" (moves: List<Move>) {
+  var lines = List<Text>(), open = List<(Text, Text)>(), last_line: Int? = none
+  var expected = List<Text>(), repeats = List<Text>()
+  for at, move in moves {
+    lines.push(match move {
+      :open_lemma | :open_proof => {
+        environment: Text = if move is :open_lemma { "lemma" } else { "proof" }
+        open.push((environment, "b{at}"))
+        "\\begin\{{environment}}\\label\{b{at}}"
+      }
+      :close => if open.pop() is some((environment, _)) { "\\end\{{environment}}" } else { "" }
+      :new_section => `\section{Next}`
+      :label => {
+        if last_line is some(line) {
+          repeats.push("{at + 1}: the label x is also defined at a.tex:{line}")
+        }
+
+        last_line = at + 1
+        expected = if open.last() is some(("lemma", label)) { ["t>{label}"] } else { [] }
+        `\label{x}`
+      }
+    })
+  }
+
+  for (environment, _) in reverse open { lines.push("\\end\{{environment}}") }
+  source = [lines.join("\n"), stated("theorem", "t"), proved(`\ref{x}`)]
+  expect citations(source).map(citation => citation.cut('@').0[..]) == expected.map(one => one[..])
+  expect problems(source).filter(problem => problem.contains("also defined")) == repeats
+}
