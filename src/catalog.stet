@@ -42,15 +42,13 @@ pub fn Catalog.new(blocks: [Block]) -> Catalog {
 // As in LaTeX, a label that's defined twice means the later place.
 fn Catalog.add_labels(edit self, blocks: [Block]) {
   var places = Map<Text, Place>()
-  for index, block in blocks {
-    for label in prose.labels(block.title + block.body) {
-      if places.get(label.name) is some(other) {
-        @problems.push(Problem { place: label.place, fault: :duplicate_label(label.name, other) })
-      }
-
-      places[label.name] = label.place
-      @labeled_blocks[label.name] = index
+  for (label, index) in outline.labels_in_order(blocks) {
+    if places.get(label.name) is some(other) {
+      @problems.push(Problem { place: label.place, fault: :duplicate_label(label.name, other) })
     }
+
+    places[label.name] = label.place
+    @labeled_blocks[label.name] = index
   }
 }
 

@@ -1,6 +1,6 @@
 // A paper as it's written: nested blocks of prose, whose labels aren't resolved yet.
 import ./place { Place }
-import ./prose { Prose }
+import ./prose { Label, Prose }
 import ./roles { Role }
 
 pub type Form =
@@ -20,6 +20,7 @@ pub data Block {
   title: Prose = [],    // A section's heading, or what's in brackets after a \begin.
   body: Prose = [],     // This leaves out the blocks that are nested in it.
   parent: Size? = none,
+  offset: Size = 0,  // How many pieces of the parent's body come before it.
 }
 
 // All of a block's own prose, in the order in which it's printed.
@@ -55,6 +56,29 @@ pub fn lineage(blocks: [Block], index: Size) -> List<Size> {
   found
 }
 
+// Every label with the block that it's in, in the order in which they're written.
+pub fn labels_in_order(blocks: [Block]) -> List<(Label, Size)> {
+  var found = List<(Label, Size)>()
+  var open = List<(Size, Size)>()  // Each open block, and how much of its body has been read.
+  for next in 0..=blocks.size {
+    parent = blocks.get(next)?.parent
+    while open.pop() is some((index, start)) {
+      end = if parent == index { blocks[next].offset } else { blocks[index].body.size }
+      for label in prose.labels(blocks[index].body[start..end]) { found.push((label, index)) }
+      if parent == index {
+        open.push((index, end))
+        break
+      }
+    }
+
+    block = blocks.get(next) else break
+    for label in prose.labels(block.title) { found.push((label, next)) }
+    open.push((next, 0))
+  }
+
+  found
+}
+
 // The blocks are in the order in which they begin. The first stands for the whole paper.
 pub type Outline { pub readonly blocks: List<Block>, current: Size = 0 }
 
@@ -70,6 +94,7 @@ pub fn Outline.body(self) -> edit Prose { @blocks[@current].body }
 
 pub fn Outline.open(edit self, take block: Block) {
   block.parent = @current
+  block.offset = @body().size
   @blocks.push(block)
   @current = @blocks.size - 1
 }
