@@ -88,6 +88,7 @@ test "a result that a title only remarks on is cited, and isn't proved" {
     " and a corollary of Corollary",
     " and Applications of Corollary",
     " and why Corollary",
+    " (using the bound (2) and Corollary",
   )
 
   written = titled_proof(`Proof of Theorem \ref{a}` + remark + ` \ref{b}`)
@@ -194,7 +195,8 @@ test "a premise in a title is cited, and changes nothing about what's proved" {
 }
 
 test "a word that could begin a premise may be a part of the subject" {
-  expect left_by(titled_proof(`Proof of the conditional reduction in Theorem \ref{a}`)) == "bc"
+  part = each("conditional reduction", "reduction to primes")
+  expect left_by(titled_proof("Proof of the {part} in Theorem \\ref\{a}")) == "bc"
 }
 
 test "a joint proof's subjects may be links, or have a note in brackets" {

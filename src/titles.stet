@@ -19,7 +19,7 @@ const using_words: List<Text> = [
   "granting", "invoking", "needs", "uses",
 ]
 
-// These do the same if "on" or "to" comes next.
+// These do the same if "on" or "to" comes next, apart from "the reduction to".
 const leaning_words: List<Text> = [
   "conditional", "conditionally", "subject", "relying", "similar", "reduction", "reducing",
 ]
@@ -54,7 +54,8 @@ fn terms_of(pieces: [Piece]) -> List<Term> {
 
 // Drops what's in brackets from the start of a text, as in "(upper bound) and Theorem".
 fn without_note(text: Str) -> Str {
-  if text.trim_start().starts_with("(") and text.cut(')') is (_, some(rest)) { rest } else { text }
+  (note, some(rest)) = text.trim_start().cut(')') else return text
+  if note.find_last('(') == 0 { rest } else { text }
 }
 
 pub fn words_of(text: Str) -> List<Text> {
@@ -171,7 +172,7 @@ fn leads_to_subject(lead: [Term], names: Set<Text>) -> Bool {
 // Cuts a title down to what's proved, so that "Proof that A implies B, using C" leaves "B".
 fn without_premises(terms: [Term]) -> [Term] {
   var end = 0
-  while end < terms.size and not begins_premises(terms[end..]) { end += 1 }
+  while end < terms.size and not begins_premises(terms, end) { end += 1 }
   while 0 < end < terms.size and terms[end - 1] is :word("and" | "which") { end -= 1 }
   claimed = terms[..end]
   arrow = claimed.find_where(term => term.is_word("implies") or term.is_word("imply"))
@@ -182,13 +183,13 @@ fn without_premises(terms: [Term]) -> [Term] {
   claimed
 }
 
-fn begins_premises(terms: [Term]) -> Bool {
-  if terms is [first, :word("on" | "upon" | "to"), ..] and first.is_among(leaning_words) {
-    return true
+fn begins_premises(terms: [Term], at: Size) -> Bool {
+  if terms[at..] is [first, :word("on" | "upon" | "to"), ..] and first.is_among(leaning_words) {
+    return at == 0 or not terms[at - 1].is_word("the")
   }
 
-  is_method = terms is [:word("by"), :word("induction" | "contradiction"), ..]
-  terms[0].is_among(using_words) and not is_method
+  is_method = terms[at..] is [:word("by"), :word("induction" | "contradiction"), ..]
+  terms[at].is_among(using_words) and not is_method
 }
 
 // The references of a list such as "\ref{a}(i) and Lemma \ref{b}", which `terms` begins with.
