@@ -80,7 +80,10 @@ fn digit(number: Int) -> Char { Char("0123456789"[number]) }
 type Content = nothing | text | known_command
 
 fn Macro.content(self) -> Content {
-  if @body.any(token => commands.command_of(token) is not none) { return :known_command }
+  if @body.any(token => commands.command_of(token) is not (none | some(:unprinted(_)))) {
+    return :known_command
+  }
+
   is_blank = @body.all(token => token.kind is :space | :command("relax" | "empty" | "@empty"))
   if is_blank { :nothing } else { :text }
 }

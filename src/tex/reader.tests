@@ -286,6 +286,7 @@ test "a reference is read if either of two possible definitions would print it" 
     (`\def\m#1{\textcolor{red}{#1}}`, `\def\m#1{#1}`, `\m{\ref{a}\ref{b}}`),
     (`\def\m#1#2{#1}`, `\def\m#1#2{#2}`, `\m{\ref{a}}{\ref{b}}`),
     (`\def\m#1{\ref{#1}}`, `\def\m#1{\texttt{#1}}`, `\m{a}\m{b}`),
+    (`\def\m#1{\ref{#1}}`, `\def\m#1{\textcolor{red}{#1}}`, `\m{a}\m{b}`),
     (`\def\m#1{#1}`, `\def\m#1{See \cite{full}.}`, `\m{\ref{a}\ref{b}}`),
     (`\def\m{\input{b}}`, `\def\m{See the full version.}`, `\m`),
     (`\def\m{\ref{a}\ref{b}}`, `\let\m\relax`, `\m`),
