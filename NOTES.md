@@ -16,6 +16,24 @@
 6. **Is a paper that takes in pages of a PDF read in full?** Here it isn't, since they may hold
    results. So an `\includepdf` exits with 2, even if it's only a cover page or a figure.
 
+Each of the next five can let a flawed paper pass as sound.
+
+7. **Does a "Proof of ..." section's text count if the section holds a proof environment too?** Here
+   it doesn't, since it often only leads up to the proof. But an untitled proof of a remark or of an
+   informal claim is taken for that environment, and then the section's references are lost.
+8. **Is a lemma inside a proof a part of that proof?** Here it is, if its own proof is inside too, and
+   then it may name the theorem, even to use it. If its proof is deferred, naming the theorem counts as
+   citing it, and the theorem only depends on the lemma by a `\ref`.
+9. **Should a class beside the paper be read, and a missing macro file be an error?** Here a class
+   isn't read, and a package that's missing, or a file that a package includes, is taken to be part of
+   TeX. References made by its macros are then lost. So are statements from `\newtcbtheorem` or
+   `\NewEnviron`, unless `--result` names them.
+10. **Is "Lemmas \ref{a} to \ref{c}" a range?** Here it isn't, since "apply \cref{a} to \cref{c}" looks
+    the same, and nor is "Lemma \ref{a}--Lemma \ref{c}". Only the ends are cited.
+11. **Should a title that isn't understood be reported?** Here it's guessed at. "Application of Lemma
+    \ref{a}" proves that lemma, and "Proof of the bound from Theorem \ref{a}" only cites the theorem, and
+    goes to the result before it.
+
 ## Rules that must always hold
 1. Every result that takes part in a circular argument is reported, and no circle is made up.
 2. Only a reference inside a proof is a dependency, and a proof that names its own statement is never
@@ -35,10 +53,12 @@
 - An unknown heading needs a proof, unless it's declared in the `definition` or `remark` style.
 - A list inside a statement is a part of it, even if it's called `properties` or `hypotheses`.
 - A statement is shown by its heading and its first label, or by its place if it has no label.
-- A citation gives no credit beside a word such as "improves" or "generalizes".
+- A citation gives no credit beside words such as "improves" or "extension of", even in a name like
+  "Generalized Stokes theorem".
 - Credit doesn't excuse a conjecture, and the proof of a credited result is checked like any other.
 - A restatement comes from thm-restate, or is headed or titled like "Theorem \ref{a}, restated". Only
-  the original can declare a conjecture or give credit.
+  the original can declare a conjecture or give credit. One titled "of Theorem \ref{a}" or "see Theorem
+  \ref{a}" is a new result.
 - A label that's defined twice means the later place. An undefined one is only reported in a proof.
 
 **Proofs**
@@ -47,6 +67,7 @@
   reported and not guessed at, unless it's titled like "Second proof" or "Proof of (ii)".
 - A proof that follows a restatement goes to that, whatever its kind.
 - A title may name its subject in words, as in "Proof of the Main Theorem", but not by its number.
+- The argument of a `proofof` that the paper doesn't define names its subject, or is its label.
 - In a title, what follows words such as "using", "applying" or "conditional on", or comes before
   "implies", is cited and not proved.
 - A joint title lists its subjects with "and" or commas. Each may be named by a known heading or one of
@@ -57,7 +78,7 @@
   is a proof. A `\qed` in a statement isn't.
 - A joint proof may name any of its subjects. Each of them depends on all else that it cites.
 - What's inside a nested claim or proof counts for the proofs around it too. Such a claim shares the
-  declared conjectures of what they prove, and its proof may name that freely.
+  declared conjectures of what they prove, and its proof may name that freely, unless it's deferred.
 - A section headed "Proof of ..." counts for its running text, and not for the lemmas in it. If it
   holds a proof environment for its subject, only that counts.
 - `\ref{a}--\ref{c}` also cites the statements between them that have the same heading.
@@ -75,13 +96,14 @@
   or `\endinput` in a branch that TeX may skip is passed over.
 - An included file that holds a whole document ends only itself. If labeled statements came before it,
   they aren't taken for a preamble.
-- Definitions are global, and the latest wins. `\ref`, `\label`, `\cite` and `\input` can't be redefined.
-  But a definition in a branch that TeX may skip can't hide an argument or an environment that the one
-  before it shows. So the text of a paper's full version is read, whichever is defined last.
+- Definitions and switches are global, even in braces, and the latest wins. `\ref`, `\label`, `\cite` and
+  `\input` can't be redefined.
+- A definition in a branch that TeX may skip can't hide an argument or an environment that the one
+  before it shows. So the text of a paper's full version is read, and so are a draft's notes.
 - Both branches of a conditional are read, apart from `\iffalse`, `\iftrue`, `\if0` and `\newif`'s.
   So is each argument of `\ifthenelse`, `\DeclareOption` and the like, and a switch set there is unknown.
-- The arguments of `\vspace`, `\color`, `\index` and the like aren't text, and a bibliography ends the
-  section before it. Those of an unknown command are text.
+- The arguments of `\vspace`, `\color`, `\index` and the like aren't text, but those of an unknown command
+  are. A `thebibliography` ends the section before it.
 - A macro isn't expanded inside its own expansion. One that makes over 5 million tokens stops the run.
 - A macro with delimited parameters gets no arguments, so its `\ref{#1}` is an undefined label.
 - A document's class isn't read. An unknown command whose name ends in "ref" is a reference if its

@@ -34,7 +34,7 @@ or the command line is wrong, and 3 if the output couldn't be written.
 - **Files:** `\input`, `\include`, `\subfile`, `\import`, and packages that are beside the paper.
 - **References:** `\ref`, `\eqref`, `\cref`, `\autoref`, `\hyperref` and the like, ranges of them, and
   macros made with `\newcommand`, `\def`, `\let` or `\NewDocumentCommand`. It skips comments,
-  verbatim text and `\iffalse`.
+  verbatim text and `\iffalse`. Where it can't tell which branch TeX would take, it reads both.
 - **Statements:** the usual environments, and any from `\newtheorem` or `\declaretheorem`. A
   restatement counts as the statement that it repeats.
 - **Proofs:** environments such as `proof` and `proofof`. Each belongs to the statement that its title
@@ -45,18 +45,19 @@ or the command line is wrong, and 3 if the output couldn't be written.
 
 It isn't TeX, and doesn't know printed numbers, so it can't follow a typed "by Lemma 2.3". A proof
 that's only marked by `\textbf{Proof.}` or `\paragraph` is reported as missing. NOTES.md has the
-finer rules.
+finer rules, and its open questions give ways in which a flawed paper can still pass.
 
 ## What's proved, and what's tested
 The proofs begin at the paper's outline: its nested sections, statements and proofs, with their text.
-They take as given which statement each label stands for, which statements each proof is for, which
-dashes make a range, and each statement's kind, credit and declarations. From there it's proved that:
+They take as given which statements there are, which one each label stands for, which each proof is for,
+which dashes make a range, and each statement's kind, credit and declarations. From there it's proved
+that:
 - **Only proofs cite.** Every citation is at the place of a reference inside a proof environment or a
   section that proves something.
 - **No reference in a proof is lost.** Each one to a statement is a citation, as is each statement in a
   range, unless it's to what that proof, or one around it, is proving. A nested claim or proof counts
-  for the proof environments around it, a section counts only for its running text, and an empty proof
-  counts for nothing.
+  for the proof environments around it, and an empty proof counts for nothing. A "Proof of ..." section
+  counts only for its running text, and not at all if it holds another proof of its subject.
 - A proof environment that belongs to no statement and no other proof is reported. So is an undefined
   label in a proof, unless the command was only guessed to be a reference.
 - Every statement on a cycle is in a reported cycle, and every reported cycle is made of citations.
@@ -83,6 +84,7 @@ The rest is only tested:
 - Making the outline from files, macros and conditionals, and carrying each reference's line there.
 - Noticing that a file is missing, cut off or not LaTeX. An included file that's cut off between two
   statements can't be noticed, unless it's a document of its own.
+- That no source problem is made up.
 - All that the proofs take as given, which includes reading titles and recognizing restatements.
 - The wording of each line with its name and place, the summary, `--map`, and the JSON's places of proofs.
 - That no file outside the root is read.
