@@ -257,3 +257,48 @@ test "the example paper has one finding of each kind" with scenarios {
     ])
   })
 }
+
+test "the proof of an informal claim leaves a proof section its references" with scenarios {
+  lines = [
+    `\documentclass{amsart}`,
+    `\begin{document}`,
+    `\begin{conjecture}\label{c} Gaps are small.\end{conjecture}`,
+    `\begin{theorem}\label{t} There are many primes.\end{theorem}`,
+    `\section{Proof of Theorem~\ref{t}}`,
+    `By Conjecture~\ref{c} it is enough to bound the tail.`,
+    `\textbf{Claim.} The tail is small.`,
+    `\begin{proof} Sum it.\end{proof}`,
+    `\end{document}`,
+  ]
+
+  with_paper(lines, () => {
+    expect run_command("a.tex --map") == printed(1, [
+      "a.tex:3: Conjecture c",
+      "a.tex:4: Theorem t, proved at a.tex:5 and a.tex:8",
+      "  a.tex:6: cites Conjecture c",
+      "",
+      "a.tex:4: undeclared conjecture: Theorem t rests on Conjecture c",
+      "  a.tex:6: the proof of Theorem t cites Conjecture c",
+      "2 statements, 2 proofs, 1 citation: 1 undeclared conjecture.",
+    ])
+  })
+}
+
+test "a section's text only leads up to a proof that names its subject" with scenarios {
+  lines = [
+    `\documentclass{amsart}`,
+    `\begin{document}`,
+    `\begin{theorem}\label{t} There are many primes.\end{theorem}`,
+    `\begin{corollary}\label{k} There are some primes.\end{corollary}`,
+    `\begin{proof} By Theorem~\ref{t}.\end{proof}`,
+    `\section{Proof of Theorem~\ref{t}}`,
+    `We now prove the theorem that gave Corollary~\ref{k}.`,
+    `\begin{proof}[Proof of Theorem~\ref{t}] Count them.\end{proof}`,
+    `\end{document}`,
+  ]
+
+  with_paper(lines, () => {
+    expect run_command("a.tex")
+      == printed(0, ["2 statements, 2 proofs, 1 citation: nothing to report."])
+  })
+}
