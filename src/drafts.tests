@@ -23,7 +23,8 @@ type Placement =
   | after_restatement
   | after_repeat  // thm-restate's command comes before it.
   | section
-  | in_section  // It's a proof environment, in a section that's headed as its proof.
+  | in_section    // It's a titled proof environment, in a section that's headed as its proof.
+  | with_section  // It's such a section, with an untitled proof environment in it.
 
 // How a title refers to a statement. Only a proof's title has a note, as in "(upper bound)".
 type Naming = bare | linked | by_cleveref | with_note
@@ -98,7 +99,8 @@ fn Plan.is_in_appendix(self) -> Bool {
   match @placement {
     :adjacent => @kind is :conjecture
     :omitted | :in_statement | :before_statement => false
-    :deferred | :empty | :after_restatement | :after_repeat | :section | :in_section => true
+    :deferred | :empty | :after_restatement | :after_repeat => true
+    :section | :in_section | :with_section => true
   }
 }
 
@@ -192,7 +194,17 @@ fn Draft.add_distant_proof(edit self, number: Int) {
     }
     :in_section => {
       @add("\\section\{{title}} {decoy}")
+      @add_proof(number, subjects, "[{title}]")
+    }
+    :with_section => {
+      @add("\\section\{{title}}")
+      @open_proofs.push(subjects.map(subject => "s{subject}"))
+      @add_cite(:statement(plan.decoy, :plain))
+      _ = @open_proofs.pop()
       @add_proof(number, subjects, "")
+      @open_proofs.push(subjects.map(subject => "s{subject}"))
+      @count("s{plan.decoy}")  // The words after the proof are the section's too.
+      _ = @open_proofs.pop()
     }
     else => @add_proof(number, subjects, "[{title}]")
   }

@@ -93,10 +93,28 @@ test "a section that's headed as a proof is one, apart from the lemmas in it" {
   expect citations(lines) == ["a>b@5", "b>a@4"] and unproved(lines) == ["c"]
 }
 
-test "if such a section has a proof environment, the text around it doesn't count" {
-  heading = each(`\section`, `\subsection`, `\paragraph`) + `{Proof of Theorem \ref{a}}`
-  lines = [stated("theorem", "a"), stated("lemma", "b"), heading, `\ref{b}`, proved(`\ref{b}`)]
-  expect citations(lines) == ["a>b@5"] and unproved(lines) == ["b"]
+test "such a section's text counts unless a proof in it is named, restated or empty" {
+  (written, sets_aside) = each(
+    (titled_proof(each(`Proof of Theorem \ref{a}`, "Proof of the theorem"), `\ref{b}`), true),
+    (proved(`(of Theorem \ref{a}) \ref{b}`), true),
+    (`\begin{theorem}[\ref{a}, restated]\end{theorem}` + proved(`\ref{b}`), true),
+    (each("", stated("remark", "r"), `\textbf{Claim.}`) + proved(`\ref{b}`), false),
+    (proved(proved(`\ref{b}`)), false),
+    (titled_proof(each("Proof", "Sketch", "Proof of (ii)", "Second proof"), `\ref{b}`), false),
+  )
+
+  command = each(`\section`, `\subsection`, `\paragraph`)
+  heading = command + `{Proof of Theorem \ref{a}}`
+  lines = [stated("theorem", "a"), stated("lemma", "b"), heading, `\ref{b}`, written]
+  counts = not sets_aside and command != `\paragraph`
+  expect citations(lines).join(" ") == if counts { "a>b@4 a>b@5" } else { "a>b@5" }
+  expect unproved(lines) == ["b"] and problems(lines) == []
+}
+
+test "the text that leads up to an empty proof is no proof" {
+  placeholder = proved(each("", "% to do\n", `\label{p}`, proved("")))
+  expect unproved([stated("theorem", "a"), `\section{Proof of \ref{a}} Here it is.`, placeholder])
+    == ["a"]
 }
 
 test "a section that promises two proofs and gives one leaves the other missing" {
