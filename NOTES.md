@@ -16,11 +16,8 @@
 6. **Is a paper that takes in pages of a PDF read in full?** Here it isn't, since they may hold
    results. So an `\includepdf` exits with 2, even if it's only a cover page or a figure.
 
-Each of the next five can let a flawed paper pass as sound.
+Each of the rest can let a flawed paper pass as sound.
 
-7. **Does a "Proof of ..." section's text count if the section holds a proof environment too?** Here
-   it doesn't, since it often only leads up to the proof. But an untitled proof of a remark or of an
-   informal claim is taken for that environment, and then the section's references are lost.
 8. **Is a lemma inside a proof a part of that proof?** Here it is, if its own proof is inside too, and
    then it may name the theorem, even to use it. If its proof is deferred, naming the theorem counts as
    citing it, and the theorem only depends on the lemma by a `\ref`.
@@ -79,8 +76,9 @@ Each of the next five can let a flawed paper pass as sound.
 - A joint proof may name any of its subjects. Each of them depends on all else that it cites.
 - What's inside a nested claim or proof counts for the proofs around it too. Such a claim shares the
   declared conjectures of what they prove, and its proof may name that freely, unless it's deferred.
-- A section headed "Proof of ..." counts for its running text, and not for the lemmas in it. If it
-  holds a proof environment for its subject, only that counts.
+- A section headed "Proof of ..." counts for its running text, and not for the lemmas in it. That text
+  is set aside if the section holds a proof environment for its subject that names the subject, follows
+  a restatement of it, or is empty. Any other is a second proof.
 - `\ref{a}--\ref{c}` also cites the statements between them that have the same heading.
 
 **Reports**

@@ -3,6 +3,13 @@ import ./catalog { Catalog }
 import ./outline { Block, section_depth }
 import ./titles { Subject }
 
+pub type Basis =
+  | certain  // It names its subjects, or follows a restatement of one.
+  | implied  // Only its place says what it proves.
+
+// The subjects are empty unless the block is a proof of something.
+pub data Attachment { subjects: List<Size> = [], basis: Basis = :implied }
+
 // A stretch of the paper in which a proof may follow its statement without naming it. That's a
 // section, or the inside of a proof or a statement.
 type Scope {
@@ -10,32 +17,32 @@ type Scope {
   is_in_proof: Bool = false,
   stated: Set<Size> = Set(),
   last_proved: List<Size> = [],
-  waiting: Size? = none,  // The last statement that looks for a proof, until it gets one.
+  waiting: Size? = none,      // The last statement that looks for a proof, until it gets one.
+  is_restated: Bool = false,  // The waiting statement is a repeat.
   // A remark, a definition or a conjecture that has come since the last proof.
   aside: Size? = none,
 }
 
-// Returns the subjects of each block. They're empty unless it's a proof of something.
-pub fn subjects_of_blocks(blocks: [Block], catalog: Catalog) -> List<List<Size>> {
+pub fn attachments_of_blocks(blocks: [Block], catalog: Catalog) -> List<Attachment> {
   claim result.size == blocks.size
-  claim every index, list in result {
-    list.is_empty()
+  claim every index, attached in result {
+    attached.subjects.is_empty()
       or blocks[index].form is :demonstration
       or (blocks[index].form is :section(_)
         and titles.section_subject(blocks[index].title, catalog.headings) is not none)
   }
 
-  var scopes = List<Scope>(), inner_scopes = List<Size>(), all_subjects = List<List<Size>>()
+  var scopes = List<Scope>(), inner_scopes = List<Size>(), attachments = List<Attachment>()
   for index, block in blocks {
     parent = block.parent else {
       scopes.push(Scope {})
       inner_scopes.push(0)
-      all_subjects.push([])
+      attachments.push(Attachment {})
       continue
     }
 
     around = inner_scopes[parent]
-    var subjects = List<Size>()
+    var attached = Attachment {}
     inner: Scope? = match block.form {
       :statement(_) | :repeat(_) => {
         number = catalog.statement_of(index) else panic("the catalog has every statement")
@@ -49,18 +56,18 @@ pub fn subjects_of_blocks(blocks: [Block], catalog: Catalog) -> List<List<Size>>
       :demonstration => {
         title = block.heading + [:text(" ")] + block.title
         subject = titles.proof_subject(title, block.body, catalog.headings)
-        subjects = scopes[around].subjects(subject, catalog)
-        scopes[around].add_proof(subjects)
+        attached = scopes[around].attachment(subject, catalog)
+        scopes[around].add_proof(attached.subjects)
         Scope { is_in_proof: true }
       }
       :section(depth) => {
         if titles.section_subject(block.title, catalog.headings) is some(subject) {
-          subjects = scopes[around].subjects(subject, catalog)
+          attached = scopes[around].attachment(subject, catalog)
         }
 
-        if not subjects.is_empty() { scopes[around].add_proof(subjects) }
-        if depth <= section_depth or not subjects.is_empty() {
-          Scope { own: subjects }
+        if not attached.subjects.is_empty() { scopes[around].add_proof(attached.subjects) }
+        if depth <= section_depth or not attached.subjects.is_empty() {
+          Scope { own: attached.subjects }
         } else {
           none
         }
@@ -69,18 +76,20 @@ pub fn subjects_of_blocks(blocks: [Block], catalog: Catalog) -> List<List<Size>>
 
     inner_scopes.push(if inner is none { around } else { scopes.size })
     if inner is some(scope) { scopes.push(scope) }
-    all_subjects.push(subjects)
+    attachments.push(attached)
   }
 
-  all_subjects
+  attachments
 }
 
 // Whatever its kind, a statement is repeated so that its proof can follow.
 fn Scope.add_statement(edit self, number: Size, catalog: Catalog, is_repeat: Bool) {
   @stated.add(number)
-  match catalog.statements[number].role {
-    :result | :observation => @waiting = number
-    :conjecture | :background => if is_repeat { @waiting = number } else { @aside = number }
+  if is_repeat or catalog.statements[number].role is :result | :observation {
+    @waiting = number
+    @is_restated = is_repeat
+  } else {
+    @aside = number
   }
 }
 
@@ -90,18 +99,23 @@ fn Scope.add_proof(edit self, subjects: [Size]) {
   @last_proved = subjects
 }
 
-fn Scope.subjects(self, subject: Subject, catalog: Catalog) -> List<Size> {
+fn Scope.attachment(self, subject: Subject, catalog: Catalog) -> Attachment {
   match subject {
-    :labeled(list) => Set.of(catalog.mentions(list).map(mention => mention.target)).keys()
-    :named(key) => if @statement_named(key, catalog) is some(number) { [number] } else { [] }
+    :labeled(list) => certain(Set.of(catalog.mentions(list).map(mention => mention.target)).keys())
+    :named(key) => certain(if @statement_named(key, catalog) is some(one) { [one] } else { [] })
     :same_again(key) => {
-      if @statement_named(key, catalog) is some(number) { return [number] }
-      if @waiting is none and not @last_proved.is_empty() { return @last_proved }
-      @implied_subjects()
+      if @statement_named(key, catalog) is some(number) { return certain([number]) }
+      if @waiting is none and not @last_proved.is_empty() {
+        return Attachment { subjects: @last_proved }
+      }
+
+      @implied()
     }
-    :unsaid => @implied_subjects()
+    :unsaid => @implied()
   }
 }
+
+fn certain(take subjects: List<Size>) -> Attachment { Attachment { subjects, basis: :certain } }
 
 // "The lemma" is the last one in this scope, or else the paper's only one.
 fn Scope.statement_named(self, key: Str, catalog: Catalog) -> Size? {
@@ -111,8 +125,11 @@ fn Scope.statement_named(self, key: Str, catalog: Catalog) -> Size? {
 }
 
 // A proof never reaches back past another result, since a wrong guess would hide a missing proof.
-fn Scope.implied_subjects(self) -> List<Size> {
-  if @waiting is some(number) { return [number] }
-  if not @own.is_empty() { return @own }
-  if @aside is some(number) { [number] } else { [] }
+fn Scope.implied(self) -> Attachment {
+  if @waiting is some(number) {
+    return Attachment { subjects: [number], basis: if @is_restated { :certain } else { :implied } }
+  }
+
+  if not @own.is_empty() { return Attachment { subjects: @own } }
+  Attachment { subjects: if @aside is some(number) { [number] } else { [] } }
 }

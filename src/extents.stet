@@ -1,61 +1,74 @@
-// Decides which blocks are proofs, and which proofs each block's text counts for. `subjects` lists
-// the statements that each block is headed or placed as a proof of.
+// Decides which blocks are proofs, and which proofs each block's text counts for.
+import ./attach { Attachment }
+import ./flags { mark }
 import ./outline { Block, is_inside, paragraph_depth }
+import ./prose { prints_something }
 
 // A \paragraph is no proof, since nothing says where it ends.
-spec fn looks_like_proof(blocks: [Block], subjects: [List<Size>], index: Int) -> Bool {
+spec fn looks_like_proof(blocks: [Block], attachments: [Attachment], index: Int) -> Bool {
   0 <= index < blocks.size
-    and index < subjects.size
+    and index < attachments.size
     and (blocks[index].form is :demonstration
       or (blocks[index].form is :section(depth)
         and depth < paragraph_depth
-        and subjects[index].size > 0))
+        and attachments[index].subjects.size > 0))
+}
+
+spec fn holds_text(blocks: [Block], outer: Int) -> Bool {
+  any index, block in blocks {
+    is_inside(blocks, index, outer) and prints_something(block.body)
+  }
 }
 
 // A section only leads up to a proof of one of its subjects, unless that's a subsection for them
-// all.
-spec fn displaces(blocks: [Block], subjects: [List<Size>], inner: Int, outer: Int) -> Bool {
-  looks_like_proof(blocks, subjects, inner)
+// all, or may be the proof of something smaller. An empty one shows that the proof is still to
+// come.
+spec fn displaces(blocks: [Block], attachments: [Attachment], inner: Int, outer: Int) -> Bool {
+  looks_like_proof(blocks, attachments, inner)
     and 0 <= outer < inner
     and is_inside(blocks, inner, outer)
     and blocks[outer].form is :section(_)
-    and not (blocks[inner].form is :section(_) and subjects[inner] == subjects[outer])
-    and any subject in subjects[inner] { subjects[outer].has(subject) }
+    and if blocks[inner].form is :section(_) {
+      attachments[inner].subjects != attachments[outer].subjects
+    } else {
+      attachments[inner].basis is :certain or not holds_text(blocks, inner)
+    }
+    and any subject in attachments[inner].subjects { attachments[outer].subjects.has(subject) }
 }
 
-pub spec fn is_proof(blocks: [Block], subjects: [List<Size>], index: Int) -> Bool {
-  looks_like_proof(blocks, subjects, index)
-    and every inner in 0..blocks.size { not displaces(blocks, subjects, inner, index) }
+pub spec fn is_proof(blocks: [Block], attachments: [Attachment], index: Int) -> Bool {
+  looks_like_proof(blocks, attachments, index)
+    and every inner in 0..blocks.size { not displaces(blocks, attachments, inner, index) }
 }
 
 // A section's running text counts for the nearest proof that it's in. Any other block's counts for
 // every proof environment that it's in, so the lemmas in a section stand on their own.
-pub spec fn counts_for(blocks: [Block], subjects: [List<Size>], index: Int, owner: Int) -> Bool {
+pub spec fn counts_for(blocks: [Block], attachments: [Attachment], index: Int, owner: Int) -> Bool {
   0 <= owner <= index < blocks.size
     and is_inside(blocks, index, owner)
     and if blocks[index].form is :section(_) {
-      is_proof(blocks, subjects, owner) and every nearer in owner + 1..index + 1 {
-        not (is_inside(blocks, index, nearer) and is_proof(blocks, subjects, nearer))
+      is_proof(blocks, attachments, owner) and every nearer in owner + 1..index + 1 {
+        not (is_inside(blocks, index, nearer) and is_proof(blocks, attachments, nearer))
       }
     } else {
       blocks[owner].form is :demonstration
     }
 }
 
-pub spec fn are_owners(owners: [List<Size>], blocks: [Block], subjects: [List<Size>]) -> Bool {
+pub spec fn are_owners(owners: [List<Size>], blocks: [Block], attachments: [Attachment]) -> Bool {
   owners.size == blocks.size and every index, list in owners {
     every owner: Size {
-      list.has(owner) == counts_for(blocks, subjects, index, owner)
+      list.has(owner) == counts_for(blocks, attachments, index, owner)
     }
   }
 }
 
 // Lists the proofs that each block's text counts for.
-pub fn owners_of_blocks(blocks: [Block], subjects: [List<Size>]) -> List<List<Size>> {
-  require subjects.size == blocks.size
-  claim are_owners(result, blocks, subjects)
+pub fn owners_of_blocks(blocks: [Block], attachments: [Attachment]) -> List<List<Size>> {
+  require attachments.size == blocks.size
+  claim are_owners(result, blocks, attachments)
 
-  flags = proof_flags(blocks, subjects)
+  flags = proof_flags(blocks, attachments)
   var owners = List<List<Size>>()
   for index in 0..blocks.size {
     invariant owners.size == index
@@ -66,36 +79,60 @@ pub fn owners_of_blocks(blocks: [Block], subjects: [List<Size>]) -> List<List<Si
   owners
 }
 
-fn proof_flags(blocks: [Block], subjects: [List<Size>]) -> List<Bool> {
-  require subjects.size == blocks.size
+fn proof_flags(blocks: [Block], attachments: [Attachment]) -> List<Bool> {
+  require attachments.size == blocks.size
   claim result.size == blocks.size
-  claim every index, flag in result { flag == is_proof(blocks, subjects, index) }
+  claim every index, flag in result { flag == is_proof(blocks, attachments, index) }
 
+  is_filled = filled_flags(blocks)
   var flags = List<Bool>()
   for index, block in blocks {
     invariant every done, flag in flags {
       flag
-        == (looks_like_proof(blocks, subjects, done)
-          and every inner in 0..index { not displaces(blocks, subjects, inner, done) })
+        == (looks_like_proof(blocks, attachments, done)
+          and every inner in 0..index { not displaces(blocks, attachments, inner, done) })
     }
 
     flags.push(match block.form {
       :demonstration => true
-      :section(depth) => depth < paragraph_depth and not subjects[index].is_empty()
+      :section(depth) => depth < paragraph_depth and not attachments[index].subjects.is_empty()
       :statement(_) | :repeat(_) => false
     })
 
-    if flags[index] { clear_displaced(edit flags, blocks, subjects, index) }
+    may_displace =
+      block.form is :section(_) or attachments[index].basis is :certain or not is_filled[index]
+    if flags[index] and may_displace { clear_displaced(edit flags, blocks, attachments, index) }
   }
 
   flags
 }
 
-fn clear_displaced(edit flags: [Bool], blocks: [Block], subjects: [List<Size>], inner: Size) {
-  require inner < flags.size <= blocks.size, subjects.size == blocks.size
-  proved require looks_like_proof(blocks, subjects, inner)
+fn filled_flags(blocks: [Block]) -> List<Bool> {
+  claim result.size == blocks.size
+  claim every outer, flag in result { flag == holds_text(blocks, outer) }
+
+  var flags = List.filled(blocks.size, false)
+  for index, block in blocks {
+    invariant every outer, flag in flags {
+      flag == any done in 0..index {
+        is_inside(blocks, done, outer) and prints_something(blocks[done].body)
+      }
+    }
+
+    if not prose.is_blank(block.body) { mark(edit flags, outline.lineage(blocks, index)) }
+  }
+
+  flags
+}
+
+fn clear_displaced(edit flags: [Bool], blocks: [Block], attachments: [Attachment], inner: Size) {
+  require inner < flags.size <= blocks.size, attachments.size == blocks.size
+  proved require looks_like_proof(blocks, attachments, inner)
+  proved require blocks[inner].form is :section(_)
+    or attachments[inner].basis is :certain
+    or not holds_text(blocks, inner)
   claim every at, flag in flags {
-    flag == ((old flags)[at] and not displaces(blocks, subjects, inner, at))
+    flag == ((old flags)[at] and not displaces(blocks, attachments, inner, at))
   }
 
   lineage = outline.lineage(blocks, inner)
@@ -103,12 +140,14 @@ fn clear_displaced(edit flags: [Bool], blocks: [Block], subjects: [List<Size>], 
     invariant every at, flag in flags {
       flag
         == ((old flags)[at]
-          and not (lineage[..step].has(at) and displaces(blocks, subjects, inner, at)))
+          and not (lineage[..step].has(at) and displaces(blocks, attachments, inner, at)))
     }
 
     if outer == inner or blocks[outer].form is not :section(_) { continue }
-    is_part = blocks[inner].form is :section(_) and subjects[inner] == subjects[outer]
-    if not is_part and subjects[inner].any(subject => subjects[outer].has(subject)) {
+    is_part = blocks[inner].form is :section(_)
+      and attachments[inner].subjects == attachments[outer].subjects
+    if not is_part
+        and attachments[inner].subjects.any(subject => attachments[outer].subjects.has(subject)) {
       flags[outer] = false
     }
   }

@@ -1,5 +1,5 @@
 // Turns an outline into a paper, by attaching its proofs and resolving their references.
-import ./attach
+import ./attach { Attachment }
 import ./catalog { Catalog }
 import ./extents { are_owners, counts_for }
 import ./flags { mark }
@@ -11,21 +11,21 @@ import ./prose { Piece, prints_something }
 pub data Linked { paper: Paper, problems: List<Problem> }
 
 // Some text counts for this block as a proof. With none it's a placeholder, or no proof at all.
-pub spec fn has_text(blocks: [Block], subjects: [List<Size>], owner: Int) -> Bool {
+pub spec fn has_text(blocks: [Block], attachments: [Attachment], owner: Int) -> Bool {
   any index, block in blocks {
-    counts_for(blocks, subjects, index, owner) and prints_something(block.body)
+    counts_for(blocks, attachments, index, owner) and prints_something(block.body)
   }
 }
 
 pub spec fn is_mentioned(
   blocks: [Block],
   catalog: Catalog,
-  subjects: [List<Size>],
+  attachments: [Attachment],
   owner: Int,
   mention: Mention,
 ) -> Bool {
   any index, block in blocks {
-    counts_for(blocks, subjects, index, owner)
+    counts_for(blocks, attachments, index, owner)
       and catalog.refers(block.heading + block.title + block.body, mention)
   }
 }
@@ -33,12 +33,14 @@ pub spec fn is_mentioned(
 // The proof that begins at `owner` is inside another, which proves this statement.
 pub spec fn is_proved_around(
   blocks: [Block],
-  subjects: [List<Size>],
+  attachments: [Attachment],
   owner: Int,
   number: Size,
 ) -> Bool {
-  any outer, list in subjects {
-    outer != owner and counts_for(blocks, subjects, owner, outer) and list.has(number)
+  any outer, attached in attachments {
+    outer != owner
+      and counts_for(blocks, attachments, owner, outer)
+      and attached.subjects.has(number)
   }
 }
 
@@ -46,18 +48,18 @@ pub spec fn is_proof_at(
   written: Proof,
   blocks: [Block],
   catalog: Catalog,
-  subjects: [List<Size>],
+  attachments: [Attachment],
   owner: Int,
 ) -> Bool {
   0 <= owner < blocks.size
-    and owner < subjects.size
+    and owner < attachments.size
     and written.place == blocks[owner].place
-    and written.subjects == subjects[owner]
+    and written.subjects == attachments[owner].subjects
     and every number: Size {
-      written.outer_subjects.has(number) == is_proved_around(blocks, subjects, owner, number)
+      written.outer_subjects.has(number) == is_proved_around(blocks, attachments, owner, number)
     }
     and every mention: Mention {
-      written.mentions.has(mention) == is_mentioned(blocks, catalog, subjects, owner, mention)
+      written.mentions.has(mention) == is_mentioned(blocks, catalog, attachments, owner, mention)
     }
 }
 
@@ -66,16 +68,17 @@ pub spec fn are_proofs_of(
   proofs: [Proof],
   blocks: [Block],
   catalog: Catalog,
-  subjects: [List<Size>],
+  attachments: [Attachment],
 ) -> Bool {
   every written in proofs {
     any owner in 0..blocks.size {
-      has_text(blocks, subjects, owner) and is_proof_at(written, blocks, catalog, subjects, owner)
+      has_text(blocks, attachments, owner)
+        and is_proof_at(written, blocks, catalog, attachments, owner)
     }
   }
     and every owner in 0..blocks.size {
-      if has_text(blocks, subjects, owner) {
-        any written in proofs { is_proof_at(written, blocks, catalog, subjects, owner) }
+      if has_text(blocks, attachments, owner) {
+        any written in proofs { is_proof_at(written, blocks, catalog, attachments, owner) }
       }
     }
 }
@@ -85,17 +88,17 @@ pub spec fn reports_loose_ends(
   problems: [Problem],
   blocks: [Block],
   catalog: Catalog,
-  subjects: [List<Size>],
+  attachments: [Attachment],
 ) -> Bool {
   every index, block in blocks {
     every owner in 0..blocks.size {
-      if counts_for(blocks, subjects, index, owner) {
+      if counts_for(blocks, attachments, index, owner) {
         reports_undefined(problems, block.heading + block.title + block.body, catalog)
       }
     }
   }
     and every index, block in blocks {
-      if is_stray(blocks, subjects, index) {
+      if is_stray(blocks, attachments, index) {
         any problem in problems {
           problem.place == block.place and problem.fault is :unattached_proof
         }
@@ -114,12 +117,12 @@ spec fn reports_undefined(problems: [Problem], pieces: [Piece], catalog: Catalog
 }
 
 // A proof environment that proves nothing, and isn't a part of another.
-spec fn is_stray(blocks: [Block], subjects: [List<Size>], index: Int) -> Bool {
+spec fn is_stray(blocks: [Block], attachments: [Attachment], index: Int) -> Bool {
   0 <= index < blocks.size
-    and index < subjects.size
+    and index < attachments.size
     and blocks[index].form is :demonstration
-    and subjects[index].is_empty()
-    and every outer in 0..index { not counts_for(blocks, subjects, index, outer) }
+    and attachments[index].subjects.is_empty()
+    and every outer in 0..index { not counts_for(blocks, attachments, index, outer) }
 }
 
 pub fn link(blocks: [Block]) -> Linked {
@@ -127,35 +130,35 @@ pub fn link(blocks: [Block]) -> Linked {
     result.problems,
     blocks,
     Catalog(blocks),
-    attach.subjects_of_blocks(blocks, Catalog(blocks)),
+    attach.attachments_of_blocks(blocks, Catalog(blocks)),
   )
   claim are_proofs_of(
     result.paper.proofs,
     blocks,
     Catalog(blocks),
-    attach.subjects_of_blocks(blocks, Catalog(blocks)),
+    attach.attachments_of_blocks(blocks, Catalog(blocks)),
   )
 
   catalog = Catalog(blocks)
-  subjects = attach.subjects_of_blocks(blocks, catalog)
-  owners = extents.owners_of_blocks(blocks, subjects)
+  attachments = attach.attachments_of_blocks(blocks, catalog)
+  owners = extents.owners_of_blocks(blocks, attachments)
   paper = Paper {
-    statements: with_inherited_assumptions(catalog, blocks, subjects),
-    proofs: written_proofs(blocks, catalog, subjects, owners),
+    statements: with_inherited_assumptions(catalog, blocks, attachments),
+    proofs: written_proofs(blocks, catalog, attachments, owners),
   }
 
-  Linked { paper, problems: catalog.problems + problems_in(blocks, catalog, subjects, owners) }
+  Linked { paper, problems: catalog.problems + problems_in(blocks, catalog, attachments, owners) }
 }
 
 fn written_proofs(
   blocks: [Block],
   catalog: Catalog,
-  subjects: [List<Size>],
+  attachments: [Attachment],
   owners: [List<Size>],
 ) -> List<Proof> {
-  require subjects.size == blocks.size
-  proved require are_owners(owners, blocks, subjects)
-  claim are_proofs_of(result, blocks, catalog, subjects)
+  require attachments.size == blocks.size
+  proved require are_owners(owners, blocks, attachments)
+  claim are_proofs_of(result, blocks, catalog, attachments)
 
   mentions = mentions_by_owner(blocks, catalog, owners)
   is_written = text_flags(blocks, owners)
@@ -163,49 +166,51 @@ fn written_proofs(
   for index, block in blocks {
     invariant every written in proofs {
       any owner in 0..blocks.size {
-        has_text(blocks, subjects, owner) and is_proof_at(written, blocks, catalog, subjects, owner)
+        has_text(blocks, attachments, owner)
+          and is_proof_at(written, blocks, catalog, attachments, owner)
       }
     }
 
     invariant every owner in 0..index {
-      if has_text(blocks, subjects, owner) {
-        any written in proofs { is_proof_at(written, blocks, catalog, subjects, owner) }
+      if has_text(blocks, attachments, owner) {
+        any written in proofs { is_proof_at(written, blocks, catalog, attachments, owner) }
       }
     }
 
-    prove is_written[index] == has_text(blocks, subjects, index)
+    prove is_written[index] == has_text(blocks, attachments, index)
     if not is_written[index] { continue }
     written = Proof {
       place: block.place,
-      subjects: subjects[index],
-      outer_subjects: subjects_around(index, subjects, owners[index]),
+      subjects: attachments[index].subjects,
+      outer_subjects: subjects_around(index, attachments, owners[index]),
       mentions: mentions[index],
     }
 
     prove every number: Size {
-      written.outer_subjects.has(number) == is_proved_around(blocks, subjects, index, number)
+      written.outer_subjects.has(number) == is_proved_around(blocks, attachments, index, number)
     }
 
     prove every mention: Mention {
-      written.mentions.has(mention) == is_mentioned(blocks, catalog, subjects, index, mention)
+      written.mentions.has(mention) == is_mentioned(blocks, catalog, attachments, index, mention)
     }
 
-    prove is_proof_at(written, blocks, catalog, subjects, index)
+    prove is_proof_at(written, blocks, catalog, attachments, index)
     proofs.push(written)
   }
 
   proofs
 }
 
-fn subjects_around(index: Size, subjects: [List<Size>], owners: [Size]) -> List<Size> {
+fn subjects_around(index: Size, attachments: [Attachment], owners: [Size]) -> List<Size> {
   claim every number: Size {
-    result.has(number)
-      == any outer, list in subjects { outer != index and owners.has(outer) and list.has(number) }
+    result.has(number) == any outer, attached in attachments {
+      outer != index and owners.has(outer) and attached.subjects.has(number)
+    }
   }
 
   var around = List<Size>()
   for outer in owners {
-    if outer != index { around.extend(subjects[outer]) }
+    if outer != index { around.extend(attachments[outer].subjects) }
   }
 
   around
@@ -283,12 +288,12 @@ fn text_flags(blocks: [Block], owners: [List<Size>]) -> List<Bool> {
 fn problems_in(
   blocks: [Block],
   catalog: Catalog,
-  subjects: [List<Size>],
+  attachments: [Attachment],
   owners: [List<Size>],
 ) -> List<Problem> {
-  require subjects.size == blocks.size
-  proved require are_owners(owners, blocks, subjects)
-  claim reports_loose_ends(result, blocks, catalog, subjects)
+  require attachments.size == blocks.size
+  proved require are_owners(owners, blocks, attachments)
+  claim reports_loose_ends(result, blocks, catalog, attachments)
 
   var problems = List<Problem>()
   for index, block in blocks {
@@ -303,7 +308,7 @@ fn problems_in(
     }
 
     invariant every done in 0..index {
-      if is_stray(blocks, subjects, done) {
+      if is_stray(blocks, attachments, done) {
         any problem in problems {
           problem.place == blocks[done].place and problem.fault is :unattached_proof
         }
@@ -313,7 +318,7 @@ fn problems_in(
     if owners[index].is_empty() { continue }
 
     // With no statement of its own, a nested proof is just a part of the one around it.
-    if subjects[index].is_empty() and owners[index].all(owner => owner == index) {
+    if attachments[index].subjects.is_empty() and owners[index].all(owner => owner == index) {
       problems.push(Problem { place: block.place, fault: :unattached_proof })
     }
 
@@ -340,13 +345,13 @@ fn undefined_labels(pieces: [Piece], catalog: Catalog) -> List<Problem> {
 fn with_inherited_assumptions(
   catalog: Catalog,
   blocks: [Block],
-  subjects: [List<Size>],
+  attachments: [Attachment],
 ) -> List<Statement> {
   var statements = copy catalog.statements
   for number, index in catalog.first_blocks {
     for outer in outline.lineage(blocks, index) {
       if blocks[outer].form is not :demonstration { continue }
-      for subject in subjects[outer] {
+      for subject in attachments[outer].subjects {
         statements[number].declared.extend(catalog.statements[subject].declared)
       }
     }

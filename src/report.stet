@@ -1,6 +1,6 @@
 // All that was found in a paper, and how it's shown to a person.
 import printf
-import ./attach
+import ./attach { Attachment }
 import ./audit { Audit, Reliance }
 import ./catalog { Catalog }
 import ./chains { Chain, Citation }
@@ -23,15 +23,15 @@ pub table Verdict | exit_code: u8 {
 spec fn is_written(
   blocks: [Block],
   catalog: Catalog,
-  subjects: [List<Size>],
+  attachments: [Attachment],
   citation: Citation,
 ) -> Bool {
-  any owner, proved in subjects {
-    link.has_text(blocks, subjects, owner)
-      and proved.has(citation.from)
-      and not proved.has(citation.to)
-      and not link.is_proved_around(blocks, subjects, owner, citation.to)
-      and link.is_mentioned(blocks, catalog, subjects, owner, Mention {
+  any owner, attached in attachments {
+    link.has_text(blocks, attachments, owner)
+      and attached.subjects.has(citation.from)
+      and not attached.subjects.has(citation.to)
+      and not link.is_proved_around(blocks, attachments, owner, citation.to)
+      and link.is_mentioned(blocks, catalog, attachments, owner, Mention {
         target: citation.to,
         place: citation.place,
       })
@@ -40,28 +40,31 @@ spec fn is_written(
 
 // A reference is written at this place, inside a proof environment or a section that proves
 // something.
-spec fn is_in_a_proof(blocks: [Block], subjects: [List<Size>], place: Place) -> Bool {
+spec fn is_in_a_proof(blocks: [Block], attachments: [Attachment], place: Place) -> Bool {
   any index, block in blocks {
     any piece in block.heading + block.title + block.body {
       piece is :reference(label) and label.place == place
-    } and any outer, proved in subjects { is_inside(blocks, index, outer) and proved.size > 0 }
+    }
+      and any outer, attached in attachments {
+        is_inside(blocks, index, outer) and attached.subjects.size > 0
+      }
   }
 }
 
 pub fn Report.new(document: Document) -> Report {
   spec blocks = document.blocks
   spec catalog = Catalog(blocks)
-  spec subjects = attach.subjects_of_blocks(blocks, catalog)
+  spec attachments = attach.attachments_of_blocks(blocks, catalog)
   claim result.findings == audit.audit(result.paper)
   claim every citation: Citation {
-    result.findings.citations.has(citation) == is_written(blocks, catalog, subjects, citation)
+    result.findings.citations.has(citation) == is_written(blocks, catalog, attachments, citation)
   }
 
-  claim link.reports_loose_ends(result.problems, blocks, catalog, subjects)
+  claim link.reports_loose_ends(result.problems, blocks, catalog, attachments)
 
   // No author is accused because of a reference that's outside every proof.
   claim every citation in result.findings.citations {
-    is_in_a_proof(blocks, subjects, citation.place)
+    is_in_a_proof(blocks, attachments, citation.place)
   }
 
   // Nor is a result let off without a proof that has some text in it.
@@ -69,8 +72,8 @@ pub fn Report.new(document: Document) -> Report {
     result.findings.unproved.has(number)
       == (statement.role is :result
         and not statement.is_credited
-        and every owner, proved in subjects {
-          not (proved.has(number) and link.has_text(blocks, subjects, owner))
+        and every owner, attached in attachments {
+          not (attached.subjects.has(number) and link.has_text(blocks, attachments, owner))
         })
   }
 
