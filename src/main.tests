@@ -302,3 +302,25 @@ test "a section's text only leads up to a proof that names its subject" with sce
       == printed(0, ["2 statements, 2 proofs, 1 citation: nothing to report."])
   })
 }
+
+test "a title that only applies a lemma doesn't prove it" with scenarios {
+  lines = [
+    `\documentclass{amsart}`,
+    `\begin{document}`,
+    `\begin{lemma}\label{a} It is positive.\end{lemma}`,
+    `\begin{theorem}\label{t} It grows.\end{theorem}`,
+    `\begin{proof} There is one step.`,
+    `\begin{proof}[Application of Lemma~\ref{a}] Add it up.\end{proof}`,
+    `\end{proof}`,
+    `\begin{proof}[Application of Lemma~\ref{a}] Add it up again.\end{proof}`,
+    `\end{document}`,
+  ]
+
+  with_paper(lines, () => {
+    expect run_command("a.tex") == printed(1, [
+      "a.tex:3: missing proof: Lemma a has no proof or credit",
+      `a.tex:8: source problem: can't tell which statement this proves; name it with \ref in the title`,
+      "2 statements, 3 proofs, 1 citation: 1 missing proof, 1 source problem.",
+    ])
+  })
+}
