@@ -230,3 +230,88 @@ test "the argument of proofof may be a label, or words" {
   (name, left) = each(("a", "bc"), ("the Main Theorem", "bc"), ("Theorem 1.2", "abc"))
   expect left_by(`\begin{proofof}{` + name + `} x \end{proofof}`) == left
 }
+
+test "a title proves what follows a word for a proof" {
+  lead = each(
+    "Proofs of",
+    "Sketch for",
+    "Sketch of proof of",
+    "Deduction of",
+    "Beweis von",
+    "Preuve du",
+    "Démonstration du",
+    `D\'emonstration de la`,
+    "A direct proof of",
+    "Step 2: proof of",
+    "End of the proof of",
+    "Completing the proof of",
+    "Part 2 of the proof of",
+    "Proof of the deduction rule in",
+    `Proof that Lemma \ref{c} implies the bound in`,
+    `Proof: (i) $\Rightarrow$`,
+  )
+
+  expect left_by(titled_proof(lead + ` Theorem \ref{a}`)) == "bc"
+}
+
+test "a title proves what it only names, by any name that the statement has" {
+  (name, left) = each(
+    (each("", "Thm.", "the theorem", "Main Theorem") + ` \ref{t}`, "uzf"),
+    (each("", "Technical Lemma", "Key Lemma") + ` \ref{u}`, "tzf"),
+    (each("Covering", "Covering Lemma") + ` \ref{z}`, "tuf"),
+    ("the Technical Lemma", "tzf"),
+  )
+
+  lines = [
+    `\newtheorem{technical}{Technical Lemma}` + stated("theorem", "t") + stated("technical", "u"),
+    `\begin{lemma}[Covering]\label{z}\end{lemma}` + stated("lemma", "f"),
+    titled_proof(each("", "of ") + name),
+  ]
+
+  expect unproved(lines).join("") == left and problems(lines) == []
+}
+
+// Titles that mention the lemma a, whose title is Zorn, and don't say that they prove it.
+fn mentioning_title() -> Text {
+  name = each(`Lemma \ref{a}`, `\cref{a}`)
+  each(
+    each("Application of ", "Apply ", "Checking ", "Step 2: ", "Example: ", "Why ") + name,
+    each("Corollary of ", "A consequence of ", "of a variant of ", "(i) implies ") + name,
+    each("Application of the proof of ", "Remark on the proof of ", "Copying the proof of ") + name,
+    each("Sketch, in the spirit of ", "Proof sketch, recalling ", "Beweis mit ") + name,
+    each("Application", "Corollary") + " of " + each("the lemma", "Zorn"),
+  )
+}
+
+const mentioned = `\begin{lemma}[Zorn]\label{a}\end{lemma}`
+
+test "a title that only mentions a result is reported, and proves nothing" {
+  lines = [mentioned, each("", stated("fact", "f")), titled_proof(mentioning_title())]
+  expect unproved(lines) == ["a"] and problems(lines) == ["3: {unattached}"]
+  expect citations(lines) == []
+}
+
+test "inside another proof, a title that only mentions a result heads a part of it" {
+  step = titled_proof(mentioning_title(), "\n" + `\ref{f}`)
+  whole = each(proved(step), `\section{Proof of \ref{t}}` + each("", `\subsection{Step}`) + step)
+  lines = [mentioned + stated("fact", "f") + stated("theorem", "t"), whole]
+  expect unproved(lines) == ["a"] and problems(lines) == []
+  expect citations(lines).filter(citation => citation != "t>a@2") == ["t>f@3"]
+}
+
+test "a title that only mentions a result is reported in a section that's no proof" {
+  heading = each(`\section{Proofs of \cref{a,t}}` + titled_proof(`of \ref{t}`), `\section{More}`)
+  lines = [mentioned, stated("fact", "t"), heading, titled_proof(`Application of \ref{a}`)]
+  expect unproved(lines) == ["a"] and problems(lines) == ["4: {unattached}"]
+}
+
+test "what a paper's own proof environment prints first doesn't spoil its title" {
+  opening = each(
+    `\newenvironment{pf}[1][Proof]{\topsep6\p@\@plus6\p@\item[\itshape #1.]}{}\begin{pf}[NAME]`,
+    `\newenvironment{pf}[1]{\vskip 2pt plus 0.5ex {\bf #1}}{}\begin{pf}{NAME}`,
+  )
+
+  name = each(`Theorem \ref{a}`, `of Theorem \ref{a}`, `Proof of Theorem \ref{a}`)
+  expect left_by(opening.replace("NAME", name) + ` x \end{pf}`) == "bc"
+  expect left_by(`\begin{proofof}{the bound in Theorem \ref{a}} x \end{proofof}`) == "bc"
+}
