@@ -27,9 +27,6 @@ Each of the rest can let a flawed paper pass as sound.
    `\NewEnviron`, unless `--result` names them.
 10. **Is "Lemmas \ref{a} to \ref{c}" a range?** Here it isn't, since "apply \cref{a} to \cref{c}" looks
     the same, and nor is "Lemma \ref{a}--Lemma \ref{c}". Only the ends are cited.
-11. **Should a title that isn't understood be reported?** Here it's guessed at. "Application of Lemma
-    \ref{a}" proves that lemma, and "Proof of the bound from Theorem \ref{a}" only cites the theorem, and
-    goes to the result before it.
 
 ## Rules that must always hold
 1. Every result that takes part in a circular argument is reported, and no circle is made up.
@@ -41,6 +38,7 @@ Each of the rest can let a flawed paper pass as sound.
    statement says so.
 5. Each step of a reported chain gives the file and the line where that reference is written.
 6. A paper that couldn't be read in full never passes as sound.
+7. A result never counts as proved because a title only mentions it.
 
 ## Other rules
 **Statements**
@@ -64,6 +62,11 @@ Each of the rest can let a flawed paper pass as sound.
   reported and not guessed at, unless it's titled like "Second proof" or "Proof of (ii)".
 - A proof that follows a restatement goes to that, whatever its kind.
 - A title may name its subject in words, as in "Proof of the Main Theorem", but not by its number.
+- A title proves a statement only if a word for a proof comes before it, or nothing does but "of" and
+  the statement's name. The words are listed in src/titles.stet. "End of the proof of" counts, but
+  "Remark on the proof of", "Proof of a corollary of" and "Sketch, in the spirit of" don't.
+- A title that only mentions a statement heads a part of the proof environment or the "Proof of ..."
+  section that it's in. Anywhere else it's reported.
 - The argument of a `proofof` that the paper doesn't define names its subject, or is its label.
 - In a title, what follows words such as "using", "applying" or "conditional on", or comes before
   "implies", is cited and not proved.

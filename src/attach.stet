@@ -6,6 +6,7 @@ import ./titles { Subject }
 pub type Basis =
   | certain  // It names its subjects, or follows a restatement of one.
   | implied  // Only its place says what it proves.
+  | running  // It has no subject of its own, and goes with the running text of its section.
 
 // The subjects are empty unless the block is a proof of something.
 pub data Attachment { subjects: List<Size> = [], basis: Basis = :implied }
@@ -29,7 +30,7 @@ pub fn attachments_of_blocks(blocks: [Block], catalog: Catalog) -> List<Attachme
     attached.subjects.is_empty()
       or blocks[index].form is :demonstration
       or (blocks[index].form is :section(_)
-        and titles.section_subject(blocks[index].title, catalog.headings) is not none)
+        and titles.section_subject(blocks[index].title, catalog) is not none)
   }
 
   var scopes = List<Scope>(), inner_scopes = List<Size>(), attachments = List<Attachment>()
@@ -55,13 +56,14 @@ pub fn attachments_of_blocks(blocks: [Block], catalog: Catalog) -> List<Attachme
       }
       :demonstration => {
         title = block.heading + [:text(" ")] + block.title
-        subject = titles.proof_subject(title, block.body, catalog.headings)
+        subject = titles.proof_subject(title, block.body, catalog)
         attached = scopes[around].attachment(subject, catalog)
+        if subject is :unclear and blocks[parent].form is :section(_) { attached.basis = :running }
         scopes[around].add_proof(attached.subjects)
         Scope { is_in_proof: true }
       }
       :section(depth) => {
-        if titles.section_subject(block.title, catalog.headings) is some(subject) {
+        if titles.section_subject(block.title, catalog) is some(subject) {
           attached = scopes[around].attachment(subject, catalog)
         }
 
@@ -112,6 +114,7 @@ fn Scope.attachment(self, subject: Subject, catalog: Catalog) -> Attachment {
       @implied()
     }
     :unsaid => @implied()
+    :unclear => Attachment {}
   }
 }
 

@@ -247,6 +247,7 @@ test "a title proves what follows a word for a proof" {
     "Completing the proof of",
     "Part 2 of the proof of",
     "Proof of the deduction rule in",
+    "Proof of the extension of $f$ in",
     `Proof that Lemma \ref{c} implies the bound in`,
     `Proof: (i) $\Rightarrow$`,
   )
@@ -279,6 +280,8 @@ fn mentioning_title() -> Text {
     each("Corollary of ", "A consequence of ", "of a variant of ", "(i) implies ") + name,
     each("Application of the proof of ", "Remark on the proof of ", "Copying the proof of ") + name,
     each("Sketch, in the spirit of ", "Proof sketch, recalling ", "Beweis mit ") + name,
+    each("Proof of an application of ", "Proof of a corollary of ", "Proof: Apply ")
+      + `Lemma \ref{a}`,
     each("Application", "Corollary") + " of " + each("the lemma", "Zorn"),
   )
 }

@@ -6,6 +6,7 @@ import ./place { Place }
 import ./problem { Problem }
 import ./prose { Label, Piece }
 import ./restatements
+import ./roles
 import ./titles { Headings }
 
 pub type Catalog {
@@ -84,6 +85,14 @@ pub fn Catalog.statement_labeled(self, name: Str) -> Size? {
 
 // The statements that go by a name, in order. `key` comes from `titles.name_key`.
 pub fn Catalog.statements_named(self, key: Str) -> [Size] { @named.get(key) else [] }
+
+// Whether a name is a statement's heading, or another spelling of its kind such as "Thm".
+pub fn Catalog.is_headed(self, number: Size, key: Str) -> Bool {
+  heading = titles.name_key(@statements[number].heading)
+  key == heading
+    or (roles.noun_spelled(key) is some(noun)
+      and heading.words().any(word => roles.noun_spelled(word) == noun))
+}
 
 pub spec fn Catalog.stands_for(self, name: Str, target: Int) -> Bool {
   @labeled_blocks.get(name) is some(block)

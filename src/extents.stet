@@ -41,18 +41,28 @@ pub spec fn is_proof(blocks: [Block], attachments: [Attachment], index: Int) -> 
     and every inner in 0..blocks.size { not displaces(blocks, attachments, inner, index) }
 }
 
-// A section's running text counts for the nearest proof that it's in. Any other block's counts for
-// every proof environment that it's in, so the lemmas in a section stand on their own.
+spec fn is_running_text(blocks: [Block], attachments: [Attachment], index: Int) -> Bool {
+  0 <= index < blocks.size
+    and (blocks[index].form is :section(_) or any outer, attached in attachments {
+      is_inside(blocks, index, outer) and attached.basis is :running
+    })
+}
+
+spec fn is_proof_section(blocks: [Block], attachments: [Attachment], index: Int) -> Bool {
+  is_proof(blocks, attachments, index) and blocks[index].form is :section(_)
+}
+
+// A block's text counts for every proof environment that it's in. Only running text counts for a
+// section, and then for the nearest that's a proof, so the lemmas in a section stand on their own.
 pub spec fn counts_for(blocks: [Block], attachments: [Attachment], index: Int, owner: Int) -> Bool {
   0 <= owner <= index < blocks.size
     and is_inside(blocks, index, owner)
-    and if blocks[index].form is :section(_) {
-      is_proof(blocks, attachments, owner) and every nearer in owner + 1..index + 1 {
-        not (is_inside(blocks, index, nearer) and is_proof(blocks, attachments, nearer))
-      }
-    } else {
-      blocks[owner].form is :demonstration
-    }
+    and (blocks[owner].form is :demonstration
+      or (is_running_text(blocks, attachments, index)
+        and is_proof_section(blocks, attachments, owner)
+        and every nearer in owner + 1..index + 1 {
+          not (is_inside(blocks, index, nearer) and is_proof_section(blocks, attachments, nearer))
+        }))
 }
 
 pub spec fn are_owners(owners: [List<Size>], blocks: [Block], attachments: [Attachment]) -> Bool {
@@ -73,7 +83,7 @@ pub fn owners_of_blocks(blocks: [Block], attachments: [Attachment]) -> List<List
   for index in 0..blocks.size {
     invariant owners.size == index
 
-    owners.push(proofs_holding(blocks, flags, index))
+    owners.push(proofs_holding(blocks, attachments, flags, index))
   }
 
   owners
@@ -153,25 +163,24 @@ fn clear_displaced(edit flags: [Bool], blocks: [Block], attachments: [Attachment
   }
 }
 
-fn proofs_holding(blocks: [Block], flags: [Bool], index: Size) -> List<Size> {
-  require index < blocks.size, flags.size == blocks.size
+fn proofs_holding(
+  blocks: [Block],
+  attachments: [Attachment],
+  flags: [Bool],
+  index: Size,
+) -> List<Size> {
+  require index < blocks.size, flags.size == blocks.size, attachments.size == blocks.size
+  proved require every at, flag in flags { flag == is_proof(blocks, attachments, at) }
   claim every owner: Size {
-    result.has(owner)
-      == (owner <= index
-        and is_inside(blocks, index, owner)
-        and if blocks[index].form is :section(_) {
-          flags[owner] and every nearer in owner + 1..index + 1 {
-            not (is_inside(blocks, index, nearer) and flags[nearer])
-          }
-        } else {
-          blocks[owner].form is :demonstration
-        })
+    result.has(owner) == counts_for(blocks, attachments, index, owner)
   }
 
   lineage = outline.lineage(blocks, index)
-  if blocks[index].form is not :section(_) {
-    return lineage.filter(outer => blocks[outer].form is :demonstration)
-  }
-
-  if lineage.filter(outer => flags[outer]).max() is some(nearest) { [nearest] } else { [] }
+  var owners = lineage.filter(outer => blocks[outer].form is :demonstration)
+  is_running =
+    blocks[index].form is :section(_) or lineage.any(outer => attachments[outer].basis is :running)
+  if not is_running { return owners }
+  sections = lineage.filter(outer => flags[outer] and blocks[outer].form is :section(_))
+  if sections.max() is some(nearest) { owners.push(nearest) }
+  owners
 }

@@ -1,5 +1,6 @@
 // Makes sense of the English in titles, such as "Proof of Theorem \ref{a}, using Lemma \ref{b}".
 import unicode
+import ./catalog { Catalog }
 import ./prose { Label, Piece, Prose }
 import ./roles
 
@@ -9,6 +10,7 @@ pub type Subject =
   | named(Text)       // A statement, in words, as in "Proof of the Main Theorem".
   | same_again(Text)  // As in "Second proof" or "Proof of (ii)", unless the words name a statement.
   | unsaid
+  | unclear  // It may only mention a statement, as "Application of Lemma \ref{a}" does.
 
 type Term = word(Text) | reference(Label) | dash
 
@@ -25,6 +27,32 @@ const leaning_words: List<Text> = [
 ]
 
 const subject_words: List<Text> = ["of", "for", "to", "that", "by", "sketch", "idea", "outline"]
+
+const proof_words: List<Text> = [
+  "proof", "proofs", "proving", "pf", "sketch", "outline", "idea", "deduction", "derivation",
+  "demonstration", "beweis", "beweise", "beweisskizze", "beweisidee", "preuve", "preuves",
+  "démonstration", "démonstrations", "esquisse", "dimostrazione", "demostración", "demostracion",
+  "prueba",
+]
+
+// These stand for "of" or "for" after a word for a proof in another language.
+const foreign_subject_words: List<Text> = [
+  "von", "vom", "des", "der", "zu", "zum", "zur", "für", "fur", "de", "d", "du", "pour", "del",
+  "della", "di",
+]
+
+// "End of the proof of" leads to a subject, and "Remark on the proof of" doesn't.
+const stage_words: List<Text> = [
+  "beginning", "start", "step", "steps", "part", "half", "details", "continuation", "continuing",
+  "back", "return", "rest", "remainder", "end", "ending", "finishing", "completion", "completing",
+  "conclusion", "concluding", "overview", "strategy", "summary",
+]
+
+// "Proof of a corollary of" is a proof of something else.
+const offshoot_words: List<Text> = [
+  "application", "applications", "consequence", "consequences", "corollary", "variant", "analog",
+  "analogue", "generalization", "generalisation", "extension",
+]
 
 // These may stand between the subjects of a list, as in "\ref{a} and hence of its corollary
 // \ref{b}".
@@ -123,20 +151,25 @@ fn key_of(terms: [Term]) -> Text {
   words.join(" ")
 }
 
-pub fn proof_subject(title: [Piece], body: [Piece], headings: Headings) -> Subject {
-  terms = without_premises(terms_of(title))
+pub fn proof_subject(title: [Piece], body: [Piece], catalog: Catalog) -> Subject {
+  claimed = without_premises(terms_of(title))
+  terms = conclusion(claimed)
+  names = catalog.headings.naming_words(prose.plain_text(title))
   if terms.find_where(term => term is :reference(_)) is some(first) {
-    names = headings.naming_words(prose.plain_text(title))
-    return if leads_to_subject(terms[..first], names) {
-      :labeled(listed_labels(terms[first..], names))
-    } else {
-      :unsaid
-    }
+    if not leads_to_subject(terms[..first], names) { return :unsaid }
+    :reference(label) = terms[first] else panic("it was just found")
+    lead = claimed[..claimed.size - terms.size + first]
+    is_proved = is_name_alone(lead, label, names, catalog)
+      or announces_proof(lead, rest => is_name_alone(rest, label, names, catalog))
+    return if is_proved { :labeled(listed_labels(terms[first..], names)) } else { :unclear }
   }
 
-  if opening_subject(body, headings) is some(label) { return :labeled([:reference(label)]) }
+  if opening_subject(body, catalog.headings) is some(label) { return :labeled([:reference(label)]) }
+
   of = terms.find_where(term => term.is_word("of"))
   name = if of is some(at) { terms[at + 1..] } else { terms[..] }
+  is_mention = of is some(at) and at > 0 and not announces_proof(terms[..at + 1], _ => false)
+  if is_mention and not catalog.statements_named(key_of(name)).is_empty() { return :unclear }
   if name.any(term => term.is_result_noun()) { return :named(key_of(name)) }
   if (of is not none and not name.any(term => term.is_word("proof")))
       or terms.any(term => term.is_among(again_words)) {
@@ -147,19 +180,21 @@ pub fn proof_subject(title: [Piece], body: [Piece], headings: Headings) -> Subje
 }
 
 // Only a heading that begins "Proof of" counts, and so not "Outline of the proof of".
-pub fn section_subject(title: [Piece], headings: Headings) -> Subject? {
+pub fn section_subject(title: [Piece], catalog: Catalog) -> Subject? {
   terms = terms_of(title)
   start = try terms.find_where(term => term.is_word("proof") or term.is_word("proofs"))
-  is_lead = terms[..start].all(term => {
-    term is :word(word) and (word == "the" or word == "appendix" or is_item(word))
-  })
-
+  is_lead = terms[..start].all(term => term.is_numbering())
   if not is_lead or not (try terms.get(start + 1)).is_word("of") { return none }
-  match proof_subject(title, [], headings) {
+  match proof_subject(title, [], catalog) {
     :labeled(list) => :labeled(list)
     :named(key) | :same_again(key) => :named(key)
-    :unsaid => none
+    :unsaid | :unclear => none
   }
+}
+
+// As in "Appendix B: The".
+fn Term.is_numbering(self) -> Bool {
+  self is :word(word) and (word == "the" or word == "appendix" or is_item(word))
 }
 
 // "Proof of the bound in" leads to a subject, and "Proof, in the spirit of" only to a remark.
@@ -169,19 +204,65 @@ fn leads_to_subject(lead: [Term], names: Set<Text>) -> Bool {
   next.is_in(names) or next.is_among(subject_words)
 }
 
-// Cuts a title down to what's proved, so that "Proof that A implies B, using C" leaves "B".
+// Whether the words before a statement say that this is a proof of it.
+fn announces_proof(lead: [Term], is_name: fn([Term]) -> Bool) -> Bool {
+  if lead.find_last_where(term => term.is_word("of")) is some(of) and of > 0 {
+    if lead[of - 1].is_among(offshoot_words) and is_name(lead[of + 1..]) { return false }
+  }
+
+  for at, term in lead {
+    if not term.is_among(proof_words) { continue }
+    if is_about_a_proof(lead[..at]) { return false }
+    next = lead.get(at + 1) else return true
+    if next.is_among(proof_words) { continue }
+    if next.is_among(subject_words) or next.is_among(foreign_subject_words) { return true }
+    if is_name(lead[at + 1..]) or lead[at..].any(later => later.is_arrow()) { return true }
+  }
+
+  false
+}
+
+// Whether the words before "proof" only talk of one, as "Application of the" does.
+fn is_about_a_proof(before: [Term]) -> Bool {
+  for at in 1..before.size {
+    if before[at] is :word("of" | "on" | "about" | "to" | "in" | "the") {
+      return not (before[at - 1].is_among(stage_words) or before[at - 1].is_numbering())
+    }
+  }
+
+  false
+}
+
+// Whether the words before a reference are just "of" and the statement's name. A capital shows
+// nothing at the start of a title, where "Apply Lemma" looks like "Covering Lemma".
+fn is_name_alone(lead: [Term], label: Label, names: Set<Text>, catalog: Catalog) -> Bool {
+  has_of = lead is [:word("of"), ..]
+  name = if has_of { lead[1..] } else { lead[..] }
+  words = name.filter(term => term is not :word("the" | "main" | "key"))
+  if words.is_empty() or (words is [only] and only.is_result_noun()) { return true }
+  if has_of and words.all(term => term.is_in(names)) { return true }
+  if words.any(term => term is :reference(_)) { return false }
+  number = catalog.statement_labeled(label.name) else return false
+  own = if name[name.size - 1].is_result_noun() { name[..name.size - 1] } else { name }
+  catalog.is_headed(number, key_of(name))
+    or [name, own].any(part => catalog.statements_named(key_of(part)).has(number))
+}
+
+// Cuts "Proof of A, using B" down to "Proof of A".
 fn without_premises(terms: [Term]) -> [Term] {
   var end = 0
   while end < terms.size and not begins_premises(terms, end) { end += 1 }
   while 0 < end < terms.size and terms[end - 1] is :word("and" | "which") { end -= 1 }
-  claimed = terms[..end]
-  arrow = claimed.find_where(term => term.is_word("implies") or term.is_word("imply"))
-  if arrow is some(at) and claimed[at..].any(term => term is :reference(_)) {
-    return claimed[at + 1..]
-  }
-
-  claimed
+  terms[..end]
 }
+
+// Cuts "Proof that A implies B" down to "B".
+fn conclusion(claimed: [Term]) -> [Term] {
+  at = claimed.find_where(term => term.is_arrow()) else return claimed
+  if claimed[at..].any(term => term is :reference(_)) { claimed[at + 1..] } else { claimed }
+}
+
+fn Term.is_arrow(self) -> Bool { self is :word("implies" | "imply") }
 
 fn begins_premises(terms: [Term], at: Size) -> Bool {
   if terms[at..] is [first, :word("on" | "upon" | "to"), ..] and first.is_among(leaning_words) {

@@ -61,7 +61,7 @@ fn Reader.begin(edit self, edit input: Input, name: Str, token: Token) {
 
   // A paper's own proof environment prints a title, which may say what it proves.
   printed = if @definitions.get(name) is some(code) {
-    @prose_of(code.begin.expand(edit input, call)) + [:text(" ")]
+    without_lengths(@prose_of(code.begin.expand(edit input, call))) + [:text(" ")]
   } else if takes_subject(name) {
     @read_subject(edit input, place)
   } else {
@@ -69,6 +69,19 @@ fn Reader.begin(edit self, edit input: Input, name: Str, token: Token) {
   }
 
   @open_block(edit input, OpenEnvironment { name, place, is_bare: false }, printed)
+}
+
+// Drops what's left of commands such as \vskip 2pt, which would be taken for a title's first words.
+fn without_lengths(take printed: Prose) -> Prose {
+  [:text(text), ..] = printed else return printed
+  words = text.split_in(ascii_set(" [")).list()
+  start = words.find_where(word => not is_length(word)) else words.size
+  [:text(words[start..].join(" "))] + printed[1..]
+}
+
+fn is_length(word: Str) -> Bool {
+  word.trim_chars(ascii_set("0123456789.+-=")) is "" | "pt" | "em" | "ex" | "mm" | "cm" | "in"
+    | "plus" | "minus"
 }
 
 // A class may define \begin{proofof}{Theorem \ref{a}}, or \begin{proofof}{a}.
@@ -81,7 +94,7 @@ fn Reader.read_subject(edit self, edit input: Input, place: Place) -> Prose {
   input.put_back([opener])
   tokens = input.argument()
   if not tokens.all(token => token.kind is :character(_)) {
-    return [:text("of ")] + @prose_of(tokens)
+    return [:text("Proof of ")] + @prose_of(tokens)
   }
 
   [:reference(Label { name: lexer.spelling(tokens), place, is_guess: true })]
