@@ -324,3 +324,26 @@ test "a title that only applies a lemma doesn't prove it" with scenarios {
     ])
   })
 }
+
+test "a full proof may follow a sketch" with scenarios {
+  lines = [
+    `\documentclass{amsart}`,
+    `\begin{document}`,
+    `\begin{lemma}[\cite{w}]\label{a} It is positive.\end{lemma}`,
+    `\begin{theorem}\label{t} It grows.\end{theorem}`,
+    `\begin{proof}[Proof sketch] Add it up.\end{proof}`,
+    `Here are the details.`,
+    `\begin{proof} By Lemma~\ref{a}.\end{proof}`,
+    `\end{document}`,
+  ]
+
+  with_paper(lines, () => {
+    expect run_command("a.tex --map") == printed(0, [
+      "a.tex:3: Lemma a, credited to another paper",
+      "a.tex:4: Theorem t, proved at a.tex:5 and a.tex:7",
+      "  a.tex:7: cites Lemma a",
+      "",
+      "2 statements, 2 proofs, 1 citation: nothing to report.",
+    ])
+  })
+}
