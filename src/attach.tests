@@ -318,3 +318,40 @@ test "what a paper's own proof environment prints first doesn't spoil its title"
   expect left_by(opening.replace("NAME", name) + ` x \end{pf}`) == "bc"
   expect left_by(`\begin{proofof}{the bound in Theorem \ref{a}} x \end{proofof}`) == "bc"
 }
+
+fn sketch() -> Text {
+  each(
+    titled_proof(each("Proof sketch", "Sketch of proof", "Idea of the proof", "Proof (outline)")),
+    titled_proof(`Proof of Theorem \ref{t} (sketch)`),
+    `\begin{proofsketch} x \end{proofsketch}`,
+    `\newenvironment{sk}{\begin{proof}[Sketch]}{\end{proof}}\begin{sk} x \end{sk}`,
+  )
+}
+
+test "a proof after a sketch is a second proof, past anything but another result" {
+  (between, subject) = each(
+    (each("", "Details.", `\subsection{Details}`), "t"),
+    (stated(each("remark", "definition", "conjecture"), "r"), "t"),
+    (stated(each("lemma", "fact"), "r"), "r"),
+  )
+
+  full = each(proved(`\ref{a}`), titled_proof("Full proof", `\ref{a}`))
+  lines = [stated("lemma", "a") + stated("theorem", "t"), sketch(), between, full]
+  expect citations(lines) == ["{subject}>a@4"] and problems(lines) == []
+  expect unproved(lines) == ["a"]
+}
+
+test "a proof after a deferred sketch goes to what was sketched" {
+  statements = stated("theorem", "s") + stated("theorem", "t") + stated("lemma", "a")
+  lines = [statements, titled_proof(`Sketch of \cref{s,t}`), proved(`\ref{a}`)]
+  expect citations(lines) == ["s>a@3", "t>a@3"] and unproved(lines) == ["a"]
+}
+
+test "only one proof follows a sketch, and only in its section" {
+  before = each(
+    sketch() + each(proved("x"), stated("lemma", "a") + proved("x"), `\section{Next}`),
+    titled_proof("Proof, following an idea of Euler"),
+  )
+
+  expect problems([stated("theorem", "t"), before, proved("y")]) == ["3: {unattached}"]
+}
