@@ -60,6 +60,9 @@ Each of the rest can let a flawed paper pass as sound.
 - A proof that names no subject goes to the last result, fact or example before it in the same
   `\section`, past any remark, definition or conjecture. If that one has just been proved, it's
   reported and not guessed at, unless it's titled like "Second proof" or "Proof of (ii)".
+- After a sketch, the next proof in the same `\section` that names no subject is a second proof of what
+  was sketched, unless a result, fact or example comes between. A sketch has "sketch", "outline" or
+  "idea" in its title or in its environment's name.
 - A proof that follows a restatement goes to that, whatever its kind.
 - A title may name its subject in words, as in "Proof of the Main Theorem", but not by its number.
 - A title proves a statement only if a word for a proof comes before it, or nothing does but "of" and

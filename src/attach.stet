@@ -18,6 +18,7 @@ type Scope {
   is_in_proof: Bool = false,
   stated: Set<Size> = Set(),
   last_proved: List<Size> = [],
+  is_sketched: Bool = false,  // The last proof was a sketch, and no result has come since.
   waiting: Size? = none,      // The last statement that looks for a proof, until it gets one.
   is_restated: Bool = false,  // The waiting statement is a repeat.
   // A remark, a definition or a conjecture that has come since the last proof.
@@ -59,7 +60,7 @@ pub fn attachments_of_blocks(blocks: [Block], catalog: Catalog) -> List<Attachme
         subject = titles.proof_subject(title, block.body, catalog)
         attached = scopes[around].attachment(subject, catalog)
         if subject is :unclear and blocks[parent].form is :section(_) { attached.basis = :running }
-        scopes[around].add_proof(attached.subjects)
+        scopes[around].add_proof(attached.subjects, titles.is_sketch(block.environment, title))
         Scope { is_in_proof: true }
       }
       :section(depth) => {
@@ -90,15 +91,17 @@ fn Scope.add_statement(edit self, number: Size, catalog: Catalog, is_repeat: Boo
   if is_repeat or catalog.statements[number].role is :result | :observation {
     @waiting = number
     @is_restated = is_repeat
+    @is_sketched = false
   } else {
     @aside = number
   }
 }
 
-fn Scope.add_proof(edit self, subjects: [Size]) {
+fn Scope.add_proof(edit self, subjects: [Size], is_sketch: Bool = false) {
   if @waiting is some(number) and subjects.has(number) { @waiting = none }
   @aside = none
   @last_proved = subjects
+  @is_sketched = is_sketch and not subjects.is_empty()
 }
 
 fn Scope.attachment(self, subject: Subject, catalog: Catalog) -> Attachment {
@@ -113,7 +116,7 @@ fn Scope.attachment(self, subject: Subject, catalog: Catalog) -> Attachment {
 
       @implied()
     }
-    :unsaid => @implied()
+    :unsaid => if @is_sketched { Attachment { subjects: @last_proved } } else { @implied() }
     :unclear => Attachment {}
   }
 }

@@ -16,6 +16,7 @@ pub const paragraph_depth = 5
 pub data Block {
   form: Form,
   place: Place,
+  environment: Text = "",
   heading: Prose = [],  // What an environment always prints first, such as "Lemma".
   title: Prose = [],    // A section's heading, or what's in brackets after a \begin.
   body: Prose = [],     // This leaves out the blocks that are nested in it.

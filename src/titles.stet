@@ -28,11 +28,14 @@ const leaning_words: List<Text> = [
 
 const subject_words: List<Text> = ["of", "for", "to", "that", "by", "sketch", "idea", "outline"]
 
-const proof_words: List<Text> = [
-  "proof", "proofs", "proving", "pf", "sketch", "outline", "idea", "deduction", "derivation",
-  "demonstration", "beweis", "beweise", "beweisskizze", "beweisidee", "preuve", "preuves",
-  "démonstration", "démonstrations", "esquisse", "dimostrazione", "demostración", "demostracion",
-  "prueba",
+const sketch_words: List<Text> = [
+  "sketch", "outline", "idea", "beweisskizze", "beweisidee", "esquisse",
+]
+
+const proof_words: List<Text> = sketch_words + [
+  "proof", "proofs", "proving", "pf", "deduction", "derivation", "demonstration", "beweis",
+  "beweise", "preuve", "preuves", "démonstration", "démonstrations", "dimostrazione",
+  "demostración", "demostracion", "prueba",
 ]
 
 // These stand for "of" or "for" after a word for a proof in another language.
@@ -177,6 +180,13 @@ pub fn proof_subject(title: [Piece], body: [Piece], catalog: Catalog) -> Subject
   }
 
   :unsaid
+}
+
+// Either the environment's name says so, as `proofsketch` does, or its title.
+pub fn is_sketch(environment: Str, title: [Piece]) -> Bool {
+  terms = terms_of([:text(prose.plain_text(title))])
+  sketch_words.any(word => environment.lower_ascii().contains(word))
+    or without_premises(terms).any(term => term.is_among(sketch_words))
 }
 
 // Only a heading that begins "Proof of" counts, and so not "Outline of the proof of".

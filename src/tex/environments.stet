@@ -112,7 +112,8 @@ fn Reader.begin_restatable(edit self, edit input: Input, name: Str, place: Place
 
 fn Reader.open_block(edit self, edit input: Input, take open: OpenEnvironment, printed: Prose) {
   (form, heading) = @form_of(open.name) else panic("the caller has checked that it's a block")
-  var block = Block { form, place: open.place, heading, title: printed + @read_title(edit input) }
+  title = printed + @read_title(edit input)
+  var block = Block { form, place: open.place, environment: open.name, heading, title }
   if form is :demonstration {
     block.title.append(@take_references("proofname", open.place))
   } else {
