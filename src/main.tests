@@ -347,3 +347,42 @@ test "a full proof may follow a sketch" with scenarios {
     ])
   })
 }
+
+test "a range may be written with to, or with its heading twice" with scenarios {
+  lines = [
+    `\documentclass{amsart}`,
+    `\begin{document}`,
+    `\begin{lemma}\label{a} One.\end{lemma}`,
+    `\begin{lemma}\label{b} Two.\end{lemma}`,
+    `\begin{lemma}\label{c} Three.\end{lemma}`,
+    `\begin{proof}[Proof of Lemmas~\ref{a} to~\ref{c}] Count.\end{proof}`,
+    `\begin{theorem}\label{t} Four.\end{theorem}`,
+    `\begin{proof} By Lemmas~\ref{a} to~\ref{c}.\end{proof}`,
+    `\begin{theorem}\label{u} Five.\end{theorem}`,
+    `\begin{proof} By Lemma~\ref{a}--Lemma~\ref{c}.\end{proof}`,
+    `\begin{theorem}\label{v} Six.\end{theorem}`,
+    `\begin{proof} Apply Lemma~\ref{a} to Lemma~\ref{c}.\end{proof}`,
+    `\end{document}`,
+  ]
+
+  with_paper(lines, () => {
+    expect run_command("a.tex --map") == printed(0, [
+      "a.tex:3: Lemma a, proved at a.tex:6",
+      "a.tex:4: Lemma b, proved at a.tex:6",
+      "a.tex:5: Lemma c, proved at a.tex:6",
+      "a.tex:7: Theorem t, proved at a.tex:8",
+      "  a.tex:8: cites Lemma a",
+      "  a.tex:8: cites Lemma b",
+      "  a.tex:8: cites Lemma c",
+      "a.tex:9: Theorem u, proved at a.tex:10",
+      "  a.tex:10: cites Lemma a",
+      "  a.tex:10: cites Lemma b",
+      "  a.tex:10: cites Lemma c",
+      "a.tex:11: Theorem v, proved at a.tex:12",
+      "  a.tex:12: cites Lemma a",
+      "  a.tex:12: cites Lemma c",
+      "",
+      "6 statements, 4 proofs, 8 citations: nothing to report.",
+    ])
+  })
+}
