@@ -30,7 +30,8 @@ type Placement =
 type Naming = bare | linked | by_cleveref | with_note
 
 type Style = plain | clever | macro | in_argument | in_note | in_file
-type Cite = statement(Slot, Style) | inner_claim(Slot) | range(Slot, Slot)
+type RangeStyle = by_command | with_to | with_heading
+type Cite = statement(Slot, Style) | inner_claim(Slot) | range(Slot, Slot, RangeStyle)
 type Cites = List<Cite> where it.size <= 3
 
 // A claim that's stated partway through a proof.
@@ -285,11 +286,16 @@ fn Draft.add_cite(edit self, cite: Cite) {
       @add("Claim~\\ref\{c{to}}.")
       @count("c{to}")
     }
-    :range(first, last) => {
-      @add("\\crefrange\{s{first}}\{s{last}}.")
+    :range(first, last, style) => {
+      heading = @plans[last].kind.heading
+      @add(match style {
+        :by_command => "\\crefrange\{s{first}}\{s{last}}."
+        :with_to => "{heading}s~\\result\{{first}} to~\\result\{{last}}."
+        :with_heading => "{heading}~\\result\{{first}}--{heading}~\\result\{{last}}."
+      })
+
       @count("s{first}")
       @count("s{last}")
-      heading = @plans[last].kind.heading
       for between in first + 1..last {
         if [first, between].all(at => @plans[at].kind.heading == heading) { @count("s{between}") }
       }

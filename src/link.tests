@@ -307,3 +307,49 @@ test "a repeated label means its last place, however the blocks nest" (moves: Li
   expect citations(source).map(citation => citation.cut('@').0[..]) == expected.map(one => one[..])
   expect problems(source).filter(problem => problem.contains("also defined")) == repeats
 }
+
+// The statements a, b and c, which have one heading, with others between and after them.
+fn three_headed(heading: Str) -> Text {
+  "\\newtheorem\{kind}\{{heading}}"
+    + [("kind", "a"), ("kind", "b"), ("fact", "x"), ("kind", "c"), ("claim", "t")]
+      .map(((environment, label)) => stated(environment, label))
+      .join("")
+}
+
+test "each way to write a range works as a bare dash does, in a proof and in a title" {
+  (heading, one, many) = each(
+    ("Lemma", "Lemma", "Lemmas"),
+    ("Lemma", "lemma", "lemmata"),
+    ("Theorem", "Thm.", "Thms."),
+    ("Corollary", "Corollary", "Corollaries"),
+    ("Main Theorem", "Main Theorem", "Main Theorems"),
+    ("Addendum", "Addendum", "Addenda"),
+  )
+
+  range = each(
+    many + each(`~\ref{a} to~\ref{c}`, ` \ref{a}--\ref{c}`),
+    one + `~\ref{a}` + each("--", " - ", "–", " through ") + one + `~\ref{c}`,
+  )
+
+  statements = three_headed(heading)
+  expect citations([statements, proved("By {range}.")]) == ["t>a@2", "t>b@2", "t>c@2"]
+  written = each(titled_proof("Proof of {range}"), "\\section\{Proofs of {range}} x")
+  expect unproved([statements, written]) == ["t"] and citations([statements, written]) == []
+}
+
+test "what only looks like a range cites its ends, and a title proves just the first" {
+  text = each(
+    each("Lemma ", "the hypothesis ", "Lemmas: ", "this reduces ", "") + `\ref{a} to \ref{c}`,
+    `Lemma \ref{a}` + each(" to Lemma ", "--Theorem ", " -- but not Lemma ") + `\ref{c}`,
+    `Lemmas \ref{a} to ` + each("Lemma ", "get ") + `\ref{c}`,
+  )
+
+  expect citations([three_headed("Lemma"), proved(text)]) == ["t>a@2", "t>c@2"]
+  expect unproved([three_headed("Lemma"), titled_proof("Proof of {text}")]) == ["b", "c", "t"]
+}
+
+test "a range of conjectures in a statement declares them all" {
+  conjectures = ["a", "b", "c"].map(label => stated("conjecture", label)).join("")
+  range = each(`Conjectures \ref{a} to \ref{c}`, `Conjecture \ref{a}--Conjecture \ref{c}`)
+  expect reliant([conjectures, stated("theorem", "t", "Assume {range}."), proved(`\ref{b}`)]) == []
+}
