@@ -25,8 +25,6 @@ Each of the rest can let a flawed paper pass as sound.
    isn't read, and a package that's missing, or a file that a package includes, is taken to be part of
    TeX. References made by its macros are then lost. So are statements from `\newtcbtheorem` or
    `\NewEnviron`, unless `--result` names them.
-10. **Is "Lemmas \ref{a} to \ref{c}" a range?** Here it isn't, since "apply \cref{a} to \cref{c}" looks
-    the same, and nor is "Lemma \ref{a}--Lemma \ref{c}". Only the ends are cited.
 
 ## Rules that must always hold
 1. Every result that takes part in a circular argument is reported, and no circle is made up.
@@ -85,7 +83,9 @@ Each of the rest can let a flawed paper pass as sound.
 - A section headed "Proof of ..." counts for its running text, and not for the lemmas in it. That text
   is set aside if the section holds a proof environment for its subject that names the subject, follows
   a restatement of it, or is empty. Any other is a second proof.
-- `\ref{a}--\ref{c}` also cites the statements between them that have the same heading.
+- `\ref{a}--\ref{c}` also cites the statements between them that have the same heading. So does
+  `Lemmas \ref{a} to \ref{c}`, with a plural heading directly before it, and `\ref{a}--Lemma \ref{c}`,
+  where the word is the heading of both. "Through" counts as a dash. A title proves all of a range.
 
 **Reports**
 - A result that cites a conditional theorem has to declare the conjecture too. One conjecture may

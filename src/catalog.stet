@@ -94,6 +94,28 @@ pub fn Catalog.is_headed(self, number: Size, key: Str) -> Bool {
       and heading.words().any(word => roles.noun_spelled(word) == noun))
 }
 
+// Whether some prose ends with a range: "\ref{a}--\ref{c}", "Lemmas \ref{a} to \ref{c}" or
+// "\ref{a}--Lemma \ref{c}". Only its last five pieces matter.
+pub fn Catalog.ends_range(self, pieces: [Piece]) -> Bool {
+  [.., :reference(first), :text(between), :reference(last)] = pieces else return false
+  if between.trim() == "to" {
+    var lead = pieces[..pieces.size - 3]
+
+    // A link names its label twice, as in \hyperref[a]{\ref*{a}}.
+    if lead.last() is some(:reference(link)) and link.name == first.name {
+      lead = lead[..lead.size - 1]
+    }
+
+    return lead.last() is some(:text(text)) and @headings.ends_in_plural(text)
+  }
+
+  name = prose.after_dash(between) else return false
+  name.is_empty()
+    or (not name.starts_with("-") and [first, last].all(end => {
+      @statement_labeled(end.name) is some(number) and @is_headed(number, titles.name_key(name))
+    }))
+}
+
 pub spec fn Catalog.stands_for(self, name: Str, target: Int) -> Bool {
   @labeled_blocks.get(name) is some(block)
     and @numbers.get(block) is some(number)
@@ -121,7 +143,7 @@ pub spec fn Catalog.refers_at(self, pieces: [Piece], at: Int, mention: Mention) 
     and ((label.place == mention.place and @stands_for(label.name, mention.target))
       or (at >= 2
         and pieces[at - 2] is :reference(first)
-        and pieces[at - 1].is_dash()
+        and @ends_range(pieces[max(at - 4, 0)..at + 1])
         and first.place == mention.place
         and @is_in_range(first.name, label.name, mention.target)))
 }
@@ -148,7 +170,9 @@ fn Catalog.mentions_at(self, pieces: [Piece], at: Size) -> List<Mention> {
 
   :reference(label) = pieces[at] else return []
   var mentions = List<Mention>()
-  if at >= 2 and pieces[at - 2] is :reference(first) and pieces[at - 1].is_dash() {
+  if at >= 2
+      and pieces[at - 2] is :reference(first)
+      and @ends_range(pieces[max(at - 4, 0)..at + 1]) {
     mentions = @inside_range(first, label)
   }
 

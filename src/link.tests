@@ -353,3 +353,8 @@ test "a range of conjectures in a statement declares them all" {
   range = each(`Conjectures \ref{a} to \ref{c}`, `Conjecture \ref{a}--Conjecture \ref{c}`)
   expect reliant([conjectures, stated("theorem", "t", "Assume {range}."), proved(`\ref{b}`)]) == []
 }
+
+test "the ends of a range may be links" {
+  range = `Lemmas \hyperref[a]{\ref*{a}} to \hyperref[c]{\ref*{c}}`
+  expect citations([three_headed("Lemma"), proved(range)]).has("t>b@2")
+}

@@ -55,7 +55,16 @@ pub fn plain_text(prose: [Piece]) -> Text {
   whole.words().list().join(" ")
 }
 
+const dashes: List<Text> = ["--", "-", "–", "through"]
+
 // Whether this joins two references into a range, as in "Lemmas \ref{a}--\ref{c}".
-pub fn Piece.is_dash(self) -> Bool {
-  self is :text(text) and text.trim() is "-" | "--" | "–" | "through"
+pub fn Piece.is_dash(self) -> Bool { self is :text(text) and after_dash(text) == "" }
+
+// What follows the dash that a text begins with.
+pub fn after_dash(text: Str) -> Str? {
+  for dash in dashes {
+    if text.trim().strip_prefix(dash) is some(rest) { return rest }
+  }
+
+  none
 }

@@ -83,6 +83,15 @@ fn terms_of(pieces: [Piece]) -> List<Term> {
   terms
 }
 
+fn with_bare_dashes(title: [Piece], catalog: Catalog) -> Prose {
+  var pieces = copy title
+  for at in 2..title.size {
+    if catalog.ends_range(title[..at + 1]) { pieces[at - 1] = :text("--") }
+  }
+
+  pieces
+}
+
 // Drops what's in brackets from the start of a text, as in "(upper bound) and Theorem".
 fn without_note(text: Str) -> Str {
   (note, some(rest)) = text.trim_start().cut(')') else return text
@@ -124,6 +133,24 @@ fn Headings.is_kind(self, word: Str) -> Bool {
   )
 }
 
+// Each ending of a plural, and the singular's.
+const plural_endings: List<(Text, Text)> = [
+  ("s", ""),
+  ("ies", "y"),
+  ("es", "is"),
+  ("ata", "a"),
+  ("a", "um"),
+]
+
+// Whether a text ends with a word such as "Lemmas" or "Thms.".
+pub fn Headings.ends_in_plural(self, text: Str) -> Bool {
+  written = text.trim().trim_suffix(".")
+  word = words_of(written).last() else return false
+  unicode.lower(written).ends_with(word) and plural_endings.any(((plural, singular)) => {
+    word.strip_suffix(plural) is some(stem) and @is_kind("{stem}{singular}")
+  })
+}
+
 // The words of a text that name statements. That's each kind of statement, and the words with
 // capitals that lead up to one, as in "Key Lemma" but not in ", Adapting Lemma".
 fn Headings.naming_words(self, text: Str) -> Set<Text> {
@@ -155,7 +182,7 @@ fn key_of(terms: [Term]) -> Text {
 }
 
 pub fn proof_subject(title: [Piece], body: [Piece], catalog: Catalog) -> Subject {
-  claimed = without_premises(terms_of(title))
+  claimed = without_premises(terms_of(with_bare_dashes(title, catalog)))
   terms = conclusion(claimed)
   names = catalog.headings.naming_words(prose.plain_text(title))
   if terms.find_where(term => term is :reference(_)) is some(first) {
