@@ -149,6 +149,7 @@ pub spec fn Catalog.refers_at(self, pieces: [Piece], at: Int, mention: Mention) 
 }
 
 pub spec fn Catalog.refers(self, pieces: [Piece], mention: Mention) -> Bool {
+  opaque
   any at in 0..pieces.size { @refers_at(pieces, at, mention) }
 }
 
