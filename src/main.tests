@@ -386,3 +386,28 @@ test "a range may be written with to, or with its heading twice" with scenarios 
     ])
   })
 }
+
+test "a local setting hides no later reference" with scenarios {
+  lines = [
+    `\documentclass{amsart}`,
+    `\newif\iffull\fulltrue`,
+    `\newcommand{\lem}[1]{Lemma~\ref{#1}}`,
+    `\begin{document}`,
+    `{\fullfalse A short summary.}`,
+    `\begin{lemma}\label{a} One.\end{lemma}`,
+    `\begin{proof} \iffull By \lem{b}.\fi`,
+    `\renewcommand{\lem}[1]{x} That is all.\end{proof}`,
+    `\begin{lemma}\label{b} Two.\end{lemma}`,
+    `\begin{proof} By \lem{a}.\end{proof}`,
+    `\end{document}`,
+  ]
+
+  with_paper(lines, () => {
+    expect run_command("a.tex") == printed(1, [
+      "a.tex:6: circular argument: Lemma a depends on itself",
+      "  a.tex:7: the proof of Lemma a cites Lemma b",
+      "  a.tex:10: the proof of Lemma b cites Lemma a",
+      "2 statements, 2 proofs, 2 citations: 1 circular argument.",
+    ])
+  })
+}
