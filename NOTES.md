@@ -100,8 +100,10 @@ Each of the rest can let a flawed paper pass as sound.
   or `\endinput` in a branch that TeX may skip is passed over.
 - An included file that holds a whole document ends only itself. If labeled statements came before it,
   they aren't taken for a preamble.
-- Definitions and switches are global, even in braces, and the latest wins. `\ref`, `\label`, `\cite` and
-  `\input` can't be redefined.
+- The latest definition of a macro, switch or environment wins. Unless it's global, it ends with its
+  braces, `\begingroup` or environment. `\ref`, `\label`, `\cite` and `\input` can't be redefined.
+- An unknown command's braces may be no group, so what's set in them lasts only if it shows more, and a
+  switch that they change is unknown. What's set in `\AtBeginDocument` lasts.
 - A definition in a branch that TeX may skip can't hide an argument or an environment that the one
   before it shows. So the text of a paper's full version is read, and so are a draft's notes.
 - Both branches of a conditional are read, apart from `\iffalse`, `\iftrue`, `\if0` and `\newif`'s.

@@ -75,6 +75,7 @@ fn enclose_choice(edit input: Input, name: Str, place: Place) -> Bool {
 
   while input.next_if(token => token.kind is :open) is some(opener) {
     input.put_back([opener])
+    enclosed.push(Token { kind: :command(choice_marker), place })
     enclosed.append([opener] + input.argument() + [Token { kind: :close, place }])
   }
 
@@ -144,15 +145,16 @@ pub fn Expander.is_closed_later(self, input: Input) -> Bool {
 // \newif\iflong makes \longtrue and \longfalse, which set \iflong.
 fn Expander.declare_switch(edit self, edit input: Input, place: Place) {
   name = defined_name(edit input) else return
-  @meanings[name] = :alias("iffalse")
+  @set_meaning(name, :alias("iffalse"))
   for value in ["true", "false"] {
     body = ["let", name, "if{value}"].map(command => Token { kind: :command(command), place })
-    @meanings["{name.trim_prefix("if")}{value}"] = :macro(Frozen.of(Macro.constant(body)))
+    @set_meaning("{name.trim_prefix("if")}{value}", :macro(Frozen.of(Macro.constant(body))))
   }
 }
 
 // \setboolean{long}{true} and \booltrue{long} are other ways to write \longtrue.
 fn Expander.set_switch(edit self, edit input: Input, command: Str, place: Place) {
+  is_global = @is_global
   switch = @spell(input.argument())
   value = if command.starts_with("set") {
     @spell(input.argument()).lower_ascii()
@@ -160,6 +162,7 @@ fn Expander.set_switch(edit self, edit input: Input, command: Str, place: Place)
     copy command.trim_prefix("bool")
   }
 
+  @is_global = is_global
   input.put_back([Token { kind: :command("{switch}{value}"), place }])
 }
 

@@ -7,15 +7,6 @@ type OpenEnvironment {
   is_bare: Bool,  // It began with \name, and not with \begin{name}.
 }
 
-// Their text is dropped, or printed without being read as LaTeX.
-const hidden_environments: List<Text> = [
-  "comment", "verbatim", "verbatim*", "Verbatim", "lstlisting", "minted", "filecontents",
-  "filecontents*",
-]
-
-// What \newenvironment has said that \begin and \end stand for.
-type Definition { begin: Macro, end: Macro }
-
 fn Reader.define_environment(edit self, edit input: Input, syntax: Syntax) {
   name = @spell_argument(edit input)
   begin = macros.read_definition(edit input, syntax)
@@ -27,40 +18,47 @@ fn Reader.define_environment(edit self, edit input: Input, syntax: Syntax) {
 
   code = lexer.spelling(begin.body)
   if code.contains(`\begin{enumerate}`) or code.contains(`\begin{itemize}`) { @lists.add(name) }
-  @definitions[name] = Definition { begin, end: Macro.constant(input.argument()) }
+  definition = Frozen.of(Definition { begin, end: Macro.constant(input.argument()) })
+  @expander.set_environment(name, Environment { ..@expander.environment(name), definition })
 }
 
 // A branch that TeX may skip can't hide an environment that would otherwise be read.
 fn Reader.hide(edit self, name: Str) {
-  is_read = @shown.has(name) or @form_of(name) is not none
+  environment = @expander.environment(name)
+  is_read = environment.visibility is :shown or @form_of(name) is not none
   if is_read and @expander.is_undecided() { return }
-  _ = @shown.swap_remove(name)
-  @hidden.add(name)
+  @expander.set_environment(name, Environment { ..environment, visibility: :hidden })
 }
 
-fn Reader.show(edit self, name: Str) {
-  _ = @hidden.swap_remove(name)
-  @shown.add(name)
+fn Reader.show(edit self, name: Str, is_global: Bool = false) {
+  shown = Environment { ..@expander.environment(name), visibility: :shown }
+  @expander.set_environment(name, shown, is_global)
 }
 
 fn Reader.begin(edit self, edit input: Input, name: Str, token: Token) {
   place = token.place
   if name == "document" { return @begin_document(place) }
   if name == "thebibliography" { @outline.end_sections() }
-  if name.trim_suffix("*") == "restatable" { return @begin_restatable(edit input, name, place) }
-  if @hidden.has(name) {
+  Environment { visibility, definition } = @expander.environment(name)
+  if visibility is :hidden {
     if not input.skip_environment(name) { @report(place, :unclosed("\\begin\{{name}}")) }
     return
   }
 
+  // What \includecomment shows may be no group.
+  is_block = @form_of(name) is not none
+  is_included = visibility is :shown and definition is none and not is_block
+  @expander.enter(name, place, is_sure: not is_included)
+  if name.trim_suffix("*") == "restatable" { return @begin_restatable(edit input, name, place) }
+
   call = Token { ..token, kind: :command("begin {name}") }
-  if @form_of(name) is none {
-    if @definitions.get(name) is some(code) { @expander.call(edit input, code.begin, call) }
+  if not is_block {
+    if definition is some(code) { @expander.call(edit input, code.begin, call) }
     return
   }
 
   // A paper's own proof environment prints a title, which may say what it proves.
-  printed = if @definitions.get(name) is some(code) {
+  printed = if definition is some(code) {
     without_lengths(@prose_of(code.begin.expand(edit input, call))) + [:text(" ")]
   } else if takes_subject(name) {
     @read_subject(edit input, place)
@@ -124,8 +122,8 @@ fn Reader.open_block(edit self, edit input: Input, take open: OpenEnvironment, p
   @open_environments.push(open)
 }
 
-// A macro such as \proofname may be set to a reference for the sake of one environment. Groups
-// aren't tracked, so it's forgotten once that environment has used it.
+// A macro such as \proofname may be set to a reference for the sake of one environment. It's
+// forgotten once that environment has used it, so that it can't name the subject of the next.
 fn Reader.take_references(edit self, macro: Str, place: Place) -> Prose {
   pieces = @prose_of([Token { kind: :command(macro), place }])
   if prose.references(pieces).is_empty() { return [] }
@@ -134,14 +132,14 @@ fn Reader.take_references(edit self, macro: Str, place: Place) -> Prose {
 }
 
 fn Reader.end(edit self, edit input: Input, name: Str, token: Token) {
-  if name == "document" {
-    @end_document(edit input, token.place)
-  } else if @open_environments.find_last_where(open => open.name == name) is some(depth) {
+  if name == "document" { return @end_document(edit input, token.place) }
+  input.put_back([expander.leaving(name, token.place)])
+  if @open_environments.find_last_where(open => open.name == name) is some(depth) {
     @abandon_environments(depth + 1)
     @close_block()
   } else if @form_of(name) is not none {
     @report(token.place, :unopened(name))
-  } else if @definitions.get(name) is some(code) {
+  } else if @expander.environment(name).definition is some(code) {
     @expander.call(edit input, code.end, Token { ..token, kind: :command("end {name}") })
   }
 }
@@ -179,6 +177,7 @@ fn Reader.begin_document(edit self, place: Place) {
 
   // A chapter that's checked by itself has no preamble, but may include a figure that has.
   is_preamble = not @has_document and (@open_files.size == 1 or not @has_labeled_statement())
+  if @has_document { @expander.enter("document", place) } else { @expander.forget_groups() }
   @has_document = true
   if not is_preamble { return }
   @outline = Outline(place)
@@ -200,6 +199,7 @@ fn Reader.end_document(edit self, edit input: Input, place: Place) {
     return
   }
 
+  @expander.leave("document")
   begun = @open_documents.pop()
   if @may_be_skipped(edit input) { return }
   is_inner = begun?.file == place.file or not @open_documents.is_empty()

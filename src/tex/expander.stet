@@ -1,9 +1,10 @@
 // Records the paper's macros and expands them, so that what's left is text and known commands.
-part conditionals
+part conditionals, groups
 
 import ../place { Place }
 import ../problem { Problem }
 import ./commands { Syntax, command_named }
+import ./definitions { Environment }
 import ./input { Input }
 import ./lexer { Token }
 import ./macros { Macro }
@@ -14,11 +15,14 @@ const max_expansion = 5_000_000
 
 type Meaning = macro(Frozen<Macro>) | alias(command: Text)
 
-// Definitions are global, and the latest that's sure to be made wins. Braces can't be told from a
-// group without knowing every package's commands.
+// The latest definition that's sure to be made wins, until its group ends.
 pub type Expander {
   meanings: Map<Text, Meaning> = Map(),
+  environments: Map<Text, Environment> = Map(),
   branches: List<Branch> = [],
+  groups: List<Group> = [],
+  next_braces: Fate = :undone,  // This goes by the token before them.
+  is_global: Bool = false,      // \global has just been read.
   expanded: Size = 0,
 }
 
@@ -26,6 +30,16 @@ pub fn Expander.new() -> Expander { Expander {} }
 
 // Returns the next token that isn't a macro, a conditional or part of a definition.
 pub fn Expander.next(edit self, edit input: Input) -> Token? {
+  token = @next_expanded(edit input) else {
+    @next_braces = :undone
+    return none
+  }
+
+  @follow_group(token)
+  token
+}
+
+fn Expander.next_expanded(edit self, edit input: Input) -> Token? {
   loop {
     if input.is_at_source() { @expanded = 0 }
     var token = try input.next()
@@ -49,6 +63,8 @@ pub fn Expander.next(edit self, edit input: Input) -> Token? {
       some(:copy_meaning) => @copy_meaning(edit input, token)
       else => return token
     }
+
+    @is_global = false
   }
 }
 
@@ -107,17 +123,22 @@ fn Expander.copy_meaning(edit self, edit input: Input, definer: Token) {
 // A definition that TeX may skip can't hide what the one before it shows. But one that a macro
 // makes just replaces it, since that's how a theorem's name is set before each use.
 fn Expander.assign(edit self, name: Str, take meaning: Meaning, definer: Token) {
+  is_global = @is_global or definer.is_command("gdef") or definer.is_command("xdef")
   if @is_undecided() and definer.origin is none and @meanings.get(name) is some(earlier) {
-    @meanings[name] = fuller_meaning(earlier, meaning, definer.place)
+    @set_meaning(name, fuller_meaning(earlier, meaning, definer.place), is_global)
   } else {
-    @meanings[name] = meaning
+    @set_meaning(name, meaning, is_global)
   }
 }
 
 fn fuller_meaning(earlier: Meaning, later: Meaning, place: Place) -> Meaning {
   is_less = later.as_macro(place).shows_less_than(earlier.as_macro(place))
   (kept, other) = if is_less { (earlier, later) } else { (later, earlier) }
-  :macro(macro) = kept else return kept
+  kept.with_arguments_of(other, place)
+}
+
+fn Meaning.with_arguments_of(self, other: Meaning, place: Place) -> Meaning {
+  :macro(macro) = self else return self
   :macro(Frozen.of(macro.with_arguments_of(other.as_macro(place), place)))
 }
 

@@ -53,6 +53,12 @@ fn Reader.include(edit self, edit input: Input, style: IncludeStyle, place: Plac
   }
 
   name = @expander.spell(file_name(edit input)).trim_chars("\"")
+
+  // The arguments that follow are a choice.
+  if style is :if_exists {
+    input.put_back([Token { kind: :command("IfFileExists"), place }])
+  }
+
   source = @find_source([folder + name, name], place) else {
     // A package's own includes are mostly optional settings, or parts of TeX.
     is_optional = style is :if_exists or @file().identity.ends_with(".sty")

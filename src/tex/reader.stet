@@ -9,6 +9,7 @@ import ../roles { Noun, Role }
 import ../sources { Source, Sources }
 import ../titles
 import ./commands { Command, IncludeStyle, Syntax }
+import ./definitions { Definition, Environment }
 import ./expander { Expander }
 import ./formats
 import ./inline as running_text
@@ -23,9 +24,6 @@ type Reader {
   outline: Outline,
   chosen_roles: Map<Text, Role>,
   declarations: Map<Text, Declaration> = Map(),
-  definitions: Map<Text, Definition> = Map(),
-  hidden: Set<Text> = Set.of(hidden_environments),
-  shown: Set<Text> = Set(),  // The environments that the paper has said to print.
   lists: Set<Text> = Set(),
   restatables: Map<Text, Size> = Map(),  // The block that each such command prints again.
   packages: Set<Text> = Set(),
@@ -62,7 +60,10 @@ fn Reader.read_token(edit self, edit input: Input, token: Token) {
     some(:begin) => @begin(edit input, @spell_argument(edit input), token)
     some(:end) => @end(edit input, @spell_argument(edit input), token)
     some(:section(depth)) => {
-      title = @prose_of(running_text.main_argument(edit input))
+      tokens = running_text.main_argument(edit input)
+      @expander.enter("section", token.place)
+      title = @prose_of(tokens)
+      @expander.leave("section")
       @outline.start_section(depth, token.place, title)
     }
     some(:include(style)) => @include(edit input, style, token.place)

@@ -437,6 +437,7 @@ test "a setting in braces or an environment that may be no group still shows its
   place = each(
     `\AtBeginDocument{X}`,
     `\DeclareVoidOption{full}{X}`,
+    `\pgfkeys{full/.code={X}}`,
     `\InputIfFileExists{b}{}{X}`,
     `\includecomment{long}\begin{long}X\end{long}`,
   )

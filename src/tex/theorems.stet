@@ -8,7 +8,7 @@ fn Reader.declare_theorem(edit self, edit input: Input) {
   name = @spell_argument(edit input)
   heading = running_text.main_argument(edit input)
   _ = input.optional_argument()
-  @show(name)
+  @show(name, is_global: true)
   @declarations[name] = Declaration { heading, is_plain: @is_style_plain }
 }
 

@@ -1,0 +1,175 @@
+// Braces, \begingroup and environments, at whose end TeX undoes what was set inside them.
+part of expander
+
+type Opener = brace | command | environment(Text)
+
+// What becomes of a definition when its group ends.
+type Fate =
+  | undone
+  | kept     // The braces only hold code for a command to run.
+  | unknown  // They're an unknown command's argument, so either may be true.
+
+// The maps hold what each name meant before the group first changed it.
+type Group {
+  opener: Opener,
+  fate: Fate,
+  place: Place,
+  meanings: Map<Text, Meaning?> = Map(),
+  environments: Map<Text, Environment> = Map(),
+}
+
+// This comes before each argument of a macro such as \ifthenelse. No source can spell it.
+const choice_marker = "one choice"
+
+// This and an environment's name come after its closing code.
+const leaving_marker = "leave "
+
+// Notes what a token that's being passed on does to the groups.
+fn Expander.follow_group(edit self, token: Token) {
+  is_global = replace(edit @is_global, false)
+  match token.kind {
+    :space => @is_global = is_global
+    :open => @open_group(:brace, replace(edit @next_braces, :undone), token.place)
+    :close => @next_braces = if @close_group(:brace) is some(:kept | :unknown) {
+      :unknown
+    } else {
+      :undone
+    }
+    // An argument may follow these, as in \a*{…}, \a[b]{…} and key={…}.
+    :character('*' | '[' | ']' | '>' | '=') => @next_braces = :unknown
+    :character(_) => @next_braces = :undone
+    :command(name) => {
+      @next_braces = :undone
+      match name {
+        "global" => @is_global = true
+        "long" | "outer" | "protected" | "expandafter" => @is_global = is_global
+        "bgroup" => @open_group(:brace, :undone, token.place)
+        "egroup" => _ = @close_group(:brace)
+        "begingroup" => @open_group(:command, @fate_here(), token.place)
+        "endgroup" => _ = @close_group(:command)
+        "par" => {}
+        else => if name.strip_prefix(leaving_marker) is some(environment) {
+          @leave(environment)
+        } else {
+          @next_braces = fate_in_argument(name)
+        }
+      }
+    }
+  }
+}
+
+fn fate_in_argument(command: Str) -> Fate {
+  is_hook = command is "AtBeginDocument" | "AtEndOfClass" | "AtEndOfPackage" | "AtEndPreamble"
+  if is_hook or command == choice_marker { return :kept }
+  if command_named(command) is none { :unknown } else { :undone }
+}
+
+// If each branch of a conditional opens a group, it may be the wrong one that's closed.
+fn Expander.fate_here(self) -> Fate {
+  if @is_undecided() { :unknown } else { :undone }
+}
+
+pub fn Expander.enter(edit self, environment: Str, place: Place, is_sure: Bool = true) {
+  @open_group(:environment(environment), if is_sure { @fate_here() } else { :unknown }, place)
+}
+
+pub fn Expander.leave(edit self, environment: Str) { _ = @close_group(:environment(environment)) }
+
+// The token that leaves an environment when it's read.
+pub fn leaving(environment: Str, place: Place) -> Token {
+  Token { kind: :command("{leaving_marker}{environment}"), place }
+}
+
+// What's been defined stays, whatever closes later.
+pub fn Expander.forget_groups(edit self) { @groups.clear() }
+
+fn Expander.open_group(edit self, take opener: Opener, fate: Fate, place: Place) {
+  @groups.push(Group { opener, fate, place })
+}
+
+// Closes the last group that began this way, and any that were left open inside it.
+fn Expander.close_group(edit self, opener: Opener) -> Fate? {
+  depth = try @groups.find_last_where(group => group.opener == opener)
+  fate = @groups[depth].fate
+  while @groups.size > depth and @groups.pop() is some(group) { @undo(group) }
+  fate
+}
+
+// What outlasts a group is set again, so that the group around it can undo that.
+fn Expander.undo(edit self, group: Group) {
+  for name, outer in group.meanings {
+    inner: Meaning? = @meanings.get(name)
+    if outer is some(meaning) { @meanings[name] = meaning } else { @forget(name) }
+    if group.fate is :undone { continue }
+    local = inner else continue
+    lasting = if group.fate is :kept {
+      local
+    } else {
+      @either_meaning(name, local, group.place) else continue
+    }
+
+    @set_meaning(name, lasting)
+  }
+
+  for name, outer in group.environments {
+    inner = @environment(name)
+    @environments[name] = outer
+    shows_more = inner.visibility is :shown and outer.visibility is not :shown
+    if group.fate is :kept or (group.fate is :unknown and shows_more) {
+      @set_environment(name, inner)
+    }
+  }
+}
+
+// What a command should mean if `local` may or may not have replaced its present meaning. Returns
+// none if it needn't change.
+fn Expander.either_meaning(self, name: Str, local: Meaning, place: Place) -> Meaning? {
+  present = @meanings.get(name) else :alias(name)
+  if local is :alias(command) and tex_conditionals.has(command) {
+    return if present is :alias(same) and same == command { none } else { :alias(undecided_switch) }
+  }
+
+  is_new =
+    not @meanings.has(name) and commands.command_of(Token { kind: :command(name), place }) is none
+  is_fuller = @may_refer(local.as_macro(place)) and not @may_refer(present.as_macro(place))
+  if is_new or is_fuller { return local.with_arguments_of(present, place) }
+  if @meanings.has(name) { present.with_arguments_of(local, place) } else { none }
+}
+
+// Whether it has a known command in it, or a macro that might lead to one.
+fn Expander.may_refer(self, macro: Macro) -> Bool {
+  macro.body.any(token => {
+    token.kind is :command(name)
+      and (@meanings.has(name) or command_named(name) is not (none | some(:unprinted(_))))
+  })
+}
+
+fn Expander.set_meaning(edit self, name: Str, take meaning: Meaning, is_global: Bool = false) {
+  if is_global {
+    for edit group in @groups { _ = group.meanings.swap_remove(name) }
+  } else if edit @groups.last() is some(group) {
+    _ = group.meanings.get_or_insert(name, @meanings.get(name))
+  }
+
+  @meanings[name] = meaning
+}
+
+pub fn Expander.environment(self, name: Str) -> Environment {
+  @environments.get(name) else Environment.standard(name)
+}
+
+pub fn Expander.set_environment(
+  edit self,
+  name: Str,
+  take environment: Environment,
+  is_global: Bool = false,
+) {
+  outer = @environment(name)
+  if is_global {
+    for edit group in @groups { _ = group.environments.swap_remove(name) }
+  } else if edit @groups.last() is some(group) {
+    _ = group.environments.get_or_insert(name, outer)
+  }
+
+  @environments[name] = environment
+}
