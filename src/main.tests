@@ -411,3 +411,35 @@ test "a local setting hides no later reference" with scenarios {
     ])
   })
 }
+
+test "a journal's class beside the paper is read" with scenarios {
+  lines = [
+    `\documentclass[final]{jrnl}`,
+    `\begin{document}`,
+    `\begin{mainres}\label{a} The upper bound holds.\end{mainres}`,
+    `\begin{mainres}\label{b} The lower bound holds.\end{mainres}`,
+    `\begin{proof} By \thm{a}.\end{proof}`,
+    `\section{Proof of \thm{a}}`,
+    `By \thm{b}.`,
+    `\end{document}`,
+  ]
+
+  class = [
+    `\ProvidesClass{jrnl}`,
+    `\LoadClass{article}`,
+    `\def\section{\@startsection{section}{1}{\z@}{1ex}{1ex}{\bfseries}}`,
+    `\newenvironment{proof}[1][Proof]{\par\textit{#1.}}{\par}`,
+    `\newtheorem{mainres}{Theorem}`,
+    `\newcommand{\thm}[1]{Theorem~\ref{#1}}`,
+  ]
+
+  with_paper(lines, () => {
+    write_file("jrnl.cls", class.join("\n"))
+    expect run_command("a.tex") == printed(1, [
+      "a.tex:3: circular argument: Theorem a depends on itself",
+      "  a.tex:7: the proof of Theorem a cites Theorem b",
+      "  a.tex:5: the proof of Theorem b cites Theorem a",
+      "2 statements, 2 proofs, 2 citations: 1 circular argument.",
+    ])
+  })
+}
