@@ -67,11 +67,16 @@ pub type Draft {
   open_proofs: List<List<Text>> = [],  // What each proves, from the outermost in.
 }
 
-pub fn Draft.new(plans: Plans) -> Draft {
+// Where the paper's macros and kinds of statement are defined.
+pub type Home = preamble | package_file | class_file | base_class | class_package
+
+pub fn Draft.new(plans: Plans, home: Home = :preamble) -> Draft {
   var draft = Draft { plans }
+  draft.begin_definitions(home)
   draft.add(`\def\result#1{\ref{s#1}}\newcommand{\aside}[1]{(#1)}`)
   draft.add(`\def\linked#1#2{\hyperref[s#2]{#1~\ref*{s#2}}}`)
   draft.add(`\newtheorem{mainthm}{Main Theorem}\newtheorem{extra}{Addendum}`)
+  draft.open_files.truncate(1)
   draft.add(`\begin{document}\label{elsewhere}`)
   for number, plan in plans {
     if plan.placement is :before_statement { draft.add_distant_proof(number) }
@@ -88,6 +93,20 @@ pub fn Draft.new(plans: Plans) -> Draft {
   draft.end_file()
   draft.add(`\end{document}`)
   draft
+}
+
+fn Draft.begin_definitions(edit self, home: Home) {
+  if home is :preamble { return @add(`\documentclass{amsart}`) }
+  if home is :package_file { return @load(`\usepackage{mine}`, "mine.sty") }
+  @load(`\documentclass[final]{journal}`, "journal.cls")
+  @add(`\renewcommand{\section}[1]{\textbf{#1}}\newenvironment{proof}{\textit{Demo.}}{}`)
+  if home is :base_class { @load(`\LoadClass[10pt]{base}`, "base.cls") }
+  if home is :class_package { @load(`\RequirePackage{mine}`, "mine.sty") }
+}
+
+fn Draft.load(edit self, command: Str, file: Str) {
+  @add(command)
+  @open_files.push(file)
 }
 
 // The first is the main file, a.tex.

@@ -1,5 +1,5 @@
 // Compares the report on a generated paper with a model of the spec that never sees the LaTeX.
-import ./drafts { Draft, Plans, Written }
+import ./drafts { Draft, Home, Plans, Written }
 import ./helpers { document_of, proved, stated, titled_proof }
 import ./sources { Source, Sources }
 
@@ -76,8 +76,8 @@ fn expect_to_match(found: Report, draft: Draft) {
   expect found.verdict() == if is_sound { :sound } else { :flawed }
 }
 
-test "the report on a generated paper matches the model" (plans: Plans) {
-  draft = Draft(plans)
+test "the report on a generated paper matches the model" (plans: Plans, home: Home) {
+  draft = Draft(plans, home)
   expect_to_match(report_on(draft.files()), draft)
 }
 
@@ -118,7 +118,13 @@ test "a macro that never stops makes a paper incomplete" {
 }
 
 test "a read that fails makes a paper incomplete, even if the file is optional" {
-  command = each(`\input{b}`, `\subfile{b}`, `\InputIfFileExists{b}{}{}`, `\usepackage{b}`)
+  command = each(
+    `\input{b}`,
+    `\subfile{b}`,
+    `\InputIfFileExists{b}{}{}`,
+    `\usepackage{b}`,
+    `\documentclass{b}`,
+  )
   Sources.open.answer_next(each(:unreadable("bad disk"), :timed_out, :canceled, :malformed))
   text = stated("fact", "a") + command
   found = Report(reader.read_paper(Source { name: "a", identity: "a", contents: text.bytes }))

@@ -467,3 +467,58 @@ test "a group that the preamble leaves open takes no macro with it" {
   source = `\begingroup\def\m{\ref{a}}\begin{document}\endgroup\m\end{document}`
   expect references_in(source) == ["a a.tex:1"]
 }
+
+test "a class is read with what it loads, and what isn't there is a part of TeX" {
+  loading =
+    each(`\LoadClass[a]{base}`, `\LoadClassWithOptions{base}`, `\RequirePackageWithOptions{p}`)
+  macro = `\LoadClass{article}\LoadClass{j}\input{size10.clo}\def\r#1{\ref{#1}}`
+  others = [("j.cls", loading), ("base.cls", macro), ("p.sty", macro)]
+  expect references_in(`\documentclass[x]{j}\r{a}`, others) == ["a a.tex:1"]
+}
+
+test "the class of an included document isn't read" {
+  source = `\def\r#1{\ref{#1}}\begin{document}\input{b}\r{a}\end{document}`
+  expect references_in(source, [("b.tex", `\documentclass{j}`), ("j.cls", `\def\r#1{}`)])
+    == ["a a.tex:1"]
+}
+
+test "however a class defines sections and proofs, they're read as they are without it" {
+  definition = each(
+    `\def\section{\secdef\numbered\starred}\renewcommand{\subsection}[1]{\textbf{#1}}`,
+    `\let\section\paragraph\NewDocumentCommand\subsection{m}{#1}`,
+    `\def\proof{\textit{Proof.}}\let\endproof\relax`,
+    `\newenvironment{proof}[1][]{\ifx\relax#1\relax Proof\else (#1)\fi}{}`,
+    `\newenvironment{proof}{\comment}{\endcomment}\excludecomment{proof}`,
+    `\spnewtheorem*{proof}{Proof}{\itshape}{\rmfamily}`,
+    `\newenvironment{proofof}{\@ifnextchar[\@with\@without}{}`,
+  )
+
+  class = each(
+    "DEFINITION",
+    `\input{j.clo}`,
+    `\RequirePackage{j}`,
+    `\def\appendix{DEFINITION}`,
+    `\newenvironment{appendices}{DEFINITION}{}`,
+  )
+
+  written = if class.contains(`{DEFINITION}`) { definition.replace("#", "##") } else { definition }
+  code = class.replace("DEFINITION", written)
+  others: [(Str, Str)] = [("j.cls", code), ("j.clo", written), ("j.sty", written)]
+  source = source_of([
+    `\documentclass{j}\begin{document}\appendix\begin{appendices}`,
+    `\section*{A}\subsection{B}\begin{proof}[of \ref{a}]x\end{proof}\proof y\endproof`,
+    `\begin{proofof}{\ref{a}}z\end{proofof}\end{appendices}\end{document}`,
+  ])
+
+  expect document_of(source, others) == document_of(source)
+}
+
+test "a class's own proof environment may name its subject, and a paper may redefine a section" {
+  class = each(
+    `\newenvironment{proofof}[1]{\begin{proof}[Proof of \ref{#1}]}{\end{proof}}`,
+    `\newenvironment{proofof}[1]{\@heading{Proof of \ref{#1}}}{}`,
+  )
+
+  source = `\documentclass{j}\def\part{\ref{b}}\begin{proofof}{a}\part\end{proofof}`
+  expect references_in(source, [("j.cls", class)]) == ["a a.tex:1", "b a.tex:1"]
+}
