@@ -112,8 +112,12 @@ Each of the rest can let a flawed paper pass as sound.
   are. A `thebibliography` ends the section before it.
 - A macro isn't expanded inside its own expansion. One that makes over 5 million tokens stops the run.
 - A macro with delimited parameters gets no arguments, so its `\ref{#1}` is an undefined label.
-- A document's class isn't read. An unknown command whose name ends in "ref" is a reference if its
-  argument is a label, and is otherwise ignored.
+- A class or a package that isn't beside the paper is taken to be part of TeX, and so is a missing file
+  that one includes. The class of an included document isn't read.
+- A class, and what it loads, can't redefine a section command or `proof`. Its definition of a proof
+  environment that takes a subject is followed.
+- An unknown command whose name ends in "ref" is a reference if its argument is a label, and is
+  otherwise ignored.
 - A file that isn't UTF-8 is read as Latin-1. A PDF, a file in UTF-16 or any other with a zero byte
   can't be read, and nor can the pages of an `\includepdf`.
 - A file with no `\begin{document}`, section, statement or proof isn't a paper, and exits with 2. A

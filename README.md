@@ -31,7 +31,8 @@ It exits with 0 if there's nothing to report, 1 if there is, 2 if the paper coul
 or the command line is wrong, and 3 if the output couldn't be written.
 
 ## What it reads
-- **Files:** `\input`, `\include`, `\subfile`, `\import`, and packages that are beside the paper.
+- **Files:** `\input`, `\include`, `\subfile`, `\import`, and packages and classes that are beside the
+  paper.
 - **References:** `\ref`, `\eqref`, `\cref`, `\autoref`, `\hyperref` and the like, ranges of them, and
   macros made with `\newcommand`, `\def`, `\let` or `\NewDocumentCommand`. It skips comments,
   verbatim text and `\iffalse`. Where it can't tell which branch TeX would take, it reads both.

@@ -242,6 +242,7 @@ test "a title proves what follows a word for a proof" {
     "Démonstration du",
     `D\'emonstration de la`,
     "A direct proof of",
+    "Proof. Deduction of",
     "Step 2: proof of",
     "End of the proof of",
     "Completing the proof of",

@@ -238,7 +238,7 @@ fn Term.is_numbering(self) -> Bool {
 fn leads_to_subject(lead: [Term], names: Set<Text>) -> Bool {
   at = lead.find_last_where(term => term.is_word("proof")) else return true
   next = lead.get(at + 1) else return true
-  next.is_in(names) or next.is_among(subject_words)
+  next.is_in(names) or next.is_among(subject_words) or next.is_among(proof_words)
 }
 
 // Whether the words before a statement say that this is a proof of it.

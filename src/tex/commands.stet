@@ -29,6 +29,7 @@ pub type Command =
   | define_environment(Syntax)
   | end_of_proof
   | use_package
+  | use_class
   | hide_environment
   | show_environment
 
@@ -89,7 +90,8 @@ pub table command_named(name: Str) -> Command? {
   "newenvironment" or "renewenvironment"     => :define_environment(:latex)
   "NewDocumentEnvironment" or "RenewDocumentEnvironment" => :define_environment(:document)
   "qed" or "endproof"                        => :end_of_proof
-  "usepackage" or "RequirePackage"           => :use_package
+  "usepackage" or "RequirePackage" or "RequirePackageWithOptions" => :use_package
+  "documentclass" or "LoadClass" or "LoadClassWithOptions" => :use_class
   "excludecomment" or "excludeversion"       => :hide_environment
   "lstnewenvironment" or "DefineVerbatimEnvironment" => :hide_environment
   "includecomment" or "includeversion"       => :show_environment
@@ -115,4 +117,9 @@ pub fn is_fixed(name: Str) -> Bool {
     some(:define(_) | :provide(_) | :copy_meaning) => true
     else => name is "label" | "ref" | "cite"
   }
+}
+
+// A class defines these only to say how they look.
+pub fn is_structure(name: Str) -> Bool {
+  name == "proof" or command_named(name) is some(:section(_))
 }

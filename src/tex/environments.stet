@@ -7,23 +7,40 @@ type OpenEnvironment {
   is_bare: Bool,  // It began with \name, and not with \begin{name}.
 }
 
-fn Reader.define_environment(edit self, edit input: Input, syntax: Syntax) {
+fn Reader.define_environment(edit self, edit input: Input, syntax: Syntax, definer: Token) {
   name = @spell_argument(edit input)
-  begin = macros.read_definition(edit input, syntax)
-  if begin.body.any(token => token.is_command("comment") or token.is_command("verbatim")) {
-    @hide(name)
-  } else {
-    @show(name)
-  }
+  var begin = macros.read_definition(edit input, syntax)
+  end = Macro.constant(input.argument())
+  begin.is_from_class = @expander.is_class_code(definer)
+  if only_styles_a_proof(name, begin) { return }
+  if skips_its_text(begin) { @hide(name, definer) } else { @show(name) }
 
   code = lexer.spelling(begin.body)
   if code.contains(`\begin{enumerate}`) or code.contains(`\begin{itemize}`) { @lists.add(name) }
-  definition = Frozen.of(Definition { begin, end: Macro.constant(input.argument()) })
+  definition = Frozen.of(Definition { begin, end })
   @expander.set_environment(name, Environment { ..@expander.environment(name), definition })
 }
 
+// What comes after the definition of another environment is about that one.
+fn skips_its_text(begin: Macro) -> Bool {
+  deciding = begin.body.first_where(token => {
+    token.kind is :command("comment" | "verbatim")
+      or commands.command_of(token) is some(:define_environment(_))
+  })
+
+  deciding?.kind is some(:command("comment" | "verbatim"))
+}
+
+// A class's code for a proof could only garble its title, unless it takes a subject.
+fn only_styles_a_proof(name: Str, begin: Macro) -> Bool {
+  begin.is_from_class
+    and not begin.requires_argument()
+    and (name == "proof" or (is_proof_name(name) and begin.uses_internals()))
+}
+
 // A branch that TeX may skip can't hide an environment that would otherwise be read.
-fn Reader.hide(edit self, name: Str) {
+fn Reader.hide(edit self, name: Str, definer: Token) {
+  if name == "proof" and @expander.is_class_code(definer) { return }
   environment = @expander.environment(name)
   is_read = environment.visibility is :shown or @form_of(name) is not none
   if is_read and @expander.is_undecided() { return }

@@ -24,6 +24,7 @@ pub type Expander {
   next_braces: Fate = :undone,  // This goes by the token before them.
   is_global: Bool = false,      // \global has just been read.
   expanded: Size = 0,
+  pub is_in_class: Bool = false,  // A class is being read, or a file that it loads.
 }
 
 pub fn Expander.new() -> Expander { Expander {} }
@@ -91,12 +92,17 @@ pub fn Expander.call(edit self, edit input: Input, macro: Macro, token: Token) {
   input.put_back(expansion)
 }
 
+pub fn Expander.is_class_code(self, token: Token) -> Bool {
+  @is_in_class or token.came_from(macros.class_origin)
+}
+
 pub fn Expander.forget(edit self, name: Str) { _ = @meanings.swap_remove(name) }
 
 fn Expander.define(edit self, edit input: Input, definer: Token, syntax: Syntax, replaces: Bool) {
   _ = input.skip_character('*')
   name = defined_name(edit input)
-  macro = macros.read_definition(edit input, syntax)
+  var macro = macros.read_definition(edit input, syntax)
+  macro.is_from_class = @is_class_code(definer)
   defined = name else return
   is_known = command_named(defined) is not none
   if not replaces and (is_known or @meanings.has(defined)) { return }
@@ -123,6 +129,7 @@ fn Expander.copy_meaning(edit self, edit input: Input, definer: Token) {
 // A definition that TeX may skip can't hide what the one before it shows. But one that a macro
 // makes just replaces it, since that's how a theorem's name is set before each use.
 fn Expander.assign(edit self, name: Str, take meaning: Meaning, definer: Token) {
+  if @is_class_code(definer) and commands.is_structure(name) { return }
   is_global = @is_global or definer.is_command("gdef") or definer.is_command("xdef")
   if @is_undecided() and definer.origin is none and @meanings.get(name) is some(earlier) {
     @set_meaning(name, fuller_meaning(earlier, meaning, definer.place), is_global)

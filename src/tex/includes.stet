@@ -61,7 +61,8 @@ fn Reader.include(edit self, edit input: Input, style: IncludeStyle, place: Plac
 
   source = @find_source([folder + name, name], place) else {
     // A package's own includes are mostly optional settings, or parts of TeX.
-    is_optional = style is :if_exists or @file().identity.ends_with(".sty")
+    is_optional =
+      style is :if_exists or [".sty", ".cls"].any(kind => @file().identity.ends_with(kind))
     if is_optional or stock_files.has(name.trim_suffix(".tex")) { return }
     wanted = if style is :import | :subimport { folder + name } else { name }
     return @report(place, :unreadable(wanted, "no such file"))
@@ -75,13 +76,28 @@ fn Reader.include(edit self, edit input: Input, style: IncludeStyle, place: Plac
   @read_source(source, folder)
 }
 
-// A package that's beside the paper may hold its macros. Any other is part of TeX.
 fn Reader.use_packages(edit self, edit input: Input, place: Place) {
   for package in @spell_argument(edit input).split(',').map(part => "{part.trim()}.sty") {
-    if @packages.has(package) { continue }
-    @packages.add(package)
-    if @find_source([package], place) is some(source) { @read_source(source, "") }
+    if @find_package(package, place) is some(source) { @read_source(source, "") }
   }
+}
+
+// TeX doesn't load the class of a document that's included in another.
+fn Reader.use_class(edit self, edit input: Input, place: Place) {
+  name = @spell_argument(edit input)
+  if @has_document { return }
+  source = @find_package("{name}.cls", place) else return
+  was_in_class = replace(edit @expander.is_in_class, true)
+  @read_source(source, "")
+  @expander.is_in_class = was_in_class
+}
+
+// A package or a class that's beside the paper may hold its macros, and is read once. Any other is
+// part of TeX.
+fn Reader.find_package(edit self, file: Text, place: Place) -> Source? {
+  if @packages.has(file) { return none }
+  @packages.add(file)
+  @find_source([file], place)
 }
 
 // TeX's own \input takes a name with no braces, which ends at a space.

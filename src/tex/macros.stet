@@ -6,7 +6,14 @@ import ./lexer { Token }
 
 type Parameter = required | optional(fallback: List<Token>) | star
 
-pub type Macro { parameters: List<Parameter>, pub readonly body: List<Token> }
+pub type Macro {
+  parameters: List<Parameter>,
+  pub readonly body: List<Token>,
+  pub is_from_class: Bool = false,
+}
+
+// This is among the origins of whatever a class's macro turns into.
+pub const class_origin = "a class"
 
 pub fn Macro.constant(take body: List<Token>) -> Macro { Macro { parameters: [], body } }
 
@@ -67,6 +74,10 @@ pub fn Macro.uses_internals(self) -> Bool {
   @body.any(token => token.kind is :command(name) and name.has('@'))
 }
 
+pub fn Macro.requires_argument(self) -> Bool {
+  @parameters.any(parameter => parameter is :required)
+}
+
 // An argument that a macro doesn't take is left in the text.
 fn Macro.shows_argument(self, number: Int) -> Bool {
   number > @parameters.size or any at in 1..@body.size {
@@ -101,14 +112,16 @@ pub fn Macro.with_arguments_of(self, other: Macro, place: Place) -> Macro {
     for c in ['#', digit(number)] { body.push(Token { kind: :character(c), place }) }
   }
 
-  Macro { parameters: @parameters, body }
+  Macro { ..self, body }
 }
 
 // Reads the call's arguments, and returns the tokens that replace it. Those from the definition are
 // placed at the call, since that's where a reader of the paper will look for them.
 pub fn Macro.expand(self, edit input: Input, call: Token) -> List<Token> {
-  outer: [Text] = if call.origin is some(names) { names.value } else { [] }
-  origin = Frozen.of(outer + [lexer.spelling([call])])
+  outer: [Text] = if call.origin is some(earlier) { earlier.value } else { [] }
+  var names = outer + [lexer.spelling([call])]
+  if @is_from_class { names.push(class_origin) }
+  origin = Frozen.of(names)
   var arguments = List<List<Token>>()
   for parameter in @parameters {
     arguments.push(match parameter {

@@ -26,7 +26,7 @@ type Reader {
   declarations: Map<Text, Declaration> = Map(),
   lists: Set<Text> = Set(),
   restatables: Map<Text, Size> = Map(),  // The block that each such command prints again.
-  packages: Set<Text> = Set(),
+  packages: Set<Text> = Set(),  // The files of those that have been looked for, and of classes.
   is_style_plain: Bool = true,
   expander: Expander = Expander(),
   problems: List<Problem> = [],
@@ -74,14 +74,15 @@ fn Reader.read_token(edit self, edit input: Input, token: Token) {
       )
     }
     some(:end_input) => if not @may_be_skipped(edit input) { @file().is_finished = true }
-    some(:declare_theorem) => @declare_theorem(edit input)
+    some(:declare_theorem) => @declare_theorem(edit input, token)
     some(:declare_by_options) => @declare_by_options(edit input, token.place)
     some(:theorem_style) => @is_style_plain = is_plain_style(@spell_argument(edit input))
     some(:declare_list) => @lists.add(@spell_argument(edit input))
-    some(:define_environment(syntax)) => @define_environment(edit input, syntax)
+    some(:define_environment(syntax)) => @define_environment(edit input, syntax, token)
     some(:end_of_proof) => @end_bare_environment("proof")
     some(:use_package) => @use_packages(edit input, token.place)
-    some(:hide_environment) => @hide(@spell_argument(edit input))
+    some(:use_class) => @use_class(edit input, token.place)
+    some(:hide_environment) => @hide(@spell_argument(edit input), token)
     some(:show_environment) => @show(@spell_argument(edit input))
     none if token.kind is :command(name) => @read_bare_environment(edit input, name, token.place)
     else => running_text.add_token(edit @outline.body(), edit @expander, edit input, token)

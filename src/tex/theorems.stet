@@ -4,10 +4,11 @@ part of reader
 // The heading is kept unexpanded, since it may be a macro that's set just before each use.
 type Declaration { heading: List<Token>, is_plain: Bool }
 
-fn Reader.declare_theorem(edit self, edit input: Input) {
+fn Reader.declare_theorem(edit self, edit input: Input, definer: Token) {
   name = @spell_argument(edit input)
   heading = running_text.main_argument(edit input)
   _ = input.optional_argument()
+  if name == "proof" and @expander.is_class_code(definer) { return }
   @show(name, is_global: true)
   @declarations[name] = Declaration { heading, is_plain: @is_style_plain }
 }
