@@ -443,3 +443,32 @@ test "a journal's class beside the paper is read" with scenarios {
     ])
   })
 }
+
+test "boxed theorems and environments from NewEnviron are read" with scenarios {
+  lines = [
+    `\documentclass{amsart}`,
+    `\newtcbtheorem[number within=section]{boxed}{Theorem}{colback=white}{th}`,
+    `\NewEnviron{keyfact}{\begin{lemma}\BODY\end{lemma}}`,
+    `\NewEnviron{details}{\begin{proof}\BODY\end{proof}}`,
+    `\begin{document}`,
+    `\begin{boxed}{Growth}{a} It grows.\end{boxed}`,
+    `\begin{keyfact}\label{b} It is positive.\end{keyfact}`,
+    `\begin{details} This is short.`,
+    `It follows from Theorem~\ref{th:a}.`,
+    `\end{details}`,
+    `\begin{boxed}{Wiles \cite{w}}{f} There is no solution.\end{boxed}`,
+    `\end{document}`,
+  ]
+
+  with_paper(lines, () => {
+    expect run_command("a.tex --map") == printed(1, [
+      "a.tex:6: Theorem th:a",
+      "a.tex:7: Lemma b, proved at a.tex:8",
+      "  a.tex:9: cites Theorem th:a",
+      "a.tex:11: Theorem th:f, credited to another paper",
+      "",
+      "a.tex:6: missing proof: Theorem th:a has no proof or credit",
+      "3 statements, 1 proof, 1 citation: 1 missing proof.",
+    ])
+  })
+}
