@@ -11,6 +11,8 @@ table Kind   | environment: Str | heading: Str {
   credited   | "theorem"        | "Theorem"
   main       | "mainthm"        | "Main Theorem"
   addendum   | "extra"          | "Addendum"
+  boxed      | "boxed"          | "Theorem"
+  collected  | "keyfact"        | "Lemma"
 }
 
 type Placement =
@@ -76,6 +78,8 @@ pub fn Draft.new(plans: Plans, home: Home = :preamble) -> Draft {
   draft.add(`\def\result#1{\ref{s#1}}\newcommand{\aside}[1]{(#1)}`)
   draft.add(`\def\linked#1#2{\hyperref[s#2]{#1~\ref*{s#2}}}`)
   draft.add(`\newtheorem{mainthm}{Main Theorem}\newtheorem{extra}{Addendum}`)
+  draft.add(`\newtcbtheorem{boxed}{Theorem}{}{}`)
+  draft.add(`\NewEnviron{keyfact}{\aside{\begin{lemma}\BODY\end{lemma}}}`)
   draft.open_files.truncate(1)
   draft.add(`\begin{document}\label{elsewhere}`)
   for number, plan in plans {
@@ -124,6 +128,17 @@ fn Plan.is_in_appendix(self) -> Bool {
   }
 }
 
+fn Kind.opening(self, title: Str) -> Text {
+  begin = "\\begin\{{@environment}}"
+  if self is :boxed { return "{begin}\{{title}}\{}" }
+  if title.is_empty() { begin } else { "{begin}[{title}]" }
+}
+
+// thm-restate only takes a kind of theorem.
+fn Kind.restatable_as(self) -> Text {
+  if self is :collected { "lemma" } else { @environment }
+}
+
 fn Plan.declared(self) -> List<Text> {
   if @declares is some(slot) { ["s{slot}"] } else { [] }
 }
@@ -147,12 +162,12 @@ fn Draft.end_file(edit self) { _ = @open_files.pop() }
 fn Draft.add_statement(edit self, number: Int) {
   plan = @plans[number]
   if plan.has_own_file { @begin_file() }
-  title = if plan.kind is :credited { `[\cite{x}]` } else { "" }
+  title = if plan.kind is :credited { `\cite{x}` } else { "" }
   is_restatable = plan.placement is :after_repeat
   if is_restatable {
-    @add("\\begin\{restatable}{title}\{{plan.kind.environment}}\{{repeat_command(number)}}")
+    @add("\\begin\{restatable}[{title}]\{{plan.kind.restatable_as()}}\{{repeat_command(number)}}")
   } else {
-    @add("\\begin\{{plan.kind.environment}}{title}")
+    @add(plan.kind.opening(title))
   }
 
   @statements["s{number}"] = Meant {
@@ -200,7 +215,7 @@ fn Draft.add_distant_proof(edit self, number: Int) {
       @add(`\end{proof}`)
     }
     :after_restatement => {
-      @add("\\begin\{{plan.kind.environment}}[{@name(number)}, restated] {decoy}")
+      @add("{plan.kind.opening("{@name(number)}, restated")} {decoy}")
       @add("\\end\{{plan.kind.environment}}")
       @add_proof(number, [number], "")
     }

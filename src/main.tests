@@ -186,6 +186,13 @@ test "a chosen role overrides the paper's own heading" with scenarios {
   })
 }
 
+test "a chosen role overrides what NewEnviron makes, and makes one statement" with scenarios {
+  with_paper([`\NewEnviron{x}{\begin{lemma}\BODY\end{lemma}}`, stated("x", "a")], () => {
+    expect run_command("a.tex --given x")
+      == printed(0, ["1 statement, 0 proofs, 0 citations: nothing to report."])
+  })
+}
+
 test "the map lists each statement, its proofs and what they cite" with scenarios {
   lines = [
     stated("lemma", "a", `\cite{x}`),

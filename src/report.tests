@@ -170,6 +170,12 @@ const scraps: List<Text> = [
   `\newenvironment{lemma}`,
   `\begin{comment}`,
   `\verb`,
+  `\NewEnviron{lemma}`,
+  `\BODY`,
+  `\newtcbtheorem{conj}`,
+  `\begingroup`,
+  `\endgroup`,
+  `\global`,
   `[restate=m]`,
   `é`,
   "%",

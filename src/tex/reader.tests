@@ -522,3 +522,71 @@ test "a class's own proof environment may name its subject, and a paper may rede
   source = `\documentclass{j}\def\part{\ref{b}}\begin{proofof}{a}\part\end{proofof}`
   expect references_in(source, [("j.cls", class)]) == ["a a.tex:1", "b a.tex:1"]
 }
+
+test "a boxed theorem has the heading, title and label that it's given" {
+  (declaration, use, label) = each(
+    (`\newtcbtheorem{x}{Main Conjecture}{}{th}`, `\begin{x}{T}{a}\end{x}`, "th:a"),
+    (`\NewTcbTheorem[auto counter]{x}{Main Conjecture}{}{}`, `\begin{x}{T}{a}\end{x}`, "a"),
+    (`\newtcbtheorem{x}{Main Conjecture}{label separator=-}{th}`, `\begin{x}{T}{a}\end{x}`, "th-a"),
+    (
+      `\newtcbtheorem{x}{Main Conjecture}{}{th}`,
+      "\\begin\{x}[colback=red]\n\{T}\n\{}\\end\{x}",
+      "",
+    ),
+    (`\newtcbtheorem{x}{Main Conjecture}{}{th}`, `\begin{x}[label=b]{T}{}\end{x}`, "b"),
+    (`\newtcbtheorem{x}{Main Conjecture}{}{th}`, `\begin{x*}{T}{\bf a}\end{x*}`, ""),
+  )
+
+  source = declaration + use + `$\x{y}$`
+  expect sketch(source) == ["0>Main Conjecture/conjecture@1"] and problems_in(source) == []
+  block = document_of(source).blocks[1]
+  expect prose.plain_text(block.title) == "T"
+  expect prose.labels(block.title).map(found => found.name).join(" ") == label
+}
+
+test "an environment from NewEnviron is read as its definition, whatever it's called" {
+  (code, expected) = each(
+    (`{\begin{lemma}\BODY\end{lemma}}`, "0>Lemma/result@2 a"),
+    (`{\begin{lemma}\BODY}[\end{lemma}]`, "0>Lemma/result@2 a"),
+    (`[1][b]{\w{\begin{proof}[of \ref{#1}]\BODY\end{proof}}}`, "0>proof@2 b a"),
+    (`{\begin{inner}\BODY\end{inner}}`, "0>Conjecture/conjecture@2 a"),
+    (`{\shown}`, "0>Corollary/result@2 a"),
+    (`{}`, ""),
+  )
+
+  name = each("x", "fact", "myproof")
+  source = source_of([
+    `\def\w#1{#1}\def\shown{\begin{cor}\BODY\end{cor}}\NewEnviron{inner}{\begin{conj}\BODY\end{conj}}`
+      + "\\NewEnviron\{{name}}{code}",
+    "\\begin\{{name}}",
+    "\\ref\{a}\\end\{{name}}",
+  ])
+
+  expect sketch(source).join(", ") == expected and problems_in(source) == []
+  expect references_in(source).has("a a.tex:3") == (expected != "")
+}
+
+test "an environment from NewEnviron that only styles its text is known by its name" {
+  source = `\NewEnviron{claim}{\fbox{\BODY}}\NewEnviron{pf}[1]{\fbox{Proof of \ref{#1}. \BODY}}`
+  expect sketch(source + `\begin{claim}\ref{a}\end{claim}\begin{pf}{b}\ref{c}\end{pf}`)
+    == ["0>Claim/result@1 a", "0>proof@1 b c"]
+}
+
+test "an environment from NewEnviron may be inside itself, and has to end" {
+  definition = `\NewEnviron{x}{\begin{proof}\BODY\end{proof}}`
+  expect sketch(definition + `\begin{x}\ref{a}\begin{x}\ref{b}\end{x}\ref{c}\end{x}`)
+    == ["0>proof@1 a c", "1>proof@1 b"]
+  expect problems_in(definition + `\begin{x}`) == [`a.tex:1 \begin{x} is never closed`]
+}
+
+test "NewEnviron drops no text that may be shown" {
+  dropping = `\RenewEnviron{m}{}`
+  showing = each(`\NewEnviron{m}{\BODY}`, `\newenvironment{m}{}{}`, `\includecomment{m}`)
+  definitions = each(
+    either_way(showing, dropping),
+    dropping + showing,
+    showing + each(`{X}`, `\textbf{X}`).replace("X", dropping),
+  )
+
+  expect references_in(definitions + `\begin{m}\ref{a}\end{m}`) == ["a a.tex:1"]
+}
