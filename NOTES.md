@@ -21,10 +21,6 @@ Each of the rest can let a flawed paper pass as sound.
 8. **Is a lemma inside a proof a part of that proof?** Here it is, if its own proof is inside too, and
    then it may name the theorem, even to use it. If its proof is deferred, naming the theorem counts as
    citing it, and the theorem only depends on the lemma by a `\ref`.
-9. **Should a class beside the paper be read, and a missing macro file be an error?** Here a class
-   isn't read, and a package that's missing, or a file that a package includes, is taken to be part of
-   TeX. References made by its macros are then lost. So are statements from `\newtcbtheorem` or
-   `\NewEnviron`, unless `--result` names them.
 
 ## Rules that must always hold
 1. Every result that takes part in a circular argument is reported, and no circle is made up.
@@ -44,6 +40,10 @@ Each of the rest can let a flawed paper pass as sound.
   propositions, corollaries and claims need proofs. A hypothesis is a conjecture, but an assumption
   or a question isn't.
 - An unknown heading needs a proof, unless it's declared in the `definition` or `remark` style.
+- A theorem from `\newtcbtheorem` is labeled with its prefix, a colon and its last argument. With no
+  prefix there's no colon, and a starred one has no such label.
+- An environment from `\NewEnviron` is read as its definition. If that begins no statement or proof, but
+  the environment is called `claim` or `myproof`, say, it's taken for one.
 - A list inside a statement is a part of it, even if it's called `properties` or `hypotheses`.
 - A statement is shown by its heading and its first label, or by its place if it has no label.
 - A citation gives no credit beside words such as "improves" or "extension of", even in a name like

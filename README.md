@@ -36,8 +36,8 @@ or the command line is wrong, and 3 if the output couldn't be written.
 - **References:** `\ref`, `\eqref`, `\cref`, `\autoref`, `\hyperref` and the like, ranges of them, and
   macros made with `\newcommand`, `\def`, `\let` or `\NewDocumentCommand`. It skips comments,
   verbatim text and `\iffalse`. Where it can't tell which branch TeX would take, it reads both.
-- **Statements:** the usual environments, and any from `\newtheorem` or `\declaretheorem`. A
-  restatement counts as the statement that it repeats.
+- **Statements:** the usual environments, and any from `\newtheorem`, `\declaretheorem`,
+  `\newtcbtheorem` or `\NewEnviron`. A restatement counts as the statement that it repeats.
 - **Proofs:** environments such as `proof` and `proofof`. Each belongs to the statement that its title
   names, as in `[Proof of Theorem~\ref{main}]`, or else to the one before it. A section with such a
   heading is a proof too.

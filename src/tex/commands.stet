@@ -24,9 +24,11 @@ pub type Command =
   | copy_meaning
   | declare_theorem
   | declare_by_options
+  | declare_box
   | theorem_style
   | declare_list
   | define_environment(Syntax)
+  | define_collector  // \NewEnviron
   | end_of_proof
   | use_package
   | use_class
@@ -85,10 +87,12 @@ pub table command_named(name: Str) -> Command? {
   "newtheorem" or "spnewtheorem" or "newmdtheoremenv" or "newtheoremrep" => :declare_theorem
   "newsiamthm" or "newsiamremark" or "newdefinition" or "newproof" => :declare_theorem
   "declaretheorem"                           => :declare_by_options
+  "newtcbtheorem" or "renewtcbtheorem" or "NewTcbTheorem" or "DeclareTcbTheorem" => :declare_box
   "theoremstyle"                             => :theorem_style
   "newlist"                                  => :declare_list
   "newenvironment" or "renewenvironment"     => :define_environment(:latex)
   "NewDocumentEnvironment" or "RenewDocumentEnvironment" => :define_environment(:document)
+  "NewEnviron" or "RenewEnviron"             => :define_collector
   "qed" or "endproof"                        => :end_of_proof
   "usepackage" or "RequirePackage" or "RequirePackageWithOptions" => :use_package
   "documentclass" or "LoadClass" or "LoadClassWithOptions" => :use_class

@@ -17,7 +17,7 @@ fn Reader.define_environment(edit self, edit input: Input, syntax: Syntax, defin
 
   code = lexer.spelling(begin.body)
   if code.contains(`\begin{enumerate}`) or code.contains(`\begin{itemize}`) { @lists.add(name) }
-  definition = Frozen.of(Definition { begin, end })
+  definition = Frozen.of(Definition.pair(begin, end))
   @expander.set_environment(name, Environment { ..@expander.environment(name), definition })
 }
 
@@ -38,18 +38,21 @@ fn only_styles_a_proof(name: Str, begin: Macro) -> Bool {
     and (name == "proof" or (is_proof_name(name) and begin.uses_internals()))
 }
 
-// A branch that TeX may skip can't hide an environment that would otherwise be read.
 fn Reader.hide(edit self, name: Str, definer: Token) {
   if name == "proof" and @expander.is_class_code(definer) { return }
-  environment = @expander.environment(name)
-  is_read = environment.visibility is :shown or @form_of(name) is not none
-  if is_read and @expander.is_undecided() { return }
-  @expander.set_environment(name, Environment { ..environment, visibility: :hidden })
+  if @may_hide(name) {
+    @expander.set_environment(name, @expander.environment(name).made(:hidden))
+  }
+}
+
+// A branch that TeX may skip can't hide an environment that would otherwise be read.
+fn Reader.may_hide(edit self, name: Str) -> Bool {
+  is_read = @expander.environment(name).visibility is :shown or @form_of(name) is not none
+  not (is_read and @expander.is_undecided())
 }
 
 fn Reader.show(edit self, name: Str, is_global: Bool = false) {
-  shown = Environment { ..@expander.environment(name), visibility: :shown }
-  @expander.set_environment(name, shown, is_global)
+  @expander.set_environment(name, @expander.environment(name).made(:shown), is_global)
 }
 
 fn Reader.begin(edit self, edit input: Input, name: Str, token: Token) {
@@ -57,6 +60,11 @@ fn Reader.begin(edit self, edit input: Input, name: Str, token: Token) {
   if name == "document" { return @begin_document(place) }
   if name == "thebibliography" { @outline.end_sections() }
   Environment { visibility, definition } = @expander.environment(name)
+  call = Token { ..token, kind: :command("begin {name}") }
+  if definition?.value is some(:whole(code)) and not @is_known_by_name(name, code) {
+    return @expand_collector(edit input, name, code, call)
+  }
+
   if visibility is :hidden {
     if not input.skip_environment(name) { @report(place, :unclosed("\\begin\{{name}}")) }
     return
@@ -68,15 +76,14 @@ fn Reader.begin(edit self, edit input: Input, name: Str, token: Token) {
   @expander.enter(name, place, is_sure: not is_included)
   if name.trim_suffix("*") == "restatable" { return @begin_restatable(edit input, name, place) }
 
-  call = Token { ..token, kind: :command("begin {name}") }
   if not is_block {
-    if definition is some(code) { @expander.call(edit input, code.begin, call) }
+    if definition is some(code) { @expander.call(edit input, code.opening(), call) }
     return
   }
 
   // A paper's own proof environment prints a title, which may say what it proves.
   printed = if definition is some(code) {
-    without_lengths(@prose_of(code.begin.expand(edit input, call))) + [:text(" ")]
+    without_lengths(@prose_of(code.opening().expand(edit input, call))) + [:text(" ")]
   } else if takes_subject(name) {
     @read_subject(edit input, place)
   } else {
@@ -127,7 +134,13 @@ fn Reader.begin_restatable(edit self, edit input: Input, name: Str, place: Place
 
 fn Reader.open_block(edit self, edit input: Input, take open: OpenEnvironment, printed: Prose) {
   (form, heading) = @form_of(open.name) else panic("the caller has checked that it's a block")
-  title = printed + @read_title(edit input)
+  title = printed
+    + if @declarations.get(open.name)?.box is some(box) {
+      @read_box_title(edit input, box, open.place)
+    } else {
+      @read_title(edit input)
+    }
+
   var block = Block { form, place: open.place, environment: open.name, heading, title }
   if form is :demonstration {
     block.title.append(@take_references("proofname", open.place))
@@ -156,8 +169,8 @@ fn Reader.end(edit self, edit input: Input, name: Str, token: Token) {
     @close_block()
   } else if @form_of(name) is not none {
     @report(token.place, :unopened(name))
-  } else if @expander.environment(name).definition is some(code) {
-    @expander.call(edit input, code.end, Token { ..token, kind: :command("end {name}") })
+  } else if @expander.environment(name).definition?.value is some(:pair(_, end)) {
+    @expander.call(edit input, end, Token { ..token, kind: :command("end {name}") })
   }
 }
 
@@ -169,7 +182,7 @@ fn Reader.close_block(edit self) {
 // LaTeX lets \lemma and \endlemma stand for \begin{lemma} and \end{lemma}, and a restatable
 // statement has a command of its own.
 fn Reader.read_bare_environment(edit self, edit input: Input, name: Str, place: Place) {
-  if name == "proof" or @declarations.has(name) {
+  if name == "proof" or (@declarations.get(name) is some(declared) and declared.box is none) {
     @open_block(edit input, OpenEnvironment { name, place, is_bare: true }, [])
   } else if @restatables.get(name) is some(original) {
     if @outline.blocks.get(original)?.form is not some(:statement(_)) { return }

@@ -87,8 +87,12 @@ pub fn Expander.call(edit self, edit input: Input, macro: Macro, token: Token) {
   // Both branches of most conditionals are read, so a recursion would never stop.
   if token.came_from(lexer.spelling([token])) { return }
   expansion = macro.expand(edit input, token)
+  @insert(edit input, expansion, token.place)
+}
+
+pub fn Expander.insert(edit self, edit input: Input, take expansion: List<Token>, place: Place) {
   @expanded += expansion.size
-  if @expanded > max_expansion { fail Problem { place: token.place, fault: :endless_macro } }
+  if @expanded > max_expansion { fail Problem { place, fault: :endless_macro } }
   input.put_back(expansion)
 }
 

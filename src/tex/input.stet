@@ -33,6 +33,29 @@ pub fn Input.skip_environment(edit self, name: Str) -> Bool {
   @lexer.skip_past("\\end\{{name}}")
 }
 
+// Reads up to the \end that matches an environment's \begin. Returns none if there isn't one.
+pub fn Input.environment_body(edit self, name: Str) -> List<Token>? {
+  var tokens = List<Token>(), depth = 0
+  while @next() is some(token) {
+    tokens.push(token)
+    if token.kind is not :command("begin" | "end") { continue }
+    opener = @next_if(next => next.kind is :open) else continue
+    named = @rest_of_group(opener, next => next.kind is :close)
+    if lexer.spelling(named) == name {
+      depth += if token.is_command("end") { -1 } else { 1 }
+    }
+
+    if depth < 0 {
+      _ = tokens.pop()
+      return tokens
+    }
+
+    tokens.append([opener] + named + [Token { ..opener, kind: :close }])
+  }
+
+  none
+}
+
 // Whether the next token comes straight from a file.
 pub fn Input.is_at_source(self) -> Bool { @is_file and @pending.is_empty() }
 

@@ -69,6 +69,8 @@ fn read_document_definition(edit input: Input) -> Macro {
   Macro { parameters, body: input.argument() }
 }
 
+pub fn Macro.append(edit self, tokens: [Token]) { @body.extend(tokens) }
+
 // Whether the body is written in LaTeX's private commands, which can't be followed here.
 pub fn Macro.uses_internals(self) -> Bool {
   @body.any(token => token.kind is :command(name) and name.has('@'))

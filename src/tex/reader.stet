@@ -1,5 +1,5 @@
 // Reads a paper's LaTeX from start to end, and builds its outline.
-part environments, includes, theorems
+part collectors, environments, includes, theorems
 
 import ../outline { Block, Form, Outline }
 import ../place { Place }
@@ -27,6 +27,7 @@ type Reader {
   lists: Set<Text> = Set(),
   restatables: Map<Text, Size> = Map(),  // The block that each such command prints again.
   packages: Set<Text> = Set(),  // The files of those that have been looked for, and of classes.
+  collected: List<Token> = [],  // What \BODY stands for, if a definition leaves it to a macro.
   is_style_plain: Bool = true,
   expander: Expander = Expander(),
   problems: List<Problem> = [],
@@ -76,14 +77,17 @@ fn Reader.read_token(edit self, edit input: Input, token: Token) {
     some(:end_input) => if not @may_be_skipped(edit input) { @file().is_finished = true }
     some(:declare_theorem) => @declare_theorem(edit input, token)
     some(:declare_by_options) => @declare_by_options(edit input, token.place)
+    some(:declare_box) => @declare_box(edit input)
     some(:theorem_style) => @is_style_plain = is_plain_style(@spell_argument(edit input))
     some(:declare_list) => @lists.add(@spell_argument(edit input))
     some(:define_environment(syntax)) => @define_environment(edit input, syntax, token)
+    some(:define_collector) => @define_collector(edit input, token)
     some(:end_of_proof) => @end_bare_environment("proof")
     some(:use_package) => @use_packages(edit input, token.place)
     some(:use_class) => @use_class(edit input, token.place)
     some(:hide_environment) => @hide(@spell_argument(edit input), token)
     some(:show_environment) => @show(@spell_argument(edit input))
+    none if token.is_command("BODY") => input.put_back(replace(edit @collected, []))
     none if token.kind is :command(name) => @read_bare_environment(edit input, name, token.place)
     else => running_text.add_token(edit @outline.body(), edit @expander, edit input, token)
   }

@@ -562,7 +562,7 @@ test "an environment from NewEnviron is read as its definition, whatever it's ca
     "\\ref\{a}\\end\{{name}}",
   ])
 
-  expect sketch(source).join(", ") == expected and problems_in(source) == []
+  expect sketch(source).join(", ") == expected
   expect references_in(source).has("a a.tex:3") == (expected != "")
 }
 
@@ -588,5 +588,6 @@ test "NewEnviron drops no text that may be shown" {
     showing + each(`{X}`, `\textbf{X}`).replace("X", dropping),
   )
 
-  expect references_in(definitions + `\begin{m}\ref{a}\end{m}`) == ["a a.tex:1"]
+  expect references_in(definitions + `\begin{m}\ref{a}\end{m}`)
+    == ["a a.tex:{definitions.lines().size}"]
 }

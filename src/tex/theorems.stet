@@ -2,7 +2,11 @@
 part of reader
 
 // The heading is kept unexpanded, since it may be a macro that's set just before each use.
-type Declaration { heading: List<Token>, is_plain: Bool }
+type Declaration { heading: List<Token>, is_plain: Bool, box: Boxing? = none }
+
+// A theorem from tcolorbox has its title in braces, and then the end of its label unless it's
+// starred.
+type Boxing = labeled(prefix: Text) | starred
 
 fn Reader.declare_theorem(edit self, edit input: Input, definer: Token) {
   name = @spell_argument(edit input)
@@ -28,6 +32,20 @@ fn Reader.declare_by_options(edit self, edit input: Input, place: Place) {
   for name in names.split(',').map(part => part.trim()) {
     heading = options.value_of(given, ["name", "title", "heading"]) else capitalized(name, place)
     @declarations[name] = Declaration { heading, is_plain }
+  }
+}
+
+// tcolorbox's \newtcbtheorem[options]{name}{heading}{options}{prefix}
+fn Reader.declare_box(edit self, edit input: Input) {
+  name = @spell_argument(edit input)
+  heading = input.argument()
+  given = options.value_of(input.argument(), ["label separator"])
+  separator = if given is some(tokens) { lexer.spelling(tokens) } else { ":" }
+  var prefix = @expander.spell(input.argument())
+  if not prefix.is_empty() { prefix.add(separator) }
+  for (environment, box) in [(copy name, Boxing.labeled(prefix)), ("{name}*", Boxing.starred)] {
+    @show(environment, is_global: true)
+    @declarations[environment] = Declaration { heading, is_plain: true, box }
   }
 }
 
@@ -99,6 +117,21 @@ fn Reader.read_title(edit self, edit input: Input) -> Prose {
 
   if options.value_of(tokens, ["restate"]) is some(command) {
     @restatables[lexer.spelling(command)] = @outline.blocks.size
+  }
+
+  title
+}
+
+fn Reader.read_box_title(edit self, edit input: Input, box: Boxing, place: Place) -> Prose {
+  given = input.optional_argument() else []
+  var title = @prose_of(input.argument())
+  if box is :labeled(prefix) {
+    marker = @expander.spell(input.argument())
+    if not marker.is_empty() { title.push(:label(Label { name: prefix + marker, place })) }
+  }
+
+  if options.value_of(given, ["label"]) is some(name) {
+    title.push(:label(Label { name: @expander.spell(name), place }))
   }
 
   title
