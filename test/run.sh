@@ -29,6 +29,13 @@ printf '\377\376\\\000b\000' > wide.tex
 expect_exit 2 "$PROGRAM" wide.tex --json
 expect_text out '"verdict":"incomplete"'
 
+expect_exit 2 sh -c 'cat in.tex | "$PROGRAM" /dev/stdin'
+expect_text err 'a pipe'
+
+printf '%s\n' '\input{in}' > outer.tex
+expect_exit 1 "$PROGRAM" outer.tex --root /
+expect_text out 'in.tex:1: missing proof: Lemma a'
+
 # A report that was lost mustn't look like a verdict.
 if [ -w /dev/full ]; then
   expect_exit 3 sh -c '"$PROGRAM" in.tex > /dev/full'
