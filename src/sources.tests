@@ -30,3 +30,20 @@ test "nothing outside the root is read" {
 test "the root has to hold the paper" {
   expect Submission("work/paper/parts", "work/paper") fails OutsideRoot {}
 }
+
+test "a file is only said to be outside a root that it's outside" {
+  (name, holding_roots) = each(("parts/a.tex", 3), ("../common.tex", 2), ("../../secret.tex", 1))
+
+  roots: List<Path> = ["/", "work", "work/paper"]
+  at = each(0..3)
+  folder = roots[at]
+  if at < holding_roots {
+    expect opened(folder, name) is :found(source) and source.name == "work/paper/{name}"
+  } else {
+    expect opened(folder, name) == :unreadable(outside)
+  }
+
+  whole_name = io.real_path(system.any_path("work/paper/{name}"))
+  expect (opened(folder, whole_name) == :unreadable(outside)) == (at >= holding_roots)
+  expect opened(folder, "article.cls") is :missing
+}

@@ -29,12 +29,29 @@ printf '\377\376\\\000b\000' > wide.tex
 expect_exit 2 "$PROGRAM" wide.tex --json
 expect_text out '"verdict":"incomplete"'
 
-expect_exit 2 sh -c 'cat in.tex | "$PROGRAM" /dev/stdin'
-expect_text err 'a pipe'
+# A paper that comes with no folder is refused, since its class and its other files would be missed.
+for command in \
+  'cat in.tex | "$PROGRAM" /dev/stdin' \
+  'cat in.tex | "$PROGRAM" /dev/fd/0 --root .' \
+  '"$PROGRAM" /dev/stdin < in.tex'
+do
+  expect_exit 2 sh -c "$command"
+  expect_text err 'a pipe'
+done
+
+# A pipe that has a name in a folder is read.
+ln -s /dev/stdin piped.tex
+expect_exit 1 sh -c 'cat in.tex | "$PROGRAM" piped.tex'
+expect_text out 'piped.tex:1: missing proof: Lemma a'
 
 printf '%s\n' '\input{in}' > outer.tex
 expect_exit 1 "$PROGRAM" outer.tex --root /
 expect_text out 'in.tex:1: missing proof: Lemma a'
+
+# Even then, no device is read.
+printf '\\input{%sdev/zero}\n' "$(pwd -P | sed 's|/[^/]*|../|g')" > device.tex
+expect_exit 2 "$PROGRAM" device.tex --root /
+expect_text out 'into /dev or /proc'
 
 # A report that was lost mustn't look like a verdict.
 if [ -w /dev/full ]; then
