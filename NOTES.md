@@ -118,6 +118,8 @@ Each of the rest can let a flawed paper pass as sound.
   environment that takes a subject is followed.
 - An unknown command whose name ends in "ref" is a reference if its argument is a label, and is
   otherwise ignored.
+- A paper given as `/dev/stdin` or `<(...)` is refused with 2, since the files beside it can't be found.
+- An included file can't have an absolute name, or be in /dev or /proc, whatever the root is.
 - A file that isn't UTF-8 is read as Latin-1. A PDF, a file in UTF-16 or any other with a zero byte
   can't be read, and nor can the pages of an `\includepdf`.
 - A file with no `\begin{document}`, section, statement or proof isn't a paper, and exits with 2. A

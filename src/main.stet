@@ -77,6 +77,10 @@ fn main() -> u8 {
   document = read_document(options) catch e {
     return match e {
       io.Error(reason) => io.report(2, "proofmap: {reason}")
+      sources.NoFolder(_) => io.report(
+        2,
+        "proofmap: the paper is a pipe or a device, so it has no folder for its class and other files; give the name of its file",
+      )
       sources.OutsideRoot(_) => cli.report(cli.invalid("proofmap", "the paper isn't inside --root"))
     }
   }

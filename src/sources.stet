@@ -17,38 +17,78 @@ pub port Sources {
 // out of it.
 pub type Submission {
   root: Path,
+  real_root: Text,     // This ends with a slash.
   way_down: Text,      // From the root to the main file's folder. It's empty, or ends with a slash.
   shown_folder: Text,  // The main file's folder as the user wrote it, in the same form.
 }
 
 pub data OutsideRoot {}
 
+// The paper has a name such as /dev/stdin, so there's nowhere to look for the files beside it.
+pub data NoFolder {}
+
 pub fn Submission.new(root: Path, folder: Path) -> Submission {
   real_root = as_prefix(io.real_path(root))
   real_folder = as_prefix(io.real_path(folder))
+  if real_folder is "/dev/" | "/dev/fd/" or real_folder.starts_with("/proc/") { fail NoFolder {} }
   way_down = real_folder.strip_prefix(real_root) else fail OutsideRoot {}
-  Submission { root, way_down, shown_folder: as_prefix(folder.display()).trim_prefix("./") }
+  Submission {
+    root,
+    real_root,
+    way_down,
+    shown_folder: as_prefix(folder.display()).trim_prefix("./"),
+  }
 }
 
 fn as_prefix(folder: Str) -> Text { "{folder.trim_suffix("/")}/" }
 
 pub fn read_source(name: Str, path: Path) -> Source {
   contents = io.read(path)
-  Source { name, identity: io.real_path(path), contents }
+
+  // A pipe can be read, but has no real path.
+  identity = io.real_path(path) catch io.Error { reason: :missing, .. } { copy name }
+  Source { name, identity, contents }
 }
 
 const outside = "it's outside the paper's folder (see --root), or permission is denied"
 
+const absolute = "its name is absolute, and has to be given from the paper's folder"
+
+const across_top =
+  "it leads into /dev or /proc, or by a link or .. from one folder of / to another, "
+    + "or permission is denied"
+
+// The library resolves no name from /, so there it's done from the folder of / that it leads into.
+fn Submission.resolve(self, name: Str) -> Path {
+  if @real_root != "/" {
+    return file_details.resolve_inside(@root, "{@way_down}{name}", :follow)
+  }
+
+  var folders = @way_down.split('/').filter(part => part != ""), rest = name
+  while rest.strip_prefix("../") is some(below) {
+    _ = folders.pop()
+    rest = below
+  }
+
+  whole = (folders + [rest]).join("/")
+  (top, below) = whole.cut('/')
+  start = @root.inside(top) else fail io.error(@root, :is_folder)
+  if below is some(way) { file_details.resolve_inside(start, way, :follow) } else { start }
+}
+
 pub Submission is Sources {
   fn open(self, name: Str) -> Sources.open {
-    if name.starts_with("/") { return :unreadable(outside) }
+    if name.starts_with("/") {
+      return :unreadable(if name.starts_with(@real_root) { absolute } else { outside })
+    }
+
     tidy_name = name.split('/').filter(part => part != "" and part != ".").join("/")
     source = {
-      path = file_details.resolve_inside(@root, "{@way_down}{tidy_name}", :follow)
-      read_source("{@shown_folder}{tidy_name}", path)
+      read_source("{@shown_folder}{tidy_name}", @resolve(tidy_name))
     } catch e {
       if e.reason is :missing | :is_folder | :not_folder { return :missing }
-      return :unreadable(if e.reason is :denied { outside } else { e.unquoted() })
+      if e.reason is not :denied { return :unreadable(e.unquoted()) }
+      return :unreadable(if @real_root == "/" { across_top } else { outside })
     }
 
     :found(source)
