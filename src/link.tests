@@ -233,9 +233,12 @@ test "markup that prints nothing changes no finding, wherever it is" {
     `\markboth{Appendix}{Proofs}`,
     `\texorpdfstring{}{10}`,
     `\bibliography{refs}`,
+    `\small `,
+    `\Large `,
   )
 
   lines = [
+    `\def\small{\SIZE\small{9}{11}}\def\Large{\SIZE\Large{14}{18}}`,
     `\newenvironment{pf}{\textbf{Proof}@}{}`,
     stated("theorem", "credited", `@\cite{x}`),
     stated("theorem", "a") + stated("theorem", "b") + stated("theorem", "c"),
@@ -246,7 +249,8 @@ test "markup that prints nothing changes no finding, wherever it is" {
     `\section{Proof of Theorem \ref{c}} @`,
   ]
 
-  expect unproved([lines.join("\n").replace("@", markup)]) == ["c", "empty", "last"]
+  source = lines.join("\n").replace("@", markup).replace("SIZE", "@setfontsize")
+  expect unproved([source]) == ["c", "empty", "last"]
 }
 
 test "what's printed inside markup counts" {

@@ -58,6 +58,8 @@ pub table command_named(name: Str) -> Command? {
   "ocite" or "onlinecite"                    => :citation
   "implies" or "Rightarrow" or "Longrightarrow" => :implication
   "&"                                        => :ampersand
+  "tiny" or "scriptsize" or "footnotesize" or "small" or "normalsize" => :unprinted(0)
+  "large" or "Large" or "LARGE" or "huge" or "Huge" or "qedhere" => :unprinted(0)
   "vspace" or "hspace" or "color" or "textcolor" or "index" => :unprinted(1)
   "bibliography" or "bibliographystyle" or "markright" => :unprinted(1)
   "setcounter" or "addtocounter" or "setlength" or "addtolength" or "markboth" => :unprinted(2)
