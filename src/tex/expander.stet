@@ -31,20 +31,18 @@ pub fn Expander.new() -> Expander { Expander {} }
 
 // Returns the next token that isn't a macro, a conditional or part of a definition.
 pub fn Expander.next(edit self, edit input: Input) -> Token? {
-  token = @next_expanded(edit input) else {
-    @next_braces = :undone
-    return none
-  }
-
-  @follow_group(token)
-  token
-}
-
-fn Expander.next_expanded(edit self, edit input: Input) -> Token? {
   loop {
     if input.is_at_source() { @expanded = 0 }
-    var token = try input.next()
-    if token.kind is not :command(_) { return token }
+    var token = input.next() else {
+      @next_braces = :undone
+      return none
+    }
+
+    if token.kind is not :command(_) {
+      @follow_group(token)
+      return token
+    }
+
     match @meaning_of(token) {
       some(:macro(macro)) => {
         @call(edit input, macro, token)
@@ -62,7 +60,10 @@ fn Expander.next_expanded(edit self, edit input: Input) -> Token? {
       some(:define(syntax)) => @define(edit input, token, syntax, replaces: true)
       some(:provide(syntax)) => @define(edit input, token, syntax, replaces: false)
       some(:copy_meaning) => @copy_meaning(edit input, token)
-      else => return token
+      else => {
+        @follow_group(token)
+        return token
+      }
     }
 
     @is_global = false

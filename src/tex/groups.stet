@@ -25,35 +25,37 @@ const choice_marker = "one choice"
 const leaving_marker = "leave "
 
 // Notes what a token that's being passed on does to the groups.
-fn Expander.follow_group(edit self, token: Token) {
-  is_global = replace(edit @is_global, false)
+inline fn Expander.follow_group(edit self, token: Token) {
   match token.kind {
-    :space => @is_global = is_global
+    :space => return
+    :command(name) => return @follow_command(name, token.place)
     :open => @open_group(:brace, replace(edit @next_braces, :undone), token.place)
-    :close => @next_braces = if @close_group(:brace) is some(:kept | :unknown) {
-      :unknown
-    } else {
-      :undone
+    :close => {
+      may_go_on = @close_group(:brace) is some(:kept | :unknown)
+      @next_braces = if may_go_on { :unknown } else { :undone }
     }
     // An argument may follow these, as in \a*{…}, \a[b]{…} and key={…}.
     :character('*' | '[' | ']' | '>' | '=') => @next_braces = :unknown
     :character(_) => @next_braces = :undone
-    :command(name) => {
-      @next_braces = :undone
-      match name {
-        "global" => @is_global = true
-        "long" | "outer" | "protected" | "expandafter" => @is_global = is_global
-        "bgroup" => @open_group(:brace, :undone, token.place)
-        "egroup" => _ = @close_group(:brace)
-        "begingroup" => @open_group(:command, @fate_here(), token.place)
-        "endgroup" => _ = @close_group(:command)
-        "par" => {}
-        else => if name.strip_prefix(leaving_marker) is some(environment) {
-          @leave(environment)
-        } else {
-          @next_braces = fate_in_argument(name)
-        }
-      }
+  }
+
+  @is_global = false
+}
+
+fn Expander.follow_command(edit self, name: Str, place: Place) {
+  @is_global =
+    name == "global" or (@is_global and name is "long" | "outer" | "protected" | "expandafter")
+  @next_braces = :undone
+  match name {
+    "bgroup" => @open_group(:brace, :undone, place)
+    "egroup" => _ = @close_group(:brace)
+    "begingroup" => @open_group(:command, @fate_here(), place)
+    "endgroup" => _ = @close_group(:command)
+    "par" => {}
+    else => if name.strip_prefix(leaving_marker) is some(environment) {
+      @leave(environment)
+    } else {
+      @next_braces = fate_in_argument(name)
     }
   }
 }
