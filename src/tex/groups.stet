@@ -131,18 +131,24 @@ fn Expander.either_meaning(self, name: Str, local: Meaning, place: Place) -> Mea
     return if present is :alias(same) and same == command { none } else { :alias(undecided_switch) }
   }
 
-  is_new =
-    not @meanings.has(name) and commands.command_of(Token { kind: :command(name), place }) is none
-  is_fuller = @may_refer(local.as_macro(place)) and not @may_refer(present.as_macro(place))
-  if is_new or is_fuller { return local.with_arguments_of(present, place) }
+  is_fuller = if @meanings.has(name) {
+    @may_refer(local.as_macro(place)) and not @may_refer(present.as_macro(place))
+  } else {
+    match commands.command_of(Token { kind: :command(name), place }) {
+      none => true
+      some(:likely_reference) => @may_refer(local.as_macro(place))
+      some(_) => false
+    }
+  }
+
+  if is_fuller { return local.with_arguments_of(present, place) }
   if @meanings.has(name) { present.with_arguments_of(local, place) } else { none }
 }
 
 // Whether it has a known command in it, or a macro that might lead to one.
 fn Expander.may_refer(self, macro: Macro) -> Bool {
   macro.body.any(token => {
-    token.kind is :command(name)
-      and (@meanings.has(name) or command_named(name) is not (none | some(:unprinted(_))))
+    @meaning_of(token) is not none or commands.command_of(token) is not (none | some(:unprinted(_)))
   })
 }
 

@@ -420,10 +420,12 @@ test "a command has its own meaning back after a group" {
     (`\let\ifpdf\iffalse`, `\ifpdf\ref{a}\fi`),
     (`\excludecomment{proof}`, `\begin{proof}\ref{a}\end{proof}`),
     (`\def\outer#1{\cite{x}}`, `\outer{a}`),
+    (`\def\guessed{\cite{x}}`, `\guessed`),
   )
 
   group = each(`{X}`, `\textbf{X}`, `\section{X}`, `\begin{restatable}{lemma}{r}X\end{restatable}`)
-  source = `\def\inner{\ref}\def\outer#1{\inner{#1}}` + group.replace("X", setting) + text
+  macros = `\def\inner{\ref}\def\outer#1{\inner{#1}}\def\guessed{\lemref{a}}`
+  source = macros + group.replace("X", setting) + text
   expect references_in(source) == ["a a.tex:1"]
 }
 
