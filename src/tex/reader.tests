@@ -593,3 +593,10 @@ test "NewEnviron drops no text that may be shown" {
   expect references_in(definitions + `\begin{m}\ref{a}\end{m}`)
     == ["a a.tex:{definitions.lines().size}"]
 }
+
+test "a theorem style ends with its group, and what's declared in it doesn't" {
+  group =
+    each(`{X}`, `\begingroup X\endgroup`).replace("X", `\theoremstyle{remark}\newtheorem{y}{Aside}`)
+  expect declared_as(group + `\newtheorem{x}{Addendum}\begin{y}\end{y}`)
+    == ["0>Aside/observation@1", "0>Addendum/result@1"]
+}
