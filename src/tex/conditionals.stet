@@ -148,7 +148,7 @@ fn Expander.declare_switch(edit self, edit input: Input, place: Place) {
   @set_meaning(name, :alias("iffalse"))
   for value in ["true", "false"] {
     body = ["let", name, "if{value}"].map(command => Token { kind: :command(command), place })
-    @set_meaning("{name.trim_prefix("if")}{value}", :macro(Frozen.of(Macro.constant(body))))
+    @define_constant("{name.trim_prefix("if")}{value}", body)
   }
 }
 

@@ -101,6 +101,10 @@ pub fn Expander.is_class_code(self, token: Token) -> Bool {
   @is_in_class or token.came_from(macros.class_origin)
 }
 
+pub fn Expander.define_constant(edit self, name: Str, take body: List<Token>) {
+  @set_meaning(name, :macro(Frozen.of(Macro.constant(body))))
+}
+
 pub fn Expander.forget(edit self, name: Str) { _ = @meanings.swap_remove(name) }
 
 fn Expander.define(edit self, edit input: Input, definer: Token, syntax: Syntax, replaces: Bool) {

@@ -28,7 +28,6 @@ type Reader {
   restatables: Map<Text, Size> = Map(),  // The block that each such command prints again.
   packages: Set<Text> = Set(),  // The files of those that have been looked for, and of classes.
   collected: List<Token> = [],  // What \BODY stands for, if a definition leaves it to a macro.
-  is_style_plain: Bool = true,
   expander: Expander = Expander(),
   problems: List<Problem> = [],
   open_environments: List<OpenEnvironment> = [],
@@ -78,7 +77,7 @@ fn Reader.read_token(edit self, edit input: Input, token: Token) {
     some(:declare_theorem) => @declare_theorem(edit input, token)
     some(:declare_by_options) => @declare_by_options(edit input, token.place)
     some(:declare_box) => @declare_box(edit input)
-    some(:theorem_style) => @is_style_plain = is_plain_style(@spell_argument(edit input))
+    some(:theorem_style) => @expander.define_constant(style_macro, input.argument())
     some(:declare_list) => @lists.add(@spell_argument(edit input))
     some(:define_environment(syntax)) => @define_environment(edit input, syntax, token)
     some(:define_collector) => @define_collector(edit input, token)

@@ -14,7 +14,7 @@ fn Reader.declare_theorem(edit self, edit input: Input, definer: Token) {
   _ = input.optional_argument()
   if name == "proof" and @expander.is_class_code(definer) { return }
   @show(name, is_global: true)
-  @declarations[name] = Declaration { heading, is_plain: @is_style_plain }
+  @declarations[name] = Declaration { heading, is_plain: @is_style_plain(definer.place) }
 }
 
 // thmtools' \declaretheorem[options]{names}[options]
@@ -26,7 +26,7 @@ fn Reader.declare_by_options(edit self, edit input: Input, place: Place) {
   is_plain = if style is some(tokens) {
     is_plain_style(lexer.spelling(tokens))
   } else {
-    @is_style_plain
+    @is_style_plain(place)
   }
 
   for name in names.split(',').map(part => part.trim()) {
@@ -59,6 +59,13 @@ fn capitalized(name: Str, place: Place) -> List<Token> {
   }
 
   tokens
+}
+
+// The style is kept as a macro, so that it ends with its group.
+const style_macro = "theorem style"
+
+fn Reader.is_style_plain(edit self, place: Place) -> Bool {
+  is_plain_style(@expander.spell([Token { kind: :command(style_macro), place }]))
 }
 
 fn is_plain_style(style: Str) -> Bool { style != "definition" and style != "remark" }
