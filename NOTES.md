@@ -1,26 +1,10 @@
 # Notes
 
 ## Open questions about the spec
-1. **Does a result pass on a conjecture that only its statement names?** Say a theorem begins "Assume
-   Conjecture 1", and its proof never refers to the conjecture. SPEC.md says that only references
-   inside a proof are dependencies, so a corollary of that theorem is not reported. Counting the
-   statement would catch it, but would also accuse all that follows from "Conjecture 1 is false".
-2. **What declares a conjecture?** Here, a reference to it in the result's own statement. Naming it
-   in words, or writing "under the assumptions of Theorem 2", doesn't.
-3. **What credits a result to another paper?** Here, a `\cite` in the statement's title or at its
-   very start. A bare name, as in `[Gauss]`, doesn't.
-4. **Is an equation a result?** Here, any label inside a statement stands for that statement. A label
-   inside a proof stands for no result, since lemmas often borrow notation from the main proof.
-5. **Is a conjecture with a proof still a conjecture?** Here it is, since the proof may be of a
-   special case.
-6. **Is a paper that takes in pages of a PDF read in full?** Here it isn't, since they may hold
-   results. So an `\includepdf` exits with 2, even if it's only a cover page or a figure.
-
-Each of the rest can let a flawed paper pass as sound.
-
-8. **Is a lemma inside a proof a part of that proof?** Here it is, if its own proof is inside too, and
-   then it may name the theorem, even to use it. If its proof is deferred, naming the theorem counts as
-   citing it, and the theorem only depends on the lemma by a `\ref`.
+1. **May a full proof follow its sketch in a later `\section`?** Here it's reported unless it names its
+   subject, since no other untitled proof reaches back into another section.
+2. **Is `[Lemma \ref{a} implies Theorem \ref{b}]` a proof of the theorem?** Here it's reported, since it
+   has no word for a proof. With "Proof that" before it, it proves the theorem and cites the lemma.
 
 ## Rules that must always hold
 1. Every result that takes part in a circular argument is reported, and no circle is made up.
@@ -33,6 +17,8 @@ Each of the rest can let a flawed paper pass as sound.
 5. Each step of a reported chain gives the file and the line where that reference is written.
 6. A paper that couldn't be read in full never passes as sound.
 7. A result never counts as proved because a title only mentions it.
+8. A reference macro is followed alike, whether the paper defines it, or a package or a class beside it.
+9. What was set or redefined in a group that has ended hides no reference that TeX would show.
 
 ## Other rules
 **Statements**
@@ -46,6 +32,13 @@ Each of the rest can let a flawed paper pass as sound.
   the environment is called `claim` or `myproof`, say, it's taken for one.
 - A list inside a statement is a part of it, even if it's called `properties` or `hypotheses`.
 - A statement is shown by its heading and its first label, or by its place if it has no label.
+- Any label inside a statement stands for that statement. One inside a proof stands for no result.
+- A result declares a conjecture by a reference to it in its own statement. Naming it in words, or
+  writing "under the assumptions of Theorem 2", doesn't.
+- A conjecture that only a result's statement names isn't passed on to what cites that result.
+- A conjecture with a proof is still a conjecture, since the proof may be of a special case.
+- A result is credited to another paper by a `\cite` in its title or at its very start. A bare name, as
+  in `[Gauss]`, gives no credit.
 - A citation gives no credit beside words such as "improves" or "extension of", even in a name like
   "Generalized Stokes theorem".
 - Credit doesn't excuse a conjecture, and the proof of a credited result is checked like any other.
@@ -79,7 +72,8 @@ Each of the rest can let a flawed paper pass as sound.
   is a proof. A `\qed` in a statement isn't.
 - A joint proof may name any of its subjects. Each of them depends on all else that it cites.
 - What's inside a nested claim or proof counts for the proofs around it too. Such a claim shares the
-  declared conjectures of what they prove, and its proof may name that freely, unless it's deferred.
+  declared conjectures of what they prove, and its proof may name that freely, even to use it. If its
+  proof is deferred, naming the theorem cites it, and the theorem only depends on the claim by a `\ref`.
 - A section headed "Proof of ..." counts for its running text, and not for the lemmas in it. That text
   is set aside if the section holds a proof environment for its subject that names the subject, follows
   a restatement of it, or is empty. Any other is a second proof.
@@ -100,8 +94,9 @@ Each of the rest can let a flawed paper pass as sound.
   or `\endinput` in a branch that TeX may skip is passed over.
 - An included file that holds a whole document ends only itself. If labeled statements came before it,
   they aren't taken for a preamble.
-- The latest definition of a macro, switch or environment wins. Unless it's global, it ends with its
-  braces, `\begingroup` or environment. `\ref`, `\label`, `\cite` and `\input` can't be redefined.
+- The latest definition of a macro, switch, environment or theorem style wins. Unless it's global, it
+  ends with its braces, `\begingroup` or environment. `\ref`, `\label`, `\cite` and `\input` can't be
+  redefined.
 - An unknown command's braces may be no group, so what's set in them lasts only if it shows more, and a
   switch that they change is unknown. What's set in `\AtBeginDocument` lasts.
 - A definition in a branch that TeX may skip can't hide an argument or an environment that the one
@@ -121,6 +116,6 @@ Each of the rest can let a flawed paper pass as sound.
 - A paper given as `/dev/stdin` or `<(...)` is refused with 2, since the files beside it can't be found.
 - An included file can't have an absolute name, or be in /dev or /proc, whatever the root is.
 - A file that isn't UTF-8 is read as Latin-1. A PDF, a file in UTF-16 or any other with a zero byte
-  can't be read, and nor can the pages of an `\includepdf`.
+  can't be read. Nor can the pages of an `\includepdf`, so it exits with 2 even for a cover page.
 - A file with no `\begin{document}`, section, statement or proof isn't a paper, and exits with 2. A
   paper that just states no results is sound.

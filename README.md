@@ -45,20 +45,55 @@ or the command line is wrong, and 3 if the output couldn't be written.
 - **Conjectures:** a result declares one by referring to it in its own statement.
 
 It isn't TeX, and doesn't know printed numbers, so it can't follow a typed "by Lemma 2.3". A proof
-that's only marked by `\textbf{Proof.}` or `\paragraph` is reported as missing. NOTES.md has the
-finer rules, and its open questions give ways in which a flawed paper can still pass.
+that's only marked by `\textbf{Proof.}` or `\paragraph` is reported as missing. The paper has to
+be a file, and not a pipe. NOTES.md has the finer rules.
+
+## How a flawed paper can still pass
+**A dependency isn't seen** if:
+- It's typed as a number or in words, or its reference is outside every proof.
+- It's on an equation inside another proof, since a label there stands for no result.
+- It's on a conjecture that a theorem assumes in its statement, but that its proof never cites. What
+  uses that theorem isn't reported.
+- A lemma that's proved inside a theorem's proof uses that theorem, or the theorem uses such a lemma
+  with no `\ref` and the lemma's proof is deferred.
+- It's in the text of a "Proof of ..." section, and a proof environment there names the subject, follows
+  its restatement or is empty. That's so even if the environment only proves a part of it.
+- It's inside a range that's written another way, such as "Lemmas \ref{a}, ..., \ref{c}".
+
+**A missing proof isn't noticed** if:
+- The result has a `\cite` in its title or at its start, whatever the other paper says.
+- Something with text in it is taken for the proof. That may be a sketch, the proof of one case, or a
+  section that's headed as its proof and only introduces it or proves its other subjects.
+- A title has the form of a proof's but means something else, as `[Lemma \ref{a} applied]` does.
+- A proof that names no subject was meant for something other than the result before it. "Proof of the
+  bound from Theorem \ref{a}" names none.
+- The result has an unknown heading, and is declared in the `definition` or `remark` style.
+
+**Some of the paper isn't understood** if:
+- Its class or a package isn't beside it, or a file that one of those includes is missing. Their
+  macros are then unknown, and so are statements with unusual names, which `--result` and
+  `--conjecture` can supply.
+- A statement or a proof is made another way, such as by hand, by `\newtcolorbox`, or by
+  `\NewDocumentEnvironment` with its contents as an argument.
+- A macro makes its reference through `\csname` or LaTeX's private commands, or has two possible
+  definitions that refer to different labels. Only one of those is followed.
+- A definition is only local because it's in a formula or a table's cell, or an unknown command
+  redefines a reference macro for good.
+- An included file is cut off between two statements.
 
 ## What's proved, and what's tested
 The proofs begin at the paper's outline: its nested sections, statements and proofs, with their text.
-They take as given which statements there are, which one each label stands for, which each proof is for,
-which dashes make a range, and each statement's kind, credit and declarations. From there it's proved
-that:
+They take as given which statements there are, which one each label stands for, which each proof is for
+and whether it says so, which words make a range, and each statement's kind, credit and declarations.
+From there it's proved that:
 - **Only proofs cite.** Every citation is at the place of a reference inside a proof environment or a
   section that proves something.
 - **No reference in a proof is lost.** Each one to a statement is a citation, as is each statement in a
   range, unless it's to what that proof, or one around it, is proving. A nested claim or proof counts
   for the proof environments around it, and an empty proof counts for nothing. A "Proof of ..." section
-  counts only for its running text, and not at all if it holds another proof of its subject.
+  counts for its running text, and for any part whose title only mentions a result. It doesn't count
+  at all if it holds a proof environment for its subject that names it, follows its restatement or is
+  empty, or a subsection that's the proof of just some of its subjects, or of others too.
 - A proof environment that belongs to no statement and no other proof is reported. So is an undefined
   label in a proof, unless the command was only guessed to be a reference.
 - Every statement on a cycle is in a reported cycle, and every reported cycle is made of citations.
@@ -82,7 +117,7 @@ ordering of the statements lets the search for cycles skip some, and that a bloc
 that it's in.
 
 The rest is only tested:
-- Making the outline from files, macros and conditionals, and carrying each reference's line there.
+- Making the outline from files, classes, macros, groups and conditionals, and carrying each reference's line there.
 - Noticing that a file is missing, cut off or not LaTeX. An included file that's cut off between two
   statements can't be noticed, unless it's a document of its own.
 - That no source problem is made up.
@@ -91,5 +126,7 @@ The rest is only tested:
 - That no file outside the root is read.
 
 Generated papers are compared with a model that never sees their LaTeX. They mix joint, nested,
-restated and section proofs across many files, and are also run with a file missing, in UTF-16 or cut
-off. A script checks a 12 MB book of 20,000 lemmas, which takes under a second.
+restated and section proofs across many files, with their macros in the preamble, a package or a class.
+They're also run with a file missing, in UTF-16 or cut off. Settings in nested groups are compared with
+a model of TeX's rules, though never with TeX itself. A script checks a 12 MB book of 20,000 lemmas,
+which takes under a second.
