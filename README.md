@@ -84,7 +84,7 @@ be a file, and not a pipe. NOTES.md has the finer rules.
 ## What's proved, and what's tested
 The proofs begin at the paper's outline: its nested sections, statements and proofs, with their text.
 They take as given which statements there are, which one each label stands for, which each proof is for
-and whether it says so, which words make a range, and each statement's kind, credit and declarations.
+and what its title says, which words make a range, and each statement's kind, credit and declarations.
 From there it's proved that:
 - **Only proofs cite.** Every citation is at the place of a reference inside a proof environment or a
   section that proves something.
