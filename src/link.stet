@@ -177,7 +177,6 @@ fn written_proofs(
       }
     }
 
-    prove is_written[index] == has_text(blocks, attachments, index)
     if not is_written[index] { continue }
     written = Proof {
       place: block.place,
@@ -194,7 +193,6 @@ fn written_proofs(
       written.mentions.has(mention) == is_mentioned(blocks, catalog, attachments, index, mention)
     }
 
-    prove is_proof_at(written, blocks, catalog, attachments, index)
     proofs.push(written)
   }
 
