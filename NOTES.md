@@ -103,7 +103,8 @@
   before it shows. So the text of a paper's full version is read, and so are a draft's notes.
 - Both branches of a conditional are read, apart from `\iffalse`, `\iftrue`, `\if0` and `\newif`'s.
   So is each argument of `\ifthenelse`, `\DeclareOption` and the like, and a switch set there is unknown.
-- The arguments of `\vspace`, `\color`, `\index` and the like aren't text, but those of an unknown command
+- The arguments of `\vspace`, `\color`, `\index` and the like aren't text, but those of an unknown
+  command
   are. A `thebibliography` ends the section before it.
 - A macro isn't expanded inside its own expansion. One that makes over 5 million tokens stops the run.
 - A macro with delimited parameters gets no arguments, so its `\ref{#1}` is an undefined label.

@@ -79,7 +79,7 @@ fn main() -> u8 {
       io.Error(reason) => io.report(2, "proofmap: {reason}")
       sources.NoFolder(_) => io.report(
         2,
-        "proofmap: the paper is a pipe or a device, so it has no folder for its class and other files; give the name of its file",
+        "proofmap: the paper is a pipe or a device, so the files beside it can't be found",
       )
       sources.OutsideRoot(_) => cli.report(cli.invalid("proofmap", "the paper isn't inside --root"))
     }
