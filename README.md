@@ -117,7 +117,8 @@ ordering of the statements lets the search for cycles skip some, and that a bloc
 that it's in.
 
 The rest is only tested:
-- Making the outline from files, classes, macros, groups and conditionals, and carrying each reference's line there.
+- Making the outline from files, classes, macros, groups and conditionals, and carrying each
+  reference's line there.
 - Noticing that a file is missing, cut off or not LaTeX. An included file that's cut off between two
   statements can't be noticed, unless it's a document of its own.
 - That no source problem is made up.
