@@ -1,24 +1,26 @@
 # Notes
 
 ## Open questions about the spec
-1. **May a full proof follow its sketch in a later `\section`?** Here it's reported unless it names its
-   subject, since no other untitled proof reaches back into another section.
-2. **Is `[Lemma \ref{a} implies Theorem \ref{b}]` a proof of the theorem?** Here it's reported, since it
-   has no word for a proof. With "Proof that" before it, it proves the theorem and cites the lemma.
+1. **Should `declare` reach the claims inside A's proof?** They share a conjecture that A's statement
+   refers to. Here each needs its own `declare`, since a decision changes only what it names.
 
 ## Rules that must always hold
 1. Every result that takes part in a circular argument is reported, and no circle is made up.
-2. Only a reference inside a proof is a dependency, and a proof that names its own statement is never
-   a circle.
-3. Every result with no proof is reported, unless it's credited to another paper. A proof counts
-   wherever it is in the paper.
+2. Only a reference inside a proof, or an editor's `link`, is a dependency. Only an editor's `ignore`
+   drops one. A proof that names its own statement is never a circle.
+3. Every result with no proof is reported, unless it's credited to another paper or an editor accepts
+   it. A proof counts wherever it is in the paper.
 4. Every result that rests on a conjecture, through however many others, is reported unless its
-   statement says so.
-5. Each step of a reported chain gives the file and the line where that reference is written.
+   statement says so, or an editor declares that it does.
+5. Each step of a reported chain gives the file and the line where that reference or link is written.
 6. A paper that couldn't be read in full never passes as sound.
 7. A result never counts as proved because a title only mentions it.
 8. A reference macro is followed alike, whether the paper defines it, or a package or a class beside it.
 9. What was set or redefined in a group that has ended hides no reference that TeX would show.
+10. A decision changes only what it names, and clears no source problem. One that the paper no longer
+    fits changes nothing, and is reported.
+11. Rules 1 and 4 hold of what's left after the decisions, and of what a link creates.
+12. Without `--decisions`, no answer depends on decisions or mentions them.
 
 ## Other rules
 **Statements**
@@ -54,6 +56,7 @@
 - After a sketch, the next proof in the same `\section` that names no subject is a second proof of what
   was sketched, unless a result, fact or example comes between. A sketch has "sketch", "outline" or
   "idea" in its title or in its environment's name.
+- A full proof in a later `\section` than its sketch is reported, unless it names its subject.
 - A proof that follows a restatement goes to that, whatever its kind.
 - A title may name its subject in words, as in "Proof of the Main Theorem", but not by its number.
 - A title proves a statement only if a word for a proof comes before it, or nothing does but "of" and
@@ -64,6 +67,8 @@
 - The argument of a `proofof` that the paper doesn't define names its subject, or is its label.
 - In a title, what follows words such as "using", "applying" or "conditional on", or comes before
   "implies", is cited and not proved.
+- `[Lemma \ref{a} implies Theorem \ref{b}]` has no word for a proof, so it only mentions them. With
+  "Proof that" before it, it proves the theorem and cites the lemma.
 - A joint title lists its subjects with "and" or commas. Each may be named by a known heading or one of
   the paper's own, after words with capitals, as in "Key Lemma". Any other word ends the list, and
   what follows is cited, since a wrong guess would hide a missing proof. Each subject needs a `\ref`,
@@ -80,6 +85,20 @@
 - `\ref{a}--\ref{c}` also cites the statements between them that have the same heading. So does
   `Lemmas \ref{a} to \ref{c}`, with a plural heading directly before it, and `\ref{a}--Lemma \ref{c}`,
   where the word is the heading of both. "Through" counts as a dash. A title proves all of a range.
+
+**Decisions**
+- The file's encoding and line endings are read as a paper's are. It may be a pipe.
+- Spaces around a line, even a comment, don't matter, and nor do those beside a name's braces. Those
+  inside them are part of the name. All that follows the last name is the reason, even more braces.
+- N is written in digits alone. One that doesn't fit in 63 bits makes a bad line.
+- A label comes before a place that's spelled the same. A place has the path that the report prints, so
+  it depends on how the paper is named on the command line.
+- A statement whose labels are all defined again later can't be named, since none stands for it.
+- An `ignore` counts each reference, even on one line, and each range that takes B in. It never counts or
+  drops a link, and a link to what the paper has A cite is stale even if that's ignored.
+- A decision about a claim inside a proof changes nothing for what that proof proves, nor the other way
+  round. So a reference in the claim's proof takes an `ignore` for each.
+- `credit` shows as credit in the map and the JSON, and `accept` doesn't. Neither excuses a conjecture.
 
 **Reports**
 - A result that cites a conditional theorem has to declare the conjecture too. One conjecture may
