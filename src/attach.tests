@@ -1,4 +1,4 @@
-import ./helpers { citations, problems, proved, stated, titled_proof, unattached, unproved }
+import ./helpers { citations, linked, problems, proved, stated, titled_proof, unattached, unproved }
 
 test "a proof belongs to the result before it, past any remark" {
   between = each("", stated("remark", "r"), stated("conjecture", "c"), `\subsection{Idea}`)
@@ -295,6 +295,16 @@ test "a title that only mentions a result is reported, and proves nothing" {
   expect citations(lines) == []
 }
 
+test "a title that says one result implies another needs a word for a proof" {
+  statements = stated("lemma", "a") + stated("theorem", "b")
+  implication = `Lemma \ref{a} implies Theorem \ref{b}`
+  bare = [statements, titled_proof(implication)]
+  expect unproved(bare) == ["a", "b"] and problems(bare) == ["2: {unattached}"]
+
+  worded = [statements, titled_proof("Proof that {implication}")]
+  expect unproved(worded) == ["a"] and citations(worded) == ["b>a@2"] and problems(worded) == []
+}
+
 test "inside another proof, a title that only mentions a result heads a part of it" {
   step = titled_proof(mentioning_title(), "\n" + `\ref{f}`)
   whole = each(proved(step), `\section{Proof of \ref{t}}` + each("", `\subsection{Step}`) + step)
@@ -355,4 +365,9 @@ test "only one proof follows a sketch, and only in its section" {
   )
 
   expect problems([stated("theorem", "t"), before, proved("y")]) == ["3: {unattached}"]
+}
+
+test "a full proof in a later section than its sketch may name its subject" {
+  lines = [stated("theorem", "t"), sketch(), `\section{Next}`, titled_proof(`of \ref{t}`)]
+  expect problems(lines) == [] and linked(lines).paper.proof_places()[0].size == 2
 }
