@@ -17,3 +17,10 @@ pub fn foreign_format(contents: [u8]) -> Format? {
     else => if contents.find(0) is none { none } else { :binary }
   }
 }
+
+// Older papers are often in Latin-1, so that's assumed of a file that isn't UTF-8. Every kind of
+// line ending becomes LF.
+pub fn decode(contents: [u8]) -> Text {
+  text: Text = if contents.utf8() is some(valid) { valid } else { Text.from_latin1(contents) }
+  text.replace("\r\n", "\n").replace("\r", "\n")
+}

@@ -1,5 +1,6 @@
 // Splits a source file into tokens as TeX does, and drops its comments.
 import ../place { Place }
+import ./formats
 
 pub type Kind = command(Text) | character(Char) | open | close | space
 
@@ -47,10 +48,8 @@ pub type Lexer {
   // Whatever is skipped, be it a comment, a listing or an address, its lines are counted.
   claim @at <= @text.size and @line == 1 + @text.bytes[..@at].count(byte => byte == '\n')
 
-// Older papers are often in Latin-1, so that's assumed of a file that isn't UTF-8.
 pub fn Lexer.new(file: Str, contents: [u8]) -> Lexer {
-  text: Text = if contents.utf8() is some(valid) { valid } else { Text.from_latin1(contents) }
-  Lexer { text: text.replace("\r\n", "\n").replace("\r", "\n"), file: Frozen.of(file) }
+  Lexer { text: formats.decode(contents), file: Frozen.of(file) }
 }
 
 // Returns none at the end of the file.
