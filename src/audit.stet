@@ -15,7 +15,8 @@ pub data Audit {
 
 // A proof of `from` refers to `to` at that place, and isn't itself a proof of `to` or inside one.
 spec fn is_cited_in(written: Proof, citation: Citation) -> Bool {
-  written.subjects.has(citation.from)
+  not citation.is_link
+    and written.subjects.has(citation.from)
     and not written.subjects.has(citation.to)
     and not written.outer_subjects.has(citation.to)
     and any mention in written.mentions {
@@ -23,10 +24,18 @@ spec fn is_cited_in(written: Proof, citation: Citation) -> Bool {
     }
 }
 
+// An editor added this citation, or it's in a proof and no editor has set it aside.
+spec fn stands(paper: Paper, citation: Citation) -> Bool {
+  paper.links.has(citation)
+    or (not paper.ignored.has((citation.from, citation.to))
+      and any written in paper.proofs { is_cited_in(written, citation) })
+}
+
 spec fn lacks_proof(paper: Paper, number: Int) -> Bool {
   0 <= number < paper.statements.size
     and paper.statements[number].role is :result
     and not paper.statements[number].is_credited
+    and not paper.statements[number].is_accepted
     and every written in paper.proofs { not written.subjects.has(number) }
 }
 
@@ -63,9 +72,8 @@ spec fn covers(
 }
 
 pub fn audit(paper: Paper) -> Audit {
-  claim every citation: Citation {
-    result.citations.has(citation) == any written in paper.proofs { is_cited_in(written, citation) }
-  }
+  proved require every link in paper.links { link.is_link and link.from != link.to }
+  claim every citation: Citation { result.citations.has(citation) == stands(paper, citation) }
 
   claim every cycle in result.cycles {
     cycle.size > 0
@@ -93,15 +101,26 @@ pub fn audit(paper: Paper) -> Audit {
     every step in cycle { step.from != step.to }
   }
 
-  claim every citation in result.citations { not result.unproved.has(citation.from) }
+  claim every citation in result.citations {
+    citation.is_link or not result.unproved.has(citation.from)
+  }
 
-  graph = Graph.new(paper.statements.size, citations_in(paper.proofs))
+  graph = Graph.new(paper.statements.size, standing_citations(paper))
   Audit {
     citations: graph.citations,
     cycles: graph.cycles(),
     unproved: unproved(paper),
     reliances: undeclared_reliances(paper.statements, graph),
   }
+}
+
+fn standing_citations(paper: Paper) -> List<Citation> {
+  claim every citation: Citation { result.has(citation) == stands(paper, citation) }
+
+  var citations = citations_in(paper.proofs)
+  citations.retain(citation => not paper.ignored.has((citation.from, citation.to)))
+  citations.extend(paper.links)
+  citations
 }
 
 fn citations_in(proofs: [Proof]) -> List<Citation> {
@@ -131,7 +150,8 @@ fn citations_of(written: Proof) -> List<Citation> {
 fn citations_at(mention: Mention, subjects: [Size]) -> List<Citation> {
   claim every citation: Citation {
     result.has(citation)
-      == (subjects.has(citation.from)
+      == (not citation.is_link
+        and subjects.has(citation.from)
         and citation.to == mention.target
         and citation.place == mention.place)
   }
@@ -153,7 +173,8 @@ fn unproved(paper: Paper) -> List<Size> {
 
   var missing = List<Size>()
   for number, statement in paper.statements {
-    if statement.role is :result and not statement.is_credited and not has_proof[number] {
+    is_excused = statement.is_credited or statement.is_accepted
+    if statement.role is :result and not is_excused and not has_proof[number] {
       missing.push(number)
     }
   }

@@ -63,3 +63,28 @@ test "credit excuses neither a conjecture nor a proof that rests on one" {
   statements = [stated(:conjecture, is_credited: true), stated(:result, is_credited: true)]
   expect reliant_pairs(Paper { statements, proofs: [proving([1], [0])] }) == [(1, 0)]
 }
+
+fn link(from: Size, to: Size) -> Citation { Citation { from, to, place: line(3), is_link: true } }
+
+fn cited_pairs(paper: Paper) -> List<(Size, Size)> {
+  audit(paper).citations.map(citation => (citation.from, citation.to))
+}
+
+test "an ignored pair loses its citations, and a joint proof's other subject keeps them" {
+  statements = [stated(:result), stated(:result), stated(:conjecture)]
+  paper = Paper { statements, proofs: [proving([0, 1], [2, 2])], ignored: Set.of([(0, 2)]) }
+  expect cited_pairs(paper) == [(1, 2), (1, 2)] and reliant_pairs(paper) == [(1, 2)]
+}
+
+test "a link comes last, can close a cycle or lead to a conjecture, and proves nothing" {
+  statements = [stated(:result), stated(:result), stated(:conjecture)]
+  paper = Paper { statements, proofs: [proving([1], [0])], links: [link(0, 2), link(0, 1)] }
+  expect cited_pairs(paper) == [(1, 0), (0, 2), (0, 1)]
+  expect audit(paper).cycles.map(cycle => cycle.map(step => step.place.line)) == [[3, 2]]
+  expect reliant_pairs(paper) == [(0, 2), (1, 2)] and audit(paper).unproved == [0]
+}
+
+test "an accepted result needs no proof" {
+  statements = [Statement { ..stated(:result), is_accepted: true }, stated(:result)]
+  expect audit(Paper { statements, proofs: [] }).unproved == [1]
+}

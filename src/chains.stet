@@ -3,8 +3,9 @@
 import graph
 import ./place { Place }
 
-// The proof of statement `from` refers to statement `to`, by the reference at `place`.
-pub data Citation { from: Size, to: Size, place: Place }
+// The proof of statement `from` refers to statement `to`, by the reference at `place`. Or, if it's
+// a link, an editor's decision at that place says that the one uses the other.
+pub data Citation { from: Size, to: Size, place: Place, is_link: Bool = false }
 
 // Each citation starts from the statement that the one before it leads to.
 pub type Chain = List<Citation>

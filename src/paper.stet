@@ -1,5 +1,6 @@
 // A paper's statements and proofs, with every label resolved. A statement's number is its position
 // in the paper's list.
+import ./chains { Citation }
 import ./place { Place }
 import ./roles { Role }
 
@@ -9,6 +10,7 @@ pub data Statement {
   role: Role,
   place: Place,
   is_credited: Bool = false,  // It's credited to another paper.
+  is_accepted: Bool = false,  // An editor says that it needs no written proof.
   declared: List<Size> = [],  // The statements that it openly refers to.
 }
 
@@ -22,7 +24,12 @@ pub data Proof {
   mentions: List<Mention> = [],
 }
 
-pub data Paper { statements: List<Statement>, proofs: List<Proof> }
+pub data Paper {
+  statements: List<Statement>,
+  proofs: List<Proof>,
+  ignored: Set<(Size, Size)> = Set(),  // An editor says that the first only mentions the second.
+  links: List<Citation> = [],          // The citations that an editor has added.
+}
 
 // Where each statement's proofs begin.
 pub fn Paper.proof_places(self) -> List<List<Place>> {

@@ -26,7 +26,7 @@ spec fn is_written(
   attachments: [Attachment],
   citation: Citation,
 ) -> Bool {
-  any owner, attached in attachments {
+  not citation.is_link and any owner, attached in attachments {
     link.has_text(blocks, attachments, owner)
       and attached.subjects.has(citation.from)
       and not attached.subjects.has(citation.to)
