@@ -123,7 +123,7 @@ fn standing_citations(paper: Paper) -> List<Citation> {
   citations
 }
 
-fn citations_in(proofs: [Proof]) -> List<Citation> {
+pub fn citations_in(proofs: [Proof]) -> List<Citation> {
   claim every citation: Citation {
     result.has(citation) == any written in proofs { is_cited_in(written, citation) }
   }
@@ -159,7 +159,7 @@ fn citations_at(mention: Mention, subjects: [Size]) -> List<Citation> {
   subjects.map(from => Citation { from, to: mention.target, place: mention.place })
 }
 
-fn unproved(paper: Paper) -> List<Size> {
+pub fn unproved(paper: Paper) -> List<Size> {
   claim every number: Size { result.has(number) == lacks_proof(paper, number) }
 
   var has_proof = List.filled(paper.statements.size, false)
@@ -216,10 +216,33 @@ fn reliances_on(conjecture: Size, statements: [Statement], graph: Graph) -> List
   routes = graph.routes_to(conjecture)
   var reliances = List<Reliance>()
   for number, statement in statements {
-    if statement.role is :conjecture or statement.declared.has(conjecture) { continue }
+    if not must_not_rest_on(statement, conjecture) { continue }
     chain = graph.chain_along(routes, number) else continue
     reliances.push(Reliance { statement: number, conjecture, chain })
   }
 
   reliances
+}
+
+// The statement and the conjecture of each reliance that `audit` would find. Their chains are left
+// out, since together those can be far longer than the paper.
+pub fn reliant_pairs(paper: Paper) -> Set<(Size, Size)> {
+  graph = Graph.new(paper.statements.size, standing_citations(paper))
+  var pairs = Set<(Size, Size)>()
+  for conjecture, assumed in paper.statements {
+    if assumed.role is not :conjecture { continue }
+    routes = graph.routes_to(conjecture)
+    for number, statement in paper.statements {
+      if must_not_rest_on(statement, conjecture) and routes.start_at(number) {
+        pairs.add((number, conjecture))
+      }
+    }
+  }
+
+  pairs
+}
+
+// Whether it would be a finding for this statement to rest on the conjecture.
+fn must_not_rest_on(statement: Statement, conjecture: Size) -> Bool {
+  statement.role is not :conjecture and not statement.declared.has(conjecture)
 }

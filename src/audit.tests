@@ -12,8 +12,10 @@ fn proving(subjects: [Size], targets: [Size], outer_subjects: [Size] = []) -> Pr
   Proof { place: line(2), subjects, outer_subjects, mentions }
 }
 
-fn reliant_pairs(paper: Paper) -> List<(Size, Size)> {
-  audit(paper).reliances.map(reliance => (reliance.statement, reliance.conjecture))
+fn reported_pairs(paper: Paper) -> List<(Size, Size)> {
+  pairs = audit(paper).reliances.map(reliance => (reliance.statement, reliance.conjecture))
+  expect Set.of(pairs) == reliant_pairs(paper)
+  pairs
 }
 
 test "a proof that names its own statement is no cycle" {
@@ -50,18 +52,18 @@ test "only an uncredited result needs a proof" {
 test "a corollary of a conditional theorem has to declare the conjecture too" {
   statements = [stated(:conjecture), stated(:result, declared: [0]), stated(:result)]
   paper = Paper { statements, proofs: [proving([1], [0]), proving([2], [1])] }
-  expect reliant_pairs(paper) == [(2, 0)]
+  expect reported_pairs(paper) == [(2, 0)]
   expect audit(paper).reliances[0].chain.map(step => step.to) == [1, 0]
 }
 
 test "declaring one conjecture doesn't excuse another" {
   statements = [stated(:conjecture), stated(:conjecture), stated(:result, declared: [0])]
-  expect reliant_pairs(Paper { statements, proofs: [proving([2], [0, 1])] }) == [(2, 1)]
+  expect reported_pairs(Paper { statements, proofs: [proving([2], [0, 1])] }) == [(2, 1)]
 }
 
 test "credit excuses neither a conjecture nor a proof that rests on one" {
   statements = [stated(:conjecture, is_credited: true), stated(:result, is_credited: true)]
-  expect reliant_pairs(Paper { statements, proofs: [proving([1], [0])] }) == [(1, 0)]
+  expect reported_pairs(Paper { statements, proofs: [proving([1], [0])] }) == [(1, 0)]
 }
 
 fn link(from: Size, to: Size) -> Citation { Citation { from, to, place: line(3), is_link: true } }
@@ -73,7 +75,7 @@ fn cited_pairs(paper: Paper) -> List<(Size, Size)> {
 test "an ignored pair loses its citations, and a joint proof's other subject keeps them" {
   statements = [stated(:result), stated(:result), stated(:conjecture)]
   paper = Paper { statements, proofs: [proving([0, 1], [2, 2])], ignored: Set.of([(0, 2)]) }
-  expect cited_pairs(paper) == [(1, 2), (1, 2)] and reliant_pairs(paper) == [(1, 2)]
+  expect cited_pairs(paper) == [(1, 2), (1, 2)] and reported_pairs(paper) == [(1, 2)]
 }
 
 test "a link comes last, can close a cycle or lead to a conjecture, and proves nothing" {
@@ -81,7 +83,7 @@ test "a link comes last, can close a cycle or lead to a conjecture, and proves n
   paper = Paper { statements, proofs: [proving([1], [0])], links: [link(0, 2), link(0, 1)] }
   expect cited_pairs(paper) == [(1, 0), (0, 2), (0, 1)]
   expect audit(paper).cycles.map(cycle => cycle.map(step => step.place.line)) == [[3, 2]]
-  expect reliant_pairs(paper) == [(0, 2), (1, 2)] and audit(paper).unproved == [0]
+  expect reported_pairs(paper) == [(0, 2), (1, 2)] and audit(paper).unproved == [0]
 }
 
 test "an accepted result needs no proof" {

@@ -61,6 +61,8 @@ pub type Routes {
   lengths: ProofOnly<List<Int>>,
 }
 
+pub fn Routes.start_at(self, statement: Size) -> Bool { @first_steps[statement] is not none }
+
 spec fn is_reached(first_steps: [Citation?], goal: Int, statement: Int) -> Bool {
   statement == goal or (0 <= statement < first_steps.size and first_steps[statement] is not none)
 }

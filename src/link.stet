@@ -8,7 +8,7 @@ import ./paper { Mention, Paper, Proof, Statement }
 import ./problem { Problem }
 import ./prose { Piece, prints_something }
 
-pub data Linked { paper: Paper, problems: List<Problem> }
+pub data Linked { paper: Paper, problems: List<Problem>, catalog: Catalog }
 
 // Some text counts for this block as a proof. With none it's a placeholder, or no proof at all.
 pub spec fn has_text(blocks: [Block], attachments: [Attachment], owner: Int) -> Bool {
@@ -147,7 +147,8 @@ pub fn link(blocks: [Block]) -> Linked {
     proofs: written_proofs(blocks, catalog, attachments, owners),
   }
 
-  Linked { paper, problems: catalog.problems + problems_in(blocks, catalog, attachments, owners) }
+  problems = catalog.problems + problems_in(blocks, catalog, attachments, owners)
+  Linked { paper, problems, catalog }
 }
 
 fn written_proofs(
