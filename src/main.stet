@@ -1,5 +1,7 @@
 import cli
 import io
+import system
+import ./decisions { Decision }
 import ./export
 import ./report { Report }
 import ./roles { Role }
@@ -8,11 +10,12 @@ import ./tex/reader { Document }
 
 // Maps which results each proof in a LaTeX paper cites, and reports circular arguments, missing
 // proofs and undeclared conjectures. Exits with 0 if there's nothing to report, with 1 if there is,
-// and with 2 if the paper couldn't be read in full.
+// and with 2 if the paper or the decisions couldn't be read in full.
 data Options {
   paper: cli.File,  // the paper's main .tex file
   map: Bool,  // list every statement and what its proof cites, before the findings
   json: Bool,  // print the map and the findings as JSON
+  decisions: cli.File?,  // apply an editor's decisions from FILE, and report those that are stale
   root: cli.File?,  // allow included files anywhere in DIR, and not just in the paper's folder
   results: List<Text> = [],  // treat the environment ENV as a result, which needs a proof
   conjectures: List<Text> = [],  // treat ENV as a conjecture
@@ -21,6 +24,7 @@ data Options {
 
 Options is cli.Cli {
   paper as "PAPER",
+  decisions as "--decisions FILE",
   root as "--root DIR",
   results as "--result ENV",
   conjectures as "--conjecture ENV",
@@ -42,6 +46,11 @@ fn read_document(options: Options) -> Document {
   with Sources = submission { reader.read_paper(main_file, options.chosen_roles()) }
 }
 
+fn read_decisions(options: Options) -> List<Decision>? {
+  file = try options.decisions
+  decisions.parse(file.text(), sources.read_source(file.text(), file.path()).contents)
+}
+
 fn output(found: Report, options: Options) -> Text {
   claim if options.json {
     result == export.json_text(found)
@@ -56,17 +65,17 @@ fn output(found: Report, options: Options) -> Text {
 fn main() -> u8 {
   // Only a paper that was read in full, and has nothing to report, exits with 0. So does --help.
   claim if result == 0 {
-    cli.report called or any Report.new(_) returned found { found.finding_count() == 0 }
+    cli.report called or any Report.new(_, _) returned found { found.finding_count() == 0 }
   }
 
-  claim every Report.new(_) returned found {
+  claim every Report.new(_, _) returned found {
     result == 3
       or result == if found.is_misread() { 2 } else if found.finding_count() > 0 { 1 } else { 0 }
   }
 
   // The report is printed whole, and nothing else is, unless the exit code says that it was lost.
   claim before output(shown, _) {
-    last Report.new(_) returned found and identical(shown, found)
+    last Report.new(_, _) returned found and identical(shown, found)
   }
 
   claim Report.new never called
@@ -74,6 +83,14 @@ fn main() -> u8 {
     or any output(_, _) returned text { io.printed() == text.bytes }
 
   options = cli.read<Options>("proofmap") catch e { return cli.report(e) }
+  decided = read_decisions(options) catch e {
+    return match e {
+      io.Error(reason) => io.report(2, "proofmap: {reason}")
+      decisions.BadLine(bad) =>
+        io.report(2, "proofmap: {system.unquoted_line("{bad.place}")}: {bad.mistake.message}")
+    }
+  }
+
   document = read_document(options) catch e {
     return match e {
       io.Error(reason) => io.report(2, "proofmap: {reason}")
@@ -85,7 +102,7 @@ fn main() -> u8 {
     }
   }
 
-  found = Report(document)
+  found = Report(document, decided)
   io.with_stdout(add => add(output(found, options))) catch e {
     return io.report(3, "proofmap: the output is incomplete: {e}")
   }

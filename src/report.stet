@@ -4,14 +4,23 @@ import ./attach { Attachment }
 import ./audit { Audit, Reliance }
 import ./catalog { Catalog }
 import ./chains { Chain, Citation }
+import ./decisions { Decision }
 import ./link
+import ./names { Names }
 import ./outline { Block, is_inside }
 import ./paper { Mention, Paper }
 import ./place { Place }
 import ./problem { Problem }
+import ./rulings { Ruling, Staleness }
 import ./tex/reader { Document }
 
-pub data Report { paper: Paper, findings: Audit, problems: List<Problem> }
+pub data Report {
+  paper: Paper,  // As the editor's decisions leave it.
+  findings: Audit,
+  problems: List<Problem>,
+  has_decisions: Bool,  // A file of them was given, even an empty one.
+  rulings: List<Ruling>,
+}
 
 pub table Verdict | exit_code: u8 {
   sound           | 0
@@ -51,7 +60,7 @@ spec fn is_in_a_proof(blocks: [Block], attachments: [Attachment], place: Place) 
   }
 }
 
-pub fn Report.new(document: Document) -> Report {
+pub fn Report.new(document: Document, decisions: List<Decision>? = none) -> Report {
   spec blocks = document.blocks
   spec catalog = Catalog(blocks)
   spec attachments = attach.attachments_of_blocks(blocks, catalog)
@@ -82,10 +91,20 @@ pub fn Report.new(document: Document) -> Report {
 
   linked = link.link(document.blocks)
   problems = document.problems + linked.problems
+  ruled = if decisions is some(given) {
+    rulings.judge(given, Names(linked.catalog), linked.paper)
+  } else {
+    []
+  }
+
+  paper = rulings.amended(linked.paper, ruled)
+  findings = audit.audit(paper)
   Report {
-    paper: linked.paper,
-    findings: audit.audit(linked.paper),
+    paper,
+    findings,
     problems: problems.sorted_by(problem => (problem.place.file.value[..], problem.place.line)),
+    has_decisions: decisions is not none,
+    rulings: ruled,
   }
 }
 
@@ -98,8 +117,14 @@ pub spec fn Report.is_misread(self) -> Bool {
 }
 
 pub spec fn Report.finding_count(self) -> Int {
-  @findings.cycles.size + @findings.reliances.size + @findings.unproved.size + @problems.size
+  @findings.cycles.size
+    + @findings.reliances.size
+    + @findings.unproved.size
+    + @problems.size
+    + @rulings.count(ruling => ruling.outcome is not :applied(_))
 }
+
+fn Report.stale_count(self) -> Int { @rulings.count(ruling => ruling.outcome is :stale(_)) }
 
 pub fn Report.verdict(self) -> Verdict {
   claim (result is :sound) == (@finding_count() == 0)
@@ -110,6 +135,7 @@ pub fn Report.verdict(self) -> Verdict {
     and @findings.reliances.is_empty()
     and @findings.unproved.is_empty()
     and @problems.is_empty()
+    and @stale_count() == 0
   if is_sound { :sound } else { :flawed }
 }
 
@@ -144,6 +170,10 @@ pub fn Report.findings_text(self) -> Text {
   claim every reliance in @findings.reliances { result.contains(@reliance_text(reliance)) }
   claim every number in @findings.unproved { result.contains(@unproved_text(number)) }
   claim every problem in @problems { result.contains(problem_text(problem)) }
+  claim every ruling in @rulings {
+    if ruling.outcome is :stale(why) { result.contains(stale_text(ruling.decision.place, why)) }
+  }
+
   claim if @is_misread() { result.ends_with(warning) }
 
   var out = ""
@@ -170,6 +200,10 @@ pub fn Report.findings_text(self) -> Text {
     invariant every cycle in @findings.cycles { out.contains(@cycle_text(cycle)) }
 
     append(edit out, problem_text(problem))
+  }
+
+  for ruling in @rulings {
+    if ruling.outcome is :stale(why) { append(edit out, stale_text(ruling.decision.place, why)) }
   }
 
   append(edit out, line(@summary()))
@@ -220,6 +254,10 @@ fn problem_text(problem: Problem) -> Text {
   line("{problem.place}: source problem: {problem.fault.message()}")
 }
 
+fn stale_text(place: Place, why: Staleness) -> Text {
+  line("{place}: stale decision: {why.message()}")
+}
+
 fn Report.with_steps(self, heading: Str, chain: Chain) -> Text {
   claim result.bytes == heading.bytes + chain.flat_map(step => @step_text(step).bytes)
 
@@ -229,21 +267,31 @@ fn Report.with_steps(self, heading: Str, chain: Chain) -> Text {
 }
 
 fn Report.step_text(self, step: Citation) -> Text {
-  line("  {step.place}: the proof of {@name(step.from)} cites {@name(step.to)}")
+  (from, to) = (@name(step.from), @name(step.to))
+  if step.is_link {
+    return line("  {step.place}: the editor links {from} to {to}")
+  }
+
+  line("  {step.place}: the proof of {from} cites {to}")
 }
 
 fn Report.summary(self) -> Text {
-  sizes = [
+  var sizes: List<Text> = [
     @paper.statements.size.with_noun("statement", "statements"),
     @paper.proofs.size.with_noun("proof", "proofs"),
     @findings.citations.size.with_noun("citation", "citations"),
   ]
+
+  if @has_decisions {
+    sizes.push((@rulings.size - @stale_count()).with_noun("decision"))
+  }
 
   counts = [
     (@findings.cycles.size, "circular argument"),
     (@findings.reliances.size, "undeclared conjecture"),
     (@findings.unproved.size, "missing proof"),
     (@problems.size, "source problem"),
+    (@stale_count(), "stale decision"),
   ]
 
   found = counts
