@@ -11,6 +11,24 @@ pub type Change<Name> =
   | accept(Name)         // It needs no written proof.
   | declare(Name, Name)  // The first assumes the second, a conjecture, in words.
 
+pub fn Change.word(self) -> Str {
+  match self {
+    :ignore(_, _) => "ignore"
+    :link(_, _) => "link"
+    :credit(_) => "credit"
+    :accept(_) => "accept"
+    :declare(_, _) => "declare"
+  }
+}
+
+// The statement that it's about, and any other that it names.
+pub fn statements_of(change: Change<Size>) -> (Size, Size?) {
+  match change {
+    :ignore(from, to) | :link(from, to) | :declare(from, to) => (from, to)
+    :credit(number) | :accept(number) => (number, none)
+  }
+}
+
 pub data Decision {
   place: Place,
   change: Change<Text>,

@@ -695,3 +695,57 @@ test "the decisions may be outside the paper's folder" with scenarios {
       == printed(0, ["1 statement, 0 proofs, 0 citations, 1 decision: nothing to report."])
   })
 }
+
+test "decisions can make a paper sound, and the map lists them" with scenarios {
+  lines = [
+    `The next theorem is due to \cite{roth}.`,
+    `\begin{theorem}\label{thm:roth} It holds.\end{theorem}`,
+    `\begin{lemma}\label{lem:a} It holds.\end{lemma}`,
+    `\begin{proof} By Theorem~\ref{thm:roth}. (We use this in Theorem~\ref{thm:main}.)\end{proof}`,
+    `\begin{theorem}\label{thm:main} It holds.\end{theorem}`,
+    `\begin{proof} By Lemma~\ref{lem:a}.\end{proof}`,
+    "Taking $n=1$ gives at once:",
+    `\begin{corollary} It holds.\end{corollary}`,
+  ]
+
+  decided = [
+    "# Second round",
+    `ignore {lem:a} {thm:main} a forward remark`,
+    "",
+    `credit {thm:roth}   see the sentence before  `,
+    `link {paper.tex:8} {thm:main} the case n=1`,
+    `accept {paper.tex:8} evident`,
+  ]
+
+  with_decisions(lines, decided, () => {
+    expect run_command("paper.tex --decisions d.txt --map") == printed(0, [
+      "paper.tex:2: Theorem thm:roth, credited to another paper",
+      "  d.txt:4: credit: see the sentence before",
+      "paper.tex:3: Lemma lem:a, proved at paper.tex:4",
+      "  paper.tex:4: cites Theorem thm:roth",
+      "  d.txt:2: ignore Theorem thm:main: a forward remark",
+      "paper.tex:5: Theorem thm:main, proved at paper.tex:6",
+      "  paper.tex:6: cites Lemma lem:a",
+      "paper.tex:8: Corollary at paper.tex:8",
+      "  d.txt:5: link Theorem thm:main: the case n=1",
+      "  d.txt:6: accept: evident",
+      "",
+      "4 statements, 2 proofs, 3 citations, 4 decisions: nothing to report.",
+    ])
+  })
+}
+
+test "the map lists a declaration, and leaves a stale decision to the findings" with scenarios {
+  lines = [stated("conjecture", "c"), stated("lemma", "a") + proved(`\ref{c}`)]
+  with_decisions(lines, [`accept {a} evident`, `declare {a} {c} in ` + "\u{1b}words"], () => {
+    expect run_command("paper.tex --decisions d.txt --map") == printed(1, [
+      "paper.tex:1: Conjecture c",
+      "paper.tex:2: Lemma a, proved at paper.tex:2",
+      "  paper.tex:2: cites Conjecture c",
+      "  d.txt:2: declare Conjecture c: in \u{fffd}words",
+      "",
+      "d.txt:1: stale decision: it changes nothing",
+      "2 statements, 1 proof, 1 citation, 1 decision: 1 stale decision.",
+    ])
+  })
+}

@@ -60,7 +60,7 @@ spec fn is_in_a_proof(blocks: [Block], attachments: [Attachment], place: Place) 
   }
 }
 
-pub fn Report.new(document: Document, decisions: List<Decision>? = none) -> Report {
+pub fn Report.new(document: Document, decided: List<Decision>? = none) -> Report {
   spec blocks = document.blocks
   spec catalog = Catalog(blocks)
   spec attachments = attach.attachments_of_blocks(blocks, catalog)
@@ -91,7 +91,7 @@ pub fn Report.new(document: Document, decisions: List<Decision>? = none) -> Repo
 
   linked = link.link(document.blocks)
   problems = document.problems + linked.problems
-  ruled = if decisions is some(given) {
+  ruled = if decided is some(given) {
     rulings.judge(given, Names(linked.catalog), linked.paper)
   } else {
     []
@@ -103,7 +103,7 @@ pub fn Report.new(document: Document, decisions: List<Decision>? = none) -> Repo
     paper,
     findings,
     problems: problems.sorted_by(problem => (problem.place.file.value[..], problem.place.line)),
-    has_decisions: decisions is not none,
+    has_decisions: decided is not none,
     rulings: ruled,
   }
 }
@@ -139,13 +139,17 @@ pub fn Report.verdict(self) -> Verdict {
   if is_sound { :sound } else { :flawed }
 }
 
-// Lists each statement with what its proofs cite, at the first reference to each.
+// Lists each statement with what its proofs cite, at the first reference to each, and then the
+// decisions about it that applied.
 pub fn Report.map_text(self) -> Text {
   var cited = List.filled(@paper.statements.size, Map<Size, Citation>())
   for citation in @findings.citations {
-    _ = cited[citation.from].get_or_insert(citation.to, citation)
+    if not citation.is_link {
+      _ = cited[citation.from].get_or_insert(citation.to, citation)
+    }
   }
 
+  decided = @decision_lines()
   var out = ""
   for number, places in @paper.proof_places() {
     credit = if @paper.statements[number].is_credited { ", credited to another paper" } else { "" }
@@ -159,9 +163,24 @@ pub fn Report.map_text(self) -> Text {
     for target, citation in cited[number] {
       out.add(line("  {citation.place}: cites {@name(target)}"))
     }
+
+    out.add(decided[number])
   }
 
   out
+}
+
+// Each statement's lines in the map, for the decisions about it that applied.
+fn Report.decision_lines(self) -> List<Text> {
+  var lines = List<Text>.filled(@paper.statements.size, "")
+  for ruling in @rulings {
+    :applied(change) = ruling.outcome else continue
+    (number, target) = decisions.statements_of(change)
+    what = if target is some(other) { "{change.word()} {@name(other)}" } else { change.word() }
+    lines[number].add(line("  {ruling.decision.place}: {what}: {ruling.decision.reason}"))
+  }
+
+  lines
 }
 
 // Each finding begins with FILE:LINE, as a compiler's does, so that an editor can jump to it.
