@@ -3,10 +3,12 @@
 import json { Json }
 import ./audit { Audit }
 import ./chains { Citation }
+import ./decisions
 import ./paper { Statement }
 import ./place { Place }
 import ./report { Report, Verdict }
 import ./roles { Role }
+import ./rulings { Ruling }
 
 data Line { file: Text, line: Int }
 data Step { from: Int, to: Int, at: Line }
@@ -23,6 +25,16 @@ data Entry {
   proofs: List<Line>,
 }
 
+// This has either `statement`, with any `target`, or `stale`.
+data Decided {
+  at: Line,
+  kind: Text,
+  reason: Text,
+  statement: Int? = none,
+  target: Int? = none,
+  stale: Text? = none,
+}
+
 data Export {
   verdict: Verdict,
   statements: List<Entry>,
@@ -31,6 +43,7 @@ data Export {
   undeclared_conjectures: List<Assumption>,
   missing_proofs: List<Int>,
   source_problems: List<SourceProblem>,
+  decisions: List<Decided>?,  // This is left out if no file of them was given.
 }
 
 Export is Json
@@ -74,10 +87,31 @@ spec fn Export.shows_findings(self, findings: Audit) -> Bool {
     and every at, number in @missing_proofs { number == findings.unproved[at] }
 }
 
+spec fn Decided.shows(self, ruling: Ruling) -> Bool {
+  @at.shows(ruling.decision.place)
+    and @kind == ruling.decision.change.word()
+    and @reason == ruling.decision.reason
+    and match ruling.outcome {
+      :applied(:ignore(from, to) | :link(from, to) | :declare(from, to)) =>
+        @statement == from and @target == to and @stale is none
+      :applied(:credit(number) | :accept(number)) =>
+        @statement == number and @target is none and @stale is none
+      :stale(why) => @statement is none and @target is none and @stale == why.message()
+    }
+}
+
+spec fn Export.shows_decisions(self, found: Report) -> Bool {
+  listed = @decisions else return not found.has_decisions
+  found.has_decisions
+    and listed.size == found.rulings.size
+    and every at, one in listed { one.shows(found.rulings[at]) }
+}
+
 spec fn Export.shows(self, found: Report) -> Bool {
   @verdict == found.verdict()
     and @shows_map(found)
     and @shows_findings(found.findings)
+    and @shows_decisions(found)
     and @source_problems.size == found.problems.size
     and every at, problem in found.problems {
       @source_problems[at].at.shows(problem.place)
@@ -91,6 +125,25 @@ fn steps_of(citations: [Citation]) -> List<Step> {
   claim are_steps(result, citations)
 
   citations.map(step => Step { from: step.from, to: step.to, at: line_of(step.place) })
+}
+
+fn decided_of(ruling: Ruling) -> Decided {
+  claim result.shows(ruling)
+
+  decision = ruling.decision
+  shown = Decided {
+    at: line_of(decision.place),
+    kind: decision.change.word(),
+    reason: decision.reason,
+  }
+
+  match ruling.outcome {
+    :applied(change) => {
+      (number, target) = decisions.statements_of(change)
+      Decided { ..shown, statement: number, target }
+    }
+    :stale(why) => Decided { ..shown, stale: why.message() }
+  }
 }
 
 pub fn json_text(found: Report) -> Text {
@@ -132,5 +185,10 @@ fn export_of(found: Report) -> Export {
       message: problem.fault.message(),
       at: line_of(problem.place),
     }),
+    decisions: if found.has_decisions {
+      found.rulings.map(ruling => decided_of(ruling))
+    } else {
+      none
+    },
   }
 }

@@ -749,3 +749,42 @@ test "the map lists a declaration, and leaves a stale decision to the findings" 
     ])
   })
 }
+
+test "the JSON ends with every decision" with scenarios {
+  lines = [
+    `\begin{lemma}\label{a} It holds.\end{lemma}`,
+    `\begin{theorem}\label{t} It holds.\end{theorem}`,
+    `\begin{proof} By Lemma 1.\end{proof}`,
+  ]
+
+  decided = [`link {t} {a} typed as Lemma 1`, `credit {a} due to Gauss`, `accept {gone} evident`]
+
+  expected = [
+    `{"verdict":"flawed","statements":[`,
+    `{"id":0,"heading":"Lemma","label":"a","role":"result",`,
+    `"at":{"file":"paper.tex","line":1},"is_credited":true,"proofs":[]},`,
+    `{"id":1,"heading":"Theorem","label":"t","role":"result",`,
+    `"at":{"file":"paper.tex","line":2},"is_credited":false,"proofs":[{"file":"paper.tex","line":3}]}],`,
+    `"citations":[{"from":1,"to":0,"at":{"file":"d.txt","line":1}}],`,
+    `"cycles":[],"undeclared_conjectures":[],"missing_proofs":[],"source_problems":[],"decisions":[`,
+    `{"at":{"file":"d.txt","line":1},"kind":"link","reason":"typed as Lemma 1","statement":1,"target":0},`,
+    `{"at":{"file":"d.txt","line":2},"kind":"credit","reason":"due to Gauss","statement":0},`,
+    `{"at":{"file":"d.txt","line":3},"kind":"accept","reason":"evident",`,
+    `"stale":"no statement is called gone"}]}`,
+  ]
+
+  with_decisions(lines, decided, () => {
+    expect run_command("paper.tex --decisions d.txt --json") == printed(1, [expected.join("")])
+  })
+}
+
+test "the JSON lists no decisions for an empty file, and accepting gives no credit" with scenarios {
+  with_decisions([stated("lemma", "a")], [], () => {
+    command = "paper.tex --decisions d.txt --json"
+    expect run_command(command).stdout.ends_with(`"source_problems":[],"decisions":[]}` + "\n")
+
+    write_file("d.txt", `accept {a} evident`)
+    accepted = run_command(command).stdout
+    expect accepted.starts_with(`{"verdict":"sound"`) and accepted.contains(`"is_credited":false`)
+  })
+}
