@@ -344,3 +344,122 @@ fn Draft.count(edit self, to: Text) {
     for from in subjects { @written.push(Written { from, to, place: @place() }) }
   }
 }
+
+// The fewest steps from one statement to another, by trying each length in turn.
+pub fn Draft.distance(self, from: Text, to: Text) -> Int? {
+  var reached = Set.of([from])
+  for steps in 1..=@statements.size {
+    reached = Set.of(@written.filter(step => reached.has(step.from)).map(step => step.to))
+    if reached.has(to) { return steps }
+  }
+
+  none
+}
+
+type Word = ignore | link | credit | accept | declare
+type Name = by_label(Slot) | by_equation(Slot) | inner_claim(Slot)
+type Count = Int where 1 <= it <= 3
+
+// What an editor writes. Names that are drawn blindly would seldom fit, so most are aimed.
+pub type Wish =
+  | blind(Word, Count, Name, Name)
+  | at_citation(Word, u8)  // It names both ends of a citation, and has the right count.
+  | at_conjecture(Word, Name, u8)
+  | again(Word, u8)  // It has the names of an earlier line.
+
+// A line of the editor's file, and why it's stale if it is.
+pub data Decided { text: Text, word: Word, count: Int, labels: List<Text>, stale: Text? = none }
+
+fn Name.spelled(self) -> Text {
+  match self {
+    :by_label(slot) => "s{slot}"
+    :by_equation(slot) => "eq{slot}"
+    :inner_claim(slot) => "c{slot}"
+  }
+}
+
+fn Draft.times_cited(self, from: Text, to: Text) -> Int {
+  @written.count(step => step.from == from and step.to == to)
+}
+
+fn Draft.write_down(self, wish: Wish, earlier: [Decided]) -> Decided? {
+  (word, count, names): (Word, Int, List<Text>) = match wish {
+    :blind(word, count, from, to) => (word, count, [from.spelled(), to.spelled()])
+    :at_citation(word, pick) => {
+      step = try @written.get(pick % max(@written.size, 1))
+      (word, @times_cited(step.from, step.to), [step.from, step.to])
+    }
+    :at_conjecture(word, from, pick) => {
+      conjectures = @statements.keys().filter(label => @statements[label].is_conjecture)
+      (word, 1, [from.spelled(), try conjectures.get(pick % max(conjectures.size, 1))])
+    }
+    :again(word, pick) => {
+      other = try earlier.get(pick % max(earlier.size, 1))
+      (word, other.count, other.labels + other.labels)
+    }
+  }
+
+  used = names[..if word is :credit | :accept { 1 } else { 2 }]
+  lead = if word is :ignore and count > 1 { "ignore {count}" } else { copy word.name }
+  text = "{lead} {used.map(name => "\{{name}}").join(" ")} a reason"
+  Decided { text, word, count, labels: used.map(name => name.replace("eq", "s")) }
+}
+
+// Writes the file d.txt, and changes what's meant by the paper as its decisions ask.
+pub fn Draft.decide(edit self, wishes: [Wish]) -> List<Decided> {
+  var lines = List<Decided>()
+  for wish in wishes { lines.push(@write_down(wish, lines) else continue) }
+
+  original = copy self
+  for is_last_round in [false, true] {
+    before = copy self
+    for at in 0..lines.size {
+      if (lines[at].word is :declare) != is_last_round { continue }
+      lines[at].stale =
+        (if is_last_round { before } else { original }).why_stale(lines[at], lines[..at])
+      if lines[at].stale is none { @apply(lines[at], "d.txt:{at + 1}") }
+    }
+  }
+
+  lines
+}
+
+fn Draft.why_stale(self, line: Decided, earlier: [Decided]) -> Text? {
+  for label in line.labels {
+    if not @statements.has(label) { return "no statement is called {label}" }
+  }
+
+  // Only `credit` and `accept` have one name.
+  for at, other in earlier {
+    is_alike = other.labels == line.labels and (other.word == line.word or line.labels.size == 1)
+    if is_alike and other.stale is none { return "it repeats line {at + 1}" }
+  }
+
+  (a, b) = (line.labels[0], line.labels[line.labels.size - 1])
+  found = @times_cited(a, b)
+  if line.word is :ignore and line.count != found {
+    return "expected {line.count} citation{if line.count == 1 { "" } else { "s" }}, but found {found}"
+  }
+
+  is_idle = match line.word {
+    :ignore => false
+    :link => a == b or found > 0
+    :credit | :accept => not @statements[a].needs_proof or @proved.has(a)
+    :declare => @statements[a].is_conjecture
+      or not @statements[b].is_conjecture
+      or @statements[a].declared.has(b)
+      or @distance(a, b) is none
+  }
+
+  if is_idle { "it changes nothing" } else { none }
+}
+
+fn Draft.apply(edit self, line: Decided, place: Text) {
+  (a, b) = (line.labels[0], line.labels[line.labels.size - 1])
+  match line.word {
+    :ignore => @written.retain(step => step.from != a or step.to != b)
+    :link => @written.push(Written { from: a, to: b, place })
+    :credit | :accept => @statements[a].needs_proof = false
+    :declare => @statements[a].declared.push(b)
+  }
+}

@@ -1,21 +1,10 @@
 // Compares the report on a generated paper with a model of the spec that never sees the LaTeX.
-import ./drafts { Draft, Home, Plans, Written }
+import ./drafts { Draft, Home, Plans, Wish, Written }
 import ./helpers { document_of, proved, stated, titled_proof }
 import ./sources { Source, Sources }
 
-fn report_on(files: [(Text, Text)]) -> Report {
-  Report(document_of(files[0].1, files[1..].map(file => (file.0[..], file.1[..]))))
-}
-
-// The fewest steps from one statement to another, by trying each length in turn.
-fn Draft.distance(self, from: Text, to: Text) -> Int? {
-  var reached = Set.of([from])
-  for steps in 1..=@statements.size {
-    reached = Set.of(@written.filter(step => reached.has(step.from)).map(step => step.to))
-    if reached.has(to) { return steps }
-  }
-
-  none
+fn report_on(files: [(Text, Text)], decided: List<Decision>? = none) -> Report {
+  Report(document_of(files[0].1, files[1..].map(file => (file.0[..], file.1[..]))), decided)
 }
 
 fn Report.label(self, number: Size) -> Text { @paper.statements[number].label else "" }
@@ -40,7 +29,7 @@ fn Draft.expect_shortest_chain(self, chain: [Written], from: Text, to: Text) {
   expect at == to and Int(chain.size) == @distance(from, to)
 }
 
-fn expect_to_match(found: Report, draft: Draft) {
+fn expect_to_match(found: Report, draft: Draft, has_stale: Bool = false) {
   expect found.problems == []
   expect in_order(found.as_written(found.findings.citations)) == in_order(draft.written)
   expect found.paper.statements.filter_map(one => one.label).sorted()
@@ -72,13 +61,26 @@ fn expect_to_match(found: Report, draft: Draft) {
   }
 
   expect reported.sorted() == reliant.sorted()
-  is_sound = circular.is_empty() and unproved.is_empty() and reliant.is_empty()
+  is_sound = circular.is_empty() and unproved.is_empty() and reliant.is_empty() and not has_stale
   expect found.verdict() == if is_sound { :sound } else { :flawed }
 }
 
 test "the report on a generated paper matches the model" (plans: Plans, home: Home) {
   draft = Draft(plans, home)
   expect_to_match(report_on(draft.files()), draft)
+}
+
+test "the report after generated decisions matches the model" (plans: Plans, wishes: List<Wish>) {
+  var draft = Draft(plans)
+  lines = draft.decide(wishes)
+  file = lines.map(decided => decided.text).join("\n")
+  found = report_on(draft.files(), decisions.parse("d.txt", file))
+  expect found.rulings.map(ruling => match ruling.outcome {
+    :applied(_) => none
+    :stale(why) => some(why.message())
+  }) == lines.map(decided => decided.stale)
+
+  expect_to_match(found, draft, has_stale: lines.any(decided => decided.stale is not none))
 }
 
 test "a generated paper is incomplete if any one file is missing or in UTF-16" (plans: Plans) {
