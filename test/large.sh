@@ -23,3 +23,18 @@ test "$(sed -n 2p out)" = '  part0.tex:11: the proof of Lemma l0 cites Lemma l19
 test "$(sed -n 3p out)" = '  part99.tex:2200: the proof of Lemma l19999 cites Lemma l19998'
 test "$(tail -n 1 out)" = '20,000 statements, 20,000 proofs, 20,000 citations: 1 circular argument.'
 test "$(wc -l < out)" -eq 20002
+
+# An editor breaks the cycle and links its end to a conjecture, which every lemma then has to declare.
+# The chains of all those lemmas would have 200 million steps, so they mustn't be built.
+printf '%s\n' '\begin{conjecture}\label{c}\end{conjecture}' >> book.tex
+awk 'BEGIN {
+  for (n = 0; n < 20000; n++) print "declare {l" n "} {c} in words"
+  for (n = 2; n < 20000; n++) print "link {l" n "} {l" n - 2 "} typed as a number"
+  print "ignore {l0} {l19999} a forward remark"
+  print "link {l0} {c} the assumption"
+}' > decisions.txt
+
+"$PROGRAM" book.tex --decisions decisions.txt --map > out
+test "$(tail -n 1 out)" = \
+  '20,001 statements, 20,000 proofs, 39,998 citations, 40,000 decisions: nothing to report.'
+test "$(grep -c '^  decisions.txt:' out)" -eq 40000

@@ -53,6 +53,17 @@ printf '\\input{%sdev/zero}\n' "$(pwd -P | sed 's|/[^/]*|../|g')" > device.tex
 expect_exit 2 "$PROGRAM" device.tex --root /
 expect_text out 'into /dev or /proc'
 
+# Decisions may come from a pipe, unlike the paper, but not from a folder.
+expect_exit 0 sh -c 'echo "accept {a} evident" | "$PROGRAM" in.tex --decisions /dev/stdin'
+expect_text out '1 decision: nothing to report'
+expect_exit 2 "$PROGRAM" in.tex --decisions .
+test ! -s out
+
+# A bad line is named as FILE:LINE, with no quotes in between.
+printf '\n%s\n' 'accept {a}' > 'round 2.txt'
+expect_exit 2 "$PROGRAM" in.tex --decisions 'round 2.txt'
+expect_text err 'round 2.txt:2: '
+
 # A report that was lost mustn't look like a verdict.
 if [ -w /dev/full ]; then
   expect_exit 3 sh -c '"$PROGRAM" in.tex > /dev/full'
