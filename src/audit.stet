@@ -31,7 +31,7 @@ spec fn stands(paper: Paper, citation: Citation) -> Bool {
       and any written in paper.proofs { is_cited_in(written, citation) })
 }
 
-spec fn lacks_proof(paper: Paper, number: Int) -> Bool {
+pub spec fn lacks_proof(paper: Paper, number: Int) -> Bool {
   0 <= number < paper.statements.size
     and paper.statements[number].role is :result
     and not paper.statements[number].is_credited

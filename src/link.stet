@@ -126,6 +126,10 @@ spec fn is_stray(blocks: [Block], attachments: [Attachment], index: Int) -> Bool
 }
 
 pub fn link(blocks: [Block]) -> Linked {
+  // Only an editor makes exceptions.
+  claim result.paper.ignored.is_empty() and result.paper.links.is_empty()
+  claim every statement in result.paper.statements { not statement.is_accepted }
+
   claim reports_loose_ends(
     result.problems,
     blocks,

@@ -66,14 +66,28 @@ pub fn Report.new(document: Document, decided: List<Decision>? = none) -> Report
   spec attachments = attach.attachments_of_blocks(blocks, catalog)
   claim result.findings == audit.audit(result.paper)
   claim every citation: Citation {
-    result.findings.citations.has(citation) == is_written(blocks, catalog, attachments, citation)
+    result.findings.citations.has(citation)
+      == (rulings.is_linked(result.rulings, citation)
+        or (is_written(blocks, catalog, attachments, citation)
+          and not rulings.applies(result.rulings, :ignore(citation.from, citation.to))))
+  }
+
+  // The paper is only changed by the decisions that were given, and only as they were ruled on.
+  spec as_written = link.link(blocks)
+  claim rulings.is_amended(result.paper, as_written.paper, result.rulings)
+  claim result.has_decisions == (decided is not none)
+  claim if decided is some(given) {
+    result.rulings == rulings.judge(given, Names(as_written.catalog), as_written.paper)
+  } else {
+    result.rulings.is_empty() and result.paper == as_written.paper
   }
 
   claim link.reports_loose_ends(result.problems, blocks, catalog, attachments)
 
   // No author is accused because of a reference that's outside every proof.
   claim every citation in result.findings.citations {
-    is_in_a_proof(blocks, attachments, citation.place)
+    rulings.is_linked(result.rulings, citation)
+      or is_in_a_proof(blocks, attachments, citation.place)
   }
 
   // Nor is a result let off without a proof that has some text in it.
@@ -81,13 +95,14 @@ pub fn Report.new(document: Document, decided: List<Decision>? = none) -> Report
     result.findings.unproved.has(number)
       == (statement.role is :result
         and not statement.is_credited
+        and not rulings.applies(result.rulings, :accept(number))
         and every owner, attached in attachments {
           not (attached.subjects.has(number) and link.has_text(blocks, attachments, owner))
         })
   }
 
-  // Whatever went wrong in reading the paper is passed on.
-  claim every problem in document.problems { result.problems.has(problem) }
+  // Whatever went wrong in reading the paper is passed on, and no decision clears it.
+  claim every problem in document.problems + as_written.problems { result.problems.has(problem) }
 
   linked = link.link(document.blocks)
   problems = document.problems + linked.problems
