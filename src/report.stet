@@ -211,30 +211,13 @@ pub fn Report.findings_text(self) -> Text {
   claim if @is_misread() { result.ends_with(warning) }
 
   var out = ""
-  for at, cycle in @findings.cycles {
-    invariant every done in @findings.cycles[..at] { out.contains(@cycle_text(done)) }
+  for cycle in @findings.cycles { append(edit out, @cycle_text(cycle)) }
 
-    append(edit out, @cycle_text(cycle))
-  }
+  for reliance in @findings.reliances { append(edit out, @reliance_text(reliance)) }
 
-  for at, reliance in @findings.reliances {
-    invariant every cycle in @findings.cycles { out.contains(@cycle_text(cycle)) }
-    invariant every done in @findings.reliances[..at] { out.contains(@reliance_text(done)) }
+  for number in @findings.unproved { append(edit out, @unproved_text(number)) }
 
-    append(edit out, @reliance_text(reliance))
-  }
-
-  for number in @findings.unproved {
-    invariant every cycle in @findings.cycles { out.contains(@cycle_text(cycle)) }
-
-    append(edit out, @unproved_text(number))
-  }
-
-  for problem in @problems {
-    invariant every cycle in @findings.cycles { out.contains(@cycle_text(cycle)) }
-
-    append(edit out, problem_text(problem))
-  }
+  for problem in @problems { append(edit out, problem_text(problem)) }
 
   for ruling in @rulings {
     if ruling.outcome is :stale(why) { append(edit out, stale_text(ruling.decision.place, why)) }

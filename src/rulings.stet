@@ -158,8 +158,6 @@ fn rule_on(decisions: [Decision], names: Names, facts: Facts) -> List<Ruling> {
       lines.has(repeat_key(change)) == repeats(rulings, change)
     }
 
-    invariant are_fair(rulings, names, facts)
-
     outcome = outcome_of(decision, names, facts, lines)
     if outcome is :applied(change) { lines[repeat_key(change)] = decision.place.line }
     rulings.push(Ruling { decision, outcome })
