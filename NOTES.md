@@ -3,6 +3,9 @@
 ## Open questions about the spec
 1. **Should `declare` reach the claims inside A's proof?** They share a conjecture that A's statement
    refers to. Here each needs its own `declare`, since a decision changes only what it names.
+2. **Should a decision notice that its place now holds another statement?** If a revision moves another
+   unlabeled result to `paper.tex:6`, an `accept {paper.tex:6}` applies to that one, as the file has no
+   way to tell them apart. Giving the statement a label avoids it.
 
 ## Rules that must always hold
 1. Every result that takes part in a circular argument is reported, and no circle is made up.

@@ -24,11 +24,43 @@ belongs to no statement, a paper that's cut off, or a file that can't be read or
 |-|-|
 | `--map` | Lists every statement and what its proof cites, before the findings |
 | `--json` | Prints the map and the findings as JSON, in the form of `Export` in src/export.stet |
+| `--decisions FILE` | Applies an editor's decisions from FILE, which may be anywhere |
 | `--root DIR` | Allows included files anywhere in DIR. Otherwise they have to be in or below the paper's folder |
 | `--result ENV`, `--conjecture ENV`, `--given ENV` | Says that an environment needs a proof, is a conjecture, or is neither |
 
 It exits with 0 if there's nothing to report, 1 if there is, 2 if the paper couldn't be read in full
-or the command line is wrong, and 3 if the output couldn't be written.
+or the command line or the file of decisions is wrong, and 3 if the output couldn't be written.
+
+## An editor's decisions
+A sound paper can fail on a passing remark or an evident corollary. An editor can keep rulings in a file,
+one on each line, and use it again on each revision. With these the example has nothing to report:
+
+    tmp/main example/paper.tex --decisions example/decisions.txt
+
+| Decision | What it says |
+|-|-|
+| `ignore N {A} {B} reason` | A's N citations of B are only mentions. N is 1 if it's left out |
+| `link {A} {B} reason` | A uses B with no reference. It's a citation at this line, and doesn't prove A |
+| `credit {A} reason` | A is credited to another paper |
+| `accept {A} reason` | A needs no written proof |
+| `declare {A} {C} reason` | A's statement assumes the conjecture C in words. What cites A must still declare it |
+
+A name is any label that stands for the statement. One with no label goes by its place as the report
+prints it, such as `{paper.tex:6}`, unless another with no label shares that place. Blank lines and those
+that begin with `#` are skipped. Any other line that isn't a decision with a reason is named on standard
+error, and there's no report. No decision clears a source problem.
+
+A *stale* decision has no effect, and is a finding. It gets the first of these messages that fits:
+1. `no statement is called X`.
+2. `it repeats line L`, if an earlier decision that applied has the same word and statements. `credit`
+   and `accept` count as one word.
+3. `expected 1 citation, but found 2`, if an `ignore`'s N isn't the paper's own count.
+4. `it changes nothing`, for a `link` from A to itself or to what the paper has A cite, a `credit` or
+   `accept` of what isn't a missing proof, or a `declare` where A wouldn't be reported as resting on C
+   after every `ignore` and `link`.
+
+The summary counts the decisions that applied, and `--map` lists them under their statements. The JSON
+ends with `decisions`, which lists the stale ones too, and has the links last in `citations`.
 
 ## What it reads
 - **Files:** `\input`, `\include`, `\subfile`, `\import`, and packages and classes that are beside the
@@ -69,6 +101,9 @@ be a file, and not a pipe. NOTES.md has the finer rules.
   bound from Theorem \ref{a}" names none.
 - The result has an unknown heading, and is declared in the `definition` or `remark` style.
 
+**A decision still applies** if a revision changes what it was about, but not its names or its count. A
+mention may have become a real use, or another statement with no label may have moved to that line.
+
 **Some of the paper isn't understood** if:
 - Its class or a package isn't beside it, or a file that one of those includes is missing. Their
   macros are then unknown, and so are statements with unusual names, which `--result` and
@@ -87,27 +122,35 @@ They take as given which statements there are, which one each label stands for, 
 and what its title says, which words make a range, and each statement's kind, credit and declarations.
 From there it's proved that:
 - **Only proofs cite.** Every citation is at the place of a reference inside a proof environment or a
-  section that proves something.
+  section that proves something, or at the line of a `link` that applied.
 - **No reference in a proof is lost.** Each one to a statement is a citation, as is each statement in a
-  range, unless it's to what that proof, or one around it, is proving. A nested claim or proof counts
-  for the proof environments around it, and an empty proof counts for nothing. A "Proof of ..." section
-  counts for its running text, and for any part whose title only mentions a result. It doesn't count
-  at all if it holds a proof environment for its subject that names it, follows its restatement or is
-  empty, or a subsection that's the proof of just some of its subjects, or of others too.
+  range, unless it's to what that proof, or one around it, is proving, or an `ignore` of that pair applied.
+  A nested claim or proof counts for the proof environments around it, and an empty proof counts for
+  nothing. A "Proof of ..." section counts for its running text, and for any part whose title only
+  mentions a result. It doesn't count at all if it holds a proof environment for its subject that names
+  it, follows its restatement or is empty, or a subsection that's the proof of just some of its subjects,
+  or of others too.
 - A proof environment that belongs to no statement and no other proof is reported. So is an undefined
   label in a proof, unless the command was only guessed to be a reference.
+- **A decision changes only what it names.** A stale one changes nothing, and none clears a source
+  problem. With no file of them, the paper is checked as it's written. The rules below hold of the
+  citations, credit and declarations that the decisions leave.
+- An `ignore`, `link`, `credit` or `accept` applies just when its names stand for statements, it repeats
+  none that applied, and the paper fits it as described above. A `declare` needs the first two, and the
+  rest of when it applies is only tested.
 - Every statement on a cycle is in a reported cycle, and every reported cycle is made of citations.
   None has a step from a statement to itself.
-- A statement is reported as unproved just when it's a result with no credit, and no proof with text.
+- A statement is reported as unproved just when it's a result with no credit, no `accept` that applied,
+  and no proof with text.
 - A statement other than a conjecture is reported as resting on a conjecture just when a chain of
   citations leads there and it doesn't declare it. The reported chain is such a chain.
 - No chain is shorter than the one reported, and no cycle through its first statement is.
 - The verdict is "incomplete" just when a problem was noticed that left something unread or misread,
-  and "sound" just when there are no findings and no problems. The exit code follows the verdict,
-  unless it's 3.
+  and "sound" just when there are no findings, problems or stale decisions. The exit code follows the
+  verdict, unless it's 3.
 - **Every finding is printed,** with each step of its chain in order, and an incomplete report ends
-  with a warning. The JSON reads back as exactly the verdict, statements, citations, findings and
-  problems.
+  with a warning. The JSON reads back as exactly the verdict, statements, citations, findings,
+  problems and decisions.
 
 Two things are proved about reading the LaTeX. The test that each file is put to refuses any with a
 zero byte or a PDF 1.x header. And the count of lines never slips, whatever is skipped.
@@ -123,11 +166,13 @@ The rest is only tested:
   statements can't be noticed, unless it's a document of its own.
 - That no source problem is made up.
 - All that the proofs take as given, which includes reading titles and recognizing restatements.
+- Reading the file of decisions, which statement each name there stands for, and which message a stale
+  decision gets.
 - The wording of each line with its name and place, the summary, `--map`, and the JSON's places of proofs.
-- That no file outside the root is read.
+- That the paper can't have a file outside the root read.
 
 Generated papers are compared with a model that never sees their LaTeX. They mix joint, nested,
 restated and section proofs across many files, with their macros in the preamble, a package or a class.
-They're also run with a file missing, in UTF-16 or cut off. Settings in nested groups are compared with
-a model of TeX's rules, though never with TeX itself. A script checks a 12 MB book of 20,000 lemmas,
-which takes under a second.
+They're also run with generated decisions, and with a file missing, in UTF-16 or cut off. Settings in
+nested groups are compared with a model of TeX's rules, though never with TeX itself. A script checks a
+12 MB book of 20,000 lemmas, alone and with 40,000 decisions. Each takes under a second.

@@ -4,6 +4,7 @@ import ./helpers { proved, stated }
 
 const example_paper: [u8] = embed "../example/paper.tex"
 const example_appendix: [u8] = embed "../example/appendix.tex"
+const example_decisions: [u8] = embed "../example/decisions.txt"
 
 fn with_paper(lines: [Str], scene: fn()) {
   scenarios.run(main, autostart: false, files: [("a.tex", lines.join("\n").bytes)], scene)
@@ -262,6 +263,15 @@ test "the example paper has one finding of each kind" with scenarios {
       "7 statements, 4 proofs, 7 citations: 1 circular argument, 1 undeclared conjecture, "
         + "1 missing proof.",
     ])
+  })
+}
+
+test "the example's decisions leave nothing to report" with scenarios {
+  files: List<(Str, [u8])> = [("paper.tex", example_paper), ("appendix.tex", example_appendix)]
+  scenarios.run(main, autostart: false, files: files, () => {
+    write_file("d.txt", example_decisions)
+    expect run_command("paper.tex --decisions d.txt")
+      == printed(0, ["7 statements, 4 proofs, 6 citations, 3 decisions: nothing to report."])
   })
 }
 
