@@ -1,11 +1,12 @@
 # Notes
 
 ## Open questions about the spec
-1. **Should `declare` reach the claims inside A's proof?** They share a conjecture that A's statement
-   refers to. Here each needs its own `declare`, since a decision changes only what it names.
-2. **Should a decision notice that its place now holds another statement?** If a revision moves another
-   unlabeled result to `paper.tex:6`, an `accept {paper.tex:6}` applies to that one, as the file has no
-   way to tell them apart. Giving the statement a label avoids it.
+1. **What should `--short` do when two files have the same name?** The ticket asks for no folders, but
+   `proofs.tex:6` could then be in `ch1/` or `ch2/`, and rule 5 needs the exact file of each step. So if
+   a reported chain has a step in such a file, the files of that name keep the fewest folders that tell
+   them apart, all through that report. One beside the main file then shows that folder, as in
+   `rev2/proofs.tex:6`. With no such step the ticket is followed, so two findings can show the same
+   place. Should those keep their folders too?
 
 ## Rules that must always hold
 1. Every result that takes part in a circular argument is reported, and no circle is made up.
@@ -24,6 +25,9 @@
     fits changes nothing, and is reported.
 11. Rules 1 and 4 hold of what's left after the decisions, and of what a link creates.
 12. Without `--decisions`, no answer depends on decisions or mentions them.
+13. Apart from decisions that use a short place, `--short` changes no finding, no order and no exit code.
+    Without it, no place is shortened and no short place names a statement.
+14. What an author or an editor wrote is never shortened.
 
 ## Other rules
 **Statements**
@@ -94,13 +98,17 @@
 - Spaces around a line, even a comment, don't matter, and nor do those beside a name's braces. Those
   inside them are part of the name. All that follows the last name is the reason, even more braces.
 - N is written in digits alone. One that doesn't fit in 63 bits makes a bad line.
-- A label comes before a place that's spelled the same. A place has the path that the report prints, so
-  it depends on how the paper is named on the command line.
+- A label comes before a place that's spelled the same, and a full place before a short one. A full place
+  depends on how the paper is named on the command line.
+- A short place names nothing if it fits two statements with no label, even in different files. The
+  folders that tell those files apart can be put before it, whether or not the report shows them.
+- A place names whichever statement with no label is there now, even if a revision has put another there.
 - A statement whose labels are all defined again later can't be named, since none stands for it.
 - An `ignore` counts each reference, even on one line, and each range that takes B in. It never counts or
   drops a link, and a link to what the paper has A cite is stale even if that's ignored.
 - A decision about a claim inside a proof changes nothing for what that proof proves, nor the other way
-  round. So a reference in the claim's proof takes an `ignore` for each.
+  round. So a reference in the claim's proof takes an `ignore` for each, and the claim needs its own
+  `declare`.
 - `credit` shows as credit in the map and the JSON, and `accept` doesn't. Neither excuses a conjecture.
 
 **Reports**
@@ -109,6 +117,9 @@
 - Each chain is a shortest one. Enough cycles are shown to include every statement that's on one.
 - A reference is placed on the line of its label. If a macro supplies the label, that's the line where
   the macro is used.
+- Source problems are in the order of their full places, even with `--short`.
+- If the system can't read an included file, `--short` leaves the system's path out of the reason, since
+  that may be just a folder.
 
 **LaTeX**
 - Nothing before `\begin{document}` is part of the paper, if there is one. `\includeonly` is ignored.
