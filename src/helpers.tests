@@ -61,7 +61,7 @@ pub fn reliant(lines: [Str]) -> List<Text> {
 
 // Each problem, as its line and its message.
 pub fn problems(lines: [Str]) -> List<Text> {
-  linked(lines).problems.map(problem => "{problem.place.line}: {problem.fault.message()}")
+  linked(lines).problems.map(problem => "{problem.place.line}: {problem.fault.message(:full)}")
 }
 
 pub const unattached = `can't tell which statement this proves; name it with \ref in the title`

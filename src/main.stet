@@ -15,6 +15,7 @@ data Options {
   paper: cli.File,  // the paper's main .tex file
   map: Bool,  // list every statement and what its proof cites, before the findings
   json: Bool,  // print the map and the findings as JSON
+  short: Bool,  // write each place with its file's own name, and no folders
   decisions: cli.File?,  // apply an editor's decisions from FILE, and report those that are stale
   root: cli.File?,  // allow included files anywhere in DIR, and not just in the paper's folder
   results: List<Text> = [],  // treat the environment ENV as a result, which needs a proof
@@ -65,17 +66,17 @@ fn output(found: Report, options: Options) -> Text {
 fn main() -> u8 {
   // Only a paper that was read in full, and has nothing to report, exits with 0. So does --help.
   claim if result == 0 {
-    cli.report called or any Report.new(_, _) returned found { found.finding_count() == 0 }
+    cli.report called or any Report.new(_, _, _) returned found { found.finding_count() == 0 }
   }
 
-  claim every Report.new(_, _) returned found {
+  claim every Report.new(_, _, _) returned found {
     result == 3
       or result == if found.is_misread() { 2 } else if found.finding_count() > 0 { 1 } else { 0 }
   }
 
   // The report is printed whole, and nothing else is, unless the exit code says that it was lost.
   claim before output(shown, _) {
-    last Report.new(_, _) returned found and identical(shown, found)
+    last Report.new(_, _, _) returned found and identical(shown, found)
   }
 
   claim Report.new never called
@@ -102,7 +103,7 @@ fn main() -> u8 {
     }
   }
 
-  found = Report(document, decided)
+  found = Report(document, decided, is_short: options.short)
   io.with_stdout(add => add(output(found, options))) catch e {
     return io.report(3, "proofmap: the output is incomplete: {e}")
   }

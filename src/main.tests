@@ -798,3 +798,118 @@ test "the JSON lists no decisions for an empty file, and accepting gives no cred
     expect accepted.starts_with(`{"verdict":"sound"`) and accepted.contains(`"is_credited":false`)
   })
 }
+
+// Runs a scene with these files, each given by its lines.
+fn with_files(written: [(Str, List<Text>)], scene: fn()) {
+  texts = written.map(((_, lines)) => lines.join("\n"))
+  var files = List<(Str, [u8])>()
+  for at, (name, _) in written { files.push((name, texts[at].bytes)) }
+  scenarios.run(main, autostart: false, files: files, scene)
+}
+
+fn with_filed_paper(scene: fn()) {
+  with_files(
+    [
+      (
+        "2027/rev2/paper.tex",
+        [
+          `\documentclass{amsart}`,
+          `\begin{document}`,
+          `\input{sections/intro}`,
+          `\input{appendix/proofs}`,
+          `\end{document}`,
+        ],
+      ),
+      (
+        "2027/rev2/sections/intro.tex",
+        [
+          `\begin{conjecture}\label{c}RH.\end{conjecture}`,
+          `\begin{theorem}\label{t}Assume RH.\end{theorem}`,
+          `\begin{corollary}Evident.\end{corollary}`,
+          `\begin{lemma}\label{lem/a}A bound.\end{lemma}`,
+        ],
+      ),
+      (
+        "2027/rev2/appendix/proofs.tex",
+        [
+          `\begin{proof}[Proof of Theorem \ref{t}]`,
+          `By \ref{c}`,
+          `and \ref{lem/a}.\end{proof}`,
+          `\begin{proof}[Proof of Lemma \ref{lem/a}]`,
+          `As needed in \ref{t}.\end{proof}`,
+        ],
+      ),
+    ],
+    scene,
+  )
+}
+
+test "--short leaves the folders out of findings, steps and names" with scenarios {
+  with_filed_paper(() => {
+    expect run_command("2027/rev2/paper.tex --short") == printed(1, [
+      "intro.tex:2: circular argument: Theorem t depends on itself",
+      "  proofs.tex:3: the proof of Theorem t cites Lemma lem/a",
+      "  proofs.tex:5: the proof of Lemma lem/a cites Theorem t",
+      "intro.tex:2: undeclared conjecture: Theorem t rests on Conjecture c",
+      "  proofs.tex:2: the proof of Theorem t cites Conjecture c",
+      "intro.tex:4: undeclared conjecture: Lemma lem/a rests on Conjecture c",
+      "  proofs.tex:5: the proof of Lemma lem/a cites Theorem t",
+      "  proofs.tex:2: the proof of Theorem t cites Conjecture c",
+      "intro.tex:3: missing proof: Corollary at intro.tex:3 has no proof or credit",
+      "4 statements, 2 proofs, 3 citations: 1 circular argument, 2 undeclared conjectures, "
+        + "1 missing proof.",
+    ])
+
+    whole = run_command("2027/rev2/paper.tex --json").stdout
+    expect run_command("2027/rev2/paper.tex --json --short").stdout
+      == whole.replace("2027/rev2/sections/", "").replace("2027/rev2/appendix/", "")
+  })
+}
+
+test "--short keeps the order of source problems, and what the author wrote" with scenarios {
+  with_files(
+    [
+      (
+        "2027/rev2/paper.tex",
+        [
+          `\begin{document}`,
+          `\input{appendix/tools}`,
+          `\input{sections/intro}`,
+          `\input{sections/gone}`,
+          `\end{document}`,
+        ],
+      ),
+      (
+        "2027/rev2/appendix/tools.tex",
+        [`\begin{lemma}\label{a}A bound.\end{lemma}`, `\begin{proof}By \ref{old/b}.\end{proof}`],
+      ),
+      ("2027/rev2/sections/intro.tex", [`\begin{lemma}[\cite{x}]\label{a}Known.\end{lemma}`]),
+    ],
+    () => {
+      expect run_command("2027/rev2/paper.tex --short") == printed(2, [
+        `tools.tex:2: source problem: a proof refers to the label "old/b", which isn't defined`,
+        `paper.tex:4: source problem: can't include "sections/gone": no such file`,
+        "intro.tex:1: source problem: the label a is also defined at tools.tex:1",
+        "2 statements, 1 proof, 0 citations: 3 source problems.",
+        "Part of the paper couldn't be read, so these findings may be wrong.",
+      ])
+
+      expect run_command("2027/rev2/paper.tex --short --json").stdout
+        .contains(`"the label a is also defined at tools.tex:1","at":{"file":"intro.tex","line":1}`)
+    },
+  )
+}
+
+test "--short leaves the folders in messages on standard error" with scenarios {
+  with_filed_paper(() => {
+    write_file("2027/decisions.txt", `accept {intro.tex:1} evident` + "\n" + `credit {intro.tex:2}`)
+    expect run_command("2027/rev2/paper.tex --short --decisions 2027/decisions.txt")
+      == CommandResult {
+        exit_code: 2,
+        stderr: "proofmap: 2027/decisions.txt:2: a decision needs a reason\n",
+      }
+
+    expect run_command("2027/x --short")
+      == CommandResult { exit_code: 2, stderr: "proofmap: \"2027/x\": no such file or folder\n" }
+  })
+}

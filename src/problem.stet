@@ -1,5 +1,6 @@
 // What can be wrong with the LaTeX itself, as opposed to the argument that it sets out.
 import ./place { Place }
+import ./place_style { PlaceStyle }
 import ./tex/formats { Format }
 
 pub type Fault =
@@ -15,7 +16,7 @@ pub type Fault =
 
 pub data Problem { place: Place, fault: Fault }
 
-pub fn Fault.message(self) -> Text {
+pub fn Fault.message(self, style: PlaceStyle) -> Text {
   match self {
     :unclosed(opener) => "{opener} is never closed"
     :unopened(environment) => "\\end\{{environment}} has no \\begin"
@@ -23,7 +24,7 @@ pub fn Fault.message(self) -> Text {
     :wrong_format(format) => "this file is {format.description}, and not LaTeX in UTF-8 or Latin-1"
     :no_paper => `this isn't a LaTeX paper: it has no \begin{document}, section, statement or proof`
     :endless_macro => "a macro here doesn't stop expanding, so the rest of the paper wasn't read"
-    :duplicate_label(name, other) => "the label {name} is also defined at {other}"
+    :duplicate_label(name, other) => "the label {name} is also defined at {style.spell(other)}"
     :undefined_label(name) => "a proof refers to the label \"{name}\", which isn't defined"
     :unattached_proof => `can't tell which statement this proves; name it with \ref in the title`
   }

@@ -10,6 +10,7 @@ import ./names { Names }
 import ./outline { Block, is_inside }
 import ./paper { Mention, Paper }
 import ./place { Place }
+import ./place_style { PlaceStyle }
 import ./problem { Problem }
 import ./rulings { Ruling, Staleness }
 import ./tex/reader { Document }
@@ -20,6 +21,7 @@ pub data Report {
   problems: List<Problem>,
   has_decisions: Bool,  // A file of them was given, even an empty one.
   rulings: List<Ruling>,
+  style: PlaceStyle,  // Every place above is full, and is only shortened as it's written out.
 }
 
 pub table Verdict | exit_code: u8 {
@@ -60,7 +62,11 @@ spec fn is_in_a_proof(blocks: [Block], attachments: [Attachment], place: Place) 
   }
 }
 
-pub fn Report.new(document: Document, decided: List<Decision>? = none) -> Report {
+pub fn Report.new(
+  document: Document,
+  decided: List<Decision>? = none,
+  is_short: Bool = false,
+) -> Report {
   spec blocks = document.blocks
   spec catalog = Catalog(blocks)
   spec attachments = attach.attachments_of_blocks(blocks, catalog)
@@ -120,6 +126,7 @@ pub fn Report.new(document: Document, decided: List<Decision>? = none) -> Report
     problems: problems.sorted_by(problem => (problem.place.file.value[..], problem.place.line)),
     has_decisions: decided is not none,
     rulings: ruled,
+    style: if is_short { :short } else { :full },
   }
 }
 
@@ -171,12 +178,12 @@ pub fn Report.map_text(self) -> Text {
     proved = if places.is_empty() {
       ""
     } else {
-      ", proved at {places.map(at => "{at}").join(" and ")}"
+      ", proved at {places.map(at => @style.spell(at)).join(" and ")}"
     }
 
     out.add(@heading(number, "{@name(number)}{credit}{proved}"))
     for target, citation in cited[number] {
-      out.add(line("  {citation.place}: cites {@name(target)}"))
+      out.add(line("  {@style.spell(citation.place)}: cites {@name(target)}"))
     }
 
     out.add(decided[number])
@@ -192,7 +199,9 @@ fn Report.decision_lines(self) -> List<Text> {
     :applied(change) = ruling.outcome else continue
     (number, target) = decisions.statements_of(change)
     what = if target is some(other) { "{change.word()} {@name(other)}" } else { change.word() }
-    lines[number].add(line("  {ruling.decision.place}: {what}: {ruling.decision.reason}"))
+    lines[number].add(
+      line("  {@style.spell(ruling.decision.place)}: {what}: {ruling.decision.reason}")
+    )
   }
 
   lines
@@ -203,9 +212,9 @@ pub fn Report.findings_text(self) -> Text {
   claim every cycle in @findings.cycles { result.contains(@cycle_text(cycle)) }
   claim every reliance in @findings.reliances { result.contains(@reliance_text(reliance)) }
   claim every number in @findings.unproved { result.contains(@unproved_text(number)) }
-  claim every problem in @problems { result.contains(problem_text(problem)) }
+  claim every problem in @problems { result.contains(@problem_text(problem)) }
   claim every ruling in @rulings {
-    if ruling.outcome is :stale(why) { result.contains(stale_text(ruling.decision.place, why)) }
+    if ruling.outcome is :stale(why) { result.contains(@stale_text(ruling.decision.place, why)) }
   }
 
   claim if @is_misread() { result.ends_with(warning) }
@@ -217,10 +226,10 @@ pub fn Report.findings_text(self) -> Text {
 
   for number in @findings.unproved { append(edit out, @unproved_text(number)) }
 
-  for problem in @problems { append(edit out, problem_text(problem)) }
+  for problem in @problems { append(edit out, @problem_text(problem)) }
 
   for ruling in @rulings {
-    if ruling.outcome is :stale(why) { append(edit out, stale_text(ruling.decision.place, why)) }
+    if ruling.outcome is :stale(why) { append(edit out, @stale_text(ruling.decision.place, why)) }
   }
 
   append(edit out, line(@summary()))
@@ -267,12 +276,12 @@ fn Report.unproved_text(self, number: Size) -> Text {
   @heading(number, "missing proof: {@name(number)} has no proof or credit")
 }
 
-fn problem_text(problem: Problem) -> Text {
-  line("{problem.place}: source problem: {problem.fault.message()}")
+fn Report.problem_text(self, problem: Problem) -> Text {
+  line("{@style.spell(problem.place)}: source problem: {problem.fault.message(@style)}")
 }
 
-fn stale_text(place: Place, why: Staleness) -> Text {
-  line("{place}: stale decision: {why.message()}")
+fn Report.stale_text(self, place: Place, why: Staleness) -> Text {
+  line("{@style.spell(place)}: stale decision: {why.message()}")
 }
 
 fn Report.with_steps(self, heading: Str, chain: Chain) -> Text {
@@ -286,10 +295,10 @@ fn Report.with_steps(self, heading: Str, chain: Chain) -> Text {
 fn Report.step_text(self, step: Citation) -> Text {
   (from, to) = (@name(step.from), @name(step.to))
   if step.is_link {
-    return line("  {step.place}: the editor links {from} to {to}")
+    return line("  {@style.spell(step.place)}: the editor links {from} to {to}")
   }
 
-  line("  {step.place}: the proof of {from} cites {to}")
+  line("  {@style.spell(step.place)}: the proof of {from} cites {to}")
 }
 
 fn Report.summary(self) -> Text {
@@ -321,12 +330,12 @@ fn Report.summary(self) -> Text {
 // Printed numbers depend on the document's class, so a statement goes by its label.
 fn Report.name(self, number: Size) -> Text {
   statement = @paper.statements[number]
-  label = statement.label else return "{statement.heading} at {statement.place}"
+  label = statement.label else return "{statement.heading} at {@style.spell(statement.place)}"
   "{statement.heading} {label}"
 }
 
 fn Report.heading(self, statement: Size, message: Str) -> Text {
-  line("{@paper.statements[statement].place}: {message}")
+  line("{@style.spell(@paper.statements[statement].place)}: {message}")
 }
 
 // Labels come from the paper's author, and mustn't be able to drive the reader's terminal.

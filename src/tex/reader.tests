@@ -16,7 +16,8 @@ fn sketch(source: Str) -> List<Text> {
 }
 
 fn problems_in(source: Str, others: [(Str, Str)] = []) -> List<Text> {
-  document_of(source, others).problems.map(problem => "{problem.place} {problem.fault.message()}")
+  document_of(source, others).problems
+    .map(problem => "{problem.place} {problem.fault.message(:full)}")
 }
 
 fn source_of(lines: [Str]) -> Text { lines.join("\n") }
