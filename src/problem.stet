@@ -1,4 +1,5 @@
 // What can be wrong with the LaTeX itself, as opposed to the argument that it sets out.
+import io
 import ./place { Place }
 import ./place_style { PlaceStyle }
 import ./tex/formats { Format }
@@ -7,6 +8,7 @@ pub type Fault =
   | unclosed(opener: Text)
   | unopened(environment: Text)
   | unreadable(file: Text, reason: Text)
+  | failed_read(file: Text, error: io.Error)
   | wrong_format(Format)
   | no_paper
   | endless_macro
@@ -21,6 +23,9 @@ pub fn Fault.message(self, style: PlaceStyle) -> Text {
     :unclosed(opener) => "{opener} is never closed"
     :unopened(environment) => "\\end\{{environment}} has no \\begin"
     :unreadable(file, reason) => "can't include \"{file}\": {reason}"
+    // The system's path may be just a folder, so there's no short form of it.
+    :failed_read(file, error) if style is :short => "can't include \"{file}\": {error.reason}"
+    :failed_read(file, error) => "can't include \"{file}\": {error.unquoted()}"
     :wrong_format(format) => "this file is {format.description}, and not LaTeX in UTF-8 or Latin-1"
     :no_paper => `this isn't a LaTeX paper: it has no \begin{document}, section, statement or proof`
     :endless_macro => "a macro here doesn't stop expanding, so the rest of the paper wasn't read"
@@ -34,7 +39,7 @@ pub fn Fault.message(self, style: PlaceStyle) -> Text {
 pub fn Fault.spoils_reading(self) -> Bool {
   match self {
     :unclosed(_) | :unopened(_) | :endless_macro => true
-    :unreadable(_, _) | :wrong_format(_) | :no_paper => true
+    :unreadable(_, _) | :failed_read(_, _) | :wrong_format(_) | :no_paper => true
     :duplicate_label(_, _) | :undefined_label(_) | :unattached_proof => false
   }
 }

@@ -1,4 +1,5 @@
 // Compares the report on a generated paper with a model of the spec that never sees the LaTeX.
+import io
 import ./drafts { Draft, Home, Plans, Wish, Written }
 import ./helpers { document_of, proved, stated, titled_proof }
 import ./sources { Source, Sources }
@@ -127,7 +128,10 @@ test "a read that fails makes a paper incomplete, even if the file is optional" 
     `\usepackage{b}`,
     `\documentclass{b}`,
   )
-  Sources.open.answer_next(each(:unreadable("bad disk"), :timed_out, :canceled, :malformed))
+  bad_disk = io.Error { path: "b", reason: :other }
+  Sources.open.answer_next(
+    each(:unreadable("bad disk"), :failed(bad_disk), :timed_out, :canceled, :malformed)
+  )
   text = stated("fact", "a") + command
   found = Report(reader.read_paper(Source { name: "a", identity: "a", contents: text.bytes }))
   expect found.verdict() == :incomplete

@@ -10,7 +10,7 @@ pub data Source {
 
 pub port Sources {
   // The name is relative to the folder of the paper's main file.
-  open(name: Str) within forever -> found(Source) | missing | unreadable(Text)
+  open(name: Str) within forever -> found(Source) | missing | unreadable(Text) | failed(io.Error)
 }
 
 // The files below one folder. A submission comes from a stranger, so neither .. nor a link may lead
@@ -87,7 +87,7 @@ pub Submission is Sources {
       read_source("{@shown_folder}{tidy_name}", @resolve(tidy_name))
     } catch e {
       if e.reason is :missing | :is_folder | :not_folder { return :missing }
-      if e.reason is not :denied { return :unreadable(e.unquoted()) }
+      if e.reason is not :denied { return :failed(e) }
       return :unreadable(if @real_root == "/" { across_top } else { outside })
     }
 

@@ -53,6 +53,15 @@ printf '\\input{%sdev/zero}\n' "$(pwd -P | sed 's|/[^/]*|../|g')" > device.tex
 expect_exit 2 "$PROGRAM" device.tex --root /
 expect_text out 'into /dev or /proc'
 
+# The system's reason for a failed read has a path in it, which --short leaves out.
+mkdir -p 2027/rev2/parts
+ln -s loop.tex 2027/rev2/parts/loop.tex
+printf '%s\n' '\input{parts/loop}' > 2027/rev2/paper.tex
+expect_exit 2 "$PROGRAM" 2027/rev2/paper.tex
+expect_text out 'include "parts/loop": 2027/rev2: the path or the operation is invalid'
+expect_exit 2 "$PROGRAM" 2027/rev2/paper.tex --short
+expect_text out 'include "parts/loop": the path or the operation is invalid'
+
 # Decisions may come from a pipe, unlike the paper, but not from a folder.
 expect_exit 0 sh -c 'echo "accept {a} evident" | "$PROGRAM" in.tex --decisions /dev/stdin'
 expect_text out '1 decision: nothing to report'

@@ -129,6 +129,7 @@ fn Reader.find_source(self, names: [Text], place: Place) -> Source? {
         :found(source) => return source
         :missing => {}
         :unreadable(reason) => fail Problem { place, fault: :unreadable(name, reason) }
+        :failed(error) => fail Problem { place, fault: :failed_read(name, error) }
         :timed_out | :canceled | :malformed => fail Problem {
           place,
           fault: :unreadable(name, "the read was cut off"),
