@@ -913,3 +913,121 @@ test "--short leaves the folders in messages on standard error" with scenarios {
       == CommandResult { exit_code: 2, stderr: "proofmap: \"2027/x\": no such file or folder\n" }
   })
 }
+
+test "--short maps decisions by short places, and keeps their reasons whole" with scenarios {
+  decided = [
+    `ignore {lem/a} {t} a forward remark`,
+    `declare {t} {c} see letters/first.txt:4`,
+    `accept {intro.tex:3} evident`,
+    `link {intro.tex:3} {t} it follows from it`,
+  ]
+
+  with_filed_paper(() => {
+    write_file("2027/decisions.txt", decided.join("\n"))
+    expect run_command("2027/rev2/paper.tex --short --map --decisions 2027/decisions.txt")
+      == printed(1, [
+        "intro.tex:1: Conjecture c",
+        "intro.tex:2: Theorem t, proved at proofs.tex:1",
+        "  proofs.tex:2: cites Conjecture c",
+        "  proofs.tex:3: cites Lemma lem/a",
+        "  decisions.txt:2: declare Conjecture c: see letters/first.txt:4",
+        "intro.tex:3: Corollary at intro.tex:3",
+        "  decisions.txt:3: accept: evident",
+        "  decisions.txt:4: link Theorem t: it follows from it",
+        "intro.tex:4: Lemma lem/a, proved at proofs.tex:4",
+        "  decisions.txt:1: ignore Theorem t: a forward remark",
+        "",
+        "intro.tex:3: undeclared conjecture: Corollary at intro.tex:3 rests on Conjecture c",
+        "  decisions.txt:4: the editor links Corollary at intro.tex:3 to Theorem t",
+        "  proofs.tex:2: the proof of Theorem t cites Conjecture c",
+        "4 statements, 2 proofs, 3 citations, 4 decisions: 1 undeclared conjecture.",
+      ])
+  })
+}
+
+const with_filed_decisions = "2027/rev2/paper.tex --decisions 2027/decisions.txt"
+
+fn with_two_corollaries(decided: List<Text>, scene: fn()) {
+  with_files(
+    [
+      (
+        "2027/rev2/paper.tex",
+        [
+          `\begin{document}`,
+          `\begin{lemma}\label{a}A bound.\end{lemma}`,
+          `\begin{proof}Clear.\end{proof}`,
+          `\input{sections/intro}`,
+          `\end{document}`,
+        ],
+      ),
+      (
+        "2027/rev2/sections/intro.tex",
+        [`\begin{corollary}Evident.\end{corollary}`, `\begin{corollary}Known.\end{corollary}`],
+      ),
+      ("2027/decisions.txt", decided),
+    ],
+    scene,
+  )
+}
+
+test "a full place is always a name, and a short one only with --short" with scenarios {
+  decided: List<Text> = [
+    `accept {2027/rev2/sections/intro.tex:1} evident`,
+    `accept {intro.tex:1} evident`,
+    `credit {2027/rev1/sections/intro.tex:2} Gauss`,
+    `credit {intro.tex:2} Gauss`,
+  ]
+
+  with_two_corollaries(decided, () => {
+    expect run_command("{with_filed_decisions} --short") == printed(1, [
+      "decisions.txt:2: stale decision: it repeats line 1",
+      "decisions.txt:3: stale decision: no statement is called 2027/rev1/sections/intro.tex:2",
+      "3 statements, 1 proof, 0 citations, 2 decisions: 2 stale decisions.",
+    ])
+
+    expect run_command(with_filed_decisions) == printed(1, [
+      "2027/rev2/sections/intro.tex:2: missing proof: "
+        + "Corollary at 2027/rev2/sections/intro.tex:2 has no proof or credit",
+      "2027/decisions.txt:2: stale decision: no statement is called intro.tex:1",
+      "2027/decisions.txt:3: stale decision: no statement is called 2027/rev1/sections/intro.tex:2",
+      "2027/decisions.txt:4: stale decision: no statement is called intro.tex:2",
+      "3 statements, 1 proof, 0 citations, 1 decision: 1 missing proof, 3 stale decisions.",
+    ])
+  })
+}
+
+test "--short shortens each file in the JSON" with scenarios {
+  decided: List<Text> = [
+    `accept {intro.tex:1} evident`,
+    `link {intro.tex:1} {a} from the bound`,
+    `credit {intro.tex:2} Gauss`,
+  ]
+
+  expected = [
+    `{"verdict":"sound","statements":[`,
+    `{"id":0,"heading":"Lemma","label":"a","role":"result","at":{"file":"paper.tex","line":2},`,
+    `"is_credited":false,"proofs":[{"file":"paper.tex","line":3}]},`,
+    `{"id":1,"heading":"Corollary","role":"result","at":{"file":"intro.tex","line":1},`,
+    `"is_credited":false,"proofs":[]},`,
+    `{"id":2,"heading":"Corollary","role":"result","at":{"file":"intro.tex","line":2},`,
+    `"is_credited":true,"proofs":[]}],`,
+    `"citations":[{"from":1,"to":0,"at":{"file":"decisions.txt","line":2}}],`,
+    `"cycles":[],"undeclared_conjectures":[],"missing_proofs":[],"source_problems":[],"decisions":[`,
+    `{"at":{"file":"decisions.txt","line":1},"kind":"accept","reason":"evident","statement":1},`,
+    `{"at":{"file":"decisions.txt","line":2},"kind":"link","reason":"from the bound",`,
+    `"statement":1,"target":0},`,
+    `{"at":{"file":"decisions.txt","line":3},"kind":"credit","reason":"Gauss","statement":2}]}`,
+  ]
+
+  with_two_corollaries(decided, () => {
+    expect run_command("{with_filed_decisions} --json --short") == printed(0, [expected.join("")])
+  })
+}
+
+test "a place names whatever is there now, in the next revision's folder too" with scenarios {
+  with_two_corollaries([`accept {intro.tex:1} evident`], () => {
+    write_file("2027/intro.tex", `\begin{theorem}Another result.\end{theorem}`)
+    expect run_command("2027/intro.tex --decisions 2027/decisions.txt --short")
+      == printed(0, ["1 statement, 0 proofs, 0 citations, 1 decision: nothing to report."])
+  })
+}

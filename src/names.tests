@@ -34,3 +34,25 @@ test "a label comes before a place, and one that's defined twice means the later
   expect names.statement_called("a.tex:1") == 1 and names.statement_called("a") == 3
   expect names.statement_called("a.tex:3") is none
 }
+
+// a.tex has a lemma with no label on line 1, and then includes the others.
+fn short_names_in(others: [(Str, Str)]) -> Names {
+  lines = others.map(((name, _)) => "\\input\{{name}}")
+  Names(Catalog(document_of(bare + lines.join(""), others).blocks), [:short])
+}
+
+test "a short place names a statement if no other without a label has it" {
+  names = short_names_in([
+    ("x/b.tex", [bare, bare, stated("lemma", "k")].join("\n")),
+    ("y/b.tex", [bare, "", bare].join("\n")),
+  ])
+
+  expect names.statement_called("b.tex:1") is none
+  expect names.statement_called("x/b.tex:1") == 1 and names.statement_called("y/b.tex:1") == 4
+  expect names.statement_called("b.tex:2") == 2 and names.statement_called("b.tex:3") == 5
+}
+
+test "a label and a full place both come before a short place" {
+  names = short_names_in([("x/a.tex", [bare, bare, stated("lemma", "a.tex:2")].join("\n"))])
+  expect names.statement_called("a.tex:1") == 0 and names.statement_called("a.tex:2") == 3
+}

@@ -83,7 +83,8 @@ pub fn Report.new(
   claim rulings.is_amended(result.paper, as_written.paper, result.rulings)
   claim result.has_decisions == (decided is not none)
   claim if decided is some(given) {
-    result.rulings == rulings.judge(given, Names(as_written.catalog), as_written.paper)
+    result.rulings
+      == rulings.judge(given, Names(as_written.catalog, short_styles(is_short)), as_written.paper)
   } else {
     result.rulings.is_empty() and result.paper == as_written.paper
   }
@@ -113,7 +114,7 @@ pub fn Report.new(
   linked = link.link(document.blocks)
   problems = document.problems + linked.problems
   ruled = if decided is some(given) {
-    rulings.judge(given, Names(linked.catalog), linked.paper)
+    rulings.judge(given, Names(linked.catalog, short_styles(is_short)), linked.paper)
   } else {
     []
   }
@@ -128,6 +129,11 @@ pub fn Report.new(
     rulings: ruled,
     style: if is_short { :short } else { :full },
   }
+}
+
+// The styles in which a decision may give a place, besides the full one.
+fn short_styles(is_short: Bool) -> List<PlaceStyle> {
+  if is_short { [:short] } else { [] }
 }
 
 // Any problem but these three means that part of the paper was skipped or misread. They're listed
