@@ -1031,3 +1031,74 @@ test "a place names whatever is there now, in the next revision's folder too" wi
       == printed(0, ["1 statement, 0 proofs, 0 citations, 1 decision: nothing to report."])
   })
 }
+
+// Two files are called proofs.tex, and their lines have the same kinds of thing.
+fn with_namesakes(decided: List<Text>, scene: fn()) {
+  bare = `\begin{corollary}\end{corollary}`
+  with_files(
+    [
+      ("2027/rev2/paper.tex", [`\input{ch1/proofs}\input{ch2/proofs}`, stated("conjecture", "c")]),
+      ("2027/rev2/ch1/proofs.tex", [stated("lemma", "a") + proved(`\ref{b}`), bare]),
+      ("2027/rev2/ch2/proofs.tex", [stated("lemma", "b") + proved(`\ref{a}`), bare]),
+      ("2027/decisions.txt", decided),
+    ],
+    scene,
+  )
+}
+
+test "--short gives the exact file of each step, even if two files have one name" with scenarios {
+  with_namesakes([`accept {proofs.tex:2} which?`, `accept {ch2/proofs.tex:2} evident`], () => {
+    expect run_command("{with_filed_decisions} --short") == printed(1, [
+      "ch1/proofs.tex:1: circular argument: Lemma a depends on itself",
+      "  ch1/proofs.tex:1: the proof of Lemma a cites Lemma b",
+      "  ch2/proofs.tex:1: the proof of Lemma b cites Lemma a",
+      "ch1/proofs.tex:2: missing proof: Corollary at ch1/proofs.tex:2 has no proof or credit",
+      "decisions.txt:1: stale decision: no statement is called proofs.tex:2",
+      "5 statements, 2 proofs, 2 citations, 1 decision: 1 circular argument, 1 missing proof, "
+        + "1 stale decision.",
+    ])
+
+    expect run_command("{with_filed_decisions} --short --json").stdout.contains(
+      `"cycles":[[{"from":0,"to":2,"at":{"file":"ch1/proofs.tex","line":1}},`
+        + `{"from":2,"to":0,"at":{"file":"ch2/proofs.tex","line":1}}]]`
+    )
+  })
+}
+
+test "with no step in them, files with one name keep no folder, and names still work"
+    with scenarios {
+  with_namesakes([`ignore {a} {b} a remark`, `accept {ch2/proofs.tex:2} evident`], () => {
+    expect run_command("{with_filed_decisions} --short") == printed(1, [
+      "proofs.tex:2: missing proof: Corollary at proofs.tex:2 has no proof or credit",
+      "5 statements, 2 proofs, 1 citation, 2 decisions: 1 missing proof.",
+    ])
+  })
+}
+
+test "a step is told apart from a file with only text in it, and from the decisions"
+    with scenarios {
+  with_files(
+    [
+      (
+        "2027/rev2/paper.tex",
+        [
+          `\input{notes/paper}\input{notes/decisions.txt}`,
+          stated("conjecture", "c"),
+          stated("lemma", "a", `Assume \ref{c}.`) + proved(`\ref{c}`),
+          stated("lemma", "b") + proved("By Lemma 2."),
+        ],
+      ),
+      ("2027/rev2/notes/paper.tex", ["Text."]),
+      ("2027/rev2/notes/decisions.txt", ["Text."]),
+      ("2027/decisions.txt", [`link {b} {a} typed as Lemma 2`]),
+    ],
+    () => {
+      expect run_command("{with_filed_decisions} --short") == printed(1, [
+        "rev2/paper.tex:4: undeclared conjecture: Lemma b rests on Conjecture c",
+        "  2027/decisions.txt:1: the editor links Lemma b to Lemma a",
+        "  rev2/paper.tex:3: the proof of Lemma a cites Conjecture c",
+        "3 statements, 2 proofs, 2 citations, 1 decision: 1 undeclared conjecture.",
+      ])
+    },
+  )
+}

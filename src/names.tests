@@ -38,7 +38,7 @@ test "a label comes before a place, and one that's defined twice means the later
 // a.tex has a lemma with no label on line 1, and then includes the others.
 fn short_names_in(others: [(Str, Str)]) -> Names {
   lines = others.map(((name, _)) => "\\input\{{name}}")
-  Names(Catalog(document_of(bare + lines.join(""), others).blocks), [:short])
+  Names(Catalog(document_of(bare + lines.join(""), others).blocks), [:short(Map())])
 }
 
 test "a short place names a statement if no other without a label has it" {

@@ -24,7 +24,7 @@ pub fn Fault.message(self, style: PlaceStyle) -> Text {
     :unopened(environment) => "\\end\{{environment}} has no \\begin"
     :unreadable(file, reason) => "can't include \"{file}\": {reason}"
     // The system's path may be just a folder, so there's no short form of it.
-    :failed_read(file, error) if style is :short => "can't include \"{file}\": {error.reason}"
+    :failed_read(file, error) if style is :short(_) => "can't include \"{file}\": {error.reason}"
     :failed_read(file, error) => "can't include \"{file}\": {error.unquoted()}"
     :wrong_format(format) => "this file is {format.description}, and not LaTeX in UTF-8 or Latin-1"
     :no_paper => `this isn't a LaTeX paper: it has no \begin{document}, section, statement or proof`

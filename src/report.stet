@@ -83,8 +83,11 @@ pub fn Report.new(
   claim rulings.is_amended(result.paper, as_written.paper, result.rulings)
   claim result.has_decisions == (decided is not none)
   claim if decided is some(given) {
-    result.rulings
-      == rulings.judge(given, Names(as_written.catalog, short_styles(is_short)), as_written.paper)
+    result.rulings == rulings.judge(
+      given,
+      Names(as_written.catalog, short_styles(is_short, files_of(document, decided))),
+      as_written.paper,
+    )
   } else {
     result.rulings.is_empty() and result.paper == as_written.paper
   }
@@ -113,27 +116,46 @@ pub fn Report.new(
 
   linked = link.link(document.blocks)
   problems = document.problems + linked.problems
+  files = files_of(document, decided)
   ruled = if decided is some(given) {
-    rulings.judge(given, Names(linked.catalog, short_styles(is_short)), linked.paper)
+    rulings.judge(given, Names(linked.catalog, short_styles(is_short, files)), linked.paper)
   } else {
     []
   }
 
   paper = rulings.amended(linked.paper, ruled)
   findings = audit.audit(paper)
+
+  // Each step of a chain has to give its exact file, even if that takes a folder.
+  style = if is_short { place_style.telling_apart(files_of_steps(findings), files) } else { :full }
   Report {
     paper,
     findings,
     problems: problems.sorted_by(problem => (problem.place.file.value[..], problem.place.line)),
     has_decisions: decided is not none,
     rulings: ruled,
-    style: if is_short { :short } else { :full },
+    style,
   }
 }
 
-// The styles in which a decision may give a place, besides the full one.
-fn short_styles(is_short: Bool) -> List<PlaceStyle> {
-  if is_short { [:short] } else { [] }
+// Every file that a place can be in.
+fn files_of(document: Document, decided: List<Decision>?) -> Set<Text> {
+  var files = copy document.files
+  if decided is some([first, ..]) { files.add(first.place.file.value) }
+  files
+}
+
+fn files_of_steps(findings: Audit) -> Set<Text> {
+  var files = Set<Text>()
+  for cycle in findings.cycles { files.extend(cycle.map(step => step.place.file.value)) }
+  for one in findings.reliances { files.extend(one.chain.map(step => step.place.file.value)) }
+  files
+}
+
+// The styles in which a decision may give a place, besides the full one. Which of them a report
+// uses for a file depends on its chains, and what a name stands for mustn't.
+fn short_styles(is_short: Bool, files: Set<Text>) -> List<PlaceStyle> {
+  if is_short { [:short(Map()), place_style.telling_apart(files, files)] } else { [] }
 }
 
 // Any problem but these three means that part of the paper was skipped or misread. They're listed

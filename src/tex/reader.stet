@@ -18,7 +18,11 @@ import ./lexer { Token }
 import ./macros { Macro }
 import ./options
 
-pub data Document { blocks: List<Block>, problems: List<Problem> }
+pub data Document {
+  blocks: List<Block>,
+  problems: List<Problem>,
+  files: Set<Text>,  // Each that was read, as its places name it.
+}
 
 type Reader {
   outline: Outline,
@@ -30,6 +34,7 @@ type Reader {
   collected: List<Token> = [],  // What \BODY stands for, if a definition leaves it to a macro.
   expander: Expander = Expander(),
   problems: List<Problem> = [],
+  files: Set<Text> = Set(),
   open_environments: List<OpenEnvironment> = [],
   open_files: List<OpenFile> = [],
   open_documents: List<Place> = [],
@@ -52,7 +57,7 @@ pub fn read_paper(main_file: Source, chosen_roles: Map<Text, Role> = Map()) -> D
     reader.report(start, :no_paper)
   }
 
-  Document { blocks: reader.outline.blocks, problems: reader.problems }
+  Document { blocks: reader.outline.blocks, problems: reader.problems, files: reader.files }
 }
 
 fn Reader.read_token(edit self, edit input: Input, token: Token) {

@@ -513,7 +513,8 @@ test "however a class defines sections and proofs, they're read as they are with
     `\begin{proofof}{\ref{a}}z\end{proofof}\end{appendices}\end{document}`,
   ])
 
-  expect document_of(source, others) == document_of(source)
+  (read, plain) = (document_of(source, others), document_of(source))
+  expect read.blocks == plain.blocks and read.problems == plain.problems
 }
 
 test "a class's own proof environment may name its subject, and a paper may redefine a section" {
