@@ -5,21 +5,21 @@ import ./paper { Paper }
 import ./sources { Source, Sources }
 import ./tex/reader { Document }
 
-type Shelf { files: Map<Text, Text> }
+type Shelf { files: Map<Text, Text>, folder: Text }
 
 Shelf is Sources {
   fn open(self, name: Str) -> Sources.open {
     text = @files.get(name) else return :missing
-    :found(Source { name, identity: name, contents: text.bytes })
+    :found(Source { name: @folder + name, identity: name, contents: text.bytes })
   }
 }
 
-// Reads `source` as the file a.tex, which may include the others.
-pub fn document_of(source: Str, others: [(Str, Str)] = []) -> Document {
+// Reads `source` as the file a.tex, which may include the others. Their places begin with `folder`.
+pub fn document_of(source: Str, others: [(Str, Str)] = [], folder: Str = "") -> Document {
   var files = Map.of(others, ((name, text)) => (copy name, copy text))
   files["a.tex"] = source
-  with Sources = Shelf { files } {
-    reader.read_paper(Source { name: "a.tex", identity: "a.tex", contents: source.bytes })
+  with Sources = Shelf { files, folder } {
+    reader.read_paper(Source { name: "{folder}a.tex", identity: "a.tex", contents: source.bytes })
   }
 }
 

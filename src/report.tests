@@ -1,6 +1,7 @@
 // Compares the report on a generated paper with a model of the spec that never sees the LaTeX.
 import io
 import ./drafts { Draft, Home, Plans, Wish, Written }
+import ./export
 import ./helpers { document_of, proved, stated, titled_proof }
 import ./sources { Source, Sources }
 
@@ -195,4 +196,43 @@ test "any jumble of commands gets a report" (first: List<Scrap>, second: List<Sc
   found = Report(document_of(first.map(scrap => scraps[scrap]).join(""), [("b.tex", included)]))
   expect found.findings_text().ends_with(".\n")
   expect found.map_text().lines().size >= found.paper.statements.size
+}
+
+// Everything that can be printed, and the exit code.
+fn Report.answers(self) -> List<Text> {
+  [@map_text(), @findings_text(), export.json_text(self), "{@verdict().exit_code}"]
+}
+
+// The paper has to have been read in the folder 2027/rev2/, and the decisions in 2027/.
+fn expect_only_folders_to_go(document: Document, decided: List<Decision>) {
+  (full, short) = (Report(document, decided), Report(document, decided, is_short: true))
+  expect short.answers()
+    == full.answers().map(text => text.replace("2027/rev2/", "").replace("2027/d.txt", "d.txt"))
+}
+
+test "--short only takes the folders out of a generated report" (plans: Plans, wishes: List<Wish>) {
+  var draft = Draft(plans)
+  file = draft.decide(wishes).map(decided => decided.text).join("\n")
+  files = draft.files()
+  others = files[1..].map(other => (other.0[..], other.1[..]))
+  document = document_of(files[0].1, others, "2027/rev2/")
+  expect_only_folders_to_go(document, decisions.parse("2027/d.txt", file))
+}
+
+test "--short only takes the folders out of the report on a jumble" (
+  first: List<Scrap>,
+  second: List<Scrap>,
+) {
+  (source, included) =
+    (first.map(scrap => scraps[scrap]).join(""), second.map(scrap => scraps[scrap]).join(""))
+
+  document = document_of(source, [("b.tex", included)], "2027/rev2/")
+
+  // A place that two statements share would be echoed whole, so each of these has its own.
+  places =
+    Report(document).paper.statements.filter(one => one.label is none).map(one => "{one.place}")
+  lines = places
+    .filter(place => places.count(other => other == place) == 1)
+    .map(place => "accept \{{place}} evident")
+  expect_only_folders_to_go(document, decisions.parse("2027/d.txt", lines.join("\n")))
 }

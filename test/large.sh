@@ -38,3 +38,22 @@ awk 'BEGIN {
 test "$(tail -n 1 out)" = \
   '20,001 statements, 20,000 proofs, 39,998 citations, 40,000 decisions: nothing to report.'
 test "$(grep -c '^  decisions.txt:' out)" -eq 40000
+
+# With --short, in a folder, and with every part called part.tex. The cycle goes through them all, so
+# each keeps its own folder.
+for n in $(seq 0 99); do
+  mkdir -p "2027/rev2/ch$n"
+  mv "part$n.tex" "2027/rev2/ch$n/part.tex"
+done
+sed 's|{part\([0-9]*\).tex}|{ch\1/part}|' book.tex > 2027/rev2/book.tex
+
+code=0
+"$PROGRAM" 2027/rev2/book.tex --short > out || code=$?
+test "$code" = 1
+test "$(sed -n 3p out)" = '  ch99/part.tex:2200: the proof of Lemma l19999 cites Lemma l19998'
+test "$(wc -l < out)" -eq 20002
+
+# The decisions leave no chain, and so no folder.
+"$PROGRAM" 2027/rev2/book.tex --short --decisions ./decisions.txt --map > out
+test "$(grep -c '^  decisions.txt:' out)" -eq 40000
+test "$(grep -c / out)" -eq 0
