@@ -37,3 +37,10 @@ pub fn Names.statement_called(self, name: Str) -> Size? {
 
   none
 }
+
+// No label or full place stops working, or passes to another statement, because of --short.
+pub proof fn short_places_only_add_names(catalog: Catalog, short_styles: [PlaceStyle], name: Text) {
+  claim if Names(catalog).statement_called(name) is some(number) {
+    Names(catalog, short_styles).statement_called(name) == number
+  }
+}

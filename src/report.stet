@@ -114,6 +114,18 @@ pub fn Report.new(
   // Whatever went wrong in reading the paper is passed on, and no decision clears it.
   claim every problem in document.problems + as_written.problems { result.problems.has(problem) }
 
+  // Nothing but the rulings has a say in the paper, and nothing at all in the problems' order.
+  claim identical(result.paper, rulings.amended(as_written.paper, result.rulings))
+  claim result.problems == in_order_of_place(document.problems + as_written.problems)
+
+  // However places are written, no step of a chain can be taken for one in another file.
+  claim (result.style is :full) == not is_short
+  claim every file: Text {
+    if has_step_in(result.findings, file) {
+      result.style.tells_apart(file, files_of(document, decided))
+    }
+  }
+
   linked = link.link(document.blocks)
   problems = document.problems + linked.problems
   files = files_of(document, decided)
@@ -131,10 +143,27 @@ pub fn Report.new(
   Report {
     paper,
     findings,
-    problems: problems.sorted_by(problem => (problem.place.file.value[..], problem.place.line)),
+    problems: in_order_of_place(problems),
     has_decisions: decided is not none,
     rulings: ruled,
     style,
+  }
+}
+
+fn in_order_of_place(problems: [Problem]) -> List<Problem> {
+  problems.sorted_by(problem => (problem.place.file.value[..], problem.place.line))
+}
+
+// --short can only change what's found, its order or the exit code by changing a decision's ruling.
+pub proof fn short_finds_the_same(document: Document, decided: List<Decision>?) {
+  claim if Report(document, decided) returns full
+      and Report(document, decided, is_short: true) returns short {
+    if decided is none or short.rulings == full.rulings {
+      short.findings == full.findings
+        and short.problems == full.problems
+        and short.finding_count() == full.finding_count()
+        and short.is_misread() == full.is_misread()
+    }
   }
 }
 
@@ -145,7 +174,18 @@ fn files_of(document: Document, decided: List<Decision>?) -> Set<Text> {
   files
 }
 
+spec fn has_step_in(findings: Audit, file: Text) -> Bool {
+  any cycle in findings.cycles {
+    any step in cycle { step.place.file.value == file }
+  }
+    or any one in findings.reliances {
+      any step in one.chain { step.place.file.value == file }
+    }
+}
+
 fn files_of_steps(findings: Audit) -> Set<Text> {
+  claim every file: Text { result.has(file) == has_step_in(findings, file) }
+
   var files = Set<Text>()
   for cycle in findings.cycles { files.extend(cycle.map(step => step.place.file.value)) }
   for one in findings.reliances { files.extend(one.chain.map(step => step.place.file.value)) }
@@ -256,7 +296,11 @@ pub fn Report.findings_text(self) -> Text {
 
   for problem in @problems { append(edit out, @problem_text(problem)) }
 
-  for ruling in @rulings {
+  for at, ruling in @rulings {
+    invariant every done in @rulings[..at] {
+      if done.outcome is :stale(why) { out.contains(@stale_text(done.decision.place, why)) }
+    }
+
     if ruling.outcome is :stale(why) { append(edit out, @stale_text(ruling.decision.place, why)) }
   }
 
