@@ -100,8 +100,9 @@
 - N is written in digits alone. One that doesn't fit in 63 bits makes a bad line.
 - A label comes before a place that's spelled the same, and a full place before a short one. A full place
   depends on how the paper is named on the command line.
-- A short place names nothing if it fits two statements with no label, even in different files. The
-  folders that tell those files apart can be put before it, whether or not the report shows them.
+- A short place names nothing if it fits two statements with no label, even in different files, unless
+  it's the full place of one. The fewest folders that tell those files apart can be put before it,
+  whether or not the report shows them.
 - A place names whichever statement with no label is there now, even if a revision has put another there.
 - A statement whose labels are all defined again later can't be named, since none stands for it.
 - An `ignore` counts each reference, even on one line, and each range that takes B in. It never counts or

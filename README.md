@@ -24,12 +24,21 @@ belongs to no statement, a paper that's cut off, or a file that can't be read or
 |-|-|
 | `--map` | Lists every statement and what its proof cites, before the findings |
 | `--json` | Prints the map and the findings as JSON, in the form of `Export` in src/export.stet |
+| `--short` | Writes each place with its file's own name and no folders, as `proofs.tex:6` |
 | `--decisions FILE` | Applies an editor's decisions from FILE, which may be anywhere |
 | `--root DIR` | Allows included files anywhere in DIR. Otherwise they have to be in or below the paper's folder |
 | `--result ENV`, `--conjecture ENV`, `--given ENV` | Says that an environment needs a proof, is a conjecture, or is neither |
 
 It exits with 0 if there's nothing to report, 1 if there is, 2 if the paper couldn't be read in full
 or the command line or the file of decisions is wrong, and 3 if the output couldn't be written.
+
+## Short places
+`--short` shortens the places in the findings, the map and the JSON, but never what an author or an editor
+wrote, nor a message on standard error. Apart from decisions that use a short place, it changes no finding,
+no order and no exit code.
+
+A chain always gives the exact file of each step. So if a step is in a file whose name another has too,
+the files of that name keep the fewest folders that tell them apart, as in `ch1/proofs.tex:6`.
 
 ## An editor's decisions
 A sound paper can fail on a passing remark or an evident corollary. An editor can keep rulings in a file,
@@ -46,9 +55,11 @@ one on each line, and use it again on each revision. With these the example has 
 | `declare {A} {C} reason` | A's statement assumes the conjecture C in words. What cites A must still declare it |
 
 A name is any label that stands for the statement. One with no label goes by its place as the report
-prints it, such as `{paper.tex:6}`, unless another with no label shares that place. Blank lines and those
-that begin with `#` are skipped. Any other line that isn't a decision with a reason is named on standard
-error, and there's no report. No decision clears a source problem.
+prints it, such as `{paper.tex:6}`, unless another with no label shares that place. A short place lasts
+into the next revision's folder, but only works with `--short`. A full place always works, and comes first.
+
+Blank lines and those that begin with `#` are skipped. Any other line that isn't a decision with a reason
+is named on standard error, and there's no report. No decision clears a source problem.
 
 A *stale* decision has no effect, and is a finding. It gets the first of these messages that fits:
 1. `no statement is called X`.
@@ -150,7 +161,11 @@ From there it's proved that:
   verdict, unless it's 3.
 - **Every finding is printed,** with each step of its chain in order, and an incomplete report ends
   with a warning. The JSON reads back as exactly the verdict, statements, citations, findings,
-  problems and decisions.
+  problems and decisions, with their places shortened if that's asked for.
+- **`--short` finds the same,** in the same order and with the same verdict, unless it changes how a
+  decision is ruled on. A name that stands for a statement without it stands for the same one with it.
+- No file with a step of a chain in it gets the same short name as another in the list of files read.
+  Making that list is only tested.
 
 Two things are proved about reading the LaTeX. The test that each file is put to refuses any with a
 zero byte or a PDF 1.x header. And the count of lines never slips, whatever is skipped.
@@ -169,10 +184,13 @@ The rest is only tested:
 - Reading the file of decisions, which statement each name there stands for, and which message a stale
   decision gets.
 - The wording of each line with its name and place, the summary, `--map`, and the JSON's places of proofs.
+- That `--short` takes out every folder that it should and nothing else, and that a decision with no short
+  place is ruled on as it is without it.
 - That the paper can't have a file outside the root read.
 
 Generated papers are compared with a model that never sees their LaTeX. They mix joint, nested,
 restated and section proofs across many files, with their macros in the preamble, a package or a class.
-They're also run with generated decisions, and with a file missing, in UTF-16 or cut off. Settings in
-nested groups are compared with a model of TeX's rules, though never with TeX itself. A script checks a
-12 MB book of 20,000 lemmas, alone and with 40,000 decisions. Each takes under a second.
+They're also run with generated decisions, with `--short`, and with a file missing, in UTF-16 or cut off.
+Settings in nested groups are compared with a model of TeX's rules, though never with TeX itself. A script
+checks a 12 MB book of 20,000 lemmas, alone and with 40,000 decisions, and both again with `--short`. Each
+takes about a second or less.
