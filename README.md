@@ -134,28 +134,32 @@ and what its title says, which words make a range, and each statement's kind, cr
 From there it's proved that:
 - **Only proofs cite.** Every citation is at the place of a reference inside a proof environment or a
   section that proves something, or at the line of a `link` that applied.
-- **No reference in a proof is lost.** Each one to a statement is a citation, as is each statement in a
-  range, unless it's to what that proof, or one around it, is proving, or an `ignore` of that pair applied.
-  A nested claim or proof counts for the proof environments around it, and an empty proof counts for
-  nothing. A "Proof of ..." section counts for its running text, and for any part whose title only
-  mentions a result. It doesn't count at all if it holds a proof environment for its subject that names
-  it, follows its restatement or is empty, or a subsection that's the proof of just some of its subjects,
-  or of others too.
+- **No reference in a proof is lost.** Each one to a statement is a citation, unless an `ignore` dropped
+  it, or it's to what that proof or one around it is proving.
+- A range also cites the statements inside it that have the same heading as its ends. That's only so if
+  each end is named by the very first label in its statement, counting those of equations and items.
+- A nested claim or proof counts for the proof environments around it. An empty proof counts for nothing.
+- A "Proof of ..." section counts for its running text, and for any part whose title only mentions a
+  result. It doesn't count at all if it holds either of these:
+  - a proof environment for its subject that names it, follows its restatement or is empty;
+  - a subsection that proves one of its subjects, but doesn't have the same list of them.
 - A proof environment that belongs to no statement and no other proof is reported. So is an undefined
   label in a proof, unless the command was only guessed to be a reference.
 - **A decision changes only what it names.** A stale one changes nothing, and none clears a source
   problem. With no file of them, the paper is checked as it's written. The rules below hold of the
   citations, credit and declarations that the decisions leave.
-- An `ignore`, `link`, `credit` or `accept` applies just when its names stand for statements, it repeats
-  none that applied, and the paper fits it as described above. A `declare` needs the first two, and the
-  rest of when it applies is only tested.
+- A decision applies only if its names stand for statements and it repeats none that applied. An `ignore`,
+  `link`, `credit` or `accept` then applies just when the paper fits it, as described above. Whether a
+  `declare` fits is only tested.
+- An `ignore` fits when its N is the number of citations that the checker made. That each reference makes
+  just one isn't proved, and one in a proof inside another proof of the same result makes two.
 - Every statement on a cycle is in a reported cycle, and every reported cycle is made of citations.
   None has a step from a statement to itself.
 - A statement is reported as unproved just when it's a result with no credit, no `accept` that applied,
   and no proof with text.
 - A statement other than a conjecture is reported as resting on a conjecture just when a chain of
   citations leads there and it doesn't declare it. The reported chain is such a chain.
-- No chain is shorter than the one reported, and no cycle through its first statement is.
+- Each reported chain is a shortest one, and each reported cycle is a shortest through its first statement.
 - The verdict is "incomplete" just when a problem was noticed that left something unread or misread,
   and "sound" just when there are no findings, problems or stale decisions. The exit code follows the
   verdict, unless it's 3.
@@ -164,8 +168,8 @@ From there it's proved that:
   problems and decisions, with their places shortened if that's asked for.
 - **`--short` finds the same,** in the same order and with the same verdict, unless it changes how a
   decision is ruled on. A name that stands for a statement without it stands for the same one with it.
-- No file with a step of a chain in it gets the same short name as another in the list of files read.
-  Making that list is only tested.
+- Under `--short`, a file that holds a step of a chain is named differently from every other file that
+  was read. Keeping the list of those files is only tested.
 
 Two things are proved about reading the LaTeX. The test that each file is put to refuses any with a
 zero byte or a PDF 1.x header. And the count of lines never slips, whatever is skipped.
@@ -175,6 +179,7 @@ ordering of the statements lets the search for cycles skip some, and that a bloc
 that it's in.
 
 The rest is only tested:
+- Reading the command line, and passing the paper, the decisions and the options on to the checks.
 - Making the outline from files, classes, macros, groups and conditionals, and carrying each
   reference's line there.
 - Noticing that a file is missing, cut off or not LaTeX. An included file that's cut off between two
