@@ -127,3 +127,148 @@ A sound paper fails if:
 - It has `\IfFileExists{local.tex}{\input{local}}{}` and no such file, or `\input{\jobname.bbl}` with the
   file there. Both exit with 2, which no decision can clear.
 - A proof's section is headed "Proof for Theorem \ref{t}".
+
+## 2027-01-07, at 4ee41fd
+The code is as it was at the review above, so its nine bugs stand, and these are numbered on from them. I read
+the code, and ran the built program on about 85 papers, where that review hadn't looked: a paper's own lists and
+proof environments, text that's switched off or saved for later, titles with "implies" or an arrow, fallback
+definitions, `--conjecture`, and other ways to include a file. Bugs 10 to 17 each go away with a small change of
+spelling, which is given.
+
+I found nothing wrong with byte order marks, odd labels in the JSON, subfiles in folders, includes 5,000 deep,
+braces 200,000 deep, or 20,000 claims in one proof. The slowest paper took 14 s, and had 20,000 lemmas in one
+tangle of 160,000 citations. There was no panic. Again, what TeX would do is from my knowledge of it.
+
+### Bugs, worst first
+In 10 to 17 **a flawed paper passes**, with "nothing to report" and exit code 0. The class is `amsart`.
+"The two lemmas with X" stands for this body, which has a cycle if X refers to b:
+
+    \begin{lemma}\label{a}A.\end{lemma}\begin{proof}Easy. X\end{proof}
+    \begin{lemma}\label{b}B.\end{lemma}\begin{proof}By \ref{a}.\end{proof}
+
+**10. An environment whose definition mentions `\comment` is skipped, even when it's printed.** Take the two
+lemmas with `\begin{full}By \ref{b}.\end{full}`, and this preamble:
+
+    \usepackage{verbatim}\newif\iffull\fulltrue
+    \newenvironment{full}{\iffull\else\expandafter\comment\fi}{\iffull\else\expandafter\endcomment\fi}
+
+- Right: the cycle (rule 1), as with `\newenvironment{full}{}{}`. The switch is true, so TeX prints the text.
+- Got: `2 statements, 2 proofs, 1 citation: nothing to report.` An unproved lemma in `full` passes too, and so
+  does an `\input` of a missing file (rule 6).
+- The same happens if `\comment` is the author's own macro:
+  `\newcommand{\comment}[1]{\marginpar{#1}}\newenvironment{full}{\comment{New}\color{blue}}{}`.
+
+**11. What comes before "implies" is taken as proved, if the conclusion is named in words.**
+
+    \begin{conjecture}\label{c}C.\end{conjecture}
+    \begin{theorem}[Main Theorem]\label{t}T.\end{theorem}\begin{proof}[Sketch]See below.\end{proof}
+    \begin{proof}[Proof that Conjecture \ref{c} implies the Main Theorem]Easy.\end{proof}
+
+- Right: t rests on c (rule 4), as with `implies Theorem \ref{t}`. NOTES.md says that what comes before
+  "implies" is cited and not proved, and that a title may name its subject in words.
+- Got: nothing to report, and `--map` has `Conjecture c, proved at` that proof.
+- With an unproved proposition in place of the conjecture, its missing proof is hidden (rule 7). So too with
+  `implies (i)`. With no sketch, the theorem is wrongly called unproved.
+- `[Proof of \cref{c} $\to$ \cref{t}]` proves both and cites neither. So does `\rightarrow`, but not `\Rightarrow`.
+
+**12. A list inside a statement is split from it, unless it's built on `enumerate` or `itemize`.** The preamble
+is `\newenvironment{properties}{\begin{description}}{\end{description}}`.
+
+    \begin{lemma}\label{a}\begin{properties}\item\label{i}A.\end{properties}\end{lemma}
+    \begin{proof}By \ref{b}.\end{proof}
+    \begin{lemma}\label{b}B.\end{lemma}\begin{proof}By \ref{i}.\end{proof}
+
+- Right: the cycle, as with `enumerate`. NOTES.md says that a list inside a statement is a part of it, "even if
+  it's called `properties` or `hypotheses`".
+- Got: `3 statements, 2 proofs, 2 citations: nothing to report.`, and b cites a "Property i". So too with
+  `\begin{list}{}{}` or `compactenum`.
+- Such a list in a conjecture hides reliance on it. One called `hypotheses` in a theorem makes a false
+  "undeclared conjecture".
+
+**13. A fallback that TeX skips turns off a standard reference command.** Take the two lemmas with
+`By \hyperref[b]{the next lemma}.`, and this preamble:
+
+    \usepackage{hyperref}\ifdefined\hyperref\else\newcommand{\hyperref}[2][]{#2}\fi
+
+- Right: the cycle, as without the fallback, which TeX never reads. This is akin to 2, with a plain definition.
+- Got: nothing to report. So too with `By \cref{b}.` and
+  `\usepackage{cleveref}\ifdefined\short\renewcommand{\cref}[1]{the full version}\fi`, though the paper's own
+  macros survive that.
+- With `\@ifpackageloaded{cleveref}{}{\newcommand{\cref}[1]{\ref{#1}}}`, `\cref{a,b}` is an undefined label.
+
+**14. A proof environment that tests for an empty title misreads the title.** The preamble is
+`\renewenvironment{proof}[1][]{\textit{Proof \ifx\relax#1\relax\else of #1\fi.}}{\qed}`.
+
+    \begin{theorem}\label{t}T.\end{theorem}\begin{proof}See below.\end{proof}
+    \begin{lemma}\label{a}A.\end{lemma}
+    \begin{proof}[Theorem \ref{t}]By \ref{a}.\end{proof}
+
+- Right: Lemma a has no proof (rule 3), as with `\textit{Proof of #1.}`. TeX prints "Proof of Theorem 1."
+- Got: nothing to report, and `--map` has a as proved and citing t.
+- With `Proof\ifthenelse{\equal{#1}{}}{}{ of #1}` or `Proof\IfValueT{#1}{ of #1}`, the proof is given to nothing.
+  So a sound paper gets `can't tell which statement this proves; name it with \ref in the title`, where it has
+  done just that, and no decision clears it.
+
+**15. "Proof of the corollary to Theorem 1" proves the theorem.**
+
+    \begin{theorem}\label{t}T.\end{theorem}
+    \begin{corollary}\label{c}C.\end{corollary}\begin{proof}[Sketch]See below.\end{proof}
+    \begin{proof}[Proof of the corollary to Theorem \ref{t}]Easy.\end{proof}
+
+- Right: Theorem t has no proof (rule 7), as with "corollary of", which NOTES.md names.
+- Got: nothing to report. With no sketch, it's the corollary that's called unproved, and not the theorem.
+
+**16. Text that a macro saves for the appendix vanishes.** The preamble is
+`\def\later{}\newcommand{\defer}[1]{\expandafter\gdef\expandafter\later\expandafter{\later #1}}`.
+
+    \begin{lemma}\label{a}A.\end{lemma}\begin{proof}[Sketch]See the appendix.\end{proof}
+    \defer{\begin{proof}[Proof of Lemma \ref{a}]By \ref{b}.\end{proof}}
+    \begin{lemma}\label{b}B.\end{lemma}\begin{proof}By \ref{a}.\end{proof}
+    \appendix\later
+
+- Right: the cycle, as with `\gappto\later{#1}`, or else exit code 2 (rule 6). SPEC.md asks for deferred proofs.
+- Got: `2 statements, 2 proofs, 1 citation: nothing to report.`
+
+**17. Two rarer definitions each lose a reference.**
+- The preamble is `\let\part\partial`. Theorem t is stated, Lemma a's proof cites it, and then comes
+  `\section{Proof of Theorem \ref{t}} As $\part f=0$, use \ref{a}.` Right: the cycle, as with
+  `\def\part{\partial}`. Got: nothing to report.
+- The preamble is `\newcommand{\cur}{b}\edef\old{\cur}\renewcommand{\cur}{a}`, before the two lemmas with
+  `By \ref{\old}.` Right: the cycle, as with `\let\old\cur`, since `\old` is b. Got: nothing to report.
+
+**18. A proof's first words can give it to another result.**
+
+    \begin{lemma}\label{a}A.\end{lemma}\begin{proof}By \ref{b}.\end{proof}
+    \begin{lemma}\label{b}B.\end{lemma}\begin{proof}Proof of Lemma \ref{a} carries over.\end{proof}
+
+- Right: the cycle. That sentence is in b's proof, and isn't a title.
+- Got: `Lemma b has no proof or credit`, no cycle, and 1. If a has no proof, that isn't reported.
+- A sound proof that begins `\emph{Proof of \eqref{e}.}`, for an equation before its lemma, gets a missing proof
+  and a source problem.
+
+**19. An optional label that's left out is a source problem.** The preamble is
+`\NewDocumentCommand{\lem}{m o}{Lemma~\ref{#1}\IfValueT{#2}{(\ref{#2})}}`, and a proof says `By \lem{a}.`
+- Right: 0, since the paper has no undefined reference.
+- Got: `a proof refers to the label "", which isn't defined`, and 1, which no decision clears.
+- With `\newenvironment{lem}[1][]{\begin{lemma}\ifthenelse{\equal{#1}{}}{}{\label{#1}}}{\end{lemma}}`, two
+  lemmas with no label give `the label  is also defined at …`.
+
+### For the owner to decide
+These follow README.md or NOTES.md, or aren't promised there. I saw each of them.
+
+A flawed paper exits with 0 if:
+- `--conjecture` names an environment that the paper doesn't have, as after a typing slip. Nothing says so.
+- Its unproved lemma is in a file that comes by `\AtEndDocument{\input{app}}`, `\includestandalone` or `\@input`.
+  The file is left out with no warning, which is hard to square with rule 6.
+- An unproved lemma is followed by "First proof of Theorem \ref{t}" and then "Second proof", or by a proof for which
+  `\proofname` is "Proof of the Main Theorem". The lemma gets that proof.
+- An unproved lemma is followed by a "Definition-Lemma" and its proof. The lemma gets that proof too.
+- An unproved result is headed "Condition Number Theorem", or only the first item in its list begins with `\cite`.
+- A theorem uses a conjecture that's written with `\newenvironment{problem}{\begin{conjecture}}{\end{conjecture}}`.
+- A cycle goes through `\lemmaref{b,c}`, from a class that isn't beside the paper.
+
+"Proof of the converse of Theorem \ref{t}" and "Proof that Theorem \ref{t} is sharp" both count as proofs of t.
+
+If a whole proof is kept in a macro, a chain gives the line where that's used, which shows no reference (rule 5).
+
+A sound paper exits with 2 if it finds its files by `\input@path`, by `\subfix` or `\currfiledir`, or in a `\foreach`.
