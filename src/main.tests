@@ -1102,3 +1102,36 @@ test "a step is told apart from a file with only text in it, and from the decisi
     },
   )
 }
+
+const usual_kinds = `\newtheorem{theorem}{Theorem}\newtheorem{lemma}{Lemma}`
+  + `\newtheorem{corollary}{Corollary}\newtheorem{conjecture}{Conjecture}`
+  + `\newtheorem{proposition}{Proposition}`
+
+test "a passage is read if its switch has it printed, and skipped if not" with scenarios {
+  lines: List<Text> = [
+    `\documentclass{amsart}` + usual_kinds,
+    `\usepackage{verbatim}\newif\iffull\fulltrue\newif\ifdraft\draftfalse`,
+    `\newenvironment{full}{\iffull\else\expandafter\comment\fi}{\iffull\else\expandafter\endcomment\fi}`,
+    `\newenvironment{draft}{\ifdraft\else\expandafter\comment\fi}{\ifdraft\else\expandafter\endcomment\fi}`,
+    `\begin{document}`,
+    `\begin{lemma}\label{a}A.\end{lemma}\begin{proof}Easy. \begin{full}By \ref{b}.\end{full}\end{proof}`,
+    `\begin{lemma}\label{b}B.\end{lemma}\begin{proof}By \ref{a}.\end{proof}`,
+    `\begin{full}`,
+    `\begin{lemma}\label{c}X.\end{lemma}`,
+    `\end{full}`,
+    `\begin{draft}`,
+    `\begin{lemma}\label{d}X.\end{lemma}`,
+    `\end{draft}`,
+    `\end{document}`,
+  ]
+
+  with_files([("paper.tex", lines)], () => {
+    expect run_command("paper.tex") == printed(1, [
+      "paper.tex:6: circular argument: Lemma a depends on itself",
+      "  paper.tex:6: the proof of Lemma a cites Lemma b",
+      "  paper.tex:7: the proof of Lemma b cites Lemma a",
+      "paper.tex:9: missing proof: Lemma c has no proof or credit",
+      "3 statements, 2 proofs, 2 citations: 1 circular argument, 1 missing proof.",
+    ])
+  })
+}
