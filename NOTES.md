@@ -28,6 +28,7 @@
 13. Apart from decisions that use a short place, `--short` changes no finding, no order and no exit code.
     Without it, no place is shortened and no short place names a statement.
 14. What an author or an editor wrote is never shortened.
+15. An environment that TeX prints is never skipped.
 
 ## Other rules
 **Statements**
@@ -137,6 +138,9 @@
   before it shows. So the text of a paper's full version is read, and so are a draft's notes.
 - Both branches of a conditional are read, apart from `\iffalse`, `\iftrue`, `\if0` and `\newif`'s.
   So is each argument of `\ifthenelse`, `\DeclareOption` and the like, and a switch set there is unknown.
+- An environment is skipped if, with the switches as they are where it's used, its own opening code is
+  sure to reach `\comment` or `\verbatim`. Neither counts in braces, with an argument, or once the paper
+  has redefined it. `comment` itself is read if `\comment` is the paper's macro for a note.
 - The arguments of `\vspace`, `\color`, `\index` and the like aren't text, but those of an unknown
   command
   are. A `thebibliography` ends the section before it.

@@ -9,7 +9,7 @@ fn Reader.define_collector(edit self, edit input: Input, definer: Token) {
   code.is_from_class = @expander.is_class_code(definer)
   if only_styles_a_proof(name, code) or not (shows_body(code) or @may_hide(name)) { return }
   @expander.set_environment(name, Environment {
-    visibility: if shows_body(code) { :shown } else { :hidden },
+    visibility: if shows_body(code) { :shown } else { :hidden([]) },
     definition: Frozen.of(Definition.whole(code)),
   })
 }

@@ -115,6 +115,9 @@ pub fn is_reference(token: Token) -> Bool {
     is some(:reference | :reference_list | :reference_range | :likely_reference | :hyperlink)
 }
 
+// As the verbatim package defines them, these skip to the end of the environment that they're in.
+pub fn is_skipper(token: Token) -> Bool { token.kind is :command("comment" | "verbatim") }
+
 // Whether a command keeps its meaning whatever the paper says. Others may be taken over, as in
 // \def\part{\partial}.
 pub fn is_fixed(name: Str) -> Bool {

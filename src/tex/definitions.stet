@@ -13,7 +13,10 @@ pub fn Definition.opening(self) -> read Macro {
   }
 }
 
-pub type Visibility = unsaid | shown | hidden
+pub type Visibility =
+  | unsaid
+  | shown
+  | hidden(openings: List<Macro>)  // Any of these may be its code, so each has to skip its text.
 
 pub data Environment { visibility: Visibility, definition: Frozen<Definition>? = none }
 
@@ -25,7 +28,7 @@ const hidden_environments: List<Text> = [
 
 // What holds until the paper says otherwise.
 pub fn Environment.standard(name: Str) -> Environment {
-  Environment { visibility: if hidden_environments.has(name) { :hidden } else { :unsaid } }
+  Environment { visibility: if hidden_environments.has(name) { :hidden([]) } else { :unsaid } }
 }
 
 // A definition from \NewEnviron decides for itself what's shown, so it doesn't outlast a change.

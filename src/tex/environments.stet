@@ -13,22 +13,17 @@ fn Reader.define_environment(edit self, edit input: Input, syntax: Syntax, defin
   end = Macro.constant(input.argument())
   begin.is_from_class = @expander.is_class_code(definer)
   if only_styles_a_proof(name, begin) { return }
-  if skips_its_text(begin) { @hide(name, definer) } else { @show(name) }
+
+  // What's renewed has been defined before, even if that was in a class that isn't here.
+  is_renewed = definer.kind is :command("renewenvironment" | "RenewDocumentEnvironment")
+  if is_renewed and @expander.environment(name).visibility is :unsaid { @show(name) }
+  may_skip = begin.body.any(token => commands.is_skipper(token))
+  if may_skip { @hide(name, definer, [begin]) } else { @show(name) }
 
   code = lexer.spelling(begin.body)
   if code.contains(`\begin{enumerate}`) or code.contains(`\begin{itemize}`) { @lists.add(name) }
   definition = Frozen.of(Definition.pair(begin, end))
   @expander.set_environment(name, Environment { ..@expander.environment(name), definition })
-}
-
-// What comes after the definition of another environment is about that one.
-fn skips_its_text(begin: Macro) -> Bool {
-  deciding = begin.body.first_where(token => {
-    token.kind is :command("comment" | "verbatim")
-      or commands.command_of(token) is some(:define_environment(_))
-  })
-
-  deciding?.kind is some(:command("comment" | "verbatim"))
 }
 
 // A class's code for a proof could only garble its title, unless it takes a subject.
@@ -38,16 +33,23 @@ fn only_styles_a_proof(name: Str, begin: Macro) -> Bool {
     and (name == "proof" or (is_proof_name(name) and begin.uses_internals()))
 }
 
-fn Reader.hide(edit self, name: Str, definer: Token) {
+// If `openings` has the environment's code, that decides at each use whether it's hidden.
+fn Reader.hide(edit self, name: Str, definer: Token, take openings: List<Macro> = []) {
   if name == "proof" and @expander.is_class_code(definer) { return }
-  if @may_hide(name) {
-    @expander.set_environment(name, @expander.environment(name).made(:hidden))
+  earlier = @expander.environment(name)
+  if @expander.is_undecided() and earlier.visibility is :hidden(rivals) {
+    openings.extend(rivals)
+  } else if not @may_hide(name) {
+    return
   }
+
+  @expander.set_environment(name, earlier.made(:hidden(openings)))
 }
 
-// A branch that TeX may skip can't hide an environment that would otherwise be read.
+// A branch that TeX may skip can't hide an environment that might otherwise be read.
 fn Reader.may_hide(edit self, name: Str) -> Bool {
-  is_read = @expander.environment(name).visibility is :shown or @form_of(name) is not none
+  is_read = @expander.environment(name).visibility is :shown | :hidden([_, ..])
+    or @form_of(name) is not none
   not (is_read and @expander.is_undecided())
 }
 
@@ -65,7 +67,7 @@ fn Reader.begin(edit self, edit input: Input, name: Str, token: Token) {
     return @expand_collector(edit input, name, code, call)
   }
 
-  if visibility is :hidden {
+  if @expander.skips(name, place) {
     if not input.skip_environment(name) { @report(place, :unclosed("\\begin\{{name}}")) }
     return
   }

@@ -1,5 +1,5 @@
 // Records the paper's macros and expands them, so that what's left is text and known commands.
-part conditionals, groups
+part conditionals, groups, skipping
 
 import ../place { Place }
 import ../problem { Problem }

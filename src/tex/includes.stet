@@ -79,6 +79,7 @@ fn Reader.include(edit self, edit input: Input, style: IncludeStyle, place: Plac
 
 fn Reader.use_packages(edit self, edit input: Input, place: Place) {
   for package in @spell_argument(edit input).split(',').map(part => "{part.trim()}.sty") {
+    if not @packages.has(package) { @expander.load_package(package) }
     if @find_package(package, place) is some(source) { @read_source(source, "") }
   }
 }

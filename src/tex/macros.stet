@@ -90,13 +90,14 @@ fn Macro.shows_argument(self, number: Int) -> Bool {
 fn digit(number: Int) -> Char { Char("0123456789"[number]) }
 
 // What a body may bring to the checks, from the least to the most.
-type Content = nothing | text | known_command
+type Content = skipper | nothing | text | known_command
 
 fn Macro.content(self) -> Content {
   if @body.any(token => commands.command_of(token) is not (none | some(:unprinted(_)))) {
     return :known_command
   }
 
+  if @body.last() is some(last) and commands.is_skipper(last) { return :skipper }
   is_blank = @body.all(token => token.kind is :space | :command("relax" | "empty" | "@empty"))
   if is_blank { :nothing } else { :text }
 }
