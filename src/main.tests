@@ -1135,3 +1135,29 @@ test "a passage is read if its switch has it printed, and skipped if not" with s
     ])
   })
 }
+
+test "a title that says a conjecture implies a theorem proves only the theorem" with scenarios {
+  lines: List<Text> = [
+    `\documentclass{amsart}` + usual_kinds,
+    "",
+    `\begin{document}`,
+    `\begin{conjecture}\label{c}X.\end{conjecture}`,
+    `\begin{proposition}\label{p}X.\end{proposition}`,
+    `\begin{theorem}[Main Theorem]\label{t}X.\end{theorem}`,
+    `\begin{proof}[Sketch]See below.\end{proof}`,
+    `\begin{theorem}\label{u}X.\end{theorem}`,
+    `\begin{proof}[Sketch]See below.\end{proof}`,
+    `\begin{proof}[Proof that Conjecture \ref{c} implies the Main Theorem]Easy.\end{proof}`,
+    `\begin{proof}[Proof of \cref{p} $\to$ \cref{u}]Easy.\end{proof}`,
+    `\end{document}`,
+  ]
+
+  with_files([("paper.tex", lines)], () => {
+    expect run_command("paper.tex") == printed(1, [
+      "paper.tex:6: undeclared conjecture: Theorem t rests on Conjecture c",
+      "  paper.tex:10: the proof of Theorem t cites Conjecture c",
+      "paper.tex:5: missing proof: Proposition p has no proof or credit",
+      "4 statements, 4 proofs, 2 citations: 1 undeclared conjecture, 1 missing proof.",
+    ])
+  })
+}
