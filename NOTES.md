@@ -29,6 +29,7 @@
     Without it, no place is shortened and no short place names a statement.
 14. What an author or an editor wrote is never shortened.
 15. An environment that TeX prints is never skipped.
+16. A title never proves its own premise.
 
 ## Other rules
 **Statements**
@@ -76,7 +77,12 @@
 - In a title, what follows words such as "using", "applying" or "conditional on", or comes before
   "implies", is cited and not proved.
 - `[Lemma \ref{a} implies Theorem \ref{b}]` has no word for a proof, so it only mentions them. With
-  "Proof that" before it, it proves the theorem and cites the lemma.
+  "Proof that" before it, it proves the theorem and cites the lemma. The conclusion may be named in
+  words. If it names no statement, the title is only a mention. In a chain, just the last is proved.
+- `\Rightarrow` always means "implies". Between two statements `\to` and `\rightarrow` do too, and
+  `\Leftarrow` means "from".
+- An arrow that's set apart from the subject only says which part is proved, as in "Proof of Theorem
+  \ref{t}, (i) implies (ii)". One between two items of a statement proves that statement.
 - A joint title lists its subjects with "and" or commas. Each may be named by a known heading or one of
   the paper's own, after words with capitals, as in "Key Lemma". Any other word ends the list, and
   what follows is cited, since a wrong guess would hide a missing proof. Each subject needs a `\ref`,

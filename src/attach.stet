@@ -34,6 +34,13 @@ pub fn attachments_of_blocks(blocks: [Block], catalog: Catalog) -> List<Attachme
         and titles.section_subject(blocks[index].title, catalog) is not none)
   }
 
+  // A title never proves its own premise, whether by a label, a name or the proof's place.
+  claim every index, attached in result {
+    every subject in attached.subjects {
+      not titles.premises(blocks[index].full_title(), catalog).has(subject)
+    }
+  }
+
   var scopes = List<Scope>(), inner_scopes = List<Size>(), attachments = List<Attachment>()
   for index, block in blocks {
     parent = block.parent else {
@@ -56,16 +63,16 @@ pub fn attachments_of_blocks(blocks: [Block], catalog: Catalog) -> List<Attachme
         Scope { own: [number], is_in_proof: scopes[around].is_in_proof }
       }
       :demonstration => {
-        title = block.heading + [:text(" ")] + block.title
+        title = block.full_title()
         subject = titles.proof_subject(title, block.body, catalog)
-        attached = scopes[around].attachment(subject, catalog)
+        attached = scopes[around].attachment_of(block, subject, catalog)
         if subject is :unclear and blocks[parent].form is :section(_) { attached.basis = :running }
         scopes[around].add_proof(attached.subjects, titles.is_sketch(block.environment, title))
         Scope { is_in_proof: true }
       }
       :section(depth) => {
         if titles.section_subject(block.title, catalog) is some(subject) {
-          attached = scopes[around].attachment(subject, catalog)
+          attached = scopes[around].attachment_of(block, subject, catalog)
         }
 
         if not attached.subjects.is_empty() { scopes[around].add_proof(attached.subjects) }
@@ -102,6 +109,13 @@ fn Scope.add_proof(edit self, subjects: [Size], is_sketch: Bool = false) {
   @aside = none
   @last_proved = subjects
   @is_sketched = is_sketch and not subjects.is_empty()
+}
+
+fn Scope.attachment_of(self, block: Block, subject: Subject, catalog: Catalog) -> Attachment {
+  premises = titles.premises(block.full_title(), catalog)
+  var attached = @attachment(subject, catalog)
+  attached.subjects.retain(number => not premises.has(number))
+  attached
 }
 
 fn Scope.attachment(self, subject: Subject, catalog: Catalog) -> Attachment {

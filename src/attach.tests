@@ -441,7 +441,7 @@ test "an arrow that only says which part is proved has no statement for a premis
     each(` ($\Rightarrow$)`, ` $(\Leftarrow)$`, `, $\Rightarrow$ direction`, ` ($\to$)`),
     each(": compactness implies closedness", `: $\varepsilon\to 0$`, ` ($\alpha\to\infty$ case)`),
     each(` for $X \to Y$`, `, using that \ref{c} implies \ref{b}`),
-    `: Lemma \ref{c} implies Theorem \ref{a}`,
+    each(`: Lemma \ref{c} implies Theorem \ref{a}`, ": compactness implies the lemma"),
   )
 
   expect left_by(titled_proof(`Proof of Theorem \ref{a}` + part)) == "bc"

@@ -27,6 +27,8 @@ pub data Block {
 // All of a block's own prose, in the order in which it's printed.
 pub fn Block.pieces(self) -> Prose { @heading + @title + @body }
 
+pub fn Block.full_title(self) -> Prose { @heading + [:text(" ")] + @title }
+
 // Whether a block is `outer`, or is nested in it at any depth.
 pub spec fn is_inside(blocks: [Block], inner: Int, outer: Int) -> Bool {
   claim if result { 0 <= outer <= inner < blocks.size }

@@ -1,4 +1,6 @@
 // Makes sense of the English in titles, such as "Proof of Theorem \ref{a}, using Lemma \ref{b}".
+part implications
+
 import unicode
 import ./catalog { Catalog }
 import ./prose { Label, Piece, Prose }
@@ -12,7 +14,13 @@ pub type Subject =
   | unsaid
   | unclear  // It may only mention a statement, as "Application of Lemma \ref{a}" does.
 
-type Term = word(Text) | reference(Label) | dash
+// The last two are marks, which only matter in finding a title's premise.
+type Term =
+  | word(Text)
+  | reference(Label)
+  | dash
+  | symbol(word: Text)  // An arrow that may stand for this word.
+  | pause               // It sets what follows apart from the reference before it.
 
 // What follows one of these is used by the proof, and isn't what it proves.
 const using_words: List<Text> = [
@@ -65,22 +73,38 @@ const again_words: List<Text> = [
   "second", "third", "another", "alternative", "alternate", "continued",
 ]
 
-// Words are in lower case. A comma and an ampersand count as "and", and other marks are dropped.
-fn terms_of(pieces: [Piece]) -> List<Term> {
+fn terms_of(pieces: [Piece]) -> List<Term> { unmarked(marked_terms(pieces)) }
+
+fn unmarked(terms: [Term]) -> List<Term> { terms.filter(term => term is not (:symbol(_) | :pause)) }
+
+// Words are in lower case. A comma and an ampersand count as "and", and other signs are dropped.
+fn marked_terms(pieces: [Piece]) -> List<Term> {
   var terms = List<Term>()
   for piece in pieces {
     match piece {
       :text(_) if piece.is_dash() => terms.push(:dash)
-      :text(text) => {
-        kept = if terms.last() is some(:reference(_)) { without_note(text) } else { text[..] }
-        for word in words_of(kept.replace("as well as", "and")) { terms.push(:word(word)) }
+      :text(text) if terms.last() is some(:reference(_)) => {
+        if begins_with_pause(text) { terms.push(:pause) }
+        add_words(edit terms, without_note(text))
       }
+      :text(text) => add_words(edit terms, text)
       :reference(label) => terms.push(:reference(label))
       :label(_) | :citation => {}
     }
   }
 
   terms
+}
+
+fn add_words(edit terms: List<Term>, text: Str) {
+  spelled = text.replace("as well as", "and").replace("⇒", " implies ")
+  for forward, stretch in spelled.split_text("→") {
+    if forward > 0 { terms.push(:symbol("implies")) }
+    for backward, words in stretch.split_text("⇐") {
+      if backward > 0 { terms.push(:symbol("from")) }
+      for word in words_of(words) { terms.push(:word(word)) }
+    }
+  }
 }
 
 fn with_bare_dashes(title: [Piece], catalog: Catalog) -> Prose {
@@ -182,19 +206,26 @@ fn key_of(terms: [Term]) -> Text {
 }
 
 pub fn proof_subject(title: [Piece], body: [Piece], catalog: Catalog) -> Subject {
-  claimed = without_premises(terms_of(with_bare_dashes(title, catalog)))
-  terms = conclusion(claimed)
+  Implication { premise, conclusion: terms } = implication_in(title, catalog)
   names = catalog.headings.naming_words(prose.plain_text(title))
   if terms.find_where(term => term is :reference(_)) is some(first) {
     if not leads_to_subject(terms[..first], names) { return :unsaid }
     :reference(label) = terms[first] else panic("it was just found")
-    lead = claimed[..claimed.size - terms.size + first]
+    lead = unmarked(premise) + terms[..first]
+    list = listed_labels(terms[first..], names)
+    if not premise.is_empty() and catalog.mentions(list).is_empty() { return :unclear }
     is_proved = is_name_alone(lead, label, names, catalog)
       or announces_proof(lead, rest => is_name_alone(rest, label, names, catalog))
-    return if is_proved { :labeled(listed_labels(terms[first..], names)) } else { :unclear }
+    return if is_proved { :labeled(list) } else { :unclear }
   }
 
-  if opening_subject(body, catalog.headings) is some(label) { return :labeled([:reference(label)]) }
+  if opening_subject(body, catalog.headings) is some(subject) { return subject }
+
+  if not premise.is_empty() {
+    is_proved = announces_proof(unmarked(premise), _ => false)
+      and not catalog.statements_named(key_of(terms)).is_empty()
+    return if is_proved { :named(key_of(terms)) } else { :unclear }
+  }
 
   of = terms.find_where(term => term.is_word("of"))
   name = if of is some(at) { terms[at + 1..] } else { terms[..] }
@@ -293,14 +324,6 @@ fn without_premises(terms: [Term]) -> [Term] {
   terms[..end]
 }
 
-// Cuts "Proof that A implies B" down to "B".
-fn conclusion(claimed: [Term]) -> [Term] {
-  at = claimed.find_where(term => term.is_arrow()) else return claimed
-  if claimed[at..].any(term => term is :reference(_)) { claimed[at + 1..] } else { claimed }
-}
-
-fn Term.is_arrow(self) -> Bool { self is :word("implies" | "imply") }
-
 fn begins_premises(terms: [Term], at: Size) -> Bool {
   if terms[at..] is [first, :word("on" | "upon" | "to"), ..] and first.is_among(leaning_words) {
     return at == 0 or not terms[at - 1].is_word("the")
@@ -327,6 +350,7 @@ fn listed_labels(terms: [Term], names: Set<Text>) -> Prose {
         is_joined = true
       }
       :word("and") => is_joined = true
+      :symbol(_) | :pause => {}
       // In "and a corollary of \ref{b}", it isn't b that's proved.
       :word("of") => if terms[at - 1].is_in(names) and not terms[at - 1].is_word("proof") { break }
       :word(word) => if not (names.has(word) or linking_words.has(word) or is_item(word)) { break }
@@ -342,12 +366,16 @@ fn is_item(word: Str) -> Bool {
 }
 
 // Some authors begin the proof itself with "(of Theorem \ref{a})".
-fn opening_subject(body: [Piece], headings: Headings) -> Label? {
+fn opening_subject(body: [Piece], headings: Headings) -> Subject? {
   start = try body.find_where(piece => not prose.is_blank([piece]))
   [:text(text), :reference(label), ..] = body[start..] else return none
   words = words_of(text)
   rest = if words.first() == "proof" { words[1..] } else { words[..] }
   if rest.first() != "of" or rest.size > 4 { return none }
   names = headings.naming_words(text)
-  if rest[1..].all(word => names.has(word) or word == "the") { label } else { none }
+  if not rest[1..].all(word => names.has(word) or word == "the") { return none }
+  is_premise = prose.plain_text(body[start + 2..].first_items(2))
+    .trim_start_chars(ascii_set(" $"))
+    .starts_with("implies")
+  if is_premise { :unclear } else { :labeled([:reference(label)]) }
 }

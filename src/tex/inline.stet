@@ -20,6 +20,8 @@ pub fn add_token(edit pieces: Prose, edit expander: Expander, edit input: Input,
     :character('~') | :space => prose.add_character(edit pieces, ' ')
     :character(c) => prose.add_character(edit pieces, c)
     :open | :close => {}
+    :command("to" | "rightarrow" | "longrightarrow") => prose.add_character(edit pieces, '→')
+    :command("Leftarrow" | "Longleftarrow" | "impliedby") => prose.add_character(edit pieces, '⇐')
     :command(_) => if commands.command_of(token) is some(command) {
       add_command(edit pieces, edit expander, edit input, command, token)
     }

@@ -1,0 +1,165 @@
+// Titles that say that one thing implies another, such as "Proof that Lemma \ref{a} implies (i)".
+part of titles
+
+// The premise has all that leads up to the conclusion, with the arrow and its marks. It's empty if
+// the title has no arrow, or only one that says which part of its subject is proved.
+data Implication { premise: List<Term>, conclusion: List<Term> }
+
+// These finish a sentence, so that an arrow after "Proof that A holds, using" is part of the aside.
+const verbs: List<Text> = ["holds", "hold", "follows", "follow", "is", "are"]
+
+const direction_words: List<Text> = ["direction", "part", "implication"]
+
+const pause_marks: List<Text> = [",", ":", ";", ".", "(", "[", "-", "–", "—", "`", "\"", "“"]
+
+fn implication_in(title: [Piece], catalog: Catalog) -> Implication {
+  terms = with_arrows_spelled(marked_terms(with_bare_dashes(title, catalog)), title, catalog)
+  sides = terms.split_where(term => term.is_arrow())
+  var start = 0, end = 0
+  for at in 1..sides.size {
+    (before, after) = (sides[at - 1], without_premises(sides[at]))
+    end += before.size + 1
+    if without_premises(before).size < before.size and not (at == 1 and awaits_verb(before)) {
+      break
+    }
+
+    is_between = if introduces_part(before, after) {
+      // In "Proof of Theorem \ref{a}: (i) implies the theorem", that's the same theorem.
+      after.any(term => term is :reference(_))
+        or (names_statement(after, catalog) and roles.noun_spelled(key_of(after)) is none)
+    } else {
+      names_statement(before, catalog) or names_statement(after, catalog)
+    }
+
+    if is_between { start = end }
+  }
+
+  Implication { premise: terms[..start], conclusion: without_premises(unmarked(terms[start..])) }
+}
+
+// The statements that a title reasons from. It proves none of them, whatever else it says.
+pub fn premises(title: [Piece], catalog: Catalog) -> List<Size> {
+  Implication { premise, conclusion } = implication_in(title, catalog)
+
+  // In "Proof of A: B implies A", the premise is just B. A comma may only be part of a list.
+  var start = 0
+  for at in 1..premise.size {
+    if premise[at - 1] is :pause and not premise[at].is_word("and") { start = at }
+  }
+
+  var list: Prose = []
+  for at in start..premise.size {
+    if premise[at] is :dash { list.push(:text("--")) }
+    :reference(label) = premise[at] else continue
+    is_headed = at > 0 and premise[at - 1].is_result_noun()
+    if is_headed or is_whole_statement(label, conclusion, catalog) { list.push(:reference(label)) }
+  }
+
+  var found = catalog.mentions(list).map(mention => mention.target)
+  for key in names_in(premise[start..]) {
+    if catalog.statements_named(key) is [only] { found.push(only) }
+  }
+
+  found
+}
+
+// One item of a statement may imply another, even if its label is the statement's first.
+fn is_whole_statement(label: Label, conclusion: [Term], catalog: Catalog) -> Bool {
+  number = catalog.statement_labeled(label.name) else return false
+  catalog.statements[number].label == label.name and not conclusion.any(term => {
+    term is :reference(other)
+      and other.name != label.name
+      and catalog.statement_labeled(other.name) == number
+  })
+}
+
+fn Term.is_arrow(self) -> Bool { self is :word("implies" | "imply") }
+
+// Between two statements an arrow is a word, and anywhere else it's just part of a formula.
+fn with_arrows_spelled(terms: [Term], title: [Piece], catalog: Catalog) -> List<Term> {
+  sides = terms.split_where(term => term is :symbol(_))
+  if sides.size < 2 { return terms }
+  names = catalog.headings.naming_words(prose.plain_text(title))
+  var spelled = copy sides[0], follows_statement = false
+  for at, word in terms.filter_map(term => if term is :symbol(word) { word } else { none }) {
+    follows_statement = follows_statement or names_statement(sides[at], catalog)
+    if follows_statement and begins_with_statement(sides[at + 1], names, catalog) {
+      spelled.push(:word(word))
+    }
+
+    spelled.extend(sides[at + 1])
+  }
+
+  spelled
+}
+
+fn begins_with_statement(terms: [Term], names: Set<Text>, catalog: Catalog) -> Bool {
+  claimed = without_premises(terms)
+  if claimed.first_where(term => not (term.is_in(names) or term.is_word("the")))
+      is some(:reference(label)) {
+    return catalog.statement_labeled(label.name) is not none
+  }
+
+  is_result_named(key_of(claimed), catalog)
+}
+
+fn names_statement(terms: [Term], catalog: Catalog) -> Bool {
+  terms.any(term => term is :reference(_) or term.is_result_noun())
+    or names_in(terms).any(key => is_result_named(key, catalog))
+}
+
+fn is_result_named(key: Str, catalog: Catalog) -> Bool {
+  catalog.statements_named(key)
+    .any(number => catalog.statements[number].role is :result | :conjecture)
+}
+
+// The keys of what's listed in words alone, after any "Proof that" or "Proof of".
+fn names_in(terms: [Term]) -> List<Text> {
+  opening = terms.find_last_where(term => term.is_word("that") or term.is_among(proof_words))
+  var listed = if opening is some(at) { terms[at + 1..] } else { terms }
+  if listed is [:word("of"), ..] { listed = listed[1..] }
+  listed
+    .split_where(term => term.is_word("and") or term.is_arrow())
+    .filter(name => not name.any(term => term is :reference(_)))
+    .map(name => key_of(name))
+}
+
+// Whether the arrow that comes next is the verb of the whole title, as in "Proof that A, using B,
+// implies C", and isn't a part of what's used, as in "Proof of A, using that B implies C".
+fn awaits_verb(terms: [Term]) -> Bool {
+  claimed = without_premises(terms)
+  used = terms[claimed.size..]
+  is_sentence = claimed.any(term => term.is_word("that"))
+    or not claimed.any(term => term.is_among(proof_words) or term.is_word("of"))
+    or used.first_where(term => not term.is_word("and")) is some(:word("with"))
+  is_sentence
+    and claimed.any(term => term is :reference(_) or term.is_result_noun())
+    and not claimed.any(term => term.is_among(verbs))
+    and not used.any(term => term.is_word("that"))
+}
+
+// In "Proof of Theorem \ref{a}, (i) implies (ii)" it's (i) that's the premise, and not the theorem.
+fn introduces_part(before: [Term], after: [Term]) -> Bool {
+  subject = before.find_last_where(term => term is :reference(_)) else return false
+  if before[..subject].any(term => term.is_word("that")) { return false }
+  has_pause = before.get(subject + 1) is some(:pause)
+  last = before[before.size - 1]
+  if (last is :pause or last.names_item()) and after.first() is some(first) and first.names_item() {
+    return true
+  }
+
+  is_direction = after.first() is none or after[0].is_among(direction_words)
+  has_pause and (is_direction or (last is :word(word) and word != "and"))
+}
+
+// As "ii" and "P2" do.
+fn Term.names_item(self) -> Bool {
+  self is :word(word) and (is_item(word) or word.bytes.any(byte => byte.is_digit()))
+}
+
+// Whether the text after a reference begins with an item in brackets, or with punctuation.
+fn begins_with_pause(text: Str) -> Bool {
+  rest = without_note(text)
+  (words_of(text[..text.size - rest.size]) is [word] and Term.word(word).names_item())
+    or pause_marks.any(mark => rest.trim_start_chars(ascii_set(" $")).starts_with(mark))
+}
