@@ -1161,3 +1161,26 @@ test "a title that says a conjecture implies a theorem proves only the theorem" 
     ])
   })
 }
+
+test "a fallback for a standard reference command hides no cycle" with scenarios {
+  lines: List<Text> = [
+    `\documentclass{amsart}` + usual_kinds,
+    `\usepackage{hyperref,cleveref}`,
+    `\ifdefined\hyperref\else\newcommand{\hyperref}[2][]{#2}\fi`,
+    `\makeatletter\@ifpackageloaded{cleveref}{}{\newcommand{\cref}[1]{\ref{#1}}}\makeatother`,
+    `\begin{document}`,
+    `\begin{lemma}\label{a}A.\end{lemma}\begin{proof}Easy. By \hyperref[b]{the next lemma}.\end{proof}`,
+    `\begin{lemma}\label{b}B.\end{lemma}\begin{proof}By \ref{a}.\end{proof}`,
+    `\begin{theorem}\label{t}X.\end{theorem}\begin{proof}By \cref{a,b}.\end{proof}`,
+    `\end{document}`,
+  ]
+
+  with_files([("paper.tex", lines)], () => {
+    expect run_command("paper.tex") == printed(1, [
+      "paper.tex:6: circular argument: Lemma a depends on itself",
+      "  paper.tex:6: the proof of Lemma a cites Lemma b",
+      "  paper.tex:7: the proof of Lemma b cites Lemma a",
+      "3 statements, 3 proofs, 4 citations: 1 circular argument.",
+    ])
+  })
+}
