@@ -1,4 +1,4 @@
-import ../helpers { document_of }
+import ../helpers { citations, document_of, problems, proved, stated }
 
 // Each block but the first, as its parent's number, its form, its line and its references.
 fn sketch(source: Str) -> List<Text> {
@@ -676,4 +676,62 @@ test "an environment is skipped if every definition that it may have would skip 
 test "the comment environment is printed if its command is the author's note" {
   (comment, found) = each((Comment.note, 1), (Comment.beside, 0), (Comment.taken_back, 0))
   expect references_in(comment.code + `\begin{comment}x\ref{a}\end{comment}`).size == found
+}
+
+// The labels that a proof cites when `preamble` has been read. There must be no source problem.
+fn cited_after(preamble: Str, text: Str) -> List<Text> {
+  statements = ["a", "b", "c", "cor:a", "t"].map(label => stated("lemma", label)).join("")
+  lines = [preamble, statements, proved(text)]
+  expect problems(lines) == []
+  citations(lines).map(citation => copy citation.cut('@').0.trim_prefix("t>"))
+}
+
+test "a definition that TeX may skip leaves a standard command its references, once each" {
+  (name, arguments, cited) = each(
+    (each(`\autoref`, `\eqref`), `{a}`, "a"),
+    (`\cref`, each(`{a,b}`, `*{a, b}`), "ab"),
+    (`\crefrange`, `{a}{c}`, "abc"),
+    (`\hyperref`, `[a]{the one before \ref{b}}`, "ab"),
+  )
+
+  definition = each(
+    `\newcommand{NAME}[2][]{#2}`,
+    `\renewcommand{NAME}[1]{the full version}`,
+    `\newcommand{NAME}[1]{Lemma~\ref{#1}}`,
+    `\def\inner#1{\ref{#1}}\def NAME{\inner}`,
+    `\let NAME\ref `,
+    `\let\old NAME\def NAME#1{(\old{#1})}`,
+    `\def\shorten{\def NAME##1{}}\shorten `,
+  ).replace("NAME", name)
+
+  preamble = each(either_way(definition, ""), `\ifdefined\x\endinput\fi ` + definition)
+  expect cited_after(preamble, name + arguments).join("") == cited
+}
+
+test "what only such a definition refers to is cited too" {
+  (definition, text, cited) = each(
+    (`\def\cref#1{Corollary~\ref{cor:#1}}`, `\cref{a} \cref{b}`, "a cor:a b"),
+    (`\def\fullref#1#2{#1~\ref{#2}}`, `\fullref{Lemma}{b}`, "b"),
+    (`\def\vref{v_0}`, `$\vref + 1$`, ""),
+  )
+
+  expect cited_after(either_way(definition, ""), text).join(" ") == cited
+}
+
+test "a label that's undefined is reported, fallback or no fallback" {
+  fallback = `\ifdefined\cref\else\def\cref#1{\ref{#1}}\fi`
+  expect problems([fallback, stated("lemma", "a"), proved(`\cref{a,x}`)])
+    == [`3: a proof refers to the label "x", which isn't defined`]
+}
+
+test "a fallback for a switch doesn't reset it" {
+  fallback =
+    each(`\ifdefined\fulltrue\else\newif\iffull\fi`, `\@ifundefined{iffull}{\newif\iffull}{}`)
+  expect cited_after(`\newif\iffull\fulltrue` + fallback, switched) == ["a", "b"]
+  expect cited_after(each("", `\newif\iffull`) + fallback, switched) == ["b"]
+}
+
+test "a standard command can be redefined once a file that may end early is over" {
+  source = `\usepackage{p}\def\cref#1{\ref{cor:#1}}\cref{a}`
+  expect references_in(source, [("p.sty", `\ifdefined\x\endinput\fi`)]) == ["cor:a a.tex:1"]
 }
