@@ -30,6 +30,7 @@
 14. What an author or an editor wrote is never shortened.
 15. An environment that TeX prints is never skipped.
 16. A title never proves its own premise.
+17. A fallback that TeX may skip hides no reference that the standard command makes.
 
 ## Other rules
 **Statements**
@@ -142,6 +143,8 @@
   switch that they change is unknown. What's set in `\AtBeginDocument` lasts.
 - A definition in a branch that TeX may skip can't hide an argument or an environment that the one
   before it shows. So the text of a paper's full version is read, and so are a draft's notes.
+- If such a branch, or what follows an `\endinput` in one, redefines `\cref` or the like, both meanings are
+  read. Where they give different labels, each is cited if it exists, and none is reported as undefined.
 - Both branches of a conditional are read, apart from `\iffalse`, `\iftrue`, `\if0` and `\newif`'s.
   So is each argument of `\ifthenelse`, `\DeclareOption` and the like, and a switch set there is unknown.
 - An environment is skipped if, with the switches as they are where it's used, its own opening code is

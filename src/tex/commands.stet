@@ -110,9 +110,13 @@ pub fn command_of(token: Token) -> Command? {
   if name.ends_with("ref") and name != "href" { :likely_reference } else { none }
 }
 
+pub fn is_standard_reference(name: Str) -> Bool {
+  command_named(name) is some(:reference | :reference_list | :reference_range | :hyperlink)
+}
+
 pub fn is_reference(token: Token) -> Bool {
-  command_of(token)
-    is some(:reference | :reference_list | :reference_range | :likely_reference | :hyperlink)
+  command_of(token) is some(:likely_reference)
+    or (token.kind is :command(name) and is_standard_reference(name))
 }
 
 // As the verbatim package defines them, these skip to the end of the environment that they're in.

@@ -145,7 +145,8 @@ pub fn Expander.is_closed_later(self, input: Input) -> Bool {
 // \newif\iflong makes \longtrue and \longfalse, which set \iflong.
 fn Expander.declare_switch(edit self, edit input: Input, place: Place) {
   name = defined_name(edit input) else return
-  @set_meaning(name, :alias("iffalse"))
+  may_stay_on = @is_undecided() and @meanings.get(name) is not (none | some(:alias("iffalse")))
+  @set_meaning(name, :alias(if may_stay_on { undecided_switch } else { "iffalse" }))
   for value in ["true", "false"] {
     body = ["let", name, "if{value}"].map(command => Token { kind: :command(command), place })
     @define_constant("{name.trim_prefix("if")}{value}", body)

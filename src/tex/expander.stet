@@ -24,7 +24,8 @@ pub type Expander {
   next_braces: Fate = :undone,  // This goes by the token before them.
   is_global: Bool = false,      // \global has just been read.
   expanded: Size = 0,
-  pub is_in_class: Bool = false,  // A class is being read, or a file that it loads.
+  pub is_in_class: Bool = false,     // A class is being read, or a file that it loads.
+  pub may_have_ended: Bool = false,  // TeX may have left an open file at an \endinput.
 }
 
 pub fn Expander.new() -> Expander { Expander {} }
@@ -140,12 +141,26 @@ fn Expander.copy_meaning(edit self, edit input: Input, definer: Token) {
 fn Expander.assign(edit self, name: Str, take meaning: Meaning, definer: Token) {
   if @is_class_code(definer) and commands.is_structure(name) { return }
   is_global = @is_global or definer.is_command("gdef") or definer.is_command("xdef")
-  if @is_undecided() and definer.origin is none and @meanings.get(name) is some(earlier) {
-    @set_meaning(name, fuller_meaning(earlier, meaning, definer.place), is_global)
+  is_fallback = commands.is_standard_reference(name)
+    and not @meanings.has(name)
+    and (@is_undecided() or @may_have_ended)
+  key: Text = if is_fallback { fallback_key(name) } else { name }
+  has_rival = is_fallback or (@is_undecided() and definer.origin is none)
+  if has_rival and @meanings.get(key) is some(earlier) {
+    @set_meaning(key, fuller_meaning(earlier, meaning, definer.place), is_global)
   } else {
-    @set_meaning(name, meaning, is_global)
+    @set_meaning(key, meaning, is_global)
   }
 }
+
+// What a standard reference command may have been redefined as. It keeps its own meaning too.
+pub fn Expander.fallback_of(self, token: Token) -> Macro? {
+  :command(name) = token.kind else return none
+  (try @meanings.get(fallback_key(name))).as_macro(token.place)
+}
+
+// No source can spell this.
+fn fallback_key(name: Str) -> Text { "fallback {name}" }
 
 fn fuller_meaning(earlier: Meaning, later: Meaning, place: Place) -> Meaning {
   is_less = later.as_macro(place).shows_less_than(earlier.as_macro(place))

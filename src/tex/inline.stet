@@ -4,9 +4,15 @@ import ./commands { Command }
 import ./expander { Expander }
 import ./input { Input }
 import ./lexer { Token }
+import ./macros { Macro }
 
 pub fn prose_of(edit expander: Expander, tokens: [Token]) -> Prose {
-  var input = Input.of_tokens(tokens), pieces: Prose = []
+  var input = Input.of_tokens(tokens)
+  read_prose(edit expander, edit input)
+}
+
+fn read_prose(edit expander: Expander, edit input: Input) -> Prose {
+  var pieces: Prose = []
   while expander.next(edit input) is some(token) {
     add_token(edit pieces, edit expander, edit input, token)
   }
@@ -23,9 +29,49 @@ pub fn add_token(edit pieces: Prose, edit expander: Expander, edit input: Input,
     :command("to" | "rightarrow" | "longrightarrow") => prose.add_character(edit pieces, '→')
     :command("Leftarrow" | "Longleftarrow" | "impliedby") => prose.add_character(edit pieces, '⇐')
     :command(_) => if commands.command_of(token) is some(command) {
-      add_command(edit pieces, edit expander, edit input, command, token)
+      if expander.fallback_of(token) is some(fallback) {
+        add_either(edit pieces, edit expander, edit input, command, fallback, token)
+      } else {
+        add_command(edit pieces, edit expander, edit input, command, token)
+      }
     }
   }
+}
+
+// Adds a standard reference, and any others that its fallback would make. If there are some, only
+// one of the two meanings is right, so none of the labels has to exist.
+fn add_either(
+  edit pieces: Prose,
+  edit expander: Expander,
+  edit input: Input,
+  command: Command,
+  fallback: Macro,
+  token: Token,
+) {
+  _ = input.skip_character('*')
+  count = match command {
+    :hyperlink => 0
+    :reference_range => 2
+    else => max(fallback.required_count(), 1)
+  }
+
+  arguments = input.peek_arguments(count)
+  if arguments.is_empty() { return expander.call(edit input, fallback, token) }
+  var made: Prose = [], aside = Input.of_tokens(arguments)
+  add_command(edit made, edit expander, edit input, command, token)
+  expander.call(edit aside, fallback, token)
+  standard = Set.of(prose.references(made).map(label => label.name))
+  others = prose.references(read_prose(edit expander, edit aside)).filter(label => {
+    not standard.has(label.name)
+      and not label.name.split(',').all(part => part.is_blank() or standard.has(part.trim()))
+  })
+
+  for label in others { made.push(:reference(label)) }
+  for edit piece in made {
+    if edit piece is :reference(label) { label.is_guess = not others.is_empty() }
+  }
+
+  pieces.append(made)
 }
 
 fn add_command(

@@ -1,6 +1,6 @@
 // A stream of tokens that can be read as a command's arguments, or put back to be read again.
 import ../problem { Problem }
-import ./lexer { Lexer, Token }
+import ./lexer { Kind, Lexer, Token }
 
 pub type Input {
   lexer: Lexer,
@@ -93,6 +93,23 @@ pub fn Input.argument(edit self) -> List<Token> {
 pub fn Input.optional_argument(edit self) -> List<Token>? {
   opener = try @next_if(token => token.is_character('['))
   @rest_of_group(opener, token => token.is_character(']'))
+}
+
+// The optional arguments that come next and up to `count` in braces, as they're written. They're
+// left to be read again.
+pub fn Input.peek_arguments(edit self, count: Int) -> List<Token> {
+  var tokens = List<Token>(), left = count
+  while @next_if(token => token.is_character('[') or (token.kind is :open and left > 0))
+      is some(opener) {
+    closer: Kind = if opener.kind is :open { :close } else { :character(']') }
+    inside = @rest_of_group(opener, token => token.kind == closer)
+    tokens.append([opener] + inside + [Token { ..opener, kind: closer }])
+    if opener.kind is :open { left -= 1 }
+    if left <= 0 { break }
+  }
+
+  @put_back(tokens)
+  tokens
 }
 
 fn Input.rest_of_group(edit self, opener: Token, is_closer: fn(Token) -> Bool) -> List<Token> {

@@ -76,9 +76,9 @@ pub fn Macro.uses_internals(self) -> Bool {
   @body.any(token => token.kind is :command(name) and name.has('@'))
 }
 
-pub fn Macro.requires_argument(self) -> Bool {
-  @parameters.any(parameter => parameter is :required)
-}
+pub fn Macro.required_count(self) -> Int { @parameters.count(parameter => parameter is :required) }
+
+pub fn Macro.requires_argument(self) -> Bool { @required_count() > 0 }
 
 // An argument that a macro doesn't take is left in the text.
 fn Macro.shows_argument(self, number: Int) -> Bool {

@@ -78,7 +78,11 @@ fn Reader.read_token(edit self, edit input: Input, token: Token) {
         :unreadable(@spell_argument(edit input), "a PDF's pages can't be checked"),
       )
     }
-    some(:end_input) => if not @may_be_skipped(edit input) { @file().is_finished = true }
+    some(:end_input) => if @may_be_skipped(edit input) {
+      @expander.may_have_ended = true
+    } else {
+      @file().is_finished = true
+    }
     some(:declare_theorem) => @declare_theorem(edit input, token)
     some(:declare_by_options) => @declare_by_options(edit input, token.place)
     some(:declare_box) => @declare_box(edit input)

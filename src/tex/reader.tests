@@ -686,6 +686,19 @@ fn cited_after(preamble: Str, text: Str) -> List<Text> {
   citations(lines).map(citation => copy citation.cut('@').0.trim_prefix("t>"))
 }
 
+// Each way to write a definition that TeX may skip.
+fn perhaps(definition: Str) -> Text {
+  each(
+    `\ifdefined\cref\else X\fi `,
+    `\expandafter\ifx\csname cref\endcsname\relax X\fi `,
+    `\@ifpackageloaded{cleveref}{}{X}`,
+    `\AtBeginDocument{\@ifundefined{cref}{X}{}}`,
+    `\ifthenelse{\boolean{short}}{X}{X}`,
+    `\DeclareOption{short}{X}`,
+    `\ifdefined\cref\endinput\fi X`,
+  ).replace("X", definition)
+}
+
 test "a definition that TeX may skip leaves a standard command its references, once each" {
   (name, arguments, cited) = each(
     (each(`\autoref`, `\eqref`), `{a}`, "a"),
@@ -704,8 +717,7 @@ test "a definition that TeX may skip leaves a standard command its references, o
     `\def\shorten{\def NAME##1{}}\shorten `,
   ).replace("NAME", name)
 
-  preamble = each(either_way(definition, ""), `\ifdefined\x\endinput\fi ` + definition)
-  expect cited_after(preamble, name + arguments).join("") == cited
+  expect cited_after(perhaps(definition), name + arguments).join("") == cited
 }
 
 test "what only such a definition refers to is cited too" {
@@ -715,7 +727,7 @@ test "what only such a definition refers to is cited too" {
     (`\def\vref{v_0}`, `$\vref + 1$`, ""),
   )
 
-  expect cited_after(either_way(definition, ""), text).join(" ") == cited
+  expect cited_after(perhaps(definition), text).join(" ") == cited
 }
 
 test "a label that's undefined is reported, fallback or no fallback" {
