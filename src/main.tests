@@ -1184,3 +1184,51 @@ test "a fallback for a standard reference command hides no cycle" with scenarios
     ])
   })
 }
+
+test "the preamble of a figure or a subfile hides no later cycle" with scenarios {
+  files: List<(Str, List<Text>)> = [
+    (
+      "paper.tex",
+      [
+        `\documentclass{amsart}` + usual_kinds,
+        `\usepackage{standalone,subfiles}\input{macros}\fulltrue`,
+        `\begin{document}`,
+        `\input{fig}`,
+        `\subfile{intro}`,
+        `\begin{lemma}\label{a}A.\end{lemma}\begin{proof}Easy. \iffull By \ref{b}.\fi\end{proof}`,
+        `\begin{lemma}\label{b}B.\end{lemma}\begin{proof}By \lem{a}.\end{proof}`,
+        `\end{document}`,
+      ],
+    ),
+    ("macros.tex", [`\newif\iffull`, `\newcommand{\lem}[1]{Lemma~\ref{#1}}`]),
+    (
+      "fig.tex",
+      [
+        `\documentclass{standalone}`,
+        `\input{macros}`,
+        `\begin{document}`,
+        "A figure.",
+        `\end{document}`,
+      ],
+    ),
+    (
+      "intro.tex",
+      [
+        `\documentclass[paper]{subfiles}`,
+        `\renewcommand{\lem}[1]{a lemma}`,
+        `\begin{document}`,
+        "An introduction.",
+        `\end{document}`,
+      ],
+    ),
+  ]
+
+  with_files(files, () => {
+    expect run_command("paper.tex") == printed(1, [
+      "paper.tex:6: circular argument: Lemma a depends on itself",
+      "  paper.tex:6: the proof of Lemma a cites Lemma b",
+      "  paper.tex:7: the proof of Lemma b cites Lemma a",
+      "2 statements, 2 proofs, 2 citations: 1 circular argument.",
+    ])
+  })
+}
