@@ -747,3 +747,50 @@ test "a standard command can be redefined once a file that may end early is over
   source = `\usepackage{p}\def\cref#1{\ref{cor:#1}}\cref{a}`
   expect references_in(source, [("p.sty", `\ifdefined\x\endinput\fi`)]) == ["cor:a a.tex:1"]
 }
+
+const preamble_lines: List<Text> = [
+  `\newif\iffull`,
+  `\global\fullfalse`,
+  `\shorttrue`,
+  `\renewcommand{\m}[1]{a lemma}`,
+  `\gdef\cref#1{}`,
+  `\excludecomment{proof}`,
+  `\newtheorem{lemma}{Remark}`,
+  `\usepackage{stand-ins}`,
+  `\input{missing}`,
+  `\title{On \ref{w}}\label{a}`,
+  `\def\start{\begin{document}}`,
+  `\ifdefined\x\def\m#1{}\fi`,
+  `\begingroup`,
+]
+
+type PreambleLine = Int where 0 <= it < preamble_lines.size
+
+test "nothing in an included document's preamble changes the paper" (
+  drawn: List<PreambleLine>,
+  is_chapter: Bool,
+) {
+  uses = `\iffull\ref{a}\fi\ifshort\ref{b}\fi\m{c}\cref{d}`
+  body = stated("lemma", "a") + proved(`\input{b}` + uses) + `\subfile{b}` + stated("lemma", "b")
+  source = `\newif\iffull\fulltrue\newif\ifshort\def\m#1{\ref{#1}}`
+    + if is_chapter { body } else { `\begin{document}` + body + `\end{document}` }
+  documents = [drawn.map(line => preamble_lines[line]).join(" "), ""].map(preamble => {
+    figure = `\documentclass{standalone}` + preamble + "\n" + `\begin{document}X\end{document}`
+    document_of(source, [("b.tex", figure.replace("X", uses)), ("stand-ins.sty", `\def\m#1{}`)])
+  })
+
+  expect documents[0].blocks == documents[1].blocks and documents[0].problems == []
+}
+
+test "a preamble that TeX does read counts, even in an included file" {
+  preamble = `\documentclass{article}\def\m#1{\ref{#1}}`
+  whole = preamble + `\begin{document}\m{a}\end{document}`
+  (source, included) = each(
+    (`\input{b}\begin{document}\m{a}\end{document}`, preamble),
+    (`\input{b}`, whole),
+    (`\usepackage[subpreambles=true]{standalone}\begin{document}\input{b}\end{document}`, whole),
+    (`\begin{document}\input{b}\end{document}`, preamble + `\m{a}`),
+  )
+
+  expect references_in(source, [("b.tex", included)]).map(found => found[..1]) == ["a"]
+}
