@@ -30,7 +30,8 @@
 14. What an author or an editor wrote is never shortened.
 15. An environment that TeX prints is never skipped.
 16. A title never proves its own premise.
-17. A fallback that TeX may skip hides no reference that the standard command makes.
+17. A fallback that TeX may skip hides no reference that the standard command makes, and an included
+    document's preamble that TeX skips hides none at all.
 
 ## Other rules
 **Statements**
@@ -135,7 +136,8 @@
 - A `\begin{document}` with no `\end{document}` means that the paper was cut off. An `\end{document}`
   or `\endinput` in a branch that TeX may skip is passed over.
 - An included file that holds a whole document ends only itself. If labeled statements came before it,
-  they aren't taken for a preamble.
+  they aren't taken for a preamble. From its `\documentclass` to its `\begin{document}` it's skipped, unless
+  `standalone` has the option `subpreambles`.
 - The latest definition of a macro, switch, environment or theorem style wins. Unless it's global, it
   ends with its braces, `\begingroup` or environment. `\ref`, `\label`, `\cite` and `\input` can't be
   redefined.

@@ -205,16 +205,22 @@ fn Reader.end_bare_environment(edit self, name: Str) {
 fn Reader.begin_document(edit self, place: Place) {
   // Each branch of a conditional may have one.
   if @open_documents.last()?.file == place.file { return }
+  is_preamble = not @has_document and not @is_inner_document(place)
   @open_documents.push(place)
-
-  // A chapter that's checked by itself has no preamble, but may include a figure that has.
-  is_preamble = not @has_document and (@open_files.size == 1 or not @has_labeled_statement())
   if @has_document { @expander.enter("document", place) } else { @expander.forget_groups() }
   @has_document = true
   if not is_preamble { return }
   @outline = Outline(place)
   @open_environments.clear()
   @restatables.clear()
+}
+
+// Whether a document that begins here is included in the paper, and isn't the paper itself. A
+// chapter that's checked by itself has no document, but may include a figure that has.
+fn Reader.is_inner_document(self, place: Place) -> Bool {
+  @open_files.size > 1
+    and @open_documents.last()?.file != place.file
+    and (@has_document or @has_labeled_statement())
 }
 
 fn Reader.has_labeled_statement(self) -> Bool {

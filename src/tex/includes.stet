@@ -80,15 +80,25 @@ fn Reader.include(edit self, edit input: Input, style: IncludeStyle, place: Plac
 }
 
 fn Reader.use_packages(edit self, edit input: Input, place: Place) {
+  given = lexer.spelling(input.optional_argument() else []).replace(" ", "")
   for package in @spell_argument(edit input).split(',').map(part => "{part.trim()}.sty") {
+    if package == "standalone.sty" {
+      @reads_inner_preambles = @reads_inner_preambles
+        or given.split(',').any(option => option is "subpreambles" | "subpreambles=true")
+    }
+
     if not @packages.has(package) { @expander.load_package(package) }
     if @find_package(package, place) is some(source) { @read_source(source, "") }
   }
 }
 
-// TeX doesn't load the class of a document that's included in another.
+// TeX skips the class and the preamble of a document that's included in another.
 fn Reader.use_class(edit self, edit input: Input, place: Place) {
   name = @spell_argument(edit input)
+  if @is_inner_document(place) and not @reads_inner_preambles and input.skip_to_document() {
+    return
+  }
+
   if @has_document { return }
   source = @find_package("{name}.cls", place) else return
   was_in_class = replace(edit @expander.is_in_class, true)

@@ -33,6 +33,27 @@ pub fn Input.skip_environment(edit self, name: Str) -> Bool {
   @lexer.skip_past("\\end\{{name}}")
 }
 
+// Skips to just before a \begin{document} that isn't in braces. If there's none, it skips nothing
+// and returns false.
+pub fn Input.skip_to_document(edit self) -> Bool {
+  var tokens = List<Token>(), depth = 0
+  while @next() is some(token) {
+    if depth == 0
+        and token.is_command("begin")
+        and lexer.spelling(@peek_arguments(1)) == `{document}` {
+      @pending.push(token)
+      return true
+    }
+
+    if token.kind is :open { depth += 1 }
+    if token.kind is :close { depth -= 1 }
+    tokens.push(token)
+  }
+
+  @put_back(tokens)
+  false
+}
+
 // Reads up to the \end that matches an environment's \begin. Returns none if there isn't one.
 pub fn Input.environment_body(edit self, name: Str) -> List<Token>? {
   var tokens = List<Token>(), depth = 0

@@ -39,6 +39,7 @@ type Reader {
   open_files: List<OpenFile> = [],
   open_documents: List<Place> = [],
   has_document: Bool = false,
+  reads_inner_preambles: Bool = false,  // The standalone package has an option for that.
   is_finished: Bool = false,
 }
 
