@@ -1232,3 +1232,27 @@ test "the preamble of a figure or a subfile hides no later cycle" with scenarios
     ])
   })
 }
+
+test "a proof environment that tests for an empty title proves what the title names"
+    with scenarios {
+  lines: List<Text> = [
+    `\documentclass{amsart}` + usual_kinds,
+    `\renewenvironment{proof}[1][]{\textit{Proof \ifx\relax#1\relax\else of #1\fi.}}{\qed}`,
+    `\newenvironment{pf}[1][]{\textit{Proof\ifthenelse{\equal{#1}{}}{}{ of #1}.}}{\qed}`,
+    `\begin{document}`,
+    `\begin{theorem}\label{t}X.\end{theorem}\begin{proof}See below.\end{proof}`,
+    `\begin{theorem}\label{u}X.\end{theorem}`,
+    `\begin{lemma}\label{a}X.\end{lemma}`,
+    `\begin{proof}[Theorem \ref{t}]By \ref{a}.\end{proof}`,
+    `\begin{lemma}\label{b}X.\end{lemma}\begin{proof}Easy.\end{proof}`,
+    `\begin{pf}[Theorem \ref{u}]By \ref{b}.\end{pf}`,
+    `\end{document}`,
+  ]
+
+  with_files([("paper.tex", lines)], () => {
+    expect run_command("paper.tex") == printed(1, [
+      "paper.tex:7: missing proof: Lemma a has no proof or credit",
+      "4 statements, 4 proofs, 2 citations: 1 missing proof.",
+    ])
+  })
+}
