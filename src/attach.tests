@@ -453,3 +453,58 @@ test "a proof that one item of a statement implies another is a proof of that st
   title = `Proof of \ref{i} ` + each(`$\Rightarrow$`, `$\to$`) + ` \ref{ii}`
   expect unproved([items, stated("lemma", "a"), titled_proof(title)]) == ["a"]
 }
+
+// Each way to print EMPTY if the argument #1 is empty, and GIVEN if it isn't.
+fn emptiness_test() -> Text {
+  each(
+    each(`\ifx\relax#1\relax`, `\ifx&#1&`, `\ifx\\#1\\`, `\ifx#1\empty`, `\ifx\@empty#1`, `\if!#1!`)
+      + ` EMPTY\else GIVEN\fi `,
+    each(
+      `\if\relax\detokenize{#1}\relax`,
+      `\expandafter\ifx\expandafter\relax\detokenize{#1}\relax`,
+    ) + ` EMPTY\else GIVEN\fi `,
+    `\def\given{#1}`
+      + each(`\ifx\given\@empty EMPTY\else GIVEN\fi `, `\ifdefempty\given{EMPTY}{GIVEN}`),
+    `\ifthenelse{` + each(`\equal{#1}{}`, `\equal{}{#1}`, `\isempty{#1}`) + `}{EMPTY}{GIVEN}`,
+    each(`\ifstrempty`, `\ifblank`, `\IfNoValueTF`, `\@ifempty`) + `{#1}{EMPTY}{GIVEN}`,
+    each(`\IfValueTF{#1}`, `\notblank{#1}`, `\ifthenelse{\NOT\equal{#1}{}}`) + `{GIVEN}{EMPTY}`,
+    each(`\IfValueT`, `\IfNoValueF`, `\@ifnotempty`) + `{#1}{GIVEN}\IfValueF{#1}{EMPTY}`,
+    `\ifstrequal{#1}{}{EMPTY}{GIVEN}`,
+  )
+}
+
+test "a proof is attached by the title that its environment prints" {
+  (name, definition, if_empty, if_given) = each(
+    ("proof", `\renewenvironment{proof}[1][]{\textit{ProofTEST.}}{\qed}`, "", `{ of #1}`),
+    ("pf", `\NewDocumentEnvironment{pf}{o}{TEST.}{}`, "Proof", "Proof of #1"),
+    ("pf", `\def\head#1{ProofTEST.}\newenvironment{pf}[1][]{\head{#1}}{}`, "", "~of #1"),
+    (
+      "demo",
+      `\newenvironment{demo}[1][]{TEST}{\end{proof}}`,
+      `\begin{proof}`,
+      `\begin{proof}[Proof of #1]`,
+    ),
+  )
+
+  code = emptiness_test().replace("EMPTY", if_empty).replace("GIVEN", if_given)
+  (title, cited) = each(
+    (each("", "[]"), "r>c@4"),
+    (each(`[Theorem \ref{a}]`, `[\cref{a}]`, "[the Main Theorem]", `[\main]`), "a>c@4"),
+    (`[the bound in Theorem \ref{a}]`, "a>c@4"),
+  )
+
+  lines = [
+    definition.replace("TEST", code) + `\def\main{Theorem \ref{a}}`,
+    `\begin{theorem}[Main Theorem]\label{a}\end{theorem}` + stated("lemma", "c"),
+    `\proof x\endproof` + stated("remark", "r"),
+    "\\begin\{{name}}{title}By \\ref\{c}.\\end\{{name}}",
+  ]
+
+  expect citations(lines) == [cited] and problems(lines) == []
+}
+
+test "a test of whether a command is defined isn't taken for one of emptiness" {
+  definition = `\def\use#1{\ifx#1\relax\ref{a}\else\ref{b}\fi}\newenvironment{n}{\use\x}{}`
+  statements = stated("lemma", "a") + stated("lemma", "b") + stated("lemma", "c")
+  expect citations([definition + statements, proved(`\begin{n}\end{n}`)]) == ["c>a@2", "c>b@2"]
+}
