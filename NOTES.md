@@ -149,6 +149,8 @@
   read. Where they give different labels, each is cited if it exists, and none is reported as undefined.
 - Both branches of a conditional are read, apart from `\iffalse`, `\iftrue`, `\if0` and `\newif`'s.
   So is each argument of `\ifthenelse`, `\DeclareOption` and the like, and a switch set there is unknown.
+- In an environment's opening code, a usual test of whether an argument is empty is decided, and only its
+  branch is read. The tests are listed in src/tex/emptiness.stet. `[]` counts as no argument.
 - An environment is skipped if, with the switches as they are where it's used, its own opening code is
   sure to reach `\comment` or `\verbatim`. Neither counts in braces, with an argument, or once the paper
   has redefined it. `comment` itself is read if `\comment` is the paper's macro for a note.

@@ -1,6 +1,7 @@
 // A macro's definition, and what one call of it turns into.
 import ../place { Place }
 import ./commands { Syntax }
+import ./emptiness
 import ./input { Input }
 import ./lexer { Token }
 
@@ -138,14 +139,29 @@ pub fn Macro.expand(self, edit input: Input, call: Token) -> List<Token> {
     })
   }
 
+  // An environment's opening code may print a title, whose words depend on there being one.
+  is_opening = origin.value.any(name => name.starts_with(`\begin `))
+  if is_opening and not arguments.is_empty() and emptiness.may_have_test(@body) {
+    return substitute(emptiness.decide(@body, arguments), arguments, call.place, origin)
+  }
+
+  substitute(@body, arguments, call.place, origin)
+}
+
+fn substitute(
+  code: [Token],
+  arguments: [List<Token>],
+  place: Place,
+  origin: Frozen<List<Text>>,
+) -> List<Token> {
   var expansion = List<Token>(), at = 0
-  while at < @body.size {
-    next = if @body[at].is_character('#') { @body.get(at + 1)?.kind } else { none }
+  while at < code.size {
+    next = if code[at].is_character('#') { code.get(at + 1)?.kind } else { none }
     if next is some(:character(c)) and c.to_digit(10) is some(n) and 1 <= n <= arguments.size {
       expansion.extend(arguments[n - 1])
       at += 2
     } else {
-      expansion.push(Token { kind: @body[at].kind, place: call.place, origin })
+      expansion.push(Token { kind: code[at].kind, place, origin })
       at += if next is some(:character('#')) { 2 } else { 1 }
     }
   }
