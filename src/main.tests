@@ -1256,3 +1256,43 @@ test "a proof environment that tests for an empty title proves what the title na
     ])
   })
 }
+
+test "--short tells two files of one name apart, and a decision can copy either place"
+    with scenarios {
+  files: List<(Str, List<Text>)> = [
+    (
+      "rev2/paper.tex",
+      [
+        `\documentclass{amsart}` + usual_kinds,
+        "",
+        `\begin{document}`,
+        `\input{proofs}`,
+        `\input{ch2/proofs}`,
+        `\end{document}`,
+      ],
+    ),
+    (
+      "rev2/proofs.tex",
+      [
+        `\begin{corollary}A.\end{corollary}`,
+        `\begin{lemma}\label{a}X.\end{lemma}\begin{proof}Easy.\end{proof}`,
+      ],
+    ),
+    (
+      "rev2/ch2/proofs.tex",
+      [
+        `\begin{corollary}B.\end{corollary}`,
+        `\begin{lemma}\label{a}X.\end{lemma}\begin{proof}Easy.\end{proof}`,
+      ],
+    ),
+    ("d.txt", [`accept {proofs.tex:1} evident`]),
+  ]
+
+  with_files(files, () => {
+    expect run_command("rev2/paper.tex --short --decisions d.txt") == printed(1, [
+      "ch2/proofs.tex:1: missing proof: Corollary at ch2/proofs.tex:1 has no proof or credit",
+      "ch2/proofs.tex:2: source problem: the label a is also defined at proofs.tex:2",
+      "4 statements, 2 proofs, 0 citations, 1 decision: 1 missing proof, 1 source problem.",
+    ])
+  })
+}
