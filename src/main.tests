@@ -1296,3 +1296,42 @@ test "--short tells two files of one name apart, and a decision can copy either 
     ])
   })
 }
+
+type Part = x | y
+type Folders = List<Part> where it.size <= 2
+type Layout = List<(Folders, Part)> where it.size <= 5
+
+// Writes a paper whose files each have an unproved lemma on line 1, and returns how many they are.
+fn write_layout(folder: Str, layout: Layout) -> Int {
+  var names = Set.of([copy "x.tex"])
+  for (folders, name) in layout {
+    names.add((folders + [name]).map(part => copy part.name).join("/") + ".tex")
+  }
+
+  lemma = `\begin{lemma}\end{lemma}`
+  for name in names { write_file(folder + name, lemma) }
+  inputs = names.keys()[1..].map(name => "\\input\{{name}}")
+  write_file(folder + "x.tex", lemma + inputs.join(""))
+  names.size
+}
+
+test "short places differ, name their own statements, and don't depend on the paper's folder" (
+  layout: Layout,
+) with scenarios {
+  scenarios.run(main, autostart: false, () => {
+    count = write_layout("", layout)
+    findings = run_command("x.tex --short").stdout.lines()[..count].map(line => copy line)
+    places = findings.map(line => copy line.cut_text(": ").0)
+    expect Set.of(places).size == count
+
+    // A folder called x makes some full places look like the short places of other files.
+    for folder in ["2027/rev2/", "x/"] {
+      _ = write_layout(folder, layout)
+      for at, place in places {
+        write_file("d.txt", "accept \{{place}} evident")
+        left = run_command("./{folder}x.tex --short --decisions d.txt").stdout.lines()
+        expect left[..left.size - 1].join("\n") == (findings[..at] + findings[at + 1..]).join("\n")
+      }
+    }
+  })
+}
