@@ -1,12 +1,7 @@
 # Notes
 
 ## Open questions about the spec
-1. **What should `--short` do when two files have the same name?** The ticket asks for no folders, but
-   `proofs.tex:6` could then be in `ch1/` or `ch2/`, and rule 5 needs the exact file of each step. So if
-   a reported chain has a step in such a file, the files of that name keep the fewest folders that tell
-   them apart, all through that report. One beside the main file then shows that folder, as in
-   `rev2/proofs.tex:6`. With no such step the ticket is followed, so two findings can show the same
-   place. Should those keep their folders too?
+None.
 
 ## Rules that must always hold
 1. Every result that takes part in a circular argument is reported, and no circle is made up.
@@ -32,6 +27,8 @@
 16. A title never proves its own premise.
 17. A fallback that TeX may skip hides no reference that the standard command makes, and an included
     document's preamble that TeX skips hides none at all.
+18. With `--short`, two files of a paper are never written alike, and renaming the paper's folder changes
+    no place inside it.
 
 ## Other rules
 **Statements**
@@ -107,11 +104,10 @@
 - Spaces around a line, even a comment, don't matter, and nor do those beside a name's braces. Those
   inside them are part of the name. All that follows the last name is the reason, even more braces.
 - N is written in digits alone. One that doesn't fit in 63 bits makes a bad line.
-- A label comes before a place that's spelled the same, and a full place before a short one. A full place
-  depends on how the paper is named on the command line.
-- A short place names nothing if it fits two statements with no label, even in different files, unless
-  it's the full place of one. The fewest folders that tell those files apart can be put before it,
-  whether or not the report shows them.
+- A label comes before a place that's spelled the same, and a place as it's printed before a full one. A
+  full place depends on how the paper is named on the command line.
+- If a report keeps a file's folders, a decision may still leave them all out, so long as no file is
+  printed with that bare name, and the place fits just one statement with no label.
 - A place names whichever statement with no label is there now, even if a revision has put another there.
 - A statement whose labels are all defined again later can't be named, since none stands for it.
 - An `ignore` counts each reference, even on one line, and each range that takes B in. It never counts or
@@ -128,6 +124,8 @@
 - A reference is placed on the line of its label. If a macro supplies the label, that's the line where
   the macro is used.
 - Source problems are in the order of their full places, even with `--short`.
+- Under `--short`, a file of decisions with the name of one of the paper's is told apart in the same way,
+  as in `../notes.txt:1`.
 - If the system can't read an included file, `--short` leaves the system's path out of the reason, since
   that may be just a folder.
 

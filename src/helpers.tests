@@ -10,7 +10,7 @@ type Shelf { files: Map<Text, Text>, folder: Text }
 Shelf is Sources {
   fn open(self, name: Str) -> Sources.open {
     text = @files.get(name) else return :missing
-    :found(Source { name: @folder + name, identity: name, contents: text.bytes })
+    :found(Source { name: @folder + name, local_name: name, identity: name, contents: text.bytes })
   }
 }
 
@@ -19,7 +19,12 @@ pub fn document_of(source: Str, others: [(Str, Str)] = [], folder: Str = "") -> 
   var files = Map.of(others, ((name, text)) => (copy name, copy text))
   files["a.tex"] = source
   with Sources = Shelf { files, folder } {
-    reader.read_paper(Source { name: "{folder}a.tex", identity: "a.tex", contents: source.bytes })
+    reader.read_paper(Source {
+      name: "{folder}a.tex",
+      local_name: "a.tex",
+      identity: "a.tex",
+      contents: source.bytes,
+    })
   }
 }
 

@@ -15,7 +15,7 @@ data Options {
   paper: cli.File,  // the paper's main .tex file
   map: Bool,  // list every statement and what its proof cites, before the findings
   json: Bool,  // print the map and the findings as JSON
-  short: Bool,  // write each place with its file's own name, and no folders
+  short: Bool,  // write each place with no folders, unless they tell two files apart
   decisions: cli.File?,  // apply an editor's decisions from FILE, and report those that are stale
   root: cli.File?,  // allow included files anywhere in DIR, and not just in the paper's folder
   results: List<Text> = [],  // treat the environment ENV as a result, which needs a proof
@@ -44,7 +44,15 @@ fn read_document(options: Options) -> Document {
   main_file = sources.read_source(options.paper.text(), options.paper.path())
   folder: Path = "{options.paper.setting().parent_folder()}"
   submission = Submission(options.root?.path() else folder, folder)
-  with Sources = submission { reader.read_paper(main_file, options.chosen_roles()) }
+  var document = with Sources = submission { reader.read_paper(main_file, options.chosen_roles()) }
+
+  // A decision has a place too, which mustn't be taken for one in the paper.
+  if options.decisions is some(file) {
+    document.files[file.text()] =
+      submission.local_name(file.text(), "{file.setting().parent_folder()}")
+  }
+
+  document
 }
 
 fn read_decisions(options: Options) -> List<Decision>? {

@@ -1065,11 +1065,10 @@ test "--short gives the exact file of each step, even if two files have one name
   })
 }
 
-test "with no step in them, files with one name keep no folder, and names still work"
-    with scenarios {
+test "files with one name keep their folders even with no step in them" with scenarios {
   with_namesakes([`ignore {a} {b} a remark`, `accept {ch2/proofs.tex:2} evident`], () => {
     expect run_command("{with_filed_decisions} --short") == printed(1, [
-      "proofs.tex:2: missing proof: Corollary at proofs.tex:2 has no proof or credit",
+      "ch1/proofs.tex:2: missing proof: Corollary at ch1/proofs.tex:2 has no proof or credit",
       "5 statements, 2 proofs, 1 citation, 2 decisions: 1 missing proof.",
     ])
   })
@@ -1094,9 +1093,9 @@ test "a step is told apart from a file with only text in it, and from the decisi
     ],
     () => {
       expect run_command("{with_filed_decisions} --short") == printed(1, [
-        "rev2/paper.tex:4: undeclared conjecture: Lemma b rests on Conjecture c",
-        "  2027/decisions.txt:1: the editor links Lemma b to Lemma a",
-        "  rev2/paper.tex:3: the proof of Lemma a cites Conjecture c",
+        "paper.tex:4: undeclared conjecture: Lemma b rests on Conjecture c",
+        "  ../decisions.txt:1: the editor links Lemma b to Lemma a",
+        "  paper.tex:3: the proof of Lemma a cites Conjecture c",
         "3 statements, 2 proofs, 2 citations, 1 decision: 1 undeclared conjecture.",
       ])
     },

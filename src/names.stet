@@ -6,13 +6,21 @@ import ./place_style { PlaceStyle }
 // The statements with no label, by their places as one style writes them.
 type Unlabeled = Map<Text, List<Size>>
 
-pub type Names { catalog: Catalog, by_full_place: Unlabeled, by_short_place: List<Unlabeled> }
+pub type Names {
+  catalog: Catalog,
+  by_printed_place: Unlabeled,
+  by_full_place: Unlabeled,
+  by_bare_place: Unlabeled,
+}
 
-// A full place is always a name, and so is a place in one of `short_styles`.
-pub fn Names.new(take catalog: Catalog, short_styles: [PlaceStyle] = []) -> Names {
-  by_full_place = unlabeled_in(catalog, :full)
-  by_short_place = short_styles.map(style => unlabeled_in(catalog, style))
-  Names { catalog, by_full_place, by_short_place }
+// `style` is the one in which the report is written.
+pub fn Names.new(take catalog: Catalog, style: PlaceStyle = :full) -> Names {
+  Names {
+    by_printed_place: unlabeled_in(catalog, style),
+    by_full_place: unlabeled_in(catalog, :full),
+    by_bare_place: unlabeled_in(catalog, style.bare()),
+    catalog,
+  }
 }
 
 fn unlabeled_in(catalog: Catalog, style: PlaceStyle) -> Unlabeled {
@@ -30,17 +38,16 @@ fn unlabeled_in(catalog: Catalog, style: PlaceStyle) -> Unlabeled {
 
 pub fn Names.statement_called(self, name: Str) -> Size? {
   if @catalog.statement_labeled(name) is some(number) { return number }
-  if @by_full_place.get(name) is some([only]) { return only }
-  for unlabeled in @by_short_place {
-    if unlabeled.get(name) is some([only]) { return only }
-  }
-
-  none
+  bearers: [Size] =
+    @by_printed_place.get(name) else @by_full_place.get(name) else @by_bare_place.get(name) else []
+  if bearers is [only] { only } else { none }
 }
 
-// No label or full place stops working, or passes to another statement, because of --short.
-pub proof fn short_places_only_add_names(catalog: Catalog, short_styles: [PlaceStyle], name: Text) {
+// No label stops working, or passes to another statement, because of --short. Nor does a full
+// place, unless that's just how the report prints the place of a statement with no label.
+pub proof fn short_places_only_add_names(catalog: Catalog, style: PlaceStyle, name: Text) {
   claim if Names(catalog).statement_called(name) is some(number) {
-    Names(catalog, short_styles).statement_called(name) == number
+    Names(catalog, style).statement_called(name) == number
+      or (catalog.statement_labeled(name) is none and unlabeled_in(catalog, style).has(name))
   }
 }

@@ -38,7 +38,8 @@ test "a label comes before a place, and one that's defined twice means the later
 // a.tex has a lemma with no label on line 1, and then includes the others.
 fn short_names_in(others: [(Str, Str)]) -> Names {
   lines = others.map(((name, _)) => "\\input\{{name}}")
-  Names(Catalog(document_of(bare + lines.join(""), others).blocks), [:short(Map())])
+  document = document_of(bare + lines.join(""), others, "x/")
+  Names(Catalog(document.blocks), place_style.telling_apart(document.files))
 }
 
 test "a short place names a statement if no other without a label has it" {
@@ -52,7 +53,14 @@ test "a short place names a statement if no other without a label has it" {
   expect names.statement_called("b.tex:2") == 2 and names.statement_called("b.tex:3") == 5
 }
 
-test "a label and a full place both come before a short place" {
-  names = short_names_in([("x/a.tex", [bare, bare, stated("lemma", "a.tex:2")].join("\n"))])
-  expect names.statement_called("a.tex:1") == 0 and names.statement_called("a.tex:2") == 3
+test "a label comes first, then a place as it's printed, and then a full place" {
+  names = short_names_in([("x/a.tex", [bare, bare, stated("lemma", "x/a.tex:2")].join("\n"))])
+  expect names.statement_called("x/a.tex:2") == 3
+  expect names.statement_called("a.tex:1") == 0 and names.statement_called("x/a.tex:1") == 1
+  expect names.statement_called("x/x/a.tex:1") == 1
+}
+
+test "a printed place never names a statement in another file" {
+  names = short_names_in([("b.tex", bare + bare), ("y/b.tex", [bare, bare].join("\n"))])
+  expect names.statement_called(each("b.tex:1", "b.tex:2")) is none
 }

@@ -17,51 +17,82 @@ pub fn PlaceStyle.spell(self, place: Place) -> Text {
   "{@file_name(place.file.value)}:{place.line}"
 }
 
-// If this file is one of `files`, no other of them is written as it is.
-pub spec fn PlaceStyle.tells_apart(self, file: Text, files: Set<Text>) -> Bool {
-  every other in files {
-    if files.has(file) and other != file { @file_name(other) != @file_name(file) }
+// Each file that a place can be in, and its name as seen from the main file's folder.
+pub type Files = Map<Text, Text>
+
+pub spec fn PlaceStyle.tells_apart(self, files: Files) -> Bool {
+  every file, local_name in files {
+    every other, its_name in files {
+      if its_name != local_name { @file_name(other) != @file_name(file) }
+    }
   }
 }
 
-// The short style in which none of `exact` can be taken for another of `files`. Where one of them
-// shares its own name, the files of that name keep the fewest folders that tell them apart.
-pub fn telling_apart(exact: Set<Text>, files: Set<Text>) -> PlaceStyle {
+// The short style in which files that share a name keep the fewest folders that tell them apart.
+pub fn telling_apart(files: Files) -> PlaceStyle {
+  spec shortest_of = shortest_endings(Set.of(files.values()))
   claim result is :short(_)
-  claim every file in exact { result.tells_apart(file, files) }
+  claim result.tells_apart(files)
+  claim every file, local_name in files { shortest_of.get(local_name) == result.file_name(file) }
 
-  var endings_of = Map<Text, List<Text>>(), wanted = Set<Text>()
+  shortest = shortest_endings(Set.of(files.values()))
+  var kept = Map<Text, Text>()
+  for file, local_name in files { kept[file] = shortest[local_name] }
+  :short(kept)
+}
+
+// Moving or renaming the paper's folder changes no short place.
+pub proof fn short_places_ignore_the_folder(files: Files, moved: Files) {
+  claim if files.values() == moved.values()
+      and telling_apart(files) returns before
+      and telling_apart(moved) returns after {
+    every file, local_name in files {
+      every other, its_name in moved {
+        if its_name == local_name { after.file_name(other) == before.file_name(file) }
+      }
+    }
+  }
+}
+
+// The style in which a file has no folders, unless this one writes another file that way.
+pub fn PlaceStyle.bare(self) -> PlaceStyle {
+  :short(kept) = self else return self
+  written = Set.of(kept.values())
+  var needed = copy kept
+  needed.retain((file, _) => written.has(own_name(file)))
+  :short(needed)
+}
+
+// For each file, the shortest ending of its path that no other has.
+fn shortest_endings(files: Set<Text>) -> Map<Text, Text> {
+  claim every file in files { result.has(file) }
+  claim every file, ending in result {
+    every other, its in result { other == file or its != ending }
+  }
+
+  var endings_of = Map<Text, List<Text>>()
   for file in files {
     invariant every done in files { _rest.has(done) or endings_of.has(done) }
-    invariant every done, own in endings_of {
-      own.has(done)
-        and own.has(own_name(done))
-        and every ending in own { not exact.has(done) or wanted.has(ending) }
-    }
+    invariant every done, own in endings_of { own.has(done) }
 
-    own = endings(file)
-    if exact.has(file) { wanted.extend(own) }
-    endings_of[file] = own
+    endings_of[file] = endings(file)
   }
 
   shared = shared_endings(endings_of)
-  var kept = Map<Text, Text>()
+  var shortest = Map<Text, Text>()
   for file, own in endings_of {
-    invariant every done, its in endings_of {
-      if kept.get(done) is some(ending) {
-        its.has(ending) and (ending == done or not shared.has(ending))
-      } else {
-        _rest.has(done) or not wanted.has(own_name(done))
-      }
+    invariant every done, _ in endings_of { _rest.has(done) or shortest.has(done) }
+    invariant every done, ending in shortest {
+      endings_of.get(done) is some(its)
+        and its.has(ending)
+        and (ending == done or not shared.has(ending))
     }
 
     // A path that's the ending of another has no ending to itself, and is kept whole.
-    if wanted.has(own_name(file)) {
-      kept[file] = own.first_where(ending => not shared.has(ending)) else file
-    }
+    shortest[file] = own.first_where(ending => not shared.has(ending)) else file
   }
 
-  :short(kept)
+  shortest
 }
 
 // The endings that two or more of the files have.
@@ -97,7 +128,7 @@ fn shared_endings(endings_of: Map<Text, List<Text>>) -> Set<Text> {
 
 // The file's own name, then that with one more folder at a time, up to its whole path.
 fn endings(file: Str) -> List<Text> {
-  claim result.has(own_name(file)) and result.has(file)
+  claim result.has(file)
 
   name = own_name(file)
   var found: List<Text> = [name]
@@ -109,7 +140,7 @@ fn endings(file: Str) -> List<Text> {
   found
 }
 
-fn own_name(file: Str) -> Str { file.cut_last('/').1 else file }
+pub fn own_name(file: Str) -> Str { file.cut_last('/').1 else file }
 
 expect own_name(each("a.tex", "/a.tex", "2027/rev2/../a.tex")) == "a.tex"
 expect endings("/x//é/a.tex") == ["a.tex", "é/a.tex", "x//é/a.tex", "/x//é/a.tex"]

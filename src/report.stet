@@ -83,11 +83,8 @@ pub fn Report.new(
   claim rulings.is_amended(result.paper, as_written.paper, result.rulings)
   claim result.has_decisions == (decided is not none)
   claim if decided is some(given) {
-    result.rulings == rulings.judge(
-      given,
-      Names(as_written.catalog, short_styles(is_short, files_of(document, decided))),
-      as_written.paper,
-    )
+    result.rulings
+      == rulings.judge(given, Names(as_written.catalog, result.style), as_written.paper)
   } else {
     result.rulings.is_empty() and result.paper == as_written.paper
   }
@@ -118,28 +115,21 @@ pub fn Report.new(
   claim identical(result.paper, rulings.amended(as_written.paper, result.rulings))
   claim result.problems == in_order_of_place(document.problems + as_written.problems)
 
-  // However places are written, no step of a chain can be taken for one in another file.
+  // However places are written, none can be taken for one in another file.
   claim (result.style is :full) == not is_short
-  claim every file: Text {
-    if has_step_in(result.findings, file) {
-      result.style.tells_apart(file, files_of(document, decided))
-    }
-  }
+  claim if is_short { result.style.tells_apart(document.files) }
 
   linked = link.link(document.blocks)
   problems = document.problems + linked.problems
-  files = files_of(document, decided)
+  style = if is_short { place_style.telling_apart(document.files) } else { :full }
   ruled = if decided is some(given) {
-    rulings.judge(given, Names(linked.catalog, short_styles(is_short, files)), linked.paper)
+    rulings.judge(given, Names(linked.catalog, style), linked.paper)
   } else {
     []
   }
 
   paper = rulings.amended(linked.paper, ruled)
   findings = audit.audit(paper)
-
-  // Each step of a chain has to give its exact file, even if that takes a folder.
-  style = if is_short { place_style.telling_apart(files_of_steps(findings), files) } else { :full }
   Report {
     paper,
     findings,
@@ -165,37 +155,6 @@ pub proof fn short_finds_the_same(document: Document, decided: List<Decision>?) 
         and short.is_misread() == full.is_misread()
     }
   }
-}
-
-// Every file that a place can be in.
-fn files_of(document: Document, decided: List<Decision>?) -> Set<Text> {
-  var files = copy document.files
-  if decided is some([first, ..]) { files.add(first.place.file.value) }
-  files
-}
-
-spec fn has_step_in(findings: Audit, file: Text) -> Bool {
-  any cycle in findings.cycles {
-    any step in cycle { step.place.file.value == file }
-  }
-    or any one in findings.reliances {
-      any step in one.chain { step.place.file.value == file }
-    }
-}
-
-fn files_of_steps(findings: Audit) -> Set<Text> {
-  claim every file: Text { result.has(file) == has_step_in(findings, file) }
-
-  var files = Set<Text>()
-  for cycle in findings.cycles { files.extend(cycle.map(step => step.place.file.value)) }
-  for one in findings.reliances { files.extend(one.chain.map(step => step.place.file.value)) }
-  files
-}
-
-// The styles in which a decision may give a place, besides the full one. Which of them a report
-// uses for a file depends on its chains, and what a name stands for mustn't.
-fn short_styles(is_short: Bool, files: Set<Text>) -> List<PlaceStyle> {
-  if is_short { [:short(Map()), place_style.telling_apart(files, files)] } else { [] }
 }
 
 // Any problem but these three means that part of the paper was skipped or misread. They're listed

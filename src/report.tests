@@ -134,7 +134,13 @@ test "a read that fails makes a paper incomplete, even if the file is optional" 
     each(:unreadable("bad disk"), :failed(bad_disk), :timed_out, :canceled, :malformed)
   )
   text = stated("fact", "a") + command
-  found = Report(reader.read_paper(Source { name: "a", identity: "a", contents: text.bytes }))
+  found = Report(reader.read_paper(Source {
+    name: "a",
+    local_name: "a",
+    identity: "a",
+    contents: text.bytes,
+  }))
+
   expect found.verdict() == :incomplete
 }
 

@@ -1,10 +1,12 @@
 // Where the files that a paper includes come from.
 import file_details
 import io
+import ./place_style { own_name }
 
 pub data Source {
-  name: Text,      // What reports call it.
-  identity: Text,  // This is the same however the file is named.
+  name: Text,        // What reports call it.
+  local_name: Text,  // Its name as seen from the main file's folder.
+  identity: Text,    // This is the same however the file is named.
   contents: List<u8>,
 }
 
@@ -40,6 +42,15 @@ pub fn Submission.new(root: Path, folder: Path) -> Submission {
   }
 }
 
+// A file's name as seen from the main file's folder. The file is in `folder`, which may be
+// anywhere.
+pub fn Submission.local_name(self, file: Str, folder: Path) -> Text {
+  here = @real_root + @way_down
+  there = as_prefix(io.real_path(folder))
+  common = here.common_prefix(there).cut_last('/').0.size + 1
+  "../".repeat(here[common..].count("/")) + there[common..] + own_name(file)
+}
+
 fn as_prefix(folder: Str) -> Text { "{folder.trim_suffix("/")}/" }
 
 pub fn read_source(name: Str, path: Path) -> Source {
@@ -47,7 +58,7 @@ pub fn read_source(name: Str, path: Path) -> Source {
 
   // A pipe can be read, but has no real path.
   identity = io.real_path(path) catch io.Error { reason: :missing, .. } { copy name }
-  Source { name, identity, contents }
+  Source { name, local_name: own_name(name), identity, contents }
 }
 
 const outside = "it's outside the paper's folder (see --root), or permission is denied"
@@ -91,6 +102,6 @@ pub Submission is Sources {
       return :unreadable(if @real_root == "/" { across_top } else { outside })
     }
 
-    :found(source)
+    :found(Source { ..source, local_name: tidy_name })
   }
 }

@@ -47,3 +47,16 @@ test "a file is only said to be outside a root that it's outside" {
   expect (opened(folder, whole_name) == :unreadable(outside)) == (at >= holding_roots)
   expect opened(folder, "article.cls") is :missing
 }
+
+test "a file that's anywhere has a name as seen from the paper's folder" {
+  io.make_folders("work/paper2")
+  (folder, way): (Path, Str) = each(
+    ("work/paper", ""),
+    ("work/paper/parts/../parts", "parts/"),
+    ("work", "../"),
+    ("work/paper2", "../paper2/"),
+    (".", "../../"),
+  )
+
+  expect Submission("work", "work/paper").local_name("any/d.txt", folder) == "{way}d.txt"
+}

@@ -53,7 +53,8 @@ test "$code" = 1
 test "$(sed -n 3p out)" = '  ch99/part.tex:2200: the proof of Lemma l19999 cites Lemma l19998'
 test "$(wc -l < out)" -eq 20002
 
-# The decisions leave no chain, and so no folder.
+# The decisions leave no chain, and the parts still keep their folders.
 "$PROGRAM" 2027/rev2/book.tex --short --decisions ./decisions.txt --map > out
 test "$(grep -c '^  decisions.txt:' out)" -eq 40000
-test "$(grep -c / out)" -eq 0
+test "$(grep -c '^ch[0-9]*/part.tex:' out)" -eq 20000
+test "$(grep -c rev2 out)" -eq 0

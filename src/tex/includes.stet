@@ -14,7 +14,7 @@ const stock_files: List<Text> = [
 ]
 
 fn Reader.read_source(edit self, source: Source, folder: Str) {
-  @files.add(source.name)
+  @files[source.name] = source.local_name
   if formats.foreign_format(source.contents) is some(format) {
     return @report(Place { file: Frozen.of(source.name), line: 1 }, :wrong_format(format))
   }

@@ -3,6 +3,7 @@ part collectors, environments, includes, theorems
 
 import ../outline { Block, Form, Outline }
 import ../place { Place }
+import ../place_style { Files }
 import ../problem { Fault, Problem }
 import ../prose { Label, Prose }
 import ../roles { Noun, Role }
@@ -18,11 +19,7 @@ import ./lexer { Token }
 import ./macros { Macro }
 import ./options
 
-pub data Document {
-  blocks: List<Block>,
-  problems: List<Problem>,
-  files: Set<Text>,  // Each that was read, as its places name it.
-}
+pub data Document { blocks: List<Block>, problems: List<Problem>, files: Files }
 
 type Reader {
   outline: Outline,
@@ -34,7 +31,7 @@ type Reader {
   collected: List<Token> = [],  // What \BODY stands for, if a definition leaves it to a macro.
   expander: Expander = Expander(),
   problems: List<Problem> = [],
-  files: Set<Text> = Set(),
+  files: Files = Map(),
   open_environments: List<OpenEnvironment> = [],
   open_files: List<OpenFile> = [],
   open_documents: List<Place> = [],
