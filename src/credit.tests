@@ -66,3 +66,7 @@ test "a note gives credit by its words, in a title or at the start, on either si
   start = each("[{note}]", "({note})", "\\label\{a}[{note}]")
   expect needs_proof(start + " The bound extends to all $n$.") == is_new
 }
+
+test "a theorem that answers another paper's conjecture or question needs a proof" {
+  expect needs_proof(each(`[Conjecture of \cite{w}]`, `[Question 3 in \cite{w}]`))
+}
