@@ -70,3 +70,19 @@ test "a note gives credit by its words, in a title or at the start, on either si
 test "a theorem that answers another paper's conjecture or question needs a proof" {
   expect needs_proof(each(`[Conjecture of \cite{w}]`, `[Question 3 in \cite{w}]`))
 }
+
+test "a citation gives no credit just when it's the source of what was asked" {
+  (noun, is_asked) = each(
+    (each("Conjecture", "a question", "Open Problem"), true),
+    (each("Theorem", "Subproblem"), false),
+  )
+
+  number = each("", " 3", "~1.2(a)", " IV", " B", ` \ref{q}`)
+  (link, is_source) = each(
+    (each(" of", " in", " from"), true),
+    (each(",", ", in", " proved in", " inequality", ` \cite{v} in`), false),
+  )
+
+  note = noun + number + link + ` \cite{w}`
+  expect needs_proof(each("[{note}]", "({note})")) == (is_asked and is_source)
+}
