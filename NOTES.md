@@ -51,6 +51,8 @@ None.
   in `[Gauss]`, gives no credit.
 - A citation gives no credit beside words such as "improves" or "extension of", even in a name like
   "Generalized Stokes theorem".
+- Nor does it if "conjecture", "question" or "problem" comes directly before "of", "in" or "from", with or
+  without a number between. That goes for a note in brackets at the start too.
 - Credit doesn't excuse a conjecture, and the proof of a credited result is checked like any other.
 - A restatement comes from thm-restate, or is headed or titled like "Theorem \ref{a}, restated". Only
   the original can declare a conjecture or give credit. One titled "of Theorem \ref{a}" or "see Theorem

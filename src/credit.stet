@@ -17,7 +17,17 @@ pub fn is_credited(heading: [Piece], title: [Piece], body: [Piece]) -> Bool {
 
 fn gives_credit(pieces: [Piece]) -> Bool {
   words = " " + titles.words_of(prose.plain_text(pieces)).join(" ")
-  pieces.has(:citation) and not novelty_stems.any(stem => words.contains(" {stem}"))
+  pieces.has(:citation)
+    and not novelty_stems.any(stem => words.contains(" {stem}"))
+    and not pieces.split_where(piece => piece is :citation).any(part => names_a_question(part))
+}
+
+// As in "Conjecture of" or "Question 3.1 in". The other paper asked it, and this one answers it.
+fn names_a_question(pieces: [Piece]) -> Bool {
+  words = titles.words_of(prose.plain_text(pieces)).filter(word => not titles.is_number(word))
+  any at in 1..words.size {
+    words[at - 1] is "conjecture" | "question" | "problem" and words[at] is "of" | "in" | "from"
+  }
 }
 
 // The note in brackets that opens the body, or a citation that comes before any words.

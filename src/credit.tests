@@ -84,5 +84,6 @@ test "a citation gives no credit just when it's the source of what was asked" {
   )
 
   note = noun + number + link + ` \cite{w}`
-  expect needs_proof(each("[{note}]", "({note})")) == (is_asked and is_source)
+  start = each("[{note}]", "({note.replace("(a)", "a")})")  // A note ends at its first bracket.
+  expect needs_proof(start) == (is_asked and is_source)
 }

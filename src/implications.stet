@@ -152,14 +152,11 @@ fn introduces_part(before: [Term], after: [Term]) -> Bool {
   has_pause and (is_direction or (last is :word(word) and word != "and"))
 }
 
-// As "ii" and "P2" do.
-fn Term.names_item(self) -> Bool {
-  self is :word(word) and (is_item(word) or word.bytes.any(byte => byte.is_digit()))
-}
+fn Term.names_item(self) -> Bool { self is :word(word) and is_number(word) }
 
 // Whether the text after a reference begins with an item in brackets, or with punctuation.
 fn begins_with_pause(text: Str) -> Bool {
   rest = without_note(text)
-  (words_of(text[..text.size - rest.size]) is [word] and Term.word(word).names_item())
+  (words_of(text[..text.size - rest.size]) is [word] and is_number(word))
     or pause_marks.any(mark => rest.trim_start_chars(ascii_set(" $")).starts_with(mark))
 }

@@ -365,6 +365,9 @@ fn is_item(word: Str) -> Bool {
   word.size == 1 or word.bytes.all(byte => byte is 'i' | 'v' | 'x')
 }
 
+// This also takes in "12" and "p2".
+pub fn is_number(word: Str) -> Bool { is_item(word) or word.bytes.any(byte => byte.is_digit()) }
+
 // Some authors begin the proof itself with "(of Theorem \ref{a})".
 fn opening_subject(body: [Piece], headings: Headings) -> Subject? {
   start = try body.find_where(piece => not prose.is_blank([piece]))
