@@ -1334,3 +1334,28 @@ test "short places differ, name their own statements, and don't depend on the pa
     }
   })
 }
+
+test "an answer gets no credit, and acknowledgements make up no cycle" with scenarios {
+  lines: List<Text> = [
+    `\documentclass{amsart}` + usual_kinds,
+    "",
+    `\begin{document}`,
+    `\begin{theorem}[Conjecture of \cite{w}]\label{x}X.\end{theorem}`,
+    `\begin{theorem}[Question 3 in \cite{w}]\label{y}X.\end{theorem}`,
+    `\begin{theorem}[Catalan's conjecture, \cite{m}]\label{z}X.\end{theorem}`,
+    `\begin{theorem}\label{t}X.\end{theorem}`,
+    `\begin{corollary}\label{k}X.\end{corollary}\begin{proof}By \ref{t}.\end{proof}`,
+    `\section{Proof of Theorem \ref{t}}`,
+    "Easy.",
+    `\paragraph{Acknowledgements} We thank the referee for Corollary \ref{k}.`,
+    `\end{document}`,
+  ]
+
+  with_files([("paper.tex", lines)], () => {
+    expect run_command("paper.tex") == printed(1, [
+      "paper.tex:4: missing proof: Theorem x has no proof or credit",
+      "paper.tex:5: missing proof: Theorem y has no proof or credit",
+      "5 statements, 2 proofs, 1 citation: 2 missing proofs.",
+    ])
+  })
+}
