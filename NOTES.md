@@ -97,6 +97,8 @@ None.
 - A section headed "Proof of ..." counts for its running text, and not for the lemmas in it. That text
   is set aside if the section holds a proof environment for its subject that names the subject, follows
   a restatement of it, or is empty. Any other is a second proof.
+- A heading or an environment that's called just acknowledgements, in either spelling, singular or plural,
+  or `acks`, is no part of the "Proof of ..." section around it. What follows it in that section is.
 - `\ref{a}--\ref{c}` also cites the statements between them that have the same heading. So does
   `Lemmas \ref{a} to \ref{c}`, with a plural heading directly before it, and `\ref{a}--Lemma \ref{c}`,
   where the word is the heading of both. "Through" counts as a dash. A title proves all of a range.

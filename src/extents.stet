@@ -54,6 +54,7 @@ spec fn is_proof_section(blocks: [Block], attachments: [Attachment], index: Int)
 
 // A block's text counts for every proof environment that it's in. Only running text counts for a
 // section, and then for the nearest that's a proof, so the lemmas in a section stand on their own.
+// Acknowledgements count for no section around them.
 pub spec fn counts_for(blocks: [Block], attachments: [Attachment], index: Int, owner: Int) -> Bool {
   0 <= owner <= index < blocks.size
     and is_inside(blocks, index, owner)
@@ -61,7 +62,8 @@ pub spec fn counts_for(blocks: [Block], attachments: [Attachment], index: Int, o
       or (is_running_text(blocks, attachments, index)
         and is_proof_section(blocks, attachments, owner)
         and every nearer in owner + 1..index + 1 {
-          not (is_inside(blocks, index, nearer) and is_proof_section(blocks, attachments, nearer))
+          not (is_inside(blocks, index, nearer)
+            and (is_proof_section(blocks, attachments, nearer) or blocks[nearer].is_thanks))
         }))
 }
 
@@ -181,6 +183,7 @@ fn proofs_holding(
     blocks[index].form is :section(_) or lineage.any(outer => attachments[outer].basis is :running)
   if not is_running { return owners }
   sections = lineage.filter(outer => flags[outer] and blocks[outer].form is :section(_))
-  if sections.max() is some(nearest) { owners.push(nearest) }
+  nearest = sections.max() else return owners
+  if not lineage.any(outer => outer > nearest and blocks[outer].is_thanks) { owners.push(nearest) }
   owners
 }

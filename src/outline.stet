@@ -2,6 +2,7 @@
 import ./place { Place }
 import ./prose { Label, Prose }
 import ./roles { Role }
+import ./titles
 
 pub type Form =
   | statement(Role)
@@ -13,6 +14,9 @@ pub type Form =
 pub const section_depth = 2
 pub const paragraph_depth = 5
 
+// An environment of acknowledgements is kept as a section that's deeper than any heading.
+const environment_depth = 6
+
 pub data Block {
   form: Form,
   place: Place,
@@ -21,7 +25,8 @@ pub data Block {
   title: Prose = [],    // A section's heading, or what's in brackets after a \begin.
   body: Prose = [],     // This leaves out the blocks that are nested in it.
   parent: Size? = none,
-  offset: Size = 0,  // How many pieces of the parent's body come before it.
+  offset: Size = 0,         // How many pieces of the parent's body come before it.
+  is_thanks: Bool = false,  // It's a section of acknowledgements.
 }
 
 // All of a block's own prose, in the order in which it's printed.
@@ -113,10 +118,29 @@ pub fn Outline.end_sections(edit self, depth: Int = 0) {
 
 // In a proof, a heading is just part of the text.
 pub fn Outline.start_section(edit self, depth: Int, place: Place, take title: Prose) {
+  is_thanks = depth == environment_depth
+    or @form() == :section(environment_depth)
+    or names_thanks(prose.plain_text(title))
   @end_sections(depth)
   if @form() is :section(_) {
-    @open(Block { form: :section(depth), place, title })
+    @open(Block { form: :section(depth), place, title, is_thanks })
   } else {
     @body().append(title)
   }
+}
+
+// Whether a heading or an environment's name is that of acknowledgements.
+pub fn names_thanks(name: Str) -> Bool {
+  titles.words_of(name) is [word]
+    and (word == "acks" or word.trim_suffix("s") is "acknowledgement" | "acknowledgment")
+}
+
+pub fn Outline.start_thanks(edit self, place: Place) {
+  @start_section(environment_depth, place, [])
+}
+
+// Ends the environment and any heading in it, unless that's "Acknowledgements", which goes on.
+pub fn Outline.end_thanks(edit self) {
+  is_headed = names_thanks(prose.plain_text(@blocks[@current].title))
+  if @blocks[@current].is_thanks and not is_headed { @close() }
 }

@@ -44,7 +44,7 @@ fn Reader.expand_collector(edit self, edit input: Input, name: Str, code: Macro,
   printed = code.expand(edit input, call)
   contents =
     input.environment_body(name) else return @report(call.place, :unclosed("\\begin\{{name}}"))
-  @expander.enter(name, call.place)
+  @enter(name, call.place)
   input.put_back([expander.leaving(name, call.place)])
   for token in reverse printed {
     @expander.insert(

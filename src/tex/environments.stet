@@ -75,7 +75,7 @@ fn Reader.begin(edit self, edit input: Input, name: Str, token: Token) {
   // What \includecomment shows may be no group.
   is_block = @form_of(name) is not none
   is_included = visibility is :shown and definition is none and not is_block
-  @expander.enter(name, place, is_sure: not is_included)
+  @enter(name, place, is_sure: not is_included)
   if name.trim_suffix("*") == "restatable" { return @begin_restatable(edit input, name, place) }
 
   if not is_block {
@@ -93,6 +93,16 @@ fn Reader.begin(edit self, edit input: Input, name: Str, token: Token) {
   }
 
   @open_block(edit input, OpenEnvironment { name, place, is_bare: false }, printed)
+}
+
+fn Reader.enter(edit self, name: Str, place: Place, is_sure: Bool = true) {
+  @expander.enter(name, place, is_sure)
+  if outline.names_thanks(name) { @outline.start_thanks(place) }
+}
+
+// This comes after an environment's closing code.
+fn Reader.leave(edit self, name: Str) {
+  if outline.names_thanks(name) { @outline.end_thanks() }
 }
 
 // Drops what's left of commands such as \vskip 2pt, which would be taken for a title's first words.

@@ -52,7 +52,7 @@ fn Expander.follow_command(edit self, name: Str, place: Place) {
     "begingroup" => @open_group(:command, @fate_here(), place)
     "endgroup" => _ = @close_group(:command)
     "par" => {}
-    else => if name.strip_prefix(leaving_marker) is some(environment) {
+    else => if environment_left(name) is some(environment) {
       @leave(environment)
     } else {
       @next_braces = fate_in_argument(name)
@@ -81,6 +81,8 @@ pub fn Expander.leave(edit self, environment: Str) { _ = @close_group(:environme
 pub fn leaving(environment: Str, place: Place) -> Token {
   Token { kind: :command("{leaving_marker}{environment}"), place }
 }
+
+pub fn environment_left(command: Str) -> Str? { command.strip_prefix(leaving_marker) }
 
 // What's been defined stays, whatever closes later.
 pub fn Expander.forget_groups(edit self) { @groups.clear() }

@@ -94,6 +94,8 @@ fn Reader.read_token(edit self, edit input: Input, token: Token) {
     some(:hide_environment) => @hide(@spell_argument(edit input), token)
     some(:show_environment) => @show(@spell_argument(edit input))
     none if token.is_command("BODY") => input.put_back(replace(edit @collected, []))
+    none if token.kind is :command(name) and expander.environment_left(name) is some(left) =>
+      @leave(left)
     none if token.kind is :command(name) => @read_bare_environment(edit input, name, token.place)
     else => running_text.add_token(edit @outline.body(), edit @expander, edit input, token)
   }
