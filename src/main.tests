@@ -1359,3 +1359,11 @@ test "an answer gets no credit, and acknowledgements make up no cycle" with scen
     ])
   })
 }
+
+const sound_summary = "1 statement, 1 proof, 0 citations: nothing to report."
+
+test "a paper may end with \\enddocument" with scenarios {
+  with_paper([`\begin{document}`, stated("lemma", "a"), proved("Easy."), `\enddocument`], () => {
+    expect run_command("a.tex") == printed(0, [sound_summary])
+  })
+}
