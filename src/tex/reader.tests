@@ -794,3 +794,36 @@ test "a preamble that TeX does read counts, even in an included file" {
 
   expect references_in(source, [("b.tex", included)]).map(found => found[..1]) == ["a"]
 }
+
+const endings: List<Text> = [
+  `END `,
+  `\input{b}`,
+  `\subfile{c}`,
+  `\ifx\a\b END \fi`,
+  `\iftoggle{a}{END}{}`,
+  `\iffalse END \fi`,
+  `\def\stop{END}\stop `,
+  `\ref{x}`,
+  `\begin{lemma}`,
+]
+
+type Ending = Int where 0 <= it < endings.size
+
+test "a document ends alike, whichever way that's spelled" (drawn: List<Ending>, is_patched: Bool) {
+  patch = if is_patched { `\let\last\enddocument\def\enddocument{\clearpage\last}` } else { "" }
+  source = patch + `\begin{document}` + drawn.map(ending => endings[ending]).join("")
+  documents = [`\end{document}`, `\enddocument `].map(end => {
+    (b, c) = ("{end}\\ref\{y}", "\\begin\{document}{end}\\ref\{z}")
+    document_of(source.replace("END ", end).replace("END", end), [("b.tex", b), ("c.tex", c)])
+  })
+
+  expect documents[0] == documents[1]
+}
+
+test "code that only names \\enddocument ends nothing" {
+  code = each(`\g@addto@macro\enddocument{x}`, `\pretocmd{\enddocument}{x}{}{}`)
+  body = `\ref{a}\end{document}`
+  expect references_in(each(code + `\begin{document}`, `\begin{document}` + code) + body)
+    == ["a a.tex:1"]
+  expect problems_in(`\begin{document}` + code) == [`a.tex:1 \begin{document} is never closed`]
+}
