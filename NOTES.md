@@ -136,7 +136,8 @@ None.
 **LaTeX**
 - Nothing before `\begin{document}` is part of the paper, if there is one. `\includeonly` is ignored.
 - A `\begin{document}` with no `\end{document}` means that the paper was cut off. An `\end{document}`
-  or `\endinput` in a branch that TeX may skip is passed over.
+  or `\endinput` in a branch that TeX may skip is passed over. `\enddocument` is the same as
+  `\end{document}`, unless a brace after it shows that it's only being patched.
 - An included file that holds a whole document ends only itself. If labeled statements came before it,
   they aren't taken for a preamble. From its `\documentclass` to its `\begin{document}` it's skipped, unless
   `standalone` has the option `subpreambles`.

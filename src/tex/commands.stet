@@ -19,6 +19,7 @@ pub type Command =
   | include(IncludeStyle)
   | include_pages
   | end_input
+  | end_document
   | define(Syntax)
   | provide(Syntax)  // This defines a macro unless it's defined already.
   | copy_meaning
@@ -80,6 +81,7 @@ pub table command_named(name: Str) -> Command? {
   "subimport" or "subinputfrom" or "subincludefrom" => :include(:subimport)
   "includepdf"                               => :include_pages
   "endinput"                                 => :end_input
+  "enddocument"                              => :end_document
   "newcommand" or "renewcommand" or "DeclareRobustCommand" or "newrobustcmd" => :define(:latex)
   "def" or "gdef" or "edef" or "xdef"        => :define(:tex)
   "NewDocumentCommand" or "RenewDocumentCommand" or "DeclareDocumentCommand" => :define(:document)
@@ -126,7 +128,7 @@ pub fn is_skipper(token: Token) -> Bool { token.kind is :command("comment" | "ve
 // \def\part{\partial}.
 pub fn is_fixed(name: Str) -> Bool {
   match command_named(name) {
-    some(:begin | :end | :include(:plain) | :end_of_proof) => true
+    some(:begin | :end | :include(:plain) | :end_of_proof | :end_document) => true
     some(:define(_) | :provide(_) | :copy_meaning) => true
     else => name is "label" | "ref" | "cite"
   }

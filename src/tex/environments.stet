@@ -260,6 +260,13 @@ fn Reader.end_document(edit self, edit input: Input, place: Place) {
   }
 }
 
+// A patch may only name the command, as in \appto\enddocument{…} or \pretocmd{\enddocument}{…}.
+fn Reader.end_bare_document(edit self, edit input: Input, place: Place) {
+  next = input.peek()?.kind
+  is_named = next is some(:open) or (next is some(:close) and not @expander.is_undecided())
+  if @has_document and not is_named { @end_document(edit input, place) }
+}
+
 // Closes and reports all but the outermost `depth` environments.
 fn Reader.abandon_environments(edit self, depth: Size) {
   for open in @open_environments.split_off(depth) {

@@ -81,6 +81,7 @@ fn Reader.read_token(edit self, edit input: Input, token: Token) {
     } else {
       @file().is_finished = true
     }
+    some(:end_document) => @end_bare_document(edit input, token.place)
     some(:declare_theorem) => @declare_theorem(edit input, token)
     some(:declare_by_options) => @declare_by_options(edit input, token.place)
     some(:declare_box) => @declare_box(edit input)
