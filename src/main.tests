@@ -1367,3 +1367,10 @@ test "a paper may end with \\enddocument" with scenarios {
     expect run_command("a.tex") == printed(0, [sound_summary])
   })
 }
+
+test "a class may make the percent sign an ordinary character for a while" with scenarios {
+  with_paper([`\documentclass{journal}`, stated("lemma", "a"), proved("Easy.")], () => {
+    write_file("journal.cls", "\{\\catcode`\\%=12 \\gdef\\pct\{%}}\n")
+    expect run_command("a.tex") == printed(0, [sound_summary])
+  })
+}
