@@ -160,6 +160,8 @@ None.
 - The arguments of `\vspace`, `\color`, `\index` and the like aren't text, but those of an unknown
   command
   are. A `thebibliography` ends the section before it.
+- `\catcode` or `\@makeother` can make `%` an ordinary character, until its group or its file ends. A macro
+  can't do that, and no other character's code is followed.
 - A macro isn't expanded inside its own expansion. One that makes over 5 million tokens stops the run.
 - A macro with delimited parameters gets no arguments, so its `\ref{#1}` is an undefined label.
 - A class or a package that isn't beside the paper is taken to be part of TeX, and so is a missing file

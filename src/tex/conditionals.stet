@@ -84,13 +84,14 @@ fn enclose_choice(edit input: Input, name: Str, place: Place) -> Bool {
   true
 }
 
-// The commands that \ifx and \ifdefined look at are taken, so that they aren't expanded.
+// The commands that \ifx, \ifdefined and \ifnum look at are taken, so that they aren't run.
 fn outcome(name: Str, edit input: Input) -> Bool? {
   match name {
     "iftrue" => return true
     "iffalse" => return false
     "if" => if input.skip_character('0') and input.peek()?.kind is some(:space) { return false }
     "ifdefined" => _ = input.next()
+    "ifnum" => _ = input.next_if(token => token.is_command("catcode"))
     "ifx" => for _ in 0..2 { _ = input.next() }
     else => {}
   }

@@ -1,5 +1,5 @@
 // Records the paper's macros and expands them, so that what's left is text and known commands.
-part conditionals, groups, skipping
+part conditionals, groups, percent, skipping
 
 import ../place { Place }
 import ../problem { Problem }
@@ -26,6 +26,7 @@ pub type Expander {
   expanded: Size = 0,
   pub is_in_class: Bool = false,     // A class is being read, or a file that it loads.
   pub may_have_ended: Bool = false,  // TeX may have left an open file at an \endinput.
+  pub has_comments: Bool = true,     // A % begins a comment.
 }
 
 pub fn Expander.new() -> Expander { Expander {} }
@@ -34,6 +35,7 @@ pub fn Expander.new() -> Expander { Expander {} }
 pub fn Expander.next(edit self, edit input: Input) -> Token? {
   loop {
     if input.is_at_source() { @expanded = 0 }
+    input.set_comments(@has_comments)
     var token = input.next() else {
       @next_braces = :undone
       return none
@@ -61,6 +63,7 @@ pub fn Expander.next(edit self, edit input: Input) -> Token? {
       some(:define(syntax)) => @define(edit input, token, syntax, replaces: true)
       some(:provide(syntax)) => @define(edit input, token, syntax, replaces: false)
       some(:copy_meaning) => @copy_meaning(edit input, token)
+      none if token.kind is :command("catcode" | "@makeother") => @set_category(edit input, token)
       else => {
         @follow_group(token)
         return token

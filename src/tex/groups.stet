@@ -14,6 +14,7 @@ type Group {
   opener: Opener,
   fate: Fate,
   place: Place,
+  had_comments: Bool,
   meanings: Map<Text, Meaning?> = Map(),
   environments: Map<Text, Environment> = Map(),
 }
@@ -88,7 +89,7 @@ pub fn environment_left(command: Str) -> Str? { command.strip_prefix(leaving_mar
 pub fn Expander.forget_groups(edit self) { @groups.clear() }
 
 fn Expander.open_group(edit self, take opener: Opener, fate: Fate, place: Place) {
-  @groups.push(Group { opener, fate, place })
+  @groups.push(Group { opener, fate, place, had_comments: @has_comments })
 }
 
 // Closes the last group that began this way, and any that were left open inside it.
@@ -101,6 +102,7 @@ fn Expander.close_group(edit self, opener: Opener) -> Fate? {
 
 // What outlasts a group is set again, so that the group around it can undo that.
 fn Expander.undo(edit self, group: Group) {
+  @has_comments = group.had_comments
   for name, outer in group.meanings {
     inner: Meaning? = @meanings.get(name)
     if outer is some(meaning) { @meanings[name] = meaning } else { @forget(name) }

@@ -21,7 +21,7 @@ fn Reader.read_source(edit self, source: Source, folder: Str) {
 
   outer_conditionals = @expander.open_conditionals()
   @open_files.push(OpenFile { identity: source.identity, folder, outer_conditionals })
-  may_have_ended = @expander.may_have_ended
+  (may_have_ended, has_comments) = (@expander.may_have_ended, @expander.has_comments)
   var input = Input.of_file(source.name, source.contents)
   while not @is_finished and not @file().is_finished {
     {
@@ -35,6 +35,7 @@ fn Reader.read_source(edit self, source: Source, folder: Str) {
 
   @expander.close_conditionals(outer_conditionals)
   @expander.may_have_ended = may_have_ended
+  @expander.has_comments = has_comments
   _ = @open_files.pop()
 }
 

@@ -77,6 +77,8 @@ pub fn Input.environment_body(edit self, name: Str) -> List<Token>? {
   none
 }
 
+pub fn Input.set_comments(edit self, has_comments: Bool) { @lexer.has_comments = has_comments }
+
 // Whether the next token comes straight from a file.
 pub fn Input.is_at_source(self) -> Bool { @is_file and @pending.is_empty() }
 

@@ -44,6 +44,7 @@ pub type Lexer {
   at: Size = 0,
   line: Int = 1,
   state: State = :line_start,
+  pub has_comments: Bool = true,
 }
   // Whatever is skipped, be it a comment, a listing or an address, its lines are counted.
   claim @at <= @text.size and @line == 1 + @text.bytes[..@at].count(byte => byte == '\n')
@@ -81,7 +82,7 @@ fn Lexer.kind_of(edit self, first: Char) -> Kind? {
     '\\' => @command()
     '{' => :open
     '}' => :close
-    '%' => {
+    '%' if @has_comments => {
       _ = @skip_past("\n")
       @state = :line_start
       none

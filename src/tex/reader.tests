@@ -863,7 +863,7 @@ test "a percent sign begins a comment just where it does in TeX" (acts: List<Cat
       }
     }
 
-    source.add("x%\\ref\{{at}}\n")
+    source.add(" x%\\ref\{{at}}\n")
     if not is_comment { shown.push("{at} a.tex:{at + 1}") }
   }
 

@@ -18,8 +18,9 @@ pub fn Expander.skips(edit self, name: Str, place: Place) -> Bool {
 
 // Runs the code apart from the open groups and conditionals, and undoes what it sets.
 fn Expander.try_opening(edit self, code: Macro, place: Place) -> Bool {
-  groups = replace(edit @groups, [Group { opener: :environment(""), fate: :undone, place }])
+  groups = replace(edit @groups, [])
   branches = replace(edit @branches, [:taken])
+  @enter("", place)
 
   // A copy of the verbatim package may be beside the paper, and its code can't be followed.
   for name in ["comment", "verbatim"] {
