@@ -1374,3 +1374,32 @@ test "a class may make the percent sign an ordinary character for a while" with 
     expect run_command("a.tex") == printed(0, [sound_summary])
   })
 }
+
+test "a formula of commands is a proof, with a class that defines % and a bare end" with scenarios {
+  files: List<(Str, List<Text>)> = [
+    (
+      "paper.tex",
+      [
+        `\documentclass{journal}` + usual_kinds,
+        "",
+        `\begin{document}`,
+        `\begin{lemma}\label{a}X.\end{lemma}\begin{proof}\begin{align}\alpha\le\beta\end{align}\end{proof}`,
+        `\begin{theorem}\label{t}X.\end{theorem}\begin{proof}By \lem{a}.\end{proof}`,
+        `\enddocument`,
+      ],
+    ),
+    (
+      "journal.cls",
+      [
+        "\{\\catcode`\\%=12 \\gdef\\pct\{%}}",
+        `\newcommand{\lem}[1]{Lemma~\ref{#1}}`,
+        `% \renewcommand{\lem}[1]{a lemma}`,
+      ],
+    ),
+  ]
+
+  with_files(files, () => {
+    expect run_command("paper.tex")
+      == printed(0, ["2 statements, 2 proofs, 1 citation: nothing to report."])
+  })
+}
