@@ -407,3 +407,24 @@ test "what isn't acknowledgements stays a part of the proof" {
   expect citations([statements, text + ` By \ref{a}.`]) == ["t>a@2"]
   expect citations([statements, proved(`\begin{acks}\ref{a}\end{acks}`)]) == ["t>a@2"]
 }
+
+test "a formula is a proof just if it prints more than a placeholder or the closing mark" {
+  formula = each(
+    each(`\[X\]`, `\(X\)`, `\ensuremath{X}`, `\[\ensuremath{}X\]`, `\begin{own}X\end{own}`),
+    `\begin{E}X\end{E}`.replace("E", each("equation", "align*", "gather", "multline", "eqnarray")),
+    `\begin{equation*}\begin{split}X\end{split}\end{equation*}`,
+  )
+
+  (content, prints) = each(
+    (each(`\alpha\le\beta`, `\frac{\pi}{\tau}`, `\Hom\to\End`, `\{\}`, `\own@rule`), true),
+    (each("", `\label{e}`, `\nonumber\\\notag`, `\,\quad`, `\dots`, `\text{}`, `\Box`), false),
+  )
+
+  text = `\noindent` + formula.replace("X", content + each("", `\qedhere`)) + `\medskip`
+  lines = [
+    `\newenvironment{own}{\equation}{\endequation}` + stated("lemma", "a") + `\[\alpha`,
+    each(proved(text), `\section{Proof of \ref{a}}` + text),
+  ]
+
+  expect unproved(lines).is_empty() == prints
+}
