@@ -90,6 +90,8 @@ None.
   and may have a note in brackets after it.
 - An empty proof is a missing one, and so is a "Proof of ..." section with no running text. A sketch
   is a proof. A `\qed` in a statement isn't.
+- A formula is text even if it's made only of commands. Without dollar signs, one that has just spacing,
+  labels, dots or a closing mark such as `\qedhere` isn't.
 - A joint proof may name any of its subjects. Each of them depends on all else that it cites.
 - What's inside a nested claim or proof counts for the proofs around it too. Such a claim shares the
   declared conjectures of what they prove, and its proof may name that freely, even to use it. If its

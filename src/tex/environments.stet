@@ -97,11 +97,13 @@ fn Reader.begin(edit self, edit input: Input, name: Str, token: Token) {
 
 fn Reader.enter(edit self, name: Str, place: Place, is_sure: Bool = true) {
   @expander.enter(name, place, is_sure)
+  if is_formula(name) { @is_in_formula = true }
   if outline.names_thanks(name) { @outline.start_thanks(place) }
 }
 
 // This comes after an environment's closing code.
 fn Reader.leave(edit self, name: Str) {
+  if is_formula(name) { @is_in_formula = false }
   if outline.names_thanks(name) { @outline.end_thanks() }
 }
 
@@ -160,6 +162,7 @@ fn Reader.open_block(edit self, edit input: Input, take open: OpenEnvironment, p
     block.heading.append(@take_references("the{open.name}", open.place))
   }
 
+  @is_in_formula = false
   @outline.open(block)
   @open_environments.push(open)
 }

@@ -1,5 +1,5 @@
 // Reads a paper's LaTeX from start to end, and builds its outline.
-part collectors, environments, includes, theorems
+part collectors, environments, formulas, includes, theorems
 
 import ../outline { Block, Form, Outline }
 import ../place { Place }
@@ -37,6 +37,7 @@ type Reader {
   open_documents: List<Place> = [],
   has_document: Bool = false,
   reads_inner_preambles: Bool = false,  // The standalone package has an option for that.
+  is_in_formula: Bool = false,
   is_finished: Bool = false,
 }
 
@@ -67,6 +68,7 @@ fn Reader.read_token(edit self, edit input: Input, token: Token) {
       @expander.enter("section", token.place)
       title = @prose_of(tokens)
       @expander.leave("section")
+      @is_in_formula = false
       @outline.start_section(depth, token.place, title)
     }
     some(:include(style)) => @include(edit input, style, token.place)
@@ -97,7 +99,10 @@ fn Reader.read_token(edit self, edit input: Input, token: Token) {
     none if token.is_command("BODY") => input.put_back(replace(edit @collected, []))
     none if token.kind is :command(name) and expander.environment_left(name) is some(left) =>
       @leave(left)
-    none if token.kind is :command(name) => @read_bare_environment(edit input, name, token.place)
+    none if token.kind is :command(name) => {
+      @follow_formula(edit input, name, token.place)
+      @read_bare_environment(edit input, name, token.place)
+    }
     else => running_text.add_token(edit @outline.body(), edit @expander, edit input, token)
   }
 }
