@@ -418,6 +418,7 @@ test "a premise isn't proved even if the conclusion could be taken for it" {
     (`Proof that Zorn implies the proposition`, "tqp"),
     (`Proof that Proposition \ref{p} implies \cref{p,t}`, "qp"),
     (`Proof of \cref{t} $\Leftarrow$ \cref{p}`, "qp"),
+    (`Proof of \cref{p} $\to$ part (i) of Theorem \ref{t}`, "qp"),
     (`Proof that Proposition \ref{p}(ii) implies (i)`, "tqp"),
     (`Proof of Proposition \ref{p}(ii) $\Rightarrow$ the bound`, "tqp"),
   )

@@ -83,7 +83,8 @@ fn with_arrows_spelled(terms: [Term], title: [Piece], catalog: Catalog) -> List<
   var spelled = copy sides[0], follows_statement = false
   for at, word in terms.filter_map(term => if term is :symbol(word) { word } else { none }) {
     follows_statement = follows_statement or names_statement(sides[at], catalog)
-    if follows_statement and begins_with_statement(sides[at + 1], names, catalog) {
+    is_adjacent = sides[at].last() is some(:reference(_))
+    if follows_statement and begins_with_statement(sides[at + 1], is_adjacent, names, catalog) {
       spelled.push(:word(word))
     }
 
@@ -93,12 +94,20 @@ fn with_arrows_spelled(terms: [Term], title: [Piece], catalog: Catalog) -> List<
   spelled
 }
 
-fn begins_with_statement(terms: [Term], names: Set<Text>, catalog: Catalog) -> Bool {
+// If the arrow comes straight after a reference, words such as "part (i) of" may lead up to it.
+fn begins_with_statement(
+  terms: [Term],
+  allows_lead: Bool,
+  names: Set<Text>,
+  catalog: Catalog,
+) -> Bool {
   claimed = without_premises(terms)
-  if claimed.first_where(term => not (term.is_in(names) or term.is_word("the")))
-      is some(:reference(label)) {
-    return catalog.statement_labeled(label.name) is not none
-  }
+  first = claimed.first_where(term => {
+    is_lead = allows_lead and term is :word(word) and word != "and"
+    not (is_lead or term.is_in(names) or term.is_word("the"))
+  })
+
+  if first is some(:reference(label)) { return catalog.statement_labeled(label.name) is not none }
 
   is_result_named(key_of(claimed), catalog)
 }
