@@ -45,10 +45,13 @@ pub fn Submission.new(root: Path, folder: Path) -> Submission {
 // A file's name as seen from the main file's folder. The file is in `folder`, which may be
 // anywhere.
 pub fn Submission.local_name(self, file: Str, folder: Path) -> Text {
+  @way_to(as_prefix(io.real_path(folder)) + own_name(file))
+}
+
+fn Submission.way_to(self, real_path: Str) -> Text {
   here = @real_root + @way_down
-  there = as_prefix(io.real_path(folder))
-  common = here.common_prefix(there).cut_last('/').0.size + 1
-  "../".repeat(here[common..].count("/")) + there[common..] + own_name(file)
+  common = here.common_prefix(real_path).cut_last('/').0.size + 1
+  "../".repeat(here[common..].count("/")) + real_path[common..]
 }
 
 fn as_prefix(folder: Str) -> Text { "{folder.trim_suffix("/")}/" }
@@ -102,6 +105,9 @@ pub Submission is Sources {
       return :unreadable(if @real_root == "/" { across_top } else { outside })
     }
 
-    :found(Source { ..source, local_name: tidy_name })
+    // As it's written, parts/../a.tex would seem to be another file than a.tex.
+    is_winding = tidy_name.contains("../") and own_name(source.identity) == own_name(tidy_name)
+    local_name: Text = if is_winding { @way_to(source.identity) } else { tidy_name }
+    :found(Source { ..source, local_name })
   }
 }

@@ -60,3 +60,12 @@ test "a file that's anywhere has a name as seen from the paper's folder" {
 
   expect Submission("work", "work/paper").local_name("any/d.txt", folder) == "{way}d.txt"
 }
+
+test "a way round by .. is no part of a file's name as seen from the paper's folder" {
+  (name, local_name) = each(
+    (each("parts/a.tex", "parts/../parts/a.tex", "../paper/parts/a.tex"), "parts/a.tex"),
+    (each("../common.tex", "parts/../../common.tex"), "../common.tex"),
+  )
+
+  expect opened("work", name) is :found(source) and source.local_name == local_name
+}
