@@ -7,8 +7,8 @@ const formula_environments: List<Text> = [
 
 // These print nothing, or just a placeholder or the mark that ends a proof.
 const blank_commands = `\ , : ; ! > / quad qquad enspace thinspace space hfil hfill strut par `
-  + "mathstrut nonumber notag eqno leqno displaybreak allowbreak displaystyle textstyle scriptstyle "
-  + "relax protect ignorespaces global expandafter begingroup endgroup bgroup egroup "
+  + "mathstrut nonumber notag eqno leqno displaybreak allowbreak displaystyle textstyle "
+  + "scriptstyle relax protect ignorespaces global expandafter begingroup endgroup bgroup egroup "
   + "dots ldots cdots vdots Box square blacksquare qedsymbol popQED"
 
 const blanks: Set<Text> = Set.of(blank_commands.words().map(name => copy name))
