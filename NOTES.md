@@ -1,7 +1,10 @@
 # Notes
 
 ## Open questions about the spec
-None.
+1. **Is `[Proof of Theorem \ref{t}, (i) $\Rightarrow$ (ii)]` a proof of the theorem?** The theorem comes
+   before "implies", but the premise is (i), so it's still taken for one. That needs punctuation after the
+   reference, or an item on each side of the arrow, and no "that" before it. A bare `[Proof of Theorem
+   \ref{t} $\Rightarrow$]` is only a mention, though it may mean one direction.
 
 ## Rules that must always hold
 1. Every result that takes part in a circular argument is reported, and no circle is made up.
@@ -51,8 +54,7 @@ None.
   in `[Gauss]`, gives no credit.
 - A citation gives no credit beside words such as "improves" or "extension of", even in a name like
   "Generalized Stokes theorem".
-- Nor does it if "conjecture", "question" or "problem" comes directly before "of", "in" or "from", with or
-  without a number between. That goes for a note in brackets at the start too.
+- A note in brackets at a statement's start is like a title, so `(Conjecture of \cite{w})` gives no credit.
 - Credit doesn't excuse a conjecture, and the proof of a credited result is checked like any other.
 - A restatement comes from thm-restate, or is headed or titled like "Theorem \ref{a}, restated". Only
   the original can declare a conjecture or give credit. One titled "of Theorem \ref{a}" or "see Theorem
@@ -82,8 +84,7 @@ None.
   words. If it names no statement, the title is only a mention. In a chain, just the last is proved.
 - `\Rightarrow` always means "implies". Between two statements `\to` and `\rightarrow` do too, and
   `\Leftarrow` means "from".
-- An arrow that's set apart from the subject only says which part is proved, as in "Proof of Theorem
-  \ref{t}, (i) implies (ii)". One between two items of a statement proves that statement.
+- An implication between the labels of two items in one statement proves that statement.
 - A joint title lists its subjects with "and" or commas. Each may be named by a known heading or one of
   the paper's own, after words with capitals, as in "Key Lemma". Any other word ends the list, and
   what follows is cited, since a wrong guess would hide a missing proof. Each subject needs a `\ref`,
@@ -99,8 +100,7 @@ None.
 - A section headed "Proof of ..." counts for its running text, and not for the lemmas in it. That text
   is set aside if the section holds a proof environment for its subject that names the subject, follows
   a restatement of it, or is empty. Any other is a second proof.
-- A heading or an environment that's called just acknowledgements, in either spelling, singular or plural,
-  or `acks`, is no part of the "Proof of ..." section around it. What follows it in that section is.
+- What follows a section's acknowledgements, under a new heading or after their environment, is its text again.
 - `\ref{a}--\ref{c}` also cites the statements between them that have the same heading. So does
   `Lemmas \ref{a} to \ref{c}`, with a plural heading directly before it, and `\ref{a}--Lemma \ref{c}`,
   where the word is the heading of both. "Through" counts as a dash. A title proves all of a range.

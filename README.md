@@ -24,7 +24,7 @@ belongs to no statement, a paper that's cut off, or a file that can't be read or
 |-|-|
 | `--map` | Lists every statement and what its proof cites, before the findings |
 | `--json` | Prints the map and the findings as JSON, in the form of `Export` in src/export.stet |
-| `--short` | Writes each place with its file's own name and no folders, as `proofs.tex:6` |
+| `--short` | Writes each place without its folders, as `proofs.tex:6`, unless two files share that name |
 | `--decisions FILE` | Applies an editor's decisions from FILE, which may be anywhere |
 | `--root DIR` | Allows included files anywhere in DIR. Otherwise they have to be in or below the paper's folder |
 | `--result ENV`, `--conjecture ENV`, `--given ENV` | Says that an environment needs a proof, is a conjecture, or is neither |
@@ -37,8 +37,8 @@ or the command line or the file of decisions is wrong, and 3 if the output could
 wrote, nor a message on standard error. Apart from decisions that use a short place, it changes no finding,
 no order and no exit code.
 
-A chain always gives the exact file of each step. So if a step is in a file whose name another has too,
-the files of that name keep the fewest folders that tell them apart, as in `ch1/proofs.tex:6`.
+Files that share a name always keep the fewest folders that tell them apart. They're written as seen from
+the main file's folder, as in `proofs.tex:6` and `ch2/proofs.tex:6`, so renaming that folder changes no place.
 
 ## An editor's decisions
 A sound paper can fail on a passing remark or an evident corollary. An editor can keep rulings in a file,
@@ -56,7 +56,8 @@ one on each line, and use it again on each revision. With these the example has 
 
 A name is any label that stands for the statement. One with no label goes by its place as the report
 prints it, such as `{paper.tex:6}`, unless another with no label shares that place. A short place lasts
-into the next revision's folder, but only works with `--short`. A full place always works, and comes first.
+into the next revision's folder, but only works with `--short`. A full place works too, unless the
+report prints that very text as the place of another statement with no label.
 
 Blank lines and those that begin with `#` are skipped. Any other line that isn't a decision with a reason
 is named on standard error, and there's no report. No decision clears a source problem.
@@ -78,18 +79,35 @@ ends with `decisions`, which lists the stale ones too, and has the links last in
   paper.
 - **References:** `\ref`, `\eqref`, `\cref`, `\autoref`, `\hyperref` and the like, ranges of them, and
   macros made with `\newcommand`, `\def`, `\let` or `\NewDocumentCommand`. It skips comments,
-  verbatim text and `\iffalse`. Where it can't tell which branch TeX would take, it reads both.
+  verbatim text, `\iffalse` and the preamble of an included document. Where it can't tell which branch TeX
+  would take, it reads both, and it only skips an environment that TeX is sure to skip.
 - **Statements:** the usual environments, and any from `\newtheorem`, `\declaretheorem`,
   `\newtcbtheorem` or `\NewEnviron`. A restatement counts as the statement that it repeats.
 - **Proofs:** environments such as `proof` and `proofof`. Each belongs to the statement that its title
   names, as in `[Proof of Theorem~\ref{main}]`, or else to the one before it. A section with such a
-  heading is a proof too.
-- **Credit:** `\begin{theorem}[\cite{wiles}]` needs no proof.
+  heading is a proof too, apart from its acknowledgements. `[Proof that A implies B]` proves only B.
+- **Credit:** `\begin{theorem}[\cite{wiles}]` needs no proof, but `[Conjecture of \cite{w}]` does.
 - **Conjectures:** a result declares one by referring to it in its own statement.
 
 It isn't TeX, and doesn't know printed numbers, so it can't follow a typed "by Lemma 2.3". A proof
 that's only marked by `\textbf{Proof.}` or `\paragraph` is reported as missing. The paper has to
 be a file, and not a pipe. NOTES.md has the finer rules.
+
+### Two rules that go by words alone
+**A title gives no credit** if "conjecture", "question" or "problem" comes directly before "of", "in" or
+"from", with or without a number such as 3.1, IV or B between.
+- Other wordings still get credit, though the result may be this paper's answer: `[Wiles's conjecture
+  \cite{w}]`, `[Question posed in \cite{w}]`, `[Problems of \cite{w}]` and `[{\cite[Question 3]{w}}]`.
+- A known theorem loses its credit if it's named that way, as `[Poincaré conjecture in dimension 3,
+  \cite{p}]` is. An editor's `credit` restores it.
+
+**Acknowledgements are no part of a "Proof of ..." section** if they're a subsection, a paragraph or an
+environment that's called just that, in either spelling, singular or plural, or `acks`.
+- Any other thanks still count as the proof's text, and so can make up a cycle or hide that it's empty:
+  "Thanks", "Acknowledgements and funding", a bare `\textbf{Acknowledgements.}` or an unknown command such
+  as `\acknowledgments`. So do acknowledgements inside a proof environment.
+- Such a heading lasts until the next one that's no deeper, so a proof that goes on below it with no
+  heading of its own loses those references.
 
 ## How a flawed paper can still pass
 **A dependency isn't seen** if:
@@ -104,10 +122,11 @@ be a file, and not a pipe. NOTES.md has the finer rules.
 - It's inside a range that's written another way, such as "Lemmas \ref{a}, ..., \ref{c}".
 
 **A missing proof isn't noticed** if:
-- The result has a `\cite` in its title or at its start, whatever the other paper says.
+- The result has a `\cite` in its title or at its start that gives credit, whatever the other paper says.
 - Something with text in it is taken for the proof. That may be a sketch, the proof of one case, or a
   section that's headed as its proof and only introduces it or proves its other subjects.
-- A title has the form of a proof's but means something else, as `[Lemma \ref{a} applied]` does.
+- A title has the form of a proof's but means something else, as `[Lemma \ref{a} applied]` does. So
+  does one whose implication is put another way, such as "gives", or `\to` with no statement after it.
 - A proof that names no subject was meant for something other than the result before it. "Proof of the
   bound from Theorem \ref{a}" names none.
 - The result has an unknown heading, and is declared in the `definition` or `remark` style.
@@ -123,6 +142,9 @@ mention may have become a real use, or another statement with no label may have 
   `\NewDocumentEnvironment` with its contents as an argument.
 - A macro makes its reference through `\csname` or LaTeX's private commands, or has two possible
   definitions that refer to different labels. Only one of those is followed.
+- A branch that TeX may skip drops an argument of a macro that isn't defined before it, or does so through
+  another macro.
+- A proof environment tests for an empty title in an unusual way, such as by measuring it.
 - A definition is only local because it's in a formula or a table's cell, or an unknown command
   redefines a reference macro for good.
 - An included file is cut off between two statements.
@@ -139,8 +161,10 @@ From there it's proved that:
 - A range also cites the statements inside it that have the same heading as its ends. That's only so if
   each end is named by the very first label in its statement, counting those of equations and items.
 - A nested claim or proof counts for the proof environments around it. An empty proof counts for nothing.
+- No proof is given to a statement that was found to be a premise of its title. Finding those is only tested.
 - A "Proof of ..." section counts for its running text, and for any part whose title only mentions a
-  result. It doesn't count at all if it holds either of these:
+  result, but not for what was recognized as acknowledgements. It doesn't count at all if it holds either
+  of these:
   - a proof environment for its subject that names it, follows its restatement or is empty;
   - a subsection that proves one of its subjects, but doesn't have the same list of them.
 - A proof environment that belongs to no statement and no other proof is reported. So is an undefined
@@ -167,9 +191,11 @@ From there it's proved that:
   with a warning. The JSON reads back as exactly the verdict, statements, citations, findings,
   problems and decisions, with their places shortened if that's asked for.
 - **`--short` finds the same,** in the same order and with the same verdict, unless it changes how a
-  decision is ruled on. A name that stands for a statement without it stands for the same one with it.
-- Under `--short`, a file that holds a step of a chain is named differently from every other file that
-  was read. Keeping the list of those files is only tested.
+  decision is ruled on. A name that stands for a statement without it stands for the same one with it,
+  unless it's no label, and is the printed place of a statement that has none.
+- Under `--short`, two files whose names differ as seen from the main file's folder are named differently,
+  and how they're named depends on nothing else about where they are. Keeping the list of files with those
+  names, the file of decisions among them, is only tested. The text report shows all control characters alike.
 
 Two things are proved about reading the LaTeX. The test that each file is put to refuses any with a
 zero byte or a PDF 1.x header. And the count of lines never slips, whatever is skipped.
@@ -189,13 +215,14 @@ The rest is only tested:
 - Reading the file of decisions, which statement each name there stands for, and which message a stale
   decision gets.
 - The wording of each line with its name and place, the summary, `--map`, and the JSON's places of proofs.
-- That `--short` takes out every folder that it should and nothing else, and that a decision with no short
-  place is ruled on as it is without it.
+- That `--short` takes out every folder that it should and nothing else, that a place as printed names its
+  statement, and that a decision with no short place is ruled on as it is without it.
 - That the paper can't have a file outside the root read.
 
 Generated papers are compared with a model that never sees their LaTeX. They mix joint, nested,
 restated and section proofs across many files, with their macros in the preamble, a package or a class.
 They're also run with generated decisions, with `--short`, and with a file missing, in UTF-16 or cut off.
-Settings in nested groups are compared with a model of TeX's rules, though never with TeX itself. A script
+Settings in nested groups, switched environments and the meaning of `%` are compared with models of TeX's
+rules, though never with TeX itself. Generated preambles of included documents must change nothing. A script
 checks a 12 MB book of 20,000 lemmas, alone and with 40,000 decisions, and both again with `--short`. Each
 takes about a second or less.
