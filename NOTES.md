@@ -1,11 +1,5 @@
 # Notes
 
-## Open questions about the spec
-1. **Is `[Proof of Theorem \ref{t}, (i) $\Rightarrow$ (ii)]` a proof of the theorem?** The theorem comes
-   before "implies", but the premise is (i), so it's still taken for one. That needs punctuation after the
-   reference, or an item on each side of the arrow, and no "that" before it. A bare `[Proof of Theorem
-   \ref{t} $\Rightarrow$]` is only a mention, though it may mean one direction.
-
 ## Rules that must always hold
 1. Every result that takes part in a circular argument is reported, and no circle is made up.
 2. Only a reference inside a proof, or an editor's `link`, is a dependency. Only an editor's `ignore`
@@ -85,6 +79,9 @@
 - `\Rightarrow` always means "implies". Between two statements `\to` and `\rightarrow` do too, and
   `\Leftarrow` means "from".
 - An implication between the labels of two items in one statement proves that statement.
+- `[Proof of Theorem \ref{t}, (i) $\Rightarrow$ (ii)]` proves the theorem, since its premise is (i). That
+  needs punctuation after the reference, or an item on each side of the arrow, and no "that" before it. A
+  bare `[Proof of Theorem \ref{t} $\Rightarrow$]` only mentions it.
 - A joint title lists its subjects with "and" or commas. Each may be named by a known heading or one of
   the paper's own, after words with capitals, as in "Key Lemma". Any other word ends the list, and
   what follows is cited, since a wrong guess would hide a missing proof. Each subject needs a `\ref`,
