@@ -6,8 +6,12 @@ const example_paper: [u8] = embed "../example/paper.tex"
 const example_appendix: [u8] = embed "../example/appendix.tex"
 const example_decisions: [u8] = embed "../example/decisions.txt"
 
-fn with_paper(lines: [Str], scene: fn()) {
-  scenarios.run(main, autostart: false, files: [("a.tex", lines.join("\n").bytes)], scene)
+// Runs a scene on a machine with these files, each given by its lines.
+fn with_files(written: [(Str, [Str])], scene: fn()) {
+  texts = written.map(((_, lines)) => lines.join("\n"))
+  var files = List<(Str, [u8])>()
+  for at, (name, _) in written { files.push((name, texts[at].bytes)) }
+  scenarios.run(main, autostart: false, files: files, scene)
 }
 
 fn printed(exit_code: Int, lines: [Str]) -> CommandResult {
@@ -15,7 +19,7 @@ fn printed(exit_code: Int, lines: [Str]) -> CommandResult {
 }
 
 test "a sound paper exits with 0" with scenarios {
-  with_paper([stated("lemma", "a"), proved(`\ref{a}`)], () => {
+  with_files([("a.tex", [stated("lemma", "a"), proved(`\ref{a}`)])], () => {
     expect run_command("a.tex")
       == printed(0, ["1 statement, 1 proof, 0 citations: nothing to report."])
   })
@@ -31,7 +35,7 @@ test "each kind of finding is shown with its chain" with scenarios {
     `\begin{corollary}\end{corollary}`,
   ]
 
-  with_paper(lines, () => {
+  with_files([("a.tex", lines)], () => {
     expect run_command("a.tex") == printed(1, [
       "a.tex:2: circular argument: Theorem a depends on itself",
       "  a.tex:3: the proof of Theorem a cites Lemma b",
@@ -48,7 +52,7 @@ test "each kind of finding is shown with its chain" with scenarios {
 }
 
 test "a paper that can't be read in full exits with 2" with scenarios {
-  with_paper([stated("lemma", "a"), `\begin{proof} x`], () => {
+  with_files([("a.tex", [stated("lemma", "a"), `\begin{proof} x`])], () => {
     expect run_command("a.tex") == printed(2, [
       `a.tex:2: source problem: \begin{proof} is never closed`,
       "1 statement, 1 proof, 0 citations: 1 source problem.",
@@ -92,7 +96,7 @@ test "a PDF, an archive or a file in UTF-16 is never sound, given or included" w
 
 test "a file with no sign of a paper in it is never sound" with scenarios {
   text = each("", "<p>Lemma 1.</p>", `{\rtf1\ansi Lemma 1.}`, `\newtheorem{lemma}{Lemma}`)
-  with_paper([text], () => {
+  with_files([("a.tex", [text])], () => {
     expect run_command("a.tex") == printed(2, [
       `a.tex:1: source problem: this isn't a LaTeX paper: it has no \begin{document}, section, `
         + "statement or proof",
@@ -103,14 +107,17 @@ test "a file with no sign of a paper in it is never sound" with scenarios {
 }
 
 test "a paper that states no results is sound" with scenarios {
-  with_paper([each(`\begin{document} A survey. \end{document}`, `\section{A survey}`)], () => {
-    expect run_command("a.tex")
-      == printed(0, ["0 statements, 0 proofs, 0 citations: nothing to report."])
-  })
+  with_files(
+    [("a.tex", [each(`\begin{document} A survey. \end{document}`, `\section{A survey}`)])],
+    () => {
+      expect run_command("a.tex")
+        == printed(0, ["0 statements, 0 proofs, 0 citations: nothing to report."])
+    },
+  )
 }
 
 test "a paper that only wraps a PDF is never sound" with scenarios {
-  with_paper([`\begin{document}\includepdf[pages=-]{b.pdf}\end{document}`], () => {
+  with_files([("a.tex", [`\begin{document}\includepdf[pages=-]{b.pdf}\end{document}`])], () => {
     expect run_command("a.tex") == printed(2, [
       `a.tex:1: source problem: can't include "b.pdf": a PDF's pages can't be checked`,
       "0 statements, 0 proofs, 0 citations: 1 source problem.",
@@ -130,13 +137,13 @@ test "a byte-order mark, Latin-1 or a comment about PDF is no obstacle" with sce
 }
 
 test "a label can't send control codes to the terminal" with scenarios {
-  with_paper([stated("lemma", "a\u{1b}[2J")], () => {
+  with_files([("a.tex", [stated("lemma", "a\u{1b}[2J")])], () => {
     expect run_command("a.tex").stdout.starts_with("a.tex:1: missing proof: Lemma a\u{fffd}[2J ")
   })
 }
 
 test "a reader that goes away ends the tool with 141" with scenarios {
-  with_paper([], () => {
+  with_files([("a.tex", [])], () => {
     process = start_command("a.tex")
     process.close_output()
     expect process.wait_for_exit(1m) == 141
@@ -168,30 +175,31 @@ test "a chain gives the file of each step, as a path from where the user is" wit
 }
 
 test "an environment's role can be chosen" with scenarios {
-  with_paper(
-    [stated("guess", "g"), stated("fact", "f"), proved(`\ref{g}`), stated("lemma", "a")],
-    () => {
-      expect run_command("a.tex").stdout.ends_with("0 citations: 1 missing proof.\n")
-      expect run_command("a.tex --given lemma").exit_code == 0
-      expect run_command("a.tex --result guess").stdout.ends_with("1 citation: 2 missing proofs.\n")
-      expect run_command("a.tex --given lemma --conjecture guess").stdout
-        .starts_with("a.tex:2: undeclared conjecture: Fact f rests on guess g\n")
-    },
-  )
+  lines = [stated("guess", "g"), stated("fact", "f"), proved(`\ref{g}`), stated("lemma", "a")]
+  with_files([("a.tex", lines)], () => {
+    expect run_command("a.tex").stdout.ends_with("0 citations: 1 missing proof.\n")
+    expect run_command("a.tex --given lemma").exit_code == 0
+    expect run_command("a.tex --result guess").stdout.ends_with("1 citation: 2 missing proofs.\n")
+    expect run_command("a.tex --given lemma --conjecture guess").stdout
+      .starts_with("a.tex:2: undeclared conjecture: Fact f rests on guess g\n")
+  })
 }
 
 test "a chosen role overrides the paper's own heading" with scenarios {
-  with_paper([`\newtheorem{x}{Lemma}`, stated("x", "a")], () => {
+  with_files([("a.tex", [`\newtheorem{x}{Lemma}`, stated("x", "a")])], () => {
     expect run_command("a.tex").exit_code == 1
     expect run_command("a.tex --given x").exit_code == 0
   })
 }
 
 test "a chosen role overrides what NewEnviron makes, and makes one statement" with scenarios {
-  with_paper([`\NewEnviron{x}{\begin{lemma}\BODY\end{lemma}}`, stated("x", "a")], () => {
-    expect run_command("a.tex --given x")
-      == printed(0, ["1 statement, 0 proofs, 0 citations: nothing to report."])
-  })
+  with_files(
+    [("a.tex", [`\NewEnviron{x}{\begin{lemma}\BODY\end{lemma}}`, stated("x", "a")])],
+    () => {
+      expect run_command("a.tex --given x")
+        == printed(0, ["1 statement, 0 proofs, 0 citations: nothing to report."])
+    },
+  )
 }
 
 test "the map lists each statement, its proofs and what they cite" with scenarios {
@@ -203,7 +211,7 @@ test "the map lists each statement, its proofs and what they cite" with scenario
     `\begin{proof}[Another proof] \ref{a} \end{proof}`,
   ]
 
-  with_paper(lines, () => {
+  with_files([("a.tex", lines)], () => {
     expect run_command("a.tex --map") == printed(0, [
       "a.tex:1: Lemma a, credited to another paper",
       "a.tex:2: Definition d",
@@ -244,7 +252,7 @@ test "the JSON has the map and every finding" with scenarios {
     `{"message":"a proof refers to the label \"x\", which isn't defined","at":` + at(4) + "}]}",
   ]
 
-  with_paper(lines, () => {
+  with_files([("a.tex", lines)], () => {
     expect run_command("a.tex --json") == printed(1, [expected.join("")])
   })
 }
@@ -288,7 +296,7 @@ test "the proof of an informal claim leaves a proof section its references" with
     `\end{document}`,
   ]
 
-  with_paper(lines, () => {
+  with_files([("a.tex", lines)], () => {
     expect run_command("a.tex --map") == printed(1, [
       "a.tex:3: Conjecture c",
       "a.tex:4: Theorem t, proved at a.tex:5 and a.tex:8",
@@ -314,7 +322,7 @@ test "a section's text only leads up to a proof that names its subject" with sce
     `\end{document}`,
   ]
 
-  with_paper(lines, () => {
+  with_files([("a.tex", lines)], () => {
     expect run_command("a.tex")
       == printed(0, ["2 statements, 2 proofs, 1 citation: nothing to report."])
   })
@@ -333,7 +341,7 @@ test "a title that only applies a lemma doesn't prove it" with scenarios {
     `\end{document}`,
   ]
 
-  with_paper(lines, () => {
+  with_files([("a.tex", lines)], () => {
     expect run_command("a.tex") == printed(1, [
       "a.tex:3: missing proof: Lemma a has no proof or credit",
       `a.tex:8: source problem: can't tell which statement this proves; name it with \ref in the title`,
@@ -354,7 +362,7 @@ test "a full proof may follow a sketch" with scenarios {
     `\end{document}`,
   ]
 
-  with_paper(lines, () => {
+  with_files([("a.tex", lines)], () => {
     expect run_command("a.tex --map") == printed(0, [
       "a.tex:3: Lemma a, credited to another paper",
       "a.tex:4: Theorem t, proved at a.tex:5 and a.tex:7",
@@ -382,7 +390,7 @@ test "a range may be written with to, or with its heading twice" with scenarios 
     `\end{document}`,
   ]
 
-  with_paper(lines, () => {
+  with_files([("a.tex", lines)], () => {
     expect run_command("a.tex --map") == printed(0, [
       "a.tex:3: Lemma a, proved at a.tex:6",
       "a.tex:4: Lemma b, proved at a.tex:6",
@@ -419,7 +427,7 @@ test "a local setting hides no later reference" with scenarios {
     `\end{document}`,
   ]
 
-  with_paper(lines, () => {
+  with_files([("a.tex", lines)], () => {
     expect run_command("a.tex") == printed(1, [
       "a.tex:6: circular argument: Lemma a depends on itself",
       "  a.tex:7: the proof of Lemma a cites Lemma b",
@@ -450,7 +458,7 @@ test "a journal's class beside the paper is read" with scenarios {
     `\newcommand{\thm}[1]{Theorem~\ref{#1}}`,
   ]
 
-  with_paper(lines, () => {
+  with_files([("a.tex", lines)], () => {
     write_file("jrnl.cls", class.join("\n"))
     expect run_command("a.tex") == printed(1, [
       "a.tex:3: circular argument: Theorem a depends on itself",
@@ -477,7 +485,7 @@ test "boxed theorems and environments from NewEnviron are read" with scenarios {
     `\end{document}`,
   ]
 
-  with_paper(lines, () => {
+  with_files([("a.tex", lines)], () => {
     expect run_command("a.tex --map") == printed(1, [
       "a.tex:6: Theorem th:a",
       "a.tex:7: Lemma b, proved at a.tex:8",
@@ -488,12 +496,6 @@ test "boxed theorems and environments from NewEnviron are read" with scenarios {
       "3 statements, 1 proof, 1 citation: 1 missing proof.",
     ])
   })
-}
-
-fn with_decisions(lines: [Str], decided: [Str], scene: fn()) {
-  (paper, decisions) = (lines.join("\n"), decided.join("\n"))
-  files: List<(Str, [u8])> = [("paper.tex", paper.bytes), ("d.txt", decisions.bytes)]
-  scenarios.run(main, autostart: false, files: files, scene)
 }
 
 test "an ignore with an old count hides no new citation" with scenarios {
@@ -507,7 +509,7 @@ test "an ignore with an old count hides no new citation" with scenarios {
 
   decided = [`ignore {a} {t} a forward remark`]
 
-  with_decisions(lines, decided, () => {
+  with_files([("paper.tex", lines), ("d.txt", decided)], () => {
     expect run_command("paper.tex --decisions d.txt") == printed(1, [
       "paper.tex:1: circular argument: Lemma a depends on itself",
       "  paper.tex:2: the proof of Lemma a cites Theorem t",
@@ -536,7 +538,7 @@ test "a link is a step of a chain, and proves nothing" with scenarios {
     `link {t} {c} the assumption`,
   ]
 
-  with_decisions(lines, decided, () => {
+  with_files([("paper.tex", lines), ("d.txt", decided)], () => {
     expect run_command("paper.tex --decisions d.txt") == printed(1, [
       "paper.tex:2: circular argument: Lemma a depends on itself",
       "  d.txt:1: the editor links Lemma a to Lemma b",
@@ -571,7 +573,7 @@ test "a conjecture that's declared in words is still passed on" with scenarios {
     `link {b} {t} typed as Theorem 2`,
   ]
 
-  with_decisions(lines, decided, () => {
+  with_files([("paper.tex", lines), ("d.txt", decided)], () => {
     expect run_command("paper.tex --decisions d.txt") == printed(1, [
       "paper.tex:4: undeclared conjecture: Corollary k rests on Conjecture rh",
       "  paper.tex:5: the proof of Corollary k cites Theorem t",
@@ -605,7 +607,7 @@ test "an ignore counts ranges, and leaves a joint proof's other subject alone" w
     `ignore 1 {t} {c3} only for the second`,
   ]
 
-  with_decisions(lines, decided, () => {
+  with_files([("paper.tex", lines), ("d.txt", decided)], () => {
     write_file("proofs.tex", proofs.join("\n"))
     expect run_command("paper.tex --decisions d.txt") == printed(1, [
       "paper.tex:5: undeclared conjecture: Theorem u rests on Conjecture c2",
@@ -633,7 +635,7 @@ test "stale decisions follow the source problems, and clear none" with scenarios
     `accept {paper.tex:1} evident`,
   ]
 
-  with_decisions(lines, decided, () => {
+  with_files([("paper.tex", lines), ("d.txt", decided)], () => {
     expect run_command("paper.tex --decisions d.txt") == printed(1, [
       `paper.tex:3: source problem: a proof refers to the label "old", which isn't defined`,
       "d.txt:2: stale decision: it repeats line 1",
@@ -656,21 +658,21 @@ test "the first bad line of the decisions is named, and there's no report" with 
 
   decided = [`accept {a} evident`, `accept {b}  `, `allow {b} evident`]
 
-  with_decisions(lines, decided, () => {
+  with_files([("paper.tex", lines), ("d.txt", decided)], () => {
     expect run_command("paper.tex --decisions d.txt" + each("", " --map", " --json"))
       == CommandResult { exit_code: 2, stderr: "proofmap: d.txt:2: a decision needs a reason\n" }
   })
 }
 
 test "a file of decisions that can't be read gives no report" with scenarios {
-  with_decisions([stated("fact", "a")], [], () => {
+  with_files([("paper.tex", [stated("fact", "a")]), ("d.txt", [])], () => {
     expect run_command("paper.tex --decisions x")
       == CommandResult { exit_code: 2, stderr: "proofmap: \"x\": no such file or folder\n" }
   })
 }
 
 test "a stale decision alone makes a paper flawed, and an empty file doesn't" with scenarios {
-  with_decisions([stated("fact", "a")], [], () => {
+  with_files([("paper.tex", [stated("fact", "a")]), ("d.txt", [])], () => {
     expect run_command("paper.tex --decisions d.txt")
       == printed(0, ["1 statement, 0 proofs, 0 citations, 0 decisions: nothing to report."])
 
@@ -683,15 +685,21 @@ test "a stale decision alone makes a paper flawed, and an empty file doesn't" wi
 }
 
 test "no decision makes up for a part of the paper that wasn't read" with scenarios {
-  with_decisions([stated("lemma", "a"), `\input{b}`], [`accept {a} x`, `accept {b} x`], () => {
-    outcome = run_command("paper.tex --decisions d.txt")
-    expect outcome.exit_code == 2
-      and outcome.stdout.lines()[1..] == [
-        "d.txt:2: stale decision: no statement is called b",
-        "1 statement, 0 proofs, 0 citations, 1 decision: 1 source problem, 1 stale decision.",
-        "Part of the paper couldn't be read, so these findings may be wrong.",
-      ]
-  })
+  with_files(
+    [
+      ("paper.tex", [stated("lemma", "a"), `\input{b}`]),
+      ("d.txt", [`accept {a} x`, `accept {b} x`]),
+    ],
+    () => {
+      outcome = run_command("paper.tex --decisions d.txt")
+      expect outcome.exit_code == 2
+        and outcome.stdout.lines()[1..] == [
+          "d.txt:2: stale decision: no statement is called b",
+          "1 statement, 0 proofs, 0 citations, 1 decision: 1 source problem, 1 stale decision.",
+          "Part of the paper couldn't be read, so these findings may be wrong.",
+        ]
+    },
+  )
 }
 
 test "the decisions may be outside the paper's folder" with scenarios {
@@ -727,7 +735,7 @@ test "decisions can make a paper sound, and the map lists them" with scenarios {
     `accept {paper.tex:8} evident`,
   ]
 
-  with_decisions(lines, decided, () => {
+  with_files([("paper.tex", lines), ("d.txt", decided)], () => {
     expect run_command("paper.tex --decisions d.txt --map") == printed(0, [
       "paper.tex:2: Theorem thm:roth, credited to another paper",
       "  d.txt:4: credit: see the sentence before",
@@ -747,17 +755,23 @@ test "decisions can make a paper sound, and the map lists them" with scenarios {
 
 test "the map lists a declaration, and leaves a stale decision to the findings" with scenarios {
   lines = [stated("conjecture", "c"), stated("lemma", "a") + proved(`\ref{c}`)]
-  with_decisions(lines, [`accept {a} evident`, `declare {a} {c} in ` + "\u{1b}words"], () => {
-    expect run_command("paper.tex --decisions d.txt --map") == printed(1, [
-      "paper.tex:1: Conjecture c",
-      "paper.tex:2: Lemma a, proved at paper.tex:2",
-      "  paper.tex:2: cites Conjecture c",
-      "  d.txt:2: declare Conjecture c: in \u{fffd}words",
-      "",
-      "d.txt:1: stale decision: it changes nothing",
-      "2 statements, 1 proof, 1 citation, 1 decision: 1 stale decision.",
-    ])
-  })
+  with_files(
+    [
+      ("paper.tex", lines),
+      ("d.txt", [`accept {a} evident`, `declare {a} {c} in ` + "\u{1b}words"]),
+    ],
+    () => {
+      expect run_command("paper.tex --decisions d.txt --map") == printed(1, [
+        "paper.tex:1: Conjecture c",
+        "paper.tex:2: Lemma a, proved at paper.tex:2",
+        "  paper.tex:2: cites Conjecture c",
+        "  d.txt:2: declare Conjecture c: in \u{fffd}words",
+        "",
+        "d.txt:1: stale decision: it changes nothing",
+        "2 statements, 1 proof, 1 citation, 1 decision: 1 stale decision.",
+      ])
+    },
+  )
 }
 
 test "the JSON ends with every decision" with scenarios {
@@ -783,13 +797,13 @@ test "the JSON ends with every decision" with scenarios {
     `"stale":"no statement is called gone"}]}`,
   ]
 
-  with_decisions(lines, decided, () => {
+  with_files([("paper.tex", lines), ("d.txt", decided)], () => {
     expect run_command("paper.tex --decisions d.txt --json") == printed(1, [expected.join("")])
   })
 }
 
 test "the JSON lists no decisions for an empty file, and accepting gives no credit" with scenarios {
-  with_decisions([stated("lemma", "a")], [], () => {
+  with_files([("paper.tex", [stated("lemma", "a")]), ("d.txt", [])], () => {
     command = "paper.tex --decisions d.txt --json"
     expect run_command(command).stdout.ends_with(`"source_problems":[],"decisions":[]}` + "\n")
 
@@ -797,14 +811,6 @@ test "the JSON lists no decisions for an empty file, and accepting gives no cred
     accepted = run_command(command).stdout
     expect accepted.starts_with(`{"verdict":"sound"`) and accepted.contains(`"is_credited":false`)
   })
-}
-
-// Runs a scene with these files, each given by its lines.
-fn with_files(written: [(Str, List<Text>)], scene: fn()) {
-  texts = written.map(((_, lines)) => lines.join("\n"))
-  var files = List<(Str, [u8])>()
-  for at, (name, _) in written { files.push((name, texts[at].bytes)) }
-  scenarios.run(main, autostart: false, files: files, scene)
 }
 
 fn with_filed_paper(scene: fn()) {
@@ -947,7 +953,7 @@ test "--short maps decisions by short places, and keeps their reasons whole" wit
 
 const with_filed_decisions = "2027/rev2/paper.tex --decisions 2027/decisions.txt"
 
-fn with_two_corollaries(decided: List<Text>, scene: fn()) {
+fn with_two_corollaries(decided: [Str], scene: fn()) {
   with_files(
     [
       (
@@ -971,7 +977,7 @@ fn with_two_corollaries(decided: List<Text>, scene: fn()) {
 }
 
 test "a full place is always a name, and a short one only with --short" with scenarios {
-  decided: List<Text> = [
+  decided = [
     `accept {2027/rev2/sections/intro.tex:1} evident`,
     `accept {intro.tex:1} evident`,
     `credit {2027/rev1/sections/intro.tex:2} Gauss`,
@@ -997,7 +1003,7 @@ test "a full place is always a name, and a short one only with --short" with sce
 }
 
 test "--short shortens each file in the JSON" with scenarios {
-  decided: List<Text> = [
+  decided = [
     `accept {intro.tex:1} evident`,
     `link {intro.tex:1} {a} from the bound`,
     `credit {intro.tex:2} Gauss`,
@@ -1033,7 +1039,7 @@ test "a place names whatever is there now, in the next revision's folder too" wi
 }
 
 // Two files are called proofs.tex, and their lines have the same kinds of thing.
-fn with_namesakes(decided: List<Text>, scene: fn()) {
+fn with_namesakes(decided: [Str], scene: fn()) {
   bare = `\begin{corollary}\end{corollary}`
   with_files(
     [
@@ -1107,7 +1113,7 @@ const usual_kinds = `\newtheorem{theorem}{Theorem}\newtheorem{lemma}{Lemma}`
   + `\newtheorem{proposition}{Proposition}`
 
 test "a passage is read if its switch has it printed, and skipped if not" with scenarios {
-  lines: List<Text> = [
+  lines = [
     `\documentclass{amsart}` + usual_kinds,
     `\usepackage{verbatim}\newif\iffull\fulltrue\newif\ifdraft\draftfalse`,
     `\newenvironment{full}{\iffull\else\expandafter\comment\fi}{\iffull\else\expandafter\endcomment\fi}`,
@@ -1136,7 +1142,7 @@ test "a passage is read if its switch has it printed, and skipped if not" with s
 }
 
 test "a title that says a conjecture implies a theorem proves only the theorem" with scenarios {
-  lines: List<Text> = [
+  lines = [
     `\documentclass{amsart}` + usual_kinds,
     "",
     `\begin{document}`,
@@ -1162,7 +1168,7 @@ test "a title that says a conjecture implies a theorem proves only the theorem" 
 }
 
 test "a fallback for a standard reference command hides no cycle" with scenarios {
-  lines: List<Text> = [
+  lines = [
     `\documentclass{amsart}` + usual_kinds,
     `\usepackage{hyperref,cleveref}`,
     `\ifdefined\hyperref\else\newcommand{\hyperref}[2][]{#2}\fi`,
@@ -1185,7 +1191,7 @@ test "a fallback for a standard reference command hides no cycle" with scenarios
 }
 
 test "the preamble of a figure or a subfile hides no later cycle" with scenarios {
-  files: List<(Str, List<Text>)> = [
+  files: [(Str, [Str])] = [
     (
       "paper.tex",
       [
@@ -1234,7 +1240,7 @@ test "the preamble of a figure or a subfile hides no later cycle" with scenarios
 
 test "a proof environment that tests for an empty title proves what the title names"
     with scenarios {
-  lines: List<Text> = [
+  lines = [
     `\documentclass{amsart}` + usual_kinds,
     `\renewenvironment{proof}[1][]{\textit{Proof \ifx\relax#1\relax\else of #1\fi.}}{\qed}`,
     `\newenvironment{pf}[1][]{\textit{Proof\ifthenelse{\equal{#1}{}}{}{ of #1}.}}{\qed}`,
@@ -1258,7 +1264,7 @@ test "a proof environment that tests for an empty title proves what the title na
 
 test "--short tells two files of one name apart, and a decision can copy either place"
     with scenarios {
-  files: List<(Str, List<Text>)> = [
+  files: [(Str, [Str])] = [
     (
       "rev2/paper.tex",
       [
@@ -1336,7 +1342,7 @@ test "short places differ, name their own statements, and don't depend on the pa
 }
 
 test "an answer gets no credit, and acknowledgements make up no cycle" with scenarios {
-  lines: List<Text> = [
+  lines = [
     `\documentclass{amsart}` + usual_kinds,
     "",
     `\begin{document}`,
@@ -1363,20 +1369,24 @@ test "an answer gets no credit, and acknowledgements make up no cycle" with scen
 const sound_summary = "1 statement, 1 proof, 0 citations: nothing to report."
 
 test "a paper may end with \\enddocument" with scenarios {
-  with_paper([`\begin{document}`, stated("lemma", "a"), proved("Easy."), `\enddocument`], () => {
-    expect run_command("a.tex") == printed(0, [sound_summary])
-  })
+  with_files(
+    [("a.tex", [`\begin{document}`, stated("lemma", "a"), proved("Easy."), `\enddocument`])],
+    () => { expect run_command("a.tex") == printed(0, [sound_summary]) },
+  )
 }
 
 test "a class may make the percent sign an ordinary character for a while" with scenarios {
-  with_paper([`\documentclass{journal}`, stated("lemma", "a"), proved("Easy.")], () => {
-    write_file("journal.cls", "\{\\catcode`\\%=12 \\gdef\\pct\{%}}\n")
-    expect run_command("a.tex") == printed(0, [sound_summary])
-  })
+  with_files(
+    [("a.tex", [`\documentclass{journal}`, stated("lemma", "a"), proved("Easy.")])],
+    () => {
+      write_file("journal.cls", "\{\\catcode`\\%=12 \\gdef\\pct\{%}}\n")
+      expect run_command("a.tex") == printed(0, [sound_summary])
+    },
+  )
 }
 
 test "a formula of commands is a proof, with a class that defines % and a bare end" with scenarios {
-  files: List<(Str, List<Text>)> = [
+  files: [(Str, [Str])] = [
     (
       "paper.tex",
       [
