@@ -98,6 +98,30 @@ test "a chosen role overrides what NewEnviron makes, and makes one statement" wi
   )
 }
 
+test "each option that chooses a role overrides a theorem's style" with scenarios {
+  lines = [
+    `\documentclass{amsart}` + usual_kinds,
+    `\newtheorem{belief}{Belief}\newtheorem{thanksto}{Dedication}`
+      + `\theoremstyle{definition}\newtheorem{criterion}{Criterion}`,
+    `\begin{document}`,
+    `\begin{belief}\label{b}X.\end{belief}`,
+    `\begin{thanksto}\label{d}X.\end{thanksto}`,
+    `\begin{criterion}\label{c}X.\end{criterion}`,
+    `\begin{theorem}\label{t}X.\end{theorem}\begin{proof}By \ref{b}.\end{proof}`,
+    `\end{document}`,
+  ]
+
+  with_files([("paper.tex", lines)], () => {
+    expect run_command("paper.tex --conjecture belief --given thanksto --result criterion")
+      == printed(1, [
+        "paper.tex:7: undeclared conjecture: Theorem t rests on Belief b",
+        "  paper.tex:7: the proof of Theorem t cites Belief b",
+        "paper.tex:6: missing proof: Criterion c has no proof or credit",
+        "4 statements, 1 proof, 1 citation: 1 undeclared conjecture, 1 missing proof.",
+      ])
+  })
+}
+
 test "the map lists each statement, its proofs and what they cite" with scenarios {
   lines = [
     stated("lemma", "a", `\cite{x}`),

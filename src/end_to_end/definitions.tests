@@ -228,3 +228,96 @@ test "a formula of commands is a proof, with a class that defines % and a bare e
       == printed(0, ["2 statements, 2 proofs, 1 citation: nothing to report."])
   })
 }
+
+test "an environment is skipped only while TeX is sure to skip it" with scenarios {
+  lines = [
+    `\documentclass{amsart}` + usual_kinds,
+    `\usepackage{verbatim,etoolbox,environ,version}\newtoggle{full}`
+      + `\excludeversion{old}\NewEnviron{gone}{}`
+      + `\newenvironment{maybe}{\iftoggle{full}{}{\comment}}{\iftoggle{full}{}{\endcomment}}`,
+    `\begin{document}`,
+    `\begin{old}`,
+    `\begin{lemma}\label{a}X.\end{lemma}`,
+    `\end{old}`,
+    `\begin{gone}`,
+    `\begin{lemma}\label{b}X.\end{lemma}`,
+    `\end{gone}`,
+    `\begin{maybe}`,
+    `\begin{lemma}\label{c}X.\end{lemma}`,
+    `\end{maybe}`,
+    `\includeversion{old}`,
+    `\begin{old}`,
+    `\begin{lemma}\label{d}X.\end{lemma}`,
+    `\end{old}`,
+    `\end{document}`,
+  ]
+
+  with_files([("paper.tex", lines)], () => {
+    expect run_command("paper.tex") == printed(1, [
+      "paper.tex:11: missing proof: Lemma c has no proof or credit",
+      "paper.tex:15: missing proof: Lemma d has no proof or credit",
+      "2 statements, 0 proofs, 0 citations: 2 missing proofs.",
+    ])
+  })
+}
+
+test "a definition that may or may not be made hides no reference" with scenarios {
+  lines = [
+    `\documentclass{amsart}` + usual_kinds,
+    `\newcommand{\full}[1]{#1}\ifdefined\short\renewcommand{\full}[1]{}\fi`
+      + `\ifdefined\cref\else\newcommand{\cref}[1]{Corollary \ref{cor:#1}}\fi`
+      + `\newcommand{\lem}[1]{a lemma}\AtBeginDocument{\renewcommand{\lem}[1]{Lemma \ref{#1}}}`,
+    `\begin{document}`,
+    `\begin{lemma}\label{a}X.\end{lemma}\begin{proof}Easy.\end{proof}`,
+    `\begin{lemma}\label{b}X.\end{lemma}\begin{proof}Easy.\end{proof}`,
+    `\begin{corollary}\label{cor:c}X.\end{corollary}\begin{proof}Easy.\end{proof}`,
+    `\begin{theorem}\label{t}X.\end{theorem}\begin{proof}`,
+    `\full{By \ref{a}.}`,
+    `By \lem{b}.`,
+    `By \cref{c}.`,
+    `\end{proof}`,
+    `\end{document}`,
+  ]
+
+  with_files([("paper.tex", lines)], () => {
+    expect run_command("paper.tex --map") == printed(0, [
+      "paper.tex:4: Lemma a, proved at paper.tex:4",
+      "paper.tex:5: Lemma b, proved at paper.tex:5",
+      "paper.tex:6: Corollary cor:c, proved at paper.tex:6",
+      "paper.tex:7: Theorem t, proved at paper.tex:7",
+      "  paper.tex:8: cites Lemma a",
+      "  paper.tex:9: cites Lemma b",
+      "  paper.tex:10: cites Corollary cor:c",
+      "",
+      "4 statements, 4 proofs, 3 citations: nothing to report.",
+    ])
+  })
+}
+
+test "an included preamble is read under subpreambles, even from another folder" with scenarios {
+  lines = [
+    `\documentclass{amsart}` + usual_kinds,
+    `\usepackage[subpreambles=true]{standalone}\usepackage{import}`,
+    `\begin{document}`,
+    `\begin{lemma}\label{a}X.\end{lemma}\begin{proof}By \ref{b}.\end{proof}`,
+    `\subimport{../common/}{part}`,
+    `\end{document}`,
+  ]
+
+  included = [
+    `\documentclass{standalone}`,
+    `\newcommand{\lem}[1]{Lemma \ref{#1}}`,
+    `\begin{document}`,
+    `\begin{lemma}\label{b}X.\end{lemma}\begin{proof}By \lem{a}.\end{proof}`,
+    `\end{document}`,
+  ]
+
+  with_files([("job/paper/paper.tex", lines), ("job/common/part.tex", included)], () => {
+    expect run_command("job/paper/paper.tex --root job") == printed(1, [
+      "job/paper/paper.tex:4: circular argument: Lemma a depends on itself",
+      "  job/paper/paper.tex:4: the proof of Lemma a cites Lemma b",
+      "  job/paper/../common/part.tex:4: the proof of Lemma b cites Lemma a",
+      "2 statements, 2 proofs, 2 citations: 1 circular argument.",
+    ])
+  })
+}

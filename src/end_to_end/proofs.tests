@@ -205,3 +205,89 @@ test "a range may be written with to, or with its heading twice" with scenarios 
     ])
   })
 }
+
+test "an arrow after a title's subject leaves it proved, unless nothing follows" with scenarios {
+  lines = [
+    `\documentclass{amsart}` + usual_kinds,
+    "",
+    `\begin{document}`,
+    `\begin{lemma}\label{a}X.\end{lemma}\begin{proof}Easy.\end{proof}`,
+    `\begin{theorem}\label{t}X.\end{theorem}`,
+    `\begin{theorem}\label{u}X.\end{theorem}`,
+    `\begin{theorem}\label{v}X.\end{theorem}`,
+    `\begin{theorem}\label{w}X.\end{theorem}`,
+    `\section{Proofs}`,
+    `\begin{proof}[Proof of Theorem \ref{t}, (i) $\Rightarrow$ (ii)]Easy.\end{proof}`,
+    `\begin{proof}[Proof of Theorem \ref{u} $\Leftarrow$ Lemma \ref{a}]Easy.\end{proof}`,
+    `\begin{proof}[Proof of Theorem \ref{v} as $n\to\infty$]Easy.\end{proof}`,
+    `\begin{proof}[Proof of Theorem \ref{w} $\Rightarrow$]Easy.\end{proof}`,
+    `\end{document}`,
+  ]
+
+  with_files([("paper.tex", lines)], () => {
+    expect run_command("paper.tex --map") == printed(1, [
+      "paper.tex:4: Lemma a, proved at paper.tex:4",
+      "paper.tex:5: Theorem t, proved at paper.tex:10",
+      "paper.tex:6: Theorem u, proved at paper.tex:11",
+      "  paper.tex:11: cites Lemma a",
+      "paper.tex:7: Theorem v, proved at paper.tex:12",
+      "paper.tex:8: Theorem w",
+      "",
+      "paper.tex:8: missing proof: Theorem w has no proof or credit",
+      `paper.tex:13: source problem: can't tell which statement this proves; name it with \ref in the title`,
+      "5 statements, 5 proofs, 1 citation: 1 missing proof, 1 source problem.",
+    ])
+  })
+}
+
+test "a proof goes on after acknowledgements, and a closing mark is no formula" with scenarios {
+  lines = [
+    `\documentclass{amsart}` + usual_kinds,
+    "",
+    `\begin{document}`,
+    `\begin{conjecture}\label{c}X.\end{conjecture}`,
+    `\begin{theorem}\label{t}X.\end{theorem}`,
+    `\begin{corollary}\label{k}X.\end{corollary}\begin{proof}By \ref{t}.\end{proof}`,
+    `\begin{lemma}\label{a}X.\end{lemma}\begin{proof}\[\qedhere\]\end{proof}`,
+    `\begin{lemma}\label{b}X.\end{lemma}\begin{proof}\begin{equation}\alpha\le\beta\end{equation}\end{proof}`,
+    `\section{Proof of Theorem \ref{t}}`,
+    `\begin{acks}The referee suggested Conjecture \ref{c}.\end{acks}`,
+    `Apply Corollary \ref{k}.`,
+    `\end{document}`,
+  ]
+
+  with_files([("paper.tex", lines)], () => {
+    expect run_command("paper.tex") == printed(1, [
+      "paper.tex:5: circular argument: Theorem t depends on itself",
+      "  paper.tex:11: the proof of Theorem t cites Corollary k",
+      "  paper.tex:6: the proof of Corollary k cites Theorem t",
+      "paper.tex:7: missing proof: Lemma a has no proof or credit",
+      "5 statements, 3 proofs, 2 citations: 1 circular argument, 1 missing proof.",
+    ])
+  })
+}
+
+test "a proof may follow a restatement, or name its subject by a label" with scenarios {
+  lines = [
+    `\documentclass{amsart}` + usual_kinds,
+    `\usepackage{thm-restate}`,
+    `\begin{document}`,
+    `\begin{restatable}{theorem}{main}\label{t}X.\end{restatable}`,
+    `\begin{lemma}\label{a}X.\end{lemma}`,
+    `\appendix\section{Proofs}`,
+    `\main*`,
+    `\begin{proof}By \ref{a}.\end{proof}`,
+    `\begin{proofof}{a}Easy.\end{proofof}`,
+    `\end{document}`,
+  ]
+
+  with_files([("paper.tex", lines)], () => {
+    expect run_command("paper.tex --map") == printed(0, [
+      "paper.tex:4: Theorem t, proved at paper.tex:8",
+      "  paper.tex:8: cites Lemma a",
+      "paper.tex:5: Lemma a, proved at paper.tex:9",
+      "",
+      "2 statements, 2 proofs, 1 citation: nothing to report.",
+    ])
+  })
+}

@@ -378,3 +378,25 @@ test "short places differ, name their own statements, and don't depend on the pa
     }
   })
 }
+
+test "a decision's file is told apart from an included file of its name" with scenarios {
+  lines = [
+    `\documentclass{amsart}` + usual_kinds,
+    "",
+    `\begin{document}`,
+    `\begin{lemma}\label{a}X.\end{lemma}\begin{proof}Easy.\end{proof}`,
+    `\input{notes.txt}`,
+    `\end{document}`,
+  ]
+
+  notes = [`\begin{lemma}\label{b}X.\end{lemma}\begin{proof}By \ref{a}.\end{proof}`]
+  decided = [`link {a} {b} typed as a number`]
+  with_files([("rev2/paper.tex", lines), ("rev2/notes.txt", notes), ("notes.txt", decided)], () => {
+    expect run_command("rev2/paper.tex --short --decisions notes.txt") == printed(1, [
+      "paper.tex:4: circular argument: Lemma a depends on itself",
+      "  ../notes.txt:1: the editor links Lemma a to Lemma b",
+      "  notes.txt:1: the proof of Lemma b cites Lemma a",
+      "2 statements, 2 proofs, 2 citations, 1 decision: 1 circular argument.",
+    ])
+  })
+}
