@@ -38,8 +38,8 @@ pub fn titled_proof(title: Str, body: Str = "Text.") -> Text {
   "\\begin\{proof}[{title}] {body} \\end\{proof}"
 }
 
-pub fn linked(lines: [Str]) -> Linked {
-  document = document_of(lines.join("\n"))
+pub fn linked(lines: [Str], others: [(Str, Str)] = []) -> Linked {
+  document = document_of(lines.join("\n"), others)
   found = link.link(document.blocks)
   Linked { ..found, problems: document.problems + found.problems }
 }
@@ -64,9 +64,11 @@ pub fn reliant(lines: [Str]) -> List<Text> {
   audit.audit(paper).reliances.map(reliance => label_of(paper, reliance.statement))
 }
 
-// Each problem, as its line and its message.
-pub fn problems(lines: [Str]) -> List<Text> {
-  linked(lines).problems.map(problem => "{problem.place.line}: {problem.fault.message(:full)}")
+// Each problem, as its place and its message. A place in a.tex is given by its line alone.
+pub fn problems(lines: [Str], others: [(Str, Str)] = []) -> List<Text> {
+  linked(lines, others).problems.map(problem => {
+    "{problem.place}: {problem.fault.message(:full)}".trim_prefix("a.tex:")
+  })
 }
 
 pub const unattached = `can't tell which statement this proves; name it with \ref in the title`

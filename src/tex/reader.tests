@@ -1,7 +1,7 @@
-import ../helpers { citations, document_of, problems, proved, stated }
+import ../helpers { citations, document_of, problems, proved, stated, unattached }
 
 // Each block but the first, as its parent's number, its form, its line and its references.
-fn sketch(source: Str) -> List<Text> {
+fn blocks_of(source: Str) -> List<Text> {
   document_of(source).blocks[1..].map(block => {
     form: Text = match block.form {
       :statement(role) => "{prose.plain_text(block.heading)}/{role}"
@@ -15,11 +15,6 @@ fn sketch(source: Str) -> List<Text> {
   })
 }
 
-fn problems_in(source: Str, others: [(Str, Str)] = []) -> List<Text> {
-  document_of(source, others).problems
-    .map(problem => "{problem.place} {problem.fault.message(:full)}")
-}
-
 fn source_of(lines: [Str]) -> Text { lines.join("\n") }
 
 test "statements and proofs nest, and each keeps its own references" {
@@ -27,34 +22,36 @@ test "statements and proofs nest, and each keeps its own references" {
     `\begin{thm}[\ref{a}] \begin{itemize}\item \ref{b}\end{itemize} \end{thm}`,
     `\begin{proof} \ref{c}`,
     `\begin{claim*}\end{claim*} \begin{claimproof}\ref{d}\end{claimproof}`,
-    `\ref{e} \end{proof} \ref{f}`,
+    `\ref{e} \end{proof} \ref{f} \label{c}\label{d}\label{e}`,
   ])
 
-  expect sketch(source)
+  expect blocks_of(source)
     == ["0>Theorem/result@1 a b", "0>proof@2 c e", "2>Claim/result@3", "2>proof@3 d"]
-  expect problems_in(source) == []
+  expect problems([source]) == []
 }
 
 test "a section lasts until one that's no deeper, and a heading in a proof is text" {
   source = `\section{A}\subsection*{B}\section[c]{C}\begin{proof}\paragraph{\ref{a}}\end{proof}`
-  expect sketch(source) == ["0>section2@1", "1>section3@1", "0>section2@1", "3>proof@1 a"]
+  expect blocks_of(source) == ["0>section2@1", "1>section3@1", "0>section2@1", "3>proof@1 a"]
 }
 
 test "only what's inside the document counts" {
   source = `\begin{lemma}\begin{document}\begin{conj}\end{conj}\end{document}\begin{proof}`
-  expect sketch(source) == ["0>Conjecture/conjecture@1"] and problems_in(source) == []
+  expect blocks_of(source) == ["0>Conjecture/conjecture@1"] and problems([source]) == []
 }
 
-test "a drawn derivation is no proof" { expect sketch(`\begin{prooftree}\end{prooftree}`) == [] }
+test "a drawn derivation is no proof" { expect blocks_of(`\begin{prooftree}\end{prooftree}`) == [] }
 
 test "environments that don't match are problems" {
   source =
     source_of([`\begin{proof}`, `\begin{lemma}`, `\end{proof}\end{thm}`, `\begin{proof}\ref{`])
-  expect problems_in(source) == [
-    `a.tex:2 \begin{lemma} is never closed`,
-    `a.tex:3 \end{thm} has no \begin`,
-    `a.tex:4 { is never closed`,
-    `a.tex:4 \begin{proof} is never closed`,
+  expect problems([source]) == [
+    `2: \begin{lemma} is never closed`,
+    `3: \end{thm} has no \begin`,
+    `4: { is never closed`,
+    `4: \begin{proof} is never closed`,
+    "1: {unattached}",
+    "4: {unattached}",
   ]
 }
 
@@ -94,8 +91,8 @@ test "an included file can end without ending the paper" {
 
 test "a file that's missing or includes itself is a problem, unless it's optional or TeX's own" {
   source = `\input{b}\input{c}\InputIfFileExists{d}{}{}\input xy`
-  expect problems_in(source, [("b.tex", `\input{a}`)])
-    == [`b.tex:1 can't include "a": it includes itself`, `a.tex:1 can't include "c": no such file`]
+  expect problems([source], [("b.tex", `\input{a}`)])
+    == [`b.tex:1: can't include "a": it includes itself`, `1: can't include "c": no such file`]
 }
 
 test "a reference that a macro makes is placed where the macro is used" {
@@ -106,11 +103,11 @@ test "a reference that a macro makes is placed where the macro is used" {
 }
 
 test "a macro may begin or end an environment" {
-  expect sketch(`\def\bp{\begin{proof}}\def\ep{\end{proof}}\bp[\ref{a}]\ep\ref{b}`)
+  expect blocks_of(`\def\bp{\begin{proof}}\def\ep{\end{proof}}\bp[\ref{a}]\ep\ref{b}`)
     == ["0>proof@1 a"]
 }
 
-fn declared_as(declaration: Str) -> List<Text> { sketch("{declaration}\\begin\{x}\\end\{x}") }
+fn declared_as(declaration: Str) -> List<Text> { blocks_of("{declaration}\\begin\{x}\\end\{x}") }
 
 test "a declared environment takes its role from its heading" {
   declaration = each(
@@ -122,7 +119,8 @@ test "a declared environment takes its role from its heading" {
   )
 
   expect declared_as(declaration) == ["0>Main Conjecture/conjecture@1"]
-  expect sketch(`\newtheorem{prop}{Property}\begin{prop}\end{prop}`) == ["0>Property/observation@1"]
+  expect blocks_of(`\newtheorem{prop}{Property}\begin{prop}\end{prop}`)
+    == ["0>Property/observation@1"]
   expect declared_as(`\newtheorem*{x}{Proof}`) == ["0>proof@1"]
 }
 
@@ -144,7 +142,7 @@ test "a paper's own proof environment may name its subject" {
     `\NewDocumentEnvironment{proofof}{m}{\def\proofname{Proof of \ref{#1}}\proof}{\endproof}`,
   )
 
-  expect sketch(definition + `\begin{proofof}{a}\ref{b}\end{proofof}\begin{proof}\end{proof}`)
+  expect blocks_of(definition + `\begin{proofof}{a}\ref{b}\end{proofof}\begin{proof}\end{proof}`)
     == ["0>proof@1 a b", "0>proof@1"]
 }
 
@@ -156,13 +154,13 @@ test "another environment of the paper's own stands for its definition" {
   )
 
   source = definition + "\n" + `\begin{boxed}\ref{a}\end{boxed}\ref{b}`
-  expect sketch(source) == ["0>Lemma/result@2 a"] and problems_in(source) == []
+  expect blocks_of(source) == ["0>Lemma/result@2 a"] and problems([source]) == []
 }
 
 test "a bare proof ends with its mark, which doesn't end any other" {
-  expect sketch(`\proof \ref{a}` + each(`\qed`, `\endproof`) + `\ref{b}`) == ["0>proof@1 a"]
-  expect sketch(`\begin{proof}\qed\ref{a}\end{proof}`) == ["0>proof@1 a"]
-  expect problems_in(`\proof`) == [`a.tex:1 \proof is never closed`]
+  expect blocks_of(`\proof \ref{a}` + each(`\qed`, `\endproof`) + `\ref{b}`) == ["0>proof@1 a"]
+  expect blocks_of(`\begin{proof}\qed\ref{a}\end{proof}`) == ["0>proof@1 a"]
+  expect problems([`\proof`]) == [`1: \proof is never closed`, "1: {unattached}"]
 }
 
 test "macros are read from a package beside the paper" {
@@ -183,7 +181,7 @@ test "nothing in a comment or a listing counts, but its lines do" {
   expect references_in(source) == ["b a.tex:3"]
   expect references_in(`\def\w#1{#1}\w{\begin{comment}\ref{a}\end{comment}\ref{b}}`)
     == ["b a.tex:1"]
-  expect problems_in(`\begin{comment}`) == [`a.tex:1 \begin{comment} is never closed`]
+  expect problems([`\begin{comment}`]) == [`1: \begin{comment} is never closed`]
 }
 
 test "a kind of comment can be shown again" {
@@ -192,7 +190,7 @@ test "a kind of comment can be shown again" {
 }
 
 test "a restatable statement of an unknown kind needs a proof" {
-  expect sketch(`\begin{restatable}{x}{again}\end{restatable}`) == ["0>x/result@1"]
+  expect blocks_of(`\begin{restatable}{x}{again}\end{restatable}`) == ["0>x/result@1"]
 }
 
 test "a file isn't ended from a branch that may be skipped" {
@@ -213,9 +211,9 @@ test "a paper ends where it's sure to, even if a conditional seems to be open" {
 }
 
 test "a document that's cut off is a problem" {
-  expect problems_in("\n" + `\begin{document} x`) == [`a.tex:2 \begin{document} is never closed`]
-  expect problems_in(`\begin{document}\subfile{b}\end{document}`, [("b.tex", `\begin{document}`)])
-    == [`b.tex:1 \begin{document} is never closed`]
+  expect problems(["\n" + `\begin{document} x`]) == [`2: \begin{document} is never closed`]
+  expect problems([`\begin{document}\subfile{b}\end{document}`], [("b.tex", `\begin{document}`)])
+    == [`b.tex:1: \begin{document} is never closed`]
 }
 
 test "a document may begin in another file, or in each branch of a conditional" {
@@ -542,7 +540,7 @@ test "a boxed theorem has the heading, title and label that it's given" {
   )
 
   source = declaration + use + `$\x{y}$`
-  expect sketch(source) == ["0>Main Conjecture/conjecture@1"] and problems_in(source) == []
+  expect blocks_of(source) == ["0>Main Conjecture/conjecture@1"] and problems([source]) == []
   block = document_of(source).blocks[1]
   expect prose.plain_text(block.title) == "T"
   expect prose.labels(block.title).map(found => found.name).join(" ") == label
@@ -566,21 +564,21 @@ test "an environment from NewEnviron is read as its definition, whatever it's ca
     "\\ref\{a}\\end\{{name}}",
   ])
 
-  expect sketch(source).join(", ") == expected
+  expect blocks_of(source).join(", ") == expected
   expect references_in(source).has("a a.tex:3") == (expected != "")
 }
 
 test "an environment from NewEnviron that only styles its text is known by its name" {
   source = `\NewEnviron{claim}{\fbox{\BODY}}\NewEnviron{pf}[1]{\fbox{Proof of \ref{#1}. \BODY}}`
-  expect sketch(source + `\begin{claim}\ref{a}\end{claim}\begin{pf}{b}\ref{c}\end{pf}`)
+  expect blocks_of(source + `\begin{claim}\ref{a}\end{claim}\begin{pf}{b}\ref{c}\end{pf}`)
     == ["0>Claim/result@1 a", "0>proof@1 b c"]
 }
 
 test "an environment from NewEnviron may be inside itself, and has to end" {
   definition = `\NewEnviron{x}{\begin{proof}\BODY\end{proof}}`
-  expect sketch(definition + `\begin{x}\ref{a}\begin{x}\ref{b}\end{x}\ref{c}\end{x}`)
+  expect blocks_of(definition + `\begin{x}\ref{a}\begin{x}\ref{b}\end{x}\ref{c}\end{x}`)
     == ["0>proof@1 a c", "1>proof@1 b"]
-  expect problems_in(definition + `\begin{x}`) == [`a.tex:1 \begin{x} is never closed`]
+  expect problems([definition + `\begin{x}`]) == [`1: \begin{x} is never closed`]
 }
 
 test "NewEnviron drops no text that may be shown" {
@@ -825,7 +823,7 @@ test "code that only names \\enddocument ends nothing" {
   body = `\ref{a}\end{document}`
   expect references_in(each(code + `\begin{document}`, `\begin{document}` + code) + body)
     == ["a a.tex:1"]
-  expect problems_in(`\begin{document}` + code) == [`a.tex:1 \begin{document} is never closed`]
+  expect problems([`\begin{document}` + code]) == [`1: \begin{document} is never closed`]
 }
 
 // Each ' stands for a backtick.
