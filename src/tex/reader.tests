@@ -1,7 +1,7 @@
 import ../helpers { citations, document_of, problems, proved, stated, unattached }
 
 // Each block but the first, as its parent's number, its form, its line and its references.
-fn blocks_of(source: Str) -> List<Text> {
+pub fn blocks_of(source: Str) -> List<Text> {
   document_of(source).blocks[1..].map(block => {
     form: Text = match block.form {
       :statement(role) => "{prose.plain_text(block.heading)}/{role}"
@@ -35,11 +35,6 @@ test "a section lasts until one that's no deeper, and a heading in a proof is te
   expect blocks_of(source) == ["0>section2@1", "1>section3@1", "0>section2@1", "3>proof@1 a"]
 }
 
-test "only what's inside the document counts" {
-  source = `\begin{lemma}\begin{document}\begin{conj}\end{conj}\end{document}\begin{proof}`
-  expect blocks_of(source) == ["0>Conjecture/conjecture@1"] and problems([source]) == []
-}
-
 test "a drawn derivation is no proof" { expect blocks_of(`\begin{prooftree}\end{prooftree}`) == [] }
 
 test "environments that don't match are problems" {
@@ -56,43 +51,12 @@ test "environments that don't match are problems" {
 }
 
 // Every reference in a paper, with its place.
-fn references_in(source: Str, others: [(Str, Str)] = []) -> List<Text> {
+pub fn references_in(source: Str, others: [(Str, Str)] = []) -> List<Text> {
   document = document_of(`\section{A}` + source, others)
   expect document.problems == []
   document.blocks
     .flat_map(block => prose.references(block.title + block.body))
     .map(label => { "{label.name} {label.place}" })
-}
-
-test "an included file is read in its place, with its own lines" {
-  command = each(`\input{b}`, `\input b `, `\include{b.tex}`, `\input{"b"}`, `\subfile{b}`)
-  expect references_in("\\ref\{x}{command}\n\\ref\{z}", [("b.tex", "\n\n\\ref\{y}")])
-    == ["x a.tex:1", "y b.tex:3", "z a.tex:2"]
-}
-
-test "an imported file looks in its own folder first" {
-  others = [
-    ("p/b.tex", `\input{c}\input{d}\subimport{q}{c}`),
-    ("p/c.tex", `\ref{x}`),
-    ("c.tex", `\ref{wrong}`),
-    ("d.tex", `\ref{y}`),
-    ("p/q/c.tex", `\ref{z}`),
-  ]
-
-  expect references_in(each(`\import{p/}{b}`, `\subfile{p/b}`), others)
-    == ["x p/c.tex:1", "y d.tex:1", "z p/q/c.tex:1"]
-}
-
-test "an included file can end without ending the paper" {
-  included = each(`\endinput\ref{x}`, `\begin{document}\end{document}\ref{x}`)
-  expect references_in(`\begin{document}\input{b}\ref{y}\end{document}`, [("b.tex", included)])
-    == ["y a.tex:1"]
-}
-
-test "a file that's missing or includes itself is a problem, unless it's optional or TeX's own" {
-  source = `\input{b}\input{c}\InputIfFileExists{d}{}{}\input xy`
-  expect problems([source], [("b.tex", `\input{a}`)])
-    == [`b.tex:1: can't include "a": it includes itself`, `1: can't include "c": no such file`]
 }
 
 test "a reference that a macro makes is placed where the macro is used" {
@@ -163,12 +127,6 @@ test "a bare proof ends with its mark, which doesn't end any other" {
   expect problems([`\proof`]) == [`1: \proof is never closed`, "1: {unattached}"]
 }
 
-test "macros are read from a package beside the paper" {
-  package = `\RequirePackage{mine}\input{mine.cfg}\def\r#1{\ref{#1}}`
-  expect references_in(`\usepackage[x]{amsthm, mine}\r{a}`, [("mine.sty", package)])
-    == ["a a.tex:1"]
-}
-
 test "nothing in a comment or a listing counts, but its lines do" {
   (preamble, name) = each(
     ("", "comment"),
@@ -191,41 +149,6 @@ test "a kind of comment can be shown again" {
 
 test "a restatable statement of an unknown kind needs a proof" {
   expect blocks_of(`\begin{restatable}{x}{again}\end{restatable}`) == ["0>x/result@1"]
-}
-
-test "a file isn't ended from a branch that may be skipped" {
-  ending = each(`\endinput`, `\end{document}`)
-  branch =
-    each(`\ifx\a\b END\fi`, "\\ifx\\a\\b END\n\n\\else\\fi", `\ifthenelse{\boolean{s}}{END }{}`)
-  text = branch.replace("END", ending) + `\ref{x}`
-  expect references_in(`\begin{document}\input{b}\ref{y}\end{document}`, [("b.tex", text)])
-    == ["x b.tex:{text.lines().size}", "y a.tex:1"]
-  expect references_in(`\begin{document}` + text + `\end{document}\ref{z}`)
-    == ["x a.tex:{text.lines().size}"]
-}
-
-test "a paper ends where it's sure to, even if a conditional seems to be open" {
-  ending = each(`\iftrue\end{document}\fi`, `\ifunknown x\end{document}`, `\input{b}`)
-  source = `\begin{document}\ref{x}` + ending + `\ref{y}`
-  expect references_in(source, [("b.tex", `\end{document}`)]) == ["x a.tex:1"]
-}
-
-test "a document that's cut off is a problem" {
-  expect problems(["\n" + `\begin{document} x`]) == [`2: \begin{document} is never closed`]
-  expect problems([`\begin{document}\subfile{b}\end{document}`], [("b.tex", `\begin{document}`)])
-    == [`b.tex:1: \begin{document} is never closed`]
-}
-
-test "a document may begin in another file, or in each branch of a conditional" {
-  opening = each(`\input{b}`, `\ifx\a\b\begin{document}\else\begin{document}\fi`)
-  source = `\ref{w}` + opening + `\ref{x}\end{document}\ref{y}`
-  expect references_in(source, [("b.tex", `\begin{document}`)]) == ["x a.tex:1"]
-}
-
-test "a chapter loses nothing to a figure that's a document of its own" {
-  source = `\begin{lemma}\label{a}\ref{x}\end{lemma}\input{b}\ref{y}\subfile{b}`
-  expect references_in(source, [("b.tex", `\begin{document}\end{document}\ref{z}`)])
-    == ["y a.tex:1", "x a.tex:1"]
 }
 
 test "a switch that \\ifthenelse sets either way doesn't hide a reference" {
@@ -317,20 +240,6 @@ test "a definition that has no rival, or is sure to be made, may hide a referenc
 
   definitions = each(either_way(hiding, ""), either_way(showing, hiding) + hiding)
   expect references_in(definitions + text) == []
-}
-
-test "the short version's closing file doesn't end the full version" {
-  source = `\begin{document}\ifdefined\short\input{b}\fi\ref{a}\end{document}`
-  expect references_in(source, [("b.tex", `\end{document}`)]) == ["a a.tex:1"]
-}
-
-test "the paper goes on past a branch that may end it, whatever else that branch holds" {
-  ending = each(`\end{document}`, `\input{b}`, `\input{c}`, `\def\stop{\end{document}}\stop `)
-  rest = each("", `\endinput `, `\ifx\a\b\fi x`)
-  branch = each(`\ifx\a\b END\fi `, `\ifx\a\b\else END\fi `, `\iftoggle{a}{END}{}`)
-  source = `\begin{document}` + branch.replace("END", ending + rest) + `\ref{x}\end{document}`
-  others = [("b.tex", `\end{document}`), ("c.tex", `\input{b}`)]
-  expect references_in(source + `\ifx\a\b\ref{y}\fi`, others) == ["x a.tex:1"]
 }
 
 table Grouping | opener: Str      | closer: Str    | is_sure: Bool {
@@ -467,62 +376,6 @@ test "an environment's own settings last to the end of its closing code" {
 test "a group that the preamble leaves open takes no macro with it" {
   source = `\begingroup\def\m{\ref{a}}\begin{document}\endgroup\m\end{document}`
   expect references_in(source) == ["a a.tex:1"]
-}
-
-test "a class is read with what it loads, and what isn't there is a part of TeX" {
-  loading =
-    each(`\LoadClass[a]{base}`, `\LoadClassWithOptions{base}`, `\RequirePackageWithOptions{p}`)
-  macro = `\LoadClass{article}\LoadClass{j}\input{size10.clo}\def\r#1{\ref{#1}}`
-  others = [("j.cls", loading), ("base.cls", macro), ("p.sty", macro)]
-  expect references_in(`\documentclass[x]{j}\r{a}`, others) == ["a a.tex:1"]
-}
-
-test "the class of an included document isn't read" {
-  source = `\def\r#1{\ref{#1}}\begin{document}\input{b}\r{a}\end{document}`
-  expect references_in(source, [("b.tex", `\documentclass{j}`), ("j.cls", `\def\r#1{}`)])
-    == ["a a.tex:1"]
-}
-
-test "however a class defines sections and proofs, they're read as they are without it" {
-  definition = each(
-    `\def\section{\secdef\numbered\starred}\renewcommand{\subsection}[1]{\textbf{#1}}`,
-    `\let\section\paragraph\NewDocumentCommand\subsection{m}{#1}`,
-    `\def\proof{\textit{Proof.}}\let\endproof\relax`,
-    `\newenvironment{proof}[1][]{\ifx\relax#1\relax Proof\else (#1)\fi}{}`,
-    `\newenvironment{proof}{\comment}{\endcomment}\excludecomment{proof}`,
-    `\spnewtheorem*{proof}{Proof}{\itshape}{\rmfamily}`,
-    `\newenvironment{proofof}{\@ifnextchar[\@with\@without}{}`,
-  )
-
-  class = each(
-    "DEFINITION",
-    `\input{j.clo}`,
-    `\RequirePackage{j}`,
-    `\def\appendix{DEFINITION}`,
-    `\newenvironment{appendices}{DEFINITION}{}`,
-  )
-
-  written = if class.contains(`{DEFINITION}`) { definition.replace("#", "##") } else { definition }
-  code = class.replace("DEFINITION", written)
-  others: [(Str, Str)] = [("j.cls", code), ("j.clo", written), ("j.sty", written)]
-  source = source_of([
-    `\documentclass{j}\begin{document}\appendix\begin{appendices}`,
-    `\section*{A}\subsection{B}\begin{proof}[of \ref{a}]x\end{proof}\proof y\endproof`,
-    `\begin{proofof}{\ref{a}}z\end{proofof}\end{appendices}\end{document}`,
-  ])
-
-  (read, plain) = (document_of(source, others), document_of(source))
-  expect read.blocks == plain.blocks and read.problems == plain.problems
-}
-
-test "a class's own proof environment may name its subject, and a paper may redefine a section" {
-  class = each(
-    `\newenvironment{proofof}[1]{\begin{proof}[Proof of \ref{#1}]}{\end{proof}}`,
-    `\newenvironment{proofof}[1]{\@heading{Proof of \ref{#1}}}{}`,
-  )
-
-  source = `\documentclass{j}\def\part{\ref{b}}\begin{proofof}{a}\part\end{proofof}`
-  expect references_in(source, [("j.cls", class)]) == ["a a.tex:1", "b a.tex:1"]
 }
 
 test "a boxed theorem has the heading, title and label that it's given" {
@@ -744,86 +597,6 @@ test "a fallback for a switch doesn't reset it" {
 test "a standard command can be redefined once a file that may end early is over" {
   source = `\usepackage{p}\def\cref#1{\ref{cor:#1}}\cref{a}`
   expect references_in(source, [("p.sty", `\ifdefined\x\endinput\fi`)]) == ["cor:a a.tex:1"]
-}
-
-const preamble_lines: List<Text> = [
-  `\newif\iffull`,
-  `\global\fullfalse`,
-  `\shorttrue`,
-  `\renewcommand{\m}[1]{a lemma}`,
-  `\gdef\cref#1{}`,
-  `\excludecomment{proof}`,
-  `\newtheorem{lemma}{Remark}`,
-  `\usepackage{stand-ins}`,
-  `\input{missing}`,
-  `\title{On \ref{w}}\label{a}`,
-  `\def\start{\begin{document}}`,
-  `\ifdefined\x\def\m#1{}\fi`,
-  `\begingroup`,
-]
-
-type PreambleLine = Int where 0 <= it < preamble_lines.size
-
-test "nothing in an included document's preamble changes the paper" (
-  drawn: List<PreambleLine>,
-  is_chapter: Bool,
-) {
-  uses = `\iffull\ref{a}\fi\ifshort\ref{b}\fi\m{c}\cref{d}`
-  body = stated("lemma", "a") + proved(`\input{b}` + uses) + `\subfile{b}` + stated("lemma", "b")
-  source = `\newif\iffull\fulltrue\newif\ifshort\def\m#1{\ref{#1}}`
-    + if is_chapter { body } else { `\begin{document}` + body + `\end{document}` }
-  documents = [drawn.map(line => preamble_lines[line]).join(" "), ""].map(preamble => {
-    figure = `\documentclass{standalone}` + preamble + "\n" + `\begin{document}X\end{document}`
-    document_of(source, [("b.tex", figure.replace("X", uses)), ("stand-ins.sty", `\def\m#1{}`)])
-  })
-
-  expect documents[0].blocks == documents[1].blocks and documents[0].problems == []
-}
-
-test "a preamble that TeX does read counts, even in an included file" {
-  preamble = `\documentclass{article}\def\m#1{\ref{#1}}`
-  whole = preamble + `\begin{document}\m{a}\end{document}`
-  (source, included) = each(
-    (`\input{b}\begin{document}\m{a}\end{document}`, preamble),
-    (`\input{b}`, whole),
-    (`\usepackage[subpreambles=true]{standalone}\begin{document}\input{b}\end{document}`, whole),
-    (`\begin{document}\input{b}\end{document}`, preamble + `\m{a}`),
-  )
-
-  expect references_in(source, [("b.tex", included)]).map(found => found[..1]) == ["a"]
-}
-
-const endings: List<Text> = [
-  `END `,
-  `\input{b}`,
-  `\subfile{c}`,
-  `\ifx\a\b END \fi`,
-  `\iftoggle{a}{END}{}`,
-  `\iffalse END \fi`,
-  `\def\stop{END}\stop `,
-  `\ref{x}`,
-  `\begin{lemma}`,
-]
-
-type Ending = Int where 0 <= it < endings.size
-
-test "a document ends alike, whichever way that's spelled" (drawn: List<Ending>, is_patched: Bool) {
-  patch = if is_patched { `\let\last\enddocument\def\enddocument{\clearpage\last}` } else { "" }
-  source = patch + `\begin{document}` + drawn.map(ending => endings[ending]).join("")
-  documents = [`\end{document}`, `\enddocument `].map(end => {
-    (b, c) = ("{end}\\ref\{y}", "\\begin\{document}{end}\\ref\{z}")
-    document_of(source.replace("END ", end).replace("END", end), [("b.tex", b), ("c.tex", c)])
-  })
-
-  expect documents[0] == documents[1]
-}
-
-test "code that only names \\enddocument ends nothing" {
-  code = each(`\g@addto@macro\enddocument{x}`, `\pretocmd{\enddocument}{x}{}{}`)
-  body = `\ref{a}\end{document}`
-  expect references_in(each(code + `\begin{document}`, `\begin{document}` + code) + body)
-    == ["a a.tex:1"]
-  expect problems([`\begin{document}` + code]) == [`1: \begin{document} is never closed`]
 }
 
 // Each ' stands for a backtick.
