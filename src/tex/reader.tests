@@ -35,8 +35,6 @@ test "a section lasts until one that's no deeper, and a heading in a proof is te
   expect blocks_of(source) == ["0>section2@1", "1>section3@1", "0>section2@1", "3>proof@1 a"]
 }
 
-test "a drawn derivation is no proof" { expect blocks_of(`\begin{prooftree}\end{prooftree}`) == [] }
-
 test "environments that don't match are problems" {
   source =
     source_of([`\begin{proof}`, `\begin{lemma}`, `\end{proof}\end{thm}`, `\begin{proof}\ref{`])
@@ -66,98 +64,13 @@ test "a reference that a macro makes is placed where the macro is used" {
     == ["a a.tex:2", "b a.tex:2", "c a.tex:4", "t:d a.tex:3", "t:e p/n.tex:1"]
 }
 
-test "a macro may begin or end an environment" {
-  expect blocks_of(`\def\bp{\begin{proof}}\def\ep{\end{proof}}\bp[\ref{a}]\ep\ref{b}`)
-    == ["0>proof@1 a"]
-}
-
-fn declared_as(declaration: Str) -> List<Text> { blocks_of("{declaration}\\begin\{x}\\end\{x}") }
-
-test "a declared environment takes its role from its heading" {
-  declaration = each(
-    `\newtheorem{x}[theorem]{Main Conjecture}`,
-    `\newtheorem{x}{Main Conjecture}[section]`,
-    `\newtheorem*{x}{\name}\def\name{Main Conjecture}`,
-    `\spnewtheorem{x}{Main Conjecture}{\bfseries}{\itshape}`,
-    `\declaretheorem[style=definition, name={Main Conjecture}]{y, x}`,
-  )
-
-  expect declared_as(declaration) == ["0>Main Conjecture/conjecture@1"]
-  expect blocks_of(`\newtheorem{prop}{Property}\begin{prop}\end{prop}`)
-    == ["0>Property/observation@1"]
-  expect declared_as(`\newtheorem*{x}{Proof}`) == ["0>proof@1"]
-}
-
-test "an unknown heading needs a proof if it's in the style of a theorem" {
-  expect declared_as(`\declaretheorem{x}`) == ["0>X/result@1"]
-  expect declared_as(`\theoremstyle{remark}\newtheorem{x}{Aside}`) == ["0>Aside/observation@1"]
-}
-
-test "a title may be a list of options" {
-  [_, block] =
-    document_of(`\begin{lemma}[name={A, B}, label=x]\end{lemma}`).blocks else panic("one")
-  expect prose.plain_text(block.title) == "A, B" and prose.labels(block.title)[0].name == "x"
-}
-
-test "a paper's own proof environment may name its subject" {
-  definition = each(
-    `\newenvironment{proofof}[1]{\begin{proof}[Proof of \ref{#1}]}{\end{proof}}`,
-    `\newenvironment{proofof}[1]{\noindent{\bf Proof of \ref{#1}.}}{\hfill$\Box$}`,
-    `\NewDocumentEnvironment{proofof}{m}{\def\proofname{Proof of \ref{#1}}\proof}{\endproof}`,
-  )
-
-  expect blocks_of(definition + `\begin{proofof}{a}\ref{b}\end{proofof}\begin{proof}\end{proof}`)
-    == ["0>proof@1 a b", "0>proof@1"]
-}
-
-test "another environment of the paper's own stands for its definition" {
-  definition = each(
-    `\newenvironment{boxed}{\begin{center}\begin{lemma}}{\end{lemma}\end{center}}`,
-    `\newtheorem{inner}{Lemma}\newenvironment{boxed}{\inner}{\endinner}`,
-    `\newenvironment{boxed}{\begin{lemma}\begin{boxed}}{\end{boxed}\end{lemma}}`,
-  )
-
-  source = definition + "\n" + `\begin{boxed}\ref{a}\end{boxed}\ref{b}`
-  expect blocks_of(source) == ["0>Lemma/result@2 a"] and problems([source]) == []
-}
-
-test "a bare proof ends with its mark, which doesn't end any other" {
-  expect blocks_of(`\proof \ref{a}` + each(`\qed`, `\endproof`) + `\ref{b}`) == ["0>proof@1 a"]
-  expect blocks_of(`\begin{proof}\qed\ref{a}\end{proof}`) == ["0>proof@1 a"]
-  expect problems([`\proof`]) == [`1: \proof is never closed`, "1: {unattached}"]
-}
-
-test "nothing in a comment or a listing counts, but its lines do" {
-  (preamble, name) = each(
-    ("", "comment"),
-    ("", "verbatim"),
-    (`\excludecomment{draft}`, "draft"),
-    (`\newenvironment{draft}{\comment}{\endcomment}`, "draft"),
-  )
-
-  source = "{preamble}\\begin\{{name}}\n\\begin\{proof}\\ref\{a}\{\n%\\end\{{name}}\\ref\{b}"
-  expect references_in(source) == ["b a.tex:3"]
-  expect references_in(`\def\w#1{#1}\w{\begin{comment}\ref{a}\end{comment}\ref{b}}`)
-    == ["b a.tex:1"]
-  expect problems([`\begin{comment}`]) == [`1: \begin{comment} is never closed`]
-}
-
-test "a kind of comment can be shown again" {
-  source = `\excludecomment{long}\includecomment{long}\begin{long}\ref{a}\end{long}`
-  expect references_in(source) == ["a a.tex:1"]
-}
-
-test "a restatable statement of an unknown kind needs a proof" {
-  expect blocks_of(`\begin{restatable}{x}{again}\end{restatable}`) == ["0>x/result@1"]
-}
-
 test "a switch that \\ifthenelse sets either way doesn't hide a reference" {
   switch = `\newif\iffull\ifthenelse{\equal{\version}{full}}{\fulltrue}{\fullfalse}`
   expect references_in(switch + `\iffull\ref{a}\fi`) == ["a a.tex:1"]
 }
 
 // Each way to offer a choice that the checker can't decide, with the two sides in each order.
-fn either_way(one: Str, other: Str) -> Text {
+pub fn either_way(one: Str, other: Str) -> Text {
   choice = each(
     `\ifnum\version=1 FIRST\else SECOND\fi `,
     `SECOND\ifdefined\arxiv FIRST\fi `,
@@ -184,7 +97,7 @@ fn setting(value: Bool) -> Text {
   )
 }
 
-const switched = `\iffull\ref{a}\else\ref{b}\fi`
+pub const switched = `\iffull\ref{a}\else\ref{b}\fi`
 
 test "a switch follows its last setting, however that's written" {
   value = each(true, false)
@@ -225,11 +138,6 @@ test "a reference is read if either of two possible definitions would print it" 
 
   found = references_in(either_way(one, other) + text, [("b.tex", `\ref{a}\ref{b}`)])
   expect found.map(reference => reference[..1]).sorted() == ["a", "b"]
-}
-
-test "proofs are read if they may or may not be left out" {
-  source = `\ifdefined\short\excludecomment{proof}\fi\begin{proof}\ref{a}\end{proof}`
-  expect references_in(source) == ["a a.tex:1"]
 }
 
 test "a definition that has no rival, or is sure to be made, may hide a reference" {
@@ -376,157 +284,6 @@ test "an environment's own settings last to the end of its closing code" {
 test "a group that the preamble leaves open takes no macro with it" {
   source = `\begingroup\def\m{\ref{a}}\begin{document}\endgroup\m\end{document}`
   expect references_in(source) == ["a a.tex:1"]
-}
-
-test "a boxed theorem has the heading, title and label that it's given" {
-  (declaration, use, label) = each(
-    (`\newtcbtheorem{x}{Main Conjecture}{}{th}`, `\begin{x}{T}{a}\end{x}`, "th:a"),
-    (`\NewTcbTheorem[auto counter]{x}{Main Conjecture}{}{}`, `\begin{x}{T}{a}\end{x}`, "a"),
-    (`\newtcbtheorem{x}{Main Conjecture}{label separator=-}{th}`, `\begin{x}{T}{a}\end{x}`, "th-a"),
-    (
-      `\newtcbtheorem{x}{Main Conjecture}{}{th}`,
-      "\\begin\{x}[colback=red]\n\{T}\n\{}\\end\{x}",
-      "",
-    ),
-    (`\newtcbtheorem{x}{Main Conjecture}{}{th}`, `\begin{x}[label=b]{T}{}\end{x}`, "b"),
-    (`\newtcbtheorem{x}{Main Conjecture}{}{th}`, `\begin{x*}{T}{\bf a}\end{x*}`, ""),
-  )
-
-  source = declaration + use + `$\x{y}$`
-  expect blocks_of(source) == ["0>Main Conjecture/conjecture@1"] and problems([source]) == []
-  block = document_of(source).blocks[1]
-  expect prose.plain_text(block.title) == "T"
-  expect prose.labels(block.title).map(found => found.name).join(" ") == label
-}
-
-test "an environment from NewEnviron is read as its definition, whatever it's called" {
-  (code, expected) = each(
-    (`{\begin{lemma}\BODY\end{lemma}}`, "0>Lemma/result@2 a"),
-    (`{\begin{lemma}\BODY}[\end{lemma}]`, "0>Lemma/result@2 a"),
-    (`[1][b]{\w{\begin{proof}[of \ref{#1}]\BODY\end{proof}}}`, "0>proof@2 b a"),
-    (`{\begin{inner}\BODY\end{inner}}`, "0>Conjecture/conjecture@2 a"),
-    (`{\shown}`, "0>Corollary/result@2 a"),
-    (`{}`, ""),
-  )
-
-  name = each("x", "fact", "myproof")
-  source = source_of([
-    `\def\w#1{#1}\def\shown{\begin{cor}\BODY\end{cor}}\NewEnviron{inner}{\begin{conj}\BODY\end{conj}}`
-      + "\\NewEnviron\{{name}}{code}",
-    "\\begin\{{name}}",
-    "\\ref\{a}\\end\{{name}}",
-  ])
-
-  expect blocks_of(source).join(", ") == expected
-  expect references_in(source).has("a a.tex:3") == (expected != "")
-}
-
-test "an environment from NewEnviron that only styles its text is known by its name" {
-  source = `\NewEnviron{claim}{\fbox{\BODY}}\NewEnviron{pf}[1]{\fbox{Proof of \ref{#1}. \BODY}}`
-  expect blocks_of(source + `\begin{claim}\ref{a}\end{claim}\begin{pf}{b}\ref{c}\end{pf}`)
-    == ["0>Claim/result@1 a", "0>proof@1 b c"]
-}
-
-test "an environment from NewEnviron may be inside itself, and has to end" {
-  definition = `\NewEnviron{x}{\begin{proof}\BODY\end{proof}}`
-  expect blocks_of(definition + `\begin{x}\ref{a}\begin{x}\ref{b}\end{x}\ref{c}\end{x}`)
-    == ["0>proof@1 a c", "1>proof@1 b"]
-  expect problems([definition + `\begin{x}`]) == [`1: \begin{x} is never closed`]
-}
-
-test "NewEnviron drops no text that may be shown" {
-  dropping = `\RenewEnviron{m}{}`
-  showing = each(`\NewEnviron{m}{\BODY}`, `\newenvironment{m}{}{}`, `\includecomment{m}`)
-  definitions = each(
-    either_way(showing, dropping),
-    dropping + showing,
-    showing + each(`{X}`, `\textbf{X}`).replace("X", dropping),
-  )
-
-  expect references_in(definitions + `\begin{m}\ref{a}\end{m}`)
-    == ["a a.tex:{definitions.lines().size}"]
-}
-
-test "a theorem style ends with its group, and what's declared in it doesn't" {
-  group =
-    each(`{X}`, `\begingroup X\endgroup`).replace("X", `\theoremstyle{remark}\newtheorem{y}{Aside}`)
-  expect declared_as(group + `\newtheorem{x}{Addendum}\begin{y}\end{y}`)
-    == ["0>Aside/observation@1", "0>Addendum/result@1"]
-}
-
-// What may stand around the code that skips an environment, and whether TeX is sure to get past it.
-table Guard | code: Str                              | if_full: Bool | if_short: Bool {
-  full      | `\iffull X\fi `                        | true          | false
-  short     | `\iffull\else X\fi `                   | false         | true
-  styled    | `\ifvmode\else\par\fi\small X`         | true          | true
-  unknown   | `\ifdefined\arxiv X\fi `               | false         | false
-  choice    | `\iftoggle{arxiv}{}{X}`                | false         | false
-  argument  | `\nottoggle{arxiv}{X}{}`               | false         | false
-  spelled   | `\csname ifarxiv\endcsname\else X\fi ` | false         | false
-}
-
-// What the paper has done with \comment, and whether that leaves it as a package defines it.
-table Comment | code: Str                                   | skips: Bool {
-  standard    | `\usepackage{verbatim}`                     | true
-  beside      | `\def\comment{\@bsphack\verbatim@}`         | true
-  taken_back  | `\def\comment#1{}\usepackage{verbatim}`     | true
-  note        | `\newcommand{\comment}[1]{\marginpar{#1}}`  | false
-  mark        | `\providecommand{\comment}{\textbf{Note:}}` | false
-  disabled    | `\let\comment\relax`                        | false
-  environment | `\renewenvironment{comment}{\color{red}}{}` | false
-}
-
-type Guards = List<Guard> where it.size <= 4
-
-test "an environment is skipped just when TeX is sure to skip it" (
-  guards: Guards,
-  comment: Comment,
-  is_defined_first: Bool,
-  is_proof: Bool,
-  switches: [Bool; 3],
-) {
-  name = if is_proof { "proof" } else { "passage" }
-  var code = `\expandafter\comment `
-  for guard in guards { code = guard.code.replace("X", code) }
-  definition = "\\newenvironment\{{name}}\{{code}}\{}"
-  var source = `\newif\iffull`, shown = List<Text>()
-  source.add(if is_defined_first { definition + comment.code } else { comment.code + definition })
-  for at, is_full in switches {
-    source.add("\\full{is_full}\\begin\{{name}}x\\ref\{{at}}\\end\{{name}}")
-    is_reached = guards.all(guard => if is_full { guard.if_full } else { guard.if_short })
-    if not (is_reached and comment.skips) { shown.push("{at} a.tex:1") }
-  }
-
-  expect references_in(source) == shown
-}
-
-test "an environment is read if any definition that it may have would print it" {
-  hiding = `\renewenvironment{m}{\comment}{\endcomment}`
-  switched_on = `\renewenvironment{m}{\iffull\else\expandafter\comment\fi}{}`
-  definitions = each(
-    either_way(switched_on, each(hiding, `\excludecomment{m}`, `\RenewEnviron{m}{}`)),
-    hiding + `\DeclareVoidOption{full}{` + switched_on + "}",
-    `\ifdefined\short` + hiding + `\fi`,
-    `\newenvironment{m}{\comment{New}}{}`,
-    `\newenvironment{m}{\ifpdf\let\next\relax\else\let\next\comment\fi\next}{}`,
-  )
-
-  found = references_in(`\newif\iffull\fulltrue` + definitions + `\begin{m}\ref{a}\end{m}`)
-  expect found.map(reference => reference[..1]) == ["a"]
-}
-
-test "an environment is skipped if every definition that it may have would skip it" {
-  definitions = each(
-    either_way(`\newenvironment{m}{\small\verbatim}{}`, `\newenvironment{m}{\comment}{}`),
-    `\newif\iffull\newenvironment{m}{\iffull\let\next\relax\else\let\next\comment\fi\next}{}`,
-  )
-
-  expect references_in(definitions + `\begin{m}\ref{a}{\end{m}`) == []
-}
-
-test "the comment environment is printed if its command is the author's note" {
-  (comment, found) = each((Comment.note, 1), (Comment.beside, 0), (Comment.taken_back, 0))
-  expect references_in(comment.code + `\begin{comment}x\ref{a}\end{comment}`).size == found
 }
 
 // The labels that a proof cites when `preamble` has been read. There must be no source problem.
