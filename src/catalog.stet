@@ -1,5 +1,6 @@
 // Numbers the statements of an outline, and says which statement each label stands for.
 import ./credit
+import ./headings { Headings }
 import ./outline { Block }
 import ./paper { Mention, Statement }
 import ./place { Place }
@@ -7,7 +8,7 @@ import ./problem { Problem }
 import ./prose { Label, Piece }
 import ./restatements
 import ./roles
-import ./titles { Headings }
+import ./titles
 
 pub type Catalog {
   pub readonly statements: List<Statement> = [],

@@ -1,6 +1,6 @@
 // Decides whether a statement is credited to another paper, and so needs no proof.
 import ./prose { Piece, Prose }
-import ./titles
+import ./words { is_number, words_of }
 
 // Words that begin with one of these say that the result goes beyond the paper that's cited.
 const novelty_stems: List<Text> = [
@@ -16,7 +16,7 @@ pub fn is_credited(heading: [Piece], title: [Piece], body: [Piece]) -> Bool {
 }
 
 fn gives_credit(pieces: [Piece]) -> Bool {
-  words = " " + titles.words_of(prose.plain_text(pieces)).join(" ")
+  words = " " + words_of(prose.plain_text(pieces)).join(" ")
   pieces.has(:citation)
     and not novelty_stems.any(stem => words.contains(" {stem}"))
     and not pieces.split_where(piece => piece is :citation).any(part => names_a_question(part))
@@ -24,7 +24,7 @@ fn gives_credit(pieces: [Piece]) -> Bool {
 
 // As in "Conjecture of" or "Question 3.1 in". The other paper asked it, and this one answers it.
 fn names_a_question(pieces: [Piece]) -> Bool {
-  words = titles.words_of(prose.plain_text(pieces)).filter(word => not titles.is_number(word))
+  words = words_of(prose.plain_text(pieces)).filter(word => not is_number(word))
   any at in 1..words.size {
     words[at - 1] is "conjecture" | "question" | "problem" and words[at] is "of" | "in" | "from"
   }
@@ -39,5 +39,5 @@ fn opening_citation(body: [Piece]) -> Prose {
     return [:text(lead), :citation, :text(" " + rest[..rest.find_in(closers) else 0])]
   }
 
-  if titles.words_of(lead).is_empty() { [:citation] } else { [] }
+  if words_of(lead).is_empty() { [:citation] } else { [] }
 }

@@ -2,7 +2,7 @@
 import ./place { Place }
 import ./prose { Label, Prose }
 import ./roles { Role }
-import ./titles
+import ./words { words_of }
 
 pub type Form =
   | statement(Role)
@@ -131,7 +131,7 @@ pub fn Outline.start_section(edit self, depth: Int, place: Place, take title: Pr
 
 // Whether a heading or an environment's name is that of acknowledgements.
 pub fn names_thanks(name: Str) -> Bool {
-  titles.words_of(name) is [word]
+  words_of(name) is [word]
     and (word == "acks" or word.trim_suffix("s") is "acknowledgement" | "acknowledgment")
 }
 

@@ -2,7 +2,7 @@
 import ./outline { Block }
 import ./prose { Piece }
 import ./roles { Noun }
-import ./titles
+import ./words { words_of }
 
 const repeating_words: List<Text> = [
   "restated", "restatement", "restating", "repeated", "again", "formal", "informal", "version",
@@ -64,7 +64,7 @@ fn is_derived(words: [Text]) -> Bool {
   any at in 1..words.size { words[at] == "of" and not repeating_words.has(words[at - 1]) }
 }
 
-fn words_in(pieces: [Piece]) -> List<Text> { titles.words_of(prose.plain_text(pieces)) }
+fn words_in(pieces: [Piece]) -> List<Text> { words_of(prose.plain_text(pieces)) }
 
 fn nouns_in(pieces: [Piece]) -> List<Noun> {
   words_in(pieces).filter_map(word => roles.noun_spelled(word))

@@ -1,10 +1,11 @@
 // Makes sense of the English in titles, such as "Proof of Theorem \ref{a}, using Lemma \ref{b}".
 part implications
 
-import unicode
 import ./catalog { Catalog }
+import ./headings { Headings }
 import ./prose { Label, Piece, Prose }
 import ./roles
+import ./words { is_item, is_number, words_of }
 
 // What a proof's title says that it proves.
 pub type Subject =
@@ -77,7 +78,6 @@ fn terms_of(pieces: [Piece]) -> List<Term> { unmarked(marked_terms(pieces)) }
 
 fn unmarked(terms: [Term]) -> List<Term> { terms.filter(term => term is not (:symbol(_) | :pause)) }
 
-// Words are in lower case. A comma and an ampersand count as "and", and other signs are dropped.
 fn marked_terms(pieces: [Piece]) -> List<Term> {
   var terms = List<Term>()
   for piece in pieces {
@@ -122,75 +122,11 @@ fn without_note(text: Str) -> Str {
   if note.find_last('(') == 0 { rest } else { text }
 }
 
-pub fn words_of(text: Str) -> List<Text> {
-  var spaced = ""
-  for c in unicode.lower(text).chars {
-    if c is ',' | '&' {
-      spaced.add(" and ")
-    } else {
-      spaced.push_char(if c.is_digit() or unicode.is_letter(c) { c } else { ' ' })
-    }
-  }
-
-  spaced.words().map(word => copy word)
-}
-
 fn Term.is_word(self, wanted: Str) -> Bool { self is :word(word) and word == wanted }
 
 fn Term.is_among(self, words: [Text]) -> Bool { self is :word(word) and words.has(word) }
 
 fn Term.is_in(self, words: Set<Text>) -> Bool { self is :word(word) and words.has(word) }
-
-// The words that a paper's statements are headed with, such as "addendum".
-pub type Headings { words: Set<Text> = Set() }
-
-pub fn Headings.new() -> Headings { Headings {} }
-
-// This leaves out short words, such as the last two of "Note on A".
-pub fn Headings.add(edit self, heading: Str) {
-  @words.extend(words_of(heading).filter(word => word.size > 3))
-}
-
-fn Headings.is_kind(self, word: Str) -> Bool {
-  [word, word.trim_suffix("s")].any(
-    form => @words.has(form) or roles.noun_spelled(form) is not none
-  )
-}
-
-// Each ending of a plural, and the singular's.
-const plural_endings: List<(Text, Text)> = [
-  ("s", ""),
-  ("ies", "y"),
-  ("es", "is"),
-  ("ata", "a"),
-  ("a", "um"),
-]
-
-// Whether a text ends with a word such as "Lemmas" or "Thms.".
-pub fn Headings.ends_in_plural(self, text: Str) -> Bool {
-  written = text.trim().trim_suffix(".")
-  word = words_of(written).last() else return false
-  unicode.lower(written).ends_with(word) and plural_endings.any(((plural, singular)) => {
-    word.strip_suffix(plural) is some(stem) and @is_kind("{stem}{singular}")
-  })
-}
-
-// The words of a text that name statements. That's each kind of statement, and the words with
-// capitals that lead up to one, as in "Key Lemma" but not in ", Adapting Lemma".
-fn Headings.naming_words(self, text: Str) -> Set<Text> {
-  written = text.words().list()
-  var found = Set<Text>(), is_in_name = false
-  for at, spelling in reverse written {
-    words = words_of(spelling)
-    is_participle = spelling.ends_with("ing") and at > 0 and written[at - 1].ends_with(",")
-    is_qualifier =
-      unicode.lower(spelling) != spelling and not words.has("and") and not is_participle
-    is_in_name = (words.last() is some(last) and @is_kind(last)) or (is_in_name and is_qualifier)
-    if is_in_name { found.extend(words) }
-  }
-
-  found
-}
 
 // This leaves out words such as "case" and "property", which often mean a part of a statement.
 fn Term.is_result_noun(self) -> Bool {
@@ -359,14 +295,6 @@ fn listed_labels(terms: [Term], names: Set<Text>) -> Prose {
 
   list
 }
-
-// Whether a word could number a part of a statement, as "b", "2" and "iii" do.
-fn is_item(word: Str) -> Bool {
-  word.size == 1 or word.bytes.all(byte => byte is 'i' | 'v' | 'x')
-}
-
-// This also takes in "12" and "p2".
-pub fn is_number(word: Str) -> Bool { is_item(word) or word.bytes.any(byte => byte.is_digit()) }
 
 // Some authors begin the proof itself with "(of Theorem \ref{a})".
 fn opening_subject(body: [Piece], headings: Headings) -> Subject? {

@@ -8,7 +8,7 @@ import ../problem { Fault, Problem }
 import ../prose { Label, Prose }
 import ../roles { Noun, Role }
 import ../sources { Source, Sources }
-import ../titles
+import ../words { words_of }
 import ./commands { Command, IncludeStyle, Syntax }
 import ./definitions { Definition, Environment }
 import ./expander { Expander }

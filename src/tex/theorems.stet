@@ -97,7 +97,7 @@ fn Reader.form_of(edit self, name: Str) -> (Form, Prose)? {
   }
 
   heading = @prose_of(declaration.heading)
-  words = titles.words_of(prose.plain_text(heading))
+  words = words_of(prose.plain_text(heading))
   if chosen is some(role) { return (:statement(role), heading) }
   if words.first() == "proof" or is_proof_name(name) { return (:demonstration, heading) }
 
