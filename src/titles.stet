@@ -1,6 +1,7 @@
 // Makes sense of the English in titles, such as "Proof of Theorem \ref{a}, using Lemma \ref{b}".
 part implications
 
+import ./arrows
 import ./catalog { Catalog }
 import ./headings { Headings }
 import ./prose { Label, Piece, Prose }
@@ -97,14 +98,15 @@ fn marked_terms(pieces: [Piece]) -> List<Term> {
 }
 
 fn add_words(edit terms: List<Term>, text: Str) {
-  spelled = text.replace("as well as", "and").replace("⇒", " implies ")
-  for forward, stretch in spelled.split_text("→") {
-    if forward > 0 { terms.push(:symbol("implies")) }
-    for backward, words in stretch.split_text("⇐") {
-      if backward > 0 { terms.push(:symbol("from")) }
-      for word in words_of(words) { terms.push(:word(word)) }
-    }
+  spelled = text.replace("as well as", "and")
+  var rest = spelled[..]
+  while arrows.cut(rest) is some((before, arrow, after)) {
+    for word in words_of(before) { terms.push(:word(word)) }
+    terms.push(if arrow.is_always_word { :word(arrow.word) } else { :symbol(arrow.word) })
+    rest = after
   }
+
+  for word in words_of(rest) { terms.push(:word(word)) }
 }
 
 fn with_bare_dashes(title: [Piece], catalog: Catalog) -> Prose {

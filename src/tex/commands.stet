@@ -1,4 +1,5 @@
 // The LaTeX commands that the checker understands. It passes over all others.
+import ../arrows { Arrow }
 import ./lexer { Token }
 
 pub type Command =
@@ -9,7 +10,7 @@ pub type Command =
   | likely_reference  // An unknown command such as \thmref, from a class or a package.
   | hyperlink         // \hyperref[a]{text}
   | citation
-  | implication
+  | arrow(Arrow)
   | ampersand
   | unprinted(arguments: Int)  // \vspace{1ex}. Any further argument is text.
   | text_or_bookmark
@@ -57,7 +58,7 @@ pub table command_named(name: Str) -> Command? {
   "parencites" or "textcites" or "Textcites" or "autocites" or "supercite" => :citation
   "citeA" or "citeN" or "citeNP" or "citeasnoun" or "shortcite" or "fullcite" => :citation
   "ocite" or "onlinecite"                    => :citation
-  "implies" or "Rightarrow" or "Longrightarrow" => :implication
+  "implies" or "Rightarrow" or "Longrightarrow" => :arrow(:double)
   "&"                                        => :ampersand
   "tiny" or "scriptsize" or "footnotesize" or "small" or "normalsize" => :unprinted(0)
   "large" or "Large" or "LARGE" or "huge" or "Huge" or "qedhere" => :unprinted(0)
@@ -110,6 +111,16 @@ pub fn command_of(token: Token) -> Command? {
   :command(name) = token.kind else return none
   if command_named(name) is some(command) { return command }
   if name.ends_with("ref") and name != "href" { :likely_reference } else { none }
+}
+
+// What a command adds to prose. These arrows are mostly part of a formula, so they're unknown
+// commands for every other purpose, such as choosing between two definitions.
+pub fn command_in_prose(token: Token) -> Command? {
+  match token.kind {
+    :command("to" | "rightarrow" | "longrightarrow") => :arrow(:single)
+    :command("Leftarrow" | "Longleftarrow" | "impliedby") => :arrow(:backward)
+    else => command_of(token)
+  }
 }
 
 pub fn is_standard_reference(name: Str) -> Bool {

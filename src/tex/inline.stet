@@ -1,4 +1,5 @@
 // Turns tokens into prose. Commands that give the paper its structure are left to the reader.
+import ../arrows
 import ../prose { Label, Prose }
 import ./commands { Command }
 import ./expander { Expander }
@@ -26,9 +27,7 @@ pub fn add_token(edit pieces: Prose, edit expander: Expander, edit input: Input,
     :character('~') | :space => prose.add_character(edit pieces, ' ')
     :character(c) => prose.add_character(edit pieces, c)
     :open | :close => {}
-    :command("to" | "rightarrow" | "longrightarrow") => prose.add_character(edit pieces, '→')
-    :command("Leftarrow" | "Longleftarrow" | "impliedby") => prose.add_character(edit pieces, '⇐')
-    :command(_) => if commands.command_of(token) is some(command) {
+    :command(_) => if commands.command_in_prose(token) is some(command) {
       if expander.fallback_of(token) is some(fallback) {
         add_either(edit pieces, edit expander, edit input, command, fallback, token)
       } else {
@@ -111,7 +110,7 @@ fn add_command(
       pieces.push(:citation)
       skip_citation(edit expander, edit input)
     }
-    :implication => pieces.push(:text(" implies "))
+    :arrow(arrow) => arrows.add(edit pieces, arrow)
     :ampersand => prose.add_character(edit pieces, '&')
     :unprinted(count) => for _ in 0..count { _ = main_argument(edit input) }
     :text_or_bookmark => {

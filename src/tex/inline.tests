@@ -29,3 +29,8 @@ test "a citation of another paper, a label and an unknown command are no referen
 test "markup is dropped from the words" {
   expect prose.plain_text(prose_in(` \emph{Main}~{\bf Theorem} `)) == "Main Theorem"
 }
+
+test "an arrow is part of the text around it, and one that's always a word is spelled out" {
+  expect prose_in(`(n\to 0) a\Leftarrow b`) == [:text("(n→0) a⇐b")]
+  expect prose.plain_text(prose_in(`a\Rightarrow b`)) == "a implies b"
+}
