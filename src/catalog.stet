@@ -8,7 +8,7 @@ import ./problem { Problem }
 import ./prose { Label, Piece }
 import ./restatements
 import ./roles
-import ./titles
+import ./terms { name_key }
 
 pub type Catalog {
   pub readonly statements: List<Statement> = [],
@@ -58,7 +58,7 @@ fn Catalog.add_statement(edit self, index: Size, block: Block) {
   :statement(role) = block.form else return
   @numbers[index] = @statements.size
   for name in [prose.plain_text(block.heading), prose.plain_text(block.title)] {
-    key = titles.name_key(name)
+    key = name_key(name)
     if key.is_empty() { continue }
     edit bearers = @named.get_or_insert(key, [])
     if bearers.last() != @statements.size { bearers.push(@statements.size) }
@@ -84,12 +84,12 @@ pub fn Catalog.statement_labeled(self, name: Str) -> Size? {
   @statement_of(try @labeled_blocks.get(name))
 }
 
-// The statements that go by a name, in order. `key` comes from `titles.name_key`.
+// The statements that go by a name, in order. `key` comes from `name_key`.
 pub fn Catalog.statements_named(self, key: Str) -> [Size] { @named.get(key) else [] }
 
 // Whether a name is a statement's heading, or another spelling of its kind such as "Thm".
 pub fn Catalog.is_headed(self, number: Size, key: Str) -> Bool {
-  heading = titles.name_key(@statements[number].heading)
+  heading = name_key(@statements[number].heading)
   key == heading
     or (roles.noun_spelled(key) is some(noun)
       and heading.words().any(word => roles.noun_spelled(word) == noun))
@@ -113,7 +113,7 @@ pub fn Catalog.ends_range(self, pieces: [Piece]) -> Bool {
   name = prose.after_dash(between) else return false
   name.is_empty()
     or (not name.starts_with("-") and [first, last].all(end => {
-      @statement_labeled(end.name) is some(number) and @is_headed(number, titles.name_key(name))
+      @statement_labeled(end.name) is some(number) and @is_headed(number, name_key(name))
     }))
 }
 

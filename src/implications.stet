@@ -1,7 +1,7 @@
 // Titles that say that one thing implies another, such as "Proof that Lemma \ref{a} implies (i)".
 part of titles
 
-// The premise has all that leads up to the conclusion, with the arrow and its marks. It's empty if
+// The premise has all that leads up to the conclusion, with the arrow. It's empty if
 // the title has no arrow, or only one that says which part of its subject is proved.
 data Implication { premise: List<Term>, conclusion: List<Term> }
 
@@ -10,11 +10,9 @@ const verbs: List<Text> = ["holds", "hold", "follows", "follow", "is", "are"]
 
 const direction_words: List<Text> = ["direction", "part", "implication"]
 
-const pause_marks: List<Text> = [",", ":", ";", ".", "(", "[", "-", "–", "—", "`", "\"", "“"]
-
 fn implication_in(title: [Piece], catalog: Catalog) -> Implication {
-  terms = with_arrows_spelled(marked_terms(with_bare_dashes(title, catalog)), title, catalog)
-  sides = terms.split_where(term => term.is_arrow())
+  terms = with_arrows_spelled(stretches_of(with_bare_dashes(title, catalog)), title, catalog)
+  sides = terms.split_where(term => term.says_implies())
   var start = 0, end = 0
   for at in 1..sides.size {
     (before, after) = (sides[at - 1], without_premises(sides[at]))
@@ -25,7 +23,7 @@ fn implication_in(title: [Piece], catalog: Catalog) -> Implication {
 
     is_between = if introduces_part(before, after) {
       // In "Proof of Theorem \ref{a}: (i) implies the theorem", that's the same theorem.
-      after.any(term => term is :reference(_))
+      after.any(term => term.is_reference())
         or (names_statement(after, catalog) and roles.noun_spelled(key_of(after)) is none)
     } else {
       names_statement(before, catalog) or names_statement(after, catalog)
@@ -34,7 +32,7 @@ fn implication_in(title: [Piece], catalog: Catalog) -> Implication {
     if is_between { start = end }
   }
 
-  Implication { premise: terms[..start], conclusion: without_premises(unmarked(terms[start..])) }
+  Implication { premise: terms[..start], conclusion: without_premises(terms[start..]) }
 }
 
 // The statements that a title reasons from. It proves none of them, whatever else it says.
@@ -44,13 +42,13 @@ pub fn premises(title: [Piece], catalog: Catalog) -> List<Size> {
   // In "Proof of A: B implies A", the premise is just B. A comma may only be part of a list.
   var start = 0
   for at in 1..premise.size {
-    if premise[at - 1] is :pause and not premise[at].is_word("and") { start = at }
+    if premise[at - 1].has_pause() and not premise[at].is_word("and") { start = at }
   }
 
   var list: Prose = []
   for at in start..premise.size {
     if premise[at] is :dash { list.push(:text("--")) }
-    :reference(label) = premise[at] else continue
+    :reference(label, _) = premise[at] else continue
     is_headed = at > 0 and premise[at - 1].is_result_noun()
     if is_headed or is_whole_statement(label, conclusion, catalog) { list.push(:reference(label)) }
   }
@@ -67,28 +65,27 @@ pub fn premises(title: [Piece], catalog: Catalog) -> List<Size> {
 fn is_whole_statement(label: Label, conclusion: [Term], catalog: Catalog) -> Bool {
   number = catalog.statement_labeled(label.name) else return false
   catalog.statements[number].label == label.name and not conclusion.any(term => {
-    term is :reference(other)
+    term is :reference(other, _)
       and other.name != label.name
       and catalog.statement_labeled(other.name) == number
   })
 }
 
-fn Term.is_arrow(self) -> Bool { self is :word("implies" | "imply") }
-
 // Between two statements an arrow is a word, and anywhere else it's just part of a formula.
-fn with_arrows_spelled(terms: [Term], title: [Piece], catalog: Catalog) -> List<Term> {
-  sides = terms.split_where(term => term is :symbol(_))
-  if sides.size < 2 { return terms }
+fn with_arrows_spelled(stretches: [Stretch], title: [Piece], catalog: Catalog) -> List<Term> {
   names = catalog.headings.naming_words(prose.plain_text(title))
-  var spelled = copy sides[0], follows_statement = false
-  for at, word in terms.filter_map(term => if term is :symbol(word) { word } else { none }) {
-    follows_statement = follows_statement or names_statement(sides[at], catalog)
-    is_adjacent = sides[at].last() is some(:reference(_))
-    if follows_statement and begins_with_statement(sides[at + 1], is_adjacent, names, catalog) {
-      spelled.push(:word(word))
+  var spelled = List<Term>(), follows_statement = false
+  for at, stretch in stretches {
+    if stretch.arrow is some(arrow) {
+      before = stretches[at - 1].terms
+      follows_statement = follows_statement or names_statement(before, catalog)
+      is_adjacent = before.last() is some(last) and last.is_reference() and not last.has_pause()
+      if follows_statement and begins_with_statement(stretch.terms, is_adjacent, names, catalog) {
+        spelled.push(:word(arrow.word))
+      }
     }
 
-    spelled.extend(sides[at + 1])
+    spelled.extend(stretch.terms)
   }
 
   spelled
@@ -107,13 +104,15 @@ fn begins_with_statement(
     not (is_lead or term.is_in(names) or term.is_word("the"))
   })
 
-  if first is some(:reference(label)) { return catalog.statement_labeled(label.name) is not none }
+  if first is some(:reference(label, _)) {
+    return catalog.statement_labeled(label.name) is not none
+  }
 
   is_result_named(key_of(claimed), catalog)
 }
 
 fn names_statement(terms: [Term], catalog: Catalog) -> Bool {
-  terms.any(term => term is :reference(_) or term.is_result_noun())
+  terms.any(term => term.is_reference() or term.is_result_noun())
     or names_in(terms).any(key => is_result_named(key, catalog))
 }
 
@@ -128,8 +127,8 @@ fn names_in(terms: [Term]) -> List<Text> {
   var listed = if opening is some(at) { terms[at + 1..] } else { terms }
   if listed is [:word("of"), ..] { listed = listed[1..] }
   listed
-    .split_where(term => term.is_word("and") or term.is_arrow())
-    .filter(name => not name.any(term => term is :reference(_)))
+    .split_where(term => term.is_word("and") or term.says_implies())
+    .filter(name => not name.any(term => term.is_reference()))
     .map(name => key_of(name))
 }
 
@@ -142,30 +141,23 @@ fn awaits_verb(terms: [Term]) -> Bool {
     or not claimed.any(term => term.is_among(proof_words) or term.is_word("of"))
     or used.first_where(term => not term.is_word("and")) is some(:word("with"))
   is_sentence
-    and claimed.any(term => term is :reference(_) or term.is_result_noun())
+    and claimed.any(term => term.is_reference() or term.is_result_noun())
     and not claimed.any(term => term.is_among(verbs))
     and not used.any(term => term.is_word("that"))
 }
 
 // In "Proof of Theorem \ref{a}, (i) implies (ii)" it's (i) that's the premise, and not the theorem.
 fn introduces_part(before: [Term], after: [Term]) -> Bool {
-  subject = before.find_last_where(term => term is :reference(_)) else return false
+  subject = before.find_last_where(term => term.is_reference()) else return false
   if before[..subject].any(term => term.is_word("that")) { return false }
-  has_pause = before.get(subject + 1) is some(:pause)
+  has_pause = before[subject].has_pause()
   last = before[before.size - 1]
-  if (last is :pause or last.names_item()) and after.first() is some(first) and first.names_item() {
+  if (last.has_pause() or last.names_item())
+      and after.first() is some(first)
+      and first.names_item() {
     return true
   }
 
   is_direction = after.first() is none or after[0].is_among(direction_words)
   has_pause and (is_direction or (last is :word(word) and word != "and"))
-}
-
-fn Term.names_item(self) -> Bool { self is :word(word) and is_number(word) }
-
-// Whether the text after a reference begins with an item in brackets, or with punctuation.
-fn begins_with_pause(text: Str) -> Bool {
-  rest = without_note(text)
-  (words_of(text[..text.size - rest.size]) is [word] and is_number(word))
-    or pause_marks.any(mark => rest.trim_start_chars(ascii_set(" $")).starts_with(mark))
 }

@@ -1,12 +1,12 @@
 // Makes sense of the English in titles, such as "Proof of Theorem \ref{a}, using Lemma \ref{b}".
 part implications
 
-import ./arrows
 import ./catalog { Catalog }
 import ./headings { Headings }
 import ./prose { Label, Piece, Prose }
 import ./roles
-import ./words { is_item, is_number, words_of }
+import ./terms { Stretch, Term, key_of, stretches_of, terms_of }
+import ./words { is_item, words_of }
 
 // What a proof's title says that it proves.
 pub type Subject =
@@ -15,14 +15,6 @@ pub type Subject =
   | same_again(Text)  // As in "Second proof" or "Proof of (ii)", unless the words name a statement.
   | unsaid
   | unclear  // It may only mention a statement, as "Application of Lemma \ref{a}" does.
-
-// The last two are marks, which only matter in finding a title's premise.
-type Term =
-  | word(Text)
-  | reference(Label)
-  | dash
-  | symbol(word: Text)  // An arrow that may stand for this word.
-  | pause               // It sets what follows apart from the reference before it.
 
 // What follows one of these is used by the proof, and isn't what it proves.
 const using_words: List<Text> = [
@@ -75,40 +67,6 @@ const again_words: List<Text> = [
   "second", "third", "another", "alternative", "alternate", "continued",
 ]
 
-fn terms_of(pieces: [Piece]) -> List<Term> { unmarked(marked_terms(pieces)) }
-
-fn unmarked(terms: [Term]) -> List<Term> { terms.filter(term => term is not (:symbol(_) | :pause)) }
-
-fn marked_terms(pieces: [Piece]) -> List<Term> {
-  var terms = List<Term>()
-  for piece in pieces {
-    match piece {
-      :text(_) if piece.is_dash() => terms.push(:dash)
-      :text(text) if terms.last() is some(:reference(_)) => {
-        if begins_with_pause(text) { terms.push(:pause) }
-        add_words(edit terms, without_note(text))
-      }
-      :text(text) => add_words(edit terms, text)
-      :reference(label) => terms.push(:reference(label))
-      :label(_) | :citation => {}
-    }
-  }
-
-  terms
-}
-
-fn add_words(edit terms: List<Term>, text: Str) {
-  spelled = text.replace("as well as", "and")
-  var rest = spelled[..]
-  while arrows.cut(rest) is some((before, arrow, after)) {
-    for word in words_of(before) { terms.push(:word(word)) }
-    terms.push(if arrow.is_always_word { :word(arrow.word) } else { :symbol(arrow.word) })
-    rest = after
-  }
-
-  for word in words_of(rest) { terms.push(:word(word)) }
-}
-
 fn with_bare_dashes(title: [Piece], catalog: Catalog) -> Prose {
   var pieces = copy title
   for at in 2..title.size {
@@ -118,38 +76,13 @@ fn with_bare_dashes(title: [Piece], catalog: Catalog) -> Prose {
   pieces
 }
 
-// Drops what's in brackets from the start of a text, as in "(upper bound) and Theorem".
-fn without_note(text: Str) -> Str {
-  (note, some(rest)) = text.trim_start().cut(')') else return text
-  if note.find_last('(') == 0 { rest } else { text }
-}
-
-fn Term.is_word(self, wanted: Str) -> Bool { self is :word(word) and word == wanted }
-
-fn Term.is_among(self, words: [Text]) -> Bool { self is :word(word) and words.has(word) }
-
-fn Term.is_in(self, words: Set<Text>) -> Bool { self is :word(word) and words.has(word) }
-
-// This leaves out words such as "case" and "property", which often mean a part of a statement.
-fn Term.is_result_noun(self) -> Bool {
-  self is :word(word) and roles.noun_spelled(word)?.role is some(:result | :conjecture)
-}
-
-// The form in which a name is compared, so that "the Main Theorem" matches "Main theorem".
-pub fn name_key(text: Str) -> Text { key_of(terms_of([:text(text)])) }
-
-fn key_of(terms: [Term]) -> Text {
-  words = terms.filter_map(term => if term is :word(word) and word != "the" { word } else { none })
-  words.join(" ")
-}
-
 pub fn proof_subject(title: [Piece], body: [Piece], catalog: Catalog) -> Subject {
   Implication { premise, conclusion: terms } = implication_in(title, catalog)
   names = catalog.headings.naming_words(prose.plain_text(title))
-  if terms.find_where(term => term is :reference(_)) is some(first) {
+  if terms.find_where(term => term.is_reference()) is some(first) {
     if not leads_to_subject(terms[..first], names) { return :unsaid }
-    :reference(label) = terms[first] else panic("it was just found")
-    lead = unmarked(premise) + terms[..first]
+    :reference(label, _) = terms[first] else panic("it was just found")
+    lead = premise + terms[..first]
     list = listed_labels(terms[first..], names)
     if not premise.is_empty() and catalog.mentions(list).is_empty() { return :unclear }
     is_proved = is_name_alone(lead, label, names, catalog)
@@ -160,7 +93,7 @@ pub fn proof_subject(title: [Piece], body: [Piece], catalog: Catalog) -> Subject
   if opening_subject(body, catalog.headings) is some(subject) { return subject }
 
   if not premise.is_empty() {
-    is_proved = announces_proof(unmarked(premise), _ => false)
+    is_proved = announces_proof(premise, _ => false)
       and not catalog.statements_named(key_of(terms)).is_empty()
     return if is_proved { :named(key_of(terms)) } else { :unclear }
   }
@@ -198,11 +131,6 @@ pub fn section_subject(title: [Piece], catalog: Catalog) -> Subject? {
   }
 }
 
-// As in "Appendix B: The".
-fn Term.is_numbering(self) -> Bool {
-  self is :word(word) and (word == "the" or word == "appendix" or is_item(word))
-}
-
 // "Proof of the bound in" leads to a subject, and "Proof, in the spirit of" only to a remark.
 fn leads_to_subject(lead: [Term], names: Set<Text>) -> Bool {
   at = lead.find_last_where(term => term.is_word("proof")) else return true
@@ -222,7 +150,7 @@ fn announces_proof(lead: [Term], is_name: fn([Term]) -> Bool) -> Bool {
     next = lead.get(at + 1) else return true
     if next.is_among(proof_words) { continue }
     if next.is_among(subject_words) or next.is_among(foreign_subject_words) { return true }
-    if is_name(lead[at + 1..]) or lead[at..].any(later => later.is_arrow()) { return true }
+    if is_name(lead[at + 1..]) or lead[at..].any(later => later.says_implies()) { return true }
   }
 
   false
@@ -247,7 +175,7 @@ fn is_name_alone(lead: [Term], label: Label, names: Set<Text>, catalog: Catalog)
   words = name.filter(term => term is not :word("the" | "main" | "key"))
   if words.is_empty() or (words is [only] and only.is_result_noun()) { return true }
   if has_of and words.all(term => term.is_in(names)) { return true }
-  if words.any(term => term is :reference(_)) { return false }
+  if words.any(term => term.is_reference()) { return false }
   number = catalog.statement_labeled(label.name) else return false
   own = if name[name.size - 1].is_result_noun() { name[..name.size - 1] } else { name }
   catalog.is_headed(number, key_of(name))
@@ -276,10 +204,10 @@ fn listed_labels(terms: [Term], names: Set<Text>) -> Prose {
   var list: Prose = [], is_joined = true
   for at, term in terms {
     match term {
-      :reference(label) => {
+      :reference(label, _) => {
         // A link names its label twice, as in \hyperref[a]{Theorem \ref*{a}}.
         is_again = list.last() is some(:reference(last)) and last.name == label.name
-        if not (is_joined or is_again or terms[at - 1] is :reference(_)) { break }
+        if not (is_joined or is_again or terms[at - 1].is_reference()) { break }
         list.push(:reference(label))
         is_joined = false
       }
@@ -288,7 +216,6 @@ fn listed_labels(terms: [Term], names: Set<Text>) -> Prose {
         is_joined = true
       }
       :word("and") => is_joined = true
-      :symbol(_) | :pause => {}
       // In "and a corollary of \ref{b}", it isn't b that's proved.
       :word("of") => if terms[at - 1].is_in(names) and not terms[at - 1].is_word("proof") { break }
       :word(word) => if not (names.has(word) or linking_words.has(word) or is_item(word)) { break }
