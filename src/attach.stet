@@ -1,7 +1,7 @@
 // Decides which statements each proof is a proof of.
 import ./catalog { Catalog }
 import ./outline { Block, section_depth }
-import ./titles { Subject }
+import ./titles { Subject, Title }
 
 pub type Basis =
   | certain  // It names its subjects, or follows a restatement of one.
@@ -31,13 +31,14 @@ pub fn attachments_of_blocks(blocks: [Block], catalog: Catalog) -> List<Attachme
     attached.subjects.is_empty()
       or blocks[index].form is :demonstration
       or (blocks[index].form is :section(_)
-        and titles.section_subject(blocks[index].title, catalog) is not none)
+        and titles.heads_a_proof(blocks[index].title)
+        and Title(blocks[index].full_title(), catalog).section_subject(catalog) is not none)
   }
 
   // A title never proves its own premise, whether by a label, a name or the proof's place.
   claim every index, attached in result {
     every subject in attached.subjects {
-      not titles.premises(blocks[index].full_title(), catalog).has(subject)
+      not Title(blocks[index].full_title(), catalog).premises(catalog).has(subject)
     }
   }
 
@@ -63,16 +64,20 @@ pub fn attachments_of_blocks(blocks: [Block], catalog: Catalog) -> List<Attachme
         Scope { own: [number], is_in_proof: scopes[around].is_in_proof }
       }
       :demonstration => {
-        title = block.full_title()
-        subject = titles.proof_subject(title, block.body, catalog)
-        attached = scopes[around].attachment_of(block, subject, catalog)
+        written = block.full_title()
+        title = Title(written, catalog)
+        subject = title.proof_subject(block.body, catalog)
+        attached = scopes[around].attachment_of(title, subject, catalog)
         if subject is :unclear and blocks[parent].form is :section(_) { attached.basis = :running }
-        scopes[around].add_proof(attached.subjects, titles.is_sketch(block.environment, title))
+        scopes[around].add_proof(attached.subjects, titles.is_sketch(block.environment, written))
         Scope { is_in_proof: true }
       }
       :section(depth) => {
-        if titles.section_subject(block.title, catalog) is some(subject) {
-          attached = scopes[around].attachment_of(block, subject, catalog)
+        if titles.heads_a_proof(block.title) {
+          title = Title(block.full_title(), catalog)
+          if title.section_subject(catalog) is some(subject) {
+            attached = scopes[around].attachment_of(title, subject, catalog)
+          }
         }
 
         if not attached.subjects.is_empty() { scopes[around].add_proof(attached.subjects) }
@@ -111,8 +116,8 @@ fn Scope.add_proof(edit self, subjects: [Size], is_sketch: Bool = false) {
   @is_sketched = is_sketch and not subjects.is_empty()
 }
 
-fn Scope.attachment_of(self, block: Block, subject: Subject, catalog: Catalog) -> Attachment {
-  premises = titles.premises(block.full_title(), catalog)
+fn Scope.attachment_of(self, title: Title, subject: Subject, catalog: Catalog) -> Attachment {
+  premises = title.premises(catalog)
   var attached = @attachment(subject, catalog)
   attached.subjects.retain(number => not premises.has(number))
   attached

@@ -1,17 +1,13 @@
 // Titles that say that one thing implies another, such as "Proof that Lemma \ref{a} implies (i)".
 part of titles
 
-// The premise has all that leads up to the conclusion, with the arrow. It's empty if
-// the title has no arrow, or only one that says which part of its subject is proved.
-data Implication { premise: List<Term>, conclusion: List<Term> }
-
 // These finish a sentence, so that an arrow after "Proof that A holds, using" is part of the aside.
 const verbs: List<Text> = ["holds", "hold", "follows", "follow", "is", "are"]
 
 const direction_words: List<Text> = ["direction", "part", "implication"]
 
-fn implication_in(title: [Piece], catalog: Catalog) -> Implication {
-  terms = with_arrows_spelled(stretches_of(with_bare_dashes(title, catalog)), title, catalog)
+// That's after the last "implies" that has a statement on either side, or else at the very start.
+fn conclusion_start(terms: [Term], catalog: Catalog) -> Size {
   sides = terms.split_where(term => term.says_implies())
   var start = 0, end = 0
   for at in 1..sides.size {
@@ -32,29 +28,27 @@ fn implication_in(title: [Piece], catalog: Catalog) -> Implication {
     if is_between { start = end }
   }
 
-  Implication { premise: terms[..start], conclusion: without_premises(terms[start..]) }
+  start
 }
 
 // The statements that a title reasons from. It proves none of them, whatever else it says.
-pub fn premises(title: [Piece], catalog: Catalog) -> List<Size> {
-  Implication { premise, conclusion } = implication_in(title, catalog)
-
+pub fn Title.premises(self, catalog: Catalog) -> List<Size> {
   // In "Proof of A: B implies A", the premise is just B. A comma may only be part of a list.
   var start = 0
-  for at in 1..premise.size {
-    if premise[at - 1].has_pause() and not premise[at].is_word("and") { start = at }
+  for at in 1..@premise.size {
+    if @premise[at - 1].has_pause() and not @premise[at].is_word("and") { start = at }
   }
 
   var list: Prose = []
-  for at in start..premise.size {
-    if premise[at] is :dash { list.push(:text("--")) }
-    :reference(label, _) = premise[at] else continue
-    is_headed = at > 0 and premise[at - 1].is_result_noun()
-    if is_headed or is_whole_statement(label, conclusion, catalog) { list.push(:reference(label)) }
+  for at in start..@premise.size {
+    if @premise[at] is :dash { list.push(:text("--")) }
+    :reference(label, _) = @premise[at] else continue
+    is_headed = at > 0 and @premise[at - 1].is_result_noun()
+    if is_headed or is_whole_statement(label, @conclusion, catalog) { list.push(:reference(label)) }
   }
 
   var found = catalog.mentions(list).map(mention => mention.target)
-  for key in names_in(premise[start..]) {
+  for key in names_in(@premise[start..]) {
     if catalog.statements_named(key) is [only] { found.push(only) }
   }
 
@@ -72,8 +66,7 @@ fn is_whole_statement(label: Label, conclusion: [Term], catalog: Catalog) -> Boo
 }
 
 // Between two statements an arrow is a word, and anywhere else it's just part of a formula.
-fn with_arrows_spelled(stretches: [Stretch], title: [Piece], catalog: Catalog) -> List<Term> {
-  names = catalog.headings.naming_words(prose.plain_text(title))
+fn with_arrows_spelled(stretches: [Stretch], names: Set<Text>, catalog: Catalog) -> List<Term> {
   var spelled = List<Term>(), follows_statement = false
   for at, stretch in stretches {
     if stretch.arrow is some(arrow) {

@@ -67,6 +67,22 @@ const again_words: List<Text> = [
   "second", "third", "another", "alternative", "alternate", "continued",
 ]
 
+// The premise has all that leads up to the conclusion, with the word "implies". It's empty if the
+// title has no such word, or only one that says which part of its subject is proved.
+pub type Title {
+  premise: List<Term>,
+  conclusion: List<Term>,  // This leaves out what the proof is said to use.
+  names: Set<Text>,        // The title's words that name statements.
+}
+
+pub fn Title.new(pieces: [Piece], catalog: Catalog) -> Title {
+  names = catalog.headings.naming_words(prose.plain_text(pieces))
+  terms = with_arrows_spelled(stretches_of(with_bare_dashes(pieces, catalog)), names, catalog)
+  start = conclusion_start(terms, catalog)
+  Title { premise: terms[..start], conclusion: without_premises(terms[start..]), names }
+}
+
+// Writes each range as "\ref{a}--\ref{c}", however the title has it.
 fn with_bare_dashes(title: [Piece], catalog: Catalog) -> Prose {
   var pieces = copy title
   for at in 2..title.size {
@@ -76,39 +92,43 @@ fn with_bare_dashes(title: [Piece], catalog: Catalog) -> Prose {
   pieces
 }
 
-pub fn proof_subject(title: [Piece], body: [Piece], catalog: Catalog) -> Subject {
-  Implication { premise, conclusion: terms } = implication_in(title, catalog)
-  names = catalog.headings.naming_words(prose.plain_text(title))
-  if terms.find_where(term => term.is_reference()) is some(first) {
-    if not leads_to_subject(terms[..first], names) { return :unsaid }
-    :reference(label, _) = terms[first] else panic("it was just found")
-    lead = premise + terms[..first]
-    list = listed_labels(terms[first..], names)
-    if not premise.is_empty() and catalog.mentions(list).is_empty() { return :unclear }
-    is_proved = is_name_alone(lead, label, names, catalog)
-      or announces_proof(lead, rest => is_name_alone(rest, label, names, catalog))
-    return if is_proved { :labeled(list) } else { :unclear }
-  }
+// A reference in the title decides, then one in the proof's opening words, and last a name.
+pub fn Title.proof_subject(self, body: [Piece], catalog: Catalog) -> Subject {
+  @subject_by_reference(catalog)
+    else opening_subject(body, catalog.headings)
+    else if @premise.is_empty() { @subject_by_name(catalog) } else { @implied_subject(catalog) }
+}
 
-  if opening_subject(body, catalog.headings) is some(subject) { return subject }
+// Returns none if the conclusion has no reference.
+fn Title.subject_by_reference(self, catalog: Catalog) -> Subject? {
+  first = try @conclusion.find_where(term => term.is_reference())
+  :reference(label, _) = @conclusion[first] else panic("it was just found")
+  if not leads_to_subject(@conclusion[..first], @names) { return :unsaid }
+  list = listed_labels(@conclusion[first..], @names)
+  if not @premise.is_empty() and catalog.mentions(list).is_empty() { return :unclear }
+  lead = @premise + @conclusion[..first]
+  is_proved = @is_name_alone(lead, label, catalog) or @announces_proof(lead, catalog, label)
+  if is_proved { :labeled(list) } else { :unclear }
+}
 
-  if not premise.is_empty() {
-    is_proved = announces_proof(premise, _ => false)
-      and not catalog.statements_named(key_of(terms)).is_empty()
-    return if is_proved { :named(key_of(terms)) } else { :unclear }
-  }
+// As in "Proof that Lemma \ref{a} implies the Main Theorem".
+fn Title.implied_subject(self, catalog: Catalog) -> Subject {
+  key = key_of(@conclusion)
+  is_proved = @announces_proof(@premise, catalog) and not catalog.statements_named(key).is_empty()
+  if is_proved { :named(key) } else { :unclear }
+}
 
-  of = terms.find_where(term => term.is_word("of"))
-  name = if of is some(at) { terms[at + 1..] } else { terms[..] }
-  is_mention = of is some(at) and at > 0 and not announces_proof(terms[..at + 1], _ => false)
-  if is_mention and not catalog.statements_named(key_of(name)).is_empty() { return :unclear }
-  if name.any(term => term.is_result_noun()) { return :named(key_of(name)) }
-  if (of is not none and not name.any(term => term.is_word("proof")))
-      or terms.any(term => term.is_among(again_words)) {
-    return :same_again(key_of(name))
-  }
-
-  :unsaid
+// As in "Proof of the Main Theorem", "Proof of (ii)" or "Second proof".
+fn Title.subject_by_name(self, catalog: Catalog) -> Subject {
+  of = @conclusion.find_where(term => term.is_word("of"))
+  name = if of is some(at) { @conclusion[at + 1..] } else { @conclusion[..] }
+  key = key_of(name)
+  is_mention = of is some(at) and at > 0 and not @announces_proof(@conclusion[..at + 1], catalog)
+  if is_mention and not catalog.statements_named(key).is_empty() { return :unclear }
+  if name.any(term => term.is_result_noun()) { return :named(key) }
+  is_again = (of is not none and not name.any(term => term.is_word("proof")))
+    or @conclusion.any(term => term.is_among(again_words))
+  if is_again { :same_again(key) } else { :unsaid }
 }
 
 // Either the environment's name says so, as `proofsketch` does, or its title.
@@ -119,12 +139,15 @@ pub fn is_sketch(environment: Str, title: [Piece]) -> Bool {
 }
 
 // Only a heading that begins "Proof of" counts, and so not "Outline of the proof of".
-pub fn section_subject(title: [Piece], catalog: Catalog) -> Subject? {
-  terms = terms_of(title)
-  start = try terms.find_where(term => term.is_word("proof") or term.is_word("proofs"))
-  is_lead = terms[..start].all(term => term.is_numbering())
-  if not is_lead or not (try terms.get(start + 1)).is_word("of") { return none }
-  match proof_subject(title, [], catalog) {
+pub fn heads_a_proof(heading: [Piece]) -> Bool {
+  terms = terms_of(heading)
+  start = terms.find_where(term => term is :word("proof" | "proofs")) else return false
+  terms[..start].all(term => term.is_numbering()) and terms.get(start + 1) is some(:word("of"))
+}
+
+// Unlike a proof environment, a section has to name its subject.
+pub fn Title.section_subject(self, catalog: Catalog) -> Subject? {
+  match @proof_subject([], catalog) {
     :labeled(list) => :labeled(list)
     :named(key) | :same_again(key) => :named(key)
     :unsaid | :unclear => none
@@ -138,10 +161,14 @@ fn leads_to_subject(lead: [Term], names: Set<Text>) -> Bool {
   next.is_in(names) or next.is_among(subject_words) or next.is_among(proof_words)
 }
 
-// Whether the words before a statement say that this is a proof of it.
-fn announces_proof(lead: [Term], is_name: fn([Term]) -> Bool) -> Bool {
+// Whether the words before a statement say that this is a proof of it. If they lead up to a
+// reference, `label` is its label, and they may end with the statement's name.
+fn Title.announces_proof(self, lead: [Term], catalog: Catalog, label: Label? = none) -> Bool {
   if lead.find_last_where(term => term.is_word("of")) is some(of) and of > 0 {
-    if lead[of - 1].is_among(offshoot_words) and is_name(lead[of + 1..]) { return false }
+    is_offshoot = lead[of - 1].is_among(offshoot_words)
+      and label is some(named)
+      and @is_name_alone(lead[of + 1..], named, catalog)
+    if is_offshoot { return false }
   }
 
   for at, term in lead {
@@ -150,7 +177,8 @@ fn announces_proof(lead: [Term], is_name: fn([Term]) -> Bool) -> Bool {
     next = lead.get(at + 1) else return true
     if next.is_among(proof_words) { continue }
     if next.is_among(subject_words) or next.is_among(foreign_subject_words) { return true }
-    if is_name(lead[at + 1..]) or lead[at..].any(later => later.says_implies()) { return true }
+    if label is some(named) and @is_name_alone(lead[at + 1..], named, catalog) { return true }
+    if lead[at..].any(later => later.says_implies()) { return true }
   }
 
   false
@@ -169,12 +197,12 @@ fn is_about_a_proof(before: [Term]) -> Bool {
 
 // Whether the words before a reference are just "of" and the statement's name. A capital shows
 // nothing at the start of a title, where "Apply Lemma" looks like "Covering Lemma".
-fn is_name_alone(lead: [Term], label: Label, names: Set<Text>, catalog: Catalog) -> Bool {
+fn Title.is_name_alone(self, lead: [Term], label: Label, catalog: Catalog) -> Bool {
   has_of = lead is [:word("of"), ..]
   name = if has_of { lead[1..] } else { lead[..] }
   words = name.filter(term => term is not :word("the" | "main" | "key"))
   if words.is_empty() or (words is [only] and only.is_result_noun()) { return true }
-  if has_of and words.all(term => term.is_in(names)) { return true }
+  if has_of and words.all(term => term.is_in(@names)) { return true }
   if words.any(term => term.is_reference()) { return false }
   number = catalog.statement_labeled(label.name) else return false
   own = if name[name.size - 1].is_result_noun() { name[..name.size - 1] } else { name }
