@@ -7,18 +7,14 @@ fn Reader.define_collector(edit self, edit input: Input, definer: Token) {
   var code = macros.read_definition(edit input, :latex)
   code.append(input.optional_argument() else [])
   code.is_from_class = @expander.is_class_code(definer)
-  if only_styles_a_proof(name, code) or not (shows_body(code) or @may_hide(name)) { return }
-  @expander.set_environment(name, Environment {
-    visibility: if shows_body(code) { :shown } else { :hidden([]) },
-    definition: Frozen.of(Definition.whole(code)),
-  })
+  if only_styles_a_proof(name, code) { return }
+  changed = @expander.environment(name).collected(code, @certainty(name)) else return
+  @expander.set_environment(name, changed)
 }
-
-fn shows_body(code: Macro) -> Bool { code.body.any(token => token.is_command("BODY")) }
 
 // Whether it's a statement or a proof by its name, and its code only says how that looks.
 fn Reader.is_known_by_name(edit self, name: Str, code: Macro) -> Bool {
-  if not shows_body(code) or @form_of(name) is none { return false }
+  if not code.shows_body() or @form_of(name) is none { return false }
   var seen = Set.of([copy name])
   @chosen_roles.has(name) or not @begins_block(code, edit seen)
 }
@@ -54,5 +50,5 @@ fn Reader.expand_collector(edit self, edit input: Input, name: Str, code: Macro,
     )
   }
 
-  if not shows_body(code) { @collected = contents }
+  if not code.shows_body() { @collected = contents }
 }

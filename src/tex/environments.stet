@@ -17,8 +17,7 @@ fn Reader.define_environment(edit self, edit input: Input, syntax: Syntax, defin
   // What's renewed has been defined before, even if that was in a class that isn't here.
   is_renewed = definer.kind is :command("renewenvironment" | "RenewDocumentEnvironment")
   if is_renewed and @expander.environment(name).visibility is :unsaid { @show(name) }
-  may_skip = begin.body.any(token => commands.is_skipper(token))
-  if may_skip { @hide(name, definer, [begin]) } else { @show(name) }
+  @ask_for(name, Visibility.of_opening(begin), definer)
 
   code = lexer.spelling(begin.body)
   if code.contains(`\begin{enumerate}`) or code.contains(`\begin{itemize}`) { @lists.add(name) }
@@ -33,28 +32,20 @@ fn only_styles_a_proof(name: Str, begin: Macro) -> Bool {
     and (name == "proof" or (is_proof_name(name) and begin.uses_internals()))
 }
 
-// If `openings` has the environment's code, that decides at each use whether it's hidden.
-fn Reader.hide(edit self, name: Str, definer: Token, take openings: List<Macro> = []) {
+// The request may come to nothing, as a class's request to hide `proof` always does.
+fn Reader.ask_for(edit self, name: Str, wanted: Visibility, definer: Token) {
+  if wanted is :printed { return @show(name) }
   if name == "proof" and @expander.is_class_code(definer) { return }
-  earlier = @expander.environment(name)
-  if @expander.is_undecided() and earlier.visibility is :hidden(rivals) {
-    openings.extend(rivals)
-  } else if not @may_hide(name) {
-    return
-  }
-
-  @expander.set_environment(name, earlier.made(:hidden(openings)))
+  changed = @expander.environment(name).asked(wanted, @certainty(name)) else return
+  @expander.set_environment(name, changed)
 }
 
-// A branch that TeX may skip can't hide an environment that might otherwise be read.
-fn Reader.may_hide(edit self, name: Str) -> Bool {
-  is_read = @expander.environment(name).visibility is :shown | :hidden([_, ..])
-    or @form_of(name) is not none
-  not (is_read and @expander.is_undecided())
+fn Reader.certainty(edit self, name: Str) -> Certainty {
+  if @expander.is_undecided() { :doubtful(is_block: @form_of(name) is not none) } else { :sure }
 }
 
 fn Reader.show(edit self, name: Str, is_global: Bool = false) {
-  @expander.set_environment(name, @expander.environment(name).made(:shown), is_global)
+  @expander.set_environment(name, @expander.environment(name).made(:printed), is_global)
 }
 
 fn Reader.begin(edit self, edit input: Input, name: Str, token: Token) {
@@ -74,7 +65,7 @@ fn Reader.begin(edit self, edit input: Input, name: Str, token: Token) {
 
   // What \includecomment shows may be no group.
   is_block = @form_of(name) is not none
-  is_included = visibility is :shown and definition is none and not is_block
+  is_included = visibility is :printed and definition is none and not is_block
   @enter(name, place, is_sure: not is_included)
   if name.trim_suffix("*") == "restatable" { return @begin_restatable(edit input, name, place) }
 

@@ -4,10 +4,10 @@ part conditionals, groups, percent, skipping
 import ../place { Place }
 import ../problem { Problem }
 import ./commands { Syntax, command_named }
-import ./definitions { Environment }
 import ./input { Input }
 import ./lexer { Token }
 import ./macros { Macro }
+import ./visibility { Environment }
 
 // A macro can go on for ever without naming itself, as \def\a#1{#1#1}\a\a does. TeX has a like
 // limit. This is the most tokens that one stretch of the source may turn into.

@@ -120,15 +120,13 @@ fn Expander.undo(edit self, group: Group) {
   for name, outer in group.environments {
     inner = @environment(name)
     @environments[name] = outer
-    shows_more = inner.visibility is :shown and outer.visibility is not :shown
-    if group.fate is :kept or (group.fate is :unknown and shows_more) {
-      @set_environment(name, inner)
-    } else if group.fate is :unknown
-        and inner.visibility is :hidden(openings)
-        and outer.visibility is :hidden(others)
-        and not openings.is_empty() {
-      @set_environment(name, outer.made(:hidden(others + openings)))
+    lasting = match group.fate {
+      :undone => continue
+      :kept => inner
+      :unknown => outer.after_braces(inner) else continue
     }
+
+    @set_environment(name, lasting)
   }
 }
 

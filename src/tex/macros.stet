@@ -77,6 +77,9 @@ pub fn Macro.uses_internals(self) -> Bool {
   @body.any(token => token.kind is :command(name) and name.has('@'))
 }
 
+// Whether the code of a \NewEnviron prints the environment's contents itself.
+pub fn Macro.shows_body(self) -> Bool { @body.any(token => token.is_command("BODY")) }
+
 pub fn Macro.required_count(self) -> Int { @parameters.count(parameter => parameter is :required) }
 
 pub fn Macro.requires_argument(self) -> Bool { @required_count() > 0 }

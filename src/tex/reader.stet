@@ -10,7 +10,7 @@ import ../roles { Noun, Role }
 import ../sources { Source, Sources }
 import ../words { words_of }
 import ./commands { Command, IncludeStyle, Syntax }
-import ./definitions { Definition, Environment }
+import ./definitions { Definition }
 import ./expander { Expander }
 import ./formats
 import ./inline as running_text
@@ -18,6 +18,7 @@ import ./input { Input }
 import ./lexer { Token }
 import ./macros { Macro }
 import ./options
+import ./visibility { Certainty, Environment, Visibility }
 
 pub data Document { blocks: List<Block>, problems: List<Problem>, files: Files }
 
@@ -94,7 +95,7 @@ fn Reader.read_token(edit self, edit input: Input, token: Token) {
     some(:end_of_proof) => @end_bare_environment("proof")
     some(:use_package) => @use_packages(edit input, token.place)
     some(:use_class) => @use_class(edit input, token.place)
-    some(:hide_environment) => @hide(@spell_argument(edit input), token)
+    some(:hide_environment) => @ask_for(@spell_argument(edit input), :skipped, token)
     some(:show_environment) => @show(@spell_argument(edit input))
     none if token.is_command("BODY") => input.put_back(replace(edit @collected, []))
     none if token.kind is :command(name) and expander.environment_left(name) is some(left) =>

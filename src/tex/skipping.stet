@@ -1,4 +1,5 @@
-// \comment and \verbatim, by which an environment's opening code may skip its text.
+// Tries out an environment's opening code, to see if it's sure to reach \comment or \verbatim.
+// visibility.stet says what follows from that.
 part of expander
 
 // These packages take \comment over, whatever the paper has made of it.
@@ -8,12 +9,9 @@ pub fn Expander.load_package(edit self, file: Str) {
 
 // Whether TeX is sure to skip an environment that begins here.
 pub fn Expander.skips(edit self, name: Str, place: Place) -> Bool {
-  :hidden(openings) = @environment(name).visibility else return false
-  if name == "comment" and @meanings.get(name) is some(:macro(note)) and note.requires_argument() {
-    return false
-  }
-
-  openings.all(code => @try_opening(code, place))
+  is_note =
+    name == "comment" and @meanings.get(name) is some(:macro(note)) and note.requires_argument()
+  not is_note and @environment(name).visibility.is_skipped(code => @try_opening(code, place))
 }
 
 // Runs the code apart from the open groups and conditionals, and undoes what it sets.
@@ -47,7 +45,7 @@ fn Expander.reaches_skipper(edit self, code: Macro) -> Bool {
     if not commands.is_skipper(token) or depth > 0 or @is_undecided() { continue }
     :command(name) = token.kind else continue
     has_argument = input.peek()?.kind is some(:open | :character('['))
-    if @environment(name).visibility is :hidden([]) and not has_argument { is_reached = true }
+    if @environment(name).visibility is :skipped and not has_argument { is_reached = true }
   }
 
   is_reached
