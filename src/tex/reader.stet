@@ -1,5 +1,5 @@
 // Reads a paper's LaTeX from start to end, and builds its outline.
-part collectors, documents, environments, formulas, includes, theorems
+part blocks, collectors, documents, environments, formulas, includes, theorems
 
 import ../outline { Block, Form, Outline }
 import ../place { Place }

@@ -36,6 +36,9 @@ pub fn Visibility.of_opening(code: Macro) -> Visibility {
   if code.body.any(token => commands.is_skipper(token)) { :left_to_code([code]) } else { :printed }
 }
 
+// Whether it's only known from \includecomment or the like, and so may be no group.
+pub fn Environment.is_included(self) -> Bool { @visibility is :printed and @definition is none }
+
 // A definition from \NewEnviron decides for itself what's shown, so it doesn't outlast a change.
 pub fn Environment.made(self, visibility: Visibility) -> Environment {
   is_whole = @definition?.value is some(:whole(_))
