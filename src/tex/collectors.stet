@@ -7,6 +7,7 @@ fn Reader.define_collector(edit self, edit input: Input, definer: Token) {
   var code = macros.read_definition(edit input, :latex)
   code.append(input.optional_argument() else [])
   code.is_from_class = @expander.is_class_code(definer)
+  code.is_opening = true
   if only_styles_a_proof(name, code) { return }
   changed = @expander.environment(name).collected(code, @certainty(name)) else return
   @expander.set_environment(name, changed)

@@ -7,6 +7,7 @@ fn Reader.define_environment(edit self, edit input: Input, syntax: Syntax, defin
   var begin = macros.read_definition(edit input, syntax)
   end = Macro.constant(input.argument())
   begin.is_from_class = @expander.is_class_code(definer)
+  begin.is_opening = true
   if only_styles_a_proof(name, begin) { return }
 
   // What's renewed has been defined before, even if that was in a class that isn't here.
@@ -47,6 +48,8 @@ fn Reader.begin(edit self, edit input: Input, name: Str, token: Token) {
   if name == "document" { return @begin_document(token.place) }
   if name == "thebibliography" { @outline.end_sections() }
   environment = @expander.environment(name)
+
+  // Its code runs under a name of its own, so that a recursion in it is cut short as a macro's is.
   call = Token { ..token, kind: :command("begin {name}") }
   if environment.definition?.value is some(:whole(code)) and not @is_known_by_name(name, code) {
     @expand_collector(edit input, name, code, call)

@@ -69,3 +69,15 @@ test "an environment from NewEnviron may be inside itself, and has to end" {
     == ["0>proof@1 a c", "1>proof@1 b"]
   expect problems([definition + `\begin{x}`]) == [`1: \begin{x} is never closed`]
 }
+
+test "a test of emptiness is decided in opening code and in what that calls, and nowhere else" {
+  (use, found) = each(
+    (`\newenvironment{n}{\m{}}{}\begin{n}\end{n}`, "a"),
+    (`\NewEnviron{n}{\m{}\BODY}\begin{n}\end{n}`, "a"),
+    (`\newenvironment{n}{}{\m{}}\begin{n}\end{n}`, "ab"),
+    (`\m{}`, "ab"),
+  )
+
+  source = `\def\m#1{\ifblank{#1}{\ref{a}}{\ref{b}}}` + use
+  expect references_in(source).map(reference => reference[..1]).join("") == found
+}

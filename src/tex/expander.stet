@@ -102,7 +102,7 @@ pub fn Expander.insert(edit self, edit input: Input, take expansion: List<Token>
 }
 
 pub fn Expander.is_class_code(self, token: Token) -> Bool {
-  @is_in_class or token.came_from(macros.class_origin)
+  @is_in_class or (token.origin is some(origin) and origin.is_in_class)
 }
 
 pub fn Expander.define_constant(edit self, name: Str, take body: List<Token>) {

@@ -7,10 +7,19 @@ pub type Kind = command(Text) | character(Char) | open | close | space
 pub data Token {
   kind: Kind,
   place: Place,
-  origin: Frozen<List<Text>>? = none,  // The macros whose expansion it came from.
+  origin: Frozen<Origin>? = none,  // It has none if it comes straight from a file.
 }
 
-pub fn Token.came_from(self, macro: Str) -> Bool { @origin is some(names) and names.has(macro) }
+// The expansions that a token came out of, one inside another.
+pub data Origin {
+  macros: List<Text> = [],
+  is_in_class: Bool = false,    // A class defined one of them.
+  is_in_opening: Bool = false,  // One of them is an environment's opening code.
+}
+
+pub fn Token.came_from(self, macro: Str) -> Bool {
+  @origin is some(origin) and origin.macros.has(macro)
+}
 
 pub fn Token.is_character(self, wanted: Char) -> Bool { @kind is :character(c) and c == wanted }
 

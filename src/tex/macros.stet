@@ -3,7 +3,7 @@ import ../place { Place }
 import ./commands { Syntax }
 import ./emptiness
 import ./input { Input }
-import ./lexer { Token }
+import ./lexer { Origin, Token }
 
 type Parameter = required | optional(fallback: List<Token>) | star
 
@@ -11,10 +11,8 @@ pub type Macro {
   parameters: List<Parameter>,
   pub readonly body: List<Token>,
   pub is_from_class: Bool = false,
+  pub is_opening: Bool = false,  // It's the code that takes an environment's arguments.
 }
-
-// This is among the origins of whatever a class's macro turns into.
-pub const class_origin = "a class"
 
 pub fn Macro.constant(take body: List<Token>) -> Macro { Macro { parameters: [], body } }
 
@@ -125,10 +123,7 @@ pub fn Macro.with_arguments_of(self, other: Macro, place: Place) -> Macro {
 // Reads the call's arguments, and returns the tokens that replace it. Those from the definition are
 // placed at the call, since that's where a reader of the paper will look for them.
 pub fn Macro.expand(self, edit input: Input, call: Token) -> List<Token> {
-  outer: [Text] = if call.origin is some(earlier) { earlier.value } else { [] }
-  var names = outer + [lexer.spelling([call])]
-  if @is_from_class { names.push(class_origin) }
-  origin = Frozen.of(names)
+  origin = Frozen.of(@origin_at(call))
   var arguments = List<List<Token>>()
   for parameter in @parameters {
     arguments.push(match parameter {
@@ -143,19 +138,27 @@ pub fn Macro.expand(self, edit input: Input, call: Token) -> List<Token> {
   }
 
   // An environment's opening code may print a title, whose words depend on there being one.
-  is_opening = origin.value.any(name => name.starts_with(`\begin `))
-  if is_opening and not arguments.is_empty() and emptiness.may_have_test(@body) {
+  if origin.is_in_opening and not arguments.is_empty() and emptiness.may_have_test(@body) {
     return substitute(emptiness.decide(@body, arguments), arguments, call.place, origin)
   }
 
   substitute(@body, arguments, call.place, origin)
 }
 
+fn Macro.origin_at(self, call: Token) -> Origin {
+  outer = call.origin?.value else Origin {}
+  Origin {
+    macros: outer.macros + [lexer.spelling([call])],
+    is_in_class: outer.is_in_class or @is_from_class,
+    is_in_opening: outer.is_in_opening or @is_opening,
+  }
+}
+
 fn substitute(
   code: [Token],
   arguments: [List<Token>],
   place: Place,
-  origin: Frozen<List<Text>>,
+  origin: Frozen<Origin>,
 ) -> List<Token> {
   var expansion = List<Token>(), at = 0
   while at < code.size {
