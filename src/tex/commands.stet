@@ -110,7 +110,14 @@ pub table command_named(name: Str) -> Command? {
 pub fn command_of(token: Token) -> Command? {
   :command(name) = token.kind else return none
   if command_named(name) is some(command) { return command }
-  if name.ends_with("ref") and name != "href" { :likely_reference } else { none }
+  if looks_like_reference(name) { :likely_reference } else { none }
+}
+
+pub fn looks_like_reference(name: Str) -> Bool { name.ends_with("ref") and name != "href" }
+
+// Whether it's a known command that does more than set the type.
+pub fn affects_checks(token: Token) -> Bool {
+  command_of(token) is not (none | some(:unprinted(_)))
 }
 
 // What a command adds to prose. These arrows are mostly part of a formula, so they're unknown

@@ -1,5 +1,5 @@
 // Records the paper's macros and expands them, so that what's left is text and known commands.
-part conditionals, groups, percent, skipping
+part conditionals, groups, percent, rivals, skipping
 
 import ../place { Place }
 import ../problem { Problem }
@@ -15,9 +15,20 @@ const max_expansion = 5_000_000
 
 type Meaning = macro(Frozen<Macro>) | alias(command: Text)
 
+// Where a command's definition is kept. A standard reference command may have a fallback beside its
+// meaning, which is a definition that TeX may have skipped.
+type Slot = meaning(command: Text) | fallback(command: Text)
+
+fn Slot.command(self) -> Str {
+  match self {
+    :meaning(command) | :fallback(command) => command
+  }
+}
+
 // The latest definition that's sure to be made wins, until its group ends.
 pub type Expander {
   meanings: Map<Text, Meaning> = Map(),
+  fallbacks: Map<Text, Meaning> = Map(),
   environments: Map<Text, Environment> = Map(),
   branches: List<Branch> = [],
   groups: List<Group> = [],
@@ -77,6 +88,13 @@ pub fn Expander.next(edit self, edit input: Input) -> Token? {
 fn Expander.meaning_of(self, token: Token) -> Meaning? {
   :command(name) = token.kind else return none
   @meanings.get(name)
+}
+
+fn Expander.meaning_in(self, slot: Slot) -> Meaning? {
+  match slot {
+    :meaning(command) => @meanings.get(command)
+    :fallback(command) => @fallbacks.get(command)
+  }
 }
 
 // Spells out an argument, such as a label or a file's name, with its macros expanded.
@@ -139,47 +157,14 @@ fn Expander.copy_meaning(edit self, edit input: Input, definer: Token) {
   @assign(name, if is_guess { :alias(undecided_switch) } else { meaning }, definer)
 }
 
-// A definition that TeX may skip can't hide what the one before it shows. But one that a macro
-// makes just replaces it, since that's how a theorem's name is set before each use.
 fn Expander.assign(edit self, name: Str, take meaning: Meaning, definer: Token) {
   if @is_class_code(definer) and commands.is_structure(name) { return }
   is_global = @is_global or definer.is_command("gdef") or definer.is_command("xdef")
-  is_fallback = commands.is_standard_reference(name)
-    and not @meanings.has(name)
-    and (@is_undecided() or @may_have_ended)
-  key: Text = if is_fallback { fallback_key(name) } else { name }
-  has_rival = is_fallback or (@is_undecided() and definer.origin is none)
-  if has_rival and @meanings.get(key) is some(earlier) {
-    @set_meaning(key, fuller_meaning(earlier, meaning, definer.place), is_global)
+  slot = @slot_for(name)
+  if @rival_in(slot, definer) is some(earlier) {
+    @fill(slot, meaning_after_branch(earlier, meaning, definer.place), is_global)
   } else {
-    @set_meaning(key, meaning, is_global)
-  }
-}
-
-// What a standard reference command may have been redefined as. It keeps its own meaning too.
-pub fn Expander.fallback_of(self, token: Token) -> Macro? {
-  :command(name) = token.kind else return none
-  (try @meanings.get(fallback_key(name))).as_macro(token.place)
-}
-
-// No source can spell this.
-fn fallback_key(name: Str) -> Text { "fallback {name}" }
-
-fn fuller_meaning(earlier: Meaning, later: Meaning, place: Place) -> Meaning {
-  is_less = later.as_macro(place).shows_less_than(earlier.as_macro(place))
-  (kept, other) = if is_less { (earlier, later) } else { (later, earlier) }
-  kept.with_arguments_of(other, place)
-}
-
-fn Meaning.with_arguments_of(self, other: Meaning, place: Place) -> Meaning {
-  :macro(macro) = self else return self
-  :macro(Frozen.of(macro.with_arguments_of(other.as_macro(place), place)))
-}
-
-fn Meaning.as_macro(self, place: Place) -> Macro {
-  match self {
-    :macro(macro) => macro.value
-    :alias(command) => Macro.constant([Token { kind: :command(command), place }])
+    @fill(slot, meaning, is_global)
   }
 }
 

@@ -15,7 +15,7 @@ type Group {
   fate: Fate,
   place: Place,
   had_comments: Bool,
-  meanings: Map<Text, Meaning?> = Map(),
+  meanings: Map<Slot, Meaning?> = Map(),
   environments: Map<Text, Environment> = Map(),
 }
 
@@ -103,18 +103,15 @@ fn Expander.close_group(edit self, opener: Opener) -> Fate? {
 // What outlasts a group is set again, so that the group around it can undo that.
 fn Expander.undo(edit self, group: Group) {
   @has_comments = group.had_comments
-  for name, outer in group.meanings {
-    inner: Meaning? = @meanings.get(name)
-    if outer is some(meaning) { @meanings[name] = meaning } else { @forget(name) }
-    if group.fate is :undone { continue }
-    local = inner else continue
-    lasting = if group.fate is :kept {
-      local
-    } else {
-      @either_meaning(name, local, group.place) else continue
+  for slot, outer in group.meanings {
+    inner = @exchange(slot, outer) else continue
+    lasting = match group.fate {
+      :undone => continue
+      :kept => inner
+      :unknown => @meaning_after_braces(slot, inner, group.place) else continue
     }
 
-    @set_meaning(name, lasting)
+    @fill(slot, lasting)
   }
 
   for name, outer in group.environments {
@@ -130,43 +127,24 @@ fn Expander.undo(edit self, group: Group) {
   }
 }
 
-// What a command should mean if `local` may or may not have replaced its present meaning. Returns
-// none if it needn't change.
-fn Expander.either_meaning(self, name: Str, local: Meaning, place: Place) -> Meaning? {
-  present = @meanings.get(name) else :alias(name)
-  if local is :alias(command) and tex_conditionals.has(command) {
-    return if present is :alias(same) and same == command { none } else { :alias(undecided_switch) }
-  }
-
-  is_fuller = if @meanings.has(name) {
-    @may_refer(local.as_macro(place)) and not @may_refer(present.as_macro(place))
-  } else {
-    match commands.command_of(Token { kind: :command(name), place }) {
-      none => true
-      some(:likely_reference) => @may_refer(local.as_macro(place))
-      some(_) => false
-    }
-  }
-
-  if is_fuller { return local.with_arguments_of(present, place) }
-  if @meanings.has(name) { present.with_arguments_of(local, place) } else { none }
+fn Expander.set_meaning(edit self, name: Str, take meaning: Meaning) {
+  @fill(:meaning(name), meaning)
 }
 
-// Whether it has a known command in it, or a macro that might lead to one.
-fn Expander.may_refer(self, macro: Macro) -> Bool {
-  macro.body.any(token => {
-    @meaning_of(token) is not none or commands.command_of(token) is not (none | some(:unprinted(_)))
-  })
-}
-
-fn Expander.set_meaning(edit self, name: Str, take meaning: Meaning, is_global: Bool = false) {
+fn Expander.fill(edit self, slot: Slot, take meaning: Meaning, is_global: Bool = false) {
+  outer = @exchange(slot, meaning)
   if is_global {
-    for edit group in @groups { _ = group.meanings.swap_remove(name) }
+    for edit group in @groups { _ = group.meanings.swap_remove(slot) }
   } else if edit @groups.last() is some(group) {
-    _ = group.meanings.get_or_insert(name, @meanings.get(name))
+    _ = group.meanings.get_or_insert(slot, outer)
   }
+}
 
-  @meanings[name] = meaning
+// Changes a slot with no regard to the groups, and returns what it held.
+fn Expander.exchange(edit self, slot: Slot, take meaning: Meaning?) -> Meaning? {
+  edit kept = if slot is :fallback(_) { @fallbacks } else { @meanings }
+  given = take meaning else return kept.swap_remove(slot.command())
+  kept.put(slot.command(), given)
 }
 
 pub fn Expander.environment(self, name: Str) -> Environment {

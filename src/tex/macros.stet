@@ -91,22 +91,8 @@ fn Macro.shows_argument(self, number: Int) -> Bool {
 
 fn digit(number: Int) -> Char { Char("0123456789"[number]) }
 
-// What a body may bring to the checks, from the least to the most.
-type Content = skipper | nothing | text | known_command
-
-fn Macro.content(self) -> Content {
-  if @body.any(token => commands.command_of(token) is not (none | some(:unprinted(_)))) {
-    return :known_command
-  }
-
-  if @body.last() is some(last) and commands.is_skipper(last) { return :skipper }
-  is_blank = @body.all(token => token.kind is :space | :command("relax" | "empty" | "@empty"))
-  if is_blank { :nothing } else { :text }
-}
-
-pub fn Macro.shows_less_than(self, other: Macro) -> Bool {
-  Int(@content()) < Int(other.content())
-    or any number in 1..=9 { other.shows_argument(number) and not @shows_argument(number) }
+pub fn Macro.drops_an_argument_of(self, other: Macro) -> Bool {
+  any number in 1..=9 { other.shows_argument(number) and not @shows_argument(number) }
 }
 
 // Adds any arguments that this macro drops and the other shows.

@@ -138,3 +138,14 @@ test "a standard command can be redefined once a file that may end early is over
   source = `\usepackage{p}\def\cref#1{\ref{cor:#1}}\cref{a}`
   expect references_in(source, [("p.sty", `\ifdefined\x\endinput\fi`)]) == ["cor:a a.tex:1"]
 }
+
+test "of two definitions that both refer, the later wins in a branch, and loses in unknown braces" {
+  (place, cited) = each((`\ifdefined\x X\fi`, "b"), (`\unknown{X}`, "a"))
+  expect cited_after(`\def\m{\ref{a}}` + place.replace("X", `\def\m{\ref{b}}`), `\m`) == [cited]
+}
+
+test "a fallback ends with its group, and is still there behind a later definition" {
+  fallback = `\ifdefined\cref\else\def\cref#1{\ref{cor:#1}}\fi `
+  expect cited_after("x\{{fallback}}", `\cref{a}`) == ["a"]
+  expect cited_after(fallback + `\let\old\cref\def\cref#1{x}`, `\old{a}`) == ["a", "cor:a"]
+}
