@@ -72,7 +72,7 @@ pub fn attachments_of_blocks(blocks: [Block], catalog: Catalog) -> List<Attachme
         scopes[around].add_proof(attached.subjects, titles.is_sketch(block.environment, written))
         Scope { is_in_proof: true }
       }
-      :section(depth) => {
+      :section(section) => {
         if titles.heads_a_proof(block.title) {
           title = Title(block.full_title(), catalog)
           if title.section_subject(catalog) is some(subject) {
@@ -81,7 +81,8 @@ pub fn attachments_of_blocks(blocks: [Block], catalog: Catalog) -> List<Attachme
         }
 
         if not attached.subjects.is_empty() { scopes[around].add_proof(attached.subjects) }
-        if depth <= section_depth or not attached.subjects.is_empty() {
+        is_major = section.depth() is some(depth) and depth <= section_depth
+        if is_major or not attached.subjects.is_empty() {
           Scope { own: attached.subjects }
         } else {
           none

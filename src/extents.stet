@@ -9,7 +9,8 @@ spec fn looks_like_proof(blocks: [Block], attachments: [Attachment], index: Int)
   0 <= index < blocks.size
     and index < attachments.size
     and (blocks[index].form is :demonstration
-      or (blocks[index].form is :section(depth)
+      or (blocks[index].form
+          is :section(:ordinary(depth) | :thanks(depth) | :heading_in_thanks(depth))
         and depth < paragraph_depth
         and attachments[index].subjects.size > 0))
 }
@@ -52,6 +53,10 @@ spec fn is_proof_section(blocks: [Block], attachments: [Attachment], index: Int)
   is_proof(blocks, attachments, index) and blocks[index].form is :section(_)
 }
 
+spec fn is_thanks(block: Block) -> Bool {
+  block.form is :section(:thanks(_) | :thanks_environment | :heading_in_thanks(_))
+}
+
 // A block's text counts for every proof environment that it's in. Only running text counts for a
 // section, and then for the nearest that's a proof, so the lemmas in a section stand on their own.
 // Acknowledgements count for no section around them.
@@ -63,7 +68,7 @@ pub spec fn counts_for(blocks: [Block], attachments: [Attachment], index: Int, o
         and is_proof_section(blocks, attachments, owner)
         and every nearer in owner + 1..index + 1 {
           not (is_inside(blocks, index, nearer)
-            and (is_proof_section(blocks, attachments, nearer) or blocks[nearer].is_thanks))
+            and (is_proof_section(blocks, attachments, nearer) or is_thanks(blocks[nearer])))
         }))
 }
 
@@ -107,7 +112,9 @@ fn proof_flags(blocks: [Block], attachments: [Attachment]) -> List<Bool> {
 
     flags.push(match block.form {
       :demonstration => true
-      :section(depth) => depth < paragraph_depth and not attachments[index].subjects.is_empty()
+      :section(section) => section.depth() is some(depth)
+        and depth < paragraph_depth
+        and not attachments[index].subjects.is_empty()
       :statement(_) | :repeat(_) => false
     })
 
@@ -184,6 +191,10 @@ fn proofs_holding(
   if not is_running { return owners }
   sections = lineage.filter(outer => flags[outer] and blocks[outer].form is :section(_))
   nearest = sections.max() else return owners
-  if not lineage.any(outer => outer > nearest and blocks[outer].is_thanks) { owners.push(nearest) }
+  is_in_thanks = lineage.any(outer => {
+    outer > nearest and blocks[outer].form is :section(section) and section is not :ordinary(_)
+  })
+
+  if not is_in_thanks { owners.push(nearest) }
   owners
 }

@@ -8,14 +8,25 @@ pub type Form =
   | statement(Role)
   | repeat(block: Size)  // The statement in an earlier block, printed again by a command.
   | demonstration        // A proof environment.
-  | section(depth: Int)
+  | section(Section)
+
+// All but the first are acknowledgements.
+pub type Section =
+  | ordinary(depth: Int)
+  | thanks(depth: Int)             // It's headed "Acknowledgements", and lasts as any other does.
+  | thanks_environment             // It has no heading, so a heading of any depth ends it.
+  | heading_in_thanks(depth: Int)  // That heading takes its place, and ends with the environment.
+
+pub fn Section.depth(self) -> Int? {
+  match self {
+    :ordinary(depth) | :thanks(depth) | :heading_in_thanks(depth) => depth
+    :thanks_environment => none
+  }
+}
 
 // The depths of \section and \paragraph.
 pub const section_depth = 2
 pub const paragraph_depth = 5
-
-// An environment of acknowledgements is kept as a section that's deeper than any heading.
-const environment_depth = 6
 
 pub data Block {
   form: Form,
@@ -25,8 +36,7 @@ pub data Block {
   title: Prose = [],    // A section's heading, or what's in brackets after a \begin.
   body: Prose = [],     // This leaves out the blocks that are nested in it.
   parent: Size? = none,
-  offset: Size = 0,         // How many pieces of the parent's body come before it.
-  is_thanks: Bool = false,  // It's a section of acknowledgements.
+  offset: Size = 0,  // How many pieces of the parent's body come before it.
 }
 
 // All of a block's own prose, in the order in which it's printed.
@@ -91,7 +101,7 @@ pub fn labels_in_order(blocks: [Block]) -> List<(Label, Size)> {
 pub type Outline { pub readonly blocks: List<Block>, current: Size = 0 }
 
 pub fn Outline.new(start: Place) -> Outline {
-  Outline { blocks: [Block { form: :section(-1), place: start }] }
+  Outline { blocks: [Block { form: :section(:ordinary(-1)), place: start }] }
 }
 
 // The form of the innermost open block.
@@ -113,17 +123,25 @@ pub fn Outline.close(edit self) {
 
 // Ends the sections that are at least this deep, unless a statement or a proof is open in them.
 pub fn Outline.end_sections(edit self, depth: Int = 0) {
-  while @form() is :section(open_depth) and open_depth >= depth { @close() }
+  while @form() is :section(open) {
+    if open.depth() is some(open_depth) and open_depth < depth { return }
+    @close()
+  }
 }
 
 // In a proof, a heading is just part of the text.
 pub fn Outline.start_section(edit self, depth: Int, place: Place, take title: Prose) {
-  is_thanks = depth == environment_depth
-    or @form() == :section(environment_depth)
-    or names_thanks(prose.plain_text(title))
+  section: Section = if names_thanks(prose.plain_text(title)) {
+    :thanks(depth)
+  } else if @form() is :section(:thanks_environment) {
+    :heading_in_thanks(depth)
+  } else {
+    :ordinary(depth)
+  }
+
   @end_sections(depth)
   if @form() is :section(_) {
-    @open(Block { form: :section(depth), place, title, is_thanks })
+    @open(Block { form: :section(section), place, title })
   } else {
     @body().append(title)
   }
@@ -135,12 +153,12 @@ pub fn names_thanks(name: Str) -> Bool {
     and (word == "acks" or word.trim_suffix("s") is "acknowledgement" | "acknowledgment")
 }
 
+// In a statement or a proof, such an environment is just part of the text.
 pub fn Outline.start_thanks(edit self, place: Place) {
-  @start_section(environment_depth, place, [])
+  if @form() is :section(:thanks_environment) { @close() }
+  if @form() is :section(_) { @open(Block { form: :section(:thanks_environment), place }) }
 }
 
-// Ends the environment and any heading in it, unless that's "Acknowledgements", which goes on.
 pub fn Outline.end_thanks(edit self) {
-  is_headed = names_thanks(prose.plain_text(@blocks[@current].title))
-  if @blocks[@current].is_thanks and not is_headed { @close() }
+  if @form() is :section(:thanks_environment | :heading_in_thanks(_)) { @close() }
 }

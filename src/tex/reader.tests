@@ -8,7 +8,8 @@ pub fn blocks_of(source: Str) -> List<Text> {
       :statement(role) => "{prose.plain_text(block.heading)}/{role}"
       :repeat(original) => "repeat{original}"
       :demonstration => "proof"
-      :section(depth) => "section{depth}"
+      :section(:ordinary(depth)) => "section{depth}"
+      :section(thanks) => "{thanks.name}"
     }
 
     names = prose.references(block.title + block.body).map(label => " {label.name}").join("")
