@@ -21,6 +21,22 @@ pub fn add_character(edit prose: Prose, c: Char) {
   if edit prose[prose.size - 1] is :text(text) { text.push_char(c) }
 }
 
+// Prose keeps the dollar signs of "$\alpha$", and a formula that's written without them gets the
+// same mark. It's no piece of its own, since a name may run through it, as in "\(\Gamma\)-Lemma".
+const formula_mark = '$'
+
+const space_or_mark = ascii_set_where(c => c == ' ' or Char(c) == formula_mark)
+
+// Adds a part of a formula, which prints something but is no word.
+pub fn add_formula(edit prose: Prose) {
+  claim prints_something(prose)
+
+  add_character(edit prose, formula_mark)
+}
+
+// Drops the spaces at the start of a text, and the marks of a formula that begins there.
+pub fn without_formula_marks(text: Str) -> Str { text.trim_start_chars(space_or_mark) }
+
 pub fn references(prose: [Piece]) -> List<Label> {
   prose.filter_map(piece => if piece is :reference(label) { label } else { none })
 }

@@ -92,7 +92,7 @@ const pause_marks: List<Text> = [",", ":", ";", ".", "(", "[", "-", "–", "—"
 fn begins_with_pause(text: Str) -> Bool {
   rest = without_note(text)
   (words_of(text[..text.size - rest.size]) is [word] and is_number(word))
-    or pause_marks.any(mark => rest.trim_start_chars(ascii_set(" $")).starts_with(mark))
+    or pause_marks.any(mark => prose.without_formula_marks(rest).starts_with(mark))
 }
 
 // The form in which a name is compared, so that "the Main Theorem" matches "Main theorem".

@@ -262,8 +262,7 @@ fn opening_subject(body: [Piece], headings: Headings) -> Subject? {
   if rest.first() != "of" or rest.size > 4 { return none }
   names = headings.naming_words(text)
   if not rest[1..].all(word => names.has(word) or word == "the") { return none }
-  is_premise = prose.plain_text(body[start + 2..].first_items(2))
-    .trim_start_chars(ascii_set(" $"))
-    .starts_with("implies")
+  after = prose.plain_text(body[start + 2..].first_items(2))
+  is_premise = prose.without_formula_marks(after).starts_with("implies")
   if is_premise { :unclear } else { :labeled([:reference(label)]) }
 }

@@ -77,7 +77,7 @@ fn Reader.open_block(edit self, edit input: Input, take open: OpenEnvironment, p
     block.heading.append(@take_references("the{open.name}", open.place))
   }
 
-  @is_in_formula = false
+  @formulas.follow(:new_block)
   @outline.open(block)
   @open_environments.push(open)
 }

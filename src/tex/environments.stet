@@ -85,13 +85,13 @@ fn Reader.begin_printed(
 
 fn Reader.enter(edit self, name: Str, place: Place, is_sure: Bool = true) {
   @expander.enter(name, place, is_sure)
-  if is_formula(name) { @is_in_formula = true }
+  @formulas.follow(:begin(name))
   if outline.names_thanks(name) { @outline.start_thanks(place) }
 }
 
 // This comes after an environment's closing code.
 fn Reader.leave(edit self, name: Str) {
-  if is_formula(name) { @is_in_formula = false }
+  @formulas.follow(:end(name))
   if outline.names_thanks(name) { @outline.end_thanks() }
 }
 

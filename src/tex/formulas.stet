@@ -1,5 +1,16 @@
 // Formulas that have no dollar signs. One that's made only of commands still prints something.
-part of reader
+import ../place { Place }
+import ../prose { Prose }
+import ./input { Input }
+import ./lexer { Token }
+
+// Knows whether the reader is in such a formula.
+pub type Formulas { is_open: Bool = false }
+
+pub fn Formulas.new() -> Formulas { Formulas {} }
+
+// A formula that was left open ends at the next heading, statement or proof.
+pub type Event = begin(environment: Str) | end(environment: Str) | opener | closer | new_block
 
 const formula_environments: List<Text> = [
   "math", "displaymath", "equation", "eqnarray", "align", "flalign", "gather", "multline", "dmath",
@@ -17,19 +28,34 @@ fn is_formula(environment: Str) -> Bool {
   formula_environments.any(name => name == environment.trim_suffix("*"))
 }
 
-// Notes what a command that's otherwise unknown does to a formula.
-fn Reader.follow_formula(edit self, edit input: Input, name: Str, place: Place) {
+pub fn Formulas.follow(edit self, event: Event) {
+  @is_open = match event {
+    :begin(environment) => @is_open or is_formula(environment)
+    :end(environment) => @is_open and not is_formula(environment)
+    :opener => true
+    :closer | :new_block => false
+  }
+}
+
+// Reads a command that's otherwise unknown, which may open or close a formula, or be a part of one.
+pub fn Formulas.read_command(
+  edit self,
+  edit body: Prose,
+  edit input: Input,
+  name: Str,
+  place: Place,
+) {
   if name is "[" | "(" or is_formula(name) {
-    @is_in_formula = true
+    @follow(:opener)
   } else if name is "]" | ")" or (name.strip_prefix("end") is some(ended) and is_formula(ended)) {
-    @is_in_formula = false
-  } else if @is_in_formula {
-    // One such as \text prints no more than its argument. A dollar sign is text, but is no word.
+    @follow(:closer)
+  } else if @is_open {
+    // One such as \text prints no more than its argument.
     is_blank = input.peek()?.kind is some(:open) or blanks.has(name)
-    if not is_blank { prose.add_character(edit @outline.body(), '$') }
+    if not is_blank { prose.add_formula(edit body) }
   } else if name == "ensuremath" and input.peek()?.kind is some(:open) {
     formula = [Token { kind: :open, place }] + input.argument() + [Token { kind: :close, place }]
     input.put_back(formula + [Token { kind: :command(")"), place }])
-    @is_in_formula = true
+    @follow(:opener)
   }
 }

@@ -1,5 +1,5 @@
 // Reads a paper's LaTeX from start to end, and builds its outline.
-part blocks, collectors, documents, environments, formulas, includes, theorems
+part blocks, collectors, documents, environments, includes, theorems
 
 import ../outline { Block, Form, Outline }
 import ../place { Place }
@@ -13,6 +13,7 @@ import ./commands { Command, IncludeStyle, Syntax }
 import ./definitions { Definition }
 import ./expander { Expander }
 import ./formats
+import ./formulas { Formulas }
 import ./inline as running_text
 import ./input { Input }
 import ./lexer { Token }
@@ -31,6 +32,7 @@ type Reader {
   packages: Set<Text> = Set(),  // The files of those that have been looked for, and of classes.
   collected: List<Token> = [],  // What \BODY stands for, if a definition leaves it to a macro.
   expander: Expander = Expander(),
+  formulas: Formulas = Formulas(),
   problems: List<Problem> = [],
   files: Files = Map(),
   open_environments: List<OpenEnvironment> = [],
@@ -38,7 +40,6 @@ type Reader {
   open_documents: List<Place> = [],
   has_document: Bool = false,
   reads_inner_preambles: Bool = false,  // The standalone package has an option for that.
-  is_in_formula: Bool = false,
   is_finished: Bool = false,
 }
 
@@ -69,7 +70,7 @@ fn Reader.read_token(edit self, edit input: Input, token: Token) {
       @expander.enter("section", token.place)
       title = @prose_of(tokens)
       @expander.leave("section")
-      @is_in_formula = false
+      @formulas.follow(:new_block)
       @outline.start_section(depth, token.place, title)
     }
     some(:include(style)) => @include(edit input, style, token.place)
@@ -101,7 +102,7 @@ fn Reader.read_token(edit self, edit input: Input, token: Token) {
     none if token.kind is :command(name) and expander.environment_left(name) is some(left) =>
       @leave(left)
     none if token.kind is :command(name) => {
-      @follow_formula(edit input, name, token.place)
+      @formulas.read_command(edit @outline.body(), edit input, name, token.place)
       @read_bare_environment(edit input, name, token.place)
     }
     else => running_text.add_token(edit @outline.body(), edit @expander, edit input, token)
