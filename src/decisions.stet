@@ -36,6 +36,28 @@ pub data Decision {
   reason: Text,
 }
 
+// Every decision's place is in the file of this name.
+pub spec fn are_in(decisions: [Decision], file_name: Str) -> Bool {
+  every decision in decisions { decision.place.file.value == file_name }
+}
+
+pub type DecisionFile {
+  pub readonly name: Text,        // What reports call it.
+  pub readonly local_name: Text,  // Its name as seen from the paper's folder.
+  pub readonly decisions: List<Decision>,
+}
+  claim are_in(@decisions, @name)
+
+pub fn DecisionFile.new(
+  name: Str,
+  local_name: Str,
+  take decisions: List<Decision>,
+) -> DecisionFile {
+  proved require are_in(decisions, name)
+
+  DecisionFile { name, local_name, decisions }
+}
+
 pub table Mistake | message: LogLine {
   bad_word        | "a decision begins with ignore, link, credit, accept or declare"
   bad_count       | "only ignore takes a count, which is a whole number from 1 up"
@@ -48,6 +70,8 @@ pub data BadLine { place: Place, mistake: Mistake }
 
 // Fails at the first line that isn't a decision, a comment or blank.
 pub fn parse(file_name: Str, contents: [u8]) -> List<Decision> {
+  claim if succeeds { are_in(result, file_name) }
+
   file = Frozen.of(copy file_name)
   var decisions = List<Decision>()
   for index, written in formats.decode(contents).lines() {

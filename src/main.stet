@@ -1,7 +1,7 @@
 import cli
 import io
 import system
-import ./decisions { Decision }
+import ./decisions { DecisionFile }
 import ./export
 import ./report { Report }
 import ./roles { Role }
@@ -40,24 +40,22 @@ fn Options.chosen_roles(self) -> Map<Text, Role> {
   chosen
 }
 
-fn read_document(options: Options) -> Document {
+// A mistake in the decisions is reported before any in the paper.
+fn read_inputs(options: Options) -> (Document, DecisionFile?) {
+  file = options.decisions else return (read_paper(options).0, none)
+  name = file.text()
+  listed = decisions.parse(name, sources.read_source(name, file.path()).contents)
+  (document, submission) = read_paper(options)
+  local_name = submission.local_name(name, "{file.setting().parent_folder()}")
+  (document, DecisionFile(name, local_name, listed))
+}
+
+fn read_paper(options: Options) -> (Document, Submission) {
   main_file = sources.read_source(options.paper.text(), options.paper.path())
   folder: Path = "{options.paper.setting().parent_folder()}"
   submission = Submission(options.root?.path() else folder, folder)
-  var document = with Sources = submission { reader.read_paper(main_file, options.chosen_roles()) }
-
-  // A decision has a place too, which mustn't be taken for one in the paper.
-  if options.decisions is some(file) {
-    document.files[file.text()] =
-      submission.local_name(file.text(), "{file.setting().parent_folder()}")
-  }
-
-  document
-}
-
-fn read_decisions(options: Options) -> List<Decision>? {
-  file = try options.decisions
-  decisions.parse(file.text(), sources.read_source(file.text(), file.path()).contents)
+  document = with Sources = submission { reader.read_paper(main_file, options.chosen_roles()) }
+  (document, submission)
 }
 
 fn output(found: Report, options: Options) -> Text {
@@ -92,17 +90,11 @@ fn main() -> u8 {
     or any output(_, _) returned text { io.printed() == text.bytes }
 
   options = cli.read<Options>("proofmap") catch e { return cli.report(e) }
-  decided = read_decisions(options) catch e {
+  (document, decided) = read_inputs(options) catch e {
     return match e {
       io.Error(reason) => io.report(2, "proofmap: {reason}")
       decisions.BadLine(bad) =>
         io.report(2, "proofmap: {system.unquoted_line("{bad.place}")}: {bad.mistake.message}")
-    }
-  }
-
-  document = read_document(options) catch e {
-    return match e {
-      io.Error(reason) => io.report(2, "proofmap: {reason}")
       sources.NoFolder(_) => io.report(
         2,
         "proofmap: the paper is a pipe or a device, so the files beside it can't be found",

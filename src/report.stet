@@ -4,13 +4,13 @@ import ./attach { Attachment }
 import ./audit { Audit, Reliance }
 import ./catalog { Catalog }
 import ./chains { Chain, Citation }
-import ./decisions { Decision }
+import ./decisions { DecisionFile }
 import ./link
 import ./names { Names }
 import ./outline { Block, is_inside }
 import ./paper { Mention, Paper }
 import ./place { Place }
-import ./place_style { PlaceStyle }
+import ./place_style { Files, PlaceStyle }
 import ./problem { Problem }
 import ./rulings { Ruling, Staleness }
 import ./tex/reader { Document }
@@ -64,7 +64,7 @@ spec fn is_in_a_proof(blocks: [Block], attachments: [Attachment], place: Place) 
 
 pub fn Report.new(
   document: Document,
-  decided: List<Decision>? = none,
+  decided: DecisionFile? = none,
   is_short: Bool = false,
 ) -> Report {
   spec blocks = document.blocks
@@ -84,7 +84,7 @@ pub fn Report.new(
   claim result.has_decisions == (decided is not none)
   claim if decided is some(given) {
     result.rulings
-      == rulings.judge(given, Names(as_written.catalog, result.style), as_written.paper)
+      == rulings.judge(given.decisions, Names(as_written.catalog, result.style), as_written.paper)
   } else {
     result.rulings.is_empty() and result.paper == as_written.paper
   }
@@ -117,13 +117,25 @@ pub fn Report.new(
 
   // However places are written, none can be taken for one in another file.
   claim (result.style is :full) == not is_short
-  claim if is_short { result.style.tells_apart(document.files) }
+  claim if is_short { result.style.tells_apart(files_of(document, decided)) }
+
+  // In particular, no decision seems to be in one of the paper's files, unless that's where it is.
+  claim if is_short and decided is some(given) {
+    every ruling in result.rulings {
+      every file, local_name in document.files {
+        file == given.name
+          or local_name == given.local_name
+          or result.style.file_name(file)
+            != result.style.file_name(ruling.decision.place.file.value)
+      }
+    }
+  }
 
   linked = link.link(document.blocks)
   problems = document.problems + linked.problems
-  style = if is_short { place_style.telling_apart(document.files) } else { :full }
+  style = if is_short { place_style.telling_apart(files_of(document, decided)) } else { :full }
   ruled = if decided is some(given) {
-    rulings.judge(given, Names(linked.catalog, style), linked.paper)
+    rulings.judge(given.decisions, Names(linked.catalog, style), linked.paper)
   } else {
     []
   }
@@ -140,12 +152,24 @@ pub fn Report.new(
   }
 }
 
+// Every file that a place can be in.
+fn files_of(document: Document, decided: DecisionFile?) -> Files {
+  claim if decided is some(given) { result.get(given.name) == given.local_name }
+  claim every file, local_name in document.files {
+    result.get(file) == local_name or (decided is some(given) and given.name == file)
+  }
+
+  var files = copy document.files
+  if decided is some(given) { files[given.name] = given.local_name }
+  files
+}
+
 fn in_order_of_place(problems: [Problem]) -> List<Problem> {
   problems.sorted_by(problem => (problem.place.file.value[..], problem.place.line))
 }
 
 // --short can only change what's found, its order or the exit code by changing a decision's ruling.
-pub proof fn short_finds_the_same(document: Document, decided: List<Decision>?) {
+pub proof fn short_finds_the_same(document: Document, decided: DecisionFile?) {
   claim if Report(document, decided) returns full
       and Report(document, decided, is_short: true) returns short {
     if decided is none or short.rulings == full.rulings {

@@ -5,8 +5,13 @@ import ./export
 import ./helpers { document_of, proved, stated, titled_proof }
 import ./sources { Source, Sources }
 
-fn report_on(files: [(Text, Text)], decided: List<Decision>? = none) -> Report {
+fn report_on(files: [(Text, Text)], decided: DecisionFile? = none) -> Report {
   Report(document_of(files[0].1, files[1..].map(file => (file.0[..], file.1[..]))), decided)
+}
+
+// The file is in the folder above the paper's.
+fn decisions_in(name: Str, text: Str) -> DecisionFile {
+  DecisionFile(name, "../{place_style.own_name(name)}", decisions.parse(name, text))
 }
 
 fn Report.label(self, number: Size) -> Text { @paper.statements[number].label else "" }
@@ -76,7 +81,7 @@ test "the report after generated decisions matches the model" (plans: Plans, wis
   var draft = Draft(plans)
   lines = draft.decide(wishes)
   file = lines.map(decided => decided.text).join("\n")
-  found = report_on(draft.files(), decisions.parse("d.txt", file))
+  found = report_on(draft.files(), decisions_in("d.txt", file))
   expect found.rulings.map(ruling => match ruling.outcome {
     :applied(_) => none
     :stale(why) => some(why.message())
@@ -210,7 +215,7 @@ fn Report.answers(self) -> List<Text> {
 }
 
 // The paper has to have been read in the folder 2027/rev2/, and the decisions in 2027/.
-fn expect_only_folders_to_go(document: Document, decided: List<Decision>) {
+fn expect_only_folders_to_go(document: Document, decided: DecisionFile) {
   (full, short) = (Report(document, decided), Report(document, decided, is_short: true))
   expect short.answers()
     == full.answers().map(text => text.replace("2027/rev2/", "").replace("2027/d.txt", "d.txt"))
@@ -222,7 +227,7 @@ test "--short only takes the folders out of a generated report" (plans: Plans, w
   files = draft.files()
   others = files[1..].map(other => (other.0[..], other.1[..]))
   document = document_of(files[0].1, others, "2027/rev2/")
-  expect_only_folders_to_go(document, decisions.parse("2027/d.txt", file))
+  expect_only_folders_to_go(document, decisions_in("2027/d.txt", file))
 }
 
 test "--short only takes the folders out of the report on a jumble" (
@@ -240,5 +245,5 @@ test "--short only takes the folders out of the report on a jumble" (
   lines = places
     .filter(place => places.count(other => other == place) == 1)
     .map(place => "accept \{{place}} evident")
-  expect_only_folders_to_go(document, decisions.parse("2027/d.txt", lines.join("\n")))
+  expect_only_folders_to_go(document, decisions_in("2027/d.txt", lines.join("\n")))
 }

@@ -400,3 +400,15 @@ test "a decision's file is told apart from an included file of its name" with sc
     ])
   })
 }
+
+test "a file of decisions is told apart even if it has none in it" with scenarios {
+  with_files(
+    [("rev2/a.tex", [`\input{x/d.txt}`]), ("rev2/x/d.txt", [stated("lemma", "a")])],
+    () => {
+      write_file("d.txt", "")
+      expect run_command("rev2/a.tex --short").stdout.starts_with("d.txt:1: missing proof")
+      expect run_command("rev2/a.tex --short --decisions d.txt").stdout
+        .starts_with("x/d.txt:1: missing proof")
+    },
+  )
+}
