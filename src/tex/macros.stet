@@ -132,9 +132,12 @@ pub fn Macro.expand(self, edit input: Input, call: Token) -> List<Token> {
 }
 
 fn Macro.origin_at(self, call: Token) -> Origin {
-  outer = call.origin?.value else Origin {}
+  name = lexer.spelling([call])
+  outer = call.origin
+    else return Origin { macros: [name], is_in_class: @is_from_class, is_in_opening: @is_opening }
+
   Origin {
-    macros: outer.macros + [lexer.spelling([call])],
+    macros: outer.macros + [name],
     is_in_class: outer.is_in_class or @is_from_class,
     is_in_opening: outer.is_in_opening or @is_opening,
   }

@@ -58,23 +58,35 @@ fn Expander.meaning_after_braces(self, slot: Slot, local: Meaning, place: Place)
     return if present is :alias(same) and same == command { none } else { :alias(undecided_switch) }
   }
 
-  if @outlasts_braces(slot, local.as_macro(place), outer?.as_macro(place)) {
-    return local.with_arguments_of(present, place)
-  }
+  if @outlasts_braces(slot, local, outer, place) { return local.with_arguments_of(present, place) }
 
   outer?.with_arguments_of(local, place)
 }
 
 // Where the paper had no definition before, its rival is what the command's name stands for.
-fn Expander.outlasts_braces(self, slot: Slot, local: Macro, outer: Macro?) -> Bool {
-  if outer is some(rival) { return @may_refer(local) and not @may_refer(rival) }
+fn Expander.outlasts_braces(
+  self,
+  slot: Slot,
+  local: Meaning,
+  outer: Meaning?,
+  place: Place,
+) -> Bool {
+  if outer is some(rival) {
+    return @may_refer(local, place) and not @may_refer(rival, place)
+  }
+
   if slot is :meaning(name) and command_named(name) is not none { return false }
-  not commands.looks_like_reference(slot.command()) or @may_refer(local)
+  not commands.looks_like_reference(slot.command()) or @may_refer(local, place)
 }
 
 // Unlike `content_of`, this allows for what the macros in a body might lead to.
-fn Expander.may_refer(self, macro: Macro) -> Bool {
-  macro.body.any(token => @meaning_of(token) is not none or commands.affects_checks(token))
+fn Expander.may_refer(self, meaning: Meaning, place: Place) -> Bool {
+  code: [Token] = match meaning {
+    :macro(macro) => macro.body
+    :alias(command) => [Token { kind: :command(command), place }]
+  }
+
+  code.any(token => @meaning_of(token) is not none or commands.affects_checks(token))
 }
 
 fn Meaning.with_arguments_of(self, other: Meaning, place: Place) -> Meaning {
