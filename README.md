@@ -109,7 +109,8 @@ environment that's called just that, in either spelling, singular or plural, or 
 - Such a heading lasts until the next one that's no deeper, so a proof that goes on below it with no
   heading of its own loses those references.
 
-## How a flawed paper can still pass
+## Limits
+### How a flawed paper can still pass
 **A dependency isn't seen** if:
 - It's typed as a number or in words, or its reference is outside every proof.
 - It's on an equation inside another proof, since a label there stands for no result.
@@ -142,12 +143,49 @@ mention may have become a real use, or another statement with no label may have 
   `\NewDocumentEnvironment` with its contents as an argument.
 - A macro makes its reference through `\csname` or LaTeX's private commands, or has two possible
   definitions that refer to different labels. Only one of those is followed.
-- A branch that TeX may skip drops an argument of a macro that isn't defined before it, or does so through
-  another macro.
 - A proof environment tests for an empty title in an unusual way, such as by measuring it.
 - A definition is only local because it's in a formula or a table's cell, or an unknown command
   redefines a reference macro for good.
 - An included file is cut off between two statements.
+- A file comes by `\AtEndDocument` in the preamble, by `\includestandalone` or by `\@input`. It's left out
+  with no warning.
+
+**A slip on the command line is accepted silently** if it's a misspelled environment after `--conjecture`,
+or a second `--decisions`, which replaces the first.
+
+### How a sound paper can still fail
+- It exits with 2 if it finds its files by `\input@path`, `\subfix`, `\jobname` or `\foreach`, or guards a
+  missing one with `\IfFileExists`.
+- An "Acknowledgement" that's declared by `\newtheorem` in the plain style is reported as unproved, unless
+  `--given` names its environment.
+
+### Known bugs
+Each of these can let a flawed paper pass:
+- **Dropped argument.** A branch that TeX may skip hides a macro's argument if it redefines the macro through
+  another one, or if it comes first and a `\providecommand` follows.
+- **Second label.** A range loses its inner statements if an end isn't named by the first label in it.
+- **Claim called proof.** A claim is taken for a proof if its environment's name begins or ends with
+  "proof", as `claiminproof` does.
+- **Label with a space.** Such a label is missed by an unknown command like `\lemref`, and by `proofof`.
+- **Boxed proof.** If the paper's proof environment opens a box with an option such as `after skip`, that's
+  read as part of the title, and the proof can go to the wrong result.
+- **Other lists.** A list called `properties` or `hypotheses` becomes a statement of its own, unless it
+  comes from `\newlist` or is built on `enumerate` or `itemize`.
+- **Corollary to.** "Proof of the corollary to Theorem \ref{t}" counts as a proof of the theorem.
+- **Saved text.** Text that a macro saves for the appendix by `\expandafter\gdef` is lost with no warning.
+- **Rare definitions.** After `\let\part\partial`, `\part` still ends a section. And `\edef` is read as
+  `\def`, so a label that it saves can change later.
+
+These give a wrong finding:
+- **Opening words.** A proof that begins "Proof of Lemma \ref{a} carries over" is given to that lemma, which
+  can also hide a cycle or a missing proof.
+- **Counted twice.** A reference in a proof inside another proof of the same result makes two citations,
+  so it takes `ignore 2`.
+- **False conditional.** A command such as `\ifft` inside `\iffalse` makes the paper seem cut off.
+- **Label as argument.** If the paper's `claim` environment takes an argument, a `\label` straight after
+  its `\begin` is taken for that argument, and is called undefined.
+- **Optional label.** If a macro only refers to an optional label when it's given, as with `\IfValueT`,
+  leaving it out is reported as the undefined label "".
 
 ## What's proved, and what's tested
 The proofs begin at the paper's outline: its nested sections, statements and proofs, with their text.
