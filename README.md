@@ -1,12 +1,21 @@
 # proofmap
 
-Maps which results each proof in a LaTeX paper cites. It reports circular arguments, missing proofs
-and results that rest on a conjecture without saying so, and doesn't judge the mathematics.
+proofmap is a command for the editors of a mathematics journal. It reads a paper's LaTeX, and works out
+which results each proof cites. It then reports arguments that go in a circle, results that have no proof,
+and results that rest on a conjecture without saying so. It doesn't judge the mathematics.
+
+This page shows how to [check a paper](#check-a-paper) and how to
+[keep decisions about it](#keep-decisions-about-a-paper). It then says
+[what's proved and what's only tested](#whats-proved-and-whats-only-tested) about the checker,
+[what it reads](#what-it-reads) and what its [limits](#limits) are.
+
+## Check a paper
+Build the program once, in this folder, and then give it a paper's main file. It finds the other files itself.
 
     stet build
     tmp/main example/paper.tex
 
-That prints:
+The example paper has one flaw of each kind, so that prints:
 
     example/appendix.tex:2: circular argument: Lemma lem:upper depends on itself
       example/appendix.tex:6: the proof of Lemma lem:upper cites Lemma lem:lower
@@ -17,8 +26,16 @@ That prints:
     example/paper.tex:30: missing proof: Lemma lem:tail has no proof or credit
     7 statements, 4 proofs, 7 citations: 1 circular argument, 1 undeclared conjecture, 1 missing proof.
 
-It also reports *source problems*, such as a label that's undefined or defined twice, a proof that
-belongs to no statement, a paper that's cut off, or a file that can't be read or isn't LaTeX.
+Each finding begins with a *place*, which is a file and a line, and names a statement by its label. The
+indented lines are the chain of references that led to it.
+
+The checker also reports *source problems*, which are faults in the LaTeX itself. A label may be undefined
+or defined twice, a proof may belong to no statement, the paper may be cut off, or a file may be unreadable
+or not LaTeX.
+
+It exits with 0 if there's nothing to report, and with 1 if there is. It exits with 2 if the paper couldn't
+be read in full, or if the command line or the file of decisions is wrong, and with 3 if the output
+couldn't be written.
 
 | Option | What it does |
 |-|-|
@@ -29,22 +46,25 @@ belongs to no statement, a paper that's cut off, or a file that can't be read or
 | `--root DIR` | Allows included files anywhere in DIR. Otherwise they have to be in or below the paper's folder |
 | `--result ENV`, `--conjecture ENV`, `--given ENV` | Says that an environment needs a proof, is a conjecture, or is neither |
 
-It exits with 0 if there's nothing to report, 1 if there is, 2 if the paper couldn't be read in full
-or the command line or the file of decisions is wrong, and 3 if the output couldn't be written.
+## Keep decisions about a paper
+A sound paper can fail because of a passing remark or an evident corollary. When you've looked into a
+finding, write your decision and its reason on one line of a file. You can use that file again on each
+revision. The file example/decisions.txt answers the three findings above:
 
-## Short places
-`--short` shortens the places in the findings, the map and the JSON, but never what an author or an editor
-wrote, nor a message on standard error. Apart from decisions that use a short place, it changes no finding,
-no order and no exit code.
+    # Second round
+    ignore {lem:lower} {lem:upper} it only borrows the method
+    declare {cor:primes} {conj:gaps} the section's opening assumes it
+    accept {lem:tail} evident
 
-Files that share a name always keep the fewest folders that tell them apart. They're written as seen from
-the main file's folder, as in `proofs.tex:6` and `ch2/proofs.tex:6`, so renaming that folder changes no place.
-
-## An editor's decisions
-A sound paper can fail on a passing remark or an evident corollary. An editor can keep rulings in a file,
-one on each line, and use it again on each revision. With these the example has nothing to report:
+Give it to the checker along with the paper:
 
     tmp/main example/paper.tex --decisions example/decisions.txt
+
+That prints:
+
+    7 statements, 4 proofs, 6 citations, 3 decisions: nothing to report.
+
+There are five kinds of decision.
 
 | Decision | What it says |
 |-|-|
@@ -54,15 +74,16 @@ one on each line, and use it again on each revision. With these the example has 
 | `accept {A} reason` | A needs no written proof |
 | `declare {A} {C} reason` | A's statement assumes the conjecture C in words. What cites A must still declare it |
 
-A name is any label that stands for the statement. One with no label goes by its place as the report
-prints it, such as `{paper.tex:6}`, unless another with no label shares that place. A short place lasts
+Name a statement by any label that's in it. One with no label goes by its place as the report prints it,
+such as `{paper.tex:6}`, unless another with no label shares that place. A [short place](#short-places) lasts
 into the next revision's folder, but only works with `--short`. A full place works too, unless the
 report prints that very text as the place of another statement with no label.
 
 Blank lines and those that begin with `#` are skipped. Any other line that isn't a decision with a reason
 is named on standard error, and there's no report. No decision clears a source problem.
 
-A *stale* decision has no effect, and is a finding. It gets the first of these messages that fits:
+A decision that the paper no longer fits is *stale*. It has no effect, and is itself a finding. It
+gets the first of these messages that fits:
 1. `no statement is called X`.
 2. `it repeats line L`, if an earlier decision that applied has the same word and statements. `credit`
    and `accept` count as one word.
@@ -73,6 +94,74 @@ A *stale* decision has no effect, and is a finding. It gets the first of these m
 
 The summary counts the decisions that applied, and `--map` lists them under their statements. The JSON
 ends with `decisions`, which lists the stale ones too, and has the links last in `citations`.
+
+## Short places
+`--short` shortens the places in the findings, the map and the JSON, but never what an author or an editor
+wrote, nor a message on standard error. Apart from decisions that use a short place, it changes no finding,
+no order and no exit code.
+
+Files that share a name always keep the fewest folders that tell them apart. They're written as seen from
+the main file's folder, as in `proofs.tex:6` and `ch2/proofs.tex:6`, so renaming that folder changes no place.
+
+## What's proved, and what's only tested
+The checker first reads the LaTeX, to find the statements, the proofs and their references, and then it
+reasons about what it found. **The reasoning is proved, and the reading is only tested.** What's proved
+has been checked by the compiler for every possible input, and holds for every run that finishes. So if
+the paper was read as its author meant it, you can rely on these points:
+
+- **Every circular argument is reported, and none is made up.** Each statement on a cycle is in a reported one.
+- **Every missing proof is reported.** A result is reported just when it has no credit, no `accept` and no
+  proof with any text in it.
+- **Every undeclared conjecture is reported.** A statement other than a conjecture is reported just when
+  a chain of citations leads from it to a conjecture that it doesn't declare.
+- **Only proofs cite, and none of their references is lost,** apart from what an editor links or ignores.
+- **A decision changes only what it names.** A stale one changes nothing, and none clears a source problem.
+- **Every finding is printed,** with its chain in order, and the exit code agrees with the report, unless
+  it's 3. A paper doesn't pass if the checker noticed that it couldn't read some of it.
+
+A mistake in reading can still let a flawed paper pass, and the [limits](#limits) list those that are known.
+
+### What's only tested
+- Following files, macros and conditionals, carrying each reference's line along, and noticing that a file
+  is missing, cut off or not LaTeX.
+- Finding the statements, with their kinds, labels, credit, declarations and restatements.
+- Understanding titles, ranges and acknowledgements, and so deciding which statement each proof is for.
+- Reading the command line and the decisions, and passing them on. That includes which statement a name
+  stands for, whether a `declare` fits, and which message a stale decision gets.
+- The wording of each line with its name and place, the summary, `--map` and the JSON's places of proofs.
+- That `--short` works out the right folders, and changes no ruling on a decision with no short place.
+- That no source problem is made up, and that a paper can't have a file outside its root read.
+
+Besides examples, the tests generate papers and decisions, and compare the reports with a model that never
+sees the LaTeX. Groups, switches and comments are compared with models of TeX's rules, though never with
+TeX itself. A script checks a 12 MB book of 20,000 lemmas with 40,000 decisions, which takes about a second.
+
+### The finer points that are proved
+- A proof doesn't cite what it, or a proof around it, is proving. What's nested in a proof environment
+  counts for it too, and an empty proof counts for nothing.
+- A range cites the statements inside it that have the same heading as its ends, if each end is named by
+  the first label in its statement.
+- A "Proof of ..." section counts for its running text, and for any part whose title only mentions a result,
+  but not for what was recognized as acknowledgements. It's set aside if it holds a proof environment for its
+  subject that names it, follows its restatement or is empty, or a subsection that proves one of its subjects
+  but has another list of them.
+- No proof is given to a statement that was found to be a premise of its title.
+- A proof that belongs to no statement and no other proof is reported. So is an undefined label in a proof,
+  unless the command was only guessed to be a reference.
+- Each reported chain is a shortest one, and each cycle is a shortest through its first statement. The
+  JSON reads back as exactly the verdict, statements, citations, findings, problems and decisions.
+- A decision applies only if its names stand for statements and it repeats none that applied. Apart from a
+  `declare`, it then applies just when the paper fits it. An `ignore` goes by the checker's own count of
+  citations, which isn't proved to be one for each reference. With no decisions, the paper is checked as written.
+- `--short` gives the same findings, order and verdict, unless it changes a ruling on a decision. A name
+  keeps its statement, unless it's no label and is the printed place of a statement that has none.
+- Under `--short`, the paper's files are told apart from each other, and a decision's file from them all, so
+  long as their names differ as seen from the main file's folder. Nothing else about where they are matters.
+  Working out those names is only tested, and the text report shows all control characters alike.
+- The count of lines never slips, and the test that each file is put to refuses a zero byte or a PDF 1.x header.
+
+Two facts that these proofs need are checked on every run instead: that a library's ordering of the
+statements lets the search for cycles skip some, and that a part of the paper comes after the one that it's in.
 
 ## What it reads
 - **Files:** `\input`, `\include`, `\subfile`, `\import`, and packages and classes that are beside the
@@ -187,80 +276,12 @@ These give a wrong finding:
 - **Optional label.** If a macro only refers to an optional label when it's given, as with `\IfValueT`,
   leaving it out is reported as the undefined label "".
 
-## What's proved, and what's tested
-The proofs begin at the paper's outline: its nested sections, statements and proofs, with their text.
-They take as given which statements there are, which one each label stands for, which each proof is for
-and what its title says, which words make a range, and each statement's kind, credit and declarations.
-From there it's proved that:
-- **Only proofs cite.** Every citation is at the place of a reference inside a proof environment or a
-  section that proves something, or at the line of a `link` that applied.
-- **No reference in a proof is lost.** Each one to a statement is a citation, unless an `ignore` dropped
-  it, or it's to what that proof or one around it is proving.
-- A range also cites the statements inside it that have the same heading as its ends. That's only so if
-  each end is named by the very first label in its statement, counting those of equations and items.
-- A nested claim or proof counts for the proof environments around it. An empty proof counts for nothing.
-- No proof is given to a statement that was found to be a premise of its title. Finding those is only tested.
-- A "Proof of ..." section counts for its running text, and for any part whose title only mentions a
-  result, but not for what was recognized as acknowledgements. It doesn't count at all if it holds either
-  of these:
-  - a proof environment for its subject that names it, follows its restatement or is empty;
-  - a subsection that proves one of its subjects, but doesn't have the same list of them.
-- A proof environment that belongs to no statement and no other proof is reported. So is an undefined
-  label in a proof, unless the command was only guessed to be a reference.
-- **A decision changes only what it names.** A stale one changes nothing, and none clears a source
-  problem. With no file of them, the paper is checked as it's written. The rules below hold of the
-  citations, credit and declarations that the decisions leave.
-- A decision applies only if its names stand for statements and it repeats none that applied. An `ignore`,
-  `link`, `credit` or `accept` then applies just when the paper fits it, as described above. Whether a
-  `declare` fits is only tested.
-- An `ignore` fits when its N is the number of citations that the checker made. That each reference makes
-  just one isn't proved, and one in a proof inside another proof of the same result makes two.
-- Every statement on a cycle is in a reported cycle, and every reported cycle is made of citations.
-  None has a step from a statement to itself.
-- A statement is reported as unproved just when it's a result with no credit, no `accept` that applied,
-  and no proof with text.
-- A statement other than a conjecture is reported as resting on a conjecture just when a chain of
-  citations leads there and it doesn't declare it. The reported chain is such a chain.
-- Each reported chain is a shortest one, and each reported cycle is a shortest through its first statement.
-- The verdict is "incomplete" just when a problem was noticed that left something unread or misread,
-  and "sound" just when there are no findings, problems or stale decisions. The exit code follows the
-  verdict, unless it's 3.
-- **Every finding is printed,** with each step of its chain in order, and an incomplete report ends
-  with a warning. The JSON reads back as exactly the verdict, statements, citations, findings,
-  problems and decisions, with their places shortened if that's asked for.
-- **`--short` finds the same,** in the same order and with the same verdict, unless it changes how a
-  decision is ruled on. A name that stands for a statement without it stands for the same one with it,
-  unless it's no label, and is the printed place of a statement that has none.
-- Under `--short`, two files whose names differ as seen from the main file's folder are named differently,
-  and how they're named depends on nothing else about where they are. Keeping the list of files with those
-  names, the file of decisions among them, is only tested. The text report shows all control characters alike.
+## For programmers
+src/tex/ reads the LaTeX into an outline of sections, statements and proofs. src/link.stet attaches the
+proofs and resolves their references, src/audit.stet finds the flaws, and src/report.stet prints them.
 
-Two things are proved about reading the LaTeX. The test that each file is put to refuses any with a
-zero byte or a PDF 1.x header. And the count of lines never slips, whatever is skipped.
+The tests of each file are beside it, under the same name. Those that run the whole command are in
+src/main.tests and, by subject, in src/end_to_end/. The model is src/drafts.tests. To check a change, run:
 
-These hold for every run that finishes. Two facts are checked on every run instead: that a library's
-ordering of the statements lets the search for cycles skip some, and that a block comes after the one
-that it's in.
-
-The rest is only tested:
-- Reading the command line, and passing the paper, the decisions and the options on to the checks.
-- Making the outline from files, classes, macros, groups and conditionals, and carrying each
-  reference's line there.
-- Noticing that a file is missing, cut off or not LaTeX. An included file that's cut off between two
-  statements can't be noticed, unless it's a document of its own.
-- That no source problem is made up.
-- All that the proofs take as given, which includes reading titles and recognizing restatements.
-- Reading the file of decisions, which statement each name there stands for, and which message a stale
-  decision gets.
-- The wording of each line with its name and place, the summary, `--map`, and the JSON's places of proofs.
-- That `--short` takes out every folder that it should and nothing else, that a place as printed names its
-  statement, and that a decision with no short place is ruled on as it is without it.
-- That the paper can't have a file outside the root read.
-
-Generated papers are compared with a model that never sees their LaTeX. They mix joint, nested,
-restated and section proofs across many files, with their macros in the preamble, a package or a class.
-They're also run with generated decisions, with `--short`, and with a file missing, in UTF-16 or cut off.
-Settings in nested groups, switched environments and the meaning of `%` are compared with models of TeX's
-rules, though never with TeX itself. Generated preambles of included documents must change nothing. A script
-checks a 12 MB book of 20,000 lemmas, alone and with 40,000 decisions, and both again with `--short`. Each
-takes about a second or less.
+    stet prove --thorough
+    stet test --thorough --scripts
