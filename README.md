@@ -102,6 +102,7 @@ no order and no exit code.
 
 Files that share a name always keep the fewest folders that tell them apart. They're written as seen from
 the main file's folder, as in `proofs.tex:6` and `ch2/proofs.tex:6`, so renaming that folder changes no place.
+The file of decisions is told apart in the same way, as in `../notes.txt:1`.
 
 ## What's proved, and what's only tested
 The checker first reads the LaTeX, to find the statements, the proofs and their references, and then it
@@ -180,7 +181,7 @@ statements lets the search for cycles skip some, and that a part of the paper co
 
 It isn't TeX, and doesn't know printed numbers, so it can't follow a typed "by Lemma 2.3". A proof
 that's only marked by `\textbf{Proof.}` or `\paragraph` is reported as missing. The paper has to
-be a file, and not a pipe. NOTES.md has the finer rules.
+be a file, so one that's given as `/dev/stdin` or `<(...)` is refused with 2. NOTES.md has the finer rules.
 
 ### Two rules that go by words alone
 **A title gives no credit** if "conjecture", "question" or "problem" comes directly before "of", "in" or
